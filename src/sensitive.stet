@@ -1,0 +1,107 @@
+// The list of sensitive key names and paths. Each line is a rule: a series of steps that may begin
+// at any depth, or only at the top if it starts with `$`. A key name is just a rule with one step.
+import glob
+import unicode
+
+pub table Problem | message: Str {
+  no_name         | "expected a key name or a path"
+  punctuation     | "write one name or path on a line, with no quotes, commas or comment after it"
+  any_depth       | "`..` and `**` aren't supported, but a path with no `$` matches at any depth"
+}
+
+pub data InvalidLine { line: Int, problem: Problem }
+pub data EmptyList {}
+
+// Each step is a wildcard pattern in lower case.
+type Rule { line: Int, is_anchored: Bool, steps: List<Text> }
+pub type Rules { rules: List<Rule> }
+
+// The first `steps` steps of a rule have matched.
+type Partial { rule: Int, steps: Int }
+
+// How far the rules have got at one place in the settings.
+pub type Progress {
+  partials: List<Partial> = [],
+  pub readonly matched_lines: List<Int> = [],  // the rules that the latest key completed
+}
+
+// Keys are split just as rules are, so that "db.password" and "Db:Password" act like nested keys.
+const step_separators = ascii_set(".:[]")
+const list_punctuation = ascii_set("\"',")
+
+pub fn parse(text: Str) -> Rules {
+  var rules = List<Rule>()
+  for index, written in text.trim_prefix("\u{FEFF}").lines() {
+    line = unicode.trim(written)
+    if line.is_empty() or line.starts_with("#") { continue }
+    rules.push(parse_rule(line, index + 1))
+  }
+
+  if rules.is_empty() { fail EmptyList {} }
+  Rules { rules }
+}
+
+// Other programs' syntax is refused, because it would match nothing and so leave a secret in place.
+fn parse_rule(text: Str, line: Int) -> Rule {
+  if text.find_in(list_punctuation) is not none or text.words().any(is_comment_start) {
+    fail InvalidLine { line, problem: :punctuation }
+  }
+
+  if text.contains("..") or text.contains("**") { fail InvalidLine { line, problem: :any_depth } }
+
+  is_anchored = text == "$" or text.starts_with("$.") or text.starts_with("$[")
+  steps = split_steps(if is_anchored { text.trim_prefix("$") } else { text })
+  if steps == [""] { fail InvalidLine { line, problem: :no_name } }
+
+  Rule { line, is_anchored, steps: steps.map(step => escape_all_but_stars(step)) }
+}
+
+fn is_comment_start(word: Str) -> Bool { word.starts_with("#") or word == "//" }
+
+fn escape_all_but_stars(step: Str) -> Text { step.replace(`\`, `\\`).replace("?", `\?`) }
+
+// Every name has at least one step, even if it's empty.
+fn split_steps(name: Str) -> List<Text> {
+  lowered = unicode.lower(name)
+  steps = lowered.split_in(step_separators).filter(step => not step.is_empty()).map(s => copy s)
+  if steps.is_empty() { [""] } else { steps }
+}
+
+pub fn Rules.lines(self) -> List<Int> { @rules.map(rule => rule.line) }
+
+// Returns the progress at the top of the file.
+pub fn Rules.start(self) -> Progress {
+  var partials = List<Partial>()
+  for index, rule in @rules {
+    if rule.is_anchored { partials.push(Partial { rule: index, steps: 0 }) }
+  }
+
+  Progress { partials }
+}
+
+// Returns the progress below a key, a parameter's name or a list's index.
+pub fn Rules.enter(self, outer: Progress, name: [u8]) -> Progress {
+  var partials = outer.partials, matched_lines = List<Int>()
+  for step in split_steps(name.utf8_lossy()) {
+    var advanced = List<Partial>()
+    for index, rule in @rules {
+      if not rule.is_anchored { partials.push(Partial { rule: index, steps: 0 }) }
+    }
+
+    for partial in partials {
+      rule = @rules[partial.rule]
+      if not glob.matches_wildcard(rule.steps[partial.steps], step) { continue }
+      if partial.steps + 1 == rule.steps.size {
+        matched_lines.push(rule.line)
+      } else {
+        advanced.push(Partial { ..partial, steps: partial.steps + 1 })
+      }
+    }
+
+    partials = advanced
+  }
+
+  Progress { partials, matched_lines }
+}
+
+pub fn Progress.is_match(self) -> Bool { not @matched_lines.is_empty() }

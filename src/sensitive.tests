@@ -1,0 +1,52 @@
+// Returns whether the list matches the last of some nested keys.
+fn selects(list: Str, keys: [Str]) -> Bool {
+  rules = parse(list)
+  var progress = rules.start()
+  for key in keys { progress = rules.enter(progress, key) }
+  progress.is_match()
+}
+
+test "a name matches a whole key at any depth, in any case" {
+  expect selects("password", ["password"])
+  expect selects("password", ["a", "0", "PassWord"])
+  expect selects("CLÉ", ["clé"])
+  expect selects("$schema", ["a", "$schema"])
+  expect not selects("password", ["db_password"])
+}
+
+test "only a star is a wildcard" {
+  expect selects("*password*", ["DB_PASSWORD_2"])
+  expect selects(`a?\b`, [`a?\b`])
+  expect not selects("a?", ["ab"])
+}
+
+test "a path starts at any depth, unless it begins with a dollar" {
+  expect selects("db.key", ["prod", "db", "key"])
+  expect not selects("db.key", ["db", "other", "key"])
+  expect selects("$.db.key", ["db", "key"])
+  expect not selects("$.db.key", ["prod", "db", "key"])
+  expect not selects("$.key", ["", "key"])
+  expect selects("$.hosts[*].key", ["hosts", "7", "key"])
+  expect selects("$[1]", ["1"]) and not selects("$[1]", ["0"])
+}
+
+test "a flattened key acts like nested keys" {
+  expect selects("password", ["spring.datasource.password"])
+  expect selects("$.db.key", ["Db:Key"])
+  expect selects("auth", ["auth[code]"])
+}
+
+test "comments and blank lines are skipped" {
+  expect parse("\u{FEFF}# names\r\n\r\n  token \r\napi key").lines() == [3, 4]
+  expect parse("# nothing\n") fails EmptyList {}
+}
+
+test "a rule that could only be a mistake is refused" {
+  expect parse(each("a, b", `["a"]`, "a # b", "a // b")) fails InvalidLine {
+    problem: :punctuation,
+    ..,
+  }
+
+  expect parse(each("$..a", "**.a")) fails InvalidLine { problem: :any_depth, .. }
+  expect parse("a\n$") fails InvalidLine { line: 2, problem: :no_name }
+}
