@@ -1,0 +1,130 @@
+// Undoes one layer of escaping at a time, and remembers where each byte came from. So whatever is
+// found at any depth can be replaced in the file itself, and nothing has to be encoded again.
+import scan
+
+pub type Escaping =
+  | verbatim
+  | backslash    // as in JSON. A backslash before any punctuation is dropped too
+  | percent      // as in a URL
+  | form         // as in a URL's query, where a plus is a space
+  | doubled(u8)  // this closing quote is written twice, as in `Password="a""b"`
+
+pub data Span { start: Int, end: Int }
+
+pub fn Span.covers(self, inner: Span) -> Bool { @start <= inner.start and inner.end <= @end }
+
+// Part of the file, with some layers of escaping undone.
+pub type View {
+  pub readonly bytes: List<u8>,
+
+  // The offset in the file at which each byte's spelling starts, and then the offset of the end.
+  // The bytes that one escape stands for share an offset.
+  origins: List<Int>,
+}
+
+pub fn View.of_file(text: [u8]) -> View {
+  View { bytes: copy text, origins: List.filled_by(text.size + 1, at => at) }
+}
+
+pub fn View.whole(self) -> Span { Span { start: 0, end: @bytes.size } }
+
+// Returns the part of the file that spells these bytes.
+pub fn View.in_file(self, span: Span) -> Span {
+  Span { start: @origins[span.start], end: @origins[span.end] }
+}
+
+// Widens a part of the file so that it doesn't begin or end inside one of this view's escapes.
+pub fn View.widen(self, in_file: Span) -> Span {
+  first = @origins.partition_point(origin => origin <= in_file.start) - 1
+  last = @origins.partition_point(origin => origin < in_file.end)
+  Span { start: @origins[first], end: @origins[last] }
+}
+
+// Decodes some of the bytes. Anything that isn't a valid escape stands for itself.
+pub fn View.decode(self, span: Span, escaping: Escaping) -> View {
+  var bytes = List<u8>(), origins = List<Int>(), at = span.start
+  bytes.reserve(span.end - span.start)
+  origins.reserve(span.end - span.start + 1)
+  while at < span.end {
+    if read_escape(@bytes[at..span.end], escaping) is some(escape) {
+      push_utf8(edit bytes, escape.code)
+      origins.grow_to(bytes.size, @origins[at])
+      at += escape.size
+    } else {
+      bytes.push(@bytes[at])
+      origins.push(@origins[at])
+      at += 1
+    }
+  }
+
+  origins.push(@origins[span.end])
+  View { bytes, origins }
+}
+
+// `size` bytes stand for the character with this code.
+data Escape { code: Int, size: Int }
+
+fn read_escape(text: [u8], escaping: Escaping) -> Escape? {
+  match (escaping, text[0]) {
+    (:backslash, '\\') => read_backslash_escape(text)
+    (:percent | :form, '%') => read_percent_escape(text)
+    (:form, '+') => Escape { code: ' ', size: 1 }
+    (:doubled(quote), first) if first == quote and text.get(1) == quote => Escape {
+      code: quote,
+      size: 2,
+    }
+    else => none
+  }
+}
+
+fn read_backslash_escape(text: [u8]) -> Escape? {
+  letter = try text.get(1)
+  code: Int = match letter {
+    'b' => 0x08
+    'f' => 0x0C
+    'n' => '\n'
+    'r' => '\r'
+    't' => '\t'
+    'u' => return read_unicode_escape(text)
+    ' '..='~' if not letter.is_letter() and not letter.is_digit() => letter
+    else => return none
+  }
+
+  Escape { code, size: 2 }
+}
+
+// Half of a surrogate pair keeps its own code, so that secrets that differ there stay different.
+fn read_unicode_escape(text: [u8]) -> Escape? {
+  if scan.unicode_escape(text) is some((char, size)) { return Escape { code: Int(char), size } }
+  Escape { code: try text.slice(2, 6)?.parse_digits(16), size: 6 }
+}
+
+// Reads a whole character or nothing, so that the "%ab" of "100%able" stands for itself.
+fn read_percent_escape(text: [u8]) -> Escape? {
+  var utf8: [u8; 4] = [0; 4]
+  for index in 0..utf8.size {
+    ['%', high, low] = try text.slice(3 * index, 3 * index + 3) else return none
+    utf8[index] = u8(try high.to_digit(16) * 16 + try low.to_digit(16))
+    if utf8[..index + 1].decode_char(0) is some((char, size)) {
+      return Escape { code: Int(char), size: 3 * size }
+    }
+  }
+
+  none
+}
+
+// Unlike a Char, `code` may be a surrogate.
+fn push_utf8(edit bytes: List<u8>, code: Int) {
+  if code < 0x80 { return bytes.push(u8(code)) }
+
+  (lead, continuations) = if code < 0x800 {
+    (0xC0, 1)
+  } else if code < 0x10000 {
+    (0xE0, 2)
+  } else {
+    (0xF0, 3)
+  }
+
+  bytes.push(u8(lead | (code >> (6 * continuations))))
+  for index in reverse 0..continuations { bytes.push(u8(0x80 | ((code >> (6 * index)) & 0x3F))) }
+}
