@@ -1,0 +1,95 @@
+// Decides which occurrences of secrets to replace when they overlap, and applies the replacements.
+
+// Bytes of the file that spell a secret. `piece` is the piece of the settings that holds them.
+pub data Hit { start: Int, end: Int, secret: Int, piece: Int } where 0 <= start < end
+
+pub data Edit { start: Int, end: Int, text: List<u8> }
+
+spec fn is_hit(hits: [Hit], offset: Int) -> Bool {
+  any hit in hits { hit.start <= offset < hit.end }
+}
+
+spec fn is_part_of(part: Hit, hit: Hit) -> Bool {
+  part.secret == hit.secret
+    and part.piece == hit.piece
+    and hit.start <= part.start
+    and part.end == hit.end
+}
+
+// Chooses as few hits as will cover all the rest, and trims the front of any that overlaps the one
+// before it. Of two hits on the same bytes, the earlier in `hits` wins.
+pub fn cover(hits: [Hit]) -> List<Hit> {
+  // No byte of any secret is left.
+  claim every offset: Int {
+    if is_hit(hits, offset) { is_hit(result, offset) }
+  }
+
+  // Nothing else is replaced, and nothing is replaced twice or as the wrong secret.
+  claim every part in result {
+    any hit in hits { is_part_of(part, hit) }
+  }
+
+  claim every i in 1..result.size { result[i - 1].end <= result[i].start }
+
+  sorted = hits.sorted_by(hit => hit.start)
+  var chosen = List<Hit>(), covered_to = 0, next = 0
+  while next < sorted.size {
+    invariant covered_to == (chosen.last()?.end else 0)
+    invariant every i in 1..chosen.size { chosen[i - 1].end <= chosen[i].start }
+    invariant every offset: Int {
+      if is_hit(sorted[..next], offset) { is_hit(chosen, offset) }
+    }
+
+    // The last chosen hit began no later than any that's left, so those have no gap behind them.
+    invariant every i in next..sorted.size {
+      every offset in sorted[i].start..covered_to { is_hit(chosen, offset) }
+    }
+
+    spec first = next
+    start = max(covered_to, sorted[next].start)
+    var longest = sorted[next]
+    while next < sorted.size and sorted[next].start <= start {
+      invariant longest.start <= start
+      invariant every i in first..next { sorted[i].start <= start and sorted[i].end <= longest.end }
+
+      if sorted[next].end > longest.end { longest = sorted[next] }
+      next += 1
+    }
+
+    if longest.end > start {
+      chosen.push(Hit { ..longest, start })
+      covered_to = longest.end
+    }
+  }
+
+  chosen
+}
+
+spec fn end_of(edits: [Edit]) -> Int { edits.last()?.end else 0 }
+
+// The output as far as the end of the last edit.
+spec fn edited_prefix(text: [u8], edits: [Edit]) -> [u8] {
+  last = edits.last() else return []
+  earlier = edits[..edits.size - 1]
+  edited_prefix(text, earlier) + (text.slice(end_of(earlier), last.start) else []) + last.text
+}
+
+pub fn apply(text: [u8], edits: [Edit]) -> List<u8> {
+  require every change in edits { 0 <= change.start <= change.end <= text.size }
+  require every i in 1..edits.size { edits[i - 1].end <= edits[i].start }
+
+  // Every byte outside the edits is kept, in order, and every byte inside one is dropped.
+  claim result == edited_prefix(text, edits) + text[end_of(edits)..]
+
+  var output = List<u8>(), copied_to = 0
+  for at, change in edits {
+    invariant copied_to == end_of(edits[..at]) and output == edited_prefix(text, edits[..at])
+
+    output.extend(text[copied_to..change.start])
+    output.extend(change.text)
+    copied_to = change.end
+  }
+
+  output.extend(text[copied_to..])
+  output
+}
