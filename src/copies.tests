@@ -1,0 +1,46 @@
+import json
+
+// Returns each different part of the text that spells the secret.
+fn spellings_in(text: Str, secret: Str) -> List<Text> {
+  finder = Finder.new([copy secret.bytes])
+  view = View.of_file(text)
+  found = finder.find_plain(view, view.whole()) + finder.find_escaped(view)
+  Set.of(found.map(each => text.bytes[each.span.start..each.span.end].utf8_lossy())).keys()
+}
+
+type Layer = json | percent | form
+
+fn encode(text: Str, layer: Layer) -> Text {
+  match layer {
+    :json => {
+      quoted = json.quote(text)
+      copy quoted[1..quoted.size - 1]
+    }
+    :percent => text.percent_encode()
+    :form => text.percent_encode(space_is_plus: true)
+  }
+}
+
+test "a secret is found under any mix of layers" (secret: Text, layers: List<Layer>) {
+  if secret.is_empty() { return }
+  var spelling = secret
+  for layer in layers.first_items(6) { spelling = encode(spelling, layer) }
+  expect spellings_in("<{spelling}>", secret).has(spelling)
+}
+
+test "a secret is found however its characters are spelled" {
+  spelling = each(`\u0070%2fw`, `%70\/w`, `p\u00252Fw`, `p%5Cu002fw`)
+  expect spellings_in("x{spelling}y", "p/w") == [spelling]
+}
+
+test "a secret is found with its quotes doubled" {
+  expect spellings_in("select 'it''s'", "it's") == ["it''s"]
+  expect spellings_in(`"a""`, `a"`) == [`a"`]
+}
+
+test "depth has no limit" {
+  spelling = "a%" + "25".repeat(500) + "2Fb"
+  expect spellings_in(spelling, "a/b") == [spelling]
+}
+
+test "a different text isn't a copy" { expect spellings_in("P%2Fw p%2 w", "p/w").is_empty() }
