@@ -1,0 +1,75 @@
+// Makes up the placeholders. They're numbered, so they say nothing about what they replace.
+import ./copies { Finder }
+
+// None of these characters needs escaping in JSON, a URL or a connection string, so a placeholder
+// is spelled the same at any depth. The later styles are for when a secret is part of an earlier
+// one.
+table Style | open: Str   | digits: Str                  | close: Str {
+  usual     | "__SECRET_" | "0123456789"                 | "__"
+  dashes    | "--hidden-" | "abcdefghijklmnopqrstuvwxyz" | "--"
+  tildes    | "~~"        | "ABCDEFGHIJKLMNOPQRSTUVWXYZ" | "~~"
+}
+
+pub data NoPlaceholders {}
+
+// Returns placeholders that contain no secret, and that none of `texts` has already.
+pub fn choose(count: Size, secrets: Finder, texts: [[u8]]) -> List<Text> {
+  claim if succeeds { result.size == count and are_different(result) }
+
+  for style in Style.all {
+    if choose_in_style(style, count, secrets, used_in(texts, style)) is some(chosen) {
+      return chosen
+    }
+  }
+
+  fail NoPlaceholders {}
+}
+
+pub spec fn are_different(texts: [Text]) -> Bool {
+  every i in 0..texts.size {
+    every j in 0..i { texts[i] != texts[j] }
+  }
+}
+
+// Returns none if secrets rule out most of the style's placeholders.
+fn choose_in_style(
+  style: Style,
+  count: Size,
+  secrets: Finder,
+  take used: Set<Text>,
+) -> List<Text>? {
+  claim if result is some(chosen) { chosen.size == count and are_different(chosen) }
+
+  digits = style.digits.char_list().filter(digit => not secrets.has_copy("{digit}"))
+  if digits.size < 2 { return none }
+
+  last_number = 4 * (count + used.size) + 100
+  var chosen = List<Text>(), number = 0
+  while chosen.size < count {
+    number += 1
+    if number > last_number { return none }
+
+    placeholder = "{style.open}{numeral(number, digits)}{style.close}"
+    if not secrets.has_copy(placeholder) and used.add(placeholder) { chosen.push(placeholder) }
+  }
+
+  chosen
+}
+
+fn numeral(number: Int, digits: [Char]) -> Text {
+  front = if number < digits.size { "" } else { numeral(number / digits.size, digits) }
+  "{front}{digits[number % digits.size]}"
+}
+
+// Returns the placeholders that the texts have already, as a file that was scrubbed before does.
+fn used_in(texts: [[u8]], style: Style) -> Set<Text> {
+  var used = Set<Text>()
+  for text in texts {
+    for after in text.split_bytes(style.open)[1..] {
+      size = after.find_where(byte => not style.digits.bytes.has(byte)) else after.size
+      used.add("{style.open}{after[..size].utf8_lossy()}{style.close}")
+    }
+  }
+
+  used
+}
