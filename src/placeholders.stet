@@ -12,8 +12,33 @@ table Style | open: Str   | digits: Str                  | close: Str {
 
 pub data NoPlaceholders {}
 
+// Returns a placeholder for each occurrence, numbered in the order that the secrets first appear.
+pub fn assign(occurrences: [[u8]], secrets: Finder, texts: [[u8]]) -> List<Text> {
+  claim if succeeds { result.size == occurrences.size }
+  claim if succeeds {
+    every i in 0..result.size {
+      every j in 0..result.size {
+        (result[i] == result[j]) == (occurrences[i] == occurrences[j])
+      }
+    }
+  }
+
+  var numbers = Map<List<u8>, Int>()
+  for secret in occurrences {
+    invariant every _, number in numbers { 0 <= number < numbers.size }
+    invariant every a, m in numbers {
+      every b, n in numbers { m != n or a == b }
+    }
+
+    if not numbers.has(secret) { numbers[secret] = numbers.size }
+  }
+
+  chosen = choose(numbers.size, secrets, texts)
+  occurrences.map(secret => copy chosen[numbers[secret]])
+}
+
 // Returns placeholders that contain no secret, and that none of `texts` has already.
-pub fn choose(count: Size, secrets: Finder, texts: [[u8]]) -> List<Text> {
+fn choose(count: Size, secrets: Finder, texts: [[u8]]) -> List<Text> {
   claim if succeeds { result.size == count and are_different(result) }
 
   for style in Style.all {
@@ -25,7 +50,7 @@ pub fn choose(count: Size, secrets: Finder, texts: [[u8]]) -> List<Text> {
   fail NoPlaceholders {}
 }
 
-pub spec fn are_different(texts: [Text]) -> Bool {
+spec fn are_different(texts: [Text]) -> Bool {
   every i in 0..texts.size {
     every j in 0..i { texts[i] != texts[j] }
   }

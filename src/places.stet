@@ -1,0 +1,28 @@
+// The paths that lead into the settings, and which of them the list makes sensitive.
+import ./escapes { Span }
+import ./sensitive { Progress, Rules }
+
+// A name is kept as its span in the file, so that the report can show it as it's scrubbed.
+pub type Step = top | name(Span) | index(Int)
+
+type Place { outer: Int, step: Step, progress: Progress, is_sensitive: Bool }
+
+// A place is referred to by its index.
+pub type Places { pub readonly rules: Rules, places: List<Place> }
+
+pub const top = 0
+
+pub fn Places.new(take rules: Rules) -> Places {
+  first = Place { outer: top, step: :top, progress: rules.start(), is_sensitive: false }
+  Places { rules, places: [first] }
+}
+
+// Adds the place that's one step below `outer`. All that's inside a sensitive place is sensitive.
+pub fn Places.add(edit self, outer: Int, take step: Step, name: [u8]) -> Int {
+  progress = @rules.enter(@places[outer].progress, name)
+  is_sensitive = progress.is_match() or @is_sensitive(outer)
+  @places.push(Place { outer, step, progress, is_sensitive })
+  @places.size - 1
+}
+
+pub fn Places.is_sensitive(self, place: Int) -> Bool { @places[place].is_sensitive }
