@@ -128,3 +128,22 @@ fn push_utf8(edit bytes: List<u8>, code: Int) {
   bytes.push(u8(lead | (code >> (6 * continuations))))
   for index in reverse 0..continuations { bytes.push(u8(0x80 | ((code >> (6 * index)) & 0x3F))) }
 }
+
+// Past this size a quote's backslashes stop doubling, since a file can nest deeper than that
+// allows.
+const longest_doubled_quote = 1024
+
+// Adds a layer of escaping to a quote, which may have some already.
+pub fn escape_quote(quote: Str, escaping: Escaping) -> Text {
+  match escaping {
+    :verbatim => quote
+    :backslash => {
+      is_short = quote.size < longest_doubled_quote
+      quote
+        .replace(`\`, if is_short { `\\` } else { `\u005c` })
+        .replace(`"`, if is_short { `\"` } else { `\u0022` })
+    }
+    :percent | :form => quote.percent_encode()
+    :doubled(mark) => if mark == '"' { quote.replace(`"`, `""`) } else { quote }
+  }
+}

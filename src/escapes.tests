@@ -36,3 +36,12 @@ test "a byte is traced to the file through several layers" {
   expect view.widen(Span { start: 2, end: 3 }) == Span { start: 1, end: 10 }
   expect view.widen(Span { start: 0, end: 1 }) == Span { start: 0, end: 1 }
 }
+
+test "an escaped quote decodes to a quote, and grows only linearly" {
+  layer = each(Escaping.backslash, Escaping.percent)
+  var quote = "\""
+  for _ in 0..100 { quote = escape_quote(quote, layer) }
+  expect quote.size <= 100 * 5 * longest_doubled_quote
+  for _ in 0..100 { quote = decoded(quote, layer) }
+  expect quote == "\""
+}

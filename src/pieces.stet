@@ -6,25 +6,57 @@ import ./sensitive { Rules }
 
 pub data Piece {
   view: View,
+  escaping: Escaping,  // what was undone to get this piece from the one that holds it
   place: Int,
+  is_document: Bool = false,
   is_secret: Bool = false,
   is_number: Bool = false,
 
-  // The indexes of the pieces inside this one, which are in the file's order.
+  // The indexes of the piece that holds this one, and of those inside it, in the file's order.
+  holder: Int = file,
   inner: Span = Span { start: 0, end: 0 },
 }
 
 pub fn Piece.span(self) -> Span { @view.in_file(@view.whole()) }
 
-// The first piece is the whole file, and each of the others comes after the one that holds it.
+// The index of the piece that's the whole file.
+pub const file = 0
+
+// Each piece comes after the one that holds it.
 pub data Outline { pieces: List<Piece>, places: Places }
 
 pub fn outline(settings: [u8], take rules: Rules) -> Outline {
   var all_places = Places.new(rules)
-  var file = Piece { view: View.of_file(settings), place: places.top }
-  inner = document_pieces(file, jsonc.read_document(settings), edit all_places)
-  file.inner = Span { start: 1, end: 1 + inner.size }
-  Outline { pieces: [file] + inner, places: all_places }
+  var pieces: List<Piece> = [
+    Piece { view: View.of_file(settings), escaping: :verbatim, place: places.top },
+  ]
+  var index = file
+  while index < pieces.size {
+    tokens = if index == file {
+      some(jsonc.read_document(settings))
+    } else {
+      nested_tokens(pieces[index])
+    }
+
+    inner = if tokens is some(found) {
+      document_pieces(pieces[index], found, edit all_places)
+    } else {
+      []
+    }
+
+    pieces[index].is_document = tokens is not none
+    pieces[index].inner = Span { start: pieces.size, end: pieces.size + inner.size }
+    for piece in take inner { pieces.push(Piece { ..piece, holder: index }) }
+    index += 1
+  }
+
+  Outline { pieces, places: all_places }
+}
+
+// Returns none if the piece isn't a JSON document. A lone number doesn't count as one.
+fn nested_tokens(piece: Piece) -> List<Token>? {
+  tokens = jsonc.read_document(piece.view.bytes) catch jsonc.SyntaxError(_) { return none }
+  if tokens.any(token => token.kind is :close | :string) { tokens } else { none }
 }
 
 // An object or a list that's being read. `member` is the place of an object's latest key.
@@ -74,7 +106,7 @@ fn next_value_place(edit open: List<Container>, edit all_places: Places) -> Int?
 }
 
 fn Piece.cut_out(self, span: Span, escaping: Escaping, place: Int) -> Piece {
-  Piece { view: @view.decode(span, escaping), place }
+  Piece { view: @view.decode(span, escaping), escaping, place }
 }
 
 // Returns the index of the innermost piece that holds all of a span, starting from one that does.
@@ -87,4 +119,15 @@ pub fn Outline.innermost(self, holder: Int, span: Span) -> Int {
     if before == 0 or not inner[before - 1].span().covers(span) { return index }
     index = range.start + before - 1
   }
+}
+
+// Returns how the file has to spell a quote for it to be one in this piece's text.
+pub fn Outline.quote_in(self, piece: Int) -> Text {
+  var quote = "\"", index = piece
+  while index != file {
+    quote = escapes.escape_quote(quote, @pieces[index].escaping)
+    index = @pieces[index].holder
+  }
+
+  quote
 }

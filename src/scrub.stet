@@ -18,7 +18,7 @@ pub fn scrub(settings: [u8], take rules: Rules) -> Scrubbed {
     outline.pieces.map(piece => piece.view.bytes[..]),
   )
 
-  Scrubbed { settings: edits.apply(settings, edits_for(hits, names, outline.pieces)) }
+  Scrubbed { settings: edits.apply(settings, edits_for(hits, names, outline)) }
 }
 
 // Returns the different secrets, and a hit for each piece that is one.
@@ -34,15 +34,21 @@ fn identify(all_pieces: [Piece]) -> (List<List<u8>>, List<Hit>) {
 }
 
 // The same bytes can spell two secrets, and then the first hit wins. So the likeliest readings come
-// first: a piece's own text, then that text decoded further, and then its spelling in the file.
+// first: a piece's own text, then that text decoded further, and then the text around it.
 fn find_copies(outline: Outline, finder: Finder) -> List<Hit> {
   var hits = List<Hit>()
-  file = outline.pieces[0]
   for index in reverse 1..outline.pieces.size {
     piece = outline.pieces[index]
-    found = finder.find_plain(piece.view, piece.view.whole())
-      + finder.find_escaped(piece.view)
-      + finder.find_plain(file.view, piece.span())
+    var found = finder.find_plain(piece.view, piece.view.whole())
+
+    // A document's escapes are all inside its own pieces.
+    if not piece.is_document { found += finder.find_escaped(piece.view) }
+
+    // The file isn't searched as a whole, because its punctuation has to stay.
+    if piece.holder == pieces.file {
+      found += finder.find_plain(outline.pieces[pieces.file].view, piece.span())
+    }
+
     for occurrence in found { hits.push(fit(outline, index, occurrence)) }
   }
 
@@ -56,22 +62,29 @@ fn fit(outline: Outline, holder: Int, occurrence: Occurrence) -> Hit {
   Hit { start: span.start, end: span.end, secret: occurrence.secret, piece }
 }
 
-// A number that gets a placeholder becomes a string.
-fn edits_for(hits: [Hit], names: [Text], all_pieces: [Piece]) -> List<Edit> {
+// A number that gets a placeholder becomes a string. In a nested document, a neighboring hit may
+// have taken one end of the number.
+fn edits_for(hits: [Hit], names: [Text], outline: Outline) -> List<Edit> {
   var changes = List<Edit>()
   for index, hit in hits {
-    piece = all_pieces[hit.piece]
-    if piece.is_number and hits.get(index - 1)?.piece != hit.piece {
-      changes.push(quote_at(piece.span().start))
+    piece = outline.pieces[hit.piece]
+    previous = hits.get(index - 1)
+    next = hits.get(index + 1)
+    if piece.is_number and previous?.piece != hit.piece {
+      start = max(piece.span().start, previous?.end else 0)
+      changes.push(insertion(start, outline.quote_in(piece.holder)))
     }
 
     changes.push(Edit { start: hit.start, end: hit.end, text: names[index].bytes })
-    if piece.is_number and hits.get(index + 1)?.piece != hit.piece {
-      changes.push(quote_at(piece.span().end))
+    if piece.is_number and next?.piece != hit.piece {
+      end = min(piece.span().end, next?.start else piece.span().end)
+      changes.push(insertion(end, outline.quote_in(piece.holder)))
     }
   }
 
   changes
 }
 
-fn quote_at(offset: Int) -> Edit { Edit { start: offset, end: offset, text: "\"".bytes } }
+fn insertion(offset: Int, text: Str) -> Edit {
+  Edit { start: offset, end: offset, text: text.bytes }
+}

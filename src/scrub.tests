@@ -1,3 +1,4 @@
+import json
 import ./sensitive
 
 // Returns the scrubbed settings, with each placeholder shortened to a form such as <1>.
@@ -49,4 +50,29 @@ test "overlapping copies leave nothing of either secret" {
 test "a copy that was pasted in without escaping is replaced, with whole escapes" {
   expect scrubbed(`{"password": ["z\\nq", "tzq"], "a": "z\nq x\tzq"}`)
     == `{"password": ["<1>", "<2>"], "a": "<1> x<2>"}`
+}
+
+fn nest(document: Str, depth: Int) -> Text {
+  if depth == 0 { document } else { nest("\{\"in\": {json.quote(document)}}", depth - 1) }
+}
+
+test "a document in a string is scrubbed at any depth, and stays valid" {
+  depth = each(0..10)
+  expect scrubbed(nest(`{"password": ["z\"q\\", 77], /* 77 */ "a": "xz\"q\\", "n": 177}`, depth))
+    == nest(`{"password": ["<1>", "<2>"], /* <2> */ "a": "x<1>", "n": "1<2>"}`, depth)
+}
+
+test "a path goes on into a string" {
+  expect scrubbed(nest(`{"k": "zq", "j": "y"}`, 2), "$.in.in.k")
+    == nest(`{"k": "<1>", "j": "y"}`, 2)
+}
+
+test "a sensitive document is one secret, and so is each value in it" {
+  expect scrubbed(`{"password": "{\"k\": \"zq\"}", "a": "{\"k\": \"zq\"}", "b": "zq"}`)
+    == `{"password": "<1>", "a": "<1>", "b": "<2>"}`
+}
+
+test "a copy is replaced even if it runs across a nested document's punctuation" {
+  expect scrubbed(`{"password": ["5,7", "8", "9]"], "a": "[5,789]"}`)
+    == `{"password": ["<1>", "<2>", "<3>"], "a": "[<1>\"<2>\"<3>"}`
 }
