@@ -1,5 +1,6 @@
 // Takes the settings apart into the pieces of text that can hold a secret, and says which are one.
 import ./escapes { Escaping, Span, View }
+import ./free_text
 import ./jsonc { Token }
 import ./places { Places }
 import ./sensitive { Rules }
@@ -38,10 +39,9 @@ pub fn outline(settings: [u8], take rules: Rules) -> Outline {
       nested_tokens(pieces[index])
     }
 
-    inner = if tokens is some(found) {
-      document_pieces(pieces[index], found, edit all_places)
-    } else {
-      []
+    inner = match tokens {
+      some(found) => document_pieces(pieces[index], found, edit all_places)
+      none => field_pieces(pieces[index], edit all_places)
     }
 
     pieces[index].is_document = tokens is not none
@@ -103,6 +103,29 @@ fn next_value_place(edit open: List<Container>, edit all_places: Places) -> Int?
   index = container.items
   container.items += 1
   all_places.add(container.place, :index(index), "{index}")
+}
+
+fn field_pieces(holder: Piece, edit all_places: Places) -> List<Piece> {
+  var pieces = List<Piece>()
+  for field in free_text.find_fields(holder.view.bytes) {
+    place = match field.name {
+      :written(span) => {
+        name = holder.view.decode(span, :percent)
+        all_places.add_setting(holder.place, :name(holder.view.in_file(span)), name.bytes)
+      }
+      :implied(name) => all_places.add_setting(holder.place, :implied(name), name)
+    }
+
+    var value = holder.cut_out(field.value, field.escaping, place)
+    value.is_secret = not value.view.bytes.is_empty() and match field.kind {
+      :password => true
+      :setting => all_places.is_sensitive(place)
+    }
+
+    pieces.push(value)
+  }
+
+  pieces
 }
 
 fn Piece.cut_out(self, span: Span, escaping: Escaping, place: Int) -> Piece {

@@ -3,7 +3,7 @@ import ./escapes { Span }
 import ./sensitive { Progress, Rules }
 
 // A name is kept as its span in the file, so that the report can show it as it's scrubbed.
-pub type Step = top | name(Span) | index(Int)
+pub type Step = top | name(Span) | index(Int) | implied(Text)
 
 type Place { outer: Int, step: Step, progress: Progress, is_sensitive: Bool }
 
@@ -23,6 +23,14 @@ pub fn Places.add(edit self, outer: Int, take step: Step, name: [u8]) -> Int {
   is_sensitive = progress.is_match() or @is_sensitive(outer)
   @places.push(Place { outer, step, progress, is_sensitive })
   @places.size - 1
+}
+
+// Adds a setting of a connection string. It's only sensitive by its own name, or else a sensitive
+// string's host and port would be hunted through the whole file.
+pub fn Places.add_setting(edit self, outer: Int, take step: Step, name: [u8]) -> Int {
+  place = @add(outer, step, name)
+  @places[place].is_sensitive = @places[place].progress.is_match()
+  place
 }
 
 pub fn Places.is_sensitive(self, place: Int) -> Bool { @places[place].is_sensitive }

@@ -76,3 +76,23 @@ test "a copy is replaced even if it runs across a nested document's punctuation"
   expect scrubbed(`{"password": ["5,7", "8", "9]"], "a": "[5,789]"}`)
     == `{"password": ["<1>", "<2>", "<3>"], "a": "[<1>\"<2>\"<3>"}`
 }
+
+test "an address's password is a secret whatever the list says, and equals its decoded form" {
+  expect scrubbed(`{"a": "pg://ann:z%40q@db", "b": "z@q", "c": "pg://bo:@db", "key": "z@q"}`, "key")
+    == `{"a": "pg://ann:<1>@db", "b": "<1>", "c": "pg://bo:@db", "key": "<1>"}`
+}
+
+test "an address is found in a nested document, a key and a comment" {
+  expect scrubbed(nest(`{"a://u:zq@h": "see b://u:yq@h"} // c://u:xq@h`, 2))
+    == nest(`{"a://u:<1>@h": "see b://u:<2>@h"} // c://u:<3>@h`, 2)
+}
+
+test "an address's user is a secret only if it's listed" {
+  expect scrubbed(`{"a": "b://zq@h", "c": "b://yq@h"}`, "a.user")
+    == `{"a": "b://<1>@h", "c": "b://yq@h"}`
+}
+
+test "the password in a sensitive address is followed too" {
+  expect scrubbed(`{"url": "pg://ann:zq@db", "a": "ann zq db"}`, "url")
+    == `{"url": "<1>", "a": "ann <2> db"}`
+}

@@ -1,0 +1,39 @@
+// Returns the first user and password in the text, as they're written.
+fn credentials(text: Str) -> List<Text> {
+  for at in 0..text.size {
+    found = credentials_at(text, at, 0)
+    if found.size > 0 {
+      return found.map(field => copy text[field.value.start..field.value.end])
+    }
+  }
+
+  []
+}
+
+test "each kind of address has a user and a password" {
+  expect credentials("postgres://ann:[REDACTED]@c") == ["ann", "p%40w"]
+  expect credentials("redis://:1234@db") == ["", "1234"]
+  expect credentials("https://token@git.example:443/a") == ["token"]
+  expect credentials("nats://a,nats://ann:pw@b") == ["ann", "pw"]
+  expect credentials("jdbc:oracle:thin:ann/pw@//db:1521/app") == ["ann", "pw"]
+  expect credentials("dsn ann:p@/w@tcp(db:3306)/app") == ["ann", "p@/w"]
+}
+
+test "a password may have characters that should have been escaped" {
+  password = each("p@w", "p:w", "p/w", "p#w", "p?w", "p;w=x", "12;w", "p\"w", "/pw")
+  expect credentials("amqp://ann:{password}@db/app") == ["ann", password]
+}
+
+test "a port isn't a password" {
+  expect credentials(
+    each(
+      "https://db:8080/ann@example.com",
+      "mongodb://a:1,b:2/?user=ann@example.com",
+      "jdbc:sqlserver://db:1433;user=ann@example.com",
+      "jdbc:sqlserver://db;user=ann@example.com",
+      "http://[::1]/ann@example.com",
+      "http://db/a:b@c",
+      "http://db:80 ann@example.com",
+    )
+  ).is_empty()
+}

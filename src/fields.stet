@@ -1,0 +1,12 @@
+// A field is a part of a text that may be a secret, or may hold one.
+import ./escapes { Escaping, Span }
+
+pub type Name =
+  | written(Span)
+  | implied(Text)  // by the field's position, as the password of an address is
+
+pub type Kind =
+  | password  // a secret, whatever the list says
+  | setting   // a secret if the list matches its name
+
+pub data Field { name: Name, value: Span, escaping: Escaping, kind: Kind }
