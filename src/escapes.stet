@@ -33,12 +33,17 @@ pub fn View.in_file(self, span: Span) -> Span {
   Span { start: @origins[span.start], end: @origins[span.end] }
 }
 
-// Widens a part of the file so that it doesn't begin or end inside one of this view's escapes.
-pub fn View.widen(self, in_file: Span) -> Span {
-  first = @origins.partition_point(origin => origin <= in_file.start) - 1
-  last = @origins.partition_point(origin => origin < in_file.end)
-  Span { start: @origins[first], end: @origins[last] }
+// Returns the bytes whose spelling a part of the file touches.
+pub fn View.from_file(self, in_file: Span) -> Span {
+  first_origin = @origins[@origins.partition_point(origin => origin <= in_file.start) - 1]
+  Span {
+    start: @origins.partition_point(origin => origin < first_origin),
+    end: @origins.partition_point(origin => origin < in_file.end),
+  }
 }
+
+// Widens a part of the file so that it doesn't begin or end inside one of this view's escapes.
+pub fn View.widen(self, in_file: Span) -> Span { @in_file(@from_file(in_file)) }
 
 // Decodes some of the bytes. Anything that isn't a valid escape stands for itself.
 pub fn View.decode(self, span: Span, escaping: Escaping) -> View {

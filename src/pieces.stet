@@ -107,12 +107,14 @@ fn next_value_place(edit open: List<Container>, edit all_places: Places) -> Int?
 
 fn field_pieces(holder: Piece, edit all_places: Places) -> List<Piece> {
   var pieces = List<Piece>()
-  for field in free_text.find_fields(holder.view.bytes) {
+  found = free_text.find_fields(
+    holder.view.bytes,
+    name => all_places.is_listed(holder.place, holder.name_at(name)),
+  )
+  for field in found {
     place = match field.name {
-      :written(span) => {
-        name = holder.view.decode(span, :percent)
-        all_places.add_setting(holder.place, :name(holder.view.in_file(span)), name.bytes)
-      }
+      :written(span) =>
+        all_places.add_setting(holder.place, :name(holder.view.in_file(span)), holder.name_at(span))
       :implied(name) => all_places.add_setting(holder.place, :implied(name), name)
     }
 
@@ -126,6 +128,11 @@ fn field_pieces(holder: Piece, edit all_places: Places) -> List<Piece> {
   }
 
   pieces
+}
+
+// A name may be escaped, or be an option with dashes in front.
+fn Piece.name_at(self, span: Span) -> List<u8> {
+  copy @view.decode(span, :percent).bytes.trim_start_chars("-")
 }
 
 fn Piece.cut_out(self, span: Span, escaping: Escaping, place: Int) -> Piece {

@@ -34,3 +34,8 @@ pub fn Places.add_setting(edit self, outer: Int, take step: Step, name: [u8]) ->
 }
 
 pub fn Places.is_sensitive(self, place: Int) -> Bool { @places[place].is_sensitive }
+
+// Returns whether the list matches a name below `outer`.
+pub fn Places.is_listed(self, outer: Int, name: [u8]) -> Bool {
+  @rules.enter(@places[outer].progress, name).is_match()
+}

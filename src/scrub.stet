@@ -9,7 +9,7 @@ pub data Scrubbed { settings: List<u8> }
 
 pub fn scrub(settings: [u8], take rules: Rules) -> Scrubbed {
   outline = pieces.outline(settings, rules)
-  (secrets, identified) = identify(outline.pieces)
+  (secrets, identified) = identify(outline)
   finder = Finder.new(secrets)
   hits = edits.cover(identified + find_copies(outline, finder))
   names = placeholders.assign(
@@ -22,15 +22,31 @@ pub fn scrub(settings: [u8], take rules: Rules) -> Scrubbed {
 }
 
 // Returns the different secrets, and a hit for each piece that is one.
-fn identify(all_pieces: [Piece]) -> (List<List<u8>>, List<Hit>) {
+fn identify(outline: Outline) -> (List<List<u8>>, List<Hit>) {
+  var known = Set<List<u8>>()
+  for piece in outline.pieces {
+    if piece.is_secret { known.add(piece.view.bytes) }
+  }
+
   var secrets = Map<List<u8>, Int>(), hits = List<Hit>()
-  for index, piece in all_pieces {
+  for index, piece in outline.pieces {
     if not piece.is_secret { continue }
-    secret = secrets.get_or_insert(piece.view.bytes, secrets.size)
+    secret = secrets.get_or_insert(secret_text(outline, piece, known), secrets.size)
     hits.push(Hit { start: piece.span().start, end: piece.span().end, secret, piece: index })
   }
 
   (secrets.keys(), hits)
+}
+
+// A plus in a query is a space, unless keeping it gives a secret that's known from elsewhere.
+fn secret_text(outline: Outline, piece: Piece, known: Set<List<u8>>) -> List<u8> {
+  if piece.escaping is :form {
+    holder = outline.pieces[piece.holder].view
+    with_plus = holder.decode(holder.from_file(piece.span()), :percent).bytes
+    if known.has(with_plus) { return with_plus }
+  }
+
+  piece.view.bytes
 }
 
 // The same bytes can spell two secrets, and then the first hit wins. So the likeliest readings come

@@ -96,3 +96,31 @@ test "the password in a sensitive address is followed too" {
   expect scrubbed(`{"url": "pg://ann:zq@db", "a": "ann zq db"}`, "url")
     == `{"url": "<1>", "a": "ann <2> db"}`
 }
+
+test "a connection string's password and listed settings are secrets" {
+  expect scrubbed(
+    `["Uid=ann;Pwd=\"z\"\"q\";Key=yq", "h?a%5Bkey%5D=x%26q&b=c", "z\"q yq x&q"]`,
+    "key",
+  ) == `["Uid=ann;Pwd=\"<1>\";Key=<2>", "h?a%5Bkey%5D=<3>&b=c", "<1> <2> <3>"]`
+}
+
+test "a path goes on into a connection string" {
+  expect scrubbed(`{"a": "h?sig=zq", "b": "h?sig=yq"}`, "$.a.sig")
+    == `{"a": "h?sig=<1>", "b": "h?sig=yq"}`
+}
+
+test "a quoted setting is opened in turn" {
+  expect scrubbed(`["a=b;Inner='c=d;Password=''z''''q'';Old=''z''''q''';e=f", "z'q"]`)
+    == `["a=b;Inner='c=d;Password=''<1>'';Old=''<1>''';e=f", "<1>"]`
+}
+
+test "a plus in a query is read as whichever secret is known" {
+  secret = each("z q", "z+q")
+  expect scrubbed("\{\"a\": \"h?password=z+q\", \"password\": \"{secret}\"}")
+    == `{"a": "h?password=<1>", "password": "<1>"}`
+}
+
+test "only the password of a sensitive connection string is followed" {
+  expect scrubbed(`{"dsn": "Server=db;Name='ann';Password=zq", "a": "db ann zq"}`, "dsn")
+    == `{"dsn": "<1>", "a": "db ann <2>"}`
+}

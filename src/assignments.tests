@@ -1,0 +1,76 @@
+import ./escapes { View }
+
+// Returns the decoded value of the first secret setting. The list has "token" and "access key".
+fn secret_in(text: Str) -> Text? {
+  is_listed_name = ["token", "access key"]
+  for at, byte in text.bytes {
+    if byte != '=' { continue }
+    field = assignment_at(
+      text,
+      at,
+      0,
+      name => is_listed_name.has(text[name.start..name.end].lower_ascii()),
+    ) else continue
+    return View.of_file(text).decode(field.value, field.escaping).bytes.utf8_lossy()
+  }
+
+  none
+}
+
+test "a query's value is decoded, and ends at the next parameter" {
+  expect secret_in(each("h?token=a%20b", "h?x=1&token=a+b&y=2", "h?pwd=a+b#top", "h#token=a+b c"))
+    == "a b"
+}
+
+test "a value between semicolons may have spaces" {
+  expect secret_in(
+    each(
+      "Server=db; Password = a &b=c ;Port=1",
+      "Password=a &b=c; User ID=ann",
+      "Server=db;PWD=a &b=c",
+      "Server=db;Access Key=a &b=c;",
+      "failed: Password=a &b=c;",
+    )
+  ) == "a &b=c"
+}
+
+test "a value among words ends at a space" {
+  expect secret_in(
+    each(
+      "host=db password=a;b dbname=app",
+      "mysql --password=a;b app",
+      "run with token=a;b now",
+      "token=a;b&user=ann",
+    )
+  ) == "a;b"
+}
+
+test "a first value could be read either way, and ends at a semicolon that a name follows" {
+  expect secret_in("password=a;user id=ann") == "a"
+  expect secret_in("password=a dbname=app") == "a"
+}
+
+test "a value that starts a line or follows a comma runs to the next setting" {
+  expect secret_in(each("token=a b,c==", "A=1\ntoken=a b,c==\nB", "db:1,password=a b,c==,ssl=true"))
+    == "a b,c=="
+}
+
+test "a quoted value is unescaped as its dialect would" {
+  expect secret_in(`Server=db;Password="a;""b\";Port=1`) == `a;"b\`
+  expect secret_in(`Server=db;Password='a\\b'`) == `a\\b`
+  expect secret_in(`Password='a''b'`) == `a'b`
+  expect secret_in(`DSN=db;PWD={a;}}b};`) == `a;}b`
+  expect secret_in(`host=db password='a \'b\\' port=1`) == `a 'b\`
+  expect secret_in(`<db password="ab"/>`) == "ab"
+}
+
+test "a value that only looks quoted is taken whole" {
+  expect secret_in(`password={cipher}ab`) == `{cipher}ab`
+  expect secret_in(`with password="a b`) == `"a b`
+}
+
+test "other text has no secret" {
+  expect secret_in(
+    each("PWD=/home", "user=ann", "password=", "password= host=db", "password == a", "=")
+  ) is none
+}

@@ -1,0 +1,37 @@
+// Reads a quoted value in free text, where nothing says how a quote inside it would be escaped.
+import ./escapes { Escaping, Span }
+
+pub data Quoted { value: Span, escaping: Escaping }
+
+const followers = ascii_set(" \t\r\n;,:&)]}>\"'")
+
+// `at` is the opening quote or brace. Of the two ways to escape a quote, this takes the one that
+// leaves the value ending at a delimiter, and asks `prefers_backslash` if both do.
+pub fn read_quoted(text: [u8], at: Int, prefers_backslash: fn() -> Bool) -> Quoted? {
+  if text[at] == '{' { return read_with(text, at, '}', :doubled('}')) }
+
+  doubled = read_with(text, at, text[at], :doubled(text[at]))
+  backslashed = read_with(text, at, text[at], :backslash) else return doubled
+  has_backslash = text[backslashed.value.start..backslashed.value.end].has('\\')
+  if doubled is none or (has_backslash and prefers_backslash()) { backslashed } else { doubled }
+}
+
+fn read_with(text: [u8], at: Int, quote: u8, escaping: Escaping) -> Quoted? {
+  var end = at + 1
+  loop {
+    byte = try text.get(end)
+    is_escape = if escaping is :backslash {
+      byte == '\\'
+    } else {
+      byte == quote and text.get(end + 1) == quote
+    }
+
+    if byte == quote and not is_escape { break }
+    end += if is_escape { 2 } else { 1 }
+  }
+
+  after = text[end + 1..]
+  is_delimited =
+    after.is_empty() or after.starts_with("/>") or (followers.has(after[0]) and after[0] != quote)
+  if is_delimited { Quoted { value: Span { start: at + 1, end }, escaping } } else { none }
+}
