@@ -51,9 +51,7 @@ pub fn assignment_at(text: [u8], at: Int, floor: Int, is_listed: fn(Span) -> Boo
   // A quote that's never closed is what's left of a text that was cut short.
   is_cut_short = opener is '"' | '\'' and not text[start + 1..].has(opener)
   dialect: Dialect = if is_cut_short { :line } else { dialect_of(text, names, name, start) }
-  if start > at + 1 and (dialect is :query or starts_with_name(text[start..], is_phrase: false)) {
-    return none
-  }
+  if start > at + 1 and starts_with_name(text[start..], is_phrase: false) { return none }
 
   value = Span { start, end: start + value_size(text[start..], dialect) }
   Field {
@@ -82,20 +80,25 @@ pub fn run_start(text: [u8], floor: Int, end: Int, accepts: fn(u8) -> Bool) -> I
 
 // Outside a list with semicolons, PWD is a shell's working folder.
 fn kind_of(word: [u8], dialect: fn() -> Dialect) -> Kind {
-  name = word.trim_start_chars("-")
-  is_password = name.equals_no_case_ascii("password")
-    or (name.equals_no_case_ascii("pwd") and dialect() is :semicolons | :query)
+  is_password = word.ends_with_no_case_ascii("password")
+    or (word.equals_no_case_ascii("pwd") and dialect() is :semicolons | :query)
   if is_password { :password } else { :setting }
 }
 
 fn dialect_of(text: [u8], names: Candidates, name: Span, value_start: Int) -> Dialect {
-  if text.get(names.word.start - 1) is some('?' | '&' | '#') { return :query }
+  is_tight = value_start == names.word.end + 1
+  if is_tight and text.get(names.word.start - 1) is some('?' | '&' | '#') { return :query }
   if text[names.word.start] == '-' { return :words }
 
   before = text.get(run_start(text, 0, names.phrase.start, byte => spaces.has(byte)) - 1)
+  line = first_line(text[value_start..])
   if before is some('=') and names.phrase != names.word { return :words }
-  if before is some(';') or continues_with_semicolon(first_line(text[value_start..])) {
-    return :semicolons
+  if before is some(';') or continues_with_semicolon(line) { return :semicolons }
+
+  // A form's first parameter only shows what it is by the one that follows.
+  if line[line.find_in_or_end(query_ends)..].strip_prefix("&") is some(rest)
+      and starts_with_name(rest, is_phrase: false) {
+    return :query
   }
 
   if name == names.phrase and before is none | some('\r' | '\n' | ',') { :line } else { :words }

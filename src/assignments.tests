@@ -18,8 +18,9 @@ fn secret_in(text: Str) -> Text? {
 }
 
 test "a query's value is decoded, and ends at the next parameter" {
-  expect secret_in(each("h?token=a%20b", "h?x=1&token=a+b&y=2", "h?pwd=a+b#top", "h#token=a+b c"))
-    == "a b"
+  expect secret_in(
+    each("h?token=a%20b", "h?x=1&token=a+b&y=2", "h?pwd=a+b#top", "h#token=a+b c", "token=a+b&y=2")
+  ) == "a b"
 }
 
 test "a value between semicolons may have spaces" {
@@ -67,6 +68,12 @@ test "a quoted value is unescaped as its dialect would" {
 test "a value that only looks quoted is taken whole" {
   expect secret_in(`password={cipher}ab`) == `{cipher}ab`
   expect secret_in(`with password="a b`) == `"a b`
+}
+
+test "any name that ends in password is a secret" {
+  expect secret_in(
+    each("PGPASSWORD=ab", "h?sslPassword=ab", "java -Ddb.password=ab", "#password = ab")
+  ) == "ab"
 }
 
 test "other text has no secret" {
