@@ -6,19 +6,14 @@ import ./fields { Field }
 const address_ends = ascii_set(" \t\r\n")
 const host_ends = ascii_set("/?#\" \t\r\n")
 const list_separators = ascii_set(",;")
+const quotes = ascii_set("\"'")
 const digits = ascii_set("0123456789")
 
-// Returns the credentials of an address whose marker, such as "://", is at `at`. Nothing before
-// `floor` is taken.
-pub fn credentials_at(text: [u8], at: Int, floor: Int) -> List<Field> {
-  rest = text[at..]
-  if rest.starts_with("://") { return url_credentials(text, at + "://".size) }
-  if rest.starts_with(":thin:") { return oracle_credentials(text, at + ":thin:".size) }
-  if rest.starts_with("@tcp(") or rest.starts_with("@unix(") {
-    return mysql_credentials(text, at, floor)
-  }
-
-  []
+// Returns the credentials that begin at `at`, or just after a marker there, such as "://".
+pub fn credentials_at(text: [u8], at: Int) -> List<Field> {
+  if text[at..].starts_with("://") { return url_credentials(text, at + "://".size) }
+  if text[at..].starts_with(":thin:") { return oracle_credentials(text, at + ":thin:".size) }
+  if at == 0 or address_ends.has(text[at - 1]) { mysql_credentials(text, at) } else { [] }
 }
 
 // scheme://user:password@host
@@ -59,9 +54,15 @@ fn oracle_credentials(text: [u8], start: Int) -> List<Field> {
 }
 
 // user:password@tcp(host)
-fn mysql_credentials(text: [u8], end: Int, floor: Int) -> List<Field> {
-  start = floor + (text[floor..end].find_last_where(byte => address_ends.has(byte)) else -1) + 1
-  split_credentials(text, Span { start, end }, ':', :verbatim)
+fn mysql_credentials(text: [u8], start: Int) -> List<Field> {
+  address = text[start..start + text[start..].find_in_or_end(address_ends)]
+  size = address.find_bytes("@tcp(") else address.find_bytes("@unix(") else return []
+
+  // The address may begin further on, inside quotes or after a scheme.
+  (user, password) = address[..size].cut(':')
+  if user.find_in(quotes) is not none or password?.starts_with("//") == true { return [] }
+
+  split_credentials(text, Span { start, end: start + size }, ':', :verbatim)
 }
 
 fn split_credentials(text: [u8], span: Span, separator: u8, escaping: Escaping) -> List<Field> {

@@ -1,7 +1,7 @@
 // Returns the first user and password in the text, as they're written.
 fn credentials(text: Str) -> List<Text> {
   for at in 0..text.size {
-    found = credentials_at(text, at, 0)
+    found = credentials_at(text, at)
     if found.size > 0 {
       return found.map(field => copy text[field.value.start..field.value.end])
     }

@@ -110,7 +110,7 @@ fn continues_with_semicolon(line: [u8]) -> Bool {
     .any(part => part.trim().is_empty() or starts_with_name(part.trim_start(), is_phrase: true))
 }
 
-fn first_line(text: [u8]) -> [u8] { text[..text.find_in_or_end(line_breaks)] }
+pub fn first_line(text: [u8]) -> [u8] { text[..text.find_in_or_end(line_breaks)] }
 
 fn starts_with_name(text: [u8], is_phrase: Bool) -> Bool {
   size = text.find_where(byte => not is_word_byte(byte) and not (is_phrase and byte == ' '))

@@ -6,7 +6,10 @@ pub type Name =
   | implied(Text)  // by the field's position, as the password of an address is
 
 pub type Kind =
-  | password  // a secret, whatever the list says
-  | setting   // a secret if the list matches its name
+  | password   // a secret, whatever the list says
+  | setting    // a secret if the list matches its name
+  | member     // a secret if its place is sensitive, as a string in a document is
+  | number     // a member that needs quotes if it's changed
+  | container  // never a secret itself, but opened for those inside it
 
 pub data Field { name: Name, value: Span, escaping: Escaping, kind: Kind }

@@ -4,19 +4,29 @@ import ./addresses
 import ./assignments
 import ./escapes { Span }
 import ./fields { Field }
+import ./members
 
 // Returns fields that are in order and don't overlap. `is_listed` is asked about names.
 pub fn find_fields(text: [u8], is_listed: fn(Span) -> Bool) -> List<Field> {
   var found = List<Field>(), at = 0
   while at < text.size {
     floor = found.last()?.value.end else 0
-    if text[at] is ':' | '@' { found += addresses.credentials_at(text, at, floor) }
-    if text[at] == '=' and assignments.assignment_at(text, at, floor, is_listed) is some(field) {
-      found.push(field)
-    }
-
+    found += fields_at(text, at, floor, is_listed)
     at = max(at + 1, found.last()?.value.end else 0)
   }
 
   found
+}
+
+fn fields_at(text: [u8], at: Int, floor: Int, is_listed: fn(Span) -> Bool) -> List<Field> {
+  credentials = addresses.credentials_at(text, at)
+  if not credentials.is_empty() { return credentials }
+
+  field = match text[at] {
+    '=' => assignments.assignment_at(text, at, floor, is_listed)
+    ':' => members.member_at(text, at, floor, is_listed)
+    else => none
+  }
+
+  if field is some(one) { [one] } else { [] }
 }

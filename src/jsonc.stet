@@ -39,6 +39,13 @@ pub fn read_document(text: [u8]) -> List<Token> {
   reader.tokens
 }
 
+// Returns the size of the value that a text begins with.
+pub fn value_size(text: [u8]) -> Int {
+  var reader = Reader { text, at: 0 }
+  reader.read_value()
+  reader.at
+}
+
 // This keeps its own stack, so that nesting has no limit.
 fn Reader.read_value(edit self) {
   var open = List<Container>()

@@ -1,5 +1,6 @@
 // Takes the settings apart into the pieces of text that can hold a secret, and says which are one.
 import ./escapes { Escaping, Span, View }
+import ./fields { Field }
 import ./free_text
 import ./jsonc { Token }
 import ./places { Places }
@@ -112,22 +113,32 @@ fn field_pieces(holder: Piece, edit all_places: Places) -> List<Piece> {
     name => all_places.is_listed(holder.place, holder.name_at(name)),
   )
   for field in found {
-    place = match field.name {
-      :written(span) =>
-        all_places.add_setting(holder.place, :name(holder.view.in_file(span)), holder.name_at(span))
-      :implied(name) => all_places.add_setting(holder.place, :implied(name), name)
-    }
-
-    var value = holder.cut_out(field.value, field.escaping, place)
+    var value =
+      holder.cut_out(field.value, field.escaping, add_place(holder, field, edit all_places))
+    value.is_number = field.kind is :number
     value.is_secret = not value.view.bytes.is_empty() and match field.kind {
       :password => true
-      :setting => all_places.is_sensitive(place)
+      :setting | :member | :number => all_places.is_sensitive(value.place)
+      :container => false
     }
 
     pieces.push(value)
   }
 
   pieces
+}
+
+fn add_place(holder: Piece, field: Field, edit all_places: Places) -> Int {
+  (step, name): (places.Step, List<u8>) = match field.name {
+    :written(span) => (:name(holder.view.in_file(span)), holder.name_at(span))
+    :implied(word) => (:implied(word), copy word.bytes)
+  }
+
+  if field.kind is :password | :setting {
+    all_places.add_setting(holder.place, step, name)
+  } else {
+    all_places.add(holder.place, step, name)
+  }
 }
 
 // A name may be escaped, or be an option with dashes in front.

@@ -124,3 +124,21 @@ test "only the password of a sensitive connection string is followed" {
   expect scrubbed(`{"dsn": "Server=db;Name='ann';Password=zq", "a": "db ann zq"}`, "dsn")
     == `{"dsn": "<1>", "a": "db ann <2>"}`
 }
+
+test "a setting that's been commented out is still a secret" {
+  expect scrubbed(`{/* "password": "z\"q", */ "a": "z\"q"} // password: y q`)
+    == `{/* "password": "<1>", */ "a": "<1>"} // password: <2>`
+  expect scrubbed(`{"password": {/* "old": 77, "on": true */}}`)
+    == `{"password": {/* "old": "<1>", "on": true */}}`
+}
+
+test "members are found in text that isn't valid JSON" {
+  expect scrubbed(json.quote(`sent {"db": {"k": ["zq"]}, 'k' : 'x', db.k: "yq"} twice`), "db.k")
+    == json.quote(`sent {"db": {"k": ["<1>"]}, 'k' : 'x', db.k: "<2>"} twice`)
+  expect scrubbed(json.quote(`{"a": {"dsn":"u:yq@tcp(h)","password": "z q`))
+    == json.quote(`{"a": {"dsn":"u:<1>@tcp(h)","password": "<2>`)
+}
+
+test "a MySQL password may look like a member" {
+  expect scrubbed(`"ann:z:'q',@tcp(db)/app"`) == `"ann:<1>@tcp(db)/app"`
+}

@@ -1,0 +1,70 @@
+// Reads a `"name": value` member outside a valid document, as in a setting that's been commented
+// out, a command line, or JSON that was cut short.
+import ./assignments { first_line, is_word_byte, run_start }
+import ./escapes { Escaping, Span }
+import ./fields { Field, Kind }
+import ./jsonc
+import ./quotes
+
+const spaces = ascii_set(" \t")
+const bare_value_ends = ascii_set(",]} \t\r\n")
+
+// Returns the member whose colon is at `at`. Nothing before `floor` is taken.
+pub fn member_at(text: [u8], at: Int, floor: Int, is_listed: fn(Span) -> Bool) -> Field? {
+  name_end = run_start(text, floor, at, byte => spaces.has(byte))
+  quoted_name = quoted_name_before(text, name_end, floor)
+  name = quoted_name
+    else Span { start: run_start(text, floor, name_end, is_word_byte), end: name_end }
+  if name.start == name.end { return none }
+
+  start = text.skip(at + 1, spaces)
+  opener = try text.get(start)
+  if opener is '{' | '[' {
+    size = jsonc.value_size(text[start..]) catch jsonc.SyntaxError(_) { return none }
+    return member(name, start, size, :verbatim, :container)
+  }
+
+  if opener is '"' | '\'' {
+    if quotes.read_quoted(text, start, () => true) is some(quoted) {
+      return Field {
+        name: :written(name),
+        value: quoted.value,
+        escaping: quoted.escaping,
+        kind: :member,
+      }
+    }
+
+    // The string was cut short.
+    if not is_listed(name) { return none }
+    return member(name, start + 1, first_line(text[start + 1..]).size, :backslash, :member)
+  }
+
+  // A bare name and a bare value are only a setting in the form "Name: value", as in a header.
+  if quoted_name is none and (start == at + 1 or not is_listed(name)) { return none }
+
+  rest = text[start..]
+  value = if quoted_name is none {
+    first_line(rest).trim_end()
+  } else {
+    rest[..rest.find_in_or_end(bare_value_ends)]
+  }
+
+  if ["true", "false", "null"].any(literal => value.equals_no_case_ascii(literal)) { return none }
+
+  is_number = quoted_name is not none and value.to_float() is not none
+  if not is_number and not is_listed(name) { return none }
+
+  member(name, start, value.size, :verbatim, if is_number { :number } else { :member })
+}
+
+fn member(name: Span, start: Int, size: Int, escaping: Escaping, kind: Kind) -> Field {
+  Field { name: :written(name), value: Span { start, end: start + size }, escaping, kind }
+}
+
+fn quoted_name_before(text: [u8], end: Int, floor: Int) -> Span? {
+  quote = try text[floor..end].last()
+  if quote is not ('"' | '\'') { return none }
+
+  start = run_start(text, floor, end - 1, byte => byte != quote and byte >= ' ')
+  if start > floor and text[start - 1] == quote { Span { start, end: end - 1 } } else { none }
+}
