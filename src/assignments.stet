@@ -32,6 +32,8 @@ pub fn assignment_at(text: [u8], at: Int, floor: Int, is_listed: fn(Span) -> Boo
   kind = kind_of(text[names.word.start..names.word.end], () => dialect_of(text, names, name, start))
   is_secret = kind is :password or is_listed(name)
   opener = try text.get(start)
+  if is_overescaped(text[start..]) { return none }
+
   if opener is '"' | '\'' or (opener == '{' and is_secret) {
     // A shell's single quotes have no escapes. For a secret it's safe to assume that they do,
     // because its copies are found whether or not they're escaped.
@@ -60,6 +62,12 @@ pub fn assignment_at(text: [u8], at: Int, floor: Int, is_listed: fn(Span) -> Boo
     escaping: if dialect is :query { :form } else { :verbatim },
     kind,
   }
+}
+
+// A value in escaped quotes is read once the passage around it has been unescaped.
+fn is_overescaped(value: [u8]) -> Bool {
+  after = value.trim_start_chars(`\`)
+  (value.size - after.size) % 2 == 1 and after.starts_with("\"") and after.contains(`\"`)
 }
 
 pub fn is_word_byte(byte: u8) -> Bool { byte >= 0x80 or word_bytes.has(byte) }

@@ -4,6 +4,7 @@ import ./escapes { Escaping, Span }
 pub type Name =
   | written(Span)
   | implied(Text)  // by the field's position, as the password of an address is
+  | unnamed
 
 pub type Kind =
   | password   // a secret, whatever the list says

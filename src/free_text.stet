@@ -5,6 +5,7 @@ import ./assignments
 import ./escapes { Span }
 import ./fields { Field }
 import ./members
+import ./passages
 
 // Returns fields that are in order and don't overlap. `is_listed` is asked about names.
 pub fn find_fields(text: [u8], is_listed: fn(Span) -> Bool) -> List<Field> {
@@ -25,6 +26,9 @@ fn fields_at(text: [u8], at: Int, floor: Int, is_listed: fn(Span) -> Bool) -> Li
   field = match text[at] {
     '=' => assignments.assignment_at(text, at, floor, is_listed)
     ':' => members.member_at(text, at, floor, is_listed)
+    '"' | '\'' => passages.quoted_at(text, at)
+    '\\' => passages.overescaped_at(text, at, floor)
+    '%' => passages.encoded_at(text, at, floor)
     else => none
   }
 

@@ -132,6 +132,7 @@ fn add_place(holder: Piece, field: Field, edit all_places: Places) -> Int {
   (step, name): (places.Step, List<u8>) = match field.name {
     :written(span) => (:name(holder.view.in_file(span)), holder.name_at(span))
     :implied(word) => (:implied(word), copy word.bytes)
+    :unnamed => return holder.place
   }
 
   if field.kind is :password | :setting {

@@ -57,8 +57,9 @@ fn find_copies(outline: Outline, finder: Finder) -> List<Hit> {
     piece = outline.pieces[index]
     var found = finder.find_plain(piece.view, piece.view.whole())
 
-    // A document's escapes are all inside its own pieces.
-    if not piece.is_document { found += finder.find_escaped(piece.view) }
+    if needs_decoding(piece, outline.pieces[piece.holder]) {
+      found += finder.find_escaped(piece.view)
+    }
 
     // The file isn't searched as a whole, because its punctuation has to stay.
     if piece.holder == pieces.file {
@@ -69,6 +70,12 @@ fn find_copies(outline: Outline, finder: Finder) -> List<Hit> {
   }
 
   hits
+}
+
+// A document's escapes are all inside its own pieces. Any other text is searched through all its
+// decodings, which covers the pieces inside it too, unless they had their quotes doubled.
+fn needs_decoding(piece: Piece, holder: Piece) -> Bool {
+  not piece.is_document and (holder.is_document or piece.escaping is :doubled(_))
 }
 
 // Makes a hit that takes whole escapes, since half of one would leave its string invalid.

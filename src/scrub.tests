@@ -142,3 +142,20 @@ test "members are found in text that isn't valid JSON" {
 test "a MySQL password may look like a member" {
   expect scrubbed(`"ann:z:'q',@tcp(db)/app"`) == `"ann:<1>@tcp(db)/app"`
 }
+
+test "a quoted passage in a command line is opened" {
+  expect scrubbed(
+    json.quote(`psql "host=h password=zq" -c zq; curl -d "{\"password\": \"y\\\"q\"}"`)
+  ) == json.quote(`psql "host=h password=<1>" -c <1>; curl -d "{\"password\": \"<2>\"}"`)
+}
+
+test "JSON that's been escaped too often is opened" {
+  expect scrubbed(json.quote(`{\\\"password\\\": \\\"zq\\\"} zq`))
+    == json.quote(`{\\\"password\\\": \\\"<1>\\\"} <1>`)
+  expect scrubbed(json.quote(`run password=\"z q\" now`)) == json.quote(`run password=\"<1>\" now`)
+}
+
+test "a document or an address that's percent-encoded is opened, and stays valid" {
+  expect scrubbed(`["h?a=%7B%22password%22%3A+77%7D&b=pg%253A%252F%252Fu%253Azq%2540h", "zq"]`)
+    == `["h?a=%7B%22password%22%3A+%22<1>%22%7D&b=pg%253A%252F%252Fu%253A<2>%2540h", "<2>"]`
+}

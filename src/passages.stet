@@ -1,0 +1,62 @@
+// Finds quoted or encoded passages that have no name. They're opened in case they hold settings.
+import ./assignments { run_start }
+import ./escapes { Escaping, Span }
+import ./fields { Field }
+import ./quotes
+
+const blanks = ascii_set(" \t\r\n")
+const before_quotes = ascii_set(" \t\r\n([\{,")
+const encoded_ends = ascii_set("&=?#;\"' \t\r\n")
+
+// "Server=db;Password=a", among other words
+pub fn quoted_at(text: [u8], at: Int) -> Field? {
+  if at > 0 and not before_quotes.has(text[at - 1]) { return none }
+
+  quoted = try quotes.read_quoted(text, at, () => text[at] == '"')
+  is_member_name = text.get(text.skip(quoted.value.end + 1, blanks)) is some(':')
+  if is_member_name { none } else { passage(quoted.value, quoted.escaping) }
+}
+
+// {\"password\": \"a\"}, which has been escaped once more than its surroundings
+pub fn overescaped_at(text: [u8], at: Int, floor: Int) -> Field? {
+  if not text[at..].starts_with(`\"`) { return none }
+
+  var end = run_start(text, floor, at, byte => byte == '\\')
+  start = run_start(text, floor, end, byte => byte != '"' and byte != '\n')
+  while end < text.size and text[end] != '"' {
+    end += if text[end] == '\\' { 2 } else { 1 }
+  }
+
+  if end <= at + 1 {
+    none
+  } else {
+    passage(Span { start, end: min(end, text.size) }, :backslash)
+  }
+}
+
+// %7B%22password%22%3A%22a%22%7D, or an address that's a parameter of another
+pub fn encoded_at(text: [u8], at: Int, floor: Int) -> Field? {
+  if not starts_with_encoded_punctuation(text[at..]) { return none }
+
+  var end = at
+  while end < text.size and not encoded_ends.has(text[end]) and not text[end..].starts_with("://") {
+    end += 1
+  }
+
+  // A parameter's name is left for its assignment.
+  if text.get(end) is some('=') and not text[at..].starts_with("%22") { return none }
+
+  start = run_start(text, floor, at, byte => not encoded_ends.has(byte))
+  passage(Span { start, end }, :form)
+}
+
+// Returns whether a quote, a colon or an equals sign comes next, encoded any number of times.
+fn starts_with_encoded_punctuation(text: [u8]) -> Bool {
+  var code = text.strip_prefix("%") else return false
+  while code.strip_prefix("25") is some(rest) { code = rest }
+  ["22", "3A", "3D"].any(punctuation => code.starts_with_no_case_ascii(punctuation))
+}
+
+fn passage(value: Span, escaping: Escaping) -> Field {
+  Field { name: :unnamed, value, escaping, kind: :container }
+}
