@@ -13,10 +13,11 @@ data Options {
   file: cli.FileOrDash,  // the settings, or - for standard input
   list: cli.File,        // the sensitive key names and paths, one on each line
   out: cli.File?,        // where to write the scrubbed settings, in place of standard output
+  report: cli.File?,     // where to write the report, in place of standard error
 }
 
 Options is cli.Cli {
-  file as "FILE", list as "-l --list LIST", out as "-o --out OUT"
+  file as "FILE", list as "-l --list LIST", out as "-o --out OUT", report as "-r --report REPORT"
 }
 
 table Cause    | exit_code: u8 {
@@ -35,15 +36,37 @@ fn run(options: Options) {
   io.save_or_print(options.out?.path(), add => add(scrubbed.settings)) catch e {
     fail Failure { cause: :write_failed, message: "can't write the settings: {e}" }
   }
+
+  // Two spellings of one new file can only be told apart now that it exists.
+  refuse_overwriting(options)
+  write_report(options.report, scrubbed.report)
+}
+
+fn write_report(file: cli.File?, report: [u8]) {
+  if file is some(named) {
+    io.save_or_print(named.path(), add => add(report)) catch e {
+      fail Failure { cause: :write_failed, message: "can't write the report: {e}" }
+    }
+  } else if Stderr.write(report) is not :done {
+    fail Failure { cause: :write_failed, message: "can't write the report" }
+  }
 }
 
 fn refuse_overwriting(options: Options) {
-  out = options.out else return
-  if is_same_file(out, options.list)
-      or (options.file.file() is some(file) and is_same_file(out, file)) {
+  if options.out is some(out) { refuse_if_input(out, options) }
+  report = options.report else return
+  refuse_if_input(report, options)
+  if options.out is some(out) and (out.text() == report.text() or is_same_file(out, report)) {
+    fail Failure { cause: :bad_request, message: "--out and --report are the same file" }
+  }
+}
+
+fn refuse_if_input(output: cli.File, options: Options) {
+  if is_same_file(output, options.list)
+      or (options.file.file() is some(file) and is_same_file(output, file)) {
     fail Failure {
       cause: :bad_request,
-      message: "{out.text()} is an input, so it can't be an output",
+      message: "{output.text()} is an input, so it can't be an output",
     }
   }
 }

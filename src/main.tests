@@ -4,6 +4,8 @@ import server/scenarios { CommandResult, check_all_or_nothing, read_file, run_co
 const settings = `{"password": "hunter2"}`
 const scrubbed = `{"password": "__SECRET_1__"}`
 
+const report = "line 1: __SECRET_1__ at $.password (identified)\n1 replacement\n"
+
 fn with_tool(scene: fn()) {
   scenarios.run(main, autostart: false, files: [("in", settings), ("list", "password\n")], scene)
 }
@@ -14,9 +16,9 @@ fn refusal(exit_code: Int, message: Str) -> CommandResult {
 
 test "reads a file or standard input, and writes a file or standard output" with scenarios {
   with_tool(() => {
-    expect run_command("in -l list") == CommandResult { stdout: scrubbed }
-    expect run_command("- -l list -o out", input: settings) == CommandResult {}
-    expect read_file("out") == scrubbed
+    expect run_command("in -l list") == CommandResult { stdout: scrubbed, stderr: report }
+    expect run_command("- -l list -o out -r report", input: settings) == CommandResult {}
+    expect read_file("out") == scrubbed and read_file("report") == report
   })
 }
 
@@ -45,15 +47,23 @@ test "a missing file or an unusable list is refused" with scenarios {
 test "an input is never overwritten" with scenarios {
   with_tool(() => {
     name = each("in", "./in", "list")
-    expect run_command("in -l list -o {name}")
+    expect run_command("in -l list {each("-o", "-r")} {name}")
       == refusal(2, "{name} is an input, so it can't be an output")
     expect read_file("in") == settings and read_file("list") == "password\n"
   })
 }
 
+test "the report never overwrites the scrubbed settings" with scenarios {
+  with_tool(() => {
+    expect run_command("in -l list -o out -r {each("out", "./out")}")
+      == refusal(2, "--out and --report are the same file")
+    expect read_file("out") != report
+  })
+}
+
 test "an output that can't be written is reported" with scenarios {
   with_tool(() => {
-    expect run_command("in -l list -o nowhere/out").exit_code == 3
+    expect run_command("in -l list {each("-o", "-r")} nowhere/out").exit_code == 3
   })
 }
 

@@ -6,10 +6,18 @@ import ./jsonc { Token }
 import ./places { Places }
 import ./sensitive { Rules }
 
+// What a piece is part of, and how the report relates that to its path.
+pub table Role | preposition: Str {
+  value        | "at"
+  key          | "in the key"
+  comment      | "in a comment at"
+}
+
 pub data Piece {
   view: View,
   escaping: Escaping,  // what was undone to get this piece from the one that holds it
   place: Int,
+  role: Role = :value,
   is_document: Bool = false,
   is_secret: Bool = false,
   is_number: Bool = false,
@@ -70,10 +78,11 @@ fn document_pieces(document: Piece, tokens: [Token], edit all_places: Places) ->
     around = open.last()?.place else document.place
     match token.kind {
       :close => open.pop()
-      :comment => pieces.push(document.cut_out(span, :verbatim, around))
+      :comment => pieces.push(Piece { ..document.cut_out(span, :verbatim, around), role: :comment })
       :key => {
         var key = document.cut_out(span, :backslash, around)
         key.place = all_places.add(around, :name(key.span()), key.view.bytes)
+        key.role = :key
         open[open.size - 1].member = key.place
         pieces.push(key)
       }
@@ -148,7 +157,7 @@ fn Piece.name_at(self, span: Span) -> List<u8> {
 }
 
 fn Piece.cut_out(self, span: Span, escaping: Escaping, place: Int) -> Piece {
-  Piece { view: @view.decode(span, escaping), escaping, place }
+  Piece { view: @view.decode(span, escaping), escaping, place, role: @role }
 }
 
 // Returns the index of the innermost piece that holds all of a span, starting from one that does.

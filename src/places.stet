@@ -39,3 +39,21 @@ pub fn Places.is_sensitive(self, place: Int) -> Bool { @places[place].is_sensiti
 pub fn Places.is_listed(self, outer: Int, name: [u8]) -> Bool {
   @rules.enter(@places[outer].progress, name).is_match()
 }
+
+// Returns the steps from the top of the file to a place.
+pub fn Places.steps_to(self, place: Int) -> List<Step> {
+  var steps: List<Step> = [@places[place].step], current = place
+  while current != top {
+    current = @places[current].outer
+    steps.push(@places[current].step)
+  }
+
+  steps.reversed()
+}
+
+// Returns the lines of the list that matched nowhere.
+pub fn Places.unmatched_lines(self) -> List<Int> {
+  var matched = Set<Int>()
+  for place in @places { matched.extend(place.progress.matched_lines) }
+  @rules.lines().filter(line => not matched.has(line))
+}

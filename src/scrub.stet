@@ -3,9 +3,10 @@ import ./copies { Finder, Occurrence }
 import ./edits { Edit, Hit }
 import ./pieces { Outline, Piece }
 import ./placeholders
+import ./report { Replacements }
 import ./sensitive { Rules }
 
-pub data Scrubbed { settings: List<u8> }
+pub data Scrubbed { settings: List<u8>, report: List<u8> }
 
 pub fn scrub(settings: [u8], take rules: Rules) -> Scrubbed {
   outline = pieces.outline(settings, rules)
@@ -18,7 +19,10 @@ pub fn scrub(settings: [u8], take rules: Rules) -> Scrubbed {
     outline.pieces.map(piece => piece.view.bytes[..]),
   )
 
-  Scrubbed { settings: edits.apply(settings, edits_for(hits, names, outline)) }
+  Scrubbed {
+    settings: edits.apply(settings, edits_for(hits, names, outline)),
+    report: report.write(Replacements { settings, hits, placeholders: names }, outline, secrets),
+  }
 }
 
 // Returns the different secrets, and a hit for each piece that is one.

@@ -1,0 +1,39 @@
+import ./scrub
+import ./sensitive
+
+fn report_of(settings: Str, list: Str = "password") -> List<Text> {
+  scrub.scrub(settings, sensitive.parse(list)).report.utf8_lossy().lines().map(line => copy line)
+}
+
+test "each replacement has a line, a path and a reason" {
+  settings = [
+    `{"a": [1, "{\"password\": \"zq\"}"],`,
+    ` "b": {"url": "pg://u:yq@h?x=zq" /* yq */}}`,
+  ].join("\n")
+  expect report_of(settings, "password\n# unused\ntoken") == [
+    "line 1: __SECRET_1__ at $.a[1].password (identified)",
+    "line 2: __SECRET_2__ at $.b.url.password (identified)",
+    "line 2: __SECRET_1__ at $.b.url (copy)",
+    "line 2: __SECRET_2__ in a comment at $.b (copy)",
+    "4 replacements",
+    "nothing matched line 3 of the list",
+  ]
+}
+
+test "a secret in a key doesn't reach a path, even escaped" {
+  expect report_of(`{"x\u007a%71y": {"password": "zq"}}`)[..2] == [
+    "line 1: __SECRET_1__ in the key $.x__SECRET_1__y (copy)",
+    "line 1: __SECRET_1__ at $.x__SECRET_1__y.password (identified)",
+  ]
+}
+
+test "lines are those of the scrubbed file" {
+  expect report_of("/* z\nq */\n\{\"password\": \"z\\nq\"}")[1].starts_with("line 2:")
+}
+
+test "a secret that the report would spell by chance is masked" {
+  expect report_of(`{"a": {"password": ["a.pass", "line"]}}`)[0]
+    == "*** 1: __SECRET_1__ at $.***word[0] (identified)"
+  expect without_secrets("abc".bytes, [copy "b".bytes, copy "a*".bytes, copy "*".bytes]).utf8()
+    == "c"
+}
