@@ -2,8 +2,8 @@
 
 ## Open questions
 - **Should copies in keys and comments be replaced?** SPEC.md only says "in a value". They are, since
-  a secret leaks just as well from there. A key that the list matches, and that spells out one of the
-  list's own names, is kept, so `"password": "password"` keeps its key.
+  a secret leaks just as well from there. But a key of the file itself that's just one of the list's
+  names is kept, so `"password": "password"` keeps its key.
 - **Should a very short secret be replaced inside other words?** SPEC.md says "wherever it occurs", so
   it is. A secret such as `1` makes the result hard to read, but nothing leaks.
 

@@ -59,6 +59,8 @@ fn find_copies(outline: Outline, finder: Finder) -> List<Hit> {
   var hits = List<Hit>()
   for index in reverse 1..outline.pieces.size {
     piece = outline.pieces[index]
+    if is_listed_key(piece, outline.places.rules) { continue }
+
     var found = finder.find_plain(piece.view, piece.view.whole())
 
     if needs_decoding(piece, outline.pieces[piece.holder]) {
@@ -74,6 +76,11 @@ fn find_copies(outline: Outline, finder: Finder) -> List<Hit> {
   }
 
   hits
+}
+
+// Replacing the key of `"password": "password"` would hide the setting and give away its value.
+fn is_listed_key(piece: Piece, rules: Rules) -> Bool {
+  piece.role is :key and piece.holder == pieces.file and rules.has_name(piece.view.bytes)
 }
 
 // A document's escapes are all inside its own pieces. Any other text is searched through all its

@@ -159,3 +159,8 @@ test "a document or an address that's percent-encoded is opened, and stays valid
   expect scrubbed(`["h?a=%7B%22password%22%3A+77%7D&b=pg%253A%252F%252Fu%253Azq%2540h", "zq"]`)
     == `["h?a=%7B%22password%22%3A+%22<1>%22%7D&b=pg%253A%252F%252Fu%253A<2>%2540h", "<2>"]`
 }
+
+test "a key that the list spells out is kept, even if a secret is part of it" {
+  expect scrubbed(`{"Password": "word", "a": "Password"}`, each("password", "*password*"))
+    == `{"Password": "<1>", "a": "Pass<1>"}`
+}

@@ -69,6 +69,12 @@ fn split_steps(name: Str) -> List<Text> {
 
 pub fn Rules.lines(self) -> List<Int> { @rules.map(rule => rule.line) }
 
+// Returns whether a key is just one of the names that the list spells out, stars aside.
+pub fn Rules.has_name(self, key: [u8]) -> Bool {
+  name = unicode.lower(key.utf8_lossy())
+  @rules.any(rule => rule.steps.any(step => step.trim_chars("*") == name))
+}
+
 // Returns the progress at the top of the file.
 pub fn Rules.start(self) -> Progress {
   var partials = List<Partial>()
