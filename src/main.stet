@@ -32,7 +32,7 @@ data Failure { cause: Cause, message: Text }
 fn run(options: Options) {
   refuse_overwriting(options)
   rules = read_rules(options.list)
-  scrubbed = scrub_settings(read_settings(options.file), rules)
+  scrubbed = scrub_settings(read_settings(options), rules)
   io.save_or_print(options.out?.path(), add => add(scrubbed.settings)) catch e {
     fail Failure { cause: :write_failed, message: "can't write the settings: {e}" }
   }
@@ -64,11 +64,12 @@ fn refuse_overwriting(options: Options) {
 fn refuse_if_input(output: cli.File, options: Options) {
   if is_same_file(output, options.list)
       or (options.file.file() is some(file) and is_same_file(output, file)) {
-    fail Failure {
-      cause: :bad_request,
-      message: "{output.text()} is an input, so it can't be an output",
-    }
+    fail output_is_input(output)
   }
+}
+
+fn output_is_input(output: cli.File) -> Failure {
+  Failure { cause: :bad_request, message: "{output.text()} is an input, so it can't be an output" }
 }
 
 fn is_same_file(first: cli.File, second: cli.File) -> Bool {
@@ -89,12 +90,27 @@ fn read_rules(list: cli.File) -> sensitive.Rules {
   }
 }
 
-fn read_settings(file: cli.FileOrDash) -> Text {
-  bytes = io.reader_or_stdin(file.path()).read_all() catch e {
+fn read_settings(options: Options) -> Text {
+  bytes = read_input(options) catch io.Error(e) {
     fail Failure { cause: :bad_request, message: "{e}" }
   }
 
   bytes.into_text() else fail Failure { cause: :bad_settings, message: "the settings aren't UTF-8" }
+}
+
+fn read_input(options: Options) -> List<u8> {
+  if options.file.path() is some(path) { return io.reader(path).read_all() }
+
+  redirected = io.open_stdin() else return io.read_stdin()
+  for output in [options.out, options.report] {
+    if output is some(file)
+        and io.stat(file.path()) is some(stat)
+        and stat.is_same_file(redirected.stat()) {
+      fail output_is_input(file)
+    }
+  }
+
+  redirected.read_all()
 }
 
 fn scrub_settings(settings: Str, take rules: sensitive.Rules) -> scrub.Scrubbed {

@@ -24,10 +24,17 @@ echo '{"password": "__SECRET_1__"}' > expected
 expect_exit 0 "$PROGRAM" in --list list --out shared
 diff expected shared
 
-# A link is another name for the input.
+# A link, or a redirection, is another name for the input.
 ln -s in link
 expect_exit 2 "$PROGRAM" in -l list -o link
+expect_exit 2 "$PROGRAM" - -l list -o in < in
 expect_text in hunter2
+
+expect_exit 0 "$PROGRAM" - -l list < in
+diff expected out
+expect_text err '$.password'
+cat in | expect_exit 0 "$PROGRAM" - -l list
+diff expected out
 
 expect_exit 2 "$PROGRAM" missing -l list
 expect_text err 'no such file or folder'
