@@ -48,19 +48,19 @@ pub fn Finder.find_plain(self, view: View, within: Span) -> List<Occurrence> {
 // Searches everything that the view can be decoded to. Nothing says which escaping is outermost, so
 // this tries every order. Copies under fewer layers come first.
 pub fn Finder.find_escaped(self, view: View) -> List<Occurrence> {
-  var copies = List<Occurrence>(), seen = Set<[u8; 32]>(), layer = decodings(view)
+  var copies = Set<Occurrence>(), seen = Set<[u8; 32]>(), layer = decodings(view)
   while not layer.is_empty() {
     var next_layer = List<View>()
     for decoded in layer {
       if not seen.add(sha256.sha256(decoded.bytes)) { continue }
-      copies.append(@find_plain(decoded, decoded.whole()))
+      copies.extend(@find_plain(decoded, decoded.whole()))
       next_layer.append(decodings(decoded))
     }
 
     layer = next_layer
   }
 
-  copies
+  copies.keys()
 }
 
 // An escape is longer than what it stands for, so each of these is shorter, and the search ends.

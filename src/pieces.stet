@@ -50,6 +50,7 @@ pub fn outline(settings: [u8], take rules: Rules) -> Outline {
 
     inner = match tokens {
       some(found) => document_pieces(pieces[index], found, edit all_places)
+      none if is_deep_in_secrets(pieces, index) => []
       none => field_pieces(pieces[index], edit all_places)
     }
 
@@ -60,6 +61,17 @@ pub fn outline(settings: [u8], take rules: Rules) -> Outline {
   }
 
   Outline { pieces, places: all_places }
+}
+
+// In "token=token=token=…", each value would be another secret, and nearly as long as the last. So
+// a bare value isn't opened if it's a secret, inside a secret, inside a secret.
+fn is_deep_in_secrets(pieces: [Piece], index: Int) -> Bool {
+  piece = pieces[index]
+  holder = pieces[piece.holder]
+  piece.escaping is :verbatim | :form
+    and piece.is_secret
+    and holder.is_secret
+    and pieces[holder.holder].is_secret
 }
 
 // Returns none if the piece isn't a JSON document. A lone number doesn't count as one.

@@ -58,17 +58,33 @@ fn Replacements.scrubbed_text(self, span: Span) -> Text {
 fn without_secrets(take text: List<u8>, secrets: [List<u8>]) -> List<u8> {
   claim every secret in secrets { not result.contains(secret) }
 
-  var is_masked = false
-  while secrets.any(secret => text.contains(secret)) {
-    // If the stars made a secret themselves, only deleting is sure to end.
-    for secret in secrets {
-      if text.contains(secret) {
-        text = text.replace(secret, if is_masked { "" } else { "***" })
-      }
-    }
+  var mask = "***"
+  loop {
+    found = secrets_in(text, secrets)
+    if found.is_empty() { return text }
+    for secret in found { text = text.replace(secret, mask) }
 
-    is_masked = true
+    // If the stars made a secret themselves, only deleting is sure to end.
+    mask = ""
+  }
+}
+
+// Searching for each secret would be slow if there were thousands, so most are ruled out first by
+// their last four bytes.
+fn secrets_in(text: [u8], secrets: [List<u8>]) -> List<List<u8>> {
+  claim if result.is_empty() {
+    every secret in secrets { not text.contains(secret) }
   }
 
-  text
+  var quads = Set<u32>()
+  for at in 0..text.size - 3 {
+    invariant every before in 0..at { quads.has(text.load_le32(before)) }
+
+    quads.add(text.load_le32(at))
+  }
+
+  secrets.filter(
+    secret => (secret.size < 4 or quads.has(secret.load_le32(secret.size - 4)))
+      and text.contains(secret)
+  )
 }

@@ -164,3 +164,7 @@ test "a key that the list spells out is kept, even if a secret is part of it" {
   expect scrubbed(`{"Password": "word", "a": "Password"}`, each("password", "*password*"))
     == `{"Password": "<1>", "a": "Pass<1>"}`
 }
+
+test "a long run of sensitive names is one secret" {
+  expect scrubbed(json.quote("PASSWORD=" + "password=".repeat(20_000))) == `"PASSWORD=<1>"`
+}
