@@ -153,10 +153,10 @@ fn add_place(holder: Piece, field: Field, edit all_places: Places) -> Int {
   (step, name): (places.Step, List<u8>) = match field.name {
     :written(span) => (:name(holder.view.in_file(span)), holder.name_at(span))
     :implied(word) => (:implied(word), copy word.bytes)
-    :unnamed => return holder.place
+    :unnamed => return all_places.add_passage(holder.place)
   }
 
-  if field.kind is :password | :setting {
+  if holder.is_secret or field.kind is :password | :setting {
     all_places.add_setting(holder.place, step, name)
   } else {
     all_places.add(holder.place, step, name)

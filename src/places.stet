@@ -3,7 +3,7 @@ import ./escapes { Span }
 import ./sensitive { Progress, Rules }
 
 // A name is kept as its span in the file, so that the report can show it as it's scrubbed.
-pub type Step = top | name(Span) | index(Int) | implied(Text)
+pub type Step = top | name(Span) | index(Int) | implied(Text) | passage
 
 type Place { outer: Int, step: Step, progress: Progress, is_sensitive: Bool }
 
@@ -25,12 +25,25 @@ pub fn Places.add(edit self, outer: Int, take step: Step, name: [u8]) -> Int {
   @places.size - 1
 }
 
-// Adds a setting of a connection string. It's only sensitive by its own name, or else a sensitive
-// string's host and port would be hunted through the whole file.
+// Adds a place that's only sensitive by its own name. Otherwise a sensitive string's host and port,
+// or a few characters of a password that look like a member, would be hunted through the whole
+// file.
 pub fn Places.add_setting(edit self, outer: Int, take step: Step, name: [u8]) -> Int {
   place = @add(outer, step, name)
   @places[place].is_sensitive = @places[place].progress.is_match()
   place
+}
+
+// Adds a place for a passage that has no name, and so isn't sensitive. Paths go on through it.
+pub fn Places.add_passage(edit self, outer: Int) -> Int {
+  @places.push(Place {
+    outer,
+    step: :passage,
+    progress: @places[outer].progress,
+    is_sensitive: false,
+  })
+
+  @places.size - 1
 }
 
 pub fn Places.is_sensitive(self, place: Int) -> Bool { @places[place].is_sensitive }

@@ -33,6 +33,7 @@ fn Replacements.path(self, outline: Outline, place: Int) -> Text {
     :top => "$"
     :name(span) => ".{@scrubbed_text(span)}"
     :implied(name) => ".{name}"
+    :passage => ""
     :index(index) => "[{index}]"
   })
 

@@ -168,3 +168,9 @@ test "a key that the list spells out is kept, even if a secret is part of it" {
 test "a long run of sensitive names is one secret" {
   expect scrubbed(json.quote("PASSWORD=" + "password=".repeat(20_000))) == `"PASSWORD=<1>"`
 }
+
+test "part of a password that looks like a passage or a member isn't another secret" {
+  password = each(`Z"\";\""Z`, `Z 'a':';' Z`)
+  expect scrubbed("\{\"password\": {json.quote(password)}, \"a\": \"b;c\"}")
+    == `{"password": "<1>", "a": "b;c"}`
+}
