@@ -2,8 +2,8 @@
 // URLs, so this accepts more than lib's url does.
 import ./escapes { Escaping, Span }
 import ./fields { Field }
+import ./runs { blanks, first_word }
 
-const address_ends = ascii_set(" \t\r\n")
 const host_ends = ascii_set("/?#\" \t\r\n")
 const list_separators = ascii_set(",;")
 const quotes = ascii_set("\"'")
@@ -13,7 +13,7 @@ const digits = ascii_set("0123456789")
 pub fn credentials_at(text: [u8], at: Int) -> List<Field> {
   if text[at..].starts_with("://") { return url_credentials(text, at + "://".size) }
   if text[at..].starts_with(":thin:") { return oracle_credentials(text, at + ":thin:".size) }
-  if at == 0 or address_ends.has(text[at - 1]) { mysql_credentials(text, at) } else { [] }
+  if at == 0 or blanks.has(text[at - 1]) { mysql_credentials(text, at) } else { [] }
 }
 
 // scheme://user:password@host
@@ -38,7 +38,7 @@ fn url_credentials_size(address: [u8]) -> Int? {
   // unescaped.
   after_user = address[user.size..].strip_prefix(":") else return none
   if starts_with_port(after_user, "/?#,;\"') \t\r\n") { return none }
-  address[..address.find_in_or_end(address_ends)].find('@')
+  first_word(address).find('@')
 }
 
 fn starts_with_port(text: [u8], followers: Str) -> Bool {
@@ -48,14 +48,14 @@ fn starts_with_port(text: [u8], followers: Str) -> Bool {
 
 // jdbc:oracle:thin:user/password@host
 fn oracle_credentials(text: [u8], start: Int) -> List<Field> {
-  address = text[start..start + text[start..].find_in_or_end(address_ends)]
+  address = first_word(text[start..])
   size = address.find('@') else return []
   split_credentials(text, Span { start, end: start + size }, '/', :verbatim)
 }
 
 // user:password@tcp(host)
 fn mysql_credentials(text: [u8], start: Int) -> List<Field> {
-  address = text[start..start + text[start..].find_in_or_end(address_ends)]
+  address = first_word(text[start..])
   size = address.find_bytes("@tcp(") else address.find_bytes("@unix(") else return []
 
   // The address may begin further on, inside quotes or after a scheme.

@@ -3,6 +3,7 @@
 import ./escapes { Escaping, Span }
 import ./fields { Field, Kind }
 import ./quotes
+import ./runs { first_line, first_word, is_word_byte, run_start, spaces }
 
 type Dialect =
   | query       // ?user=ann&password=a%20b
@@ -10,12 +11,6 @@ type Dialect =
   | line        // PASSWORD=a b, or db:6379,password=a b,ssl=true
   | words       // host=db password=ab, or --password=ab
 
-const word_bytes =
-  ascii_set_where(c => c.is_letter() or c.is_digit() or c is '_' | '.' | '-' | '%' | '[' | ']')
-
-const spaces = ascii_set(" \t")
-const blanks = ascii_set(" \t\r\n")
-const line_breaks = ascii_set("\r\n")
 const query_ends = ascii_set("&#\" \t\r\n")
 
 // A name may be several words, as "Shared Access Key" is, or those may just come before it.
@@ -70,8 +65,6 @@ fn is_overescaped(value: [u8]) -> Bool {
   (value.size - after.size) % 2 == 1 and after.starts_with("\"") and after.contains(`\"`)
 }
 
-pub fn is_word_byte(byte: u8) -> Bool { byte >= 0x80 or word_bytes.has(byte) }
-
 fn names_before(text: [u8], at: Int, floor: Int) -> Candidates? {
   end = run_start(text, floor, at, byte => spaces.has(byte))
   word = Span { start: run_start(text, floor, end, is_word_byte), end }
@@ -79,11 +72,6 @@ fn names_before(text: [u8], at: Int, floor: Int) -> Candidates? {
 
   start = run_start(text, floor, end, byte => is_word_byte(byte) or byte == ' ')
   Candidates { phrase: Span { start: text.skip(start, spaces), end }, word }
-}
-
-// Returns the start of the run of accepted bytes that ends at `end`.
-pub fn run_start(text: [u8], floor: Int, end: Int, accepts: fn(u8) -> Bool) -> Int {
-  floor + (text[floor..end].find_last_where(byte => not accepts(byte)) else -1) + 1
 }
 
 // Outside a list with semicolons, PWD is a shell's working folder.
@@ -118,8 +106,6 @@ fn continues_with_semicolon(line: [u8]) -> Bool {
     .any(part => part.trim().is_empty() or starts_with_name(part.trim_start(), is_phrase: true))
 }
 
-pub fn first_line(text: [u8]) -> [u8] { text[..text.find_in_or_end(line_breaks)] }
-
 fn starts_with_name(text: [u8], is_phrase: Bool) -> Bool {
   size = text.find_where(byte => not is_word_byte(byte) and not (is_phrase and byte == ' '))
     else return false
@@ -133,7 +119,7 @@ fn value_size(text: [u8], dialect: Dialect) -> Int {
     :query => text.find_in_or_end(query_ends)
     :semicolons => first_line(text.cut(';').0).trim_end().size
     :line => before_next_setting(first_line(text)).trim_end().size
-    :words => before_next_setting(text[..text.find_in_or_end(blanks)]).size
+    :words => before_next_setting(first_word(text)).size
   }
 }
 

@@ -1,12 +1,11 @@
 // Reads a `"name": value` member outside a valid document, as in a setting that's been commented
 // out, a command line, or JSON that was cut short.
-import ./assignments { first_line, is_word_byte, run_start }
 import ./escapes { Escaping, Span }
 import ./fields { Field, Kind }
 import ./jsonc
 import ./quotes
+import ./runs { first_line, is_word_byte, run_start, spaces }
 
-const spaces = ascii_set(" \t")
 const bare_value_ends = ascii_set(",]} \t\r\n")
 
 // Returns the member whose colon is at `at`. Nothing before `floor` is taken.

@@ -1,10 +1,9 @@
 // Finds quoted or encoded passages that have no name. They're opened in case they hold settings.
-import ./assignments { run_start }
 import ./escapes { Escaping, Span }
 import ./fields { Field }
 import ./quotes
+import ./runs { blanks, run_start }
 
-const blanks = ascii_set(" \t\r\n")
 const before_quotes = ascii_set(" \t\r\n([\{,")
 const encoded_ends = ascii_set("&=?#;\"' \t\r\n")
 

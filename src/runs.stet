@@ -1,0 +1,19 @@
+// Words, lines and other runs of bytes in free text.
+
+pub const spaces = ascii_set(" \t")
+pub const blanks = ascii_set(" \t\r\n")
+const line_breaks = ascii_set("\r\n")
+
+const word_bytes =
+  ascii_set_where(c => c.is_letter() or c.is_digit() or c is '_' | '.' | '-' | '%' | '[' | ']')
+
+pub fn is_word_byte(byte: u8) -> Bool { byte >= 0x80 or word_bytes.has(byte) }
+
+pub fn first_line(text: [u8]) -> [u8] { text[..text.find_in_or_end(line_breaks)] }
+
+pub fn first_word(text: [u8]) -> [u8] { text[..text.find_in_or_end(blanks)] }
+
+// Returns the start of the run of accepted bytes that ends at `end`.
+pub fn run_start(text: [u8], floor: Int, end: Int, accepts: fn(u8) -> Bool) -> Int {
+  floor + (text[floor..end].find_last_where(byte => not accepts(byte)) else -1) + 1
+}
