@@ -2,10 +2,9 @@
 // URLs, so this accepts more than lib's url does.
 import ./escapes { Escaping, Span }
 import ./fields { Field }
-import ./runs { blanks, first_word }
+import ./runs { blanks, first_line, first_word }
 
 const host_ends = ascii_set("/?#\" \t\r\n")
-const list_separators = ascii_set(",;")
 const quotes = ascii_set("\"'")
 const digits = ascii_set("0123456789")
 
@@ -27,7 +26,8 @@ fn url_credentials_size(address: [u8]) -> Int? {
   (user, password) = authority.cut(':')
 
   // These begin with a host: "[::1]/a@b", "a,b://c@d", "db;user=a@b" and "db:1433;user=a@b".
-  if user.starts_with("[") or user.cut('@').0.find_in(list_separators) is not none { return none }
+  if user.starts_with("[") or user.cut('@').0.has(';') { return none }
+  if user.has(',') and address[user.size..].starts_with("://") { return none }
   if password is some(found) and starts_with_port(found, ";") and found.cut('@').0.has('=') {
     return none
   }
@@ -37,8 +37,8 @@ fn url_credentials_size(address: [u8]) -> Int? {
   // If what follows the colon isn't a port, it's a password with a slash or the like left
   // unescaped.
   after_user = address[user.size..].strip_prefix(":") else return none
-  if starts_with_port(after_user, "/?#,;\"') \t\r\n") { return none }
-  first_word(address).find('@')
+  if starts_with_port(after_user, "/?#.,;\"')> \t\r\n") { return none }
+  first_line(address).find('@')
 }
 
 fn starts_with_port(text: [u8], followers: Str) -> Bool {

@@ -15,12 +15,13 @@ test "each kind of address has a user and a password" {
   expect credentials("redis://:1234@db") == ["", "1234"]
   expect credentials("https://token@git.example:443/a") == ["token"]
   expect credentials("nats://a,nats://ann:pw@b") == ["ann", "pw"]
+  expect credentials("pg://a,b:pw@db") == ["a,b", "pw"]
   expect credentials("jdbc:oracle:thin:ann/pw@//db:1521/app") == ["ann", "pw"]
   expect credentials("dsn ann:p@/w@tcp(db:3306)/app") == ["ann", "p@/w"]
 }
 
 test "a password may have characters that should have been escaped" {
-  password = each("p@w", "p:w", "p/w", "p#w", "p?w", "p;w=x", "12;w", "p\"w", "/pw")
+  password = each("p@w", "p:w", "p/w", "p#w", "p?w", "p;w=x", "12;w", "p\"w", "/pw", "p w")
   expect credentials("amqp://ann:{password}@db/app") == ["ann", password]
 }
 

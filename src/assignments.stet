@@ -97,6 +97,9 @@ fn dialect_of(text: [u8], names: Candidates, name: Span, value_start: Int) -> Di
     return :query
   }
 
+  // A variable may be set for a command, as in "PGPASSWORD=a psql -h db".
+  if line.words().any(word => word is ['-', '-' | 'a'..='z' | 'A'..='Z', ..]) { return :words }
+
   if name == names.phrase and before is none | some('\r' | '\n' | ',') { :line } else { :words }
 }
 

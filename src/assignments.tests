@@ -40,6 +40,7 @@ test "a value among words ends at a space" {
     each(
       "host=db password=a;b dbname=app",
       "mysql --password=a;b app",
+      "PGPASSWORD=a;b psql -h db",
       "run with token=a;b now",
       "token=a;b&user=ann",
     )
