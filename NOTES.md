@@ -12,4 +12,29 @@
 2. Equal secrets get the same placeholder, and different secrets get different ones.
 3. The report never contains a secret, and no error message quotes my settings.
 4. Everything that isn't a secret stays as I wrote it, and the result is still commented JSON.
-5. My own files are never overwritten, and settings that can't be read produce no output.
+5. My input files are never overwritten, and settings that can't be read produce no output.
+
+## Other rules
+- `true`, `false`, `null` and empty strings are never secrets, and the file's own are never replaced.
+- A number that is a secret, or has a copy of one in it, becomes a string. `4821` and `"4821"` are the
+  same secret.
+- A sensitive string is replaced whole. If it holds JSON, each value in that is a secret too. If it's a
+  connection string, only its password and listed settings are.
+- A copy has to match in case. If one secret lies inside another, the longer is replaced. If two
+  overlap, both placeholders are written.
+- A copy in a nested document's punctuation or literals is replaced, even though that document may
+  then be invalid. The file's own punctuation is never touched.
+- Placeholders are numbered as they first appear. One that the file already has, or that would contain
+  a secret, is skipped. If that rules out `__SECRET_1__`'s style, it's `--hidden-b--`, then `~~B~~`.
+- The report's lines are those of the scrubbed file. A secret that it would spell by chance, as one of
+  its own words or numbers, is shown as `***`.
+- An address's user is a secret only if the list matches `user`.
+- An unquoted `name=value` ends at `&` or `#` in a query, at `;` where settings are separated by
+  semicolons, and at a space among other words or before a command's options. If it starts a line, it
+  runs to the next `name=`.
+- A `+` in a query's secret is a space, unless the reading with the `+` is a secret elsewhere.
+- In a comment or other free text, `"name": value` is read as a member, and a listed `name: value` runs
+  to the end of its line.
+- A bare value that's a secret, inside a secret, inside a secret, isn't searched for further secrets.
+- The settings have to be UTF-8. A byte-order mark, trailing commas and repeated keys are kept.
+- A list is refused if it's empty, or if a rule has a quote, a comma, a trailing comment, `..` or `**`.
