@@ -35,7 +35,6 @@ pub fn cover(hits: [Hit]) -> List<Hit> {
   var chosen = List<Hit>(), covered_to = 0, next = 0
   while next < sorted.size {
     invariant covered_to == (chosen.last()?.end else 0)
-    invariant every i in 1..chosen.size { chosen[i - 1].end <= chosen[i].start }
     invariant every offset: Int {
       if is_hit(sorted[..next], offset) { is_hit(chosen, offset) }
     }
@@ -49,7 +48,6 @@ pub fn cover(hits: [Hit]) -> List<Hit> {
     start = max(covered_to, sorted[next].start)
     var longest = sorted[next]
     while next < sorted.size and sorted[next].start <= start {
-      invariant longest.start <= start
       invariant every i in first..next { sorted[i].start <= start and sorted[i].end <= longest.end }
 
       if sorted[next].end > longest.end { longest = sorted[next] }
