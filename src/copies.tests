@@ -44,3 +44,9 @@ test "depth has no limit" {
 }
 
 test "a different text isn't a copy" { expect spellings_in("P%2Fw p%2 w", "p/w").is_empty() }
+
+// A long jumble of escapes once took half a minute, as each decoding gave every copy again.
+test "a copy is returned once, however many decodings show it" {
+  view = View.of_file("zq %" + "25".repeat(20) + `41 \` + "u005c".repeat(20) + "n")
+  expect Finder.new([copy "zq".bytes]).find_escaped(view).size == 1
+}
