@@ -1,6 +1,7 @@
 // Identifies the secrets, finds their copies, and replaces both. It uses no ports.
 import ./copies { Finder, Occurrence }
 import ./edits { Edit, Hit }
+import ./escapes { Span }
 import ./pieces { Outline, Piece }
 import ./placeholders
 import ./report { Replacements }
@@ -12,7 +13,7 @@ pub fn scrub(settings: [u8], take rules: Rules) -> Scrubbed {
   outline = pieces.outline(settings, rules)
   (secrets, identified) = identify(outline)
   finder = Finder.new(secrets)
-  hits = edits.cover(identified + find_copies(outline, finder))
+  hits = cover_all(identified + find_copies(outline, finder), outline, finder)
   names = placeholders.assign(
     hits.map(hit => secrets[hit.secret][..]),
     finder,
@@ -78,13 +79,57 @@ fn find_copies(outline: Outline, finder: Finder) -> List<Hit> {
   hits
 }
 
+// Cutting a secret out can change how the text beside it decodes. Without its "a%", what's left of
+// "a%41%42" is a copy of "41B". Each round covers more bytes, so this ends.
+fn cover_all(take found: List<Hit>, outline: Outline, finder: Finder) -> List<Hit> {
+  loop {
+    hits = edits.cover(found)
+    uncovered = find_copies_between(hits, outline, finder)
+    if uncovered.is_empty() { return hits }
+    found += uncovered
+  }
+}
+
+// Decodes each stretch of text that the hits leave. A nested document is decoded even if it has no
+// hit, since an escaped copy may run across its punctuation.
+fn find_copies_between(hits: [Hit], outline: Outline, finder: Finder) -> List<Hit> {
+  var found = List<Hit>(), next = 0
+  outermost = outline.pieces[pieces.file].inner
+  for index in outermost.start..outermost.end {
+    piece = outline.pieces[index]
+    first = next
+    while next < hits.size and hits[next].start < piece.span().end { next += 1 }
+    if first == next and not piece.is_document { continue }
+    if is_listed_key(piece, outline.places.rules) { continue }
+
+    for gap in gaps(piece.span(), hits[first..next]) {
+      rest = piece.view.decode(piece.view.from_file(gap), :verbatim)
+      for occurrence in finder.find_escaped(rest) { found.push(fit(outline, index, occurrence)) }
+    }
+  }
+
+  found
+}
+
+fn gaps(whole: Span, hits: [Hit]) -> List<Span> {
+  var spans = List<Span>(), start = whole.start
+  for hit in hits {
+    if start < hit.start { spans.push(Span { start, end: hit.start }) }
+    start = hit.end
+  }
+
+  if start < whole.end { spans.push(Span { start, end: whole.end }) }
+  spans
+}
+
 // Replacing the key of `"password": "password"` would hide the setting and give away its value.
 fn is_listed_key(piece: Piece, rules: Rules) -> Bool {
   piece.role is :key and piece.holder == pieces.file and rules.has_name(piece.view.bytes)
 }
 
-// A document's escapes are all inside its own pieces. Any other text is searched through all its
-// decodings, which covers the pieces inside it too, unless they had their quotes doubled.
+// A document's own pieces are decoded first, and the rest of it by `find_copies_between`. Any other
+// text is searched through all its decodings, which covers the pieces inside it too, unless they
+// had their quotes doubled.
 fn needs_decoding(piece: Piece, holder: Piece) -> Bool {
   not piece.is_document and (holder.is_document or piece.escaping is :doubled(_))
 }

@@ -77,6 +77,18 @@ test "a copy is replaced even if it runs across a nested document's punctuation"
     == `{"password": ["<1>", "<2>", "<3>"], "a": "[<1>\"<2>\"<3>"}`
 }
 
+test "an escaped copy is replaced even if it runs across a nested document's punctuation" {
+  expect scrubbed(`{"password": "{\"z/q\":true}", "a": "{\"z\\/q\":true}"}`)
+    == `{"password": "<1>", "a": "<1>"}`
+}
+
+test "a copy that only shows once its neighbor is cut out is replaced" {
+  expect scrubbed(`{"password": ["z%", "41B"], "a": "z%41%42"}`)
+    == `{"password": ["<1>", "<2>"], "a": "<1><2>"}`
+  expect scrubbed(`{"password": ["1q", "x%4"], "a": "%78%41q"}`)
+    == `{"password": ["<1>", "<2>"], "a": "<2><1>"}`
+}
+
 test "an address's password is a secret whatever the list says, and equals its decoded form" {
   expect scrubbed(`{"a": "pg://ann:z%40q@db", "b": "z@q", "c": "pg://bo:@db", "key": "z@q"}`, "key")
     == `{"a": "pg://ann:<1>@db", "b": "<1>", "c": "pg://bo:@db", "key": "<1>"}`
