@@ -25,7 +25,9 @@
 - A copy in a nested document's punctuation or literals is replaced, even though that document may
   then be invalid. The file's own punctuation is never touched.
 - Placeholders are numbered as they first appear. One that the file already has, or that would contain
-  a secret, is skipped. If that rules out `__SECRET_1__`'s style, it's `--hidden-b--`, then `~~B~~`.
+  a secret, is skipped. If that rules out `__SECRET_1__`'s style, or if a placeholder and its neighbors
+  would spell a secret, it's `--hidden-b--`, then `~~B~~`.
+- If the quotes around a nested number would spell a secret, only the file's own numbers get quotes.
 - The report's lines are those of the scrubbed file. A secret that it would spell by chance, as one of
   its own words or numbers, is shown as `***`.
 - An address's user is a secret only if the list matches `user`.

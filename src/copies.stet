@@ -37,6 +37,27 @@ fn double_inner(secret: [u8], quote: Str) -> List<u8> {
 
 pub fn Finder.has_copy(self, text: [u8]) -> Bool { not @matcher.find_all(text).is_empty() }
 
+// Searches the text, and all that it can be decoded to by undoing escapes in any order.
+pub fn Finder.has_copy_at_any_depth(self, text: [u8]) -> Bool {
+  if not text.has('\\') and not text.has('%') { return @has_copy(text) }
+
+  var layer = Set.of([copy text])
+  while not layer.is_empty() {
+    var next_layer = Set<List<u8>>()
+    for spelling in layer {
+      if @has_copy(spelling) { return true }
+      for escaping in [Escaping.backslash, Escaping.percent] {
+        decoded = escapes.unescape(spelling, escaping)
+        if decoded.size < spelling.size { next_layer.add(decoded) }
+      }
+    }
+
+    layer = next_layer
+  }
+
+  false
+}
+
 // Searches some of a view's bytes as they are.
 pub fn Finder.find_plain(self, view: View, within: Span) -> List<Occurrence> {
   @matcher.find_all(view.bytes[within.start..within.end]).map(found => Occurrence {

@@ -26,6 +26,7 @@ test "a secret is found under any mix of layers" (secret: Text, layers: List<Lay
   var spelling = secret
   for layer in layers.first_items(6) { spelling = encode(spelling, layer) }
   expect spellings_in("<{spelling}>", secret).has(spelling)
+  expect Finder.new([copy secret.bytes]).has_copy_at_any_depth("<{spelling}>")
 }
 
 test "a secret is found however its characters are spelled" {

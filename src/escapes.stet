@@ -66,6 +66,23 @@ pub fn View.decode(self, span: Span, escaping: Escaping) -> View {
   View { bytes, origins }
 }
 
+// Decodes a text whose place in the file doesn't matter.
+pub fn unescape(text: [u8], escaping: Escaping) -> List<u8> {
+  var bytes = List<u8>(), at = 0
+  bytes.reserve(text.size)
+  while at < text.size {
+    if read_escape(text[at..], escaping) is some(escape) {
+      push_utf8(edit bytes, escape.code)
+      at += escape.size
+    } else {
+      bytes.push(text[at])
+      at += 1
+    }
+  }
+
+  bytes
+}
+
 // `size` bytes stand for the character with this code.
 data Escape { code: Int, size: Int }
 

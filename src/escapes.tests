@@ -3,7 +3,9 @@ import json
 fn View.peeled(self, escaping: Escaping) -> View { @decode(@whole(), escaping) }
 
 fn decoded(text: Str, escaping: Escaping) -> Text {
-  View.of_file(text).peeled(escaping).bytes.utf8_lossy()
+  bytes = View.of_file(text).peeled(escaping).bytes
+  expect unescape(text, escaping) == bytes
+  bytes.utf8_lossy()
 }
 
 test "each kind of escaping is undone once" {

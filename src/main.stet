@@ -4,7 +4,6 @@ import io
 import scan
 import system
 import ./jsonc
-import ./placeholders
 import ./scrub
 import ./sensitive
 
@@ -120,8 +119,7 @@ fn scrub_settings(settings: Str, take rules: sensitive.Rules) -> scrub.Scrubbed 
         position = scan.position(settings, error.offset)
         "line {position.line}, column {position.column}: {error.problem.message}"
       }
-      placeholders.NoPlaceholders(_) =>
-        "every style of placeholder would contain a very short secret"
+      scrub.NoPlaceholders(_) => "every style of placeholder would spell a very short secret"
     }
 
     fail Failure { cause: :bad_settings, message }

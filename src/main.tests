@@ -32,6 +32,15 @@ test "invalid settings produce no output, and aren't quoted" with scenarios {
   })
 }
 
+test "settings that no placeholder would make safe produce no output" with scenarios {
+  with_tool(() => {
+    write_file("in", `{"password": ["_", "e", "~"]}`)
+    expect run_command("in -l list -o out -r report")
+      == refusal(1, "every style of placeholder would spell a very short secret")
+    expect read_file("out") is none and read_file("report") is none
+  })
+}
+
 test "a missing file or an unusable list is refused" with scenarios {
   with_tool(() => {
     expect run_command("in").exit_code == 2

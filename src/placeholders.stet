@@ -2,24 +2,21 @@
 import ./copies { Finder }
 
 // None of these characters needs escaping in JSON, a URL or a connection string, so a placeholder
-// is spelled the same at any depth. The later styles are for when a secret is part of an earlier
-// one.
-table Style | open: Str   | digits: Str                  | close: Str {
-  usual     | "__SECRET_" | "0123456789"                 | "__"
-  dashes    | "--hidden-" | "abcdefghijklmnopqrstuvwxyz" | "--"
-  tildes    | "~~"        | "ABCDEFGHIJKLMNOPQRSTUVWXYZ" | "~~"
+// is spelled the same at any depth. The later styles are for when an earlier one would spell
+// a secret.
+pub table Style | open: Str   | digits: Str                  | close: Str {
+  usual         | "__SECRET_" | "0123456789"                 | "__"
+  dashes        | "--hidden-" | "abcdefghijklmnopqrstuvwxyz" | "--"
+  tildes        | "~~"        | "ABCDEFGHIJKLMNOPQRSTUVWXYZ" | "~~"
 }
 
-pub data NoPlaceholders {}
-
 // Returns a placeholder for each occurrence, numbered in the order that the secrets first appear.
-pub fn assign(occurrences: [[u8]], secrets: Finder, texts: [[u8]]) -> List<Text> {
-  claim if succeeds { result.size == occurrences.size }
-  claim if succeeds {
-    every i in 0..result.size {
-      every j in 0..result.size {
-        (result[i] == result[j]) == (occurrences[i] == occurrences[j])
-      }
+// None of `texts` has it already. Returns none if secrets rule out most of the style.
+pub fn assign(occurrences: [[u8]], style: Style, secrets: Finder, texts: [[u8]]) -> List<Text>? {
+  claim if result is some(names) { names.size == occurrences.size }
+  claim if result is some(names) {
+    every i in 0..names.size {
+      every j in 0..names.size { (names[i] == names[j]) == (occurrences[i] == occurrences[j]) }
     }
   }
 
@@ -33,21 +30,8 @@ pub fn assign(occurrences: [[u8]], secrets: Finder, texts: [[u8]]) -> List<Text>
     if not numbers.has(secret) { numbers[secret] = numbers.size }
   }
 
-  chosen = choose(numbers.size, secrets, texts)
+  chosen = try choose(style, numbers.size, secrets, used_in(texts, style))
   occurrences.map(secret => copy chosen[numbers[secret]])
-}
-
-// Returns placeholders that contain no secret, and that none of `texts` has already.
-fn choose(count: Size, secrets: Finder, texts: [[u8]]) -> List<Text> {
-  claim if succeeds { result.size == count and are_different(result) }
-
-  for style in Style.all {
-    if choose_in_style(style, count, secrets, used_in(texts, style)) is some(chosen) {
-      return chosen
-    }
-  }
-
-  fail NoPlaceholders {}
 }
 
 spec fn are_different(texts: [Text]) -> Bool {
@@ -56,13 +40,8 @@ spec fn are_different(texts: [Text]) -> Bool {
   }
 }
 
-// Returns none if secrets rule out most of the style's placeholders.
-fn choose_in_style(
-  style: Style,
-  count: Size,
-  secrets: Finder,
-  take used: Set<Text>,
-) -> List<Text>? {
+// Returns placeholders that contain no secret, and aren't among `used`.
+fn choose(style: Style, count: Size, secrets: Finder, take used: Set<Text>) -> List<Text>? {
   claim if result is some(chosen) { chosen.size == count and are_different(chosen) }
 
   digits = style.digits.char_list().filter(digit => not secrets.has_copy("{digit}"))

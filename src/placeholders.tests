@@ -1,5 +1,10 @@
+// Returns the placeholders in the first style that has enough.
 fn chosen(count: Size, secrets: [Str], text: Str = "") -> List<Text> {
-  choose(count, Finder.new(secrets.map(secret => copy secret.bytes)), [text.bytes])
+  finder = Finder.new(secrets.map(secret => copy secret.bytes))
+  Style.all
+    .flat_map(style => choose(style, count, finder, used_in([text.bytes], style)) else [])
+    .first_items(count)
+    .map(name => copy name)
 }
 
 test "placeholders are numbered from one" {
@@ -15,7 +20,7 @@ test "no placeholder contains a secret" {
   expect chosen(2, ["1", "_3"]) == ["__SECRET_2__", "__SECRET_4__"]
   expect chosen(1, ["SECRET"]) == ["--hidden-b--"]
   expect chosen(1, ["_", "e"]) == ["~~B~~"]
-  expect chosen(1, ["_", "e", "~"]) fails NoPlaceholders {}
+  expect chosen(1, ["_", "e", "~"]).is_empty()
 }
 
 test "there are placeholders even if every short number is a secret" {

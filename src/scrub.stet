@@ -2,28 +2,44 @@
 import ./copies { Finder, Occurrence }
 import ./edits { Edit, Hit }
 import ./escapes { Span }
+import ./leftovers
 import ./pieces { Outline, Piece }
-import ./placeholders
+import ./placeholders { Style }
 import ./report { Replacements }
 import ./sensitive { Rules }
 
 pub data Scrubbed { settings: List<u8>, report: List<u8> }
+
+pub data NoPlaceholders {}
+
+// Which numbers are put in quotes when they get a placeholder. The file's own always are.
+type Quoting = all_numbers | outermost_numbers
 
 pub fn scrub(settings: [u8], take rules: Rules) -> Scrubbed {
   outline = pieces.outline(settings, rules)
   (secrets, identified) = identify(outline)
   finder = Finder.new(secrets)
   hits = cover_all(identified + find_copies(outline, finder), outline, finder)
-  names = placeholders.assign(
-    hits.map(hit => secrets[hit.secret][..]),
-    finder,
-    outline.pieces.map(piece => piece.view.bytes[..]),
-  )
 
-  Scrubbed {
-    settings: edits.apply(settings, edits_for(hits, names, outline)),
-    report: report.write(Replacements { settings, hits, placeholders: names }, outline, secrets),
+  // Quotes or a placeholder can spell a secret together with their neighbors, so only a file that's
+  // been searched again is returned.
+  for quoting in Quoting.all {
+    for style in Style.all {
+      names = placeholders.assign(
+        hits.map(hit => secrets[hit.secret][..]),
+        style,
+        finder,
+        outline.pieces.map(piece => piece.view.bytes[..]),
+      ) else continue
+      scrubbed = edits.apply(settings, edits_for(hits, names, outline, quoting))
+      if not leftovers.has_none(scrubbed, finder, outline.places.rules) { continue }
+
+      made = Replacements { settings, hits, placeholders: names }
+      return Scrubbed { settings: scrubbed, report: report.write(made, outline, secrets) }
+    }
   }
+
+  fail NoPlaceholders {}
 }
 
 // Returns the different secrets, and a hit for each piece that is one.
@@ -143,19 +159,20 @@ fn fit(outline: Outline, holder: Int, occurrence: Occurrence) -> Hit {
 
 // A number that gets a placeholder becomes a string. In a nested document, a neighboring hit may
 // have taken one end of the number.
-fn edits_for(hits: [Hit], names: [Text], outline: Outline) -> List<Edit> {
+fn edits_for(hits: [Hit], names: [Text], outline: Outline, quoting: Quoting) -> List<Edit> {
   var changes = List<Edit>()
   for index, hit in hits {
     piece = outline.pieces[hit.piece]
+    is_quoted = piece.is_number and (quoting is :all_numbers or piece.holder == pieces.file)
     previous = hits.get(index - 1)
     next = hits.get(index + 1)
-    if piece.is_number and previous?.piece != hit.piece {
+    if is_quoted and previous?.piece != hit.piece {
       start = max(piece.span().start, previous?.end else 0)
       changes.push(insertion(start, outline.quote_in(piece.holder)))
     }
 
     changes.push(Edit { start: hit.start, end: hit.end, text: names[index].bytes })
-    if piece.is_number and next?.piece != hit.piece {
+    if is_quoted and next?.piece != hit.piece {
       end = min(piece.span().end, next?.start else piece.span().end)
       changes.push(insertion(end, outline.quote_in(piece.holder)))
     }

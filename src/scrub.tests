@@ -47,6 +47,26 @@ test "overlapping copies leave nothing of either secret" {
     == `{"password": ["<1>", "<2>", "<3>"], "a": "<1><2>"}`
 }
 
+test "a placeholder and its neighbor never spell a secret" {
+  expect scrubbed(`{"password": ["zq", "_x"], "a": "zqx"}`)
+    == `{"password": ["--hidden-b--", "--hidden-c--"], "a": "--hidden-b--x"}`
+  expect scrubbed(`{"password": ["zq", "_x"], "a": "zq%78"}`)
+    == `{"password": ["--hidden-b--", "--hidden-c--"], "a": "--hidden-b--%78"}`
+  expect scrubbed(`{"password": ["zq", "x_", "--x"], "a": "xzqx"}`)
+    == `{"password": ["~~B~~", "~~C~~", "~~D~~"], "a": "x~~B~~x"}`
+  expect scrubbed(`{"password": ["zq", "x_", "--x", "~x"], "a": "xzqx"}`) fails NoPlaceholders {}
+}
+
+test "two placeholders together never spell a secret" {
+  expect scrubbed(`{"password": ["zq", "___"], "a": "zqzq"}`)
+    == `{"password": ["--hidden-b--", "--hidden-c--"], "a": "--hidden-b----hidden-b--"}`
+}
+
+test "a nested number isn't put in quotes if they would spell a secret" {
+  expect scrubbed(`{"password": [77, "\"1"], "a": "[177]"}`)
+    == `{"password": ["<1>", "<2>"], "a": "[1<1>]"}`
+}
+
 test "a copy that was pasted in without escaping is replaced, with whole escapes" {
   expect scrubbed(`{"password": ["z\\nq", "tzq"], "a": "z\nq x\tzq"}`)
     == `{"password": ["<1>", "<2>"], "a": "<1> x<2>"}`
