@@ -28,8 +28,8 @@
   a secret, is skipped. If that rules out `__SECRET_1__`'s style, or if a placeholder and its neighbors
   would spell a secret, it's `--hidden-b--`, then `~~B~~`.
 - If the quotes around a nested number would spell a secret, only the file's own numbers get quotes.
-- The report's lines are those of the scrubbed file. A secret that it would spell by chance, as one of
-  its own words or numbers, is shown as `***`.
+- The report's lines are those of the scrubbed file. A secret that it would spell, escaped or not, as
+  one of its own words or numbers or as part of a path, is shown as `***`.
 - An address's user is a secret only if the list matches `user`.
 - An unquoted `name=value` ends at `&` or `#` in a query, at `;` where settings are separated by
   semicolons, and at a space among other words or before a command's options. If it starts a line, it

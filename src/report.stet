@@ -1,14 +1,15 @@
 // Says where each replacement was made, in terms of the scrubbed file.
 import printf
-import ./edits { Hit }
-import ./escapes { Span }
+import ./copies { Finder }
+import ./edits { Edit, Hit }
+import ./escapes { Span, View }
 import ./pieces { Outline }
 
 // The hits are in the file's order, and each has a placeholder.
 pub data Replacements { settings: [u8], hits: [Hit], placeholders: [Text] }
 
-pub fn write(made: Replacements, outline: Outline, secrets: [List<u8>]) -> List<u8> {
-  claim every secret in secrets { not result.contains(secret) }
+pub fn write(made: Replacements, outline: Outline, secrets: Finder) -> List<u8> {
+  claim not secrets.has_copy_at_any_depth(result)
 
   var text = "", line = 1, counted_to = 0
   for index, hit in made.hits {
@@ -55,37 +56,33 @@ fn Replacements.scrubbed_text(self, span: Span) -> Text {
   text.utf8_lossy()
 }
 
-// A secret can still turn up by chance, as one of the report's own words or across a path's dot.
-fn without_secrets(take text: List<u8>, secrets: [List<u8>]) -> List<u8> {
-  claim every secret in secrets { not result.contains(secret) }
+// A secret can still turn up, as one of the report's own words, across a path's dot, or in a listed
+// key that the file keeps.
+fn without_secrets(take text: List<u8>, secrets: Finder) -> List<u8> {
+  claim not secrets.has_copy_at_any_depth(result)
 
   var mask = "***"
-  loop {
-    found = secrets_in(text, secrets)
-    if found.is_empty() { return text }
-    for secret in found { text = text.replace(secret, mask) }
+  while secrets.has_copy_at_any_depth(text) {
+    text = masked(text, mask, secrets)
 
     // If the stars made a secret themselves, only deleting is sure to end.
     mask = ""
   }
+
+  text
 }
 
-// Searching for each secret would be slow if there were thousands, so most are ruled out first by
-// their last four bytes.
-fn secrets_in(text: [u8], secrets: [List<u8>]) -> List<List<u8>> {
-  claim if result.is_empty() {
-    every secret in secrets { not text.contains(secret) }
-  }
+fn masked(text: [u8], mask: Str, secrets: Finder) -> List<u8> {
+  view = View.of_file(text)
+  found = secrets.find_plain(view, view.whole()) + secrets.find_escaped(view)
+  if found.is_empty() { panic("the report's two searches disagree") }
 
-  var quads = Set<u32>()
-  for at in 0..text.size - 3 {
-    invariant every before in 0..at { quads.has(text.load_le32(before)) }
+  hits = edits.cover(found.map(occurrence => Hit {
+    start: occurrence.span.start,
+    end: occurrence.span.end,
+    secret: occurrence.secret,
+    piece: pieces.file,
+  }))
 
-    quads.add(text.load_le32(at))
-  }
-
-  secrets.filter(
-    secret => (secret.size < 4 or quads.has(secret.load_le32(secret.size - 4)))
-      and text.contains(secret)
-  )
+  edits.apply(text, hits.map(hit => Edit { start: hit.start, end: hit.end, text: mask.bytes }))
 }

@@ -34,6 +34,13 @@ test "lines are those of the scrubbed file" {
 test "a secret that the report would spell by chance is masked" {
   expect report_of(`{"a": {"password": ["a.pass", "line"]}}`)[0]
     == "*** 1: __SECRET_1__ at $.***word[0] (identified)"
-  expect without_secrets("abc".bytes, [copy "b".bytes, copy "a*".bytes, copy "*".bytes]).utf8()
-    == "c"
+  secrets = Finder.new([copy "b".bytes, copy "a*".bytes, copy "*".bytes])
+  expect without_secrets("abc".bytes, secrets).utf8() == "c"
+}
+
+test "an escaped copy in a key that the file keeps, or across a path's dot, is masked" {
+  expect report_of(`{"pass\u0077ord": "password"}`)[0]
+    == "line 1: __SECRET_1__ at $.*** (identified)"
+  expect report_of(`{"password": "z.q", "\u007a": {"%71": "z.q"}}`)[1]
+    == "line 1: __SECRET_1__ at $.*** (copy)"
 }

@@ -35,7 +35,7 @@ pub fn scrub(settings: [u8], take rules: Rules) -> Scrubbed {
       if not leftovers.has_none(scrubbed, finder, outline.places.rules) { continue }
 
       made = Replacements { settings, hits, placeholders: names }
-      return Scrubbed { settings: scrubbed, report: report.write(made, outline, secrets) }
+      return Scrubbed { settings: scrubbed, report: report.write(made, outline, finder) }
     }
   }
 
