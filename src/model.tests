@@ -1,8 +1,6 @@
 // Builds settings from a recipe twice, once with secrets and once with placeholders, using the
 // standard library's encoders. Scrubbing the first has to give exactly the second.
 import json
-import tasks
-import ./jsonc
 import ./scrub
 import ./sensitive
 
@@ -80,66 +78,4 @@ test "matches settings that were built with placeholders" (
 
   expect not result.report.has('Z')
   expect result.report.utf8_lossy().count("__SECRET_") == replaced.size
-}
-
-const fragments: List<Text> = [
-  "\"",
-  "'",
-  "\\",
-  "\\\"",
-  "%",
-  "%22",
-  "%3A",
-  "%25",
-  "=",
-  ":",
-  ";",
-  "&",
-  "?",
-  "@",
-  ",",
-  " ",
-  "\n",
-  "\{",
-  "}",
-  "[",
-  "]",
-  "://",
-  "@tcp(",
-  ":thin:",
-  "/*",
-  "*/",
-  "token",
-  "password=",
-  "\"token\":",
-  "7",
-  "a",
-  "é",
-  "+",
-  "\\ud800",
-  "\\u0022",
-  "Zq",
-]
-
-test "any jumble leaves valid settings, with no copy of the secret" (jumbles: List<List<u8>>) {
-  texts =
-    jumbles.map(jumble => jumble.map(pick => fragments[Int(pick) % fragments.size][..]).join(""))
-  settings = "\{\"token\": \"Zq\", \"rest\": {json.encode(texts)}}"
-  result = scrub.scrub(settings, sensitive.parse("token"))
-  expect result.settings.utf8() is some(text) and not text.contains("Zq")
-  expect jsonc.read_document(result.settings).map(token => token.kind)
-    == jsonc.read_document(settings).map(token => token.kind)
-}
-
-test "damaged settings are refused or scrubbed, in little time" (position: u16, new_byte: u8?) {
-  var settings =
-    copy `{"token": [77, "Z\u0071"], /* c */ "a": "{\"b\": \"pg://u:p%40@h?token=x\"}"}`.bytes
-  index = Int(position) % settings.size
-  if new_byte is some(byte) { settings[index] = byte } else { settings.truncate(index) }
-  _ = tasks.isolated(
-    limits: tasks.Limits { cpu: :total(1s), memory: 1 << 28 },
-    () => scrub.scrub(settings, sensitive.parse("token")).settings.size catch jsonc.SyntaxError(_) {
-      0
-    },
-  )
 }

@@ -1,0 +1,131 @@
+// Scrubs text that's put together at random, from the marks that the readers look for.
+import json
+import tasks
+import ./jsonc
+import ./pieces
+import ./plain
+import ./scrub
+import ./sensitive
+
+const fragments: List<Text> = [
+  "\"",
+  "'",
+  "\\",
+  "\\\"",
+  "%",
+  "%22",
+  "%3A",
+  "%25",
+  "=",
+  ":",
+  ";",
+  "&",
+  "?",
+  "@",
+  ",",
+  " ",
+  "\n",
+  "\{",
+  "}",
+  "[",
+  "]",
+  "://",
+  "@tcp(",
+  ":thin:",
+  "/*",
+  "*/",
+  "token",
+  "password=",
+  "\"token\":",
+  "7",
+  "a",
+  "é",
+  "+",
+  "\\ud800",
+  "\\u0022",
+  "Zq",
+]
+
+// Without these, a jumble has no secret of its own.
+const identifying: List<Text> = ["://", "@tcp(", ":thin:", "token", "password=", "\"token\":"]
+
+// Each has a letter in front, since a backslash there would be part of the spelling.
+const escaped_copies: List<Text> = ["x%5Aq", `x\u005aq`, "xZ%2571", `xZ\\u0071`, "xZ%5Cu0071"]
+
+// The plain decoder is slow, so the test that uses it draws less text.
+type ShortJumble = List<u8> where it.size <= 40
+type FewJumbles = List<ShortJumble> where it.size <= 5
+
+type Depth = Int where 0 <= it <= 3
+
+fn jumbled(picks: [u8], choices: [Text]) -> Text {
+  picks.map(pick => choices[Int(pick) % choices.size][..]).join("")
+}
+
+// Puts each text in as many documents as `depth` says.
+fn settings_with(token: Str, texts: [Text], depth: Depth) -> Text {
+  var nested = copy texts
+  for _ in 0..depth { nested = nested.map(text => json.encode([text])) }
+  "\{\"token\": [\"{token}\"], \"rest\": {json.encode(nested)}}"
+}
+
+test "any jumble leaves valid settings, with no copy of the secret" (jumbles: List<List<u8>>) {
+  texts = jumbles.map(picks => jumbled(picks, fragments))
+  settings = "\{\"token\": \"Zq\", \"rest\": {json.encode(texts)}}"
+  result = scrub.scrub(settings, sensitive.parse("token"))
+  expect result.settings.utf8() is some(text) and not text.contains("Zq")
+  expect jsonc.read_document(result.settings).map(token => token.kind)
+    == jsonc.read_document(settings).map(token => token.kind)
+}
+
+test "a jumble keeps every byte that isn't part of a copy" (jumbles: List<List<u8>>, depth: Depth) {
+  choices = fragments.filter(fragment => not identifying.has(fragment)) + escaped_copies
+  replaced = choices.map(choice => {
+    if escaped_copies.has(choice) { "x__SECRET_1__" } else { choice.replace("Zq", "__SECRET_1__") }
+  })
+
+  settings = settings_with("Zq", jumbles.map(picks => jumbled(picks, choices)), depth)
+  expect scrub.scrub(settings, sensitive.parse("token")).settings.utf8_lossy()
+    == settings_with("__SECRET_1__", jumbles.map(picks => jumbled(picks, replaced)), depth)
+}
+
+test "a jumble's own secrets are gone at every depth, and its documents stay valid" (
+  jumbles: FewJumbles,
+  depth: Depth,
+) {
+  texts = jumbles.map(picks => jumbled(picks, fragments + escaped_copies))
+  settings = settings_with("Zq", texts, depth)
+  rules = sensitive.parse("token")
+  identified = pieces.outline(settings, rules).pieces.filter(piece => piece.is_secret)
+
+  // A space in a query's secret may have been read as a plus.
+  secrets = identified
+    .filter(piece => piece.escaping is not :form or not piece.view.bytes.has(' '))
+    .map(piece => copy piece.view.bytes)
+  result = scrub.scrub(settings, rules)
+  var strings = plain.strings_at(result.settings, "rest")
+  expect plain.spelled(result.report, secrets).is_empty()
+  for text in strings { expect plain.spelled(text, secrets).is_empty() }
+
+  // A copy in a document's own punctuation is replaced, which may leave it invalid.
+  if identified.any(piece => piece.view.bytes.find_in(ascii_set(`[]"\`)) is not none) { return }
+
+  for _ in 0..depth {
+    strings = strings.flat_map(text => json.decode<List<Text>>(text))
+  }
+
+  expect strings.size == texts.size
+}
+
+test "damaged settings are refused or scrubbed, in little time" (position: u16, new_byte: u8?) {
+  var settings =
+    copy `{"token": [77, "Z\u0071"], /* c */ "a": "{\"b\": \"pg://u:p%40@h?token=x\"}"}`.bytes
+  index = Int(position) % settings.size
+  if new_byte is some(byte) { settings[index] = byte } else { settings.truncate(index) }
+  _ = tasks.isolated(
+    limits: tasks.Limits { cpu: :total(1s), memory: 1 << 28 },
+    () => scrub.scrub(settings, sensitive.parse("token")).settings.size catch jsonc.SyntaxError(_) {
+      0
+    },
+  )
+}
