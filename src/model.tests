@@ -22,24 +22,59 @@ table Awkward | text: Str {
   emoji       | "😀"
 }
 
-type Which = first | second | third
-type Site = member | address | query | connection_string | copy_in_text
+type Which = first | second | third | numeric
+
+table Site          | is_identified: Bool | is_json: Bool {
+  member            | true                | true
+  old_member        | true                | true
+  address           | true                | false
+  query             | true                | false
+  connection_string | true                | false
+  copy_in_text      | false               | false
+  copy_in_list      | false               | true
+  copy_in_key       | false               | true
+  copy_in_comment   | false               | true
+}
+
 type Wrapping = document | parameter | quoted_setting
 
 data Entry { secret: Which, site: Site, wrappings: List<Wrapping> }
 
-// No other text has a Z, and each secret has its own digit, so secrets don't overlap.
-fn secret_text(which: Which, middle: [Awkward]) -> Text {
-  "Z{Int(which)}{middle.map(part => part.text).join("")}Z"
+// The characters that the secrets have at their start, in their middle and at their end.
+data Shape { first: Awkward?, middle: List<Awkward>, last: Awkward? }
+
+// Each of these lists matches the same keys.
+table Listing | text: Str {
+  name        | "token"
+  wildcard    | "*oke*"
+  several     | "# names\nunused\nTOKEN\n$.other.path\nto*"
+}
+
+const number = "8675309"
+
+// No other text has a Z or the number, and each secret has its own digit, so secrets don't overlap.
+fn secret_text(which: Which, shape: Shape) -> Text {
+  if which is :numeric { return number }
+
+  middle = shape.middle.map(part => part.text).join("")
+  "{shape.first?.text else ""}Z{Int(which)}{middle}Z{shape.last?.text else ""}"
+}
+
+fn as_json(value: Str) -> Text {
+  if value == number { number } else { json.quote(value) }
 }
 
 fn put_in_site(value: Str, site: Site) -> Text {
   match site {
-    :member => "\{\"token\": {json.quote(value)}}"
+    :member => "\{\"token\": {as_json(value)}}"
+    :old_member => "\{/* \"token\": {as_json(value)}, */}"
     :address => "pg://ann:{value.percent_encode()}@db/app"
     :query => "https://db/app?token={value.percent_encode(space_is_plus: true)}&v=2"
     :connection_string => "Server=db;Password=\"{value.replace("\"", "\"\"")}\";Port=2"
     :copy_in_text => "it was <{value}>"
+    :copy_in_list => "[2, {as_json(value)}, true]"
+    :copy_in_key => "\{{json.quote("<{value}>")}: 2}"
+    :copy_in_comment => "[/* it was <{value}> */]"
   }
 }
 
@@ -56,26 +91,48 @@ fn build(entries: [Entry], value_of: fn(Which) -> Text) -> Text {
   for entry in entries {
     var text = put_in_site(value_of(entry.secret), entry.site)
     for wrapping in entry.wrappings.first_items(5) { text = wrap(text, wrapping) }
-    settings += "  {json.quote(text)},\n"
+    is_inline = entry.site.is_json and entry.wrappings.is_empty()
+    settings += "  {if is_inline { text } else { json.quote(text) }},\n"
   }
 
   settings + "]\n"
 }
 
+// Returns "line 3: __SECRET_1__" and so on, for each placeholder in the scrubbed settings.
+fn placeholder_lines(scrubbed: Str) -> List<Text> {
+  var found = List<Text>()
+  for index, line in scrubbed.lines() {
+    for after in line.split_text("__SECRET_")[1..] {
+      found.push("line {index + 1}: __SECRET_{after.cut('_').0}__")
+    }
+  }
+
+  found
+}
+
 test "matches settings that were built with placeholders" (
   entries: List<Entry>,
-  middle: List<Awkward>,
+  shape: Shape,
+  list: Listing,
 ) {
-  identified = entries.filter(entry => entry.site is not :copy_in_text).map(entry => entry.secret)
-  replaced = entries.map(entry => entry.secret).filter(which => identified.has(which))
-  in_order = Set.of(replaced).keys()
-  result =
-    scrub.scrub(build(entries, which => secret_text(which, middle)), sensitive.parse("token"))
-  expect result.settings.utf8_lossy() == build(entries, which => match in_order.find(which) {
+  identified = entries.filter(entry => entry.site.is_identified).map(entry => entry.secret)
+  replaced = entries.filter(entry => identified.has(entry.secret))
+  in_order = Set.of(replaced.map(entry => entry.secret)).keys()
+  expected = build(entries, which => match in_order.find(which) {
     some(index) => "__SECRET_{index + 1}__"
-    none => secret_text(which, middle)
+    none => secret_text(which, shape)
   })
 
-  expect not result.report.has('Z')
-  expect result.report.utf8_lossy().count("__SECRET_") == replaced.size
+  result =
+    scrub.scrub(build(entries, which => secret_text(which, shape)), sensitive.parse(list.text))
+  expect result.settings.utf8_lossy() == expected
+
+  report = result.report.utf8_lossy()
+  expect not report.has('Z') and not report.contains(number)
+  expect report.count("__SECRET_")
+    == replaced.size + replaced.count(entry => entry.site is :copy_in_key)
+  for index, start in placeholder_lines(expected) {
+    reason = if replaced[index].site.is_identified { "(identified)" } else { "(copy)" }
+    expect report.lines()[index].starts_with(start) and report.lines()[index].ends_with(reason)
+  }
 }

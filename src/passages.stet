@@ -35,12 +35,19 @@ pub fn overescaped_at(text: [u8], at: Int, floor: Int) -> Field? {
 
 // %7B%22password%22%3A%22a%22%7D, or an address that's a parameter of another
 pub fn encoded_at(text: [u8], at: Int, floor: Int) -> Field? {
-  if not starts_with_encoded_punctuation(text[at..]) { return none }
+  code = first_code(text[at..])
+  has_punctuation = ["22", "3A", "3D"].any(mark => code.starts_with_no_case_ascii(mark))
+
+  // A list of numbers has no quote, colon or equals sign, so it's known by its brackets.
+  starts_list = code.starts_with_no_case_ascii("5B") and (at == 0 or encoded_ends.has(text[at - 1]))
+  if not has_punctuation and not starts_list { return none }
 
   var end = at
   while end < text.size and not encoded_ends.has(text[end]) and not text[end..].starts_with("://") {
     end += 1
   }
+
+  if starts_list and not text[..end].ends_with_no_case_ascii("5D") { return none }
 
   // A parameter's name is left for its assignment.
   if text.get(end) is some('=') and not text[at..].starts_with("%22") { return none }
@@ -49,11 +56,11 @@ pub fn encoded_at(text: [u8], at: Int, floor: Int) -> Field? {
   passage(Span { start, end }, :form)
 }
 
-// Returns whether a quote, a colon or an equals sign comes next, encoded any number of times.
-fn starts_with_encoded_punctuation(text: [u8]) -> Bool {
-  var code = text.strip_prefix("%") else return false
+// Skips the percent sign that a text begins with, which may itself be encoded any number of times.
+fn first_code(text: [u8]) -> [u8] {
+  var code = text[1..]
   while code.strip_prefix("25") is some(rest) { code = rest }
-  ["22", "3A", "3D"].any(punctuation => code.starts_with_no_case_ascii(punctuation))
+  code
 }
 
 fn passage(value: Span, escaping: Escaping) -> Field {

@@ -152,10 +152,24 @@ fn needs_decoding(piece: Piece, holder: Piece) -> Bool {
 
 // Makes a hit that takes whole escapes, since half of one would leave its string invalid.
 fn fit(outline: Outline, holder: Int, occurrence: Occurrence) -> Hit {
-  piece = outline.innermost(holder, occurrence.span)
-  span = outline.pieces[piece].view.widen(occurrence.span)
-  Hit { start: span.start, end: span.end, secret: occurrence.secret, piece }
+  index = outline.innermost(holder, occurrence.span)
+  piece = outline.pieces[index]
+  span = piece.view.widen(occurrence.span)
+
+  // A secret's last backslash may look as if it escapes the mark after it. That mark is kept, if
+  // it means the same without one.
+  around = outline.pieces[piece.holder].view
+  spelled = around.from_file(occurrence.span)
+  keeps_mark = piece.escaping is :backslash
+    and around.bytes.get(spelled.end) is some(next)
+    and plain_marks.has(next)
+  end = if keeps_mark { around.in_file(spelled).end } else { span.end }
+  Hit { start: span.start, end, secret: occurrence.secret, piece: index }
 }
+
+const plain_marks = ascii_set_where(
+  c => c is ' '..='~' and not (c.is_letter() or c.is_digit() or c is '"' | '\'' | '\\')
+)
 
 // A number that gets a placeholder becomes a string. In a nested document, a neighboring hit may
 // have taken one end of the number.

@@ -72,6 +72,10 @@ test "a copy that was pasted in without escaping is replaced, with whole escapes
     == `{"password": ["<1>", "<2>"], "a": "<1> x<2>"}`
 }
 
+test "the mark after a copy that ends in a backslash is kept" {
+  expect scrubbed(`{"password": "z\\\"q\\" /* (z\"q\) */}`) == `{"password": "<1>" /* (<1>) */}`
+}
+
 fn nest(document: Str, depth: Int) -> Text {
   if depth == 0 { document } else { nest("\{\"in\": {json.quote(document)}}", depth - 1) }
 }
@@ -190,6 +194,11 @@ test "JSON that's been escaped too often is opened" {
 test "a document or an address that's percent-encoded is opened, and stays valid" {
   expect scrubbed(`["h?a=%7B%22password%22%3A+77%7D&b=pg%253A%252F%252Fu%253Azq%2540h", "zq"]`)
     == `["h?a=%7B%22password%22%3A+%22<1>%22%7D&b=pg%253A%252F%252Fu%253A<2>%2540h", "<2>"]`
+}
+
+test "a percent-encoded list of numbers is opened, and stays valid" {
+  expect scrubbed(`{"password": 77, "a": "h?b=%5B1%2C77%5D&c=%5B77"}`)
+    == `{"password": "<1>", "a": "h?b=%5B1%2C%22<1>%22%5D&c=%5B<1>"}`
 }
 
 test "a key that the list spells out is kept, even if a secret is part of it" {
