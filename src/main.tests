@@ -1,5 +1,6 @@
 // These tests run the real main on a simulated machine.
 import server/scenarios { CommandResult, check_all_or_nothing, read_file, run_command, write_file }
+import ./jsonc
 
 const settings = `{"password": "hunter2"}`
 const scrubbed = `{"password": "__SECRET_1__"}`
@@ -29,6 +30,53 @@ test "invalid settings produce no output, and aren't quoted" with scenarios {
     write_file("in", [u8(0xFF), 0xFE])
     expect run_command("in -l list -o out") == refusal(1, "the settings aren't UTF-8")
     expect read_file("out") is none
+  })
+}
+
+const sample = `{"password": ["Z\u0071Z", 707], /* ZZ */ "Z": "{\"Z\": \"pg://Z:Z@Z\"}"} // Z7`
+
+type Damage = cut_short(u8) | remove(u8) | insert(u8, u8)
+type Damages = List<Damage> where 1 <= it.size <= 3
+
+// Returns the damaged sample, with another letter for each Z and another digit for each 7.
+fn damaged(damages: [Damage], letter: Str, digit: Str) -> List<u8> {
+  var text = sample.bytes.replace("Z", letter).replace("7", digit)
+  for damage in damages {
+    match damage {
+      :cut_short(at) => text.truncate(Int(at) % (text.size + 1))
+      :remove(at) => if not text.is_empty() { _ = text.remove(Int(at) % text.size) }
+      :insert(at, byte) => text.insert(Int(at) % (text.size + 1), byte)
+    }
+  }
+
+  text
+}
+
+fn is_fixed_message(stderr: Str) -> Bool {
+  message = stderr.bytes.filter(byte => not byte.is_digit()).utf8_lossy()
+  message == "scrub: the settings aren't UTF-\n"
+    or jsonc.Problem.all.any(problem => message == "scrub: line , column : {problem.message}\n")
+}
+
+test "an error says nothing of what the settings hold, and nothing is written" (damages: Damages)
+    with scenarios {
+  with_tool(() => {
+    write_file("in", damaged(damages, "Z", "7"))
+    first = run_command("in -l list -o out -r report")
+    if first.exit_code == 0 { return }
+
+    expect first.exit_code == 1 and first.stdout == "" and is_fixed_message(first.stderr)
+    expect read_file("out") is none and read_file("report") is none
+    expect run_command("- -l list", input: damaged(damages, "Q", "8")) == first
+  })
+}
+
+test "settings that are given as the list aren't quoted either" (damages: Damages) with scenarios {
+  with_tool(() => {
+    write_file("list", damaged(damages, "Z", "7"))
+    first = run_command("in -l list")
+    write_file("list", damaged(damages, "Q", "8"))
+    if first.exit_code != 0 { expect run_command("in -l list") == first }
   })
 }
 
