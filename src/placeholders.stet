@@ -69,9 +69,14 @@ fn numeral(number: Int, digits: [Char]) -> Text {
 fn used_in(texts: [[u8]], style: Style) -> Set<Text> {
   var used = Set<Text>()
   for text in texts {
-    for after in text.split_bytes(style.open)[1..] {
+    var rest = text
+    while rest.find_bytes(style.open) is some(at) {
+      after = rest[at + style.open.size..]
       size = after.find_where(byte => not style.digits.bytes.has(byte)) else after.size
       used.add("{style.open}{after[..size].utf8_lossy()}{style.close}")
+
+      // The next one may begin inside this one's opening, as in "~~~B~~".
+      rest = rest[at + 1..]
     }
   }
 

@@ -14,6 +14,8 @@ test "placeholders are numbered from one" {
 
 test "a placeholder that the file already has is skipped" {
   expect chosen(2, [], "a__SECRET_1__SECRET_3__") == ["__SECRET_2__", "__SECRET_4__"]
+  expect chosen(1, ["SECRET"], "--hidden--hidden-b--") == ["--hidden-c--"]
+  expect chosen(1, ["_", "e"], "~~~B~~") == ["~~C~~"]
 }
 
 test "no placeholder contains a secret" {
