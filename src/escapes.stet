@@ -68,9 +68,16 @@ pub fn View.decode(self, span: Span, escaping: Escaping) -> View {
 
 // Decodes a text whose place in the file doesn't matter.
 pub fn unescape(text: [u8], escaping: Escaping) -> List<u8> {
+  claim if escaping is :backslash | :percent { result == text or result.size < text.size }
+  claim if has_no_escape(text, escaping) { result == text }
+
   var bytes = List<u8>(), at = 0
   bytes.reserve(text.size)
   while at < text.size {
+    invariant 0 <= at <= text.size
+    invariant if escaping is :backslash | :percent { bytes == text[..at] or bytes.size < at }
+    invariant if has_no_escape(text, escaping) { bytes == text[..at] }
+
     if read_escape(text[at..], escaping) is some(escape) {
       push_utf8(edit bytes, escape.code)
       at += escape.size
@@ -83,10 +90,41 @@ pub fn unescape(text: [u8], escaping: Escaping) -> List<u8> {
   bytes
 }
 
+spec fn has_no_escape(text: [u8], escaping: Escaping) -> Bool {
+  (escaping is :backslash and not text.has('\\')) or (escaping is :percent and not text.has('%'))
+}
+
+// The text has these bytes in it, or does once some layers of backslash and percent escapes have
+// been undone, in any order.
+pub spec fn spells(text: [u8], bytes: [u8]) -> Bool {
+  decreases text.size
+
+  if text.contains(bytes) { return true }
+
+  first = unescaped(text, :backslash)
+  second = unescaped(text, :percent)
+  (first.size < text.size and spells(first, bytes))
+    or (second.size < text.size and spells(second, bytes))
+}
+
+// This is `unescape` for claims, whose lists may be too long for code.
+pub spec fn unescaped(text: [u8], escaping: Escaping) -> [u8] {
+  if text.size <= 1 << 48 and unescape(text, escaping) returns _ {
+    unescape(text, escaping)
+  } else {
+    text
+  }
+}
+
 // `size` bytes stand for the character with this code.
 data Escape { code: Int, size: Int }
 
 fn read_escape(text: [u8], escaping: Escaping) -> Escape? {
+  claim if result is some(escape) {
+    0 < escape.size <= text.size
+      and if escaping is :backslash | :percent { utf8_size(escape.code) < escape.size }
+  }
+
   match (escaping, text[0]) {
     (:backslash, '\\') => read_backslash_escape(text)
     (:percent | :form, '%') => read_percent_escape(text)
@@ -135,8 +173,14 @@ fn read_percent_escape(text: [u8]) -> Escape? {
   none
 }
 
+spec fn utf8_size(code: Int) -> Int {
+  if code < 0x80 { 1 } else if code < 0x800 { 2 } else if code < 0x10000 { 3 } else { 4 }
+}
+
 // Unlike a Char, `code` may be a surrogate.
 fn push_utf8(edit bytes: List<u8>, code: Int) {
+  claim bytes.size == (old bytes).size + utf8_size(code)
+
   if code < 0x80 { return bytes.push(u8(code)) }
 
   (lead, continuations) = if code < 0x800 {
