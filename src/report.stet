@@ -9,25 +9,64 @@ import ./pieces { Outline }
 pub data Replacements { settings: [u8], hits: [Hit], placeholders: [Text] }
 
 pub fn write(made: Replacements, outline: Outline, secrets: Finder) -> List<u8> {
-  claim not secrets.has_copy_at_any_depth(result)
+  claim not secrets.is_spelled_by(result)
 
-  var text = "", line = 1, counted_to = 0
-  for index, hit in made.hits {
-    line += made.settings[counted_to..hit.start].count(byte => byte == '\n')
-    counted_to = hit.end
-    piece = outline.pieces[hit.piece]
-    reason = if piece.is_secret { "identified" } else { "copy" }
-    path = made.path(outline, piece.place)
-    text += "line {line}: {made.placeholders[index]} {piece.role.preposition} {path} ({reason})\n"
-  }
+  // Nothing is masked unless it has to be.
+  claim if not secrets.is_spelled_by(draft(made, outline)) { result == draft(made, outline) }
 
+  without_secrets(draft(made, outline), secrets)
+}
+
+// The report before any masking. It begins with an entry for each replacement, in order.
+pub fn draft(made: Replacements, outline: Outline) -> List<u8> {
+  claim made.entries(outline).join("").bytes.is_prefix_of(result)
+
+  var text = made.entries(outline).join("")
   text += "{made.hits.size.with_noun("replacement", "replacements")}\n"
   for unused in outline.places.unmatched_lines() {
     text += "nothing matched line {unused} of the list\n"
   }
 
-  without_secrets(text.into_bytes(), secrets)
+  text.into_bytes()
 }
+
+pub fn Replacements.entries(self, outline: Outline) -> List<Text> {
+  claim result.size == @hits.size
+  claim every index, entry in result { @names_line_and_placeholder(entry, index) }
+
+  var entries = List<Text>(), line = 1, counted_to = 0
+  for index, hit in @hits {
+    invariant entries.size == index
+    invariant every done, entry in entries { @names_line_and_placeholder(entry, done) }
+    invariant counted_to == @end_before(index) and line == 1 + @line_breaks_kept(index)
+
+    line += @settings[counted_to..hit.start].count(byte => byte == '\n')
+    counted_to = hit.end
+    piece = outline.pieces[hit.piece]
+    reason = if piece.is_secret { "identified" } else { "copy" }
+    path = @path(outline, piece.place)
+    entries.push("line {line}: {@placeholders[index]} {piece.role.preposition} {path} ({reason})\n")
+  }
+
+  entries
+}
+
+pub spec fn Replacements.names_line_and_placeholder(self, entry: [u8], index: Int) -> Bool {
+  line = signed_decimal(1 + @line_breaks_kept(index + 1))
+  @placeholders.get(index) is some(placeholder)
+    and ("line ".bytes + line + ": ".bytes + placeholder.bytes + " ".bytes).is_prefix_of(entry)
+}
+
+// The line breaks in front of the first `count` hits. One inside a hit is replaced with it.
+spec fn Replacements.line_breaks_kept(self, count: Int) -> Int {
+  decreases max(count, 0)
+
+  hit = @hits.get(count - 1) else return 0
+  between = @settings.slice(@end_before(count - 1), hit.start) else []
+  @line_breaks_kept(count - 1) + between.count(byte => byte == '\n')
+}
+
+spec fn Replacements.end_before(self, index: Int) -> Int { @hits.get(index - 1)?.end else 0 }
 
 fn Replacements.path(self, outline: Outline, place: Int) -> Text {
   steps = outline.places.steps_to(place).map(step => match step {
@@ -59,10 +98,13 @@ fn Replacements.scrubbed_text(self, span: Span) -> Text {
 // A secret can still turn up, as one of the report's own words, across a path's dot, or in a listed
 // key that the file keeps.
 fn without_secrets(take text: List<u8>, secrets: Finder) -> List<u8> {
-  claim not secrets.has_copy_at_any_depth(result)
+  claim not secrets.is_spelled_by(result)
+  claim if not secrets.is_spelled_by(old text) { result == old text }
 
   var mask = "***"
   while secrets.has_copy_at_any_depth(text) {
+    invariant if not secrets.is_spelled_by(old text) { text == old text }
+
     text = masked(text, mask, secrets)
 
     // If the stars made a secret themselves, only deleting is sure to end.
