@@ -5,15 +5,35 @@ pub data Hit { start: Int, end: Int, secret: Int, piece: Int } where 0 <= start 
 
 pub data Edit { start: Int, end: Int, text: List<u8> }
 
-spec fn is_hit(hits: [Hit], offset: Int) -> Bool {
+pub spec fn is_hit(hits: [Hit], offset: Int) -> Bool {
   any hit in hits { hit.start <= offset < hit.end }
 }
 
-spec fn is_part_of(part: Hit, hit: Hit) -> Bool {
+pub spec fn is_part_of(part: Hit, hit: Hit) -> Bool {
   part.secret == hit.secret
     and part.piece == hit.piece
     and hit.start <= part.start
     and part.end == hit.end
+}
+
+// No hit that has begun by the start of this part goes on past its end.
+pub spec fn outlasts(part: Hit, hits: [Hit]) -> Bool {
+  every hit in hits {
+    if hit.start <= part.start { hit.end <= part.end }
+  }
+}
+
+// The hit begins just where the one before it ends, so its front may have been trimmed.
+pub spec fn runs_on(hits: [Hit], index: Int) -> Bool {
+  0 < index < hits.size and hits[index - 1].end == hits[index].start
+}
+
+pub spec fn is_first_on_its_bytes(part: Hit, hits: [Hit]) -> Bool {
+  any index, hit in hits {
+    hit == part and every earlier in 0..index {
+      hits[earlier].start != part.start or hits[earlier].end != part.end
+    }
+  }
 }
 
 // Chooses as few hits as will cover all the rest, and trims the front of any that overlaps the one
@@ -31,6 +51,12 @@ pub fn cover(hits: [Hit]) -> List<Hit> {
 
   claim every i in 1..result.size { result[i - 1].end <= result[i].start }
 
+  // A secret is only split between two replacements if the first began before it did.
+  claim every part in result { outlasts(part, hits) }
+
+  // A hit that doesn't run on from another is whole, and the first that was found on its bytes.
+  claim every i, part in result { runs_on(result, i) or is_first_on_its_bytes(part, hits) }
+
   sorted = hits.sorted_by(hit => hit.start)
   var chosen = List<Hit>(), covered_to = 0, next = 0
   while next < sorted.size {
@@ -44,23 +70,56 @@ pub fn cover(hits: [Hit]) -> List<Hit> {
       every offset in sorted[i].start..covered_to { is_hit(chosen, offset) }
     }
 
+    invariant every hit in sorted[..next] { hit.end <= covered_to }
+    invariant every part in chosen { outlasts(part, sorted) }
+    invariant every i, part in chosen { runs_on(chosen, i) or is_first_on_its_bytes(part, sorted) }
+
     spec first = next
+    spec var longest_at = next
     start = max(covered_to, sorted[next].start)
     var longest = sorted[next]
     while next < sorted.size and sorted[next].start <= start {
       invariant every i in first..next { sorted[i].start <= start and sorted[i].end <= longest.end }
+      invariant first <= longest_at <= next
+        and longest_at < sorted.size
+        and longest == sorted[longest_at]
+        and longest.start <= start
+      invariant every i in first..longest_at { sorted[i].end < longest.end }
 
-      if sorted[next].end > longest.end { longest = sorted[next] }
+      if sorted[next].end > longest.end {
+        longest = sorted[next]
+        spec longest_at = next
+      }
+
       next += 1
     }
 
     if longest.end > start {
+      prove is_first_on_its_bytes(longest, sorted)
       chosen.push(Hit { ..longest, start })
       covered_to = longest.end
     }
   }
 
+  prove every part in chosen {
+    if is_first_on_its_bytes(part, sorted) { is_first_on_its_bytes(part, hits) }
+  } by {
+    sorting_keeps_the_first(part, hits, sorted)
+  }
+
   chosen
+}
+
+proof fn sorting_keeps_the_first(part: Hit, hits: [Hit], sorted: [Hit]) {
+  require keeps_ties(sorted, hits, (a, b) => a.start < b.start)
+  require is_first_on_its_bytes(part, sorted)
+  claim is_first_on_its_bytes(part, hits)
+
+  if hits.find_where(hit => hit.start == part.start and hit.end == part.end) is some(first) {
+    prove sorted.find_where(hit => hit.start == part.start and hit.end == part.end) is some(at)
+      and sorted[at] == part
+    prove hits[first] == part
+  }
 }
 
 spec fn end_of(edits: [Edit]) -> Int { edits.last()?.end else 0 }
