@@ -131,12 +131,16 @@ spec fn edited_prefix(text: [u8], edits: [Edit]) -> [u8] {
   edited_prefix(text, earlier) + (text.slice(end_of(earlier), last.start) else []) + last.text
 }
 
+// Every byte outside the edits is kept, in order, and every byte inside one is dropped.
+pub spec fn edited(text: [u8], edits: [Edit]) -> [u8] {
+  edited_prefix(text, edits) + (text.slice(end_of(edits), text.size) else [])
+}
+
 pub fn apply(text: [u8], edits: [Edit]) -> List<u8> {
   require every change in edits { 0 <= change.start <= change.end <= text.size }
   require every i in 1..edits.size { edits[i - 1].end <= edits[i].start }
 
-  // Every byte outside the edits is kept, in order, and every byte inside one is dropped.
-  claim result == edited_prefix(text, edits) + text[end_of(edits)..]
+  claim result == edited(text, edits)
 
   var output = List<u8>(), copied_to = 0
   for at, change in edits {

@@ -36,6 +36,8 @@ pub const file = 0
 pub data Outline { pieces: List<Piece>, places: Places }
 
 pub fn outline(settings: [u8], take rules: Rules) -> Outline {
+  claim if succeeds { identical(result.places.rules, old rules) }
+
   var all_places = Places.new(rules)
   var pieces: List<Piece> = [
     Piece { view: View.of_file(settings), escaping: :verbatim, place: places.top },

@@ -1,14 +1,16 @@
 // Identifies the secrets, finds their copies, and replaces both. It uses no ports.
 import ./copies { Finder, Occurrence }
 import ./edits { Edit, Hit }
-import ./escapes { Span }
+import ./escapes { Span, spells }
 import ./leftovers
 import ./pieces { Outline, Piece }
 import ./placeholders { Style }
 import ./report { Replacements }
 import ./sensitive { Rules }
 
-pub data Scrubbed { settings: List<u8>, report: List<u8> }
+part promises
+
+pub data Scrubbed { settings: List<u8>, report: List<u8>, account: ProofOnly<Account> }
 
 pub data NoPlaceholders {}
 
@@ -16,6 +18,13 @@ pub data NoPlaceholders {}
 type Quoting = all_numbers | outermost_numbers
 
 pub fn scrub(settings: [u8], take rules: Rules) -> Scrubbed {
+  claim if succeeds {
+    identical(result.account.outline, pieces.outline(settings, old rules))
+  }
+
+  claim if succeeds { result.account.has_just_the_secrets() }
+  claim if succeeds { result.leaves_no_secret(old rules) }
+
   outline = pieces.outline(settings, rules)
   (secrets, identified) = identify(outline)
   finder = Finder.new(secrets)
@@ -35,7 +44,11 @@ pub fn scrub(settings: [u8], take rules: Rules) -> Scrubbed {
       if not leftovers.has_none(scrubbed, finder, outline.places.rules) { continue }
 
       made = Replacements { settings, hits, placeholders: names }
-      return Scrubbed { settings: scrubbed, report: report.write(made, outline, finder) }
+      return Scrubbed {
+        settings: scrubbed,
+        report: report.write(made, outline, finder),
+        account: proof_only(Account { outline, secrets }),
+      }
     }
   }
 
@@ -44,13 +57,19 @@ pub fn scrub(settings: [u8], take rules: Rules) -> Scrubbed {
 
 // Returns the different secrets, and a hit for each piece that is one.
 fn identify(outline: Outline) -> (List<List<u8>>, List<Hit>) {
+  claim are_the_secrets(result.0, outline.pieces, outline)
+
   var known = Set<List<u8>>()
   for piece in outline.pieces {
+    invariant every text in known { is_identified(text, outline) }
+
     if piece.is_secret { known.add(piece.view.bytes) }
   }
 
   var secrets = Map<List<u8>, Int>(), hits = List<Hit>()
   for index, piece in outline.pieces {
+    invariant are_the_secrets(secrets.keys(), outline.pieces[..index], outline)
+
     if not piece.is_secret { continue }
     secret = secrets.get_or_insert(secret_text(outline, piece, known), secrets.size)
     hits.push(Hit { start: piece.span().start, end: piece.span().end, secret, piece: index })
@@ -61,13 +80,20 @@ fn identify(outline: Outline) -> (List<List<u8>>, List<Hit>) {
 
 // A plus in a query is a space, unless keeping it gives a secret that's known from elsewhere.
 fn secret_text(outline: Outline, piece: Piece, known: Set<List<u8>>) -> List<u8> {
+  proved require every text in known { is_identified(text, outline) }
+  claim reads_as(piece, result, outline)
+
   if piece.escaping is :form {
-    holder = outline.pieces[piece.holder].view
-    with_plus = holder.decode(holder.from_file(piece.span()), :percent).bytes
+    with_plus = keeping_plus(outline, piece)
     if known.has(with_plus) { return with_plus }
   }
 
   piece.view.bytes
+}
+
+fn keeping_plus(outline: Outline, piece: Piece) -> List<u8> {
+  holder = outline.pieces[piece.holder].view
+  holder.decode(holder.from_file(piece.span()), :percent).bytes
 }
 
 // The same bytes can spell two secrets, and then the first hit wins. So the likeliest readings come
