@@ -28,6 +28,11 @@ pub fn View.of_file(text: [u8]) -> View {
 
 pub fn View.whole(self) -> Span { Span { start: 0, end: @bytes.size } }
 
+// The part of the file that spells all of the bytes.
+pub spec fn View.extent(self) -> Span {
+  Span { start: @origins.get(0) else 0, end: @origins.get(@bytes.size) else 0 }
+}
+
 // Returns the part of the file that spells these bytes.
 pub fn View.in_file(self, span: Span) -> Span {
   Span { start: @origins[span.start], end: @origins[span.end] }

@@ -29,6 +29,9 @@ pub data Piece {
 
 pub fn Piece.span(self) -> Span { @view.in_file(@view.whole()) }
 
+// This is `span` for claims.
+pub spec fn Piece.extent(self) -> Span { @view.extent() }
+
 // The index of the piece that's the whole file.
 pub const file = 0
 

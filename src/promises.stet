@@ -1,8 +1,14 @@
 // The terms of `scrub`'s claims. None of this is built into the program.
 part of scrub
 
-// What `scrub` worked from.
-pub data Account { outline: Outline, secrets: List<List<u8>> }
+// What `scrub` worked from, and what it did.
+pub data Account {
+  outline: Outline,
+  secrets: List<List<u8>>,
+  hits: List<Hit>,    // what it replaced
+  names: List<Text>,  // the placeholder for each of those
+  changes: List<Edit>,
+}
 
 // The piece's text is this secret. A plus in a query may be kept, if that gives another's text.
 spec fn reads_as(piece: Piece, secret: [u8], outline: Outline) -> Bool {
@@ -38,4 +44,73 @@ pub spec fn Scrubbed.leaves_no_secret(self, rules: Rules) -> Bool {
   every secret in @account.secrets {
     leftovers.is_free_of(@settings, secret, rules) and not spells(@report, secret)
   }
+}
+
+// Each piece that was identified is replaced, and as the right secret.
+pub spec fn Account.replaces_every_secret(self) -> Bool {
+  every piece in @outline.pieces {
+    if piece.is_secret { is_replaced(piece.extent(), @hits, @secrets, @outline) }
+  }
+}
+
+// No byte of the span is left, and no hit that begins in it stops short of its end. A hit on just
+// these bytes is for the secret that was identified there, unless it runs on from another hit.
+spec fn is_replaced(span: Span, hits: [Hit], secrets: [List<u8>], outline: Outline) -> Bool {
+  every offset in span.start..span.end { edits.is_hit(hits, offset) } and every index, hit in hits {
+    if span.start <= hit.start { span.end <= hit.end }
+      and if hit.start == span.start and hit.end == span.end and not edits.runs_on(hits, index) {
+        is_hit_on_secret(hit, secrets, outline)
+      }
+  }
+}
+
+// The hit is on all of a piece that was identified, and is for the secret that the piece holds.
+spec fn is_hit_on_secret(hit: Hit, secrets: [List<u8>], outline: Outline) -> Bool {
+  outline.pieces.get(hit.piece) is some(piece)
+    and piece.is_secret
+    and hit.start == piece.extent().start
+    and hit.end == piece.extent().end
+    and secrets.get(hit.secret) is some(secret)
+    and reads_as(piece, secret, outline)
+}
+
+// Two hits have the same placeholder exactly when their secrets are the same bytes.
+pub spec fn Account.gives_each_its_own_placeholder(self) -> Bool {
+  @names.size == @hits.size
+    and every hit in @hits { 0 <= hit.secret < @secrets.size }
+    and every i, first in @hits {
+      every j, second in @hits {
+        (@names[i] == @names[j]) == (@secrets.get(first.secret) == @secrets.get(second.secret))
+      }
+    }
+}
+
+// The scrubbed settings are the given ones, with a placeholder in place of each hit.
+pub spec fn Scrubbed.changes_only_the_hits(self, given: [u8]) -> Bool {
+  @settings == edits.edited(given, @account.changes)
+    and are_edits_for(@account.changes, @account.hits, @account.names, @account.outline)
+}
+
+// Each hit is replaced with its placeholder, in order. Any other edit adds a quote to a number.
+spec fn are_edits_for(changes: [Edit], hits: [Hit], names: [Text], outline: Outline) -> Bool {
+  replacing = changes.filter(change => change.start != change.end)
+  replacing.size == hits.size
+    and hits.size <= names.size
+    and every index, hit in hits {
+      replacing[index].start == hit.start
+        and replacing[index].end == hit.end
+        and replacing[index].text == names[index].bytes
+    }
+    and every change in changes {
+      if change.start == change.end {
+        any hit in hits { is_quote_for(change, hit, outline) }
+      }
+    }
+}
+
+spec fn is_quote_for(change: Edit, hit: Hit, outline: Outline) -> Bool {
+  outline.pieces.get(hit.piece) is some(piece)
+    and piece.is_number
+    and outline.quote_in(piece.holder) returns _
+    and change.text == outline.quote_in(piece.holder).bytes
 }

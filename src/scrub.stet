@@ -8,7 +8,7 @@ import ./placeholders { Style }
 import ./report { Replacements }
 import ./sensitive { Rules }
 
-part promises
+part promises, proofs/scrub
 
 pub data Scrubbed { settings: List<u8>, report: List<u8>, account: ProofOnly<Account> }
 
@@ -24,11 +24,15 @@ pub fn scrub(settings: [u8], take rules: Rules) -> Scrubbed {
 
   claim if succeeds { result.account.has_just_the_secrets() }
   claim if succeeds { result.leaves_no_secret(old rules) }
+  claim if succeeds { result.account.replaces_every_secret() }
+  claim if succeeds { result.account.gives_each_its_own_placeholder() }
+  claim if succeeds { result.changes_only_the_hits(settings) }
 
   outline = pieces.outline(settings, rules)
   (secrets, identified) = identify(outline)
   finder = Finder.new(secrets)
-  hits = cover_all(identified + find_copies(outline, finder), outline, finder)
+  hits = cover_with_copies(identified, outline, finder)
+  proof replaces_each(hits, identified, secrets, outline)
 
   // Quotes or a placeholder can spell a secret together with their neighbors, so only a file that's
   // been searched again is returned.
@@ -40,14 +44,15 @@ pub fn scrub(settings: [u8], take rules: Rules) -> Scrubbed {
         finder,
         outline.pieces.map(piece => piece.view.bytes[..]),
       ) else continue
-      scrubbed = edits.apply(settings, edits_for(hits, names, outline, quoting))
+      changes = edits_for(hits, names, outline, quoting)
+      scrubbed = edits.apply(settings, changes)
       if not leftovers.has_none(scrubbed, finder, outline.places.rules) { continue }
 
       made = Replacements { settings, hits, placeholders: names }
       return Scrubbed {
         settings: scrubbed,
         report: report.write(made, outline, finder),
-        account: proof_only(Account { outline, secrets }),
+        account: proof_only(Account { outline, secrets, hits, names, changes }),
       }
     }
   }
@@ -58,6 +63,7 @@ pub fn scrub(settings: [u8], take rules: Rules) -> Scrubbed {
 // Returns the different secrets, and a hit for each piece that is one.
 fn identify(outline: Outline) -> (List<List<u8>>, List<Hit>) {
   claim are_the_secrets(result.0, outline.pieces, outline)
+  claim are_their_hits(result.1, outline.pieces.size, result.0, outline)
 
   var known = Set<List<u8>>()
   for piece in outline.pieces {
@@ -69,6 +75,11 @@ fn identify(outline: Outline) -> (List<List<u8>>, List<Hit>) {
   var secrets = Map<List<u8>, Int>(), hits = List<Hit>()
   for index, piece in outline.pieces {
     invariant are_the_secrets(secrets.keys(), outline.pieces[..index], outline)
+    invariant every text, number in secrets {
+      0 <= number < secrets.size and secrets.keys()[number] == text
+    }
+
+    invariant are_their_hits(hits, index, secrets.keys(), outline)
 
     if not piece.is_secret { continue }
     secret = secrets.get_or_insert(secret_text(outline, piece, known), secrets.size)
@@ -123,9 +134,15 @@ fn find_copies(outline: Outline, finder: Finder) -> List<Hit> {
 
 // Cutting a secret out can change how the text beside it decodes. Without its "a%", what's left of
 // "a%41%42" is a copy of "41B". Each round covers more bytes, so this ends.
-fn cover_all(take found: List<Hit>, outline: Outline, finder: Finder) -> List<Hit> {
+fn cover_with_copies(identified: [Hit], outline: Outline, finder: Finder) -> List<Hit> {
+  claim covers(result, identified)
+
+  var found = identified + find_copies(outline, finder)
   loop {
+    invariant identified.is_prefix_of(found)
+
     hits = edits.cover(found)
+    proof covers_the_first(hits, found, identified.size)
     uncovered = find_copies_between(hits, outline, finder)
     if uncovered.is_empty() { return hits }
     found += uncovered
@@ -200,8 +217,12 @@ const plain_marks = ascii_set_where(
 // A number that gets a placeholder becomes a string. In a nested document, a neighboring hit may
 // have taken one end of the number.
 fn edits_for(hits: [Hit], names: [Text], outline: Outline, quoting: Quoting) -> List<Edit> {
+  claim are_edits_for(result, hits, names, outline)
+
   var changes = List<Edit>()
   for index, hit in hits {
+    invariant are_edits_for(changes, hits[..index], names, outline)
+
     piece = outline.pieces[hit.piece]
     is_quoted = piece.is_number and (quoting is :all_numbers or piece.holder == pieces.file)
     previous = hits.get(index - 1)

@@ -1,0 +1,42 @@
+// Why the hits that are chosen replace each secret that was identified.
+part of scrub
+
+// There's a hit for each secret among the first `count` pieces, and for nothing else.
+spec fn are_their_hits(hits: [Hit], count: Int, secrets: [List<u8>], outline: Outline) -> Bool {
+  every hit in hits { is_hit_on_secret(hit, secrets, outline) }
+    and every index, piece in outline.pieces {
+      if index < count and piece.is_secret {
+        any hit in hits { hit.piece == index }
+      }
+    }
+}
+
+// What `edits.cover` does for the hits that come first, whatever is found after them.
+spec fn covers(chosen: [Hit], first: [Hit]) -> Bool {
+  every hit in first {
+    every offset in hit.start..hit.end { edits.is_hit(chosen, offset) }
+  }
+    and every index, part in chosen {
+      edits.outlasts(part, first)
+        and (edits.runs_on(chosen, index)
+          or edits.is_first_on_its_bytes(part, first)
+          or is_on_other_bytes(part, first))
+    }
+}
+
+spec fn is_on_other_bytes(part: Hit, hits: [Hit]) -> Bool {
+  every hit in hits { hit.start != part.start or hit.end != part.end }
+}
+
+proof fn covers_the_first(chosen: [Hit], found: [Hit], count: Int) {
+  require 0 <= count <= found.size and covers(chosen, found)
+  claim covers(chosen, found[..count])
+}
+
+proof fn replaces_each(chosen: [Hit], identified: [Hit], secrets: [List<u8>], outline: Outline) {
+  require covers(chosen, identified)
+  require are_their_hits(identified, outline.pieces.size, secrets, outline)
+  claim every piece in outline.pieces {
+    if piece.is_secret { is_replaced(piece.extent(), chosen, secrets, outline) }
+  }
+}
