@@ -28,17 +28,62 @@ table Cause    | exit_code: u8 {
 // A message never quotes the settings or the list.
 data Failure { cause: Cause, message: Text }
 
+// What's written is what `scrub` returned, so nothing is written if it fails.
+claim before write_settings(_, bytes) {
+  any scrub.scrub(_, _) returned made { bytes == made.settings }
+}
+
+claim before write_report(_, bytes) {
+  any scrub.scrub(_, _) returned made { bytes == made.report }
+}
+
+// It's given the settings and the list that were read.
+claim before scrub.scrub(settings, rules) {
+  any read_settings(_) returned text { settings == text.bytes }
+    and any read_rules(_) returned listed { identical(rules, listed) }
+}
+
+// Nothing else saves or prints.
+claim never uses io.save_or_print except [write_settings, write_report]
+claim never uses files except [io.save_or_print, io.is_same_file, io.stat, read_rules, read_input]
+claim never uses Stdout except [write_settings, write_report, cli.read, cli.report]
+
 fn run(options: Options) {
+  // An output isn't written until it's known to be neither of the files that are named as inputs.
+  claim before write_settings(target, _) {
+    if target is some(output) {
+      is_same_file(first: output, second: options.list) returned false
+        and if options.file.file() is some(file) {
+          is_same_file(first: output, second: file) returned false
+        }
+    }
+  }
+
+  claim before write_report(target, _) {
+    if target is some(output) {
+      is_same_file(first: output, second: options.list) returned false
+        and if options.file.file() is some(file) {
+          is_same_file(first: output, second: file) returned false
+        }
+    }
+  }
+
+  claim if succeeds { write_settings returned _ and write_report returned _ }
+
   refuse_overwriting(options)
   rules = read_rules(options.list)
   scrubbed = scrub_settings(read_settings(options), rules)
-  io.save_or_print(options.out?.path(), add => add(scrubbed.settings)) catch e {
-    fail Failure { cause: :write_failed, message: "can't write the settings: {e}" }
-  }
+  write_settings(options.out, scrubbed.settings)
 
   // Two spellings of one new file can only be told apart now that it exists.
   refuse_overwriting(options)
   write_report(options.report, scrubbed.report)
+}
+
+fn write_settings(file: cli.File?, settings: [u8]) {
+  io.save_or_print(file?.path(), add => add(settings)) catch e {
+    fail Failure { cause: :write_failed, message: "can't write the settings: {e}" }
+  }
 }
 
 fn write_report(file: cli.File?, report: [u8]) {

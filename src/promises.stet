@@ -114,3 +114,10 @@ spec fn is_quote_for(change: Edit, hit: Hit, outline: Outline) -> Bool {
     and outline.quote_in(piece.holder) returns _
     and change.text == outline.quote_in(piece.holder).bytes
 }
+
+// The report is the draft, which has an entry for each hit, unless that would spell a secret.
+pub spec fn Scrubbed.has_whole_report(self, draft: [u8]) -> Bool {
+  @report == draft or any spelling: List<u8> {
+    copies.is_spelling(spelling, @account.secrets) and spells(draft, spelling)
+  }
+}

@@ -27,6 +27,11 @@ pub fn scrub(settings: [u8], take rules: Rules) -> Scrubbed {
   claim if succeeds { result.account.replaces_every_secret() }
   claim if succeeds { result.account.gives_each_its_own_placeholder() }
   claim if succeeds { result.changes_only_the_hits(settings) }
+  claim if succeeds {
+    account = result.account
+    made = Replacements { settings, hits: account.hits, placeholders: account.names }
+    result.has_whole_report(report.draft(made, account.outline))
+  }
 
   outline = pieces.outline(settings, rules)
   (secrets, identified) = identify(outline)
