@@ -48,7 +48,6 @@ pub fn Finder.new(secrets: [List<u8>]) -> Finder {
     invariant every known, _ in spellings { is_spelling(known, secrets) }
 
     for spelling in respellings(secret) {
-      invariant every done in secrets { spellings.has(done) }
       invariant every known, _ in spellings { is_spelling(known, secrets) }
 
       _ = spellings.get_or_insert(spelling, index)

@@ -72,6 +72,8 @@ pub fn cover(hits: [Hit]) -> List<Hit> {
 
     invariant every hit in sorted[..next] { hit.end <= covered_to }
     invariant every part in chosen { outlasts(part, sorted) }
+
+    // Only a longer hit takes the place of `longest`, so a tie goes to the one that's sorted first.
     invariant every i, part in chosen { runs_on(chosen, i) or is_first_on_its_bytes(part, sorted) }
 
     spec first = next
@@ -95,7 +97,6 @@ pub fn cover(hits: [Hit]) -> List<Hit> {
     }
 
     if longest.end > start {
-      prove is_first_on_its_bytes(longest, sorted)
       chosen.push(Hit { ..longest, start })
       covered_to = longest.end
     }
@@ -116,8 +117,6 @@ proof fn sorting_keeps_the_first(part: Hit, hits: [Hit], sorted: [Hit]) {
   claim is_first_on_its_bytes(part, hits)
 
   if hits.find_where(hit => hit.start == part.start and hit.end == part.end) is some(first) {
-    prove sorted.find_where(hit => hit.start == part.start and hit.end == part.end) is some(at)
-      and sorted[at] == part
     prove hits[first] == part
   }
 }

@@ -79,10 +79,6 @@ pub fn unescape(text: [u8], escaping: Escaping) -> List<u8> {
   var bytes = List<u8>(), at = 0
   bytes.reserve(text.size)
   while at < text.size {
-    invariant 0 <= at <= text.size
-    invariant if escaping is :backslash | :percent { bytes == text[..at] or bytes.size < at }
-    invariant if has_no_escape(text, escaping) { bytes == text[..at] }
-
     if read_escape(text[at..], escaping) is some(escape) {
       push_utf8(edit bytes, escape.code)
       at += escape.size

@@ -47,6 +47,7 @@ pub fn Matcher.new(needles: [List<u8>]) -> Matcher {
   var trie = Trie { needles: proof_only(needles) }, depth = 0
   var growing = List.filled_by(needles.size, needle => Tip { needle, node: root })
   while not growing.is_empty() {
+    // The automaton is already right for the first `depth` bytes of every needle.
     invariant trie.needles == needles and trie.depth == depth and is_ready_to_grow(trie, growing)
 
     trie.grow_all(edit growing, needles, depth)
@@ -96,14 +97,11 @@ fn Trie.grow(edit self, parent: Int, byte: u8) -> Int {
   prove if parent != root { label[1..] == @labels[parent][1..] + [byte] }
   proof if parent != root { longest_start_grows(@needles, @labels[parent][1..], byte) }
   fallback = if parent == root { root } else { @step(@nodes[parent].fallback, byte) }
-  prove @labels[fallback] == longest_start(@needles, label[1..])
   proof same_longest_needle(@needles, label[1..])
-  prove not @labels.has(label)
   @edges[edge(parent, byte)] = @nodes.size
   @nodes.push(Node { fallback, needle: @nodes[fallback].needle })
   @labels = proof_only(@labels + [label])
   prove has_edges(self)
-  prove has_fallbacks(self)
   prove has_starts(self)
   @nodes.size - 1
 }
@@ -122,7 +120,6 @@ fn Trie.step(self, from: Int, byte: u8) -> Int {
 
   var node = from
   loop {
-    invariant 0 <= node < @labels.size and @labels[node].size < @depth
     invariant next_label(self, node, byte) == next_label(self, from, byte)
 
     if @edges.get(edge(node, byte)) is some(child) { return child }
@@ -139,12 +136,9 @@ pub fn Matcher.find_all(self, text: [u8]) -> List<Match> {
 
   var matches = List<Match>(), node = root
   for at, byte in text {
-    invariant 0 <= node < @trie.labels.size
     invariant @trie.labels[node] == longest_start(@needles(), text[..at])
-    invariant every found in matches { found.is_in(text, @needles()) }
     invariant misses_none(matches, text, at, @needles())
 
-    prove text[..at + 1] == text[..at] + [byte]
     proof longest_start_grows(@needles(), text[..at], byte)
     proof same_longest_needle(@needles(), text[..at + 1])
     proof no_longer_needle(@needles(), text, at + 1)

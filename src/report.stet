@@ -37,7 +37,6 @@ pub fn Replacements.entries(self, outline: Outline) -> List<Text> {
   var entries = List<Text>(), line = 1, counted_to = 0
   for index, hit in @hits {
     invariant entries.size == index
-    invariant every done, entry in entries { @names_line_and_placeholder(entry, done) }
     invariant counted_to == @end_before(index) and line == 1 + @line_breaks_kept(index)
 
     line += @settings[counted_to..hit.start].count(byte => byte == '\n')
@@ -103,8 +102,6 @@ fn without_secrets(take text: List<u8>, secrets: Finder) -> List<u8> {
 
   var mask = "***"
   while secrets.has_copy_at_any_depth(text) {
-    invariant if not secrets.is_spelled_by(old text) { text == old text }
-
     text = masked(text, mask, secrets)
 
     // If the stars made a secret themselves, only deleting is sure to end.

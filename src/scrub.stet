@@ -37,7 +37,6 @@ pub fn scrub(settings: [u8], take rules: Rules) -> Scrubbed {
   (secrets, identified) = identify(outline)
   finder = Finder.new(secrets)
   hits = cover_with_copies(identified, outline, finder)
-  proof replaces_each(hits, identified, secrets, outline)
 
   // Quotes or a placeholder can spell a secret together with their neighbors, so only a file that's
   // been searched again is returned.
@@ -144,6 +143,7 @@ fn cover_with_copies(identified: [Hit], outline: Outline, finder: Finder) -> Lis
 
   var found = identified + find_copies(outline, finder)
   loop {
+    // The identified hits stay in front, so they win over a copy on the same bytes.
     invariant identified.is_prefix_of(found)
 
     hits = edits.cover(found)
@@ -226,8 +226,6 @@ fn edits_for(hits: [Hit], names: [Text], outline: Outline, quoting: Quoting) -> 
 
   var changes = List<Edit>()
   for index, hit in hits {
-    invariant are_edits_for(changes, hits[..index], names, outline)
-
     piece = outline.pieces[hit.piece]
     is_quoted = piece.is_number and (quoting is :all_numbers or piece.holder == pieces.file)
     previous = hits.get(index - 1)

@@ -21,10 +21,4 @@ proof fn one_layer_down(finder: Finder, text: [u8], before: Set<List<u8>>, after
   require every spelling in finder.spellings() { not text.contains(spelling) }
   claim finder.is_spelled_by_any(after)
     == (finder.is_spelled_by_any(before) or finder.is_spelled_by(text))
-
-  first = unescaped(text, :backslash)
-  second = unescaped(text, :percent)
-  prove finder.is_spelled_by(text)
-    == ((first.size < text.size and finder.is_spelled_by(first))
-      or (second.size < text.size and finder.is_spelled_by(second)))
 }

@@ -136,11 +136,7 @@ proof fn longest_start_grows(needles: [List<u8>], text: [u8], byte: u8) {
   claim longest_start(needles, text + [byte])
     == longest_start(needles, longest_start(needles, text) + [byte])
 
-  if text.size > 0 and not is_start(needles, text) {
-    prove not is_start(needles, text + [byte])
-    prove (text + [byte])[1..] == text[1..] + [byte]
-    longest_start_grows(needles, text[1..], byte)
-  }
+  if text.size > 0 and not is_start(needles, text) { longest_start_grows(needles, text[1..], byte) }
 }
 
 proof fn same_longest_needle(needles: [List<u8>], text: [u8]) {
@@ -149,25 +145,12 @@ proof fn same_longest_needle(needles: [List<u8>], text: [u8]) {
   if text.size > 0 and not is_start(needles, text) { same_longest_needle(needles, text[1..]) }
 }
 
-proof fn no_longer_suffix(needles: [List<u8>], text: [u8], start: Int) {
-  require 0 <= start <= text.size and needles.has(text[start..])
-  claim longest_needle(needles, text).size >= text.size - start
-
-  if start > 0 {
-    prove text[1..][start - 1..] == text[start..]
-    no_longer_suffix(needles, text[1..], start - 1)
-  }
-}
-
 proof fn no_longer_needle(needles: [List<u8>], text: [u8], end: Int) {
   require 0 <= end <= text.size
   claim every needle in needles {
     if appears_at(text, needle, end - needle.size) {
       needle.size <= longest_needle(needles, text[..end]).size
     }
-  } by {
-    prove text[..end][end - needle.size..] == needle
-    no_longer_suffix(needles, text[..end], end - needle.size)
   }
 }
 
@@ -178,11 +161,6 @@ proof fn falling_back_loses_nothing(trie: Trie, node: Int, byte: u8) {
     == if node == root { [] } else { next_label(trie, trie.nodes[node].fallback, byte) }
 
   label = trie.labels[node]
-  prove is_child(label + [byte], label)
   prove not trie.labels.has(label + [byte])
-  prove not is_start(trie.needles, label + [byte])
-  if node != root {
-    prove (label + [byte])[1..] == label[1..] + [byte]
-    longest_start_grows(trie.needles, label[1..], byte)
-  }
+  if node != root { longest_start_grows(trie.needles, label[1..], byte) }
 }

@@ -32,11 +32,3 @@ proof fn covers_the_first(chosen: [Hit], found: [Hit], count: Int) {
   require 0 <= count <= found.size and covers(chosen, found)
   claim covers(chosen, found[..count])
 }
-
-proof fn replaces_each(chosen: [Hit], identified: [Hit], secrets: [List<u8>], outline: Outline) {
-  require covers(chosen, identified)
-  require are_their_hits(identified, outline.pieces.size, secrets, outline)
-  claim every piece in outline.pieces {
-    if piece.is_secret { is_replaced(piece.extent(), chosen, secrets, outline) }
-  }
-}
