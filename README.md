@@ -93,21 +93,48 @@ quotes, its end has to be guessed (NOTES.md), so look over the result before you
 
 ## What's proved, and what's tested
 
+The main claims are on `scrub` in src/scrub.stet, in the terms of src/promises.stet, and in
+src/main.stet. They hold for every run that writes a result. They start from the secrets that were
+identified. Which values those are, and where they lie in the file, is only tested.
+
+Checked on every run, by a search that's proved to miss nothing and is given every secret:
+
+- The finished file is commented JSON, and none of its strings, numbers, keys or comments spells a
+  secret, under any mix and depth of backslash and percent escapes. In a string or a key, JSON's own
+  escapes are undone first. A key that's one of the list's names is excepted. If the check fails,
+  other placeholders are tried, or nothing is written.
+- The report doesn't spell a secret in any of those ways. It's masked until none is left.
+
+That search relies on the JSON reader, and on the code that undoes one layer of escapes, and both are
+only tested. So is finding a copy that has `+` for a space, or its quotes doubled.
+
 Proved:
 
-- When occurrences overlap, those that are chosen for replacement cover every byte of all that were
-  found, and no other byte. Making the edits keeps every byte outside them, in order. Finding the
-  occurrences, and turning the chosen ones into edits, is only tested.
-- Two replacements are given the same placeholder exactly when their secrets are the same bytes.
-  Decoding a secret to those bytes is only tested.
-- The report doesn't contain the bytes of any identified secret. That's checked on every run, by
-  masking until none is left, and the check is proved to miss none. That an escaped copy in a key is
-  kept out of the report's paths is only tested.
+- Every byte of an identified secret is replaced. A replacement of just those bytes has that secret's
+  placeholder, unless it directly follows another replacement. That a secret isn't replaced as part
+  of something longer when it shouldn't be is only tested.
+- Two replacements have the same placeholder exactly when they're for the same secret. Telling which
+  secret a copy spells is only tested.
+- The result is the given file with a placeholder in place of each replacement, and any quotes that
+  are added for a number. Every other byte is kept, in order. That only secrets and their copies are
+  chosen for replacement, and where the quotes go, is only tested.
+- The report has an entry for each replacement, in order and with its placeholder, unless it would
+  spell a secret. What masking leaves of it then, and the entries' paths, are only tested.
+- The settings and the list that were read are the ones that are scrubbed, and only the result is
+  passed on to be written. So nothing is saved if the settings are refused.
+- An output isn't written until it's been compared with the list and with a named FILE, and found to
+  be neither. The comparison itself, and redirected standard input, are only tested.
 
-Only tested: which values are secrets, that the result is still commented JSON, that errors don't
-quote the settings, and that inputs are never overwritten. The main test builds settings from random
-recipes, once with secrets and once with placeholders, and expects scrubbing the first to give the
-second.
+Also only tested: that valid settings aren't refused, that nested documents stay valid, that errors
+don't quote the settings, and that the command ends without a panic. These tests draw their inputs:
+
+| In src/ | What it expects |
+|-|-|
+| model.tests | Settings are built from a recipe with secrets, and again with placeholders. Scrubbing the first gives the second. |
+| paths.tests | A list selects just what a plain model of its rules does, and the whole report matches. |
+| overlaps.tests | Exactly the copies are replaced, when secrets overlap each other and their placeholders. |
+| jumble.tests | Jumbled text keeps its other bytes and its documents, and a separate decoder finds no secret. |
+| main.tests | The error for damaged settings is the same whatever secrets they hold. |
 
 A 9 MB file with 50,000 secrets takes about two seconds. Memory is about 50 times the file's size, and
 up to 300 times the secrets'. Nesting has no limit, but text that's contrived to have thousands of
