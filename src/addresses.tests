@@ -38,3 +38,21 @@ test "a port isn't a password" {
     )
   ).is_empty()
 }
+
+test "a password may have an at sign or digits in front of a hash or a question mark" {
+  user = each("ann", "ann@corp")
+  password = each("P@ss#1", "P@ss?", "2024#pw", "p#w")
+  expect credentials("pg://{user}:{password}@db/app") == [user, password]
+}
+
+test "the drivers' other forms have a password too" {
+  expect credentials(
+    each(
+      "ann:p@w@/app",
+      "ann:p@w@(db)/app",
+      "ann:p@w@tcp6([::1])/app",
+      "jdbc:oracle:oci:ann/p@w@db",
+      `jdbc:oracle:thin:ann/"p@w"@//db:1521/app`,
+    )
+  ) == ["ann", "p@w"]
+}
