@@ -1,0 +1,44 @@
+// Writes a drawn secret in each form that free text can have, with a copy beside it. Both have to
+// get one placeholder, which shows that the secret was read from its first byte to its last.
+import json
+import ./scrub
+import ./sensitive
+
+fn expect_replaced(secret: Str, list: Str, write: fn(Str) -> Text) {
+  settings = json.encode([write(secret), copy secret])
+  expect scrub.scrub(settings, sensitive.parse(list)).settings.utf8_lossy()
+    == json.encode([write("__SECRET_1__"), "__SECRET_1__"])
+}
+
+type Picks = List<u8> where it.size <= 8
+
+fn drawn(picks: [u8], alphabet: Str) -> Text {
+  picks.map(pick => alphabet[Int(pick) % alphabet.size]).utf8_lossy()
+}
+
+// Each form has the characters that its password can hold and still be told from the rest.
+table Address  | before: Str               | after: Str              | alphabet: Str {
+  url          | "pg://ann:"               | "@db"                   | "7z@:#?!$&;,'"
+  url_path     | "pg://ann:"               | "@db:5432/@app/a@b"     | "7z@:#?!$&;,'"
+  url_query    | "pg://:"                  | "@db?user=a@b"          | "7z@:#?!$&;,'"
+  url_mailbox  | "pg://ann@corp:"          | "@db/app"               | "7z@:#?!$&;,'"
+  url_slashes  | "pg://ann:"               | "@db/app"               | "z/:#?!$&;,' \""
+  oracle       | "jdbc:oracle:thin:ann/"   | "@//db:1521/app"        | "7z@/:#?!$&;,'"
+  oracle_oci   | "jdbc:oracle:oci8:ann/"   | "@db"                   | "7z@/:#?!$&;,'"
+  oracle_quote | "jdbc:oracle:thin:ann/\"" | "\"@db:1521:app"        | "7z@/:#?!$&;,' ="
+  mysql        | "ann:"                    | "@tcp(db)/app?a=b@c"    | "7z@/:#?!$&;,'\"="
+  mysql_six    | "ann:"                    | "@tcp6([::1]:3306)/app" | "7z@/:#?!$&;,'\"="
+  mysql_cloud  | "ann:"                    | "@cloudsql(a:b:c)/app"  | "7z@/:#?!$&;,'\"="
+  mysql_host   | "ann:"                    | "@(db)/app"             | "7z@/:#?!$&;,'\"="
+  mysql_local  | "ann:"                    | "@/app"                 | "7z@/#?!$&;,'\"="
+  mysql_tcp    | "ann:"                    | "@tcp/app"              | "7z@/#?!$&;,'\"="
+}
+
+test "an address's password is replaced exactly" (address: Address, picks: Picks, is_inside: Bool) {
+  // A URL whose password begins with two slashes is read as a list of addresses.
+  password = drawn(picks, address.alphabet).trim_start_chars("/") + "Z"
+  expect_replaced(password, "token", secret => {
+    text = "{address.before}{secret}{address.after}"
+    if is_inside { "connect to {text} first" } else { text }
+  })
+}
