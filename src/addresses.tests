@@ -34,6 +34,7 @@ test "a port isn't a password" {
       "jdbc:sqlserver://db;user=ann@example.com",
       "http://[::1]/ann@example.com",
       "http://db/a:b@c",
+      "http://db:80?all&user=ann@example.com",
       "http://db:80 ann@example.com",
     )
   ).is_empty()
