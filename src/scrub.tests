@@ -215,3 +215,10 @@ test "part of a password that looks like a passage or a member isn't another sec
   expect scrubbed("\{\"password\": {json.quote(password)}, \"a\": \"b;c\"}")
     == `{"password": "<1>", "a": "b;c"}`
 }
+
+test "an at sign in a later setting doesn't belong to the address before it" {
+  expect scrubbed(`["Url=amqp://ann:zq@mq;Password=y@q", "zq"]`)
+    == `["Url=amqp://ann:<1>@mq;Password=<2>", "<1>"]`
+  expect scrubbed(`"jdbc:mysql://db:${PORT}/app?password=z@q"`)
+    == `"jdbc:mysql://db:${PORT}/app?password=<1>"`
+}
