@@ -42,3 +42,44 @@ test "an address's password is replaced exactly" (address: Address, picks: Picks
     if is_inside { "connect to {text} first" } else { text }
   })
 }
+
+table Separator | text: Str {
+  semicolon     | ";"
+  ampersand     | "&"
+  comma         | ","
+  space         | " "
+  query         | "/app?"
+}
+
+table Host | text: Str {
+  bare     | "pg://db"
+  port     | "pg://db:5432"
+  variable | "pg://db:$\{PORT}"
+  named    | "pg://db:port"
+  user     | "pg://ann@db"
+}
+
+test "a secret setting after an address keeps its own at signs" (
+  host: Host,
+  separator: Separator,
+  picks: Picks,
+) {
+  name = each("token", "password")
+  expect_replaced(
+    "Z{drawn(picks, "7z@:/")}Z",
+    "token",
+    secret => "{host.text}{separator.text}{name}={secret}",
+  )
+}
+
+test "an address's password doesn't run on into a later setting" (
+  address: Address,
+  separator: Separator,
+  picks: Picks,
+) {
+  expect_replaced(
+    "Z{drawn(picks, address.alphabet)}Z",
+    "token",
+    secret => "{address.before}{secret}{address.after}{separator.text}mail=ann@example.com",
+  )
+}
