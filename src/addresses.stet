@@ -2,10 +2,11 @@
 // URLs, so this accepts more than lib's url does.
 import ./escapes { Escaping, Span }
 import ./fields { Field }
-import ./runs { blanks, first_line, first_word }
+import ./runs { blanks, first_line, first_word, starts_with_name }
 
 const host_ends = ascii_set("/?#\" \t\r\n")
 const path_starts = ascii_set("/\" \t\r\n")
+pub const setting_separators = ascii_set(";&,|? ")
 const quotes = ascii_set("\"'")
 const digits = ascii_set("0123456789")
 const oracle_drivers = [":thin:", ":oci:", ":oci8:"]
@@ -38,8 +39,10 @@ fn url_credentials_size(address: [u8]) -> Int? {
     return none
   }
 
-  if password is none { return authority.find_last('@') }
-  if before_path(address).find_last('@') is some(size) { return size }
+  if password is none { return before_next_setting(authority, 0).find_last('@') }
+  if before_next_setting(before_path(address), user.size).find_last('@') is some(size) {
+    return size
+  }
 
   // If what follows the colon isn't a port, it's a password with a slash or the like left
   // unescaped.
@@ -58,6 +61,19 @@ fn before_path(address: [u8]) -> [u8] {
   head
 }
 
+// A password may have an at sign, but one in a setting that follows the host belongs to that.
+fn before_next_setting(address: [u8], user_size: Int) -> [u8] {
+  host = user_size + address[user_size..].find_or_end('@')
+  for at in host..address.size {
+    if setting_separators.has(address[at])
+        and starts_with_name(address[at + 1..], is_phrase: false) {
+      return address[..at]
+    }
+  }
+
+  address
+}
+
 fn starts_with_port(text: [u8], followers: Str) -> Bool {
   size = text.skip(0, digits)
   size > 0 and (size == text.size or followers.bytes.has(text[size]))
@@ -65,7 +81,7 @@ fn starts_with_port(text: [u8], followers: Str) -> Bool {
 
 // jdbc:oracle:thin:user/password@host, where the password may be in quotes
 fn oracle_credentials(text: [u8], start: Int) -> List<Field> {
-  address = first_word(text[start..])
+  address = before_next_setting(first_word(text[start..]), 0)
   (user, password) = address.cut('/')
   if user.has('@') or password is none {
     size = address.find('@') else return []
@@ -95,19 +111,23 @@ fn mysql_credentials(text: [u8], start: Int) -> List<Field> {
 }
 
 fn mysql_credentials_size(address: [u8]) -> Int? {
-  for at in reverse 0..address.size {
-    if address[at] != '@' { continue }
-    rest = address[at + 1..]
-    if mysql_networks.any(network => rest.strip_prefix(network)?.first() == '(') { return at }
-  }
+  if before_network(address, '(') is some(size) { return size }
 
   // With no host in parentheses, this may be the end of another kind of address.
   if address.contains("://") or address.contains("jdbc:") { return none }
+  before_network(address, '/')
+}
 
-  at = try address.find_last('@')
-  (network, database) = address[at + 1..].cut('/')
-  if database is none or not mysql_networks.any(known => known.bytes == network) { return none }
-  at
+// Returns the offset of the last at sign that a network's name and this mark follow.
+fn before_network(address: [u8], mark: u8) -> Int? {
+  for at in reverse 0..address.size {
+    if address[at] == '@'
+        and mysql_networks.any(name => address[at + 1..].strip_prefix(name)?.first() == mark) {
+      return at
+    }
+  }
+
+  none
 }
 
 fn split_credentials(text: [u8], span: Span, escaping: Escaping) -> List<Field> {

@@ -3,7 +3,7 @@
 import ./escapes { Escaping, Span }
 import ./fields { Field, Kind }
 import ./quotes
-import ./runs { first_line, first_word, is_word_byte, run_start, spaces }
+import ./runs { first_line, first_word, is_word_byte, run_start, spaces, starts_with_name }
 
 type Dialect =
   | query       // ?user=ann&password=a%20b
@@ -107,14 +107,6 @@ fn continues_with_semicolon(line: [u8]) -> Bool {
   line.split(';')
     .list()[1..]
     .any(part => part.trim().is_empty() or starts_with_name(part.trim_start(), is_phrase: true))
-}
-
-fn starts_with_name(text: [u8], is_phrase: Bool) -> Bool {
-  size = text.find_where(byte => not is_word_byte(byte) and not (is_phrase and byte == ' '))
-    else return false
-
-  // Base64 ends in equals signs that no value follows.
-  size > 0 and text[size] == '=' and text.get(size + 1) is not (none | some('='))
 }
 
 fn value_size(text: [u8], dialect: Dialect) -> Int {

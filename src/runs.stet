@@ -17,3 +17,12 @@ pub fn first_word(text: [u8]) -> [u8] { text[..text.find_in_or_end(blanks)] }
 pub fn run_start(text: [u8], floor: Int, end: Int, accepts: fn(u8) -> Bool) -> Int {
   floor + (text[floor..end].find_last_where(byte => not accepts(byte)) else -1) + 1
 }
+
+// Returns whether the text begins with `name=value`.
+pub fn starts_with_name(text: [u8], is_phrase: Bool) -> Bool {
+  size = text.find_where(byte => not is_word_byte(byte) and not (is_phrase and byte == ' '))
+    else return false
+
+  // Base64 ends in equals signs that no value follows.
+  size > 0 and text[size] == '=' and text.get(size + 1) is not (none | some('='))
+}
