@@ -222,3 +222,15 @@ test "an at sign in a later setting doesn't belong to the address before it" {
   expect scrubbed(`"jdbc:mysql://db:${PORT}/app?password=z@q"`)
     == `"jdbc:mysql://db:${PORT}/app?password=<1>"`
 }
+
+test "a setting is found however its name and its equals sign are written" {
+  (before, after) = each(
+    ("Server = db; Password = ", "; Port = 1"),
+    ("Server=db;\nUid=ann;\nPwd=", ""),
+    ("java -Dtoken=", " app"),
+    ("dotnet run --Db:Key=", ""),
+    (`sent {"cl\u00e9": "`, `"}`),
+  )
+  expect scrubbed(json.quote("{before}z=q{after}"), "token\ndb.key\nclé")
+    == json.quote("{before}<1>{after}")
+}
