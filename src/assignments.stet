@@ -12,9 +12,16 @@ type Dialect =
   | words       // host=db password=ab, or --password=ab
 
 const query_ends = ascii_set("&#\" \t\r\n")
+const quote_marks = ascii_set("\"'")
+const folder_starts = ascii_set("/~.$`")
 
-// A name may be several words, as "Shared Access Key" is, or those may just come before it.
-data Candidates { phrase: Span, word: Span }
+// What comes before a name's last word may be part of the name, or may not.
+data Candidates {
+  word: Span,
+  phrase: Span,     // Shared Access Key
+  qualified: Span,  // Db:Key
+  property: Span,   // the qualified name without Java's -D
+}
 
 // Returns the setting whose equals sign is at `at`, if it's a secret or is quoted. Any other value
 // is left for the caller to search. Nothing before `floor` is taken.
@@ -22,10 +29,15 @@ pub fn assignment_at(text: [u8], at: Int, floor: Int, is_listed: fn(Span) -> Boo
   if text[at..].starts_with("== ") { return none }
 
   names = try names_before(text, at, floor)
-  name = if is_listed(names.phrase) { names.phrase } else { names.word }
+  listed = names.in_order().first_where(span => is_listed(span))
+  name = listed else names.word
   start = text.skip(at + 1, spaces)
-  kind = kind_of(text[names.word.start..names.word.end], () => dialect_of(text, names, name, start))
-  is_secret = kind is :password or is_listed(name)
+  kind = kind_of(
+    text[names.word.start..names.word.end],
+    text[start..],
+    () => dialect_of(text, names, name, start),
+  )
+  is_secret = kind is :password or listed is not none
   opener = try text.get(start)
   if is_overescaped(text[start..]) { return none }
 
@@ -48,7 +60,14 @@ pub fn assignment_at(text: [u8], at: Int, floor: Int, is_listed: fn(Span) -> Boo
   // A quote that's never closed is what's left of a text that was cut short.
   is_cut_short = opener is '"' | '\'' and not text[start + 1..].has(opener)
   dialect: Dialect = if is_cut_short { :line } else { dialect_of(text, names, name, start) }
-  if start > at + 1 and starts_with_name(text[start..], is_phrase: false) { return none }
+
+  // In "password= host=db", the password is empty.
+  if names.word.end == at
+      and start > at + 1
+      and dialect is not :semicolons
+      and starts_with_name(text[start..], is_phrase: false) {
+    return none
+  }
 
   value = Span { start, end: start + value_size(text[start..], dialect) }
   Field {
@@ -70,23 +89,47 @@ fn names_before(text: [u8], at: Int, floor: Int) -> Candidates? {
   word = Span { start: run_start(text, floor, end, is_word_byte), end }
   if word.start == end { return none }
 
-  start = run_start(text, floor, end, byte => is_word_byte(byte) or byte == ' ')
-  Candidates { phrase: Span { start: text.skip(start, spaces), end }, word }
+  phrase = run_start(text, floor, end, byte => is_word_byte(byte) or byte == ' ')
+  qualified = run_start(text, floor, end, byte => is_word_byte(byte) or byte == ':')
+  Candidates {
+    word,
+    phrase: Span { start: text.skip(phrase, spaces), end },
+    qualified: Span { start: qualified, end },
+    property: Span { start: end - without_java_prefix(text[qualified..end]).size, end },
+  }
 }
 
-// Outside a list with semicolons, PWD is a shell's working folder.
-fn kind_of(word: [u8], dialect: fn() -> Dialect) -> Kind {
-  is_password = word.ends_with_no_case_ascii("password")
-    or (word.equals_no_case_ascii("pwd") and dialect() is :semicolons | :query)
+fn without_java_prefix(name: [u8]) -> [u8] { name.strip_prefix("-D") else name }
+
+fn Candidates.in_order(self) -> List<Span> {
+  var spans: List<Span> = [@phrase]
+  for span in [@word, @qualified, @property] { spans.push_unique(span) }
+  spans
+}
+
+// PWD or pwd may be a shell's working folder.
+fn kind_of(word: [u8], value: [u8], dialect: fn() -> Dialect) -> Kind {
+  name = without_java_prefix(word).trim_start_chars("-")
+  is_folder = (name == "PWD" or name == "pwd")
+    and starts_with_folder(value)
+    and dialect() is not (:semicolons | :query)
+  is_password =
+    word.ends_with_no_case_ascii("password") or (name.equals_no_case_ascii("pwd") and not is_folder)
   if is_password { :password } else { :setting }
+}
+
+fn starts_with_folder(value: [u8]) -> Bool {
+  path = value.trim_start_chars(quote_marks)
+  path is [_, ':', '\\' | '/', ..] or (path.first() is some(first) and folder_starts.has(first))
 }
 
 fn dialect_of(text: [u8], names: Candidates, name: Span, value_start: Int) -> Dialect {
   is_tight = value_start == names.word.end + 1
-  if is_tight and text.get(names.word.start - 1) is some('?' | '&' | '#') { return :query }
-  if text[names.word.start] == '-' { return :words }
+  if is_tight and text.get(names.qualified.start - 1) is some('?' | '&' | '#') { return :query }
+  if text[names.qualified.start] == '-' { return :words }
 
-  before = text.get(run_start(text, 0, names.phrase.start, byte => spaces.has(byte)) - 1)
+  first = min(names.phrase.start, name.start)
+  before = text.get(run_start(text, 0, first, byte => spaces.has(byte)) - 1)
   line = first_line(text[value_start..])
   if before is some('=') and names.phrase != names.word { return :words }
   if before is some(';') or continues_with_semicolon(line) { return :semicolons }
@@ -100,7 +143,7 @@ fn dialect_of(text: [u8], names: Candidates, name: Span, value_start: Int) -> Di
   // A variable may be set for a command, as in "PGPASSWORD=a psql -h db".
   if line.words().any(word => word is ['-', '-' | 'a'..='z' | 'A'..='Z', ..]) { return :words }
 
-  if name == names.phrase and before is none | some('\r' | '\n' | ',') { :line } else { :words }
+  if name.start == first and before is none | some('\r' | '\n' | ',') { :line } else { :words }
 }
 
 fn continues_with_semicolon(line: [u8]) -> Bool {

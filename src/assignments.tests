@@ -77,6 +77,12 @@ test "any name that ends in password is a secret" {
   ) == "ab"
 }
 
+test "PWD is a working folder only if it looks like one, outside a connection string" {
+  expect secret_in(each("PWD=ab", "Uid=ann Pwd=ab")) == "ab"
+  expect secret_in(each("Uid=ann;PWD=/ab", "Pwd=/ab")) == "/ab"
+  expect secret_in(each("pwd=$(pwd)", `PWD=C:\app`, "PWD=~")) is none
+}
+
 test "other text has no secret" {
   expect secret_in(
     each("PWD=/home", "user=ann", "password=", "password= host=db", "password == a", "=")

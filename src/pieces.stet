@@ -170,7 +170,8 @@ fn add_place(holder: Piece, field: Field, edit all_places: Places) -> Int {
 
 // A name may be escaped, or be an option with dashes in front.
 fn Piece.name_at(self, span: Span) -> List<u8> {
-  copy @view.decode(span, :percent).bytes.trim_start_chars("-")
+  name = escapes.unescape(@view.bytes[span.start..span.end], :backslash)
+  copy escapes.unescape(name, :percent).trim_start_chars("-")
 }
 
 fn Piece.cut_out(self, span: Span, escaping: Escaping, place: Int) -> Piece {
