@@ -134,3 +134,23 @@ test "a member's name is read through its escapes" (name: Name, escaped: Set<u8>
 
   expect_replaced("Zq", names, secret => "sent \{\"{spelling}\": \"{secret}\"} twice")
 }
+
+test "a value in quotes is replaced exactly, whatever ends the sentence" (picks: Picks) {
+  name = each("with token=", "with \"token\": ")
+  quote = each("\"", "'")
+  ending = each("", ".", "... Then stop", "!", "?)", ", or", "|tee", "<in", "`")
+  expect_replaced(
+    "Z{drawn(picks, "7z .;,&=|")}Z",
+    "token",
+    secret => "{name}{quote}{secret}{quote}{ending}",
+  )
+}
+
+test "a value that goes on after its quotes is replaced whole" (picks: Picks) {
+  quote = each("\"", "'")
+  expect_replaced(
+    "{quote}Z{drawn(picks, "7z .;,&")}Z{quote}{each("z", ".z", "$z")}",
+    "token",
+    secret => "with token={secret} now",
+  )
+}

@@ -36,7 +36,7 @@ table Site          | is_identified: Bool | is_json: Bool {
   copy_in_comment   | false               | true
 }
 
-type Wrapping = document | parameter | quoted_setting
+type Wrapping = document | parameter | script_parameter | quoted_setting
 
 data Entry { secret: Which, site: Site, wrappings: List<Wrapping> }
 
@@ -82,6 +82,8 @@ fn wrap(text: Str, wrapping: Wrapping) -> Text {
   match wrapping {
     :document => "\{\"inner\": [{json.quote(text)}] /* kept */}"
     :parameter => "https://db/app?next={text.percent_encode()}&v=2"
+    // JavaScript's encoder leaves apostrophes as they are.
+    :script_parameter => "https://db/app?next={text.percent_encode().replace("%27", "'")}&v=2"
     :quoted_setting => "Provider=db;Inner='{text.replace("'", "''")}';Port=2"
   }
 }
