@@ -69,13 +69,23 @@ pub fn assignment_at(text: [u8], at: Int, floor: Int, is_listed: fn(Span) -> Boo
     return none
   }
 
-  value = Span { start, end: start + value_size(text[start..], dialect) }
+  rest = after_quotes(text, start)
+  value = Span { start, end: rest + value_size(text[rest..], dialect) }
   Field {
     name: :written(name),
     value,
     escaping: if dialect is :query { :form } else { :verbatim },
     kind,
   }
+}
+
+// A value may go on after its quotes, as in a shell, but nothing inside them can end it.
+fn after_quotes(text: [u8], start: Int) -> Int {
+  [quote, ..] = text[start..] else return start
+  if not quote_marks.has(quote) { return start }
+
+  size = first_line(text[start + 1..]).find(quote) else return start
+  start + size + 2
 }
 
 // A value in escaped quotes is read once the passage around it has been unescaped.
@@ -130,7 +140,7 @@ fn dialect_of(text: [u8], names: Candidates, name: Span, value_start: Int) -> Di
 
   first = min(names.phrase.start, name.start)
   before = text.get(run_start(text, 0, first, byte => spaces.has(byte)) - 1)
-  line = first_line(text[value_start..])
+  line = first_line(text[after_quotes(text, value_start)..])
   if before is some('=') and names.phrase != names.word { return :words }
   if before is some(';') or continues_with_semicolon(line) { return :semicolons }
 

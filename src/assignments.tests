@@ -68,6 +68,7 @@ test "a quoted value is unescaped as its dialect would" {
 
 test "a value that only looks quoted is taken whole" {
   expect secret_in(`password={cipher}ab`) == `{cipher}ab`
+  expect secret_in(`password={ab}!`) == `{ab}!`
   expect secret_in(`with password="a b`) == `"a b`
 }
 

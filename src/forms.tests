@@ -12,8 +12,10 @@ fn expect_replaced(secret: Str, list: Str, write: fn(Str) -> Text) {
 
 type Picks = List<u8> where it.size <= 8
 
+// It's never an address itself, since that one's password would rightly be a second secret.
 fn drawn(picks: [u8], alphabet: Str) -> Text {
-  picks.map(pick => alphabet[Int(pick) % alphabet.size]).utf8_lossy()
+  text = picks.map(pick => alphabet[Int(pick) % alphabet.size]).utf8_lossy()
+  text.replace("@/", "@z/").replace("://", ":z//")
 }
 
 // Each form has the characters that its password can hold and still be told from the rest.

@@ -5,7 +5,9 @@ import ./quotes
 import ./runs { blanks, run_start }
 
 const before_quotes = ascii_set(" \t\r\n([\{,")
-const encoded_ends = ascii_set("&=?#;\"' \t\r\n")
+
+// An apostrophe isn't one of these, since JavaScript leaves it unencoded.
+const encoded_ends = ascii_set("&=?#;\" \t\r\n")
 
 // "Server=db;Password=a", among other words
 pub fn quoted_at(text: [u8], at: Int) -> Field? {
