@@ -1,0 +1,65 @@
+// Puts a secret at a drawn path, and then comments out or damages the JSON around it. The list has
+// to select just what it would in a valid document.
+import json
+import ./scrub
+import ./sensitive
+
+table Step | open: Str | label: Str  | close: Str | in_path: Str {
+  member   | "\{"      | "\"key\": " | "}"        | ".key"
+  item     | "["       | ""          | "]"        | "[1]"
+}
+
+type Steps = List<Step> where 1 <= it.size <= 5
+type Damage = line_comments | block_comment | cut_short | cut_in_value | single_quotes
+
+data Recipe {
+  steps: Steps,
+  damage: Damage,
+  is_number: Bool,
+  breaks_after_keys: Bool,
+  intact_steps: u8,  // how many containers are outside the comment
+  listed_steps: u8,  // how much of the path the list has
+}
+
+fn Recipe.listed(self) -> Int { 1 + Int(@listed_steps) % @steps.size }
+
+// Each container has another value first. That one's only a string if the list doesn't select it.
+fn Recipe.opening(self, depth: Int) -> Text {
+  step = @steps[depth]
+  other = if depth < @listed() { "\"kept, [\"" } else { "null" }
+  "{step.open}\n{step.label.replace("key", "other")}{other},\n"
+}
+
+// Returns the entry of the container at this depth that leads to the value.
+fn Recipe.entry(self, depth: Int, value: Str) -> Text {
+  label = @steps[depth].label + if @breaks_after_keys { "\n" } else { "" }
+  if depth + 1 == @steps.size { return label + value }
+  "{label}{@opening(depth + 1)}{@entry(depth + 1, value)}\n{@steps[depth + 1].close}"
+}
+
+fn Recipe.settings(self, value: Str) -> Text {
+  whole = "{@opening(0)}{@entry(0, value)}\n{@steps[0].close}"
+  depth = Int(@intact_steps) % @steps.size
+  entry = @entry(depth, value)
+  before_value = whole.cut_text(value).0
+  match @damage {
+    :line_comments => whole.replace(entry, "// {entry.replace("\n", "\n  // ")},")
+    :block_comment => whole.replace(entry, "/* {entry}, */")
+    :cut_short => json.quote(before_value + value)
+    :cut_in_value => json.quote(before_value + value.trim_suffix("\""))
+    :single_quotes => json.quote(whole.replace("\"", "'"))
+  }
+}
+
+test "a path selects the same value in a comment or in damaged JSON" (recipe: Recipe) {
+  list = "$" + recipe.steps[..recipe.listed()].map(step => step.in_path).join("")
+  settings = recipe.settings(if recipe.is_number { "4821" } else { `"Zq"` })
+  expected = if recipe.is_number {
+    is_in_string = recipe.damage is not (:line_comments | :block_comment)
+    settings.replace("4821", if is_in_string { `\"__SECRET_1__\"` } else { `"__SECRET_1__"` })
+  } else {
+    settings.replace("Zq", "__SECRET_1__")
+  }
+
+  expect scrub.scrub(settings, sensitive.parse(list)).settings.utf8_lossy() == expected
+}
