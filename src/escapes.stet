@@ -38,6 +38,8 @@ pub fn View.in_file(self, span: Span) -> Span {
   Span { start: @origins[span.start], end: @origins[span.end] }
 }
 
+pub fn View.offset_in_file(self, at: Int) -> Int { @origins[at] }
+
 // Returns the bytes whose spelling a part of the file touches.
 pub fn View.from_file(self, in_file: Span) -> Span {
   first_origin = @origins[@origins.partition_point(origin => origin <= in_file.start) - 1]

@@ -4,6 +4,7 @@ import ./escapes { Escaping, Span }
 pub type Name =
   | written(Span)
   | implied(Text)  // by the field's position, as the password of an address is
+  | awaited        // by the list that it's an item of, or by a name on an earlier line
   | unnamed
 
 pub type Kind =
@@ -12,5 +13,6 @@ pub type Kind =
   | member     // a secret if its place is sensitive, as a string in a document is
   | number     // a member that needs quotes if it's changed
   | container  // never a secret itself, but opened for those inside it
+  | key        // only a name, whose value is still to be read
 
 pub data Field { name: Name, value: Span, escaping: Escaping, kind: Kind }

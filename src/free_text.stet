@@ -7,25 +7,21 @@ import ./fields { Field }
 import ./members
 import ./passages
 
-// Returns fields that are in order and don't overlap. `is_listed` is asked about names.
-pub fn find_fields(text: [u8], is_listed: fn(Span) -> Bool) -> List<Field> {
-  var found = List<Field>(), at = 0
-  while at < text.size {
-    floor = found.last()?.value.end else 0
-    found += fields_at(text, at, floor, is_listed)
-    at = max(at + 1, found.last()?.value.end else 0)
-  }
-
-  found
-}
-
-fn fields_at(text: [u8], at: Int, floor: Int, is_listed: fn(Span) -> Bool) -> List<Field> {
+// Returns the fields that the byte at `at` marks, in order. Nothing before `floor` is taken.
+// `is_sensitive` says whether every member here is a secret, and `is_listed` is asked about names.
+pub fn fields_at(
+  text: [u8],
+  at: Int,
+  floor: Int,
+  is_sensitive: Bool,
+  is_listed: fn(Span) -> Bool,
+) -> List<Field> {
   credentials = credentials_at(text, at, is_listed)
   if not credentials.is_empty() { return credentials }
 
   field = match text[at] {
     '=' => assignments.assignment_at(text, at, floor, is_listed)
-    ':' => members.member_at(text, at, floor, is_listed)
+    ':' => members.member_at(text, at, floor, is_sensitive, is_listed)
     '"' | '\'' => passages.quoted_at(text, at)
     '\\' => passages.overescaped_at(text, at, floor)
     '%' => passages.encoded_at(text, at, floor)

@@ -9,7 +9,13 @@ import ./runs { first_line, is_word_byte, run_start, spaces }
 const bare_value_ends = ascii_set(",]} \t\r\n")
 
 // Returns the member whose colon is at `at`. Nothing before `floor` is taken.
-pub fn member_at(text: [u8], at: Int, floor: Int, is_listed: fn(Span) -> Bool) -> Field? {
+pub fn member_at(
+  text: [u8],
+  at: Int,
+  floor: Int,
+  is_sensitive: Bool,
+  is_listed: fn(Span) -> Bool,
+) -> Field? {
   name_end = run_start(text, floor, at, byte => spaces.has(byte))
   quoted_name = quoted_name_before(text, name_end, floor)
   name = quoted_name
@@ -17,10 +23,20 @@ pub fn member_at(text: [u8], at: Int, floor: Int, is_listed: fn(Span) -> Bool) -
   if name.start == name.end { return none }
 
   start = text.skip(at + 1, spaces)
-  opener = try text.get(start)
+  if is_line_end(text[start..]) {
+    return if quoted_name is not none or is_listed(name) { key(name, start) } else { none }
+  }
+
+  opener = text[start]
   if opener is '{' | '[' {
-    size = jsonc.value_size(text[start..]) catch jsonc.SyntaxError(_) { return none }
-    return member(name, start, size, :verbatim, :container)
+    if valid_size(text[start..]) is some(size) {
+      return member(name, start, size, :verbatim, :container)
+    }
+
+    // After a bare name, the bracket may just be a password's first character.
+    inside = text[text.skip(start + 1, spaces)..]
+    is_block = is_line_end(inside) or inside[0] is '"' | '\'' | '{' | '['
+    if is_block or quoted_name is not none or not is_listed(name) { return key(name, start) }
   }
 
   if opener is '"' | '\'' {
@@ -34,7 +50,7 @@ pub fn member_at(text: [u8], at: Int, floor: Int, is_listed: fn(Span) -> Bool) -
     }
 
     // The string was cut short.
-    if not is_listed(name) { return none }
+    if not is_listed(name) and not (is_sensitive and quoted_name is not none) { return none }
     return member(name, start + 1, first_line(text[start + 1..]).size, :backslash, :member)
   }
 
@@ -55,6 +71,39 @@ pub fn member_at(text: [u8], at: Int, floor: Int, is_listed: fn(Span) -> Bool) -
 
   member(name, start, value.size, :verbatim, if is_number { :number } else { :member })
 }
+
+// Returns the string or the number that begins at `at`, if it stands alone as a list's item does.
+pub fn item_at(text: [u8], at: Int) -> Field? {
+  if text[at] is '"' | '\'' {
+    if quotes.read_quoted(text, at, () => true) is some(quoted) {
+      if not ends_item(text, quoted.value.end + 1) { return none }
+      return Field { name: :awaited, value: quoted.value, escaping: quoted.escaping, kind: :member }
+    }
+
+    // The string was cut short.
+    value = Span { start: at + 1, end: at + first_line(text[at..]).size }
+    return Field { name: :awaited, value, escaping: :backslash, kind: :member }
+  }
+
+  if text[at] is not ('-' | '0'..='9') { return none }
+
+  value = Span { start: at, end: at + try valid_size(text[at..]) }
+  if not ends_item(text, value.end) { return none }
+  Field { name: :awaited, value, escaping: :verbatim, kind: :number }
+}
+
+fn ends_item(text: [u8], end: Int) -> Bool {
+  after = text[text.skip(end, spaces)..]
+  is_line_end(after) or after is [',' | ']' | '}', ..] | ['/', '/' | '*', ..]
+}
+
+fn is_line_end(text: [u8]) -> Bool { text is [] | ['\r' | '\n', ..] }
+
+fn valid_size(text: [u8]) -> Int? {
+  jsonc.value_size(text) catch jsonc.SyntaxError(_) { return none }
+}
+
+fn key(name: Span, end: Int) -> Field { member(name, end, 0, :verbatim, :key) }
 
 fn member(name: Span, start: Int, size: Int, escaping: Escaping, kind: Kind) -> Field {
   Field { name: :written(name), value: Span { start, end: start + size }, escaping, kind }

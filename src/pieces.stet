@@ -3,6 +3,8 @@ import ./escapes { Escaping, Span, View }
 import ./fields { Field }
 import ./free_text
 import ./jsonc { Token }
+import ./members
+import ./nesting { Nesting }
 import ./places { Places }
 import ./sensitive { Rules }
 
@@ -13,11 +15,18 @@ pub table Role | preposition: Str {
   comment      | "in a comment at"
 }
 
+// What a comment goes on from. A block that's commented out may be a run of comments.
+pub type Lead =
+  | nothing
+  | comment
+  | items(Int)  // this many, of the list that it's in
+
 pub data Piece {
   view: View,
   escaping: Escaping,  // what was undone to get this piece from the one that holds it
   place: Int,
   role: Role = :value,
+  lead: Lead = :nothing,
   is_document: Bool = false,
   is_secret: Bool = false,
   is_number: Bool = false,
@@ -45,7 +54,7 @@ pub fn outline(settings: [u8], take rules: Rules) -> Outline {
   var pieces: List<Piece> = [
     Piece { view: View.of_file(settings), escaping: :verbatim, place: places.top },
   ]
-  var index = file
+  var index = file, nesting = Nesting.new(places.top)
   while index < pieces.size {
     tokens = if index == file {
       some(jsonc.read_document(settings))
@@ -53,10 +62,14 @@ pub fn outline(settings: [u8], take rules: Rules) -> Outline {
       nested_tokens(pieces[index])
     }
 
+    start_piece(edit nesting, pieces[index])
     inner = match tokens {
-      some(found) => document_pieces(pieces[index], found, edit all_places)
+      some(found) => {
+        place = nesting.pass_value(edit all_places)
+        document_pieces(pieces[index], place, found, edit all_places)
+      }
       none if is_deep_in_secrets(pieces, index) => []
-      none => field_pieces(pieces[index], edit all_places)
+      none => field_pieces(pieces[index], edit nesting, edit all_places)
     }
 
     pieces[index].is_document = tokens is not none
@@ -66,6 +79,15 @@ pub fn outline(settings: [u8], take rules: Rules) -> Outline {
   }
 
   Outline { pieces, places: all_places }
+}
+
+// A run of comments are neighbors among the pieces, so `nesting` is where the last one left off.
+fn start_piece(edit nesting: Nesting, piece: Piece) {
+  match piece.lead {
+    :nothing => nesting = Nesting.new(piece.place)
+    :comment => nesting.pass_line_break()
+    :items(count) => nesting = Nesting.new(piece.place, count)
+  }
 }
 
 // In "token=token=token=…", each value would be another secret, and nearly as long as the last. So
@@ -86,16 +108,31 @@ fn nested_tokens(piece: Piece) -> List<Token>? {
 }
 
 // An object or a list that's being read. `member` is the place of an object's latest key.
-data Container { place: Int, member: Int? = none, items: Int = 0 }
+data Container { place: Int, is_list: Bool, member: Int? = none, items: Int = 0 }
 
-fn document_pieces(document: Piece, tokens: [Token], edit all_places: Places) -> List<Piece> {
+fn document_pieces(
+  document: Piece,
+  outer: Int,
+  tokens: [Token],
+  edit all_places: Places,
+) -> List<Piece> {
   var pieces = List<Piece>(), open = List<Container>()
-  for token in tokens {
+  for index, token in tokens {
     span = Span { start: token.start, end: token.end }
-    around = open.last()?.place else document.place
+    around = open.last()?.place else outer
     match token.kind {
       :close => open.pop()
-      :comment => pieces.push(Piece { ..document.cut_out(span, :verbatim, around), role: :comment })
+      :comment => {
+        lead: Lead = if tokens.get(index - 1)?.kind is some(:comment) {
+          :comment
+        } else if open.last() is some(list) and list.is_list {
+          :items(list.items)
+        } else {
+          :nothing
+        }
+
+        pieces.push(Piece { ..document.cut_out(span, :verbatim, around), role: :comment, lead })
+      }
       :key => {
         var key = document.cut_out(span, :backslash, around)
         key.place = all_places.add(around, :name(key.span()), key.view.bytes)
@@ -105,7 +142,7 @@ fn document_pieces(document: Piece, tokens: [Token], edit all_places: Places) ->
       }
       :open_object | :open_list => {
         place = next_value_place(edit open, edit all_places) else around
-        open.push(Container { place })
+        open.push(Container { place, is_list: token.kind is :open_list })
       }
       :string | :number => {
         place = next_value_place(edit open, edit all_places) else around
@@ -132,40 +169,93 @@ fn next_value_place(edit open: List<Container>, edit all_places: Places) -> Int?
   all_places.add(container.place, :index(index), "{index}")
 }
 
-fn field_pieces(holder: Piece, edit all_places: Places) -> List<Piece> {
-  var pieces = List<Piece>()
-  found = free_text.find_fields(
-    holder.view.bytes,
-    name => all_places.is_listed(holder.place, holder.name_at(name)),
-  )
-  for field in found {
-    var value =
-      holder.cut_out(field.value, field.escaping, add_place(holder, field, edit all_places))
-    value.is_number = field.kind is :number
-    value.is_secret = not value.view.bytes.is_empty() and match field.kind {
-      :password => true
-      :setting | :member | :number => all_places.is_sensitive(value.place)
-      :container => false
+fn field_pieces(holder: Piece, edit nesting: Nesting, edit all_places: Places) -> List<Piece> {
+  // What's inside a secret is only sensitive by its own name. Otherwise a few characters of a
+  // password that look like a member would be hunted through the whole file.
+  if holder.is_secret { nesting = Nesting.new(all_places.add_passage(holder.place)) }
+
+  var pieces = List<Piece>(), at = 0, floor = 0
+  while at < holder.view.bytes.size {
+    found = fields_at(holder, at, floor, nesting, all_places)
+    if found.is_empty() {
+      nesting.pass_byte(holder.view.bytes[at], holder.view.offset_in_file(at), edit all_places)
     }
 
-    pieces.push(value)
+    for field in found {
+      nesting.back_up_to(holder.view.offset_in_file(field.value.start))
+      place = add_place(holder, field, at, edit nesting, edit all_places)
+      if field.kind is :key {
+        nesting.pass_name(place)
+      } else {
+        nesting.pass_text()
+        pieces.push(holder.field_piece(field, place, all_places))
+      }
+
+      floor = field.value.end
+    }
+
+    at = max(at + 1, floor)
   }
 
   pieces
 }
 
-fn add_place(holder: Piece, field: Field, edit all_places: Places) -> Int {
+fn fields_at(
+  holder: Piece,
+  at: Int,
+  floor: Int,
+  nesting: Nesting,
+  all_places: Places,
+) -> List<Field> {
+  if nesting.awaits_secret(all_places) and members.item_at(holder.view.bytes, at) is some(item) {
+    return [item]
+  }
+
+  free_text.fields_at(
+    holder.view.bytes,
+    at,
+    floor,
+    all_places.is_sensitive(nesting.place()),
+    name => all_places.is_listed(nesting.place(), holder.name_at(name)),
+  )
+}
+
+// `at` is the byte that marked the field.
+fn add_place(
+  holder: Piece,
+  field: Field,
+  at: Int,
+  edit nesting: Nesting,
+  edit all_places: Places,
+) -> Int {
   (step, name): (places.Step, List<u8>) = match field.name {
     :written(span) => (:name(holder.view.in_file(span)), holder.name_at(span))
     :implied(word) => (:implied(word), copy word.bytes)
-    :unnamed => return all_places.add_passage(holder.place)
+    :awaited => return nesting.pass_value(edit all_places)
+    :unnamed => {
+      is_quoted = field.value.start > at
+      outer = if is_quoted { nesting.pass_value(edit all_places) } else { nesting.place() }
+      return all_places.add_passage(outer)
+    }
   }
 
-  if holder.is_secret or field.kind is :password | :setting {
-    all_places.add_setting(holder.place, step, name)
+  if field.kind is :password | :setting {
+    all_places.add_setting(nesting.place(), step, name)
   } else {
-    all_places.add(holder.place, step, name)
+    all_places.add(nesting.place(), step, name)
   }
+}
+
+fn Piece.field_piece(self, field: Field, place: Int, all_places: Places) -> Piece {
+  var piece = @cut_out(field.value, field.escaping, place)
+  piece.is_number = field.kind is :number
+  piece.is_secret = not piece.view.bytes.is_empty() and match field.kind {
+    :password => true
+    :setting | :member | :number => all_places.is_sensitive(place)
+    :container | :key => false
+  }
+
+  piece
 }
 
 // A name may be escaped, or be an option with dashes in front.

@@ -25,9 +25,8 @@ pub fn Places.add(edit self, outer: Int, take step: Step, name: [u8]) -> Int {
   @places.size - 1
 }
 
-// Adds a place that's only sensitive by its own name. Otherwise a sensitive string's host and port,
-// or a few characters of a password that look like a member, would be hunted through the whole
-// file.
+// Adds a place that's only sensitive by its own name. Otherwise a sensitive address's host and port
+// would be hunted through the whole file.
 pub fn Places.add_setting(edit self, outer: Int, take step: Step, name: [u8]) -> Int {
   place = @add(outer, step, name)
   @places[place].is_sensitive = @places[place].progress.is_match()
