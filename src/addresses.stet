@@ -2,7 +2,7 @@
 // URLs, so this accepts more than lib's url does.
 import ./escapes { Escaping, Span }
 import ./fields { Field }
-import ./runs { blanks, first_line, first_word, starts_with_name }
+import ./runs { blanks, first_line, first_word, is_word_byte, starts_with_name }
 
 const host_ends = ascii_set("/?#\" \t\r\n")
 const path_starts = ascii_set("/\" \t\r\n")
@@ -115,7 +115,10 @@ fn mysql_credentials_size(address: [u8]) -> Int? {
 
   // With no host in parentheses, this may be the end of another kind of address.
   if address.contains("://") or address.contains("jdbc:") { return none }
-  before_network(address, '/')
+
+  size = try before_network(address, '/')
+  database = try address[size..].cut('/').1
+  if database is [first, ..] and not is_word_byte(first) and first != '?' { none } else { size }
 }
 
 // Returns the offset of the last at sign that a network's name and this mark follow.

@@ -57,3 +57,7 @@ test "the drivers' other forms have a password too" {
     )
   ) == ["ann", "p@w"]
 }
+
+test "an at sign and a slash only make an address if a database's name follows" {
+  expect credentials(each(`:"@/*`, "alias:src@/\{a}")).is_empty()
+}
