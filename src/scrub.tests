@@ -263,3 +263,8 @@ test "a listed key's values are secrets even if they aren't valid JSON" {
   expect scrubbed(`"{'password': ['zq'], 'a': ['y']}"`) == `"{'password': ['<1>'], 'a': ['y']}"`
   expect scrubbed(`{} // password: {z9!q`) == `{} // password: <1>`
 }
+
+test "an address with no password doesn't take that of the next one" {
+  expect scrubbed(`["http://web:${PORT} pg://ann:zq@db", "zq"]`)
+    == `["http://web:${PORT} pg://ann:<1>@db", "<1>"]`
+}
