@@ -74,6 +74,19 @@ test "a secret setting after an address keeps its own at signs" (
   )
 }
 
+test "an address keeps its password after another address" (
+  host: Host,
+  separator: Separator,
+  picks: Picks,
+) {
+  name = each("", "next=")
+  expect_replaced(
+    "Z{drawn(picks, "7z@:#?!")}Z",
+    "token",
+    secret => "{host.text}{separator.text}{name}git+ssh://ann:{secret}@db",
+  )
+}
+
 test "an address's password doesn't run on into a later setting" (
   address: Address,
   separator: Separator,
