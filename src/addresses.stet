@@ -2,7 +2,7 @@
 // URLs, so this accepts more than lib's url does.
 import ./escapes { Escaping, Span }
 import ./fields { Field }
-import ./runs { blanks, first_line, first_word, is_word_byte, starts_with_name }
+import ./runs { blanks, first_line, first_word, is_word_byte, run_start, starts_with_name }
 
 const host_ends = ascii_set("/?#\" \t\r\n")
 const path_starts = ascii_set("/\" \t\r\n")
@@ -24,7 +24,7 @@ pub fn credentials_at(text: [u8], at: Int) -> List<Field> {
 
 // scheme://user:password@host
 fn url_credentials(text: [u8], start: Int) -> List<Field> {
-  size = url_credentials_size(text[start..]) else return []
+  size = url_credentials_size(before_next_address(text[start..])) else return []
   split_credentials(text, Span { start, end: start + size }, :percent)
 }
 
@@ -32,9 +32,8 @@ fn url_credentials_size(address: [u8]) -> Int? {
   authority = address[..address.find_in_or_end(host_ends)]
   (user, password) = authority.cut(':')
 
-  // These begin with a host: "[::1]/a@b", "a,b://c@d", "db;user=a@b" and "db:1433;user=a@b".
+  // These begin with a host: "[::1]/a@b", "db;user=a@b" and "db:1433;user=a@b".
   if user.starts_with("[") or user.cut('@').0.has(';') { return none }
-  if user.has(',') and address[user.size..].starts_with("://") { return none }
   if password is some(found) and starts_with_port(found, ";") and found.cut('@').0.has('=') {
     return none
   }
@@ -49,6 +48,17 @@ fn url_credentials_size(address: [u8]) -> Int? {
   after_user = address[user.size + 1..]
   if starts_with_port(after_user, "/?#.,;\"')> \t\r\n") { return none }
   first_line(address).find('@')
+}
+
+fn before_next_address(text: [u8]) -> [u8] {
+  marker = text.find_bytes("://") else return text
+  scheme = run_start(text, 0, marker, byte => is_word_byte(byte) or byte is '+' | ':')
+  before = text.get(scheme - 1) else return text
+  if setting_separators.has(before) or quotes.has(before) or before == '=' {
+    text[..scheme]
+  } else {
+    text
+  }
 }
 
 // A password may have a hash or a question mark, so those only end the host if a parameter follows.
