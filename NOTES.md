@@ -3,9 +3,22 @@
 ## Open questions
 - **Should copies in keys and comments be replaced?** SPEC.md only says "in a value". They are, since
   a secret leaks just as well from there. But a key of the file itself that's just one of the list's
-  names is kept, so `"password": "password"` keeps its key.
+  names is kept, so `"password": "password"` keeps its key. Elsewhere a secret that's a common word
+  can be guessed from what's left, as in `"db___SECRET_1__"`.
 - **Should a very short secret be replaced inside other words?** SPEC.md says "wherever it occurs", so
   it is. A secret such as `1` makes the result hard to read, but nothing leaks.
+- **Should a name that's apart from its value count?** It doesn't, so the secret stays in `--token X`,
+  `["--token", "X"]`, `{"name": "TOKEN", "value": "X"}` and `<token>X</token>`. Reading those would
+  sometimes take an ordinary word for a secret, as after a flag that has no value.
+- **Should copies in base64 or XML entities be found?** They aren't, so `Basic dTpodW50ZXIy` keeps a
+  password that's replaced elsewhere. SPEC.md's "any depth of escaping" may mean these too.
+- **Should a URL's lone user be a secret?** It isn't unless the list matches `user`, so the token in
+  `https://TOKEN@github.com` stays. The alternative also hides the `git` of `ssh://git@host`.
+- **Should a valid URL be read as a password with an unescaped slash?** It isn't, so
+  `pg://ann:123/x@db` keeps all of `123/x`, and `pg://ann:a@b/c@db` keeps `b/c`. The alternative
+  would replace the host of `https://ann:pw@host/@scope`.
+- **Should a closing bracket end a bare value?** It doesn't, so the secret in `Db{password=X}` is `X}`,
+  and a copy of `X` stays. The alternative would leave the end of a password that has a bracket.
 
 ## Rules that must always hold
 1. No secret that was identified is left in a value, however deeply it's escaped.
@@ -31,12 +44,17 @@
 - The report's lines are those of the scrubbed file. A secret that it would spell, escaped or not, as
   one of its own words or numbers or as part of a path, is shown as `***`.
 - An address's user is a secret only if the list matches `user`.
+- A URL's password may have an unescaped `@`, `#` or `?`. An address ends where another begins, at a
+  `name=value` after its host, and at a secret setting.
+- A name may be written as `-Dname` or `Db:Key`. `PWD` or `pwd` is a shell's folder if its value looks
+  like a path or a variable, outside a query or a list with semicolons.
 - An unquoted `name=value` ends at `&` or `#` in a query, at `;` where settings are separated by
   semicolons, and at a space among other words or before a command's options. If it starts a line, it
   runs to the next `name=`.
 - A `+` in a query's secret is a space, unless the reading with the `+` is a secret elsewhere.
 - In a comment or other free text, `"name": value` is read as a member, and a listed `name: value` runs
-  to the end of its line.
+  to the end of its line. Paths follow its brackets, from one comment to the next if nothing's between
+  them. In a list, a string or a number that stands alone between commas or line ends is an item.
 - A bare value that's a secret, inside a secret, inside a secret, isn't searched for further secrets.
 - The settings have to be UTF-8. A byte-order mark, trailing commas and repeated keys are kept.
 - A list is refused if it's empty, or if a rule has a quote, a comma, a trailing comment, `..` or `**`.

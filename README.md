@@ -73,16 +73,19 @@ A path goes on into a string, whether it holds JSON or a connection string. A fl
 
 ## What's replaced
 
-- Every string and number at or below a key that the list matches.
-- A listed setting in a connection string, a URL's query, a command line or a comment.
+- Every string and number at or below a key that the list matches, even in JSON that's been
+  commented out or cut short.
+- A listed `name=value` or `name: value` in a connection string, a URL's query, a command line or a
+  comment. `--name value`, with no equals sign, isn't found.
 - Whatever the list says, the password of an address (`scheme://user:PASSWORD@`, and the forms of
   Oracle's JDBC and Go's MySQL drivers), any `name=value` whose name ends in `password`, and `pwd=`
-  in a connection string.
+  unless it's a shell's folder.
 - Every copy of those, under any mix and depth of backslash and percent escapes, with `+` for a space,
-  or with its quotes doubled.
+  or with its quotes doubled once.
 
 Other encodings, such as base64 and XML entities, aren't opened. Where a password in free text has no
-quotes, its end has to be guessed (NOTES.md), so look over the result before you share it.
+quotes, or one in a URL has an unescaped `/`, its end has to be guessed (NOTES.md). A wrong guess can
+leave part of it, or its copies, so look over the result before you share it.
 
 | Exit code | Meaning |
 |-|-|
@@ -122,8 +125,9 @@ Proved:
   spell a secret. What masking leaves of it then, and the entries' paths, are only tested.
 - The settings and the list that were read are the ones that are scrubbed, and only the result is
   passed on to be written. So nothing is saved if the settings are refused.
-- An output isn't written until it's been compared with the list and with a named FILE, and found to
-  be neither. The comparison itself, and redirected standard input, are only tested.
+- A named OUT or REPORT isn't written until it's been compared with the list and with a named FILE,
+  and found to be neither. The comparison itself, and redirected standard input, are only tested.
+  Where the shell sends standard output isn't checked.
 
 Also only tested: that valid settings aren't refused, that nested documents stay valid, that errors
 don't quote the settings, and that the command ends without a panic. These tests draw their inputs:
@@ -132,6 +136,8 @@ don't quote the settings, and that the command ends without a panic. These tests
 |-|-|
 | model.tests | Settings are built from a recipe with secrets, and again with placeholders. Scrubbing the first gives the second. |
 | paths.tests | A list selects just what a plain model of its rules does, and the whole report matches. |
+| forms.tests | A password in each form of address or setting is replaced from its first byte to its last, as is its copy. |
+| fragments.tests | A path selects the same value when its JSON is commented out, cut short or in single quotes. |
 | overlaps.tests | Exactly the copies are replaced, when secrets overlap each other and their placeholders. |
 | jumble.tests | Jumbled text keeps its other bytes and its documents, and a separate decoder finds no secret. |
 | main.tests | The error for damaged settings is the same whatever secrets they hold. |
