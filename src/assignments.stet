@@ -2,6 +2,7 @@
 // from the text around it.
 import ./escapes { Escaping, Span }
 import ./fields { Field, Kind }
+import ./listing { Listing }
 import ./quotes
 import ./runs { first_line, first_word, is_word_byte, run_start, spaces, starts_with_name }
 
@@ -25,11 +26,11 @@ data Candidates {
 
 // Returns the setting whose equals sign is at `at`, if it's a secret or is quoted. Any other value
 // is left for the caller to search. Nothing before `floor` is taken.
-pub fn assignment_at(text: [u8], at: Int, floor: Int, is_listed: fn(Span) -> Bool) -> Field? {
+pub fn assignment_at(text: [u8], at: Int, floor: Int, listing: Listing) -> Field? {
   if text[at..].starts_with("== ") { return none }
 
   names = try names_before(text, at, floor)
-  listed = names.in_order().first_where(span => is_listed(span))
+  listed = names.in_order().first_where(span => listing.has(text[span.start..span.end]))
   name = listed else names.word
   start = text.skip(at + 1, spaces)
   kind = kind_of(

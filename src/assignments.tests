@@ -1,16 +1,14 @@
 import ./escapes { View }
+import ./places { Places }
+import ./sensitive
 
 // Returns the decoded value of the first secret setting. The list has "token" and "access key".
 fn secret_in(text: Str) -> Text? {
-  is_listed_name = ["token", "access key"]
+  all_places = Places.new(sensitive.parse("token\naccess key"))
   for at, byte in text.bytes {
     if byte != '=' { continue }
-    field = assignment_at(
-      text,
-      at,
-      0,
-      name => is_listed_name.has(text[name.start..name.end].lower_ascii()),
-    ) else continue
+    field =
+      assignment_at(text, at, 0, Listing { places: all_places, place: places.top }) else continue
     return View.of_file(text).decode(field.value, field.escaping).bytes.utf8_lossy()
   }
 

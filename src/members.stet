@@ -3,28 +3,24 @@
 import ./escapes { Escaping, Span }
 import ./fields { Field, Kind }
 import ./jsonc
+import ./listing { Listing }
 import ./quotes
 import ./runs { first_line, is_word_byte, run_start, spaces }
 
 const bare_value_ends = ascii_set(",]} \t\r\n")
 
 // Returns the member whose colon is at `at`. Nothing before `floor` is taken.
-pub fn member_at(
-  text: [u8],
-  at: Int,
-  floor: Int,
-  is_sensitive: Bool,
-  is_listed: fn(Span) -> Bool,
-) -> Field? {
+pub fn member_at(text: [u8], at: Int, floor: Int, is_sensitive: Bool, listing: Listing) -> Field? {
   name_end = run_start(text, floor, at, byte => spaces.has(byte))
   quoted_name = quoted_name_before(text, name_end, floor)
   name = quoted_name
     else Span { start: run_start(text, floor, name_end, is_word_byte), end: name_end }
   if name.start == name.end { return none }
 
+  written = text[name.start..name.end]
   start = text.skip(at + 1, spaces)
   if is_line_end(text[start..]) {
-    return if quoted_name is not none or is_listed(name) { key(name, start) } else { none }
+    return if quoted_name is not none or listing.has(written) { key(name, start) } else { none }
   }
 
   opener = text[start]
@@ -36,7 +32,7 @@ pub fn member_at(
     // After a bare name, the bracket may just be a password's first character.
     inside = text[text.skip(start + 1, spaces)..]
     is_block = is_line_end(inside) or inside[0] is '"' | '\'' | '{' | '['
-    if is_block or quoted_name is not none or not is_listed(name) { return key(name, start) }
+    if is_block or quoted_name is not none or not listing.has(written) { return key(name, start) }
   }
 
   if opener is '"' | '\'' {
@@ -50,12 +46,12 @@ pub fn member_at(
     }
 
     // The string was cut short.
-    if not is_listed(name) and not (is_sensitive and quoted_name is not none) { return none }
+    if not listing.has(written) and not (is_sensitive and quoted_name is not none) { return none }
     return member(name, start + 1, first_line(text[start + 1..]).size, :backslash, :member)
   }
 
   // A bare name and a bare value are only a setting in the form "Name: value", as in a header.
-  if quoted_name is none and (start == at + 1 or not is_listed(name)) { return none }
+  if quoted_name is none and (start == at + 1 or not listing.has(written)) { return none }
 
   rest = text[start..]
   value = if quoted_name is none {
@@ -67,7 +63,7 @@ pub fn member_at(
   if ["true", "false", "null"].any(literal => value.equals_no_case_ascii(literal)) { return none }
 
   is_number = quoted_name is not none and value.to_float() is not none
-  if not is_number and not is_listed(name) { return none }
+  if not is_number and not listing.has(written) { return none }
 
   member(name, start, value.size, :verbatim, if is_number { :number } else { :member })
 }

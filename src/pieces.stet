@@ -3,6 +3,7 @@ import ./escapes { Escaping, Span, View }
 import ./fields { Field }
 import ./free_text
 import ./jsonc { Token }
+import ./listing { Listing, plain_name }
 import ./members
 import ./nesting { Nesting }
 import ./places { Places }
@@ -216,7 +217,7 @@ fn fields_at(
     at,
     floor,
     all_places.is_sensitive(nesting.place()),
-    name => all_places.is_listed(nesting.place(), holder.name_at(name)),
+    Listing { places: all_places, place: nesting.place() },
   )
 }
 
@@ -229,7 +230,8 @@ fn add_place(
   edit all_places: Places,
 ) -> Int {
   (step, name): (places.Step, List<u8>) = match field.name {
-    :written(span) => (:name(holder.view.in_file(span)), holder.name_at(span))
+    :written(span) =>
+      (:name(holder.view.in_file(span)), plain_name(holder.view.bytes[span.start..span.end]))
     :implied(word) => (:implied(word), copy word.bytes)
     :awaited => return nesting.pass_value(edit all_places)
     :unnamed => {
@@ -256,12 +258,6 @@ fn Piece.field_piece(self, field: Field, place: Int, all_places: Places) -> Piec
   }
 
   piece
-}
-
-// A name may be escaped, or be an option with dashes in front.
-fn Piece.name_at(self, span: Span) -> List<u8> {
-  name = escapes.unescape(@view.bytes[span.start..span.end], :backslash)
-  copy escapes.unescape(name, :percent).trim_start_chars("-")
 }
 
 fn Piece.cut_out(self, span: Span, escaping: Escaping, place: Int) -> Piece {
