@@ -268,3 +268,23 @@ test "an address with no password doesn't take that of the next one" {
   expect scrubbed(`["http://web:${PORT} pg://ann:zq@db", "zq"]`)
     == `["http://web:${PORT} pg://ann:<1>@db", "<1>"]`
 }
+
+test "the word or the item after a sensitive option is a secret" {
+  settings = [
+    `{`,
+    `  // Run it with --token tk-70 first.`,
+    `  "cmd": "deploy --token tk-81 --db-password 'blue moon' --region eu",`,
+    `  "args": ["--token", "tk-92", "--password", "--verbose", "-token", 70413, "--port", 8080, "--token"],`,
+    `  "note": "tk-81, tk-92 and blue moon"`,
+    `}`,
+  ]
+  expected = [
+    `{`,
+    `  // Run it with --token <1> first.`,
+    `  "cmd": "deploy --token <2> --db-password '<3>' --region eu",`,
+    `  "args": ["--token", "<4>", "--password", "--verbose", "-token", "<5>", "--port", 8080, "--token"],`,
+    `  "note": "<2>, <4> and <3>"`,
+    `}`,
+  ]
+  expect scrubbed(settings.join("\n"), "token") == expected.join("\n")
+}
