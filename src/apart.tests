@@ -1,0 +1,122 @@
+// Writes a name apart from its value. The value has to be a secret exactly when `name=value` would
+// be, wherever it's written, and then its copy has to get the same placeholder.
+import json
+import ./scrub
+import ./sensitive
+
+const list = "token\ndb.key\n*secret*"
+
+table Name   | text: Str {
+  listed     | "Token"
+  flattened  | "db.key"
+  with_colon | "App:Db:Key"
+  wildcard   | "my-secret-id"
+  password   | "DB_PASSWORD"
+  pwd        | "pwd"
+  other      | "region"
+  longer     | "token-file"
+  unfinished | "key"
+}
+
+table Value | text: Str {
+  word      | "Zq"
+  setting   | "Z=q,z=q"
+  folder    | "/Zq"
+  dashed    | "-Zq"
+  number    | "4821"
+  negative  | "-4821"
+}
+
+fn Value.is_number(self) -> Bool { self is :number | :negative }
+
+fn is_secret(name: Name, value: Value) -> Bool {
+  settings = json.quote("run {name.text}={value.text}")
+  scrub.scrub(settings, sensitive.parse(list)).settings.utf8_lossy() != settings
+}
+
+// `write` is given the value or its placeholder. Returns the report's first line.
+fn expect_scrubbed(value: Str, is_replaced: Bool, write: fn(Str) -> Text) -> Text {
+  settings = "[{write(value)}\n{json.quote(value)}]"
+  result = scrub.scrub(settings, sensitive.parse(list))
+  expect result.settings.utf8_lossy()
+    == if is_replaced { "[{write("__SECRET_1__")}\n\"__SECRET_1__\"]" } else { settings }
+  expect not result.report.contains(value)
+  copy result.report.utf8_lossy().lines()[0]
+}
+
+table Command | before: Str     | after: Str {
+  alone       | ""              | ""
+  among_words | "run -v "       | " app now"
+  after_flag  | "run --token "  | " --token"
+  on_a_line   | "run --token\n" | "\nnext"
+  in_quotes   | "sh -c 'run "   | " app'"
+}
+
+test "an option's next word is a secret just if it would be after an equals sign" (
+  name: Name,
+  value: Value,
+  command: Command,
+  is_comment: Bool,
+) {
+  option = each("-", "--") + name.text + each(" ", " \t ")
+  quote = each("", "\"")
+  is_option = quote == "" and value.text.starts_with("-")
+  _ = expect_scrubbed(value.text, is_secret(name, value) and not is_option, secret => {
+    text = "{command.before}{option}{quote}{secret}{quote}{command.after}"
+    if is_comment { "/*{text}*/" } else { "{json.quote(text)}," }
+  })
+}
+
+// The ways that a file can hold JSON, which is given as lines.
+type Holding = live | line_comments | block_comment | in_string | among_words | cut_short
+
+fn held(lines: [Text], holding: Holding) -> Text {
+  text = lines.join("\n")
+  match holding {
+    :live => "{text},"
+    :line_comments => "// {lines.join("\n// ")}"
+    :block_comment => "/* {text} */"
+    :in_string => "{json.quote(text)},"
+    :among_words => "{json.quote("sent {text} twice")},"
+    :cut_short => "{json.quote(lines[..lines.size - 1].join("\n"))},"
+  }
+}
+
+fn as_json(text: Str, value: Value) -> Text {
+  if text == value.text and value.is_number() { text } else { json.quote(text) }
+}
+
+table Item | text: Str {
+  word     | `"run"`
+  number   | "77"
+  literal  | "null"
+  flag     | `"--quiet"`
+  object   | `{"a": "--token"}`
+  list     | `["--token"]`
+  sentence | `"-c run --token"`
+}
+
+type Items = List<Item> where it.size <= 3
+
+test "an option's next item is a secret just if it would be after an equals sign" (
+  name: Name,
+  value: Value,
+  holding: Holding,
+  before: Items,
+  after: Items,
+) {
+  option = each("-", "--") + name.text
+  last_comma = each("", ",")
+  is_replaced = is_secret(name, value) and value is not :dashed
+  entry = expect_scrubbed(value.text, is_replaced, secret => {
+    items = before.map(item => copy item.text)
+      + [json.quote(option), as_json(secret, value)]
+      + after.map(item => copy item.text)
+    lines = "[\n{items.join(",\n")}{last_comma}\n]".lines().map(line => copy line)
+    held(lines, holding)
+  })
+
+  if is_replaced {
+    expect entry.ends_with("at $[0][{before.size + 1}] (identified)")
+  }
+}
