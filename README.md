@@ -76,10 +76,12 @@ A path goes on into a string, whether it holds JSON or a connection string. A fl
 - Every string and number at or below a key that the list matches, even in JSON that's been
   commented out or cut short.
 - A listed `name=value` or `name: value` in a connection string, a URL's query, a command line or a
-  comment. `--name value`, with no equals sign, isn't found.
+  comment.
 - Whatever the list says, the password of an address (`scheme://user:PASSWORD@`, and the forms of
   Oracle's JDBC and Go's MySQL drivers), any `name=value` whose name ends in `password`, and `pwd=`
   unless it's a shell's folder.
+- The word or the list's item after `-name` or `--name`, if `name=value` would be replaced there. One
+  that begins with `-` is another option. An ordinary word after a flag that has no value is lost.
 - Every copy of those, under any mix and depth of backslash and percent escapes, with `+` for a space,
   or with its quotes doubled once.
 
@@ -137,6 +139,7 @@ don't quote the settings, and that the command ends without a panic. These tests
 | model.tests | Settings are built from a recipe with secrets, and again with placeholders. Scrubbing the first gives the second. |
 | paths.tests | A list selects just what a plain model of its rules does, and the whole report matches. |
 | forms.tests | A password in each form of address or setting is replaced from its first byte to its last, as is its copy. |
+| apart.tests | An option's value is a secret just when `name=value` would be, in comments and strings too. |
 | fragments.tests | A path selects the same value when its JSON is commented out, cut short or in single quotes. |
 | overlaps.tests | Exactly the copies are replaced, when secrets overlap each other and their placeholders. |
 | jumble.tests | Jumbled text keeps its other bytes and its documents, and a separate decoder finds no secret. |

@@ -30,7 +30,7 @@ pub fn assignment_at(text: [u8], at: Int, floor: Int, listing: Listing) -> Field
   if text[at..].starts_with("== ") { return none }
 
   names = try names_before(text, at, floor)
-  listed = names.in_order().first_where(span => listing.has(text[span.start..span.end]))
+  listed = names.listed(text, listing)
   name = listed else names.word
   start = text.skip(at + 1, spaces)
   kind = kind_of(
@@ -58,9 +58,11 @@ pub fn assignment_at(text: [u8], at: Int, floor: Int, listing: Listing) -> Field
 
   if not is_secret { return none }
 
-  // A quote that's never closed is what's left of a text that was cut short.
-  is_cut_short = opener is '"' | '\'' and not text[start + 1..].has(opener)
-  dialect: Dialect = if is_cut_short { :line } else { dialect_of(text, names, name, start) }
+  dialect: Dialect = if is_cut_short(text[start..]) {
+    :line
+  } else {
+    dialect_of(text, names, name, start)
+  }
 
   // In "password= host=db", the password is empty.
   if names.word.end == at
@@ -79,6 +81,46 @@ pub fn assignment_at(text: [u8], at: Int, floor: Int, listing: Listing) -> Field
     kind,
   }
 }
+
+// Returns the part of a name that would make `name=value` a secret.
+pub fn sensitive_name(text: [u8], name: Span, value: [u8], listing: Listing) -> Span? {
+  names = try names_before(text, name.end, name.start)
+  if names.listed(text, listing) is some(listed) { return listed }
+
+  kind = kind_of(text[names.word.start..names.word.end], value, () => :words)
+  if kind is :password { names.word } else { none }
+}
+
+// Reads the word that begins at `start` as the secret of a name that's sensitive.
+pub fn word_at(text: [u8], start: Int, name: Span) -> Field? {
+  if is_overescaped(text[start..]) { return none }
+  if text[start] is '"' | '\'' | '{'
+      and quotes.read_quoted(text, start, () => true) is some(found) {
+    return Field {
+      name: :written(name),
+      value: found.value,
+      escaping: found.escaping,
+      kind: :password,
+    }
+  }
+
+  rest = after_quotes(text, start)
+  size = if is_cut_short(text[start..]) {
+    value_size(text[rest..], :line)
+  } else {
+    first_word(text[rest..]).size
+  }
+
+  Field {
+    name: :written(name),
+    value: Span { start, end: rest + size },
+    escaping: :verbatim,
+    kind: :password,
+  }
+}
+
+// A quote that's never closed is what's left of a text that was cut short.
+fn is_cut_short(value: [u8]) -> Bool { quote_marks.has(value[0]) and not value[1..].has(value[0]) }
 
 // A value may go on after its quotes, as in a shell, but nothing inside them can end it.
 fn after_quotes(text: [u8], start: Int) -> Int {
@@ -112,10 +154,10 @@ fn names_before(text: [u8], at: Int, floor: Int) -> Candidates? {
 
 fn without_java_prefix(name: [u8]) -> [u8] { name.strip_prefix("-D") else name }
 
-fn Candidates.in_order(self) -> List<Span> {
+fn Candidates.listed(self, text: [u8], listing: Listing) -> Span? {
   var spans: List<Span> = [@phrase]
   for span in [@word, @qualified, @property] { spans.push_unique(span) }
-  spans
+  spans.first_where(span => listing.has(text[span.start..span.end]))
 }
 
 // PWD or pwd may be a shell's working folder.

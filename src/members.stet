@@ -88,7 +88,7 @@ pub fn item_at(text: [u8], at: Int) -> Field? {
   Field { name: :awaited, value, escaping: :verbatim, kind: :number }
 }
 
-fn ends_item(text: [u8], end: Int) -> Bool {
+pub fn ends_item(text: [u8], end: Int) -> Bool {
   after = text[text.skip(end, spaces)..]
   is_line_end(after) or after is [',' | ']' | '}', ..] | ['/', '/' | '*', ..]
 }

@@ -1,10 +1,24 @@
 // Follows the brackets and commas of JSON that isn't a valid document, such as a block that's been
 // commented out or cut short, so that its values still have paths.
+import ./options { Flag }
 import ./places { Places }
 import ./runs { blanks }
 
-// An open bracket. `offset` is where it is in the file, and `index` counts a list's commas.
-data Level { place: Int, offset: Int, index: Int? }
+// A square bracket among words is as likely to be a subscript or a label as a list.
+type Shape = list | label | other
+
+// An open bracket.
+data Level {
+  place: Int,
+  offset: Int,  // where it is in the file
+  shape: Shape,
+  commas: Int = 0,
+  flag: (Int, Flag)? = none,  // the latest sensitive option, and the index of the item after it
+}
+
+fn Level.index(self) -> Int? {
+  if @shape is :list { @commas } else { none }
+}
 
 pub type Nesting {
   levels: List<Level>,  // the first is what's around the text, and is never closed
@@ -12,12 +26,24 @@ pub type Nesting {
   is_at_value: Bool = true,
 }
 
-// `index` is the next item's, if the text is a comment in a list.
-pub fn Nesting.new(place: Int, index: Int? = none) -> Nesting {
-  Nesting { levels: [Level { place, offset: -1, index }] }
+pub fn Nesting.new(place: Int) -> Nesting {
+  Nesting { levels: [Level { place, offset: -1, shape: :other }] }
 }
 
-fn Nesting.level(self) -> Level { @levels[@levels.size - 1] }
+// Starts a comment that follows `count` items of a list. `flag` is the last of those, if it's one.
+pub fn Nesting.in_list(place: Int, count: Int, flag: Flag?) -> Nesting {
+  level = Level {
+    place,
+    offset: -1,
+    shape: :list,
+    commas: count,
+    flag: flag.map(last => (count, copy last)),
+  }
+
+  Nesting { levels: [level] }
+}
+
+fn Nesting.level(self) -> read Level { @levels[@levels.size - 1] }
 
 // The place that a name here would be directly inside.
 pub fn Nesting.place(self) -> Int { @level().place }
@@ -27,15 +53,33 @@ pub fn Nesting.awaits_secret(self, all_places: Places) -> Bool {
   if not @is_at_value { return false }
   if @member is some(member) { return all_places.is_sensitive(member) }
 
-  index = @level().index else return false
+  index = @level().index() else return false
   all_places.is_sensitive(@place()) or all_places.is_listed(@place(), "{index}")
+}
+
+// Returns whether a value that began here could be a list's item.
+pub fn Nesting.is_at_item(self) -> Bool {
+  @is_at_value and @member is none and @level().shape is not :other
+}
+
+// Returns the sensitive option that an item here would follow.
+pub fn Nesting.flag(self) -> Flag? {
+  (index, flag) = try @level().flag
+  if @is_at_item() and index == @level().commas { flag } else { none }
+}
+
+// An option shows that the bracket around it is a list's.
+pub fn Nesting.pass_flag(edit self, take flag: Flag) {
+  edit level = @levels[@levels.size - 1]
+  level.shape = :list
+  level.flag = (level.commas + 1, flag)
 }
 
 // Returns the place of a value that has no name in front.
 pub fn Nesting.pass_value(edit self, edit all_places: Places) -> Int {
   place = if @member is some(member) {
     member
-  } else if @level().index is some(index) {
+  } else if @level().index() is some(index) {
     all_places.add(@place(), :index(index), "{index}")
   } else {
     @place()
@@ -62,10 +106,9 @@ pub fn Nesting.pass_byte(edit self, byte: u8, offset: Int, edit all_places: Plac
   match byte {
     '\n' => @pass_line_break()
     '{' | '[' => {
-      // A bracket among words is as likely to be a subscript or a label.
-      index: Int? = if byte == '[' and @is_at_value { 0 } else { none }
+      shape: Shape = if byte == '{' { :other } else if @is_at_value { :list } else { :label }
       place = @pass_value(edit all_places)
-      @levels.push(Level { place, offset, index })
+      @levels.push(Level { place, offset, shape })
       @is_at_value = true
     }
     '}' | ']' => {
@@ -73,7 +116,7 @@ pub fn Nesting.pass_byte(edit self, byte: u8, offset: Int, edit all_places: Plac
       @pass_text()
     }
     ',' => {
-      @levels[@levels.size - 1].index = @level().index.map(index => index + 1)
+      @levels[@levels.size - 1].commas += 1
       @member = none
       @is_at_value = true
     }

@@ -8,7 +8,11 @@ pub type Step = top | name(Span) | index(Int) | implied(Text) | passage
 type Place { outer: Int, step: Step, progress: Progress, is_sensitive: Bool }
 
 // A place is referred to by its index.
-pub type Places { pub readonly rules: Rules, places: List<Place> }
+pub type Places {
+  pub readonly rules: Rules,
+  places: List<Place>,
+  matched_apart: Set<Int> = Set(),  // the lines that matched a name that's apart from its value
+}
 
 pub const top = 0
 
@@ -45,6 +49,12 @@ pub fn Places.add_passage(edit self, outer: Int) -> Int {
   @places.size - 1
 }
 
+// Makes a place sensitive because of a name that's written apart from it, below `outer`.
+pub fn Places.select(edit self, place: Int, outer: Int, name: [u8]) {
+  @places[place].is_sensitive = true
+  @matched_apart.extend(@rules.enter(@places[outer].progress, name).matched_lines)
+}
+
 pub fn Places.is_sensitive(self, place: Int) -> Bool { @places[place].is_sensitive }
 
 // Returns whether the list matches a name below `outer`.
@@ -65,7 +75,7 @@ pub fn Places.steps_to(self, place: Int) -> List<Step> {
 
 // Returns the lines of the list that matched nowhere.
 pub fn Places.unmatched_lines(self) -> List<Int> {
-  var matched = Set<Int>()
+  var matched = copy @matched_apart
   for place in @places { matched.extend(place.progress.matched_lines) }
   @rules.lines().filter(line => not matched.has(line))
 }

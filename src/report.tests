@@ -44,3 +44,11 @@ test "an escaped copy in a key that the file keeps, or across a path's dot, is m
   expect report_of(`{"password": "z.q", "\u007a": {"%71": "z.q"}}`)[1]
     == "line 1: __SECRET_1__ at $.*** (copy)"
 }
+
+test "an option's value is identified, and its rule has matched" {
+  expect report_of(`{"a": "run --key zq", "b": ["--token", "yq"]}`, "a.key\nb[*].token") == [
+    "line 1: __SECRET_1__ at $.a.--key (identified)",
+    "line 1: __SECRET_2__ at $.b[1] (identified)",
+    "2 replacements",
+  ]
+}

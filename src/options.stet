@@ -1,0 +1,46 @@
+// Reads an option that has no equals sign, as in `--token X` or `["--token", "X"]`.
+import ./assignments
+import ./escapes { Span }
+import ./fields { Field }
+import ./listing { Listing }
+import ./runs { first_line, first_word, is_word_byte, run_start, spaces }
+
+// Returns the value of the sensitive option that ends at `at`. Nothing before `floor` is taken.
+pub fn value_at(text: [u8], at: Int, floor: Int, listing: Listing) -> Field? {
+  option = try option_before(text, at, floor)
+  start = text.skip(at, spaces)
+
+  // What follows may be another option, or the mark of a setting or a member.
+  if first_word(text[start..]) is [] | ['-' | '=', ..] | [':'] { return none }
+
+  name = try assignments.sensitive_name(text, option, text[start..], listing)
+  is_continued = text[start] == '\\' and first_line(text[start + 1..]).trim().is_empty()
+  if is_continued { none } else { assignments.word_at(text, start, name) }
+}
+
+// A list's item that's a sensitive option. `place` is where a setting in it would be.
+pub data Flag { text: List<u8>, place: Int }
+
+pub fn flag_in(item: [u8], listing: Listing) -> Flag? {
+  if not item.starts_with("-") or option_before(item, item.size, 0)?.start != 0 { return none }
+
+  flag = Flag { text: item, place: listing.place }
+  if flag.name_for("", listing) is none { none } else { flag }
+}
+
+// Returns the name that makes this value a secret.
+pub fn Flag.name_for(self, value: [u8], listing: Listing) -> List<u8>? {
+  name = try assignments.sensitive_name(@text, Span { start: 0, end: @text.size }, value, listing)
+  copy @text[name.start..name.end]
+}
+
+fn option_before(text: [u8], end: Int, floor: Int) -> Span? {
+  first = run_start(text, floor, end, byte => is_word_byte(byte) or byte == ':')
+  for start in first..end {
+    if text[start] == '-' and (start == first or text[start - 1] is ':' | '[') {
+      return if text[start..end].all(byte => byte == '-') { none } else { Span { start, end } }
+    }
+  }
+
+  none
+}
