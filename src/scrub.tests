@@ -313,3 +313,33 @@ test "an item that's been commented out after an option is a secret too" {
     == `["--password", /* "<1>", */ "<2>", /* "kept", */ "kept"]`
   expect scrubbed(`"run(['--password', 'zq'])"`) == `"run(['--password', '<1>'])"`
 }
+
+test "the value that's paired with a sensitive name is a secret" {
+  settings = [
+    `{`,
+    `  "env": [`,
+    `    // {"name": "DB_PASSWORD", "value": "pw-16"},`,
+    `    {"name": "DB_PASSWORD", "value": "pw-17"},`,
+    `    {"name": "REGION", "value": "eu"},`,
+    `    {"Value": 48213, "Key": "Token"},`,
+    `    {"name": "TOKEN", "valueFrom": "vault"}`,
+    `  ],`,
+    `  "task": "[{\"name\": \"token\", \"value\": \"tk-18\"}]",`,
+    `  "note": "was pw-16, now pw-17 or tk-18"`,
+    `}`,
+  ]
+  expected = [
+    `{`,
+    `  "env": [`,
+    `    // {"name": "DB_PASSWORD", "value": "<1>"},`,
+    `    {"name": "DB_PASSWORD", "value": "<2>"},`,
+    `    {"name": "REGION", "value": "eu"},`,
+    `    {"Value": "<3>", "Key": "Token"},`,
+    `    {"name": "TOKEN", "valueFrom": "vault"}`,
+    `  ],`,
+    `  "task": "[{\"name\": \"token\", \"value\": \"<4>\"}]",`,
+    `  "note": "was <1>, now <2> or <4>"`,
+    `}`,
+  ]
+  expect scrubbed(settings.join("\n"), "token") == expected.join("\n")
+}
