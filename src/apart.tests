@@ -120,3 +120,54 @@ test "an option's next item is a secret just if it would be after an equals sign
     expect entry.ends_with("at $[0][{before.size + 1}] (identified)")
   }
 }
+
+table Words | name: Str | value: Str {
+  lower     | "name"    | "value"
+  capital   | "Key"     | "Value"
+  upper     | "NAME"    | "VALUE"
+}
+
+// What the secret is inside of, in the pair's value.
+table Inside | open: Str     | close: Str | path: Str {
+  nothing    | ""            | ""         | ""
+  list       | "[\nnull,\n"  | "\n]"      | "[1]"
+  object     | "\{\n\"a\": " | "\n}"      | ".a"
+}
+
+data Pair {
+  name: Name,
+  words: Words,
+  inside: Inside,
+  is_value_first: Bool,
+  breaks_after_keys: Bool,
+}
+
+fn Pair.text(self, value: Str) -> Text {
+  colon = if @breaks_after_keys { ":\n" } else { ": " }
+  var members: List<Text> = [
+    "\"{@words.name}\"{colon}\"{@name.text}\"",
+    `"other": {"value": "kept"}`,
+    "\"{@words.value}\"{colon}{@inside.open}{value}{@inside.close}",
+  ]
+  if @is_value_first { members.reverse() }
+  "\{\n{members.join(",\n")}\n}"
+}
+
+test "a pair's value is a secret just if it would be after an equals sign" (
+  pair: Pair,
+  value: Value,
+  holding: Holding,
+) {
+  neighbor = `{"value": "kept", "name": "region"}`
+
+  // Only a string can be a shell's folder.
+  is_replaced = is_secret(pair.name, if pair.inside is :nothing { value } else { :word })
+  entry = expect_scrubbed(value.text, is_replaced, secret => {
+    text = "\{\"a\": {neighbor},\n\"b\": {pair.text(as_json(secret, value))},\n\"c\": {neighbor}\n}"
+    held(text.lines().map(line => copy line), holding)
+  })
+
+  if is_replaced {
+    expect entry.ends_with(".b.{pair.words.value}{pair.inside.path} (identified)")
+  }
+}
