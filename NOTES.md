@@ -7,8 +7,6 @@
   can be guessed from what's left, as in `"db___SECRET_1__"`.
 - **Should a very short secret be replaced inside other words?** SPEC.md says "wherever it occurs", so
   it is. A secret such as `1` makes the result hard to read, but nothing leaks.
-- **Should a name that's apart from its value count?** It doesn't, so the secret stays in
-  `{"name": "TOKEN", "value": "X"}` and `<token>X</token>`.
 - **Should copies in base64 or XML entities be found?** They aren't, so `Basic dTpodW50ZXIy` keeps a
   password that's replaced elsewhere. SPEC.md's "any depth of escaping" may mean these too.
 - **Should a URL's lone user be a secret?** It isn't unless the list matches `user`, so the token in
@@ -54,6 +52,9 @@
   that continues the line isn't a value, and nor is the start of a secret setting with a space in it.
 - An item that's been commented out just after an option is a secret, and so is the live one. An option
   that's been commented out doesn't make a live item a secret.
+- A pair's name is matched where its object is, so `env[*].token` selects the pair in `env` that's named
+  `TOKEN`. A live name selects a commented-out `value` too, but not the other way around. The members
+  of a string or a run of comments that are in no braces count as one object.
 - A `+` in a query's secret is a space, unless the reading with the `+` is a secret elsewhere.
 - In a comment or other free text, `"name": value` is read as a member, and a listed `name: value` runs
   to the end of its line. Paths follow its brackets, from one comment to the next if nothing's between

@@ -82,12 +82,14 @@ A path goes on into a string, whether it holds JSON or a connection string. A fl
   unless it's a shell's folder.
 - The word or the list's item after `-name` or `--name`, if `name=value` would be replaced there. One
   that begins with `-` is another option. An ordinary word after a flag that has no value is lost.
+- The `value` of an object whose `name` or `key` is a string, if `name=value` would be replaced there,
+  as in `{"name": "DB_PASSWORD", "value": "X"}`. The three words may be in any case and order.
 - Every copy of those, under any mix and depth of backslash and percent escapes, with `+` for a space,
   or with its quotes doubled once.
 
-Other encodings, such as base64 and XML entities, aren't opened. Where a password in free text has no
-quotes, or one in a URL has an unescaped `/`, its end has to be guessed (NOTES.md). A wrong guess can
-leave part of it, or its copies, so look over the result before you share it.
+Other encodings, such as base64, XML elements and XML entities, aren't opened. Where a password in
+free text has no quotes, or one in a URL has an unescaped `/`, its end has to be guessed (NOTES.md). A
+wrong guess can leave part of it, or its copies, so look over the result before you share it.
 
 | Exit code | Meaning |
 |-|-|
@@ -139,7 +141,7 @@ don't quote the settings, and that the command ends without a panic. These tests
 | model.tests | Settings are built from a recipe with secrets, and again with placeholders. Scrubbing the first gives the second. |
 | paths.tests | A list selects just what a plain model of its rules does, and the whole report matches. |
 | forms.tests | A password in each form of address or setting is replaced from its first byte to its last, as is its copy. |
-| apart.tests | An option's value is a secret just when `name=value` would be, in comments and strings too. |
+| apart.tests | An option's or a pair's value is a secret just when `name=value` would be, in comments and strings too. |
 | fragments.tests | A path selects the same value when its JSON is commented out, cut short or in single quotes. |
 | overlaps.tests | Exactly the copies are replaced, when secrets overlap each other and their placeholders. |
 | jumble.tests | Jumbled text keeps its other bytes and its documents, and a separate decoder finds no secret. |

@@ -20,7 +20,11 @@ pub fn member_at(text: [u8], at: Int, floor: Int, is_sensitive: Bool, listing: L
   written = text[name.start..name.end]
   start = text.skip(at + 1, spaces)
   if is_line_end(text[start..]) {
-    return if quoted_name is not none or listing.has(written) { key(name, start) } else { none }
+    return if quoted_name is not none or listing.has_member(written) {
+      key(name, start)
+    } else {
+      none
+    }
   }
 
   opener = text[start]
@@ -32,7 +36,9 @@ pub fn member_at(text: [u8], at: Int, floor: Int, is_sensitive: Bool, listing: L
     // After a bare name, the bracket may just be a password's first character.
     inside = text[text.skip(start + 1, spaces)..]
     is_block = is_line_end(inside) or inside[0] is '"' | '\'' | '{' | '['
-    if is_block or quoted_name is not none or not listing.has(written) { return key(name, start) }
+    if is_block or quoted_name is not none or not listing.has_member(written) {
+      return key(name, start)
+    }
   }
 
   if opener is '"' | '\'' {
@@ -46,12 +52,15 @@ pub fn member_at(text: [u8], at: Int, floor: Int, is_sensitive: Bool, listing: L
     }
 
     // The string was cut short.
-    if not listing.has(written) and not (is_sensitive and quoted_name is not none) { return none }
+    if not listing.has_member(written) and not (is_sensitive and quoted_name is not none) {
+      return none
+    }
+
     return member(name, start + 1, first_line(text[start + 1..]).size, :backslash, :member)
   }
 
   // A bare name and a bare value are only a setting in the form "Name: value", as in a header.
-  if quoted_name is none and (start == at + 1 or not listing.has(written)) { return none }
+  if quoted_name is none and (start == at + 1 or not listing.has_member(written)) { return none }
 
   rest = text[start..]
   value = if quoted_name is none {
@@ -63,7 +72,7 @@ pub fn member_at(text: [u8], at: Int, floor: Int, is_sensitive: Bool, listing: L
   if ["true", "false", "null"].any(literal => value.equals_no_case_ascii(literal)) { return none }
 
   is_number = quoted_name is not none and value.to_float() is not none
-  if not is_number and not listing.has(written) { return none }
+  if not is_number and not listing.has_member(written) { return none }
 
   member(name, start, value.size, :verbatim, if is_number { :number } else { :member })
 }

@@ -57,6 +57,11 @@ pub fn Nesting.awaits_secret(self, all_places: Places) -> Bool {
   all_places.is_sensitive(@place()) or all_places.is_listed(@place(), "{index}")
 }
 
+// Returns whether a value that began here would be the name or the value of a pair.
+pub fn Nesting.awaits_half(self, all_places: Places) -> Bool {
+  @is_at_value and @member is some(member) and all_places.is_half(member)
+}
+
 // Returns whether a value that began here could be a list's item.
 pub fn Nesting.is_at_item(self) -> Bool {
   @is_at_value and @member is none and @level().shape is not :other
@@ -107,7 +112,8 @@ pub fn Nesting.pass_byte(edit self, byte: u8, offset: Int, edit all_places: Plac
     '\n' => @pass_line_break()
     '{' | '[' => {
       shape: Shape = if byte == '{' { :other } else if @is_at_value { :list } else { :label }
-      place = @pass_value(edit all_places)
+      outer = @pass_value(edit all_places)
+      place = if byte == '{' { all_places.add_object(outer, offset) } else { outer }
       @levels.push(Level { place, offset, shape })
       @is_at_value = true
     }

@@ -7,7 +7,8 @@ import ./listing { Listing, plain_name }
 import ./members
 import ./nesting { Nesting }
 import ./options { Flag }
-import ./places { Places }
+import ./pairs
+import ./places { Pairs, Places }
 import ./sensitive { Rules }
 
 // What a piece is part of, and how the report relates that to its path.
@@ -52,13 +53,27 @@ pub data Outline { pieces: List<Piece>, places: Places }
 pub fn outline(settings: [u8], take rules: Rules) -> Outline {
   claim if succeeds { identical(result.places.rules, old rules) }
 
-  var all_places = Places.new(rules)
+  // A pair's value may come before its name, and how it's read depends on whether it's sensitive.
+  // So the settings are read again whenever more pairs are known.
+  var known: Pairs = Map()
+  loop {
+    found = read_pieces(settings, rules, known)
+    count = known.size
+    pairs.add_found(edit known, found)
+    if known.size == count { return found }
+  }
+}
+
+fn read_pieces(settings: [u8], rules: Rules, known: Pairs) -> Outline {
+  claim if succeeds { identical(result.places.rules, rules) }
+
+  var all_places = Places.new(rules, known)
   var pieces: List<Piece> = [
     Piece { view: View.of_file(settings), escaping: :verbatim, place: places.top },
   ]
   var index = file, nesting = Nesting.new(places.top)
   while index < pieces.size {
-    start_piece(edit nesting, pieces[index])
+    start_piece(edit nesting, pieces[index], edit all_places)
     tokens = if index == file {
       some(jsonc.read_document(settings))
     } else {
@@ -84,12 +99,19 @@ pub fn outline(settings: [u8], take rules: Rules) -> Outline {
 }
 
 // A run of comments are neighbors among the pieces, so `nesting` is where the last one left off.
-fn start_piece(edit nesting: Nesting, piece: Piece) {
+fn start_piece(edit nesting: Nesting, piece: Piece, edit all_places: Places) {
   match piece.lead {
-    :nothing => nesting = Nesting.new(piece.place)
+    :nothing => nesting = Nesting.new(piece.add_inside(piece.place, edit all_places))
     :comment => nesting.pass_line_break()
-    :items(count, flag) => nesting = Nesting.in_list(piece.place, count, flag)
+    :items(count, flag) =>
+      nesting = Nesting.in_list(piece.add_inside(piece.place, edit all_places), count, flag)
   }
+}
+
+// Adds the place of the piece's own text. That's known by the byte before it, since its first may
+// open an object.
+fn Piece.add_inside(self, outer: Int, edit all_places: Places) -> Int {
+  all_places.add_text(outer, @span().start - 1)
 }
 
 // In "token=token=token=…", each value would be another secret, and nearly as long as the last. So
@@ -146,14 +168,17 @@ fn document_pieces(
       }
       :key => {
         var key = document.cut_out(span, :backslash, around)
-        key.place = all_places.add(around, :name(key.span()), key.view.bytes)
+        key.place = all_places.add_member(around, :name(key.span()), key.view.bytes)
         key.role = :key
         open[open.size - 1].member = key.place
         pieces.push(key)
       }
       :open_object | :open_list => {
-        place = next_value_place(edit open, edit all_places) else around
-        open.push(Container { place, is_list: token.kind is :open_list })
+        value = next_value_place(edit open, edit all_places) else around
+        is_list = token.kind is :open_list
+        offset = document.view.offset_in_file(token.start)
+        place = if is_list { value } else { all_places.add_object(value, offset) }
+        open.push(Container { place, is_list })
       }
       :string | :number => {
         flag = copy open.last()?.flag
@@ -187,7 +212,10 @@ fn next_value_place(edit open: List<Container>, edit all_places: Places) -> Int?
 fn field_pieces(holder: Piece, edit nesting: Nesting, edit all_places: Places) -> List<Piece> {
   // What's inside a secret is only sensitive by its own name. Otherwise a few characters of a
   // password that look like a member would be hunted through the whole file.
-  if holder.is_secret { nesting = Nesting.new(all_places.add_passage(holder.place)) }
+  if holder.is_secret {
+    outer = all_places.add_passage(holder.place)
+    nesting = Nesting.new(holder.add_inside(outer, edit all_places))
+  }
 
   var pieces = List<Piece>(), at = 0, floor = 0
   while at < holder.view.bytes.size {
@@ -218,7 +246,9 @@ fn fields_at(
   nesting: Nesting,
   all_places: Places,
 ) -> List<Field> {
-  is_awaited = nesting.awaits_secret(all_places) or nesting.flag() is not none
+  is_awaited = nesting.awaits_secret(all_places)
+    or nesting.awaits_half(all_places)
+    or nesting.flag() is not none
   if is_awaited and members.item_at(holder.view.bytes, at) is some(item) { return [item] }
 
   free_text.fields_at(
@@ -295,7 +325,7 @@ fn add_place(
   if field.kind is :password | :setting {
     all_places.add_setting(nesting.place(), step, name)
   } else {
-    all_places.add(nesting.place(), step, name)
+    all_places.add_member(nesting.place(), step, name)
   }
 }
 

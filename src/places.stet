@@ -5,20 +5,35 @@ import ./sensitive { Progress, Rules }
 // A name is kept as its span in the file, so that the report can show it as it's scrubbed.
 pub type Step = top | name(Span) | index(Int) | implied(Text) | passage
 
-type Place { outer: Int, step: Step, progress: Progress, is_sensitive: Bool }
+// The members of an object such as {"name": "TOKEN", "value": "X"}.
+pub type Half = name | value
+
+// The sensitive name of each such object, by the object's offset in the file.
+pub type Pairs = Map<Int, List<u8>>
+
+type Place {
+  outer: Int,
+  step: Step,
+  progress: Progress,
+  is_sensitive: Bool,
+  half: Half? = none,
+  offset: Int? = none,  // where it is in the file, if it's an object
+  pair: Int? = none,    // the offset of the object whose name selects a `value` member here
+}
 
 // A place is referred to by its index.
 pub type Places {
   pub readonly rules: Rules,
+  pairs: Pairs,
   places: List<Place>,
   matched_apart: Set<Int> = Set(),  // the lines that matched a name that's apart from its value
 }
 
 pub const top = 0
 
-pub fn Places.new(take rules: Rules) -> Places {
+pub fn Places.new(take rules: Rules, take pairs: Pairs = Map()) -> Places {
   first = Place { outer: top, step: :top, progress: rules.start(), is_sensitive: false }
-  Places { rules, places: [first] }
+  Places { rules, pairs, places: [first] }
 }
 
 // Adds the place that's one step below `outer`. All that's inside a sensitive place is sensitive.
@@ -27,6 +42,22 @@ pub fn Places.add(edit self, outer: Int, take step: Step, name: [u8]) -> Int {
   is_sensitive = progress.is_match() or @is_sensitive(outer)
   @places.push(Place { outer, step, progress, is_sensitive })
   @places.size - 1
+}
+
+// Adds the place of an object's member, which may be half of a pair.
+pub fn Places.add_member(edit self, outer: Int, take step: Step, name: [u8]) -> Int {
+  place = @add(outer, step, name)
+  @places[place].half = half_named(name)
+  if @is_paired(outer, name) and @places[outer].pair is some(pair) {
+    @select(place, outer, @pairs[pair])
+  }
+
+  place
+}
+
+fn half_named(name: [u8]) -> Half? {
+  if name.equals_no_case_ascii("name") or name.equals_no_case_ascii("key") { return :name }
+  if name.equals_no_case_ascii("value") { :value } else { none }
 }
 
 // Adds a place that's only sensitive by its own name. Otherwise a sensitive address's host and port
@@ -44,9 +75,27 @@ pub fn Places.add_passage(edit self, outer: Int) -> Int {
     step: :passage,
     progress: @places[outer].progress,
     is_sensitive: false,
+    pair: @places[outer].pair,
   })
 
   @places.size - 1
+}
+
+// Adds a place for the object at this offset, so that its members can be told from any other's.
+pub fn Places.add_object(edit self, outer: Int, offset: Int) -> Int {
+  place = @add_passage(outer)
+  @places[place].is_sensitive = @is_sensitive(outer)
+  @places[place].offset = offset
+  @places[place].pair = if @pairs.has(offset) { offset } else { none }
+  place
+}
+
+// The members of a text that has no braces are an object's too. If it's a comment in a pair, they
+// also have that pair's name.
+pub fn Places.add_text(edit self, outer: Int, offset: Int) -> Int {
+  place = @add_object(outer, offset)
+  @places[place].pair = @places[place].pair else @places[outer].pair
+  place
 }
 
 // Makes a place sensitive because of a name that's written apart from it, below `outer`.
@@ -61,6 +110,22 @@ pub fn Places.is_sensitive(self, place: Int) -> Bool { @places[place].is_sensiti
 pub fn Places.is_listed(self, outer: Int, name: [u8]) -> Bool {
   @rules.enter(@places[outer].progress, name).is_match()
 }
+
+// Returns whether a member below `outer` is the value of a pair whose name is sensitive.
+pub fn Places.is_paired(self, outer: Int, name: [u8]) -> Bool {
+  @places[outer].pair is not none and half_named(name) is some(:value)
+}
+
+pub fn Places.is_half(self, place: Int) -> Bool { @places[place].half is not none }
+
+// Returns which half of a pair the text at this place may be, and its object's place.
+pub fn Places.half_at(self, place: Int, text: Span) -> (Half, Int)? {
+  member = @places[place]
+  is_key = member.step is :name(key) and key.covers(text)
+  if is_key { none } else { (try member.half, member.outer) }
+}
+
+pub fn Places.offset_of(self, object: Int) -> Int? { @places[object].offset }
 
 // Returns the steps from the top of the file to a place.
 pub fn Places.steps_to(self, place: Int) -> List<Step> {

@@ -52,3 +52,12 @@ test "an option's value is identified, and its rule has matched" {
     "2 replacements",
   ]
 }
+
+test "a pair's value has its own path, and its rule has matched if there is one" {
+  settings = `{"a": [{"name": "token", "value": "zq"}, {"name": "pin"}]}`
+  expect report_of(settings, "$.a[*].token\npin") == [
+    "line 1: __SECRET_1__ at $.a[0].value (identified)",
+    "1 replacement",
+    "nothing matched line 2 of the list",
+  ]
+}

@@ -343,3 +343,20 @@ test "the value that's paired with a sensitive name is a secret" {
   ]
   expect scrubbed(settings.join("\n"), "token") == expected.join("\n")
 }
+
+test "a pair's name is replaced only if the list selects it" {
+  expect scrubbed(`[{"key": "token", "value": "zq"}, {"key": "yq", "value": "x"}]`, "key\ntoken")
+    == `[{"key": "<1>", "value": "<2>"}, {"key": "<3>", "value": "x"}]`
+}
+
+test "a value that's been commented out of a pair is a secret, but such a name isn't the pair's" {
+  expect scrubbed(`{/* "value": "zq", */ "name": "PASSWORD", "value": "yq"}`)
+    == `{/* "value": "<1>", */ "name": "PASSWORD", "value": "<2>"}`
+  expect scrubbed(`{"name": "A", "value": "x" /* "name": "PASSWORD", "value": "zq" */}`)
+    == `{"name": "A", "value": "x" /* "name": "PASSWORD", "value": "<1>" */}`
+}
+
+test "pairs among words are kept apart, and one may be cut short" {
+  expect scrubbed(`"a {'name': 'A', 'value': 'x'} b {name: 'PASSWORD', value: 'z q"`)
+    == `"a {'name': 'A', 'value': 'x'} b {name: 'PASSWORD', value: '<1>"`
+}

@@ -1,0 +1,36 @@
+// Finds the objects that pair a sensitive name with a value, as {"name": "TOKEN", "value": "X"}
+// does.
+import ./assignments
+import ./escapes { Span }
+import ./listing { Listing, plain_name }
+import ./pieces { Outline }
+import ./places { Pairs }
+
+// Adds those that the outline shows to `known`.
+pub fn add_found(edit known: Pairs, outline: Outline) {
+  var names = List<(Int, Int)>(), values = Map<Int, Int>()
+  for index, piece in outline.pieces {
+    (half, object) = outline.places.half_at(piece.place, piece.span()) else continue
+    if half is :value {
+      values[object] = index
+    } else if not piece.is_number and not piece.is_document {
+      names.push((object, index))
+    }
+  }
+
+  for (object, index) in names {
+    text = outline.pieces[index].view.bytes
+    value: [u8] = if values.get(object) is some(found) {
+      outline.pieces[found].view.bytes
+    } else {
+      []
+    }
+
+    listing = Listing { places: outline.places, place: object }
+    name = assignments.sensitive_name(text, Span { start: 0, end: text.size }, value, listing)
+      else continue
+    if outline.places.offset_of(object) is some(offset) {
+      known[offset] = plain_name(text[name.start..name.end])
+    }
+  }
+}
