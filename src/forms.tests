@@ -169,3 +169,34 @@ test "a value that goes on after its quotes is replaced whole" (picks: Picks) {
     secret => "with token={secret} now",
   )
 }
+
+table Scheme | text: Str   | is_web: Bool {
+  http       | "http"      | true
+  https      | "https"     | true
+  capitals   | "HTTPS"     | true
+  git        | "git+https" | true
+  ssh        | "ssh"       | false
+  database   | "pg"        | false
+  longer     | "xhttp"     | false
+}
+
+test "a user is a secret just if it's all that a web address has to sign in with" (
+  scheme: Scheme,
+  picks: Picks,
+  is_inside: Bool,
+) {
+  password = each("", ":", ":pw")
+  host = each("db", "db:8443/@a/b@c", "db?mail=a@b", "[::1]/a")
+  user = "Z{drawn(picks, "7z_-.!$+@")}Z"
+  address = "{scheme.text}://{user}{password}@{host}"
+  settings = json.encode([if is_inside { "clone {address} first" } else { address }, user])
+  expected = if password == ":pw" {
+    settings.replace("pw", "__SECRET_1__")
+  } else if scheme.is_web {
+    settings.replace(user, "__SECRET_1__")
+  } else {
+    copy settings
+  }
+
+  expect scrub.scrub(settings, sensitive.parse("token")).settings.utf8_lossy() == expected
+}
