@@ -9,8 +9,6 @@
   it is. A secret such as `1` makes the result hard to read, but nothing leaks.
 - **Should copies in base64 or XML entities be found?** They aren't, so `Basic dTpodW50ZXIy` keeps a
   password that's replaced elsewhere. SPEC.md's "any depth of escaping" may mean these too.
-- **Should a URL's lone user be a secret?** It isn't unless the list matches `user`, so the token in
-  `https://TOKEN@github.com` stays. The alternative also hides the `git` of `ssh://git@host`.
 - **Should a valid URL be read as a password with an unescaped slash?** It isn't, so
   `pg://ann:123/x@db` keeps all of `123/x`, and `pg://ann:a@b/c@db` keeps `b/c`. The alternative
   would replace the host of `https://ann:pw@host/@scope`.
@@ -40,7 +38,8 @@
 - If the quotes around a nested number would spell a secret, only the file's own numbers get quotes.
 - The report's lines are those of the scrubbed file. A secret that it would spell, escaped or not, as
   one of its own words or numbers or as part of a path, is shown as `***`.
-- An address's user is a secret only if the list matches `user`.
+- `git+https` counts as `https`. A user that has a password or another scheme is a secret only if the
+  list matches `user`.
 - A URL's password may have an unescaped `@`, `#` or `?`. An address ends where another begins, at a
   `name=value` after its host, and at a secret setting.
 - A name may be written as `-Dname` or `Db:Key`. `PWD` or `pwd` is a shell's folder if its value looks

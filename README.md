@@ -80,6 +80,8 @@ A path goes on into a string, whether it holds JSON or a connection string. A fl
 - Whatever the list says, the password of an address (`scheme://user:PASSWORD@`, and the forms of
   Oracle's JDBC and Go's MySQL drivers), any `name=value` whose name ends in `password`, and `pwd=`
   unless it's a shell's folder.
+- The user of an `http` or `https` address that has no password, or an empty one, as in
+  `https://TOKEN@github.com`.
 - The word or the list's item after `-name` or `--name`, if `name=value` would be replaced there. One
   that begins with `-` is another option. An ordinary word after a flag that has no value is lost.
 - The `value` of an object whose `name` or `key` is a string, if `name=value` would be replaced there,

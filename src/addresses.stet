@@ -25,7 +25,24 @@ pub fn credentials_at(text: [u8], at: Int) -> List<Field> {
 // scheme://user:password@host
 fn url_credentials(text: [u8], start: Int) -> List<Field> {
   size = url_credentials_size(before_next_address(text[start..])) else return []
-  split_credentials(text, Span { start, end: start + size }, :percent)
+  var credentials = split_credentials(text, Span { start, end: start + size }, :percent)
+  if is_web_scheme(text[..start - "://".size]) and is_token(text[start..start + size]) {
+    credentials[0].kind = :password
+  }
+
+  credentials
+}
+
+// The scheme may have another in front, as in "git+https".
+fn is_web_scheme(before: [u8]) -> Bool {
+  scheme = before[run_start(before, 0, before.size, byte => byte.is_letter())..]
+  scheme.equals_no_case_ascii("http") or scheme.equals_no_case_ascii("https")
+}
+
+// A user who has no password signs in by name alone. But "web&mail=ann" is a host and a setting.
+fn is_token(credentials: [u8]) -> Bool {
+  (user, password) = credentials.cut(':')
+  password is none | some([]) and before_setting(user, 0).size == user.size
 }
 
 fn url_credentials_size(address: [u8]) -> Int? {
@@ -73,7 +90,10 @@ fn before_path(address: [u8]) -> [u8] {
 
 // A password may have an at sign, but one in a setting that follows the host belongs to that.
 fn before_next_setting(address: [u8], user_size: Int) -> [u8] {
-  host = user_size + address[user_size..].find_or_end('@')
+  before_setting(address, user_size + address[user_size..].find_or_end('@'))
+}
+
+fn before_setting(address: [u8], host: Int) -> [u8] {
   for at in host..address.size {
     if setting_separators.has(address[at])
         and starts_with_name(address[at + 1..], is_phrase: false) {

@@ -382,3 +382,8 @@ test "a web address's user is a secret if it has no password" {
   ]
   expect scrubbed(settings.join("\n"), "token") == expected.join("\n")
 }
+
+test "a web address's host isn't a user because a later setting has an at sign" {
+  settings = `"next=https://web&mail=ann@example.com"`
+  expect scrubbed(settings) == settings
+}
