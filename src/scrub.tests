@@ -387,3 +387,25 @@ test "a web address's host isn't a user because a later setting has an at sign" 
   settings = `"next=https://web&mail=ann@example.com"`
   expect scrubbed(settings) == settings
 }
+
+test "a bare value leaves out the comma and the brackets that end it" {
+  settings = [
+    `{`,
+    `  "last": "Db{user=ann, password=pw-23}",`,
+    `  "first": "Db{password=pw-24, user=ann}",`,
+    `  "inner": "Pool[Db(password=a)b9)]",`,
+    `  "alone": "password=k7}",`,
+    `  "note": "pw-23 pw-24 a)b9 k7} k7"`,
+    `}`,
+  ]
+  expected = [
+    `{`,
+    `  "last": "Db{user=ann, password=<1>}",`,
+    `  "first": "Db{password=<2>, user=ann}",`,
+    `  "inner": "Pool[Db(password=<3>)]",`,
+    `  "alone": "password=<4>",`,
+    `  "note": "<1> <2> <3> <4> k7"`,
+    `}`,
+  ]
+  expect scrubbed(settings.join("\n"), "token") == expected.join("\n")
+}
