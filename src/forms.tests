@@ -200,3 +200,57 @@ test "a user is a secret just if it's all that a web address has to sign in with
 
   expect scrub.scrub(settings, sensitive.parse("token")).settings.utf8_lossy() == expected
 }
+
+table Bracket | open: Str | close: Str {
+  round       | "("       | ")"
+  square      | "["       | "]"
+  curly       | "\{"      | "}"
+}
+
+type Brackets = List<Bracket> where 1 <= it.size <= 3
+
+// None of these leaves a bracket open, or closes one of those around it.
+table Earlier | text: Str {
+  nothing     | ""
+  setting     | "user=ann, "
+  closed      | "pool=Pool(a[1]), "
+  quoted      | `note=")]}([{", `
+  escaped     | `note=\"a\", `
+}
+
+table Form | before: Str {
+  setting  | "password="
+  query    | "https://db?token="
+  option   | "--token "
+  header   | "token: "
+}
+
+test "a bare value in brackets is replaced exactly" (
+  brackets: Brackets,
+  earlier: Earlier,
+  form: Form,
+  picks: Picks,
+) {
+  open = brackets.map(bracket => "Db{bracket.open}").join("")
+  close = brackets.reversed().map(bracket => bracket.close).join("")
+  after = each(close, "{close},", ",{close}", ",\nport=1{close}", " {close}")
+  expect_replaced(
+    "Z{drawn(picks, "7z,()[]\{}")}Z",
+    "token",
+    secret => "a=1 {open}{earlier.text}{form.before}{secret}{after}",
+  )
+}
+
+test "any other bracket or comma is part of a bare value" (form: Form, bracket: Bracket) {
+  (open, close) = (bracket.open, bracket.close)
+  (before, secret, after) = each(
+    ("", "Z{close}", ""),
+    ("", "Z,", ""),
+    ("{open}a{close} ", "Z{close},", ""),
+    ("Db{open}", "Z{close}", close),
+    ("Db{open}", "Z,", ",\n{close}"),
+    ("Db{open}", "Z{open}z{close}", ",\n{close}"),
+    ("Db{open}", if bracket is :round { "Z]" } else { "Z)" }, ""),
+  )
+  expect_replaced(secret, "token", value => "{before}{form.before}{value}{after}")
+}
