@@ -12,8 +12,10 @@
 - **Should a valid URL be read as a password with an unescaped slash?** It isn't, so
   `pg://ann:123/x@db` keeps all of `123/x`, and `pg://ann:a@b/c@db` keeps `b/c`. The alternative
   would replace the host of `https://ann:pw@host/@scope`.
-- **Should a closing bracket end a bare value?** It doesn't, so the secret in `Db{password=X}` is `X}`,
-  and a copy of `X` stays. The alternative would leave the end of a password that has a bracket.
+- **Should a closing bracket end a bare value that has more words after it?** Only final brackets are
+  left out. A value after a comma runs to the next `name=`, so in `Db{user=ann, password=X} failed` the
+  secret is `X} failed`, and in `Db{password=X}.` it's `X}.`. A copy of `X` then stays. The alternative
+  would leave the end of a password that has a bracket.
 
 ## Rules that must always hold
 1. No secret that was identified is left in a value, however deeply it's escaped.
@@ -54,6 +56,9 @@
 - A pair's name is matched where its object is, so `env[*].token` selects the pair in `env` that's named
   `TOKEN`. A live name selects a commented-out `value` too, but not the other way around. The members
   of a string or a run of comments that are in no braces count as one object.
+- Inside `(`, `[` or `{` that were opened before its name, in the same string or comment, a bare value
+  leaves out the final brackets that close those, and one comma before or after them. A bracket that
+  the value opens and closes is its own, unless that would leave an outer one open.
 - A `+` in a query's secret is a space, unless the reading with the `+` is a secret elsewhere.
 - In a comment or other free text, `"name": value` is read as a member, and a listed `name: value` runs
   to the end of its line. Paths follow its brackets, from one comment to the next if nothing's between

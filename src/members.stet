@@ -69,7 +69,7 @@ pub fn member_at(text: [u8], at: Int, floor: Int, is_sensitive: Bool, listing: L
     rest[..rest.find_in_or_end(bare_value_ends)]
   }
 
-  if ["true", "false", "null"].any(literal => value.equals_no_case_ascii(literal)) { return none }
+  if is_literal(value) { return none }
 
   is_number = quoted_name is not none and value.to_float() is not none
   if not is_number and not listing.has_member(written) { return none }
@@ -100,6 +100,10 @@ pub fn item_at(text: [u8], at: Int) -> Field? {
 pub fn ends_item(text: [u8], end: Int) -> Bool {
   after = text[text.skip(end, spaces)..]
   is_line_end(after) or after is [',' | ']' | '}', ..] | ['/', '/' | '*', ..]
+}
+
+pub fn is_literal(value: [u8]) -> Bool {
+  ["true", "false", "null"].any(literal => value.equals_no_case_ascii(literal))
 }
 
 fn is_line_end(text: [u8]) -> Bool { text is [] | ['\r' | '\n', ..] }

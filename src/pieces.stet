@@ -1,4 +1,5 @@
 // Takes the settings apart into the pieces of text that can hold a secret, and says which are one.
+import ./brackets { Brackets }
 import ./escapes { Escaping, Span, View }
 import ./fields { Field }
 import ./free_text
@@ -30,6 +31,7 @@ pub data Piece {
   place: Int,
   role: Role = :value,
   lead: Lead = :nothing,
+  brackets: Brackets = Brackets(),  // those around it, if it's a passage with no quotes
   is_document: Bool = false,
   is_secret: Bool = false,
   is_number: Bool = false,
@@ -217,20 +219,26 @@ fn field_pieces(holder: Piece, edit nesting: Nesting, edit all_places: Places) -
     nesting = Nesting.new(holder.add_inside(outer, edit all_places))
   }
 
-  var pieces = List<Piece>(), at = 0, floor = 0
+  var pieces = List<Piece>(), at = 0, floor = 0, around = holder.brackets
   while at < holder.view.bytes.size {
     found = fields_at(holder, at, floor, nesting, all_places)
     if found.is_empty() {
       nesting.pass_byte(holder.view.bytes[at], holder.view.offset_in_file(at), edit all_places)
     }
 
-    for field in found {
+    for whole in found {
+      around.pass_to(holder.view.bytes, whole.value.start)
+      field = free_text.trimmed(holder.view.bytes, whole, around)
       nesting.back_up_to(holder.view.offset_in_file(field.value.start))
-      if pass_field(holder, field, at, edit nesting, edit all_places) is some(piece) {
-        pieces.push(piece)
+      floor = field.value.end
+      var piece = pass_field(holder, field, at, edit nesting, edit all_places) else continue
+      if is_unquoted_passage(field, at) {
+        piece.brackets = around.for_passage(piece.view.bytes.size)
+      } else {
+        around.skip_to(floor)
       }
 
-      floor = field.value.end
+      pieces.push(piece)
     }
 
     at = max(at + 1, floor)
@@ -281,6 +289,10 @@ fn pass_field(
   if is_item and flag is some(option) { piece.follow(option, edit all_places) }
   if is_item and piece.as_flag(all_places) is some(option) { nesting.pass_flag(option) }
   piece
+}
+
+fn is_unquoted_passage(field: Field, at: Int) -> Bool {
+  field.name is :unnamed and field.value.start <= at
 }
 
 fn Piece.stands_alone(self, field: Field, at: Int) -> Bool {

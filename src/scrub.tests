@@ -409,3 +409,14 @@ test "a bare value leaves out the comma and the brackets that end it" {
   ]
   expect scrubbed(settings.join("\n"), "token") == expected.join("\n")
 }
+
+test "brackets are followed into an escaped passage, but not into another string or comment" {
+  expect scrubbed(`["(see password%3Dzq)", "zq"]`) == `["(see password%3D<1>)", "<1>"]`
+  expect scrubbed(`["Db(a='password=zq)')" /* Db( */ /* password=yq) */]`)
+    == `["Db(a='password=<1>')" /* Db( */ /* password=<2> */]`
+}
+
+test "brackets may have no secret in them" {
+  settings = json.quote(each("Db\{password=}", "Db\{password=, user=ann}", "Db(password: null)"))
+  expect scrubbed(settings) == settings
+}
