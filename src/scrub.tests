@@ -420,3 +420,25 @@ test "brackets may have no secret in them" {
   settings = json.quote(each("Db\{password=}", "Db\{password=, user=ann}", "Db(password: null)"))
   expect scrubbed(settings) == settings
 }
+
+test "a secret is found in text that still has JSON's escapes" {
+  settings = [
+    `{`,
+    `  // It called https://h/?x=1\u0026token=tk-43\u0026y=2 once.`,
+    `  "db": "postgres:\\/\\/app:pw-31@db\\/shop",`,
+    `  "url": "https://h/?x=1\\u0026token=tk-44\\u0026y=2",`,
+    `  "body": "{\\u0022token\\u0022:\\u0022tk-55\\u0022}",`,
+    `  "note": "tk-43 pw-31 tk-44 tk-55"`,
+    `}`,
+  ]
+  expected = [
+    `{`,
+    `  // It called https://h/?x=1\u0026token=<1>\u0026y=2 once.`,
+    `  "db": "postgres:\\/\\/app:<2>@db\\/shop",`,
+    `  "url": "https://h/?x=1\\u0026token=<3>\\u0026y=2",`,
+    `  "body": "{\\u0022token\\u0022:\\u0022<4>\\u0022}",`,
+    `  "note": "<1> <2> <3> <4>"`,
+    `}`,
+  ]
+  expect scrubbed(settings.join("\n"), "token") == expected.join("\n")
+}
