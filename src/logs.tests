@@ -1,0 +1,66 @@
+// Writes a secret in text that then gets JSON's escapes, as a log would give it. Just what would be
+// found without them has to be replaced, and every other escape has to stay.
+import json
+import ./scrub
+import ./sensitive
+
+// Each form has the characters that its secret can hold.
+table Form  | before: Str                      | after: Str            | alphabet: Str {
+  address   | "pg://ann:"                      | "@db/app"             | `z/&"`
+  user      | "see https://"                   | "@db/app"             | "z&"
+  oracle    | `jdbc:oracle:thin:ann/"`         | `"@//db/app`          | "z/& "
+  mysql     | "ann:"                           | "@tcp(db)/app"        | "z/&"
+  query     | `<a href="https://db?a=1&token=` | `&b=2">`              | "z/"
+  last      | "https://db?token="              | `">`                  | "z/"
+  form      | "token="                         | "&b=2"                | "z/"
+  setting   | "Server=a/b;Password="           | ";Port=1"             | `z/&" `
+  single    | "Server=a/b;Password='"          | "';Port=1"            | `z/&" ;`
+  double    | `run password="`                 | `" now`               | "z/& "
+  option    | `/bin/run --token "`             | `" now`               | "z/& "
+  bracketed | "Db\{url=a/b, password="         | "}"                   | "z/&"
+  header    | `token: "`                       | `" now`               | "z/& "
+  document  | `{"url": "a/b", "token": "`      | `"}`                  | "z/& "
+  damaged   | `sent {"token": ["`              | `", `                 | "z/& "
+  item      | `["--token", "`                  | `"]`                  | "z/& "
+  pair      | `{"value": "`                    | `", "name": "TOKEN"}` | "z/& "
+}
+
+type Picks = List<u8> where it.size <= 6
+
+// Each encoder has its own choice of marks to escape.
+data Encoder { slashes: Bool, ampersands: Bool, quotes: Bool, others: Bool }
+
+fn Encoder.escape(self, plain: Str) -> Text {
+  var text = plain.replace(`\`, `\\`)
+  if @slashes { text = text.replace("/", `\/`) }
+  if @ampersands { text = text.replace("&", `\u0026`) }
+  if @quotes { text = text.replace(`"`, `\u0022`) }
+  if @others {
+    text = text.replace("=", `\u003d`).replace("'", `\u0027`).replace(">", `\u003E`)
+  }
+
+  text
+}
+
+const thorough = Encoder { slashes: true, ampersands: true, quotes: true, others: true }
+
+test "a secret and its copy are replaced exactly, whichever marks are escaped" (
+  form: Form,
+  picks: Picks,
+  encoder: Encoder,
+  is_logged_again: Bool,
+  is_comment: Bool,
+) {
+  middle = picks.map(pick => form.alphabet[Int(pick) % form.alphabet.size]).utf8_lossy()
+  expect_replaced("Z{middle}Z", secret => {
+    logged = encoder.escape("{form.before}{secret}{form.after}")
+    text = if is_logged_again { thorough.escape(logged) } else { logged }
+    if is_comment { "//{text}\n" } else { "{json.quote(text)}," }
+  })
+}
+
+fn expect_replaced(secret: Str, write: fn(Str) -> Text) {
+  settings = "[{write(secret)} {json.quote(secret)}]"
+  expect scrub.scrub(settings, sensitive.parse("token")).settings.utf8_lossy()
+    == "[{write("__SECRET_1__")} \"__SECRET_1__\"]"
+}
