@@ -60,6 +60,8 @@
   leaves out the final brackets that close those, and one comma before or after them. A bracket that
   the value opens and closes is its own, unless that would leave an outer one open.
 - A `+` in a query's secret is a space, unless the reading with the `+` is a secret elsewhere.
+- A secret that's written `password=a\/b` is `a/b`, unless `a\/b` is a secret elsewhere, or it has other
+  backslashes that can't be JSON's. Escapes such as `\n` aren't undone outside quotes.
 - In a comment or other free text, `"name": value` is read as a member, and a listed `name: value` runs
   to the end of its line. Paths follow its brackets, from one comment to the next if nothing's between
   them. In a list, a string or a number that stands alone between commas or line ends is an item.

@@ -86,6 +86,8 @@ A path goes on into a string, whether it holds JSON or a connection string. A fl
   that begins with `-` is another option. An ordinary word after a flag that has no value is lost.
 - The `value` of an object whose `name` or `key` is a string, if `name=value` would be replaced there,
   as in `{"name": "DB_PASSWORD", "value": "X"}`. The three words may be in any case and order.
+- Any of those in text that still has JSON's escapes of punctuation, such as `\/`, `\u0026` and
+  `\u0022`. The escapes around the secret stay.
 - Every copy of those, under any mix and depth of backslash and percent escapes, with `+` for a space,
   or with its quotes doubled once.
 
@@ -143,6 +145,7 @@ don't quote the settings, and that the command ends without a panic. These tests
 | model.tests | Settings are built from a recipe with secrets, and again with placeholders. Scrubbing the first gives the second. |
 | paths.tests | A list selects just what a plain model of its rules does, and the whole report matches. |
 | forms.tests | A password in each form of address or setting is replaced from its first byte to its last, as is its copy. |
+| logs.tests | So is one in text that has JSON's escapes, whichever marks were escaped. |
 | apart.tests | An option's or a pair's value is a secret just when `name=value` would be, in comments and strings too. |
 | fragments.tests | A path selects the same value when its JSON is commented out, cut short or in single quotes. |
 | overlaps.tests | Exactly the copies are replaced, when secrets overlap each other and their placeholders. |

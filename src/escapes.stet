@@ -4,14 +4,27 @@ import scan
 
 pub type Escaping =
   | verbatim
-  | backslash    // as in JSON. A backslash before any punctuation is dropped too
-  | percent      // as in a URL
-  | form         // as in a URL's query, where a plus is a space
-  | doubled(u8)  // this closing quote is written twice, as in `Password="a""b"`
+  | backslash     // as in JSON. A backslash before any punctuation is dropped too
+  | percent       // as in a URL
+  | form          // as in a URL's query, where a plus is a space
+  | doubled(u8)   // this closing quote is written twice, as in `Password="a""b"`
+  | pasted(Bool)  // just JSON's escapes of punctuation, and whether a quote's is among them
 
 pub data Span { start: Int, end: Int }
 
 pub fn Span.covers(self, inner: Span) -> Bool { @start <= inner.start and inner.end <= @end }
+
+// Returns what's left of a span without some parts of it, which are in order.
+pub fn gaps(whole: Span, parts: [Span]) -> List<Span> {
+  var spans = List<Span>(), start = whole.start
+  for part in parts {
+    if start < part.start { spans.push(Span { start, end: part.start }) }
+    start = part.end
+  }
+
+  if start < whole.end { spans.push(Span { start, end: whole.end }) }
+  spans
+}
 
 // Part of the file, with some layers of escaping undone.
 pub type View {
@@ -73,6 +86,33 @@ pub fn View.decode(self, span: Span, escaping: Escaping) -> View {
   View { bytes, origins }
 }
 
+// Decodes these parts, which are in order, and keeps the rest as it is.
+pub fn View.decode_parts(self, parts: [Span], escaping: Escaping) -> View {
+  var joined = View { bytes: [], origins: [@origins[0]] }, at = 0
+  for part in parts {
+    joined.append(@decode(Span { start: at, end: part.start }, :verbatim))
+    joined.append(@decode(part, escaping))
+    at = part.end
+  }
+
+  joined.append(@decode(Span { start: at, end: @bytes.size }, :verbatim))
+  joined
+}
+
+fn View.append(edit self, next: View) {
+  @bytes.extend(next.bytes)
+  @origins.extend(next.origins[1..])
+}
+
+// Returns whether the text has JSON's escape of a mark, perhaps with its backslash escaped again.
+pub fn has_escaped_mark(text: [u8]) -> Bool {
+  for at, byte in text {
+    if byte == '\\' and read_mark_escape(text[at..]) is not none { return true }
+  }
+
+  false
+}
+
 // Decodes a text whose place in the file doesn't matter.
 pub fn unescape(text: [u8], escaping: Escaping) -> List<u8> {
   claim if escaping is :backslash | :percent { result == text or result.size < text.size }
@@ -130,6 +170,11 @@ fn read_escape(text: [u8], escaping: Escaping) -> Escape? {
 
   match (escaping, text[0]) {
     (:backslash, '\\') => read_backslash_escape(text)
+    (:pasted(_), '\\') => if text.starts_with(`\\`) {
+      read_backslash_escape(text)
+    } else {
+      read_mark_escape(text)
+    }
     (:percent | :form, '%') => read_percent_escape(text)
     (:form, '+') => Escape { code: ' ', size: 1 }
     (:doubled(quote), first) if first == quote and text.get(1) == quote => Escape {
@@ -154,6 +199,19 @@ fn read_backslash_escape(text: [u8]) -> Escape? {
   }
 
   Escape { code, size: 2 }
+}
+
+// Other escapes are as likely to be a Windows path's, or a password's own characters.
+fn read_mark_escape(text: [u8]) -> Escape? {
+  if text.get(1) is not some('/' | 'u') { return none }
+
+  escape = try read_backslash_escape(text)
+  mark = try u8.of(escape.code)
+  if mark is '!'..='~' and mark != '\\' and not mark.is_letter() and not mark.is_digit() {
+    escape
+  } else {
+    none
+  }
 }
 
 // Half of a surrogate pair keeps its own code, so that secrets that differ there stay different.
@@ -211,6 +269,11 @@ pub fn escape_quote(quote: Str, escaping: Escaping) -> Text {
       quote
         .replace(`\`, if is_short { `\\` } else { `\u005c` })
         .replace(`"`, if is_short { `\"` } else { `\u0022` })
+    }
+    :pasted(has_quotes) => if has_quotes {
+      quote.replace(`\`, `\\`).replace(`"`, `\u0022`)
+    } else {
+      quote
     }
     :percent | :form => quote.percent_encode()
     :doubled(mark) => if mark == '"' { quote.replace(`"`, `""`) } else { quote }

@@ -9,6 +9,7 @@ import ./members
 import ./nesting { Nesting }
 import ./options { Flag }
 import ./pairs
+import ./pasted
 import ./places { Pairs, Places }
 import ./sensitive { Rules }
 
@@ -43,6 +44,8 @@ pub data Piece {
 
 pub fn Piece.span(self) -> Span { @view.in_file(@view.whole()) }
 
+pub fn Piece.is_pasted(self) -> Bool { @escaping is :pasted(_) }
+
 // This is `span` for claims.
 pub spec fn Piece.extent(self) -> Span { @view.extent() }
 
@@ -75,29 +78,75 @@ fn read_pieces(settings: [u8], rules: Rules, known: Pairs) -> Outline {
   ]
   var index = file, nesting = Nesting.new(places.top)
   while index < pieces.size {
-    start_piece(edit nesting, pieces[index], edit all_places)
+    if not pieces[index].is_pasted() {
+      open_piece(edit pieces, index, edit nesting, edit all_places)
+    }
+
+    index += 1
+  }
+
+  pasted.restore_secrets(edit pieces)
+  Outline { pieces, places: all_places }
+}
+
+// Adds the pieces inside this one. A pasted one is opened at once, since it's the same text and may
+// be one of a run of comments.
+fn open_piece(
+  edit pieces: List<Piece>,
+  first: Int,
+  edit nesting: Nesting,
+  edit all_places: Places,
+) {
+  start_piece(edit nesting, pieces[first], edit all_places)
+  var index = first
+  loop {
     tokens = if index == file {
-      some(jsonc.read_document(settings))
+      some(jsonc.read_document(pieces[file].view.bytes))
     } else {
       nested_tokens(pieces[index], nesting)
     }
 
-    inner = match tokens {
-      some(found) => {
-        place = nesting.pass_value(edit all_places)
-        document_pieces(pieces[index], place, found, edit all_places)
-      }
-      none if is_deep_in_secrets(pieces, index) => []
-      none => field_pieces(pieces[index], edit nesting, edit all_places)
+    if tokens is some(found) {
+      place = nesting.pass_value(edit all_places)
+      pieces[index].is_document = true
+      return add_inner(
+        edit pieces,
+        index,
+        document_pieces(pieces[index], place, found, edit all_places),
+      )
     }
 
-    pieces[index].is_document = tokens is not none
-    pieces[index].inner = Span { start: pieces.size, end: pieces.size + inner.size }
-    for piece in take inner { pieces.push(Piece { ..piece, holder: index }) }
-    index += 1
-  }
+    if is_deep_in_secrets(pieces, first) { return }
 
-  Outline { pieces, places: all_places }
+    holder = pieces[index]
+    is_secret = pieces[first].is_secret
+    if not escapes.has_escaped_mark(holder.view.bytes) {
+      return add_inner(
+        edit pieces,
+        index,
+        field_pieces(holder, is_secret, edit nesting, edit all_places),
+      )
+    }
+
+    before = copy nesting
+    inner = field_pieces(holder, is_secret, edit nesting, edit all_places)
+    unescaped = pasted.undo(holder, inner) else return add_inner(edit pieces, index, inner)
+    nesting = before
+    add_inner(edit pieces, index, [unescaped])
+    index = pieces.size - 1
+  }
+}
+
+fn add_inner(edit pieces: List<Piece>, holder: Int, take inner: List<Piece>) {
+  pieces[holder].inner = Span { start: pieces.size, end: pieces.size + inner.size }
+  for piece in take inner { pieces.push(Piece { ..piece, holder }) }
+}
+
+// Returns the index of the piece that holds this one, as that's written.
+pub fn written_holder(pieces: [Piece], index: Int) -> Int {
+  var holder = pieces[index].holder
+  while pieces[holder].is_pasted() { holder = pieces[holder].holder }
+  holder
 }
 
 // A run of comments are neighbors among the pieces, so `nesting` is where the last one left off.
@@ -120,11 +169,11 @@ fn Piece.add_inside(self, outer: Int, edit all_places: Places) -> Int {
 // a bare value isn't opened if it's a secret, inside a secret, inside a secret.
 fn is_deep_in_secrets(pieces: [Piece], index: Int) -> Bool {
   piece = pieces[index]
-  holder = pieces[piece.holder]
+  holder = written_holder(pieces, index)
   piece.escaping is :verbatim | :form
     and piece.is_secret
-    and holder.is_secret
-    and pieces[holder.holder].is_secret
+    and pieces[holder].is_secret
+    and pieces[written_holder(pieces, holder)].is_secret
 }
 
 // Returns none if the piece isn't a JSON document. A lone number doesn't count as one, and nor
@@ -211,10 +260,15 @@ fn next_value_place(edit open: List<Container>, edit all_places: Places) -> Int?
   all_places.add(container.place, :index(index), "{index}")
 }
 
-fn field_pieces(holder: Piece, edit nesting: Nesting, edit all_places: Places) -> List<Piece> {
+fn field_pieces(
+  holder: Piece,
+  is_secret: Bool,
+  edit nesting: Nesting,
+  edit all_places: Places,
+) -> List<Piece> {
   // What's inside a secret is only sensitive by its own name. Otherwise a few characters of a
   // password that look like a member would be hunted through the whole file.
-  if holder.is_secret {
+  if is_secret {
     outer = all_places.add_passage(holder.place)
     nesting = Nesting.new(holder.add_inside(outer, edit all_places))
   }
