@@ -467,3 +467,14 @@ test "a password that only looks escaped keeps one placeholder, and its other ba
   expect scrubbed(json.encode(["a\\/b password={password}", "{password},".percent_encode()]))
     == json.encode([`a\/b password=<1>`, "<1>%2C"])
 }
+
+test "a copy is replaced however many times its quotes were doubled" {
+  settings = [
+    `{`,
+    `  "token": "it's-9x",`,
+    `  "note": "was it''s-9x or it''''s-9x or it''''''''s-9x but not its-9x"`,
+    `}`,
+  ]
+  expected = [`{`, `  "token": "<1>",`, `  "note": "was <1> or <1> or <1> but not its-9x"`, `}`]
+  expect scrubbed(settings.join("\n"), "token") == expected.join("\n")
+}
