@@ -51,3 +51,37 @@ test "a copy is returned once, however many decodings show it" {
   view = View.of_file("zq %" + "25".repeat(20) + `41 \` + "u005c".repeat(20) + "n")
   expect Finder.new([copy "zq".bytes]).find_escaped(view).size == 1
 }
+
+table Part   | text: Str {
+  letter     | "z"
+  space      | " "
+  apostrophe | "'"
+  quote      | "\""
+  brace      | "}"
+}
+
+type Parts = List<Part> where it.size <= 6
+type Step = double(Part) | escape(Layer)
+type Steps = List<Step> where it.size <= 6
+
+test "a secret is found under any mix of doublings and layers" (parts: Parts, steps: Steps) {
+  secret = "Z{parts.map(part => part.text).join("")}Z"
+  var spelling = secret
+  for step in steps {
+    spelling = match step {
+      :double(:letter | :space) => spelling
+      :double(mark) => spelling.replace(mark.text, mark.text.repeat(2))
+      :escape(layer) => encode(spelling, layer)
+    }
+  }
+
+  expect spellings_in("<'{spelling}'>", secret).has(spelling)
+}
+
+type Run = Int where 1 <= it <= 12
+
+test "other runs of quotes aren't a copy" (first: Run, second: Run) {
+  text = "a{"'".repeat(first)}b{"'".repeat(second)}c"
+  is_doubled = [1, 2, 4].has(first) and second == 2 * first
+  expect spellings_in(text, "a'b''c") == if is_doubled { [text] } else { [] }
+}
