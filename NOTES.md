@@ -32,6 +32,8 @@
   connection string, only its password and listed settings are.
 - A copy has to match in case. If one secret lies inside another, the longer is replaced. If two
   overlap, both placeholders are written.
+- The quotes that may be doubled in a copy are `'`, `"` and `}`. All of one kind have to be doubled
+  equally often, and the extra ones at either end of the copy stay.
 - A copy in a nested document's punctuation or literals is replaced, even though that document may
   then be invalid. The file's own punctuation is never touched.
 - Placeholders are numbered as they first appear. One that the file already has, or that would contain

@@ -89,7 +89,7 @@ A path goes on into a string, whether it holds JSON or a connection string. A fl
 - Any of those in text that still has JSON's escapes of punctuation, such as `\/`, `\u0026` and
   `\u0022`. The escapes around the secret stay.
 - Every copy of those, under any mix and depth of backslash and percent escapes, with `+` for a space,
-  or with its quotes doubled once.
+  or with its quotes doubled any number of times.
 
 Other encodings, such as base64, XML elements and XML entities, aren't opened. Where a password in
 free text has no quotes, or one in a URL has an unescaped `/`, its end has to be guessed (NOTES.md). A
