@@ -478,3 +478,23 @@ test "a copy is replaced however many times its quotes were doubled" {
   expected = [`{`, `  "token": "<1>",`, `  "note": "was <1> or <1> or <1> but not its-9x"`, `}`]
   expect scrubbed(settings.join("\n"), "token") == expected.join("\n")
 }
+
+test "a listed name may have a space or a dollar sign" {
+  settings = [
+    `{`,
+    `  // api key: sk-66`,
+    `  // sort key: name`,
+    `  "url": "https://h/x?$key=sk-77&key=id",`,
+    `  "note": "sk-66 sk-77"`,
+    `}`,
+  ]
+  expected = [
+    `{`,
+    `  // api key: <1>`,
+    `  // sort key: name`,
+    `  "url": "https://h/x?$key=<2>&key=id",`,
+    `  "note": "<1> <2>"`,
+    `}`,
+  ]
+  expect scrubbed(settings.join("\n"), "api key\n$key") == expected.join("\n")
+}
