@@ -48,6 +48,8 @@
   `name=value` after its host, and at a secret setting.
 - A name may be written as `-Dname` or `Db:Key`. `PWD` or `pwd` is a shell's folder if its value looks
   like a path or a variable, outside a query or a list with semicolons.
+- A name in free text may have a space or `$`, and other words before it. Before a colon, several words
+  only count for a rule that has a space, so `*token*` doesn't match `The token expires at: noon`.
 - An unquoted `name=value` ends at `&` or `#` in a query, at `;` where settings are separated by
   semicolons, and at a space among other words or before a command's options. If it starts a line, it
   runs to the next `name=`.

@@ -4,7 +4,9 @@ import ./escapes { Escaping, Span }
 import ./fields { Field, Kind }
 import ./listing { Listing }
 import ./quotes
-import ./runs { first_line, first_word, is_word_byte, run_start, spaces, starts_with_name }
+import ./runs {
+  first_line, first_word, is_phrase_byte, is_word_byte, run_start, spaces, starts_with_name,
+}
 
 type Dialect =
   | query       // ?user=ann&password=a%20b
@@ -14,6 +16,7 @@ type Dialect =
 
 const query_ends = ascii_set("&#\" \t\r\n")
 const quote_marks = ascii_set("\"'")
+const separators = ascii_set("&,; ")
 const folder_starts = ascii_set("/~.$`")
 
 // What comes before a name's last word may be part of the name, or may not.
@@ -30,7 +33,7 @@ pub fn assignment_at(text: [u8], at: Int, floor: Int, listing: Listing) -> Field
   if text[at..].starts_with("== ") { return none }
 
   names = try names_before(text, at, floor)
-  listed = names.listed(text, listing)
+  listed = names.listed(text, floor, listing)
   name = listed else names.word
   start = text.skip(at + 1, spaces)
   kind = kind_of(
@@ -73,7 +76,12 @@ pub fn assignment_at(text: [u8], at: Int, floor: Int, listing: Listing) -> Field
   }
 
   rest = after_quotes(text, start)
-  value = Span { start, end: rest + value_size(text[rest..], dialect) }
+  end = rest + value_size(text[rest..], dialect)
+  value = Span {
+    start,
+    end: if dialect is :line | :words { before_long_name(text, rest, end, listing) } else { end },
+  }
+
   Field {
     name: :written(name),
     value,
@@ -85,7 +93,7 @@ pub fn assignment_at(text: [u8], at: Int, floor: Int, listing: Listing) -> Field
 // Returns the part of a name that would make `name=value` a secret.
 pub fn sensitive_name(text: [u8], name: Span, value: [u8], listing: Listing) -> Span? {
   names = try names_before(text, name.end, name.start)
-  if names.listed(text, listing) is some(listed) { return listed }
+  if names.listed(text, name.start, listing) is some(listed) { return listed }
 
   kind = kind_of(text[names.word.start..names.word.end], value, () => :words)
   if kind is :password { names.word } else { none }
@@ -154,10 +162,11 @@ fn names_before(text: [u8], at: Int, floor: Int) -> Candidates? {
 
 fn without_java_prefix(name: [u8]) -> [u8] { name.strip_prefix("-D") else name }
 
-fn Candidates.listed(self, text: [u8], listing: Listing) -> Span? {
+fn Candidates.listed(self, text: [u8], floor: Int, listing: Listing) -> Span? {
   var spans: List<Span> = [@phrase]
   for span in [@word, @qualified, @property] { spans.push_unique(span) }
   spans.first_where(span => listing.has(text[span.start..span.end]))
+    else listing.long_name(text, @word.end, floor)
 }
 
 // PWD or pwd may be a shell's working folder.
@@ -178,7 +187,9 @@ fn starts_with_folder(value: [u8]) -> Bool {
 
 fn dialect_of(text: [u8], names: Candidates, name: Span, value_start: Int) -> Dialect {
   is_tight = value_start == names.word.end + 1
-  if is_tight and text.get(names.qualified.start - 1) is some('?' | '&' | '#') { return :query }
+  has_dollar = text[name.start..name.end].has('$')
+  name_start = if has_dollar { name.start } else { names.qualified.start }
+  if is_tight and text.get(name_start - 1) is some('?' | '&' | '#') { return :query }
   if text[names.qualified.start] == '-' { return :words }
 
   first = min(names.phrase.start, name.start)
@@ -189,7 +200,7 @@ fn dialect_of(text: [u8], names: Candidates, name: Span, value_start: Int) -> Di
 
   // A form's first parameter only shows what it is by the one that follows.
   if line[line.find_in_or_end(query_ends)..].strip_prefix("&") is some(rest)
-      and starts_with_name(rest, is_phrase: false) {
+      and starts_with_name(rest.trim_start_chars("$"), is_phrase: false) {
     return :query
   }
 
@@ -216,10 +227,29 @@ fn value_size(text: [u8], dialect: Dialect) -> Int {
 
 fn before_next_setting(text: [u8]) -> [u8] {
   for at, byte in text {
-    if byte is '&' | ',' | ';' | ' ' and starts_with_name(text[at + 1..], is_phrase: false) {
-      return text[..at].trim_end().strip_suffix(",") else text[..at]
+    if separators.has(byte) and starts_with_name(text[at + 1..], is_phrase: false) {
+      return before_separator(text, at)
     }
   }
 
   text
+}
+
+fn before_separator(text: [u8], at: Int) -> [u8] {
+  text[..at].trim_end().strip_suffix(",") else text[..at]
+}
+
+// Returns where a value ends, if the next setting has a name that only the list can tell from it.
+fn before_long_name(text: [u8], start: Int, end: Int, listing: Listing) -> Int {
+  last = end + (text[end..].find_where(byte => not is_phrase_byte(byte)) else text.size - end - 1)
+  for sign in start..=last {
+    if text[sign] == '='
+        and listing.long_name(text, sign, start) is some(name)
+        and start < name.start < end
+        and separators.has(text[name.start - 1]) {
+      return start + before_separator(text[start..], name.start - 1 - start).size
+    }
+  }
+
+  end
 }

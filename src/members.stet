@@ -13,8 +13,7 @@ const bare_value_ends = ascii_set(",]} \t\r\n")
 pub fn member_at(text: [u8], at: Int, floor: Int, is_sensitive: Bool, listing: Listing) -> Field? {
   name_end = run_start(text, floor, at, byte => spaces.has(byte))
   quoted_name = quoted_name_before(text, name_end, floor)
-  name = quoted_name
-    else Span { start: run_start(text, floor, name_end, is_word_byte), end: name_end }
+  name = quoted_name else bare_name_before(text, name_end, floor, listing)
   if name.start == name.end { return none }
 
   written = text[name.start..name.end]
@@ -116,6 +115,12 @@ fn key(name: Span, end: Int) -> Field { member(name, end, 0, :verbatim, :key) }
 
 fn member(name: Span, start: Int, size: Int, escaping: Escaping, kind: Kind) -> Field {
   Field { name: :written(name), value: Span { start, end: start + size }, escaping, kind }
+}
+
+fn bare_name_before(text: [u8], end: Int, floor: Int, listing: Listing) -> Span {
+  word = Span { start: run_start(text, floor, end, is_word_byte), end }
+  long = listing.long_name(text, end, floor) else return word
+  if listing.has_member(text[word.start..end]) { word } else { long }
 }
 
 fn quoted_name_before(text: [u8], end: Int, floor: Int) -> Span? {

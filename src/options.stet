@@ -35,7 +35,7 @@ pub fn Flag.name_for(self, value: [u8], listing: Listing) -> List<u8>? {
 }
 
 fn option_before(text: [u8], end: Int, floor: Int) -> Span? {
-  first = run_start(text, floor, end, byte => is_word_byte(byte) or byte == ':')
+  first = run_start(text, floor, end, byte => is_word_byte(byte) or byte is ':' | '$')
   for start in first..end {
     if text[start] == '-' and (start == first or text[start - 1] is ':' | '[') {
       return if text[start..end].all(byte => byte == '-') { none } else { Span { start, end } }

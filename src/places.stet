@@ -111,6 +111,11 @@ pub fn Places.is_listed(self, outer: Int, name: [u8]) -> Bool {
   @rules.enter(@places[outer].progress, name).is_match()
 }
 
+// Returns whether a rule that has a space matches a name below `outer`.
+pub fn Places.is_listed_phrase(self, outer: Int, name: [u8]) -> Bool {
+  @rules.matched_phrase(@rules.enter(@places[outer].progress, name))
+}
+
 // Returns whether a member below `outer` is the value of a pair whose name is sensitive.
 pub fn Places.is_paired(self, outer: Int, name: [u8]) -> Bool {
   @places[outer].pair is not none and half_named(name) is some(:value)

@@ -9,6 +9,8 @@ const word_bytes =
 
 pub fn is_word_byte(byte: u8) -> Bool { byte >= 0x80 or word_bytes.has(byte) }
 
+pub fn is_phrase_byte(byte: u8) -> Bool { is_word_byte(byte) or byte is ' ' | '$' }
+
 pub fn first_line(text: [u8]) -> [u8] { text[..text.find_in_or_end(line_breaks)] }
 
 pub fn first_word(text: [u8]) -> [u8] { text[..text.find_in_or_end(blanks)] }

@@ -498,3 +498,14 @@ test "a listed name may have a space or a dollar sign" {
   ]
   expect scrubbed(settings.join("\n"), "api key\n$key") == expected.join("\n")
 }
+
+test "a rule with no space doesn't take a sentence for a name" {
+  settings = `{} // The token expires at: noon`
+  expect scrubbed(settings, "*token*\napi key") == settings
+  expect scrubbed(`{} // An old api key of mine: zq`, "*api key*")
+    == `{} // An old api key of mine: <1>`
+}
+
+test "a name is still found after a dollar sign that isn't listed" {
+  expect scrubbed(`"run $token=zq"`, "token") == `"run $token=<1>"`
+}

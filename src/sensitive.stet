@@ -13,7 +13,7 @@ pub data InvalidLine { line: Int, problem: Problem }
 pub data EmptyList {}
 
 // Each step is a wildcard pattern in lower case.
-type Rule { line: Int, is_anchored: Bool, steps: List<Text> }
+type Rule { line: Int, is_anchored: Bool, steps: List<Text>, spaces: Int }
 pub type Rules { rules: List<Rule> }
 
 // The first `steps` steps of a rule have matched.
@@ -53,7 +53,12 @@ fn parse_rule(text: Str, line: Int) -> Rule {
   steps = split_steps(if is_anchored { text.trim_prefix("$") } else { text })
   if steps == [""] { fail InvalidLine { line, problem: :no_name } }
 
-  Rule { line, is_anchored, steps: steps.map(step => escape_all_but_stars(step)) }
+  Rule {
+    line,
+    is_anchored,
+    steps: steps.map(step => escape_all_but_stars(step)),
+    spaces: text.count(" "),
+  }
 }
 
 fn is_comment_start(word: Str) -> Bool { word.starts_with("#") or word == "//" }
@@ -68,6 +73,13 @@ fn split_steps(name: Str) -> List<Text> {
 }
 
 pub fn Rules.lines(self) -> List<Int> { @rules.map(rule => rule.line) }
+
+pub fn Rules.most_spaces(self) -> Int { @rules.map(rule => rule.spaces).max() else 0 }
+
+// Returns whether a rule that has a space is among those that matched.
+pub fn Rules.matched_phrase(self, progress: Progress) -> Bool {
+  @rules.any(rule => rule.spaces > 0 and progress.matched_lines.has(rule.line))
+}
 
 // Returns whether a key is just one of the names that the list spells out, stars aside.
 pub fn Rules.has_name(self, key: [u8]) -> Bool {
