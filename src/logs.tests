@@ -10,6 +10,7 @@ table Form  | before: Str                      | after: Str            | alphabe
   user      | "see https://"                   | "@db/app"             | "z&"
   oracle    | `jdbc:oracle:thin:ann/"`         | `"@//db/app`          | "z/& "
   mysql     | "ann:"                           | "@tcp(db)/app"        | "z/&"
+  in_member | `{"dsn":"ann:`                   | `@tcp(db)/app"}`      | "z/&"
   query     | `<a href="https://db?a=1&token=` | `&b=2">`              | "z/"
   last      | "https://db?token="              | `">`                  | "z/"
   form      | "token="                         | "&b=2"                | "z/"

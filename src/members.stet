@@ -107,7 +107,7 @@ pub fn is_literal(value: [u8]) -> Bool {
 
 fn is_line_end(text: [u8]) -> Bool { text is [] | ['\r' | '\n', ..] }
 
-fn valid_size(text: [u8]) -> Int? {
+pub fn valid_size(text: [u8]) -> Int? {
   jsonc.value_size(text) catch jsonc.SyntaxError(_) { return none }
 }
 

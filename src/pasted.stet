@@ -1,6 +1,7 @@
 // Text that's pasted from a log may still have JSON's escapes, as in `pg:\/\/ann:pw@db`. It's read
 // as one piece that has those undone.
 import ./escapes
+import ./members
 import ./pieces { Piece }
 
 // Returns the holder without its escapes, if it has any. `found` is what was read with them left
@@ -35,7 +36,7 @@ fn has_own_escapes(piece: Piece) -> Bool {
   match piece.escaping {
     :backslash => true
     :doubled(quote) => not piece.is_secret or text.lower_ascii().contains("\\u00{quote.hex(2)}")
-    :verbatim => not piece.is_secret and text is ['{' | '[', ..]
+    :verbatim => not piece.is_secret and members.valid_size(text) == text.size
     else => false
   }
 }
