@@ -31,13 +31,13 @@ pub fn Nesting.new(place: Int) -> Nesting {
 }
 
 // Starts a comment that follows `count` items of a list. `flag` is the last of those, if it's one.
-pub fn Nesting.in_list(place: Int, count: Int, flag: Flag?) -> Nesting {
+pub fn Nesting.in_list(place: Int, count: Int, flag: Frozen<Flag>?) -> Nesting {
   level = Level {
     place,
     offset: -1,
     shape: :list,
     commas: count,
-    flag: flag.map(last => (count, copy last)),
+    flag: flag.map(last => (count, copy last.value)),
   }
 
   Nesting { levels: [level] }

@@ -24,7 +24,8 @@ pub table Role | preposition: Str {
 pub type Lead =
   | nothing
   | comment
-  | items(Int, Flag?)  // this many, of the list that it's in, and the last if it's an option
+  // this many, of the list that it's in, and the last if it's an option
+  | items(Int, Frozen<Flag>?)
 
 pub data Piece {
   view: View,
@@ -32,7 +33,7 @@ pub data Piece {
   place: Int,
   role: Role = :value,
   lead: Lead = :nothing,
-  brackets: Brackets = Brackets(),  // those around it, if it's a passage with no quotes
+  brackets: Frozen<Brackets>? = none,  // those around it, if it's a passage with no quotes
   is_document: Bool = false,
   is_secret: Bool = false,
   is_number: Bool = false,
@@ -162,7 +163,8 @@ fn start_piece(edit nesting: Nesting, piece: Piece, edit all_places: Places) {
 // Adds the place of the piece's own text. That's known by the byte before it, since its first may
 // open an object.
 fn Piece.add_inside(self, outer: Int, edit all_places: Places) -> Int {
-  all_places.add_text(outer, @span().start - 1)
+  may_have_members = @role is :comment or @view.bytes.has(':') or @view.bytes.has('\\')
+  if may_have_members { all_places.add_text(outer, @span().start - 1) } else { outer }
 }
 
 // In "token=token=token=…", each value would be another secret, and nearly as long as the last. So
@@ -210,7 +212,7 @@ fn document_pieces(
         lead: Lead = if tokens.get(index - 1)?.kind is some(:comment) {
           :comment
         } else if open.last() is some(list) and list.is_list {
-          :items(list.items, list.flag)
+          :items(list.items, list.flag.map(flag => Frozen.of(flag)))
         } else {
           :nothing
         }
@@ -273,7 +275,8 @@ fn field_pieces(
     nesting = Nesting.new(holder.add_inside(outer, edit all_places))
   }
 
-  var pieces = List<Piece>(), at = 0, floor = 0, around = holder.brackets
+  var pieces = List<Piece>(), at = 0, floor = 0, around = Brackets()
+  if holder.brackets is some(outer) { around = outer.value }
   while at < holder.view.bytes.size {
     found = fields_at(holder, at, floor, nesting, all_places)
     if found.is_empty() {
@@ -287,7 +290,7 @@ fn field_pieces(
       floor = field.value.end
       var piece = pass_field(holder, field, at, edit nesting, edit all_places) else continue
       if is_unquoted_passage(field, at) {
-        piece.brackets = around.for_passage(piece.view.bytes.size)
+        piece.brackets = Frozen.of(around.for_passage(piece.view.bytes.size))
       } else {
         around.skip_to(floor)
       }
