@@ -37,3 +37,25 @@ nested 'Zq\"w' > in
 nested [REDACTED] > expected
 "$PROGRAM" in -l list -o out -r report
 cmp expected out
+
+# Prints 10,000 jobs. Each has five secrets, whose format is the argument, and a copy of each.
+batch() {
+  SECRET=$1 awk 'BEGIN {
+    s = ENVIRON["SECRET"]
+    print "["
+    for (i = 0; i < 50000; i += 5) {
+      printf "  {\"value\": \"" s "\", \"name\": \"DB_PASSWORD\"},\n", i + 1
+      printf "  [\"--password\", \"" s "\", \"run --password " s " -v\"],\n", i + 2, i + 3
+      printf "  // Db{password=" s "} https:\\/\\/" s "@host\n", i + 4, i + 5
+      printf "  \"" s " " s " " s " " s " " s "\",\n", i + 1, i + 2, i + 3, i + 4, i + 5
+    }
+    print "]"
+  }'
+}
+
+batch 'Zq%dw' > in
+batch __SECRET_%d__ > expected
+"$PROGRAM" in -l list -o out -r report
+cmp expected out
+test "$(tail -n 1 report)" = "100,000 replacements"
+if grep -q Zq report; then exit 1; fi
