@@ -509,3 +509,7 @@ test "a rule with no space doesn't take a sentence for a name" {
 test "a name is still found after a dollar sign that isn't listed" {
   expect scrubbed(`"run $token=zq"`, "token") == `"run $token=<1>"`
 }
+
+test "an option's value isn't taken for a name because it ends in an equals sign" {
+  expect scrubbed(`"run --key Zkeyq= -v"`, "*key*") == `"run --key <1> -v"`
+}
