@@ -1,17 +1,6 @@
 # Notes
 
 ## Open questions
-- **Should copies in keys and comments be replaced?** SPEC.md only says "in a value". They are, since
-  a secret leaks just as well from there. But a key of the file itself that's just one of the list's
-  names is kept, so `"password": "password"` keeps its key. Elsewhere a secret that's a common word
-  can be guessed from what's left, as in `"db___SECRET_1__"`.
-- **Should a very short secret be replaced inside other words?** SPEC.md says "wherever it occurs", so
-  it is. A secret such as `1` makes the result hard to read, but nothing leaks.
-- **Should copies in base64 or XML entities be found?** They aren't, so `Basic dTpodW50ZXIy` keeps a
-  password that's replaced elsewhere. SPEC.md's "any depth of escaping" may mean these too.
-- **Should a valid URL be read as a password with an unescaped slash?** It isn't, so
-  `pg://ann:123/x@db` keeps all of `123/x`, and `pg://ann:a@b/c@db` keeps `b/c`. The alternative
-  would replace the host of `https://ann:pw@host/@scope`.
 - **Should a closing bracket end a bare value that has more words after it?** Only final brackets are
   left out. A value after a comma runs to the next `name=`, so in `Db{user=ann, password=X} failed` the
   secret is `X} failed`, and in `Db{password=X}.` it's `X}.`. A copy of `X` then stays. The alternative
@@ -30,6 +19,9 @@
   same secret.
 - A sensitive string is replaced whole. If it holds JSON, each value in that is a secret too. If it's a
   connection string, only its password and listed settings are.
+- Copies in keys and comments are replaced, and so is a very short secret inside other words. So a
+  secret that's a common word may be guessed from what's left, as in `"db___SECRET_1__"`. A key of the
+  file itself that's just one of the list's names is kept, so `"password": "password"` keeps its key.
 - A copy has to match in case. If one secret lies inside another, the longer is replaced. If two
   overlap, both placeholders are written.
 - The quotes that may be doubled in a copy are `'`, `"` and `}`. All of one kind have to be doubled
@@ -46,10 +38,14 @@
   list matches `user`.
 - A URL's password may have an unescaped `@`, `#` or `?`. An address ends where another begins, at a
   `name=value` after its host, and at a secret setting.
+- A valid URL is read as one, even if its password was meant to have a slash. So `pg://ann:123/x@db`
+  keeps all of `123/x`, and `pg://ann:a@b/c@db` keeps `b/c`.
+- A password with a space in an address of Go's MySQL driver isn't found.
 - A name may be written as `-Dname` or `Db:Key`. `PWD` or `pwd` is a shell's folder if its value looks
   like a path or a variable, outside a query or a list with semicolons.
 - A name in free text may have a space or `$`, and other words before it. Before a colon, several words
-  only count for a rule that has a space, so `*token*` doesn't match `The token expires at: noon`.
+  only count for a rule that has a space, so `*token*` doesn't match `The token expires at: noon`. In a
+  query, a name's space may be `%20`, but not `+`.
 - An unquoted `name=value` ends at `&` or `#` in a query, at `;` where settings are separated by
   semicolons, and at a space among other words or before a command's options. If it starts a line, it
   runs to the next `name=`.
