@@ -170,11 +170,7 @@ fn read_escape(text: [u8], escaping: Escaping) -> Escape? {
 
   match (escaping, text[0]) {
     (:backslash, '\\') => read_backslash_escape(text)
-    (:pasted(_), '\\') => if text.starts_with(`\\`) {
-      read_backslash_escape(text)
-    } else {
-      read_mark_escape(text)
-    }
+    (:pasted(_), '\\') => read_pasted_escape(text)
     (:percent | :form, '%') => read_percent_escape(text)
     (:form, '+') => Escape { code: ' ', size: 1 }
     (:doubled(quote), first) if first == quote and text.get(1) == quote => Escape {
@@ -199,6 +195,12 @@ fn read_backslash_escape(text: [u8]) -> Escape? {
   }
 
   Escape { code, size: 2 }
+}
+
+// A backslash that's left in front of a plain quote would escape it.
+fn read_pasted_escape(text: [u8]) -> Escape? {
+  if text.starts_with(`\\"`) { return none }
+  if text.starts_with(`\\`) { read_backslash_escape(text) } else { read_mark_escape(text) }
 }
 
 // Other escapes are as likely to be a Windows path's, or a password's own characters.

@@ -513,3 +513,7 @@ test "a name is still found after a dollar sign that isn't listed" {
 test "an option's value isn't taken for a name because it ends in an equals sign" {
   expect scrubbed(`"run --key Zkeyq= -v"`, "*key*") == `"run --key <1> -v"`
 }
+
+test "undoing pasted escapes doesn't make a plain quote look escaped" {
+  expect scrubbed(`{} // a\/b C:\\"password":zq`) == `{} // a\/b C:\\"password":<1>`
+}
