@@ -152,6 +152,7 @@ don't quote the settings, and that the command ends without a panic. These tests
 | jumble.tests | Jumbled text keeps its other bytes and its documents, and a separate decoder finds no secret. |
 | main.tests | The error for damaged settings is the same whatever secrets they hold. |
 
-A 9 MB file with 50,000 secrets takes about two seconds. Memory is about 50 times the file's size, and
-up to 300 times the secrets'. Nesting has no limit, but text that's contrived to have thousands of
-layers of escapes or of unclosed brackets can take minutes.
+A 9 MB file with 50,000 secrets takes two or three seconds, and one with sensitive name and value
+pairs is read twice. Memory is about 60 times the file's size, and up to 400 times the secrets'. Nesting
+has no limit, but text that's contrived to have thousands of layers of escapes or of unclosed brackets
+can take minutes.
