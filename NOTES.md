@@ -1,17 +1,21 @@
 # Notes
 
 ## Open questions
-- **Should a closing bracket end a bare value that has more words after it?** Only final brackets are
-  left out. A value after a comma runs to the next `name=`, so in `Db{user=ann, password=X} failed` the
-  secret is `X} failed`, and in `Db{password=X}.` it's `X}.`. A copy of `X` then stays. The alternative
-  would leave the end of a password that has a bracket.
+- **Does a run have to go on over a line end?** The ticket says that it may. A word that follows a full
+  line, as in `<64 characters>\nHost: db`, would make the run binary and leave its secrets. So if all the
+  lines together aren't text, the first and the last are tried apart from the rest. The price is that
+  wrapped binary data is opened where its first line, its last, or all between them are text.
 
 ## Rules that must always hold
 1. No secret that was identified is left in a value, however deeply it's escaped.
-2. Equal secrets get the same placeholder, and different secrets get different ones.
+2. Equal secrets get the same placeholder, inside and outside base64, and different secrets get
+   different ones.
 3. The report never contains a secret, and no error message quotes my settings.
 4. Everything that isn't a secret stays as I wrote it, and the result is still commented JSON.
 5. My input files are never overwritten, and settings that can't be read produce no output.
+6. Opening the runs of base64 in the result or the report, to any depth, never shows a secret.
+7. A run with no secret stays as I wrote it, and the text of a rewritten one differs only by its
+   replacements.
 
 ## Other rules
 - `true`, `false`, `null` and empty strings are never secrets, and the file's own are never replaced.
@@ -28,9 +32,10 @@
   equally often, and the extra ones at either end of the copy stay.
 - A copy in a nested document's punctuation or literals is replaced, even though that document may
   then be invalid. The file's own punctuation is never touched.
-- Placeholders are numbered as they first appear. One that the file already has, or that would contain
-  a secret, is skipped. If that rules out `__SECRET_1__`'s style, or if a placeholder and its neighbors
-  would spell a secret, it's `--hidden-b--`, then `~~B~~`.
+- Placeholders are numbered as they first appear, as if the result's runs were decoded in place. One that
+  the file already has, even in base64, or that would contain a secret, is skipped. If that rules out
+  `__SECRET_1__`'s style, or if a placeholder and its neighbors would spell a secret, it's
+  `--hidden-b--`, then `~~B~~`.
 - If the quotes around a nested number would spell a secret, only the file's own numbers get quotes.
 - The report's lines are those of the scrubbed file. A secret that it would spell, escaped or not, as
   one of its own words or numbers or as part of a path, is shown as `***`.
@@ -66,5 +71,17 @@
   to the end of its line. Paths follow its brackets, from one comment to the next if nothing's between
   them. In a list, a string or a number that stands alone between commas or line ends is an item.
 - A bare value that's a secret, inside a secret, inside a secret, isn't searched for further secrets.
+- A run's size counts its padding, but not its escapes or line ends. Padding that's cut short isn't part
+  of it, nor is a `//` in front, and the spare bits of its last character are ignored.
+- `auth` may end a flattened key, as in `//host/:_auth`, or name an option or a pair. A bare run is its
+  whole value if a blank, a separator or a closing mark follows. `Basic+` counts as `Basic` and a space.
+- A value is just one run even if one line end follows the run.
+- A run with a replacement inside is encoded again even if a copy takes some of its old characters. Any
+  part of that copy outside the run is replaced. But it isn't encoded again if copies take all but its
+  padding, or if an identified secret takes any of it.
+- What a replacement leaves beside it is opened too, if that's a run by itself.
+- A copy in a run's new characters is reported after the run's own replacements, and doesn't count for
+  the numbering. If it leaves a scrap of the run that decodes to show a secret, the scrap is replaced too.
+- The report says `in a comment in base64 at` or `in the key in base64 at`, whichever is inside the other.
 - The settings have to be UTF-8. A byte-order mark, trailing commas and repeated keys are kept.
 - A list is refused if it's empty, or if a rule has a quote, a comma, a trailing comment, `..` or `**`.

@@ -93,7 +93,9 @@ A path goes on into a string, whether it holds JSON or a connection string. A fl
 
 Other encodings, such as base64, XML elements and XML entities, aren't opened. Where a password in
 free text has no quotes, or one in a URL has an unescaped `/`, its end has to be guessed (NOTES.md). A
-wrong guess can leave part of it, or its copies, so look over the result before you share it.
+wrong guess can leave part of it, or its copies, so look over the result before you share it. For one,
+only final brackets are left out of a bare value. In `Db{user=ann, password=X} failed` the secret is
+`X} failed`, and in `Db{password=X}.` it's `X}.`, so a copy of `X` stays.
 
 | Exit code | Meaning |
 |-|-|
