@@ -1,5 +1,4 @@
 // Finds copies of secrets, however they're escaped.
-import sha256
 import ./doubling { Doubles }
 import ./escapes { Escaping, Span, View, spells, unescaped }
 import ./matcher { Matcher }
@@ -133,32 +132,9 @@ pub fn Finder.find_plain(self, view: View, within: Span) -> List<Occurrence> {
   })
 }
 
-// Searches everything that the view can be decoded to. Nothing says which escaping is outermost, so
-// this tries every order. Copies under fewer layers come first.
+// Searches everything that the view can be decoded to. Copies under fewer layers come first.
 pub fn Finder.find_escaped(self, view: View) -> List<Occurrence> {
-  var copies = Set<Occurrence>(), seen = Set<[u8; 32]>(), layer = decodings(view)
-  while not layer.is_empty() {
-    var next_layer = List<View>()
-    for decoded in layer {
-      if not seen.add(sha256.sha256(decoded.bytes)) { continue }
-      copies.extend(@find_plain(decoded, decoded.whole()))
-      next_layer.append(decodings(decoded))
-    }
-
-    layer = next_layer
-  }
-
+  var copies = Set<Occurrence>()
+  view.each_decoding(decoded => copies.extend(@find_plain(decoded, decoded.whole())))
   copies.keys()
-}
-
-// An escape is longer than what it stands for, so each of these is shorter, and the search ends.
-fn decodings(view: View) -> List<View> {
-  var views = List<View>()
-  for (marker, escaping) in [(u8('\\'), Escaping.backslash), (u8('%'), Escaping.percent)] {
-    if not view.bytes.has(marker) { continue }
-    decoded = view.decode(view.whole(), escaping)
-    if decoded.bytes.size < view.bytes.size { views.push(decoded) }
-  }
-
-  views
 }

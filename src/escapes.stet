@@ -1,6 +1,7 @@
 // Undoes one layer of escaping at a time, and remembers where each byte came from. So whatever is
 // found at any depth can be replaced in the file itself, and nothing has to be encoded again.
 import scan
+import sha256
 
 pub type Escaping =
   | verbatim
@@ -84,6 +85,34 @@ pub fn View.decode(self, span: Span, escaping: Escaping) -> View {
 
   origins.push(@origins[span.end])
   View { bytes, origins }
+}
+
+// Visits everything that the view can be decoded to. Nothing says which escaping is outermost, so
+// this tries every order. Those with fewer layers undone come first.
+pub fn View.each_decoding(self, visit: fn(View)) {
+  var seen = Set<[u8; 32]>(), layer = decodings(self)
+  while not layer.is_empty() {
+    var next_layer = List<View>()
+    for decoded in layer {
+      if not seen.add(sha256.sha256(decoded.bytes)) { continue }
+      visit(decoded)
+      next_layer.append(decodings(decoded))
+    }
+
+    layer = next_layer
+  }
+}
+
+// An escape is longer than what it stands for, so each of these is shorter, and the search ends.
+fn decodings(view: View) -> List<View> {
+  var views = List<View>()
+  for (marker, escaping) in [(u8('\\'), Escaping.backslash), (u8('%'), Escaping.percent)] {
+    if not view.bytes.has(marker) { continue }
+    decoded = view.decode(view.whole(), escaping)
+    if decoded.bytes.size < view.bytes.size { views.push(decoded) }
+  }
+
+  views
 }
 
 // Decodes these parts, which are in order, and keeps the rest as it is.

@@ -13,6 +13,15 @@ pub fn is_phrase_byte(byte: u8) -> Bool { is_word_byte(byte) or byte is ' ' | '$
 
 pub fn first_line(text: [u8]) -> [u8] { text[..text.find_in_or_end(line_breaks)] }
 
+// Returns the size of the line end that the text begins with, if any.
+pub fn line_end_size(text: [u8]) -> Int {
+  match text {
+    ['\r', '\n', ..] => 2
+    ['\r' | '\n', ..] => 1
+    else => 0
+  }
+}
+
 pub fn first_word(text: [u8]) -> [u8] { text[..text.find_in_or_end(blanks)] }
 
 // Returns the start of the run of accepted bytes that ends at `end`.
