@@ -10,28 +10,27 @@ pub table Style | open: Str   | digits: Str                  | close: Str {
   tildes        | "~~"        | "ABCDEFGHIJKLMNOPQRSTUVWXYZ" | "~~"
 }
 
-// Returns a placeholder for each occurrence, numbered in the order that the secrets first appear.
+// Each secret's placeholder, by the secret's index.
+pub type Names = Map<Int, Text>
+
+pub spec fn are_all_different(names: Names) -> Bool {
+  every first, first_name in names {
+    every second, second_name in names { (first_name == second_name) == (first == second) }
+  }
+}
+
+// Returns a placeholder for each secret that occurs, numbered in the order that they first appear.
 // None of `texts` has it already. Returns none if secrets rule out most of the style.
-pub fn assign(occurrences: [[u8]], style: Style, secrets: Finder, texts: [[u8]]) -> List<Text>? {
-  claim if result is some(names) { names.size == occurrences.size }
+pub fn assign(occurrences: [Int], style: Style, secrets: Finder, texts: [[u8]]) -> Names? {
   claim if result is some(names) {
-    every i in 0..names.size {
-      every j in 0..names.size { (names[i] == names[j]) == (occurrences[i] == occurrences[j]) }
-    }
+    are_all_different(names) and every secret in occurrences { names.has(secret) }
   }
 
-  var numbers = Map<List<u8>, Int>()
-  for secret in occurrences {
-    invariant every _, number in numbers { 0 <= number < numbers.size }
-    invariant every a, m in numbers {
-      every b, n in numbers { m != n or a == b }
-    }
-
-    if not numbers.has(secret) { numbers[secret] = numbers.size }
-  }
-
-  chosen = try choose(style, numbers.size, secrets, used_in(texts, style))
-  occurrences.map(secret => copy chosen[numbers[secret]])
+  order = Set.of(occurrences).keys()
+  chosen = try choose(style, order.size, secrets, used_in(texts, style))
+  var names: Names = Map()
+  for number, secret in order { names[secret] = chosen[number] }
+  names
 }
 
 spec fn are_different(texts: [Text]) -> Bool {

@@ -5,8 +5,8 @@ part of scrub
 pub data Account {
   outline: Outline,
   secrets: List<List<u8>>,
-  hits: List<Hit>,    // what it replaced
-  names: List<Text>,  // the placeholder for each of those
+  hits: List<Hit>,  // what it replaced
+  names: Names,
   changes: List<Edit>,
 }
 
@@ -76,11 +76,11 @@ spec fn is_hit_on_secret(hit: Hit, secrets: [List<u8>], outline: Outline) -> Boo
 
 // Two hits have the same placeholder exactly when their secrets are the same bytes.
 pub spec fn Account.gives_each_its_own_placeholder(self) -> Bool {
-  @names.size == @hits.size
-    and every hit in @hits { 0 <= hit.secret < @secrets.size }
-    and every i, first in @hits {
-      every j, second in @hits {
-        (@names[i] == @names[j]) == (@secrets.get(first.secret) == @secrets.get(second.secret))
+  every hit in @hits { 0 <= hit.secret < @secrets.size and @names.has(hit.secret) }
+    and every first in @hits {
+      every second in @hits {
+        (@names.get(first.secret) == @names.get(second.secret))
+          == (@secrets.get(first.secret) == @secrets.get(second.secret))
       }
     }
 }
@@ -92,14 +92,14 @@ pub spec fn Scrubbed.changes_only_the_hits(self, given: [u8]) -> Bool {
 }
 
 // Each hit is replaced with its placeholder, in order. Any other edit adds a quote to a number.
-spec fn are_edits_for(changes: [Edit], hits: [Hit], names: [Text], outline: Outline) -> Bool {
+spec fn are_edits_for(changes: [Edit], hits: [Hit], names: Names, outline: Outline) -> Bool {
   replacing = changes.filter(change => change.start != change.end)
   replacing.size == hits.size
-    and hits.size <= names.size
     and every index, hit in hits {
       replacing[index].start == hit.start
         and replacing[index].end == hit.end
-        and replacing[index].text == names[index].bytes
+        and names.get(hit.secret) is some(name)
+        and replacing[index].text == name.bytes
     }
     and every change in changes {
       if change.start == change.end {

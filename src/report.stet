@@ -4,9 +4,10 @@ import ./copies { Finder }
 import ./edits { Edit, Hit }
 import ./escapes { Span, View }
 import ./pieces { Outline }
+import ./placeholders { Names }
 
 // The hits are in the file's order, and each has a placeholder.
-pub data Replacements { settings: [u8], hits: [Hit], placeholders: [Text] }
+pub data Replacements { settings: [u8], hits: [Hit], placeholders: read Names }
 
 pub fn write(made: Replacements, outline: Outline, secrets: Finder) -> List<u8> {
   claim not secrets.is_spelled_by(result)
@@ -44,7 +45,8 @@ pub fn Replacements.entries(self, outline: Outline) -> List<Text> {
     piece = outline.pieces[hit.piece]
     reason = if piece.is_secret { "identified" } else { "copy" }
     path = @path(outline, piece.place)
-    entries.push("line {line}: {@placeholders[index]} {piece.role.preposition} {path} ({reason})\n")
+    placeholder = @placeholders[hit.secret]
+    entries.push("line {line}: {placeholder} {piece.role.preposition} {path} ({reason})\n")
   }
 
   entries
@@ -52,7 +54,8 @@ pub fn Replacements.entries(self, outline: Outline) -> List<Text> {
 
 pub spec fn Replacements.names_line_and_placeholder(self, entry: [u8], index: Int) -> Bool {
   line = signed_decimal(1 + @line_breaks_kept(index + 1))
-  @placeholders.get(index) is some(placeholder)
+  @hits.get(index) is some(hit)
+    and @placeholders.get(hit.secret) is some(placeholder)
     and ("line ".bytes + line + ": ".bytes + placeholder.bytes + " ".bytes).is_prefix_of(entry)
 }
 
@@ -86,7 +89,7 @@ fn Replacements.scrubbed_text(self, span: Span) -> Text {
     hit = @hits[index]
     if hit.start >= span.end { break }
     if at < hit.start { text.extend(@settings[at..hit.start]) }
-    text.extend(@placeholders[index])
+    text.extend(@placeholders[hit.secret])
     at = hit.end
   }
 

@@ -4,7 +4,7 @@ import ./edits { Edit, Hit }
 import ./escapes { Span, spells }
 import ./leftovers
 import ./pieces { Outline, Piece }
-import ./placeholders { Style }
+import ./placeholders { Names, Style }
 import ./report { Replacements }
 import ./sensitive { Rules }
 
@@ -43,7 +43,7 @@ pub fn scrub(settings: [u8], take rules: Rules) -> Scrubbed {
   for quoting in Quoting.all {
     for style in Style.all {
       names = placeholders.assign(
-        hits.map(hit => secrets[hit.secret][..]),
+        hits.map(hit => hit.secret),
         style,
         finder,
         outline.pieces.map(piece => piece.view.bytes[..]),
@@ -211,7 +211,7 @@ const plain_marks = ascii_set_where(
 
 // A number that gets a placeholder becomes a string. In a nested document, a neighboring hit may
 // have taken one end of the number.
-fn edits_for(hits: [Hit], names: [Text], outline: Outline, quoting: Quoting) -> List<Edit> {
+fn edits_for(hits: [Hit], names: Names, outline: Outline, quoting: Quoting) -> List<Edit> {
   claim are_edits_for(result, hits, names, outline)
 
   var changes = List<Edit>()
@@ -225,7 +225,7 @@ fn edits_for(hits: [Hit], names: [Text], outline: Outline, quoting: Quoting) -> 
       changes.push(insertion(start, outline.quote_in(piece.holder)))
     }
 
-    changes.push(Edit { start: hit.start, end: hit.end, text: names[index].bytes })
+    changes.push(Edit { start: hit.start, end: hit.end, text: names[hit.secret].bytes })
     if is_quoted and next?.piece != hit.piece {
       end = min(piece.span().end, next?.start else piece.span().end)
       changes.push(insertion(end, outline.quote_in(piece.holder)))
