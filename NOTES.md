@@ -71,6 +71,7 @@
   to the end of its line. Paths follow its brackets, from one comment to the next if nothing's between
   them. In a list, a string or a number that stands alone between commas or line ends is an item.
 - A bare value that's a secret, inside a secret, inside a secret, isn't searched for further secrets.
+- An ordinary word may be a run. `cloudsql` is `rZ.vʥ`, so it's encoded again if `Z` is a secret.
 - A run's size counts its padding, but not its escapes or line ends. Padding that's cut short isn't part
   of it, nor is a `//` in front, and the spare bits of its last character are ignored.
 - `auth` may end a flattened key, as in `//host/:_auth`, or name an option or a pair. A bare run is its

@@ -10,6 +10,7 @@ pub type Escaping =
   | form          // as in a URL's query, where a plus is a space
   | doubled(u8)   // this closing quote is written twice, as in `Password="a""b"`
   | pasted(Bool)  // just JSON's escapes of punctuation, and whether a quote's is among them
+  | base64        // only for a run's text, which has offsets of its own and isn't decoded here
 
 pub data Span { start: Int, end: Int }
 
@@ -36,8 +37,10 @@ pub type View {
   origins: List<Int>,
 }
 
-pub fn View.of_file(text: [u8]) -> View {
-  View { bytes: copy text, origins: List.filled_by(text.size + 1, at => at) }
+pub fn View.of_file(text: [u8]) -> View { View.at(0, text) }
+
+pub fn View.at(start: Int, text: [u8]) -> View {
+  View { bytes: copy text, origins: List.filled_by(text.size + 1, at => start + at) }
 }
 
 pub fn View.whole(self) -> Span { Span { start: 0, end: @bytes.size } }
@@ -294,7 +297,7 @@ const longest_doubled_quote = 1024
 // Adds a layer of escaping to a quote, which may have some already.
 pub fn escape_quote(quote: Str, escaping: Escaping) -> Text {
   match escaping {
-    :verbatim => quote
+    :verbatim | :base64 => quote
     :backslash => {
       is_short = quote.size < longest_doubled_quote
       quote

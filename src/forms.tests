@@ -1,5 +1,6 @@
 // Writes a drawn secret in each form that free text can have, with a copy beside it. Both have to
 // get one placeholder, which shows that the secret was read from its first byte to its last.
+import codec
 import json
 import ./scrub
 import ./sensitive
@@ -40,7 +41,13 @@ test "an address's password is replaced exactly" (address: Address, picks: Picks
   // A URL whose password begins with two slashes is read as a list of addresses.
   password = drawn(picks, address.alphabet).trim_start_chars("/") + "Z"
   expect_replaced(password, "token", secret => {
-    text = "{address.before}{secret}{address.after}"
+    var text = "{address.before}{secret}{address.after}"
+
+    // This word happens to be base64, of a text that has a Z.
+    if password == "Z" and secret != password {
+      text = text.replace("cloudsql", codec.base64("r{secret}.vʥ"))
+    }
+
     if is_inside { "connect to {text} first" } else { text }
   })
 }

@@ -1,5 +1,6 @@
 // Takes the settings apart into the pieces of text that can hold a secret, and says which are one.
 import ./brackets { Brackets }
+import ./encoded { Opened }
 import ./escapes { Escaping, Span, View }
 import ./fields { Field }
 import ./free_text
@@ -14,10 +15,10 @@ import ./places { Pairs, Places }
 import ./sensitive { Rules }
 
 // What a piece is part of, and how the report relates that to its path.
-pub table Role | preposition: Str {
-  value        | "at"
-  key          | "in the key"
-  comment      | "in a comment at"
+pub table Role | preposition: Str  | in_base64: Str {
+  value        | "at"              | "in base64 at"
+  key          | "in the key"      | "in the key in base64 at"
+  comment      | "in a comment at" | "in a comment in base64 at"
 }
 
 // What a comment goes on from. A block that's commented out may be a run of comments.
@@ -39,6 +40,7 @@ pub data Piece {
   is_number: Bool = false,
 
   // The indexes of the piece that holds this one, and of those inside it, in the file's order.
+  // The text of a run of base64 isn't among its holder's inner pieces.
   holder: Int = file,
   inner: Span = Span { start: 0, end: 0 },
 }
@@ -47,6 +49,9 @@ pub fn Piece.span(self) -> Span { @view.in_file(@view.whole()) }
 
 pub fn Piece.is_pasted(self) -> Bool { @escaping is :pasted(_) }
 
+// Returns whether no other piece of the file, or of a run's text, has this one's bytes in it.
+pub fn Piece.is_outermost(self) -> Bool { @holder == file or @escaping is :base64 }
+
 // This is `span` for claims.
 pub spec fn Piece.extent(self) -> Span { @view.extent() }
 
@@ -54,7 +59,7 @@ pub spec fn Piece.extent(self) -> Span { @view.extent() }
 pub const file = 0
 
 // Each piece comes after the one that holds it.
-pub data Outline { pieces: List<Piece>, places: Places }
+pub data Outline { pieces: List<Piece>, places: Places, runs: List<Opened> = [] }
 
 pub fn outline(settings: [u8], take rules: Rules) -> Outline {
   claim if succeeds { identical(result.places.rules, old rules) }
@@ -73,21 +78,28 @@ pub fn outline(settings: [u8], take rules: Rules) -> Outline {
 fn read_pieces(settings: [u8], rules: Rules, known: Pairs) -> Outline {
   claim if succeeds { identical(result.places.rules, rules) }
 
-  var all_places = Places.new(rules, known)
-  var pieces: List<Piece> = [
-    Piece { view: View.of_file(settings), escaping: :verbatim, place: places.top },
-  ]
-  var index = file, nesting = Nesting.new(places.top)
-  while index < pieces.size {
-    if not pieces[index].is_pasted() {
-      open_piece(edit pieces, index, edit nesting, edit all_places)
-    }
-
-    index += 1
+  var found = Outline {
+    pieces: [Piece { view: View.of_file(settings), escaping: :verbatim, place: places.top }],
+    places: Places.new(rules, known),
   }
 
-  pasted.restore_secrets(edit pieces)
-  Outline { pieces, places: all_places }
+  // Each round reads the texts of the runs that the one before it found.
+  var index = file, nesting = Nesting.new(places.top)
+  while index < found.pieces.size {
+    first = index
+    while index < found.pieces.size {
+      if not found.pieces[index].is_pasted() {
+        open_piece(edit found.pieces, index, edit nesting, edit found.places)
+      }
+
+      index += 1
+    }
+
+    encoded.open(edit found, encoded.runs_from(found, first))
+  }
+
+  pasted.restore_secrets(edit found.pieces)
+  found
 }
 
 // Adds the pieces inside this one. A pasted one is opened at once, since it's the same text and may
@@ -429,10 +441,19 @@ pub fn Outline.innermost(self, holder: Int, span: Span) -> Int {
 // Returns how the file has to spell a quote for it to be one in this piece's text.
 pub fn Outline.quote_in(self, piece: Int) -> Text {
   var quote = "\"", index = piece
-  while index != file {
+  while index != file and @pieces[index].escaping is not :base64 {
     quote = escapes.escape_quote(quote, @pieces[index].escaping)
     index = @pieces[index].holder
   }
 
   quote
+}
+
+pub fn Outline.file_size(self) -> Int { @pieces[file].view.bytes.size }
+
+// Returns the bytes at these offsets, in the file or in a run's text.
+pub fn Outline.written(self, span: Span) -> [u8] {
+  opened =
+    encoded.around(@runs, span.start) else return @pieces[file].view.bytes[span.start..span.end]
+  opened.run.text[span.start - opened.start..span.end - opened.start]
 }

@@ -8,6 +8,8 @@ pub data Account {
   hits: List<Hit>,  // what it replaced
   names: Names,
   changes: List<Edit>,
+  written: List<Edit>,  // those, and one for each run that's encoded again
+  entries: List<Hit>,   // where the hits are in the file
 }
 
 // The piece's text is this secret. A plus in a query may be kept, if that gives another's text.

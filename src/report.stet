@@ -6,8 +6,9 @@ import ./escapes { Span, View }
 import ./pieces { Outline }
 import ./placeholders { Names }
 
-// The hits are in the file's order, and each has a placeholder.
-pub data Replacements { settings: [u8], hits: [Hit], placeholders: read Names }
+// The hits are in the file's order, and each has a placeholder. Those in one run of base64 all have
+// that run's offsets. The changes are in order, and include the ones in the runs' texts.
+pub data Replacements { settings: [u8], hits: [Hit], placeholders: read Names, changes: [Edit] }
 
 pub fn write(made: Replacements, outline: Outline, secrets: Finder) -> List<u8> {
   claim not secrets.is_spelled_by(result)
@@ -40,13 +41,18 @@ pub fn Replacements.entries(self, outline: Outline) -> List<Text> {
     invariant entries.size == index
     invariant counted_to == @end_before(index) and line == 1 + @line_breaks_kept(index)
 
-    line += @settings[counted_to..hit.start].count(byte => byte == '\n')
+    if counted_to <= hit.start {
+      line += @settings[counted_to..hit.start].count(byte => byte == '\n')
+    }
+
     counted_to = hit.end
     piece = outline.pieces[hit.piece]
     reason = if piece.is_secret { "identified" } else { "copy" }
     path = @path(outline, piece.place)
     placeholder = @placeholders[hit.secret]
-    entries.push("line {line}: {placeholder} {piece.role.preposition} {path} ({reason})\n")
+    is_in_base64 = piece.span().start > @settings.size
+    preposition = if is_in_base64 { piece.role.in_base64 } else { piece.role.preposition }
+    entries.push("line {line}: {placeholder} {preposition} {path} ({reason})\n")
   }
 
   entries
@@ -73,7 +79,7 @@ spec fn Replacements.end_before(self, index: Int) -> Int { @hits.get(index - 1)?
 fn Replacements.path(self, outline: Outline, place: Int) -> Text {
   steps = outline.places.steps_to(place).map(step => match step {
     :top => "$"
-    :name(span) => ".{@scrubbed_text(span)}"
+    :name(span) => ".{@scrubbed_text(outline, span)}"
     :implied(name) => ".{name}"
     :passage => ""
     :index(index) => "[{index}]"
@@ -83,17 +89,20 @@ fn Replacements.path(self, outline: Outline, place: Int) -> Text {
 }
 
 // A name is shown as it's scrubbed, since it may hold a secret, or just a part of one.
-fn Replacements.scrubbed_text(self, span: Span) -> Text {
+fn Replacements.scrubbed_text(self, outline: Outline, span: Span) -> Text {
   var text = List<u8>(), at = span.start
-  for index in @hits.partition_point(hit => hit.end <= span.start)..@hits.size {
-    hit = @hits[index]
-    if hit.start >= span.end { break }
-    if at < hit.start { text.extend(@settings[at..hit.start]) }
-    text.extend(@placeholders[hit.secret])
-    at = hit.end
+  for change in @changes[@changes.partition_point(each => each.end <= span.start)..] {
+    if change.start >= span.end { break }
+    if change.start == change.end { continue }
+    if at < change.start {
+      text.extend(outline.written(Span { start: at, end: change.start }))
+    }
+
+    text.extend(change.text)
+    at = change.end
   }
 
-  if at < span.end { text.extend(@settings[at..span.end]) }
+  if at < span.end { text.extend(outline.written(Span { ..span, start: at })) }
   text.utf8_lossy()
 }
 

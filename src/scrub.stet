@@ -1,11 +1,13 @@
 // Identifies the secrets, finds their copies, and replaces both. It uses no ports.
 import ./copies { Finder, Occurrence }
 import ./edits { Edit, Hit }
+import ./encoded { Opened }
 import ./escapes { Span, spells }
 import ./leftovers
 import ./pieces { Outline, Piece }
 import ./placeholders { Names, Style }
 import ./report { Replacements }
+import ./rewriting
 import ./sensitive { Rules }
 
 part promises, proofs/scrub
@@ -29,34 +31,43 @@ pub fn scrub(settings: [u8], take rules: Rules) -> Scrubbed {
   claim if succeeds { result.changes_only_the_hits(settings) }
   claim if succeeds {
     account = result.account
-    made = Replacements { settings, hits: account.hits, placeholders: account.names }
+    made = Replacements {
+      settings,
+      hits: account.entries,
+      placeholders: account.names,
+      changes: account.written,
+    }
+
     result.has_whole_report(report.draft(made, account.outline))
   }
 
   outline = pieces.outline(settings, rules)
   (secrets, identified) = identify(outline)
   finder = Finder.new(secrets)
-  hits = cover_with_copies(identified, outline, finder)
+  (chosen, runs) = cover_with_copies(identified, outline, finder)
+  hits = chosen.filter(hit => rewriting.is_in_result(hit.start, runs, settings.size))
 
   // Quotes or a placeholder can spell a secret together with their neighbors, so only a file that's
   // been searched again is returned.
   for quoting in Quoting.all {
     for style in Style.all {
       names = placeholders.assign(
-        hits.map(hit => hit.secret),
+        rewriting.in_reading_order(hits, runs).map(hit => hit.secret),
         style,
         finder,
         outline.pieces.map(piece => piece.view.bytes[..]),
       ) else continue
       changes = edits_for(hits, names, outline, quoting)
-      scrubbed = edits.apply(settings, changes)
+      written = rewriting.with_runs(changes, runs)
+      scrubbed = edits.apply(settings, written.filter(change => change.start <= settings.size))
       if not leftovers.has_none(scrubbed, finder, outline.places.rules) { continue }
 
-      made = Replacements { settings, hits, placeholders: names }
+      entries = rewriting.in_reading_order(hits, runs).map(hit => rewriting.in_file(hit, runs))
+      made = Replacements { settings, hits: entries, placeholders: names, changes: written }
       return Scrubbed {
         settings: scrubbed,
         report: report.write(made, outline, finder),
-        account: proof_only(Account { outline, secrets, hits, names, changes }),
+        account: proof_only(Account { outline, secrets, hits, names, changes, written, entries }),
       }
     }
   }
@@ -138,36 +149,42 @@ fn find_copies(outline: Outline, finder: Finder) -> List<Hit> {
 
 // Cutting a secret out can change how the text beside it decodes. Without its "a%", what's left of
 // "a%41%42" is a copy of "41B". Each round covers more bytes, so this ends.
-fn cover_with_copies(identified: [Hit], outline: Outline, finder: Finder) -> List<Hit> {
-  claim covers(result, identified)
+// Also returns the runs that are encoded again.
+fn cover_with_copies(
+  identified: [Hit],
+  outline: Outline,
+  finder: Finder,
+) -> (List<Hit>, List<Opened>) {
+  claim covers(result.0, identified)
 
-  var found = identified + find_copies(outline, finder)
+  var copies = find_copies(outline, finder)
   loop {
-    // The identified hits stay in front, so they win over a copy on the same bytes.
-    invariant identified.is_prefix_of(found)
+    runs = rewriting.choose(identified, copies, outline)
 
+    // The identified hits are in front, so they win over a copy on the same bytes.
+    found = identified + rewriting.outside(copies, runs)
     hits = edits.cover(found)
     proof covers_the_first(hits, found, identified.size)
-    uncovered = find_copies_between(hits, outline, finder)
-    if uncovered.is_empty() { return hits }
-    found += uncovered
+    uncovered = find_copies_between(rewriting.replaced_spans(hits, runs), outline, finder)
+    if uncovered.is_empty() { return (hits, runs) }
+    copies += uncovered
   }
 }
 
-// Decodes each stretch of text that the hits leave. A nested document is decoded even if it has no
-// hit, since an escaped copy may run across its punctuation.
-fn find_copies_between(hits: [Hit], outline: Outline, finder: Finder) -> List<Hit> {
+// Decodes each stretch of text that's left. A nested document is decoded even if nothing in it is
+// replaced, since an escaped copy may run across its punctuation.
+fn find_copies_between(replaced: [Span], outline: Outline, finder: Finder) -> List<Hit> {
   var found = List<Hit>(), next = 0
-  outermost = outline.pieces[pieces.file].inner
-  for index in outermost.start..outermost.end {
+  for index in 1..outline.pieces.size {
     piece = outline.pieces[index]
+    if not piece.is_outermost() { continue }
+
     first = next
-    while next < hits.size and hits[next].start < piece.span().end { next += 1 }
+    while next < replaced.size and replaced[next].start < piece.span().end { next += 1 }
     if first == next and not piece.is_document { continue }
     if is_listed_key(piece, outline.places.rules) { continue }
 
-    replaced = hits[first..next].map(hit => Span { start: hit.start, end: hit.end })
-    for gap in escapes.gaps(piece.span(), replaced) {
+    for gap in escapes.gaps(piece.span(), replaced[first..next]) {
       rest = piece.view.decode(piece.view.from_file(gap), :verbatim)
       for occurrence in finder.find_escaped(rest) { found.push(fit(outline, index, occurrence)) }
     }
@@ -183,9 +200,9 @@ fn is_listed_key(piece: Piece, rules: Rules) -> Bool {
 
 // A document's own pieces are decoded first, and the rest of it by `find_copies_between`. Any other
 // text is searched through all its decodings, which covers the pieces inside it too, unless they
-// had their quotes doubled.
+// had their quotes doubled or were in base64.
 fn needs_decoding(piece: Piece, holder: Piece) -> Bool {
-  not piece.is_document and (holder.is_document or piece.escaping is :doubled(_))
+  not piece.is_document and (holder.is_document or piece.escaping is :doubled(_) | :base64)
 }
 
 // Makes a hit that takes whole escapes, since half of one would leave its string invalid.
@@ -193,16 +210,15 @@ fn fit(outline: Outline, holder: Int, occurrence: Occurrence) -> Hit {
   index = outline.innermost(holder, occurrence.span)
   piece = outline.pieces[index]
   span = piece.view.widen(occurrence.span)
+  hit = Hit { start: span.start, end: span.end, secret: occurrence.secret, piece: index }
+  if piece.escaping is not (:backslash | :pasted(_)) { return hit }
 
   // A secret's last backslash may look as if it escapes the mark after it. That mark is kept, if
   // it means the same without one.
   around = outline.pieces[piece.holder].view
   spelled = around.from_file(occurrence.span)
-  keeps_mark = piece.escaping is :backslash | :pasted(_)
-    and around.bytes.get(spelled.end) is some(next)
-    and plain_marks.has(next)
-  end = if keeps_mark { around.in_file(spelled).end } else { span.end }
-  Hit { start: span.start, end, secret: occurrence.secret, piece: index }
+  keeps_mark = around.bytes.get(spelled.end) is some(next) and plain_marks.has(next)
+  if keeps_mark { Hit { ..hit, end: around.in_file(spelled).end } } else { hit }
 }
 
 const plain_marks = ascii_set_where(

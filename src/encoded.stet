@@ -1,0 +1,44 @@
+// Opens runs of base64. Their texts are given offsets past the file's end, one after another, so
+// that a secret there is found and replaced just as one in the file is.
+import ./base64 { Run }
+import ./escapes { Span, View }
+import ./pieces { Outline, Piece }
+
+// `start` is the offset of the run's text, and `piece` is the piece that has it.
+pub data Opened { run: Run, start: Int, piece: Int }
+
+pub fn Opened.text_span(self) -> Span { Span { start: @start, end: @start + @run.text.size } }
+
+// Returns the run whose text has this offset. The runs are in the order that they were opened.
+pub fn around(runs: [Opened], offset: Int) -> read Opened? {
+  opened = try runs.get(runs.partition_point(each => each.start <= offset) - 1)
+  if offset <= opened.text_span().end { opened } else { none }
+}
+
+// Returns the runs in the pieces from `first` on.
+pub fn runs_from(outline: Outline, first: Int) -> List<Run> {
+  outline.pieces[max(first, pieces.file + 1)..].flat_map(piece => {
+    if piece.is_outermost() and not piece.is_number { base64.runs_in(piece.view) } else { [] }
+  })
+}
+
+// Adds a piece for each run's text, which is still to be read.
+pub fn open(edit outline: Outline, take runs: List<Run>) {
+  for run in take runs {
+    outermost = around(outline.runs, run.span.start)?.piece else pieces.file
+    holder = outline.innermost(outermost, run.span)
+
+    // The gap keeps the end of one text from being the start of the next.
+    start = 1 + (outline.runs.last()?.text_span().end else outline.file_size())
+    piece = Piece {
+      view: View.at(start, run.text),
+      escaping: :base64,
+      place: outline.places.add_passage(outline.pieces[holder].place),
+      role: outline.pieces[holder].role,
+      holder,
+    }
+
+    outline.runs.push(Opened { run, start, piece: outline.pieces.size })
+    outline.pieces.push(piece)
+  }
+}

@@ -1,0 +1,135 @@
+// Decides which runs of base64 are encoded again, and writes them with their replacements inside.
+import codec
+import ./edits { Edit, Hit }
+import ./encoded { Opened }
+import ./escapes { Span }
+import ./pieces { Outline }
+
+// Returns the runs that have a hit inside and are still there to be decoded, in the order that they
+// were opened. A run isn't there if copies replace all of it, or an identified secret any of it.
+pub fn choose(identified: [Hit], copies: [Hit], outline: Outline) -> List<Opened> {
+  if outline.runs.is_empty() { return [] }
+
+  found = identified + copies
+  has_hit = holders_of(found, outline)
+  (secrets, replaced) = (spans_of(edits.cover(identified)), spans_of(edits.cover(found)))
+  var chosen = List<Opened>()
+  for opened in outline.runs {
+    digits = Span { ..opened.run.span, end: opened.run.padding_start }
+    if has_hit[opened.piece]
+        and is_in_result(digits.start, chosen, outline.file_size())
+        and overlapping(secrets, opened.run.span).is_empty()
+        and not escapes.gaps(digits, overlapping(replaced, digits)).is_empty() {
+      chosen.push(opened)
+    }
+  }
+
+  chosen
+}
+
+// Returns whether each piece has one of the hits in it, at any depth.
+fn holders_of(hits: [Hit], outline: Outline) -> List<Bool> {
+  var has_hit = List.filled(outline.pieces.size, false)
+  for hit in hits {
+    var index = hit.piece
+    while not has_hit[index] {
+      has_hit[index] = true
+      index = outline.pieces[index].holder
+    }
+  }
+
+  has_hit
+}
+
+fn spans_of(hits: [Hit]) -> List<Span> { hits.map(hit => Span { start: hit.start, end: hit.end }) }
+
+// The spans are in order, and don't overlap each other.
+fn overlapping(spans: [Span], other: Span) -> [Span] {
+  first = spans.partition_point(span => span.end <= other.start)
+  spans[first..spans.partition_point(span => span.start < other.end)]
+}
+
+// The text of a run that isn't encoded again is left out of the result, with any hits in it.
+pub fn is_in_result(offset: Int, runs: [Opened], file_size: Int) -> Bool {
+  offset <= file_size or encoded.around(runs, offset) is not none
+}
+
+// Returns all that's replaced, in order.
+pub fn replaced_spans(hits: [Hit], runs: [Opened]) -> List<Span> {
+  (spans_of(hits) + runs.map(opened => opened.run.span)).sorted_by(span => span.start)
+}
+
+// Returns the parts of the copies that aren't in the runs' old characters.
+pub fn outside(copies: [Hit], runs: [Opened]) -> List<Hit> {
+  spans = replaced_spans([], runs)
+  var parts = List<Hit>()
+  for hit in copies {
+    whole = Span { start: hit.start, end: hit.end }
+    for part in escapes.gaps(whole, overlapping(spans, whole)) {
+      parts.push(Hit { ..hit, start: part.start, end: part.end })
+    }
+  }
+
+  parts
+}
+
+// Returns the hits in the order that they'd have if the runs were decoded in place.
+pub fn in_reading_order(hits: [Hit], runs: [Opened]) -> List<Hit> {
+  if runs.is_empty() { copy hits } else { hits.sorted_by(hit => position(hit, runs)) }
+}
+
+// The start of each run that the hit is in, from the outermost, and then the hit's own end.
+fn position(hit: Hit, runs: [Opened]) -> List<Int> {
+  var offsets: List<Int> = [hit.end], at = hit.start
+  while encoded.around(runs, at) is some(opened) {
+    at = opened.run.span.start
+    offsets.push(at)
+  }
+
+  offsets.reversed()
+}
+
+// Returns the hit on the part of the file that holds it, which is a whole run if it's in one.
+pub fn in_file(hit: Hit, runs: [Opened]) -> Hit {
+  opened = encoded.around(runs, hit.start) else return hit
+  in_file(Hit { ..hit, start: opened.run.span.start, end: opened.run.span.end }, runs)
+}
+
+// Adds an edit for each run to the changes. Both they and the result are in order.
+pub fn with_runs(changes: [Edit], runs: [Opened]) -> List<Edit> {
+  if runs.is_empty() { return copy changes }
+
+  // A run inside another comes later, so it's ready when the outer one is encoded.
+  var rewritten = Map<Int, List<Edit>>()
+  for opened in runs { rewritten[opened.start] = [] }
+
+  var all = copy changes
+  for _, opened in reverse runs {
+    inner = in_order(within(changes, opened.text_span()) + rewritten[opened.start])
+    change = encode(opened, inner)
+    if encoded.around(runs, change.start) is some(outer) { rewritten[outer.start].push(change) }
+    all.push(change)
+  }
+
+  in_order(all)
+}
+
+fn in_order(changes: [Edit]) -> List<Edit> {
+  changes.sorted_by(change => (change.start, change.end))
+}
+
+fn within(changes: [Edit], text: Span) -> [Edit] {
+  first = changes.partition_point(change => change.start < text.start)
+  changes[first..changes.partition_point(change => change.start <= text.end)]
+}
+
+fn encode(opened: Opened, inner: [Edit]) -> Edit {
+  text = edits.apply(opened.run.text, inner.map(change => Edit {
+    start: change.start - opened.start,
+    end: change.end - opened.start,
+    text: change.text,
+  }))
+
+  span = opened.run.span
+  Edit { start: span.start, end: span.end, text: codec.base64_with(text, opened.run.options).bytes }
+}
