@@ -3,6 +3,7 @@
 import ./base64 { Run }
 import ./escapes { Span, View }
 import ./pieces { Outline, Piece }
+import ./runs { without_line_end }
 
 // `start` is the offset of the run's text, and `piece` is the piece that has it.
 pub data Opened { run: Run, start: Int, piece: Int }
@@ -22,19 +23,33 @@ pub fn runs_from(outline: Outline, first: Int) -> List<Run> {
   })
 }
 
-// Adds a piece for each run's text, which is still to be read.
-pub fn open(edit outline: Outline, take runs: List<Run>) {
-  for run in take runs {
+// Adds a piece for each run's text, which is still to be read. The runs are in the pieces from
+// `first` on.
+pub fn open(edit outline: Outline, take found: List<Run>, first: Int) {
+  if found.is_empty() { return }
+
+  secrets = Set.of(outline.pieces[first..].filter_map(piece => if piece.is_secret {
+    piece.value_span()
+  } else {
+    none
+  }))
+
+  for run in take found {
     outermost = around(outline.runs, run.span.start)?.piece else pieces.file
     holder = outline.innermost(outermost, run.span)
 
     // The gap keeps the end of one text from being the start of the next.
     start = 1 + (outline.runs.last()?.text_span().end else outline.file_size())
+    is_secret = secrets.has(run.span)
+    place = outline.places.add_passage(outline.pieces[holder].place)
+    if is_secret { outline.places.make_sensitive(place) }
+
     piece = Piece {
-      view: View.at(start, run.text),
+      view: View.at(start, if is_secret { without_line_end(run.text) } else { run.text }),
       escaping: :base64,
-      place: outline.places.add_passage(outline.pieces[holder].place),
+      place,
       role: outline.pieces[holder].role,
+      is_secret,
       holder,
     }
 

@@ -126,3 +126,35 @@ test "the report gives the line where the run starts, and says that it's base64 
     "8 replacements",
   ]
 }
+
+test "a secret that's one run is replaced plainly, and its text is another secret" {
+  text = "z-q1{each("", "\n", "\r\n")}"
+  (before, end) = each(
+    (`"token": "`, `"`),
+    (`"token": "`, `\n"`),
+    (`"a": "pg://ann:`, `@db"`),
+    (`"a": "a\\/b password=`, `"`),
+  )
+  settings = "\{{before}{base64(text).percent_encode()}{end}, \"b\": \"z-q1\"}"
+  expect scrubbed(settings) == "\{{before}{one}{end.trim_prefix(`\n`)}, \"b\": \"{two}\"}"
+}
+
+test "only one final line end is left out of a run's secret" {
+  expect scrubbed(after([base64("z-q1\n\n")], "z-q1\n z-q1")) == after([one], "{two} z-q1")
+}
+
+test "a copy of a secret that's a run is replaced plainly, even with its padding" {
+  expect scrubbed(after(["cHctMTctMQ"], "cHctMTctMQ==")) == after([one], "{one}==")
+}
+
+test "each value of a sensitive run's document is a secret, to any depth" {
+  document = base64("\{\"b\": [77, \"{base64("z-q1")}\"]}")
+  expect scrubbed("[\"password={document}\", \"77 z-q1\"]")
+    == `["password=__SECRET_1__", "__SECRET_2__ __SECRET_3__"]`
+}
+
+test "a run that's part of a secret is searched, but its text isn't a secret" {
+  claims = base64(`{"sub": "ann", "token": "z-q"}`)
+  expect scrubbed(after(["Bearer {claims}.x"], "ann z-q")) == after([one], "ann {two}")
+  expect report_of(after(["Bearer {claims}.x"], "")).last() == "1 replacement"
+}

@@ -53,7 +53,9 @@ pub fn restore_secrets(edit all: List<Piece>) {
 
   for index in 0..all.size {
     piece = all[index]
-    if not piece.is_secret or piece.escaping is :backslash or not all[piece.holder].is_pasted() {
+    if not piece.is_secret
+        or piece.escaping is :backslash | :base64
+        or not all[piece.holder].is_pasted() {
       continue
     }
 

@@ -12,6 +12,7 @@ import ./options { Flag }
 import ./pairs
 import ./pasted
 import ./places { Pairs, Places }
+import ./runs { without_line_end }
 import ./sensitive { Rules }
 
 // What a piece is part of, and how the report relates that to its path.
@@ -46,6 +47,11 @@ pub data Piece {
 }
 
 pub fn Piece.span(self) -> Span { @view.in_file(@view.whole()) }
+
+// A value that's just one run of base64 may have a line end after it.
+pub fn Piece.value_span(self) -> Span {
+  @view.in_file(Span { start: 0, end: without_line_end(@view.bytes).size })
+}
 
 pub fn Piece.is_pasted(self) -> Bool { @escaping is :pasted(_) }
 
@@ -95,7 +101,7 @@ fn read_pieces(settings: [u8], rules: Rules, known: Pairs) -> Outline {
       index += 1
     }
 
-    encoded.open(edit found, encoded.runs_from(found, first))
+    encoded.open(edit found, encoded.runs_from(found, first), first)
   }
 
   pasted.restore_secrets(edit found.pieces)

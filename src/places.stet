@@ -98,9 +98,11 @@ pub fn Places.add_text(edit self, outer: Int, offset: Int) -> Int {
   place
 }
 
+pub fn Places.make_sensitive(edit self, place: Int) { @places[place].is_sensitive = true }
+
 // Makes a place sensitive because of a name that's written apart from it, below `outer`.
 pub fn Places.select(edit self, place: Int, outer: Int, name: [u8]) {
-  @places[place].is_sensitive = true
+  @make_sensitive(place)
   @matched_apart.extend(@rules.enter(@places[outer].progress, name).matched_lines)
 }
 

@@ -22,6 +22,10 @@ pub fn line_end_size(text: [u8]) -> Int {
   }
 }
 
+pub fn without_line_end(text: [u8]) -> [u8] {
+  text.strip_suffix("\r\n") else text.strip_suffix("\n") else text.strip_suffix("\r") else text
+}
+
 pub fn first_word(text: [u8]) -> [u8] { text[..text.find_in_or_end(blanks)] }
 
 // Returns the start of the run of accepted bytes that ends at `end`.
