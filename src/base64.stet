@@ -1,6 +1,7 @@
 // Finds the runs of base64 that hold text, however they're escaped.
 import codec { Base64Options }
 import ./escapes { Span, View }
+import ./logins
 import ./runs { line_end_size }
 
 // The offsets are in the file.
@@ -10,6 +11,7 @@ pub data Run {
   size: Int,               // its characters, with no escapes or line ends
   options: Base64Options,  // how to encode it again
   text: List<u8>,
+  is_announced: Bool,  // as a login, by the words around it
 }
 
 const shortest_run = 8
@@ -29,7 +31,10 @@ pub fn runs_in(view: View) -> List<Run> {
 pub fn without_overlaps<T: Copy>(take items: List<T>, run_of: fn(T) -> read Run) -> List<T> {
   if items.size < 2 { return items }
 
-  items.sort_by(item => (-run_of(item).size, run_of(item).span.start))
+  // Several decodings may show one run, and only some of them the words around it.
+  items.sort_by(
+    item => (-run_of(item).size, run_of(item).span.start, not run_of(item).is_announced)
+  )
   var kept = List<T>(), taken = List<Bool>()
   first = items.map(item => run_of(item).span.start).min() else 0
   for item in take items {
@@ -105,12 +110,14 @@ fn open(view: View, start: Int, end: Int) -> Run? {
   text = try codec.from_base64(digits)
   if not is_text(text) { return none }
 
+  span = Span { start, end: end + padding }
   Run {
-    span: view.in_file(Span { start, end: end + padding }),
+    span: view.in_file(span),
     padding_start: view.offset_in_file(end),
     size: count + padding,
     options: Base64Options { url: digits.has('-') or digits.has('_'), padded },
     text,
+    is_announced: logins.is_announced(view.bytes, span),
   }
 }
 

@@ -2,6 +2,7 @@
 // that a secret there is found and replaced just as one in the file is.
 import ./base64 { Run }
 import ./escapes { Span, View }
+import ./logins
 import ./pieces { Outline, Piece }
 import ./runs { without_line_end }
 
@@ -34,13 +35,20 @@ pub fn open(edit outline: Outline, take found: List<Run>, first: Int) {
     none
   }))
 
+  auth_values = logins.auth_values(outline, first)
   for run in take found {
     outermost = around(outline.runs, run.span.start)?.piece else pieces.file
     holder = outline.innermost(outermost, run.span)
 
     // The gap keeps the end of one text from being the start of the next.
     start = 1 + (outline.runs.last()?.text_span().end else outline.file_size())
-    is_secret = secrets.has(run.span)
+    login = if run.is_announced or auth_values.has(run.span) {
+      logins.parts(run.text)
+    } else {
+      none
+    }
+
+    is_secret = secrets.has(run.span) and login is none
     place = outline.places.add_passage(outline.pieces[holder].place)
     if is_secret { outline.places.make_sensitive(place) }
 
@@ -55,5 +63,6 @@ pub fn open(edit outline: Outline, take found: List<Run>, first: Int) {
 
     outline.runs.push(Opened { run, start, piece: outline.pieces.size })
     outline.pieces.push(piece)
+    if login is some(parts) { outline.add_login(parts) }
   }
 }

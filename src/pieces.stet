@@ -41,7 +41,7 @@ pub data Piece {
   is_number: Bool = false,
 
   // The indexes of the piece that holds this one, and of those inside it, in the file's order.
-  // The text of a run of base64 isn't among its holder's inner pieces.
+  // The text of a run of base64 isn't among its holder's inner pieces, and nor are a login's parts.
   holder: Int = file,
   inner: Span = Span { start: 0, end: 0 },
 }
@@ -453,6 +453,17 @@ pub fn Outline.quote_in(self, piece: Int) -> Text {
   }
 
   quote
+}
+
+// Adds the parts of the last piece. It's still read as any other text is, so they may overlap
+// what's found there.
+pub fn Outline.add_login(edit self, parts: [Field]) {
+  holder = @pieces.size - 1
+  for part in parts {
+    var nesting = Nesting.new(@pieces[holder].place)
+    place = add_place(@pieces[holder], part, 0, edit nesting, edit @places)
+    @pieces.push(Piece { ..@pieces[holder].field_piece(part, place, @places), holder })
+  }
 }
 
 pub fn Outline.file_size(self) -> Int { @pieces[file].view.bytes.size }
