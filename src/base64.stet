@@ -1,6 +1,6 @@
 // Finds the runs of base64 that hold text, however they're escaped.
 import codec { Base64Options }
-import ./escapes { Span, View }
+import ./escapes { Span, View, spells }
 import ./logins
 import ./runs { line_end_size }
 
@@ -25,6 +25,24 @@ pub fn runs_in(view: View) -> List<Run> {
   add_runs(edit found, view)
   view.each_decoding(decoded => add_runs(edit found, decoded))
   without_overlaps(found, run => run)
+}
+
+// Returns the text of each run in a text, and of each run in those, to any depth.
+pub fn texts_in(text: [u8]) -> List<List<u8>> {
+  var texts = runs_in(View.of_file(text)).map(run => copy run.text), next = 0
+  while next < texts.size {
+    texts += runs_in(View.of_file(texts[next])).map(run => copy run.text)
+    next += 1
+  }
+
+  texts
+}
+
+// Opening the runs in the text, to any depth, shows a text that spells these bytes.
+pub spec fn encodes(text: [u8], bytes: [u8]) -> Bool {
+  text.size <= 1 << 48
+    and texts_in(text) returns _
+    and any inner in texts_in(text) { spells(inner, bytes) }
 }
 
 // Keeps the longer of two runs that overlap, or the first on a tie. The result is in order.

@@ -1,5 +1,6 @@
 // Searches the finished file for secrets. It starts again from the bytes, so it doesn't rely on how
 // they were made.
+import ./base64 { encodes }
 import ./copies { Finder }
 import ./escapes { spells, unescaped }
 import ./jsonc { Token }
@@ -18,14 +19,15 @@ pub spec fn is_free_of(settings: [u8], secret: [u8], rules: Rules) -> Bool {
 
 spec fn gives_away(kind: jsonc.Kind, text: [u8], secret: [u8], rules: Rules) -> Bool {
   if kind is :open_object | :open_list | :close | :literal { return false }
-  if kind is :comment | :number { return spells(text, secret) }
+  if kind is :number { return spells(text, secret) }
+  if kind is :comment { return spells(text, secret) or encodes(text, secret) }
 
   value = unescaped(text, :backslash)
   is_listed_key = kind is :key
     and value.size <= 1 << 48
     and rules.has_name(value) returns _
     and rules.has_name(value)
-  not is_listed_key and (text.contains(secret) or spells(value, secret))
+  encodes(value, secret) or (not is_listed_key and (text.contains(secret) or spells(value, secret)))
 }
 
 pub fn has_none(scrubbed: [u8], secrets: Finder, rules: Rules) -> Bool {
@@ -50,10 +52,14 @@ fn is_safe(kind: jsonc.Kind, spelling: [u8], secrets: Finder, rules: Rules) -> B
 
   match kind {
     :open_object | :open_list | :close | :literal => true
-    :comment | :number => not secrets.has_copy_at_any_depth(spelling)
-    :string => is_safe_string(spelling, secrets)
-    :key =>
-      is_safe_string(spelling, secrets) or rules.has_name(escapes.unescape(spelling, :backslash))
+    :number => not secrets.has_copy_at_any_depth(spelling)
+    :comment =>
+      not secrets.has_copy_at_any_depth(spelling) and not secrets.has_copy_in_base64(spelling)
+    :string | :key => {
+      value = escapes.unescape(spelling, :backslash)
+      not secrets.has_copy_in_base64(value)
+        and (is_safe_string(spelling, secrets) or (kind is :key and rules.has_name(value)))
+    }
   }
 }
 

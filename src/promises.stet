@@ -41,10 +41,13 @@ pub spec fn Account.has_just_the_secrets(self) -> Bool {
   are_the_secrets(@secrets, @outline.pieces, @outline)
 }
 
-// Neither the settings nor the report spells a secret, however it's escaped.
+// Neither the settings nor the report spells a secret, however it's escaped, and nor does any
+// run of base64 in them.
 pub spec fn Scrubbed.leaves_no_secret(self, rules: Rules) -> Bool {
   every secret in @account.secrets {
-    leftovers.is_free_of(@settings, secret, rules) and not spells(@report, secret)
+    leftovers.is_free_of(@settings, secret, rules)
+      and not spells(@report, secret)
+      and not encodes(@report, secret)
   }
 }
 
@@ -120,6 +123,7 @@ spec fn is_quote_for(change: Edit, hit: Hit, outline: Outline) -> Bool {
 // The report is the draft, which has an entry for each hit, unless that would spell a secret.
 pub spec fn Scrubbed.has_whole_report(self, draft: [u8]) -> Bool {
   @report == draft or any spelling: List<u8> {
-    copies.is_spelling(spelling, @account.secrets) and spells(draft, spelling)
+    copies.is_spelling(spelling, @account.secrets)
+      and (spells(draft, spelling) or encodes(draft, spelling))
   }
 }

@@ -11,10 +11,10 @@ import ./placeholders { Names }
 pub data Replacements { settings: [u8], hits: [Hit], placeholders: read Names, changes: [Edit] }
 
 pub fn write(made: Replacements, outline: Outline, secrets: Finder) -> List<u8> {
-  claim not secrets.is_spelled_by(result)
+  claim not secrets.is_shown_by(result)
 
   // Nothing is masked unless it has to be.
-  claim if not secrets.is_spelled_by(draft(made, outline)) { result == draft(made, outline) }
+  claim if not secrets.is_shown_by(draft(made, outline)) { result == draft(made, outline) }
 
   without_secrets(draft(made, outline), secrets)
 }
@@ -107,13 +107,13 @@ fn Replacements.scrubbed_text(self, outline: Outline, span: Span) -> Text {
 }
 
 // A secret can still turn up, as one of the report's own words, across a path's dot, or in a listed
-// key that the file keeps.
+// key that the file keeps. So can a run of base64 that holds one.
 fn without_secrets(take text: List<u8>, secrets: Finder) -> List<u8> {
-  claim not secrets.is_spelled_by(result)
-  claim if not secrets.is_spelled_by(old text) { result == old text }
+  claim not secrets.is_shown_by(result)
+  claim if not secrets.is_shown_by(old text) { result == old text }
 
   var mask = "***"
-  while secrets.has_copy_at_any_depth(text) {
+  while secrets.has_copy_at_any_depth(text) or secrets.has_copy_in_base64(text) {
     text = masked(text, mask, secrets)
 
     // If the stars made a secret themselves, only deleting is sure to end.
@@ -125,7 +125,8 @@ fn without_secrets(take text: List<u8>, secrets: Finder) -> List<u8> {
 
 fn masked(text: [u8], mask: Str, secrets: Finder) -> List<u8> {
   view = View.of_file(text)
-  found = secrets.find_plain(view, view.whole()) + secrets.find_escaped(view)
+  found =
+    secrets.find_plain(view, view.whole()) + secrets.find_escaped(view) + secrets.find_encoded(view)
   if found.is_empty() { panic("the report's two searches disagree") }
 
   hits = edits.cover(found.map(occurrence => Hit {

@@ -61,3 +61,9 @@ test "a pair's value has its own path, and its rule has matched if there is one"
     "nothing matched line 2 of the list",
   ]
 }
+
+test "a run that shows a secret is masked" {
+  // This is the base64 of "is z-q".
+  expect without_secrets("at $.aXMgei1x.b".bytes, Finder.new([copy "z-q".bytes])).utf8()
+    == "at $.***.b"
+}

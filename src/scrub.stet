@@ -1,4 +1,5 @@
 // Identifies the secrets, finds their copies, and replaces both. It uses no ports.
+import ./base64 { encodes }
 import ./copies { Finder, Occurrence }
 import ./edits { Edit, Hit }
 import ./encoded { Opened }
