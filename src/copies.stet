@@ -1,13 +1,19 @@
 // Finds copies of secrets, however they're escaped.
 import ./base64
 import ./doubling { Doubles }
+import ./edits { Hit }
 import ./escapes { Escaping, Span, View, spells, unescaped }
 import ./matcher { Matcher }
+import ./pieces
 
 part proofs/copies
 
 // `span` is in the file, and `secret` is an index into the list of secrets.
 pub data Occurrence { span: Span, secret: Int }
+
+pub fn Occurrence.as_hit(self) -> Hit {
+  Hit { start: @span.start, end: @span.end, secret: @secret, piece: pieces.file }
+}
 
 pub type Finder { matcher: Matcher, secret_of_spelling: List<Int>, doubles: Doubles }
 

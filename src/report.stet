@@ -129,12 +129,6 @@ fn masked(text: [u8], mask: Str, secrets: Finder) -> List<u8> {
     secrets.find_plain(view, view.whole()) + secrets.find_escaped(view) + secrets.find_encoded(view)
   if found.is_empty() { panic("the report's two searches disagree") }
 
-  hits = edits.cover(found.map(occurrence => Hit {
-    start: occurrence.span.start,
-    end: occurrence.span.end,
-    secret: occurrence.secret,
-    piece: pieces.file,
-  }))
-
+  hits = edits.cover(found.map(occurrence => occurrence.as_hit()))
   edits.apply(text, hits.map(hit => Edit { start: hit.start, end: hit.end, text: mask.bytes }))
 }

@@ -1,18 +1,20 @@
 // Decides which runs of base64 are encoded again, and writes them with their replacements inside.
 import codec
+import ./copies { Finder }
 import ./edits { Edit, Hit }
 import ./encoded { Opened }
-import ./escapes { Span }
+import ./escapes { Span, View }
 import ./pieces { Outline }
+import ./placeholders { Names }
 
 // Returns the runs that have a hit inside and are still there to be decoded, in the order that they
 // were opened. A run isn't there if copies replace all of it, or an identified secret any of it.
-pub fn choose(identified: [Hit], copies: [Hit], outline: Outline) -> List<Opened> {
+pub fn choose(identified: [Hit], found: [Hit], outline: Outline) -> List<Opened> {
   if outline.runs.is_empty() { return [] }
 
-  found = identified + copies
-  has_hit = holders_of(found, outline)
-  (secrets, replaced) = (spans_of(edits.cover(identified)), spans_of(edits.cover(found)))
+  all = identified + found
+  has_hit = holders_of(all, outline)
+  (secrets, replaced) = (spans_of(edits.cover(identified)), spans_of(edits.cover(all)))
   var chosen = List<Opened>()
   for opened in outline.runs {
     digits = Span { ..opened.run.span, end: opened.run.padding_start }
@@ -60,10 +62,10 @@ pub fn replaced_spans(hits: [Hit], runs: [Opened]) -> List<Span> {
 }
 
 // Returns the parts of the copies that aren't in the runs' old characters.
-pub fn outside(copies: [Hit], runs: [Opened]) -> List<Hit> {
+pub fn outside(found: [Hit], runs: [Opened]) -> List<Hit> {
   spans = replaced_spans([], runs)
   var parts = List<Hit>()
-  for hit in copies {
+  for hit in found {
     whole = Span { start: hit.start, end: hit.end }
     for part in escapes.gaps(whole, overlapping(spans, whole)) {
       parts.push(Hit { ..hit, start: part.start, end: part.end })
@@ -90,28 +92,46 @@ fn position(hit: Hit, runs: [Opened]) -> List<Int> {
 }
 
 // Returns the hit on the part of the file that holds it, which is a whole run if it's in one.
-pub fn in_file(hit: Hit, runs: [Opened]) -> Hit {
+fn in_file(hit: Hit, runs: [Opened]) -> Hit {
   opened = encoded.around(runs, hit.start) else return hit
   in_file(Hit { ..hit, start: opened.run.span.start, end: opened.run.span.end }, runs)
 }
 
-// Adds an edit for each run to the changes. Both they and the result are in order.
-pub fn with_runs(changes: [Edit], runs: [Opened]) -> List<Edit> {
-  if runs.is_empty() { return copy changes }
+// A run that's been encoded again. `copies` are the secrets that its new characters happened to
+// spell, by their offsets in those.
+pub data Rewrite { run: Int, change: Edit, copies: List<Hit> }
 
+// Returns one for each run, from the last to the first. The changes are in order.
+pub fn rewrite(runs: [Opened], changes: [Edit], finder: Finder, names: Names) -> List<Rewrite> {
   // A run inside another comes later, so it's ready when the outer one is encoded.
-  var rewritten = Map<Int, List<Edit>>()
-  for opened in runs { rewritten[opened.start] = [] }
+  var rewrites = List<Rewrite>(), nested = Map<Int, List<Edit>>()
+  for index, opened in reverse runs {
+    inner =
+      in_order(within(changes, opened.text_span()) + (nested.swap_remove(opened.start) else []))
+    characters = encode(opened, inner)
+    spelled = copies_in(characters, finder)
+    change = Edit {
+      start: opened.run.span.start,
+      end: opened.run.span.end,
+      text: edits.apply(characters, spelled.map(hit => Edit {
+        start: hit.start,
+        end: hit.end,
+        text: names[hit.secret].bytes,
+      })),
+    }
 
-  var all = copy changes
-  for _, opened in reverse runs {
-    inner = in_order(within(changes, opened.text_span()) + rewritten[opened.start])
-    change = encode(opened, inner)
-    if encoded.around(runs, change.start) is some(outer) { rewritten[outer.start].push(change) }
-    all.push(change)
+    if encoded.around(runs, change.start) is some(outer) {
+      nested.get_or_insert(outer.start, []).push(change)
+    }
+
+    rewrites.push(Rewrite { run: index, change, copies: spelled })
   }
 
-  in_order(all)
+  rewrites
+}
+
+pub fn all_changes(changes: [Edit], rewrites: [Rewrite]) -> List<Edit> {
+  in_order(changes + rewrites.map(each => copy each.change))
 }
 
 fn in_order(changes: [Edit]) -> List<Edit> {
@@ -123,13 +143,42 @@ fn within(changes: [Edit], text: Span) -> [Edit] {
   changes[first..changes.partition_point(change => change.start <= text.end)]
 }
 
-fn encode(opened: Opened, inner: [Edit]) -> Edit {
+fn encode(opened: Opened, inner: [Edit]) -> List<u8> {
   text = edits.apply(opened.run.text, inner.map(change => Edit {
     start: change.start - opened.start,
     end: change.end - opened.start,
     text: change.text,
   }))
 
-  span = opened.run.span
-  Edit { start: span.start, end: span.end, text: codec.base64_with(text, opened.run.options).bytes }
+  codec.base64_with(text, opened.run.options).into_bytes()
+}
+
+// Cutting a copy out leaves scraps of the run, which may decode to something else.
+fn copies_in(characters: [u8], finder: Finder) -> List<Hit> {
+  view = View.of_file(characters)
+  var found = finder.find_plain(view, view.whole())
+  if found.is_empty() { return [] }
+
+  loop {
+    hits = edits.cover(found.map(each => each.as_hit()))
+    scraps = escapes.gaps(view.whole(), spans_of(hits))
+      .flat_map(gap => finder.find_encoded(view.decode(gap, :verbatim)))
+    if scraps.is_empty() { return hits }
+    found += scraps
+  }
+}
+
+// Returns the hits and the copies in new characters, in reading order and where the file has them.
+pub fn entries(hits: [Hit], rewrites: [Rewrite], runs: [Opened], outline: Outline) -> List<Hit> {
+  in_reading_order(hits + new_copies(rewrites, runs, outline), runs).map(hit => in_file(hit, runs))
+}
+
+// Returns a hit on the whole run for each copy in its new characters.
+fn new_copies(rewrites: [Rewrite], runs: [Opened], outline: Outline) -> List<Hit> {
+  rewrites.flat_map(each => each.copies.map(hit => Hit {
+    start: each.change.start,
+    end: each.change.end,
+    secret: hit.secret,
+    piece: outline.pieces[runs[each.run].piece].holder,
+  }))
 }

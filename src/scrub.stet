@@ -48,22 +48,27 @@ pub fn scrub(settings: [u8], take rules: Rules) -> Scrubbed {
   (chosen, runs) = cover_with_copies(identified, outline, finder)
   hits = chosen.filter(hit => rewriting.is_in_result(hit.start, runs, settings.size))
 
+  // A run's new characters may spell any secret, even one that appears nowhere else.
+  order = rewriting.in_reading_order(hits, runs).map(hit => hit.secret)
+    + List.filled_by(if runs.is_empty() { 0 } else { secrets.size }, secret => secret)
+
   // Quotes or a placeholder can spell a secret together with their neighbors, so only a file that's
   // been searched again is returned.
   for quoting in Quoting.all {
     for style in Style.all {
       names = placeholders.assign(
-        rewriting.in_reading_order(hits, runs).map(hit => hit.secret),
+        order,
         style,
         finder,
         outline.pieces.map(piece => piece.view.bytes[..]),
       ) else continue
       changes = edits_for(hits, names, outline, quoting)
-      written = rewriting.with_runs(changes, runs)
+      rewrites = rewriting.rewrite(runs, changes, finder, names)
+      written = rewriting.all_changes(changes, rewrites)
       scrubbed = edits.apply(settings, written.filter(change => change.start <= settings.size))
       if not leftovers.has_none(scrubbed, finder, outline.places.rules) { continue }
 
-      entries = rewriting.in_reading_order(hits, runs).map(hit => rewriting.in_file(hit, runs))
+      entries = rewriting.entries(hits, rewrites, runs, outline)
       made = Replacements { settings, hits: entries, placeholders: names, changes: written }
       return Scrubbed {
         settings: scrubbed,
