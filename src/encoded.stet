@@ -24,8 +24,8 @@ pub fn runs_from(outline: Outline, first: Int) -> List<Run> {
   })
 }
 
-// Adds a piece for each run's text, which is still to be read. The runs are in the pieces from
-// `first` on.
+// Adds a piece for each run's text, which is still to be read. Only the pieces from `first` on
+// can have a run as their whole value.
 pub fn open(edit outline: Outline, take found: List<Run>, first: Int) {
   if found.is_empty() { return }
 

@@ -1,4 +1,5 @@
 // Takes the settings apart into the pieces of text that can hold a secret, and says which are one.
+import ./base64 { Run }
 import ./brackets { Brackets }
 import ./encoded { Opened }
 import ./escapes { Escaping, Span, View }
@@ -67,21 +68,23 @@ pub const file = 0
 // Each piece comes after the one that holds it.
 pub data Outline { pieces: List<Piece>, places: Places, runs: List<Opened> = [] }
 
-pub fn outline(settings: [u8], take rules: Rules) -> Outline {
+// `exposed` has runs to open besides those that the text has as it's written. Each list of them may
+// lie in the texts that are opened before it.
+pub fn outline(settings: [u8], take rules: Rules, exposed: [List<Run>] = []) -> Outline {
   claim if succeeds { identical(result.places.rules, old rules) }
 
   // A pair's value may come before its name, and how it's read depends on whether it's sensitive.
   // So the settings are read again whenever more pairs are known.
   var known: Pairs = Map()
   loop {
-    found = read_pieces(settings, rules, known)
+    found = read_pieces(settings, rules, known, exposed)
     count = known.size
     pairs.add_found(edit known, found)
     if known.size == count { return found }
   }
 }
 
-fn read_pieces(settings: [u8], rules: Rules, known: Pairs) -> Outline {
+fn read_pieces(settings: [u8], rules: Rules, known: Pairs, exposed: [List<Run>]) -> Outline {
   claim if succeeds { identical(result.places.rules, rules) }
 
   var found = Outline {
@@ -90,7 +93,7 @@ fn read_pieces(settings: [u8], rules: Rules, known: Pairs) -> Outline {
   }
 
   // Each round reads the texts of the runs that the one before it found.
-  var index = file, nesting = Nesting.new(places.top)
+  var index = file, next_exposed = 0, nesting = Nesting.new(places.top)
   while index < found.pieces.size {
     first = index
     while index < found.pieces.size {
@@ -101,7 +104,13 @@ fn read_pieces(settings: [u8], rules: Rules, known: Pairs) -> Outline {
       index += 1
     }
 
-    encoded.open(edit found, encoded.runs_from(found, first), first)
+    var inner = encoded.runs_from(found, first)
+    if inner.is_empty() and exposed.get(next_exposed) is some(more) {
+      inner = more
+      next_exposed += 1
+    }
+
+    encoded.open(edit found, inner, first)
   }
 
   pasted.restore_secrets(edit found.pieces)

@@ -3,6 +3,7 @@ part of scrub
 
 // What `scrub` worked from, and what it did.
 pub data Account {
+  exposed: List<List<Run>>,
   outline: Outline,
   secrets: List<List<u8>>,
   hits: List<Hit>,  // what it replaced

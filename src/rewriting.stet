@@ -1,5 +1,6 @@
 // Decides which runs of base64 are encoded again, and writes them with their replacements inside.
 import codec
+import ./base64
 import ./copies { Finder }
 import ./edits { Edit, Hit }
 import ./encoded { Opened }
@@ -15,15 +16,17 @@ pub fn choose(identified: [Hit], found: [Hit], outline: Outline) -> List<Opened>
   all = identified + found
   has_hit = holders_of(all, outline)
   (secrets, replaced) = (spans_of(edits.cover(identified)), spans_of(edits.cover(all)))
-  var chosen = List<Opened>()
-  for opened in outline.runs {
+  whole = outline.runs.filter(opened => {
     digits = Span { ..opened.run.span, end: opened.run.padding_start }
-    if has_hit[opened.piece]
-        and is_in_result(digits.start, chosen, outline.file_size())
-        and overlapping(secrets, opened.run.span).is_empty()
-        and not escapes.gaps(digits, overlapping(replaced, digits)).is_empty() {
-      chosen.push(opened)
-    }
+    has_hit[opened.piece]
+      and overlapping(secrets, opened.run.span).is_empty()
+      and not escapes.gaps(digits, overlapping(replaced, digits)).is_empty()
+  })
+
+  // A run that a replacement exposed may be part of one that has since turned out to have a hit.
+  var chosen = List<Opened>()
+  for opened in base64.without_overlaps(whole, each => each.run).sorted_by(each => each.start) {
+    if is_in_result(opened.run.span.start, chosen, outline.file_size()) { chosen.push(opened) }
   }
 
   chosen

@@ -1,9 +1,9 @@
 // Identifies the secrets, finds their copies, and replaces both. It uses no ports.
-import ./base64 { encodes }
+import ./base64 { Run, encodes }
 import ./copies { Finder, Occurrence }
 import ./edits { Edit, Hit }
 import ./encoded { Opened }
-import ./escapes { Span, spells }
+import ./escapes { Span, View, spells }
 import ./leftovers
 import ./pieces { Outline, Piece }
 import ./placeholders { Names, Style }
@@ -22,7 +22,7 @@ type Quoting = all_numbers | outermost_numbers
 
 pub fn scrub(settings: [u8], take rules: Rules) -> Scrubbed {
   claim if succeeds {
-    identical(result.account.outline, pieces.outline(settings, old rules))
+    identical(result.account.outline, pieces.outline(settings, old rules, result.account.exposed))
   }
 
   claim if succeeds { result.account.has_just_the_secrets() }
@@ -42,10 +42,7 @@ pub fn scrub(settings: [u8], take rules: Rules) -> Scrubbed {
     result.has_whole_report(report.draft(made, account.outline))
   }
 
-  outline = pieces.outline(settings, rules)
-  (secrets, identified) = identify(outline)
-  finder = Finder.new(secrets)
-  (chosen, runs) = cover_with_copies(identified, outline, finder)
+  Findings { exposed, outline, secrets, finder, chosen, runs } = examine(settings, rules)
   hits = chosen.filter(hit => rewriting.is_in_result(hit.start, runs, settings.size))
 
   // A run's new characters may spell any secret, even one that appears nowhere else.
@@ -73,12 +70,41 @@ pub fn scrub(settings: [u8], take rules: Rules) -> Scrubbed {
       return Scrubbed {
         settings: scrubbed,
         report: report.write(made, outline, finder),
-        account: proof_only(Account { outline, secrets, hits, names, changes, written, entries }),
+        account: proof_only(
+          Account { exposed, outline, secrets, hits, names, changes, written, entries }
+        ),
       }
     }
   }
 
   fail NoPlaceholders {}
+}
+
+data Findings {
+  exposed: List<List<Run>>,
+  outline: Outline,
+  secrets: List<List<u8>>,
+  finder: Finder,
+  chosen: List<Hit>,
+  runs: List<Opened>,  // those that are encoded again
+}
+
+// Cutting a secret out of a stretch of base64's characters can leave a run that wasn't one before.
+// That may hold more secrets, so the settings are read again with it opened.
+fn examine(settings: [u8], rules: Rules) -> Findings {
+  var exposed = List<List<Run>>()
+  loop {
+    outline = pieces.outline(settings, rules, exposed)
+    (secrets, identified) = identify(outline)
+    finder = Finder.new(secrets)
+    (chosen, runs) = cover_with_copies(identified, outline, finder)
+    more = find_runs_between(rewriting.replaced_spans(chosen, runs), outline)
+    if more.is_empty() {
+      return Findings { exposed, outline, secrets, finder, chosen, runs }
+    }
+
+    exposed.push(more)
+  }
 }
 
 // Returns the different secrets, and a hit for each piece that is one.
@@ -177,26 +203,60 @@ fn cover_with_copies(
   }
 }
 
-// Decodes each stretch of text that's left. A nested document is decoded even if nothing in it is
-// replaced, since an escaped copy may run across its punctuation.
+// A nested document is decoded even if nothing in it is replaced, since an escaped copy may run
+// across its punctuation.
 fn find_copies_between(replaced: [Span], outline: Outline, finder: Finder) -> List<Hit> {
-  var found = List<Hit>(), next = 0
+  var found = List<Hit>()
+  each_gap(
+    replaced,
+    outline,
+    piece => piece.is_document,
+    (index, rest) => {
+      for occurrence in finder.find_escaped(rest) { found.push(fit(outline, index, occurrence)) }
+    },
+  )
+
+  found
+}
+
+// Returns those that haven't been opened yet.
+fn find_runs_between(replaced: [Span], outline: Outline) -> List<Run> {
+  known = Set.of(outline.runs.map(opened => opened.run.span))
+  var found = List<Run>()
+  each_gap(
+    replaced,
+    outline,
+    _ => false,
+    (_, rest) => {
+      found += base64.runs_in(rest).filter(run => not known.has(run.span))
+    },
+  )
+
+  found
+}
+
+// Visits each stretch of text that's left beside a replacement, with the index of its outermost
+// piece. A piece with no replacement is only visited if it's wanted whole.
+fn each_gap(
+  replaced: [Span],
+  outline: Outline,
+  wants_whole: fn(Piece) -> Bool,
+  visit: fn(Int, View),
+) {
+  var next = 0
   for index in 1..outline.pieces.size {
     piece = outline.pieces[index]
     if not piece.is_outermost() { continue }
 
     first = next
     while next < replaced.size and replaced[next].start < piece.span().end { next += 1 }
-    if first == next and not piece.is_document { continue }
+    if first == next and not wants_whole(piece) { continue }
     if is_listed_key(piece, outline.places.rules) { continue }
 
     for gap in escapes.gaps(piece.span(), replaced[first..next]) {
-      rest = piece.view.decode(piece.view.from_file(gap), :verbatim)
-      for occurrence in finder.find_escaped(rest) { found.push(fit(outline, index, occurrence)) }
+      visit(index, piece.view.decode(piece.view.from_file(gap), :verbatim))
     }
   }
-
-  found
 }
 
 // Replacing the key of `"password": "password"` would hide the setting and give away its value.
