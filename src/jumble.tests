@@ -1,4 +1,5 @@
 // Scrubs text that's put together at random, from the marks that the readers look for.
+import codec
 import json
 import tasks
 import ./jsonc
@@ -139,6 +140,41 @@ test "a jumble's own secrets are gone at every depth, and its documents stay val
   }
 
   expect strings.size == texts.size
+}
+
+// These run into the base64 beside them, or turn up in its characters by chance.
+const near_base64: List<Text> = [
+  "Basic ", "auth=", "tk7", "-", "/", "X19", "token=X19 ", "token=l ",
+]
+
+// Each step adds a fragment, or encodes the last few parts as one.
+type Step = add(u8) | encode(Depth, codec.Base64Options)
+type Steps = List<Step> where it.size <= 24
+
+test "a jumble with base64 in it shows no secret when that's opened" (steps: Steps, depth: Depth) {
+  choices = fragments + near_base64 + near_base64 + List.filled(8, "is Zq")
+  var parts = List<Text>()
+  for step in steps {
+    match step {
+      :add(pick) => parts.push(jumbled([pick], choices))
+      :encode(more, options) => {
+        last = parts.split_off(max(parts.size - more - 1, 0))
+        parts.push(codec.base64_with(last.join(""), options))
+      }
+    }
+  }
+
+  settings = settings_with(`Zq", "tk7`, [parts.join("")], depth)
+  rules = sensitive.parse("token")
+  secrets = pieces.outline(settings, rules).pieces
+    .filter(
+      piece => piece.is_secret and (piece.escaping is not :form or not piece.view.bytes.has(' '))
+    )
+    .map(piece => copy piece.view.bytes)
+  result = scrub.scrub(settings, rules)
+  for text in plain.strings_at(result.settings, "rest") + [result.report.utf8_lossy()] {
+    expect plain.spelled(text, secrets).is_empty() and plain.encoded(text, secrets).is_empty()
+  }
 }
 
 test "damaged settings are refused or scrubbed, in little time" (position: u16, new_byte: u8?) {

@@ -1,5 +1,6 @@
 // Builds settings from a recipe twice, once with secrets and once with placeholders, using the
 // standard library's encoders. Scrubbing the first has to give exactly the second.
+import codec { Base64Options }
 import json
 import ./scrub
 import ./sensitive
@@ -136,5 +137,83 @@ test "matches settings that were built with placeholders" (
   for index, start in placeholder_lines(expected) {
     reason = if replaced[index].site.is_identified { "(identified)" } else { "(copy)" }
     expect report.lines()[index].starts_with(start) and report.lines()[index].ends_with(reason)
+  }
+}
+
+type Width = one_line | pem | mime
+data Encoding { url: Bool, padded: Bool, width: Width }
+type Layer = text(Wrapping) | base64(Encoding) | login(Encoding)
+type Layers = List<Layer> where it.size <= 4
+data Layered { secret: Which, site: Site, layers: Layers }
+type FewLayered = List<Layered> where it.size <= 5
+
+fn encode(text: Str, encoding: Encoding) -> Text {
+  run = codec.base64_with(text, Base64Options { url: encoding.url, padded: encoding.padded })
+  match encoding.width {
+    :one_line => run
+    :pem => run.bytes.chunks(64).map(line => line.utf8_lossy()).join("\n")
+    :mime => run.bytes.chunks(76).map(line => line.utf8_lossy()).join("\r\n")
+  }
+}
+
+// A login has to be innermost, or its password would be more than the secret.
+fn Layered.is_login(self) -> Bool { @layers is [:login(_), ..] }
+
+// Returns the entry as it's given, and with this placeholder. A run that's encoded again has no
+// escapes, so a word stands in for it while it's wrapped.
+fn Layered.build(self, secret: Str, placeholder: Str) -> (Text, Text) {
+  var given = put_in_site(secret, @site), shown = put_in_site(placeholder, @site), new_run = ""
+  if @is_login() {
+    (given, shown) = ("ann:{secret}\r\n", "ann:{placeholder}\r\n")
+  }
+
+  for index, layer in @layers {
+    match layer {
+      :text(wrapping) => (given, shown) = (wrap(given, wrapping), wrap(shown, wrapping))
+      :base64(encoding) | :login(encoding) => {
+        run = encode(given, encoding)
+        new_run = codec.base64_with(shown.replace("NEWRUN", new_run), Base64Options {
+          url: run.has('-') or run.has('_'),
+          padded: encoding.padded or given.size % 3 == 0,
+        })
+
+        before = if index == 0 and @is_login() { "Basic " } else { "" }
+        (given, shown) = ("{before}{run}", "{before}NEWRUN")
+      }
+    }
+  }
+
+  (json.quote(given), json.quote(shown).replace("NEWRUN", new_run))
+}
+
+test "matches settings that were built with placeholders inside base64" (
+  entries: FewLayered,
+  shape: Shape,
+) {
+  // With an at sign in each, base64's characters can't spell a secret by chance.
+  marked = Shape { ..shape, middle: [Awkward.at] + shape.middle }
+  identified =
+    entries.filter(entry => entry.site.is_identified or entry.is_login()).map(entry => entry.secret)
+  in_order =
+    Set.of(entries.map(entry => entry.secret).filter(which => identified.has(which))).keys()
+  var given = List<Text>(), expected = List<Text>(), starts = List<Text>()
+  for index, entry in entries {
+    rank = in_order.find(entry.secret)
+    placeholder = "__SECRET_{(rank else 0) + 1}__"
+    (before, after) = entry.build(secret_text(entry.secret, marked), placeholder)
+    given.push(before)
+    expected.push(if rank is none { before } else { after })
+    if rank is not none { starts.push("line {index + 1}: {placeholder} ") }
+  }
+
+  result = scrub.scrub("[{given.join(",\n")}]", sensitive.parse("token"))
+  expect result.settings.utf8_lossy() == "[{expected.join(",\n")}]"
+
+  report = result.report.utf8_lossy()
+  for index, entry in entries.filter(entry => identified.has(entry.secret)) {
+    line = report.lines()[index]
+    is_encoded = entry.layers.any(layer => layer is not :text(_))
+    expect line.starts_with(starts[index])
+    expect line.count(" in base64 at $") == if is_encoded { 1 } else { 0 }
   }
 }
