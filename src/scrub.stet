@@ -98,7 +98,13 @@ fn examine(settings: [u8], rules: Rules) -> Findings {
     (secrets, identified) = identify(outline)
     finder = Finder.new(secrets)
     (chosen, runs) = cover_with_copies(identified, outline, finder)
-    more = find_runs_between(rewriting.replaced_spans(chosen, runs), outline)
+
+    // An exposed run may have lines that were opened without it.
+    var more = find_runs_between(rewriting.replaced_spans(chosen, []), outline)
+    if more.is_empty() and not runs.is_empty() {
+      more = find_runs_between(rewriting.replaced_spans(chosen, runs), outline)
+    }
+
     if more.is_empty() {
       return Findings { exposed, outline, secrets, finder, chosen, runs }
     }
