@@ -190,8 +190,8 @@ test "matches settings that were built with placeholders inside base64" (
   entries: FewLayered,
   shape: Shape,
 ) {
-  // With an at sign in each, base64's characters can't spell a secret by chance.
-  marked = Shape { ..shape, middle: [Awkward.at] + shape.middle }
+  // With an accent after the digit, base64's characters can't spell a secret by chance.
+  marked = Shape { ..shape, middle: [Awkward.accent] + shape.middle }
   identified =
     entries.filter(entry => entry.site.is_identified or entry.is_login()).map(entry => entry.secret)
   in_order =
