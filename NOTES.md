@@ -83,6 +83,8 @@
 - What a replacement leaves beside it is opened too, if that's a run by itself.
 - A copy in a run's new characters is reported after the run's own replacements, and doesn't count for
   the numbering. If it leaves a scrap of the run that decodes to show a secret, the scrap is replaced too.
+- If no style of placeholder is safe because a run's padding came or went, every run that's encoded
+  again keeps the equals signs that it had, though they may not fit.
 - The report says `in a comment in base64 at` or `in the key in base64 at`, whichever is inside the other.
 - The settings have to be UTF-8. A byte-order mark, trailing commas and repeated keys are kept.
 - A list is refused if it's empty, or if a rule has a quote, a comma, a trailing comment, `..` or `**`.

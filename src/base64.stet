@@ -8,6 +8,7 @@ import ./runs { line_end_size }
 pub data Run {
   span: Span,
   padding_start: Int,
+  padding: Int,            // how many equals signs it has
   size: Int,               // its characters, with no escapes or line ends
   options: Base64Options,  // how to encode it again
   text: List<u8>,
@@ -132,6 +133,7 @@ fn open(view: View, start: Int, end: Int) -> Run? {
   Run {
     span: view.in_file(span),
     padding_start: view.offset_in_file(end),
+    padding,
     size: count + padding,
     options: Base64Options { url: digits.has('-') or digits.has('_'), padded },
     text,

@@ -100,18 +100,28 @@ fn in_file(hit: Hit, runs: [Opened]) -> Hit {
   in_file(Hit { ..hit, start: opened.run.span.start, end: opened.run.span.end }, runs)
 }
 
+// Padding that comes or goes can spell a secret with what follows, or join the run to it. Then the
+// run keeps the padding that it had, even though that doesn't fit.
+pub type Padding = fitted | as_written
+
 // A run that's been encoded again. `copies` are the secrets that its new characters happened to
 // spell, by their offsets in those.
 pub data Rewrite { run: Int, change: Edit, copies: List<Hit> }
 
 // Returns one for each run, from the last to the first. The changes are in order.
-pub fn rewrite(runs: [Opened], changes: [Edit], finder: Finder, names: Names) -> List<Rewrite> {
+pub fn rewrite(
+  runs: [Opened],
+  changes: [Edit],
+  padding: Padding,
+  finder: Finder,
+  names: Names,
+) -> List<Rewrite> {
   // A run inside another comes later, so it's ready when the outer one is encoded.
   var rewrites = List<Rewrite>(), nested = Map<Int, List<Edit>>()
   for index, opened in reverse runs {
     inner =
       in_order(within(changes, opened.text_span()) + (nested.swap_remove(opened.start) else []))
-    characters = encode(opened, inner)
+    characters = encode(opened, inner, padding)
     spelled = copies_in(characters, finder)
     change = Edit {
       start: opened.run.span.start,
@@ -146,14 +156,21 @@ fn within(changes: [Edit], text: Span) -> [Edit] {
   changes[first..changes.partition_point(change => change.start <= text.end)]
 }
 
-fn encode(opened: Opened, inner: [Edit]) -> List<u8> {
+fn encode(opened: Opened, inner: [Edit], padding: Padding) -> List<u8> {
   text = edits.apply(opened.run.text, inner.map(change => Edit {
     start: change.start - opened.start,
     end: change.end - opened.start,
     text: change.text,
   }))
 
-  codec.base64_with(text, opened.run.options).into_bytes()
+  run = opened.run
+  match padding {
+    :fitted => codec.base64_with(text, run.options).into_bytes()
+    :as_written => concat([
+      codec.base64_with(text, codec.Base64Options { ..run.options, padded: false }),
+      "=".repeat(run.padding),
+    ])
+  }
 }
 
 // Cutting a copy out leaves scraps of the run, which may decode to something else.

@@ -8,7 +8,7 @@ import ./leftovers
 import ./pieces { Outline, Piece }
 import ./placeholders { Names, Style }
 import ./report { Replacements }
-import ./rewriting
+import ./rewriting { Padding }
 import ./sensitive { Rules }
 
 part promises, proofs/scrub
@@ -42,42 +42,61 @@ pub fn scrub(settings: [u8], take rules: Rules) -> Scrubbed {
     result.has_whole_report(report.draft(made, account.outline))
   }
 
-  Findings { exposed, outline, secrets, finder, chosen, runs } = examine(settings, rules)
-  hits = chosen.filter(hit => rewriting.is_in_result(hit.start, runs, settings.size))
+  findings = examine(settings, rules)
 
-  // A run's new characters may spell any secret, even one that appears nowhere else.
-  order = rewriting.in_reading_order(hits, runs).map(hit => hit.secret)
-    + List.filled_by(if runs.is_empty() { 0 } else { secrets.size }, secret => secret)
-
-  // Quotes or a placeholder can spell a secret together with their neighbors, so only a file that's
-  // been searched again is returned.
-  for quoting in Quoting.all {
-    for style in Style.all {
-      names = placeholders.assign(
-        order,
-        style,
-        finder,
-        outline.pieces.map(piece => piece.view.bytes[..]),
-      ) else continue
-      changes = edits_for(hits, names, outline, quoting)
-      rewrites = rewriting.rewrite(runs, changes, finder, names)
-      written = rewriting.all_changes(changes, rewrites)
-      scrubbed = edits.apply(settings, written.filter(change => change.start <= settings.size))
-      if not leftovers.has_none(scrubbed, finder, outline.places.rules) { continue }
-
-      entries = rewriting.entries(hits, rewrites, runs, outline)
-      made = Replacements { settings, hits: entries, placeholders: names, changes: written }
-      return Scrubbed {
-        settings: scrubbed,
-        report: report.write(made, outline, finder),
-        account: proof_only(
-          Account { exposed, outline, secrets, hits, names, changes, written, entries }
-        ),
+  // Quotes, padding or a placeholder can spell a secret together with their neighbors, so only a
+  // file that's been searched again is returned.
+  for padding in Padding.all {
+    for quoting in Quoting.all {
+      for style in Style.all {
+        if write(settings, findings, style, quoting, padding) is some(scrubbed) { return scrubbed }
       }
     }
   }
 
   fail NoPlaceholders {}
+}
+
+// Returns none if a secret would be left.
+fn write(
+  settings: [u8],
+  findings: Findings,
+  style: Style,
+  quoting: Quoting,
+  padding: Padding,
+) -> Scrubbed? {
+  Findings { outline, secrets, finder, runs, .. } = findings
+  hits = findings.chosen.filter(hit => rewriting.is_in_result(hit.start, runs, settings.size))
+
+  // A run's new characters may spell any secret, even one that appears nowhere else.
+  order = rewriting.in_reading_order(hits, runs).map(hit => hit.secret)
+    + List.filled_by(if runs.is_empty() { 0 } else { secrets.size }, secret => secret)
+  names =
+    try placeholders.assign(order, style, finder, outline.pieces.map(piece => piece.view.bytes[..]))
+  changes = edits_for(hits, names, outline, quoting)
+  rewrites = rewriting.rewrite(runs, changes, padding, finder, names)
+  written = rewriting.all_changes(changes, rewrites)
+  scrubbed = edits.apply(settings, written.filter(change => change.start <= settings.size))
+  if not leftovers.has_none(scrubbed, finder, outline.places.rules) { return none }
+
+  entries = rewriting.entries(hits, rewrites, runs, outline)
+  made = Replacements { settings, hits: entries, placeholders: names, changes: written }
+  Scrubbed {
+    settings: scrubbed,
+    report: report.write(made, outline, finder),
+    account: proof_only(
+      Account {
+        exposed: findings.exposed,
+        outline,
+        secrets,
+        hits,
+        names,
+        changes,
+        written,
+        entries,
+      }
+    ),
+  }
 }
 
 data Findings {
