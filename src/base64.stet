@@ -16,9 +16,13 @@ pub data Run {
 }
 
 const shortest_run = 8
-const longest_padding = 2
+const fewest_digits = 6  // The rest may be padding.
 const standard_digits = ascii_set_where(c => c.is_letter() or c.is_digit() or c is '+' | '/')
 const url_digits = ascii_set_where(c => c.is_letter() or c.is_digit() or c is '-' | '_')
+
+// Any other would begin a control character, or a byte that can't begin one of UTF-8's characters.
+const first_digits =
+  ascii_set_where(c => c is 'C' | 'D' | 'I'..='Z' | 'a'..='f' | 'w'..='z' | '0'..='9')
 
 // Returns the runs that are opened in a string, a key or a comment, in order.
 pub fn runs_in(view: View) -> List<Run> {
@@ -30,13 +34,24 @@ pub fn runs_in(view: View) -> List<Run> {
 
 // Returns the text of each run in a text, and of each run in those, to any depth.
 pub fn texts_in(text: [u8]) -> List<List<u8>> {
-  var texts = runs_in(View.of_file(text)).map(run => copy run.text), next = 0
+  var texts = outermost_texts(text), next = 0
   while next < texts.size {
-    texts += runs_in(View.of_file(texts[next])).map(run => copy run.text)
+    texts += outermost_texts(texts[next])
     next += 1
   }
 
   texts
+}
+
+fn outermost_texts(text: [u8]) -> List<List<u8>> {
+  // A view takes nine times the memory, and is only needed to undo escapes.
+  found = if text.has('\\') or text.has('%') {
+    runs_in(View.of_file(text))
+  } else {
+    without_overlaps(runs_as_written(text), run => run)
+  }
+
+  found.map(run => copy run.text)
 }
 
 // Opening the runs in the text, to any depth, shows a text that spells these bytes.
@@ -68,20 +83,29 @@ pub fn without_overlaps<T: Copy>(take items: List<T>, run_of: fn(T) -> read Run)
 }
 
 fn add_runs(edit found: List<Run>, view: View) {
-  add_runs_of(edit found, view, standard_digits)
-  add_runs_of(edit found, view, url_digits)
+  for run in take runs_as_written(view.bytes) { found.push(run.in_file(view)) }
 
   // In a query, a plus may be the space before a run whose own pluses are escaped.
   if view.bytes.has('%') and view.bytes.has('+') {
-    add_runs_of(edit found, view.decode(view.whole(), :form), standard_digits)
+    form = view.decode(view.whole(), :form)
+    for run in take runs_of(form.bytes, standard_digits) { found.push(run.in_file(form)) }
   }
 }
 
-fn add_runs_of(edit found: List<Run>, view: View, digits: AsciiSet) {
-  text = view.bytes
-  var at = 0
-  while text[at..].find_in(digits) is some(skipped) {
-    at += skipped
+fn Run.in_file(take self, view: View) -> Run {
+  (span, padding_start) = (view.in_file(@span), view.offset_in_file(@padding_start))
+  Run { ..self, span, padding_start }
+}
+
+// These may overlap, and their offsets are in the text.
+fn runs_as_written(text: [u8]) -> List<Run> {
+  runs_of(text, standard_digits) + runs_of(text, url_digits)
+}
+
+fn runs_of(text: [u8], digits: AsciiSet) -> List<Run> {
+  var found = List<Run>(), at = 0
+  while next_stretch(text, at, digits) is some(next_start) {
+    at = next_start
 
     // These may mark a comment in a nested document, and no text's base64 begins with them.
     start = if text[at..].starts_with("//") { at + 2 } else { at }
@@ -93,16 +117,29 @@ fn add_runs_of(edit found: List<Run>, view: View, digits: AsciiSet) {
     }
 
     at = last.end
-    if open(view, start, last.end) is some(run) {
+    if open(text, start, last.end) is some(run) {
       found.push(run)
     } else if next_line(text, first, digits) is some(second) {
       // The first line or the last may be another word, that only happens to be next to the run.
       for from in [first.start, second.start, last.start] {
         for to in [first.end, last_but_one.end, last.end] {
-          if open(view, from, to) is some(run) { found.push(run) }
+          if open(text, from, to) is some(run) { found.push(run) }
         }
       }
     }
+  }
+
+  found
+}
+
+// Returns the start of the next stretch of digits that's long enough for a run. It's tested from
+// its end, so that most bytes of ordinary text are never looked at.
+fn next_stretch(text: [u8], from: Int, digits: AsciiSet) -> Int? {
+  var start = from
+  loop {
+    window = try text.slice(start, start + fewest_digits)
+    other = window.find_last_where(byte => not digits.has(byte)) else return start
+    start += other + 1
   }
 }
 
@@ -116,13 +153,13 @@ fn next_line(text: [u8], line: Span, digits: AsciiSet) -> Span? {
 }
 
 // Returns the run that has these digits, if it's long enough and holds text.
-fn open(view: View, start: Int, end: Int) -> Run? {
-  if end - start < shortest_run - longest_padding { return none }
+fn open(written: [u8], start: Int, end: Int) -> Run? {
+  if end - start < fewest_digits or not first_digits.has(written[start]) { return none }
 
-  digits = view.bytes[start..end]
+  digits = written[start..end]
   count = digits.count(byte => byte is not ('\r' | '\n'))
   needed = count.round_up(4) - count
-  padded = view.bytes[end..].starts_with("===".bytes[..needed])
+  padded = written[end..].starts_with("===".bytes[..needed])
   padding = if padded { needed } else { 0 }
   if count + padding < shortest_run { return none }
 
@@ -131,13 +168,13 @@ fn open(view: View, start: Int, end: Int) -> Run? {
 
   span = Span { start, end: end + padding }
   Run {
-    span: view.in_file(span),
-    padding_start: view.offset_in_file(end),
+    span,
+    padding_start: end,
     padding,
     size: count + padding,
     options: Base64Options { url: digits.has('-') or digits.has('_'), padded },
     text,
-    is_announced: logins.is_announced(view.bytes, span),
+    is_announced: logins.is_announced(written, span),
   }
 }
 

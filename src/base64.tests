@@ -57,3 +57,13 @@ test "any text is found in its base64" (text: Text, url: Bool, padded: Bool) {
   run = codec.base64_with(whole, Base64Options { url, padded })
   expect opened("({run})") == ["{run} is {whole}"]
 }
+
+test "a run's text may begin with any character that isn't a control" {
+  for code in List.filled_by(0x100, low => low)
+      + List.filled_by(0x10FF, high => 0x100 * (high + 1)) {
+    char = Char.of(u32(code)) else continue
+    is_control = (code < 0x20 and char is not ('\t' | '\n' | '\r')) or 0x7F <= code <= 0x9F
+    expect opened(codec.base64("{char}abcdef")).any(run => run.ends_with(" is {char}abcdef"))
+      != is_control
+  }
+}

@@ -66,6 +66,8 @@ pub fn replaced_spans(hits: [Hit], runs: [Opened]) -> List<Span> {
 
 // Returns the parts of the copies that aren't in the runs' old characters.
 pub fn outside(found: [Hit], runs: [Opened]) -> List<Hit> {
+  if runs.is_empty() { return copy found }
+
   spans = replaced_spans([], runs)
   var parts = List<Hit>()
   for hit in found {
