@@ -23,13 +23,18 @@ pub spec fn are_all_different(names: Names) -> Bool {
 // None of `texts` has it already. Returns none if secrets rule out most of the style.
 pub fn assign(occurrences: [Int], style: Style, secrets: Finder, texts: [[u8]]) -> Names? {
   claim if result is some(names) {
-    are_all_different(names) and every secret in occurrences { names.has(secret) }
+    are_all_different(names) and every secret: Int { names.has(secret) == occurrences.has(secret) }
   }
 
   order = Set.of(occurrences).keys()
   chosen = try choose(style, order.size, secrets, used_in(texts, style))
   var names: Names = Map()
-  for number, secret in order { names[secret] = chosen[number] }
+  for number, secret in order {
+    invariant names.keys() == order[..number] and names.values() == chosen[..number]
+
+    names[secret] = chosen[number]
+  }
+
   names
 }
 

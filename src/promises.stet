@@ -3,14 +3,13 @@ part of scrub
 
 // What `scrub` worked from, and what it did.
 pub data Account {
-  exposed: List<List<Run>>,
-  outline: Outline,
-  secrets: List<List<u8>>,
+  findings: Findings,
   hits: List<Hit>,  // what it replaced
   names: Names,
   changes: List<Edit>,
-  written: List<Edit>,  // those, and one for each run that's encoded again
-  entries: List<Hit>,   // where the hits are in the file
+  rewrites: List<Rewrite>,
+  written: List<Edit>,  // the changes, and those of the rewrites
+  entries: List<Hit>,   // what it reported
 }
 
 // The piece's text is this secret. A plus in a query may be kept, if that gives another's text.
@@ -38,14 +37,14 @@ spec fn are_the_secrets(secrets: [List<u8>], among: [Piece], outline: Outline) -
 }
 
 // Every piece that was identified is among the secrets, and nothing else is.
-pub spec fn Account.has_just_the_secrets(self) -> Bool {
+pub spec fn Findings.has_just_the_secrets(self) -> Bool {
   are_the_secrets(@secrets, @outline.pieces, @outline)
 }
 
 // Neither the settings nor the report spells a secret, however it's escaped, and nor does any
 // run of base64 in them.
 pub spec fn Scrubbed.leaves_no_secret(self, rules: Rules) -> Bool {
-  every secret in @account.secrets {
+  every secret in @account.findings.secrets {
     leftovers.is_free_of(@settings, secret, rules)
       and not spells(@report, secret)
       and not encodes(@report, secret)
@@ -53,9 +52,9 @@ pub spec fn Scrubbed.leaves_no_secret(self, rules: Rules) -> Bool {
 }
 
 // Each piece that was identified is replaced, and as the right secret.
-pub spec fn Account.replaces_every_secret(self) -> Bool {
+pub spec fn Findings.replaces_every_secret(self) -> Bool {
   every piece in @outline.pieces {
-    if piece.is_secret { is_replaced(piece.extent(), @hits, @secrets, @outline) }
+    if piece.is_secret { is_replaced(piece.extent(), @chosen, @secrets, @outline) }
   }
 }
 
@@ -80,21 +79,42 @@ spec fn is_hit_on_secret(hit: Hit, secrets: [List<u8>], outline: Outline) -> Boo
     and reads_as(piece, secret, outline)
 }
 
-// Two hits have the same placeholder exactly when their secrets are the same bytes.
-pub spec fn Account.gives_each_its_own_placeholder(self) -> Bool {
-  every hit in @hits { 0 <= hit.secret < @secrets.size and @names.has(hit.secret) }
-    and every first in @hits {
-      every second in @hits {
-        (@names.get(first.secret) == @names.get(second.secret))
-          == (@secrets.get(first.secret) == @secrets.get(second.secret))
-      }
-    }
+// A hit is only left out if it's in the text of a run, which may itself have been replaced.
+pub spec fn Account.keeps_the_files_hits(self, given: [u8]) -> Bool {
+  every hit in @hits { @findings.chosen.has(hit) } and every hit in @findings.chosen {
+    if hit.start <= given.size { @hits.has(hit) }
+  }
 }
 
-// The scrubbed settings are the given ones, with a placeholder in place of each hit.
+// Two secrets have the same placeholder exactly when they're the same bytes.
+pub spec fn Account.gives_each_its_own_placeholder(self) -> Bool {
+  secrets = @findings.secrets
+  every hit in @hits { @names.has(hit.secret) } and every first, first_name in @names {
+    0 <= first < secrets.size and every second, second_name in @names {
+      (first_name == second_name) == (secrets.get(first) == secrets.get(second))
+    }
+  }
+}
+
+// The scrubbed settings are the given ones, with a placeholder in place of each hit, and new
+// characters in place of each run that's encoded again.
 pub spec fn Scrubbed.changes_only_the_hits(self, given: [u8]) -> Bool {
-  @settings == edits.edited(given, @account.changes)
-    and are_edits_for(@account.changes, @account.hits, @account.names, @account.outline)
+  Account { changes, rewrites, written, .. } = @account
+  @settings == edits.edited(given, written.filter(change => change.start <= given.size))
+    and are_edits_for(changes, @account.hits, @account.names, @account.findings.outline)
+    and is_permutation(written, changes + rewrites.map(each => each.change))
+    and if @account.findings.runs.is_empty() { written == changes }
+}
+
+// The text of a run that's encoded again differs only by replacements, and by runs inside it.
+pub spec fn Account.rewrites_only_the_hits(self) -> Bool {
+  @rewrites.size == @findings.runs.size and every each in @rewrites {
+    each.is_faithful(@findings.runs, @names) and each.is_made_of(@changes, @rewrites)
+  }
+}
+
+pub spec fn Account.has_an_entry_for_each_hit(self) -> Bool {
+  rewriting.are_entries_for(@entries, @hits, @findings.runs)
 }
 
 // Each hit is replaced with its placeholder, in order. Any other edit adds a quote to a number.
@@ -121,10 +141,14 @@ spec fn is_quote_for(change: Edit, hit: Hit, outline: Outline) -> Bool {
     and change.text == outline.quote_in(piece.holder).bytes
 }
 
+pub fn Account.replacements(self, settings: [u8]) -> Replacements {
+  Replacements { settings, hits: @entries, placeholders: @names, changes: @written }
+}
+
 // The report is the draft, which has an entry for each hit, unless that would spell a secret.
 pub spec fn Scrubbed.has_whole_report(self, draft: [u8]) -> Bool {
   @report == draft or any spelling: List<u8> {
-    copies.is_spelling(spelling, @account.secrets)
+    copies.is_spelling(spelling, @account.findings.secrets)
       and (spells(draft, spelling) or encodes(draft, spelling))
   }
 }

@@ -82,6 +82,8 @@ pub fn outside(found: [Hit], runs: [Opened]) -> List<Hit> {
 
 // Returns the hits in the order that they'd have if the runs were decoded in place.
 pub fn in_reading_order(hits: [Hit], runs: [Opened]) -> List<Hit> {
+  claim is_permutation(result, hits) and if runs.is_empty() { result == hits }
+
   if runs.is_empty() { copy hits } else { hits.sorted_by(hit => position(hit, runs)) }
 }
 
@@ -98,6 +100,9 @@ fn position(hit: Hit, runs: [Opened]) -> List<Int> {
 
 // Returns the hit on the part of the file that holds it, which is a whole run if it's in one.
 fn in_file(hit: Hit, runs: [Opened]) -> Hit {
+  claim result.secret == hit.secret and result.piece == hit.piece
+  claim if runs.is_empty() { result == hit }
+
   opened = encoded.around(runs, hit.start) else return hit
   in_file(Hit { ..hit, start: opened.run.span.start, end: opened.run.span.end }, runs)
 }
@@ -108,7 +113,62 @@ pub type Padding = fitted | as_written
 
 // A run that's been encoded again. `copies` are the secrets that its new characters happened to
 // spell, by their offsets in those.
-pub data Rewrite { run: Int, change: Edit, copies: List<Hit> }
+pub data Rewrite {
+  run: Int,
+  change: Edit,
+  copies: List<Hit>,
+  inner: ProofOnly<List<Edit>>,     // what was changed in its text
+  characters: ProofOnly<List<u8>>,  // before the copies were replaced
+}
+
+// The run is replaced with the base64 of its edited text, apart from placeholders for the copies.
+pub spec fn Rewrite.is_faithful(self, runs: [Opened], names: Names) -> Bool {
+  runs.get(@run) is some(opened)
+    and @change.start == opened.run.span.start
+    and @change.end == opened.run.span.end
+    and is_encoding(@characters, opened, @inner)
+    and any replacing: List<Edit> {
+      are_placeholders(replacing, @copies, names)
+        and @change.text == edits.edited(@characters, replacing)
+    }
+}
+
+spec fn is_encoding(characters: [u8], opened: Opened, inner: [Edit]) -> Bool {
+  any moved: List<Edit> {
+    text = edits.edited(opened.run.text, moved)
+    unpadded =
+      codec.base64_encoded(text, codec.Base64Options { ..opened.run.options, padded: false })
+    are_moved(moved, inner, opened.start)
+      and (characters == codec.base64_encoded(text, opened.run.options)
+        or (unpadded.is_prefix_of(characters)
+          and every byte in characters[unpadded.size..] { byte == '=' }))
+  }
+}
+
+spec fn are_moved(moved: [Edit], changes: [Edit], start: Int) -> Bool {
+  moved.size == changes.size and every index, change in changes {
+    moved[index].start == change.start - start
+      and moved[index].end == change.end - start
+      and moved[index].text == change.text
+  }
+}
+
+spec fn are_placeholders(changes: [Edit], hits: [Hit], names: Names) -> Bool {
+  changes.size == hits.size and every index, hit in hits {
+    changes[index].start == hit.start
+      and changes[index].end == hit.end
+      and names.get(hit.secret) is some(name)
+      and changes[index].text == name.bytes
+  }
+}
+
+pub spec fn Rewrite.is_made_of(self, changes: [Edit], rewrites: [Rewrite]) -> Bool {
+  every change in @inner { changes.has(change) or is_change_of(change, rewrites) }
+}
+
+spec fn is_change_of(change: Edit, rewrites: [Rewrite]) -> Bool {
+  any each in rewrites { each.change == change }
+}
 
 // Returns one for each run, from the last to the first. The changes are in order.
 pub fn rewrite(
@@ -118,34 +178,61 @@ pub fn rewrite(
   finder: Finder,
   names: Names,
 ) -> List<Rewrite> {
+  claim result.size == runs.size
+  claim every each in result {
+    each.is_faithful(runs, names) and each.is_made_of(changes, result)
+  }
+
   // A run inside another comes later, so it's ready when the outer one is encoded.
-  var rewrites = List<Rewrite>(), nested = Map<Int, List<Edit>>()
+  var rewrites = List<Rewrite>(), nested = Map<Int, List<Int>>()
   for index, opened in reverse runs {
-    inner =
-      in_order(within(changes, opened.text_span()) + (nested.swap_remove(opened.start) else []))
-    characters = encode(opened, inner, padding)
-    spelled = copies_in(characters, finder)
-    change = Edit {
-      start: opened.run.span.start,
-      end: opened.run.span.end,
-      text: edits.apply(characters, spelled.map(hit => Edit {
-        start: hit.start,
-        end: hit.end,
-        text: names[hit.secret].bytes,
-      })),
+    invariant rewrites.size == runs.size - index
+    invariant every each in rewrites {
+      each.is_faithful(runs, names) and each.is_made_of(changes, rewrites)
     }
 
-    if encoded.around(runs, change.start) is some(outer) {
-      nested.get_or_insert(outer.start, []).push(change)
+    held = (nested.swap_remove(opened.start) else []).map(at => copy rewrites[at].change)
+    inner = in_order(within(changes, opened.text_span()) + held)
+    if encoded.around(runs, opened.run.span.start) is some(outer) {
+      nested.get_or_insert(outer.start, []).push(rewrites.size)
     }
 
-    rewrites.push(Rewrite { run: index, change, copies: spelled })
+    rewrites.push(rewrite_run(runs, index, inner, padding, finder, names))
   }
 
   rewrites
 }
 
+fn rewrite_run(
+  runs: [Opened],
+  run: Int,
+  inner: [Edit],
+  padding: Padding,
+  finder: Finder,
+  names: Names,
+) -> Rewrite {
+  claim result.is_faithful(runs, names) and result.inner == inner
+
+  characters = encode(runs[run], inner, padding)
+  spelled = copies_in(characters, finder)
+  replacing =
+    spelled.map(hit => Edit { start: hit.start, end: hit.end, text: names[hit.secret].bytes })
+  prove are_placeholders(replacing, spelled, names)
+  span = runs[run].run.span
+  Rewrite {
+    run,
+    change: Edit { start: span.start, end: span.end, text: edits.apply(characters, replacing) },
+    copies: spelled,
+    inner: proof_only(inner),
+    characters: proof_only(characters),
+  }
+}
+
 pub fn all_changes(changes: [Edit], rewrites: [Rewrite]) -> List<Edit> {
+  claim is_permutation(result, changes + rewrites.map(each => each.change))
+  claim if rewrites.is_empty() { result == changes }
+
+  if rewrites.is_empty() { return copy changes }
   in_order(changes + rewrites.map(each => copy each.change))
 }
 
@@ -159,12 +246,16 @@ fn within(changes: [Edit], text: Span) -> [Edit] {
 }
 
 fn encode(opened: Opened, inner: [Edit], padding: Padding) -> List<u8> {
-  text = edits.apply(opened.run.text, inner.map(change => Edit {
+  claim is_encoding(result, opened, inner)
+
+  moved = inner.map(change => Edit {
     start: change.start - opened.start,
     end: change.end - opened.start,
     text: change.text,
-  }))
+  })
 
+  prove are_moved(moved, inner, opened.start)
+  text = edits.apply(opened.run.text, moved)
   run = opened.run
   match padding {
     :fitted => codec.base64_with(text, run.options).into_bytes()
@@ -192,11 +283,25 @@ fn copies_in(characters: [u8], finder: Finder) -> List<Hit> {
 
 // Returns the hits and the copies in new characters, in reading order and where the file has them.
 pub fn entries(hits: [Hit], rewrites: [Rewrite], runs: [Opened], outline: Outline) -> List<Hit> {
+  proved require rewrites.size == runs.size
+  claim are_entries_for(result, hits, runs)
+
   in_reading_order(hits + new_copies(rewrites, runs, outline), runs).map(hit => in_file(hit, runs))
+}
+
+// Each hit has an entry with its secret and its piece. If no run is encoded again, that's the hit.
+pub spec fn are_entries_for(listed: [Hit], hits: [Hit], runs: [Opened]) -> Bool {
+  listed.size >= hits.size
+    and every hit in hits {
+      any entry in listed { entry.secret == hit.secret and entry.piece == hit.piece }
+    }
+    and if runs.is_empty() { listed == hits }
 }
 
 // Returns a hit on the whole run for each copy in its new characters.
 fn new_copies(rewrites: [Rewrite], runs: [Opened], outline: Outline) -> List<Hit> {
+  claim if rewrites.is_empty() { result.is_empty() }
+
   rewrites.flat_map(each => each.copies.map(hit => Hit {
     start: each.change.start,
     end: each.change.end,

@@ -8,7 +8,7 @@ import ./leftovers
 import ./pieces { Outline, Piece }
 import ./placeholders { Names, Style }
 import ./report { Replacements }
-import ./rewriting { Padding }
+import ./rewriting { Padding, Rewrite }
 import ./sensitive { Rules }
 
 part promises, proofs/scrub
@@ -22,24 +22,21 @@ type Quoting = all_numbers | outermost_numbers
 
 pub fn scrub(settings: [u8], take rules: Rules) -> Scrubbed {
   claim if succeeds {
-    identical(result.account.outline, pieces.outline(settings, old rules, result.account.exposed))
+    findings = result.account.findings
+    identical(findings.outline, pieces.outline(settings, old rules, findings.exposed))
   }
 
-  claim if succeeds { result.account.has_just_the_secrets() }
+  claim if succeeds { result.account.findings.has_just_the_secrets() }
   claim if succeeds { result.leaves_no_secret(old rules) }
-  claim if succeeds { result.account.replaces_every_secret() }
+  claim if succeeds { result.account.findings.replaces_every_secret() }
+  claim if succeeds { result.account.keeps_the_files_hits(settings) }
   claim if succeeds { result.account.gives_each_its_own_placeholder() }
   claim if succeeds { result.changes_only_the_hits(settings) }
+  claim if succeeds { result.account.rewrites_only_the_hits() }
+  claim if succeeds { result.account.has_an_entry_for_each_hit() }
   claim if succeeds {
     account = result.account
-    made = Replacements {
-      settings,
-      hits: account.entries,
-      placeholders: account.names,
-      changes: account.written,
-    }
-
-    result.has_whole_report(report.draft(made, account.outline))
+    result.has_whole_report(report.draft(account.replacements(settings), account.findings.outline))
   }
 
   findings = examine(settings, rules)
@@ -65,12 +62,23 @@ fn write(
   quoting: Quoting,
   padding: Padding,
 ) -> Scrubbed? {
+  proved require findings.has_their_finder()
+  claim if result is some(scrubbed) {
+    identical(scrubbed.account.findings, findings)
+      and scrubbed.leaves_no_secret(findings.outline.places.rules)
+      and scrubbed.account.keeps_the_files_hits(settings)
+      and scrubbed.account.gives_each_its_own_placeholder()
+      and scrubbed.changes_only_the_hits(settings)
+      and scrubbed.account.rewrites_only_the_hits()
+      and scrubbed.account.has_an_entry_for_each_hit()
+      and scrubbed.has_whole_report(
+        report.draft(scrubbed.account.replacements(settings), findings.outline)
+      )
+  }
+
   Findings { outline, secrets, finder, runs, .. } = findings
   hits = findings.chosen.filter(hit => rewriting.is_in_result(hit.start, runs, settings.size))
-
-  // A run's new characters may spell any secret, even one that appears nowhere else.
-  order = rewriting.in_reading_order(hits, runs).map(hit => hit.secret)
-    + List.filled_by(if runs.is_empty() { 0 } else { secrets.size }, secret => secret)
+  order = numbering_order(hits, runs, secrets.size)
   names =
     try placeholders.assign(order, style, finder, outline.pieces.map(piece => piece.view.bytes[..]))
   changes = edits_for(hits, names, outline, quoting)
@@ -84,33 +92,40 @@ fn write(
   Scrubbed {
     settings: scrubbed,
     report: report.write(made, outline, finder),
-    account: proof_only(
-      Account {
-        exposed: findings.exposed,
-        outline,
-        secrets,
-        hits,
-        names,
-        changes,
-        written,
-        entries,
-      }
-    ),
+    account: proof_only(Account { findings, hits, names, changes, rewrites, written, entries }),
   }
 }
 
-data Findings {
+// A run's new characters may spell any secret, so those that appear nowhere else are numbered last.
+fn numbering_order(hits: [Hit], runs: [Opened], secret_count: Size) -> List<Int> {
+  require every hit in hits { 0 <= hit.secret < secret_count }
+  claim every secret in result { 0 <= secret < secret_count }
+  claim every hit in hits { result.has(hit.secret) }
+
+  shown = rewriting.in_reading_order(hits, runs).map(hit => hit.secret)
+  if runs.is_empty() { shown } else { shown + List.filled_by(secret_count, secret => secret) }
+}
+
+pub data Findings {
   exposed: List<List<Run>>,
   outline: Outline,
   secrets: List<List<u8>>,
   finder: Finder,
-  chosen: List<Hit>,
+  chosen: List<Hit>,   // in the file, and in the text of any run
   runs: List<Opened>,  // those that are encoded again
 }
 
 // Cutting a secret out of a stretch of base64's characters can leave a run that wasn't one before.
 // That may hold more secrets, so the settings are read again with it opened.
 fn examine(settings: [u8], rules: Rules) -> Findings {
+  claim if succeeds {
+    identical(result.outline, pieces.outline(settings, rules, result.exposed))
+  }
+
+  claim if succeeds { identical(result.outline.places.rules, rules) }
+  claim if succeeds { result.has_just_the_secrets() and result.has_their_finder() }
+  claim if succeeds { result.replaces_every_secret() }
+
   var exposed = List<List<Run>>()
   loop {
     outline = pieces.outline(settings, rules, exposed)
@@ -135,6 +150,7 @@ fn examine(settings: [u8], rules: Rules) -> Findings {
 // Returns the different secrets, and a hit for each piece that is one.
 fn identify(outline: Outline) -> (List<List<u8>>, List<Hit>) {
   claim are_the_secrets(result.0, outline.pieces, outline)
+  claim are_different(result.0)
   claim are_their_hits(result.1, outline.pieces.size, result.0, outline)
 
   var known = Set<List<u8>>()

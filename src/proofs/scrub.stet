@@ -32,3 +32,16 @@ proof fn covers_the_first(chosen: [Hit], found: [Hit], count: Int) {
   require 0 <= count <= found.size and covers(chosen, found)
   claim covers(chosen, found[..count])
 }
+
+spec fn are_different(secrets: [List<u8>]) -> Bool {
+  every i, first in secrets {
+    every j, second in secrets { (first == second) == (i == j) }
+  }
+}
+
+// The finder looks for just the secrets, each of which is listed once.
+spec fn Findings.has_their_finder(self) -> Bool {
+  are_different(@secrets)
+    and every secret in @secrets { @finder.spellings().has(secret) }
+    and every spelling in @finder.spellings() { copies.is_spelling(spelling, @secrets) }
+}
