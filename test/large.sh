@@ -59,3 +59,37 @@ batch __SECRET_%d__ > expected
 cmp expected out
 test "$(tail -n 1 report)" = "100,000 replacements"
 if grep -q Zq report; then exit 1; fi
+
+# Prints a document of 20,000 logins, whose password's format is the argument. Its base64 is three
+# levels deep, and the outermost has lines of the width that's given.
+logins() {
+  SECRET=$1 awk '
+    function base64(text,   out, at, count, bits, i) {
+      for (at = 1; at <= length(text); at += 3) {
+        count = length(substr(text, at, 3))
+        bits = 0
+        for (i = 0; i < 3; i++) bits = 256 * bits + (i < count ? code[substr(text, at + i, 1)] : 0)
+        for (i = 0; i < 4; i++) {
+          out = out (i > count ? "=" : substr(digits, int(bits / 64 ^ (3 - i)) % 64 + 1, 1))
+        }
+      }
+      return out
+    }
+    BEGIN {
+      digits = "ABCDEFGHIJKLMNOPQRSTUVWXYZabcdefghijklmnopqrstuvwxyz0123456789+/"
+      for (i = 32; i < 127; i++) code[sprintf("%c", i)] = i
+      print "["
+      for (n = 1; n <= 20000; n++) {
+        secret = sprintf(ENVIRON["SECRET"], n)
+        printf "  {\"auth\": \"%s\", \"note\": \"was %s\"},\n", base64("app:" secret), secret
+      }
+      print "]"
+    }' | base64 -w 0 | base64 -w "$2" | awk 'BEGIN { printf "\"" } { printf "%s\\n", $0 } END { print "\"" }'
+}
+
+logins 'Zq.%dw' 76 > in
+logins __SECRET_%d__ 0 > expected
+"$PROGRAM" in -l list -o out -r report
+cmp expected out
+test "$(grep -c '^line 1: .* in base64 at ' report)" = 40000
+if grep -q Zq report; then exit 1; fi
