@@ -76,6 +76,8 @@
   of it, nor is a `//` in front, and the spare bits of its last character are ignored.
 - `auth` may end a flattened key, as in `//host/:_auth`, or name an option or a pair. A bare run is its
   whole value if a blank, a separator or a closing mark follows. `Basic+` counts as `Basic` and a space.
+- A path goes on into a run from the key or the quoted setting that has it. The name of a bare
+  `name=RUN` isn't a step, just as it isn't for `name={...}`.
 - A value is just one run even if one line end follows the run.
 - A run with a replacement inside is encoded again even if a copy takes some of its old characters. Any
   part of that copy outside the run is replaced. But it isn't encoded again if copies take all but its

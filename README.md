@@ -1,8 +1,8 @@
 # scrub
 
 Replaces the secrets in a commented JSON file with placeholders, so that you can attach it to a bug
-report. It follows them into connection strings and into JSON that's stored inside strings, changes
-nothing else, and reports where it made each replacement.
+report. It follows them into connection strings, into JSON that's stored inside strings and into
+base64, changes nothing else, and reports where it made each replacement.
 
 Build it with `stet release -o out/scrub`.
 
@@ -68,8 +68,8 @@ Write one rule on each line. Case is ignored, and a line that starts with `#` is
 | `db.key` | `key` directly inside `db`, at any depth |
 | `$.servers[*].key`, `$.servers[0]` | that path from the top of the file |
 
-A path goes on into a string, whether it holds JSON or a connection string. A flattened key such as
-`"db.key"` or `"Db:Key"` counts as nested keys.
+A path goes on into a string, whether it holds JSON, a connection string or base64. A flattened key such
+as `"db.key"` or `"Db:Key"` counts as nested keys.
 
 ## What's replaced
 
@@ -91,11 +91,33 @@ A path goes on into a string, whether it holds JSON or a connection string. A fl
 - Every copy of those, under any mix and depth of backslash and percent escapes, with `+` for a space,
   or with its quotes doubled any number of times.
 
-Other encodings, such as base64, XML elements and XML entities, aren't opened. Where a password in
+Other encodings, such as hex, XML elements and XML entities, aren't opened. Where a password in
 free text has no quotes, or one in a URL has an unescaped `/`, its end has to be guessed (NOTES.md). A
 wrong guess can leave part of it, or its copies, so look over the result before you share it. For one,
 only final brackets are left out of a bare value. In `Db{user=ann, password=X} failed` the secret is
 `X} failed`, and in `Db{password=X}.` it's `X}.`, so a copy of `X` stays.
+
+## Base64
+
+A run is a longest stretch of letters, digits and either `+/` or `-_`, with its full padding or none,
+and at least eight characters in all. It may be in any string, key or comment, under any escapes, and
+may go on over a line end after 64 or 76 characters. It's opened if it decodes to UTF-8 with no control
+characters but tabs and line ends. Of two that overlap, the longer is opened, or else the first.
+
+**Binary data isn't opened,** so a secret stays if it's in an archive, a key store or UTF-16 text.
+
+- A run's text is read like any string, to any depth. If something in it is replaced, it's encoded
+  again, on one line and with no escapes: `Basic YXBwOnB3LTE3` becomes `Basic YXBwOl9fU0VDUkVUXzFfXw==`,
+  which is `app:[REDACTED]`. It keeps `-_` if it had either, and is padded unless it lacked padding.
+- A run is a login if its text has a colon, and it follows `Basic` and a space or is the whole value of
+  `auth` or `_auth`. All that follows the first colon is a secret, or the user is if that's empty.
+- A secret that is or has a run gets a plain placeholder, and the run is searched too. If it's just one
+  run and isn't a login, its text is another secret. That and a login leave out one final line end.
+- If a run's new characters happen to spell a secret, that's replaced too, and the run may not decode.
+- The report gives the line where the run starts, as in
+  `line 3: [REDACTED] in base64 at $.auth.password (identified)`.
+
+## Exit codes
 
 | Exit code | Meaning |
 |-|-|
@@ -116,23 +138,30 @@ Checked on every run, by a search that's proved to miss nothing and is given eve
   secret, under any mix and depth of backslash and percent escapes. In a string or a key, JSON's own
   escapes are undone first. A key that's one of the list's names is excepted. If the check fails,
   other placeholders are tried, or nothing is written.
-- The report doesn't spell a secret in any of those ways. It's masked until none is left.
+- Nor does the text of any run of base64 in those strings, keys and comments.
+- The report doesn't show a secret in any of those ways. It's masked until none is left.
 
-That search relies on the JSON reader, and on the code that undoes one layer of escapes, and both are
-only tested. So is finding a copy that has `+` for a space, or its quotes doubled.
+That search relies on the JSON reader, on the code that undoes one layer of escapes, and on the code
+that finds and opens runs to any depth. Those are only tested. So is finding a copy that has `+` for a
+space, or its quotes doubled.
 
 Proved:
 
-- Every byte of an identified secret is replaced. A replacement of just those bytes has that secret's
-  placeholder, unless it directly follows another replacement. That a secret isn't replaced as part
-  of something longer when it shouldn't be is only tested.
-- Two replacements have the same placeholder exactly when they're for the same secret. Telling which
-  secret a copy spells is only tested.
-- The result is the given file with a placeholder in place of each replacement, and any quotes that
-  are added for a number. Every other byte is kept, in order. That only secrets and their copies are
-  chosen for replacement, and where the quotes go, is only tested.
-- The report has an entry for each replacement, in order and with its placeholder, unless it would
-  spell a secret. What masking leaves of it then, and the entries' paths, are only tested.
+- Outside base64, every byte of an identified secret is replaced. A replacement of just those bytes has
+  that secret's placeholder, unless it directly follows another replacement. That a secret isn't
+  replaced as part of something longer when it shouldn't be is only tested.
+- Two replacements have the same placeholder exactly when they're for the same secret, inside base64 or
+  outside. Telling which secret a copy spells is only tested.
+- The result is the given file with a placeholder in place of each replacement, any quotes that are
+  added for a number, and new characters for each run that's encoded again. Every other byte is kept,
+  in order. That only secrets and their copies are chosen for replacement, that only runs with one
+  inside are encoded again, and where the quotes go, is only tested.
+- A run's new characters are the base64 of its text with no changes but those, apart from their padding
+  and any copy that they spell. That the text gets all of its replacements is only tested, besides the
+  search above.
+- The report has an entry for each replacement, with its placeholder, unless it would show a secret.
+  They're in order if no run is encoded again. Their order otherwise, the entries for copies in new
+  characters, what masking leaves, and the entries' paths are only tested.
 - The settings and the list that were read are the ones that are scrubbed, and only the result is
   passed on to be written. So nothing is saved if the settings are refused.
 - A named OUT or REPORT isn't written until it's been compared with the list and with a named FILE,
@@ -144,17 +173,17 @@ don't quote the settings, and that the command ends without a panic. These tests
 
 | In src/ | What it expects |
 |-|-|
-| model.tests | Settings are built from a recipe with secrets, and again with placeholders. Scrubbing the first gives the second. |
+| model.tests | Settings are built from a recipe with secrets, and again with placeholders. Scrubbing the first gives the second, through layers of base64 too. |
 | paths.tests | A list selects just what a plain model of its rules does, and the whole report matches. |
 | forms.tests | A password in each form of address or setting is replaced from its first byte to its last, as is its copy. |
 | logs.tests | So is one in text that has JSON's escapes, whichever marks were escaped. |
 | apart.tests | An option's or a pair's value is a secret just when `name=value` would be, in comments and strings too. |
 | fragments.tests | A path selects the same value when its JSON is commented out, cut short or in single quotes. |
 | overlaps.tests | Exactly the copies are replaced, when secrets overlap each other and their placeholders. |
-| jumble.tests | Jumbled text keeps its other bytes and its documents, and a separate decoder finds no secret. |
+| jumble.tests | Jumbled text keeps its other bytes and its documents, and a separate decoder finds no secret, even in base64. |
 | main.tests | The error for damaged settings is the same whatever secrets they hold. |
 
-A 9 MB file with 50,000 secrets takes two or three seconds, and one with sensitive name and value
-pairs is read twice. Memory is about 60 times the file's size, and up to 400 times the secrets'. Nesting
-has no limit, but text that's contrived to have thousands of layers of escapes or of unclosed brackets
-can take minutes.
+A 9 MB file with 50,000 secrets takes two or three seconds, and one with sensitive name and value pairs
+is read twice. Memory is about 60 times the file's size, 100 times if it's mostly base64 text, and up to
+400 times the secrets'. Nesting has no limit, but text that's contrived to have thousands of layers of
+escapes or of unclosed brackets can take minutes.
