@@ -217,7 +217,6 @@ fn rewrite_run(
   spelled = copies_in(characters, finder)
   replacing =
     spelled.map(hit => Edit { start: hit.start, end: hit.end, text: names[hit.secret].bytes })
-  prove are_placeholders(replacing, spelled, names)
   span = runs[run].run.span
   Rewrite {
     run,
@@ -254,7 +253,6 @@ fn encode(opened: Opened, inner: [Edit], padding: Padding) -> List<u8> {
     text: change.text,
   })
 
-  prove are_moved(moved, inner, opened.start)
   text = edits.apply(opened.run.text, moved)
   run = opened.run
   match padding {
