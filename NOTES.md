@@ -1,10 +1,12 @@
 # Notes
 
 ## Open questions
-- **Does a run have to go on over a line end?** The ticket says that it may. A word that follows a full
-  line, as in `<64 characters>\nHost: db`, would make the run binary and leave its secrets. So if all the
-  lines together aren't text, the first and the last are tried apart from the rest. The price is that
-  wrapped binary data is opened where its first line, its last, or all between them are text.
+- **May an exception with a star match the words in front of a setting?** A rule does, to be safe, and
+  the ticket says that an exception matches wherever that rule would. But then `!*ttl*` would leave the
+  token in `run --no-ttl --token=X`. So if a line matches the last word, an exception that needs the
+  words in front only overrules it if the exception has a space, or the words are plainly one name:
+  between semicolons, or as a pair's name. The price is that `key` with `!public*` still replaces a lone
+  `public key=X`, which takes `!public key`.
 
 ## Rules that must always hold
 1. No secret that was identified is left in a value, however deeply it's escaped.
@@ -16,16 +18,27 @@
 6. Opening the runs of base64 in the result or the report, to any depth, never shows a secret.
 7. A run with no secret stays as I wrote it, and the text of a rewritten one differs only by its
    replacements.
+8. A list with no exceptions gives the answers that it gave before there were any.
+9. The order of the list's lines never changes the scrubbed settings.
+10. No exception keeps what's a secret whatever the list says, or a copy of a secret.
 
 ## Other rules
 - `true`, `false`, `null` and empty strings are never secrets, and the file's own are never replaced.
 - A number that is a secret, or has a copy of one in it, becomes a string. `4821` and `"4821"` are the
   same secret.
-- A sensitive string is replaced whole. If it holds JSON, each value in that is a secret too. If it's a
-  connection string, only its password and listed settings are.
+- The line whose match ends deepest in a value's path decides whether it's sensitive, and an exception
+  wins a tie. Each step of a flattened key counts. A line that's overruled has still matched.
+- A pair's name ends as deep as its `value`, and an option in a list as deep as the item after it. So
+  `!env[1].value` and `!args[1]` keep those, while `!env[1]` and `!args` don't.
+- All that's in the `value` of a pair that's named as a password is a secret whatever the list says.
+- An excepted option or bare setting is read as if the list didn't have it. So its value is searched
+  like any other text, and its name isn't a step in the paths there.
+- A sensitive string is replaced whole. If it holds JSON, each value in that is a secret too, unless it's
+  excepted. If it's a connection string, only its password and listed settings are.
 - Copies in keys and comments are replaced, and so is a very short secret inside other words. So a
   secret that's a common word may be guessed from what's left, as in `"db___SECRET_1__"`. A key of the
   file itself that's just one of the list's names is kept, so `"password": "password"` keeps its key.
+  An exception's names don't count for that.
 - A copy has to match in case. If one secret lies inside another, the longer is replaced. If two
   overlap, both placeholders are written.
 - The quotes that may be doubled in a copy are `'`, `"` and `}`. All of one kind have to be doubled
@@ -90,3 +103,4 @@
 - The report says `in a comment in base64 at` or `in the key in base64 at`, whichever is inside the other.
 - The settings have to be UTF-8. A byte-order mark, trailing commas and repeated keys are kept.
 - A list is refused if it's empty, or if a rule has a quote, a comma, a trailing comment, `..` or `**`.
+  So is one that has only exceptions, or a `!` that's followed by nothing or, blanks aside, by another.

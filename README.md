@@ -106,6 +106,10 @@ characters but tabs and line ends. Of two that overlap, the longer is opened, or
 
 **Binary data isn't opened,** so a secret stays if it's in an archive, a key store or UTF-16 text.
 
+**Where a run of several lines ends is a guess.** If all its lines together aren't text, the first and
+the last are tried apart from the rest, so that `<64 characters>\nHost: db` doesn't hide a secret. So
+wrapped binary data is opened where its first line, its last, or all between them are text.
+
 - A run's text is read like any string, to any depth. If something in it is replaced, it's encoded
   again, on one line and with no escapes: `Basic YXBwOnB3LTE3` becomes `Basic YXBwOl9fU0VDUkVUXzFfXw==`,
   which is `app:__SECRET_1__`. It keeps `-_` if it had either, and is padded unless it lacked padding.
