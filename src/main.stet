@@ -127,6 +127,7 @@ fn read_rules(list: cli.File) -> sensitive.Rules {
     message = match e {
       io.Error(error) => "{error}"
       sensitive.EmptyList(_) => "{list.text()} has no key names or paths"
+      sensitive.OnlyExceptions(_) => "{list.text()} has only exceptions"
       sensitive.InvalidLine(invalid) => "{list.text()}:{invalid.line}: {invalid.problem.message}"
     }
 

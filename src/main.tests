@@ -98,6 +98,12 @@ test "a missing file or an unusable list is refused" with scenarios {
     expect run_command("in -l list") == refusal(2, "list:2: expected a key name or a path")
     write_file("list", "")
     expect run_command("in -l list") == refusal(2, "list has no key names or paths")
+    write_file("list", "# only an exception\n!ttl\n")
+    expect run_command("in -l list") == refusal(2, "list has only exceptions")
+    write_file("list", "token\n!\n")
+    expect run_command("in -l list") == refusal(2, "list:2: expected a key name or a path")
+    write_file("list", "token\n!!ttl\n")
+    expect run_command("in -l list") == refusal(2, "list:2: an exception has just one `!`")
   })
 }
 

@@ -1,5 +1,6 @@
 // Draws lists and settings from a few names, and works out what README.md says each rule matches.
 import json
+import random
 import ./scrub
 import ./sensitive
 
@@ -27,6 +28,8 @@ table Pattern | text: Str | matches: Str {
 type Patterns = List<Pattern> where 1 <= it.size <= 3
 data Rule { is_anchored: Bool, patterns: Patterns }
 type Rules = List<Rule> where 1 <= it.size <= 3
+type Exceptions = List<Rule> where it.size <= 3
+data Line { rule: Rule, is_exception: Bool }
 
 // The way to one value. An item is the second in its list, after a null.
 type Step = key(Key) | item | into_string
@@ -42,18 +45,24 @@ fn Rule.text(self) -> Text {
   copy text.trim_prefix(".")
 }
 
-// Returns whether the rule matches a path, or any place above it.
-fn Rule.covers(self, path: Str) -> Bool {
+// Returns how many steps of a path lead to the end of the rule's deepest match, or 0 if it has
+// none.
+fn Rule.depth_in(self, path: Str) -> Int {
   steps = path.words().list()
-  for start in 0..if @is_anchored { 1 } else { steps.size } {
+  for start in reverse 0..if @is_anchored { 1 } else { steps.size } {
     matched = List.filled_by(@patterns.size, index => {
       steps.get(start + index) is some(step) and @patterns[index].matches.words().has(step)
     })
 
-    if not matched.has(false) { return true }
+    if not matched.has(false) { return start + @patterns.size }
   }
 
-  false
+  0
+}
+
+fn is_sensitive(path: Str, lines: [Line]) -> Bool {
+  deepest = lines.map(line => line.rule.depth_in(path)).max() else 0
+  deepest > 0 and not lines.any(line => line.is_exception and line.rule.depth_in(path) == deepest)
 }
 
 fn path_of(steps: [Step]) -> Text {
@@ -88,10 +97,10 @@ fn nested(steps: [Step], text: Str) -> Text {
 }
 
 // Returns how many steps lead to the string that's replaced. A sensitive string is replaced whole.
-fn steps_to_secret(steps: [Step], rules: [Rule]) -> Int? {
+fn steps_to_secret(steps: [Step], lines: [Line]) -> Int? {
   for count in 1..=steps.size {
     is_string = steps.get(count) is none | some(:into_string)
-    if is_string and rules.any(rule => rule.covers(path_of(steps[..count]))) { return count }
+    if is_string and is_sensitive(path_of(steps[..count]), lines) { return count }
   }
 
   none
@@ -108,13 +117,30 @@ fn paths_in(steps: [Step]) -> List<Text> {
 }
 
 test "a list selects just the values that its rules match" (rules: Rules, values: List<Value>) {
+  expect_selected(rules.map(rule => Line { rule, is_exception: false }), values)
+}
+
+test "the deepest match decides, in any order of the lines" (
+  rules: Rules,
+  exceptions: Exceptions,
+  values: List<Value>,
+  seed: u64,
+) {
+  var lines = rules.map(rule => Line { rule, is_exception: false })
+    + exceptions.map(rule => Line { rule, is_exception: true })
+  var rng = random.new(seed)
+  rng.shuffle(edit lines)
+  expect_selected(lines, values)
+}
+
+fn expect_selected(lines: [Line], values: [Value]) {
   var settings = "", expected = "", report = "", count = 0, paths = List<Text>()
   for index, value in values {
     steps = [Step.key(value.key)] + value.steps
     paths += paths_in(steps)
     member = "\"{value.key.text}\": {nested(value.steps, "Z{index}Z")},\n"
     settings += member
-    if steps_to_secret(steps, rules) is some(size) {
+    if steps_to_secret(steps, lines) is some(size) {
       count += 1
       expected += "\"{value.key.text}\": {nested(steps[1..size], "__SECRET_{count}__")},\n"
       report += "line {index + 1}: __SECRET_{count}__ at {shown_path(steps[..size])} (identified)\n"
@@ -124,13 +150,14 @@ test "a list selects just the values that its rules match" (rules: Rules, values
   }
 
   report += if count == 1 { "1 replacement\n" } else { "{count} replacements\n" }
-  for index, rule in rules {
-    if not paths.any(path => rule.covers(path)) {
+  for index, line in lines {
+    if paths.all(path => line.rule.depth_in(path) == 0) {
       report += "nothing matched line {index + 1} of the list\n"
     }
   }
 
-  result = scrub.scrub("\{{settings}}", sensitive.parse(rules.map(rule => rule.text()).join("\n")))
+  list = lines.map(line => (if line.is_exception { "!" } else { "" }) + line.rule.text())
+  result = scrub.scrub("\{{settings}}", sensitive.parse(list.join("\n")))
   expect result.settings.utf8_lossy() == "\{{expected}}"
   expect result.report.utf8_lossy() == report
 }

@@ -1,6 +1,7 @@
 // The paths that lead into the settings, and which of them the list makes sensitive.
 import ./escapes { Span }
 import ./sensitive { Progress, Rules }
+import ./verdicts { Verdict }
 
 // A name is kept as its span in the file, so that the report can show it as it's scrubbed.
 pub type Step = top | name(Span) | index(Int) | implied(Text) | passage
@@ -15,7 +16,7 @@ type Place {
   outer: Int,
   step: Step,
   progress: Progress,
-  is_sensitive: Bool,
+  verdict: Verdict,
   half: Half? = none,
   offset: Int? = none,  // where it is in the file, if it's an object
   pair: Int? = none,    // the offset of the object whose name selects a `value` member here
@@ -32,15 +33,15 @@ pub type Places {
 pub const top = 0
 
 pub fn Places.new(take rules: Rules, take pairs: Pairs = Map()) -> Places {
-  first = Place { outer: top, step: :top, progress: rules.start(), is_sensitive: false }
+  first = Place { outer: top, step: :top, progress: rules.start(), verdict: :unlisted }
   Places { rules, pairs, places: [first] }
 }
 
-// Adds the place that's one step below `outer`. All that's inside a sensitive place is sensitive.
+// Adds the place that's one step below `outer`. Unless the list matches it, it's as that one is.
 pub fn Places.add(edit self, outer: Int, take step: Step, name: [u8]) -> Int {
   progress = @rules.enter(@places[outer].progress, name)
-  is_sensitive = progress.is_match() or @is_sensitive(outer)
-  @places.push(Place { outer, step, progress, is_sensitive })
+  verdict = progress.verdict().below(@places[outer].verdict)
+  @places.push(Place { outer, step, progress, verdict })
   @places.size - 1
 }
 
@@ -64,7 +65,7 @@ fn half_named(name: [u8]) -> Half? {
 // would be hunted through the whole file.
 pub fn Places.add_setting(edit self, outer: Int, take step: Step, name: [u8]) -> Int {
   place = @add(outer, step, name)
-  @places[place].is_sensitive = @places[place].progress.is_match()
+  @places[place].verdict = @places[place].progress.verdict()
   place
 }
 
@@ -74,7 +75,7 @@ pub fn Places.add_passage(edit self, outer: Int) -> Int {
     outer,
     step: :passage,
     progress: @places[outer].progress,
-    is_sensitive: false,
+    verdict: :unlisted,
     pair: @places[outer].pair,
   })
 
@@ -84,7 +85,7 @@ pub fn Places.add_passage(edit self, outer: Int) -> Int {
 // Adds a place for the object at this offset, so that its members can be told from any other's.
 pub fn Places.add_object(edit self, outer: Int, offset: Int) -> Int {
   place = @add_passage(outer)
-  @places[place].is_sensitive = @is_sensitive(outer)
+  @places[place].verdict = @places[outer].verdict
   @places[place].offset = offset
   @places[place].pair = if @pairs.has(offset) { offset } else { none }
   place
@@ -98,19 +99,19 @@ pub fn Places.add_text(edit self, outer: Int, offset: Int) -> Int {
   place
 }
 
-pub fn Places.make_sensitive(edit self, place: Int) { @places[place].is_sensitive = true }
+pub fn Places.make_sensitive(edit self, place: Int) { @places[place].verdict = :sensitive }
 
 // Makes a place sensitive because of a name that's written apart from it, below `outer`.
 pub fn Places.select(edit self, place: Int, outer: Int, name: [u8]) {
   @make_sensitive(place)
-  @matched_apart.extend(@rules.enter(@places[outer].progress, name).matched_lines)
+  @matched_apart.extend(@rules.enter(@places[outer].progress, name).matches.map(each => each.line))
 }
 
-pub fn Places.is_sensitive(self, place: Int) -> Bool { @places[place].is_sensitive }
+pub fn Places.is_sensitive(self, place: Int) -> Bool { @places[place].verdict is :sensitive }
 
 // Returns whether the list matches a name below `outer`.
 pub fn Places.is_listed(self, outer: Int, name: [u8]) -> Bool {
-  @rules.enter(@places[outer].progress, name).is_match()
+  @rules.enter(@places[outer].progress, name).verdict() is :sensitive
 }
 
 // Returns whether a rule that has a space matches a name below `outer`.
@@ -148,6 +149,9 @@ pub fn Places.steps_to(self, place: Int) -> List<Step> {
 // Returns the lines of the list that matched nowhere.
 pub fn Places.unmatched_lines(self) -> List<Int> {
   var matched = copy @matched_apart
-  for place in @places { matched.extend(place.progress.matched_lines) }
+  for place in @places {
+    for each in place.progress.matches { matched.add(each.line) }
+  }
+
   @rules.lines().filter(line => not matched.has(line))
 }

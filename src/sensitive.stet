@@ -1,19 +1,23 @@
 // The list of sensitive key names and paths. Each line is a rule: a series of steps that may begin
 // at any depth, or only at the top if it starts with `$`. A key name is just a rule with one step.
+// One that follows a `!` is an exception.
 import glob
 import unicode
+import ./verdicts { Match, Verdict }
 
 pub table Problem | message: Str {
   no_name         | "expected a key name or a path"
   punctuation     | "write one name or path on a line, with no quotes, commas or comment after it"
   any_depth       | "`..` and `**` aren't supported, but a path with no `$` matches at any depth"
+  double_negative | "an exception has just one `!`"
 }
 
 pub data InvalidLine { line: Int, problem: Problem }
 pub data EmptyList {}
+pub data OnlyExceptions {}
 
 // Each step is a wildcard pattern in lower case.
-type Rule { line: Int, is_anchored: Bool, steps: List<Text>, spaces: Int }
+type Rule { line: Int, is_exception: Bool, is_anchored: Bool, steps: List<Text>, spaces: Int }
 pub type Rules { rules: List<Rule> }
 
 // The first `steps` steps of a rule have matched.
@@ -22,7 +26,7 @@ type Partial { rule: Int, steps: Int }
 // How far the rules have got at one place in the settings.
 pub type Progress {
   partials: List<Partial> = [],
-  pub readonly matched_lines: List<Int> = [],  // the rules that the latest key completed
+  pub readonly matches: List<Match> = [],  // the rules that the latest key completed
 }
 
 // Keys are split just as rules are, so that "db.password" and "Db:Password" act like nested keys.
@@ -34,11 +38,18 @@ pub fn parse(text: Str) -> Rules {
   for index, written in text.trim_prefix("\u{FEFF}").lines() {
     line = unicode.trim(written)
     if line.is_empty() or line.starts_with("#") { continue }
-    rules.push(parse_rule(line, index + 1))
+    rules.push(parse_line(line, index + 1))
   }
 
   if rules.is_empty() { fail EmptyList {} }
+  if rules.all(rule => rule.is_exception) { fail OnlyExceptions {} }
   Rules { rules }
+}
+
+fn parse_line(text: Str, line: Int) -> Rule {
+  rule = unicode.trim(text.strip_prefix("!") else return parse_rule(text, line))
+  if rule.starts_with("!") { fail InvalidLine { line, problem: :double_negative } }
+  Rule { ..parse_rule(rule, line), is_exception: true }
 }
 
 // Other programs' syntax is refused, because it would match nothing and so leave a secret in place.
@@ -55,6 +66,7 @@ fn parse_rule(text: Str, line: Int) -> Rule {
 
   Rule {
     line,
+    is_exception: false,
     is_anchored,
     steps: steps.map(step => escape_all_but_stars(step)),
     spaces: text.count(" "),
@@ -78,13 +90,13 @@ pub fn Rules.most_spaces(self) -> Int { @rules.map(rule => rule.spaces).max() el
 
 // Returns whether a rule that has a space is among those that matched.
 pub fn Rules.matched_phrase(self, progress: Progress) -> Bool {
-  @rules.any(rule => rule.spaces > 0 and progress.matched_lines.has(rule.line))
+  @rules.any(rule => rule.spaces > 0 and progress.matches.any(each => each.line == rule.line))
 }
 
-// Returns whether a key is just one of the names that the list spells out, stars aside.
+// Returns whether a key is just one of the names that the list makes sensitive, stars aside.
 pub fn Rules.has_name(self, key: [u8]) -> Bool {
   name = unicode.lower(key.utf8_lossy())
-  @rules.any(rule => rule.steps.any(step => step.trim_chars("*") == name))
+  @rules.any(rule => not rule.is_exception and rule.steps.any(step => step.trim_chars("*") == name))
 }
 
 // Returns the progress at the top of the file.
@@ -99,8 +111,9 @@ pub fn Rules.start(self) -> Progress {
 
 // Returns the progress below a key, a parameter's name or a list's index.
 pub fn Rules.enter(self, outer: Progress, name: [u8]) -> Progress {
-  var partials = outer.partials, matched_lines = List<Int>()
-  for step in split_steps(name.utf8_lossy()) {
+  var partials = outer.partials, matches = List<Match>()
+  steps = split_steps(name.utf8_lossy())
+  for depth, step in steps {
     var advanced = List<Partial>()
     for index, rule in @rules {
       if not rule.is_anchored { partials.push(Partial { rule: index, steps: 0 }) }
@@ -110,7 +123,8 @@ pub fn Rules.enter(self, outer: Progress, name: [u8]) -> Progress {
       rule = @rules[partial.rule]
       if not glob.matches_wildcard(rule.steps[partial.steps], step) { continue }
       if partial.steps + 1 == rule.steps.size {
-        matched_lines.push(rule.line)
+        steps_left = steps.size - 1 - depth
+        matches.push(Match { line: rule.line, is_exception: rule.is_exception, steps_left })
       } else {
         advanced.push(Partial { ..partial, steps: partial.steps + 1 })
       }
@@ -119,7 +133,7 @@ pub fn Rules.enter(self, outer: Progress, name: [u8]) -> Progress {
     partials = advanced
   }
 
-  Progress { partials, matched_lines }
+  Progress { partials, matches }
 }
 
-pub fn Progress.is_match(self) -> Bool { not @matched_lines.is_empty() }
+pub fn Progress.verdict(self) -> Verdict { verdicts.decide(@matches) }

@@ -3,7 +3,7 @@ fn selects(list: Str, keys: [Str]) -> Bool {
   rules = parse(list)
   var progress = rules.start()
   for key in keys { progress = rules.enter(progress, key) }
-  progress.is_match()
+  progress.verdict() is :sensitive
 }
 
 test "a name matches a whole key at any depth, in any case" {
@@ -49,4 +49,23 @@ test "a rule that could only be a mistake is refused" {
 
   expect parse(each("$..a", "**.a")) fails InvalidLine { problem: :any_depth, .. }
   expect parse("a\n$") fails InvalidLine { line: 2, problem: :no_name }
+}
+
+test "an exception is a rule after an exclamation mark and any blanks" {
+  list = "*\n{each("!", " ! ", "!\t")}{each("db.key", "$.db.KEY", "k*")}"
+  expect selects(list, ["db", "user"]) and not selects(list, ["db", "key"])
+  expect selects(".!key\na!", [each("!key", "a!")])
+}
+
+test "the deepest step of a flattened key decides" {
+  expect not selects("token\n!ttl", ["token.ttl"])
+  expect selects("token\n!ttl", ["ttl:token"])
+  expect not selects("token\n!tok*", ["token.file"])
+}
+
+test "an exception needs a rule after it, and another line to overrule" {
+  expect parse("a\n{each("!", "! \t", "!$")}") fails InvalidLine { line: 2, problem: :no_name }
+  expect parse(each("!!a", "! !a", "!!")) fails InvalidLine { problem: :double_negative, .. }
+  expect parse(each("!a, b", "!# a")) fails InvalidLine { problem: :punctuation, .. }
+  expect parse("# none\n!a\n!b") fails OnlyExceptions {}
 }
