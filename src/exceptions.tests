@@ -90,3 +90,70 @@ test "an exception keeps no copy of a secret, in its value or its key" {
   expect scrubbed(`{"token": "zq", "ttl": "a zq", "zq": 1}`, "token\n!ttl\n!zq")
     == `{"token": "<1>", "ttl": "a <1>", "<1>": 1}`
 }
+
+// Scrubs one string, with `*token*` and these lines.
+fn text_with(lines: Str, text: Str) -> Text {
+  json.decode<Text>(scrubbed(json.quote(text), "*token*\n{lines}"))
+}
+
+test "an exception matches a setting however its name is read" {
+  setting = each(
+    "https://h/?token_ttl=30&token=zq",
+    "export token_ttl=30 token=zq",
+    "run --token_ttl=30 --token=zq",
+    "java -Dtoken_ttl=30 -Dtoken=zq",
+    `run token_ttl="30" token="zq"`,
+    "token_ttl: 30\ntoken: zq",
+    "'token_ttl': 30x, 'token': zq",
+    "Jwt:Token:Ttl=30;Token=zq",
+    "Server=db;Token Life=30;Token=zq",
+    "the token life: 30\ntoken: zq",
+    "https://h/?$token=30&token=zq",
+  )
+  expect text_with("!token_ttl\n!jwt.token.ttl\n!token life\n!$token", setting)
+    == setting.replace("zq", "<1>")
+}
+
+test "a longer name's exception overrules the rule for its last word" {
+  expect text_with("!csrf token", "// csrf token: 30\napi token: zq")
+    == "// csrf token: 30\napi token: <1>"
+  expect text_with("!csrf token", `run csrf token="30" token=zq`) == `run csrf token="30" token=<1>`
+  expect text_with("!csrf*", "Csrf Token=30;Token=zq") == "Csrf Token=30;Token=<1>"
+}
+
+test "an exception for other words in front doesn't give up a secret" {
+  text = each("run --no-ttl --token=zq", "MODE=ttl TOKEN=zq", "raise the ttl and set token=zq")
+  expect text_with("!*ttl*", text) == text.replace("zq", "<1>")
+  expect text_with("!*ttl*\ndb.key", `ttl db='{"key": "zq"}'`) == `ttl db='{"key": "<1>"}'`
+}
+
+test "a kept value isn't part of the next setting's name" {
+  text = "TOKEN_URL=https://h/token PORT=3000"
+  expect text_with("!token_url", text) == text
+  expect text_with("!ttl", "ttl=30, Token Value=zq") == "ttl=30, Token Value=<1>"
+}
+
+test "a kept value doesn't hide a secret that's in it, or that runs on past it" {
+  (before, secret, after) = each(
+    ("token_url=pg://u:", "z;q=1", "@h"),
+    ("?token_url=pg://u:", "z#q", "@h"),
+    ("pg://u:", "z;token_url=q", "@h"),
+    ("token_url: none, 'key': '", "zq", "'"),
+    ("token_url=https://h/?token=", "zq", ""),
+  )
+  expect text_with("!token_url\n$.key", before + secret + after) == "{before}<1>{after}"
+}
+
+test "an exception keeps a member of a sensitive block that's commented out" {
+  settings = `[/* "db": {"user": "ann", "ids": [70, 81], sort key: "name", "pass": "zq" */]`
+  expect scrubbed(settings, "db\n!user\n!ids[0]\n!sort key")
+    == settings.replace("81", `"<1>"`).replace("zq", "<2>")
+}
+
+test "every line that matched a name in free text has matched, whichever decided" {
+  expect unmatched(`"run token_ttl=30"`, "*token*\n!token_ttl\n*ttl\n!other") == [4]
+  expect unmatched(`"run db.token=zq"`, "*token*\n!db").is_empty()
+  expect unmatched(`"sort key: name"`, "key\n!sort key").is_empty()
+  expect unmatched(`"a=1\nb: 2\nc:\nd:4\ne: true"`, "x\n!a\n!b\n!c\n!d\n!e") == [1, 5, 6]
+  expect unmatched(`{"a": "[70, 81"}`, "x\n!a[1]") == [1]
+}

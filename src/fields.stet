@@ -1,5 +1,6 @@
 // A field is a part of a text that may be a secret, or may hold one.
 import ./escapes { Escaping, Span }
+import ./verdicts { Match }
 
 pub type Name =
   | written(Span)
@@ -14,5 +15,12 @@ pub type Kind =
   | number     // a member that needs quotes if it's changed
   | container  // never a secret itself, but opened for those inside it
   | key        // only a name, whose value is still to be read
+  | excepted   // what an exception keeps, which is left to be read as any other text is
 
-pub data Field { name: Name, value: Span, escaping: Escaping, kind: Kind }
+pub data Field {
+  name: Name,
+  value: Span,
+  escaping: Escaping,
+  kind: Kind,
+  matches: List<Match> = [],  // of all the ways to read its name
+}

@@ -2,21 +2,58 @@
 import ./escapes { Span }
 import ./places { Places }
 import ./runs { is_phrase_byte, is_word_byte, run_start, spaces }
+import ./verdicts { Match, Verdict }
 
-pub data Listing { places: read Places, place: Int }
+// The words before `phrase_floor` belong to an earlier setting, which an exception kept.
+pub data Listing { places: read Places, place: Int, phrase_floor: Int = 0 }
 
-pub fn Listing.has(self, written: [u8]) -> Bool { @places.is_listed(@place, plain_name(written)) }
+// What the list says of a name that can be read in several ways. `span` is a reading that it says
+// that of, and `matches` are those of them all.
+pub data Listed { span: Span, verdict: Verdict, matches: List<Match> }
 
-pub fn Listing.has_member(self, written: [u8]) -> Bool {
-  name = plain_name(written)
-  @places.is_listed(@place, name) or @places.is_paired(@place, name)
+pub fn Listing.matches(self, written: [u8]) -> List<Match> {
+  @places.matches(@place, plain_name(written))
 }
 
-// Returns the listed name with a dollar sign or a space that ends at `end`. Several words only
-// count for a rule that has a space, or `*token*` would match a whole sentence.
-pub fn Listing.long_name(self, text: [u8], end: Int, floor: Int) -> Span? {
+pub fn Listing.has(self, written: [u8]) -> Bool { verdicts.decide(@matches(written)) is :sensitive }
+
+pub fn Listing.member_verdict(self, written: [u8]) -> Verdict {
+  if @places.is_paired(@place, plain_name(written)) { return :sensitive }
+  verdicts.decide(@matches(written))
+}
+
+// Returns none if the list matches no reading. They all end together, so their depths compare.
+pub fn Listing.judge(self, text: [u8], readings: [Span]) -> Listed? {
+  matches = readings.flat_map(span => @matches(text[span.start..span.end]))
+  verdict = verdicts.decide(matches)
+  if verdict is :unlisted { return none }
+
+  span = readings.first_where(
+    each => verdicts.decide(@matches(text[each.start..each.end])) == verdict
+  ) else panic("the match that decides is one reading's")
+  Listed { span, verdict, matches }
+}
+
+// Returns the names with a dollar sign or a space that end at `end`: the shortest that a rule
+// matches, and the shortest that an exception does.
+pub fn Listing.long_names(self, text: [u8], end: Int, floor: Int) -> List<Span> {
+  var names = List<Span>()
+  if @long_name(text, end, floor, is_exception: false) is some(name) { names.push(name) }
+  if @places.rules.has_exceptions()
+      and @long_name(text, end, floor, is_exception: true) is some(name) {
+    names.push_unique(name)
+  }
+
+  names
+}
+
+// Several words only count for a line that has a space, or `*token*` would match a whole sentence.
+fn Listing.long_name(self, text: [u8], end: Int, floor: Int, is_exception: Bool) -> Span? {
   var start = run_start(text, floor, end, byte => is_word_byte(byte) or byte == '$')
-  if text[start..end].has('$') and @has(text[start..end]) { return Span { start, end } }
+  if text[start..end].has('$')
+      and @matches(text[start..end]).any(each => each.is_exception == is_exception) {
+    return Span { start, end }
+  }
 
   most_spaces = @places.rules.most_spaces()
   if most_spaces == 0 or start == end { return none }
@@ -32,7 +69,9 @@ pub fn Listing.long_name(self, text: [u8], end: Int, floor: Int) -> Span? {
       run_start(text, first, start - 1, byte => byte != ' ')
     }
 
-    if @places.is_listed_phrase(@place, plain_name(text[start..end])) { return Span { start, end } }
+    is_listed = @matches(text[start..end])
+      .any(each => each.is_exception == is_exception and @places.rules.has_space(each.line))
+    if is_listed { return Span { start, end } }
   }
 
   none

@@ -48,13 +48,13 @@ fn Nesting.level(self) -> read Level { @levels[@levels.size - 1] }
 // The place that a name here would be directly inside.
 pub fn Nesting.place(self) -> Int { @level().place }
 
-// Returns whether a value that began here, with no name in front, would be a secret.
-pub fn Nesting.awaits_secret(self, all_places: Places) -> Bool {
+// Returns whether a value that began here, with no name in front, would be sensitive or listed.
+pub fn Nesting.awaits_listed(self, all_places: Places) -> Bool {
   if not @is_at_value { return false }
   if @member is some(member) { return all_places.is_sensitive(member) }
 
   index = @level().index() else return false
-  all_places.is_sensitive(@place()) or all_places.is_listed(@place(), "{index}")
+  all_places.is_sensitive(@place()) or not all_places.matches(@place(), "{index}").is_empty()
 }
 
 // Returns whether a value that began here would be the name or the value of a pair.

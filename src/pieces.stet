@@ -303,9 +303,19 @@ fn field_pieces(
   }
 
   var pieces = List<Piece>(), at = 0, floor = 0, around = Brackets()
+  var kept = Span { start: 0, end: 0 }  // the latest value that an exception kept
   if holder.brackets is some(outer) { around = outer.value }
   while at < holder.view.bytes.size {
-    found = fields_at(holder, at, floor, nesting, all_places)
+    phrase_floor = if at > kept.end { kept.end } else { kept.start }
+    var found = fields_at(holder, at, floor, phrase_floor, nesting, all_places)
+    if found is [field] {
+      all_places.note_exceptions(field.matches)
+      if field.kind is :excepted {
+        kept = field.value
+        found.clear()
+      }
+    }
+
     if found.is_empty() {
       nesting.pass_byte(holder.view.bytes[at], holder.view.offset_in_file(at), edit all_places)
     }
@@ -335,10 +345,11 @@ fn fields_at(
   holder: Piece,
   at: Int,
   floor: Int,
+  phrase_floor: Int,
   nesting: Nesting,
   all_places: Places,
 ) -> List<Field> {
-  is_awaited = nesting.awaits_secret(all_places)
+  is_awaited = nesting.awaits_listed(all_places)
     or nesting.awaits_half(all_places)
     or nesting.flag() is not none
   if is_awaited and members.item_at(holder.view.bytes, at) is some(item) { return [item] }
@@ -348,7 +359,7 @@ fn fields_at(
     at,
     floor,
     all_places.is_sensitive(nesting.place()),
-    Listing { places: all_places, place: nesting.place() },
+    Listing { places: all_places, place: nesting.place(), phrase_floor },
   )
 }
 
@@ -431,7 +442,7 @@ fn Piece.field_piece(self, field: Field, place: Int, all_places: Places) -> Piec
   piece.is_secret = not piece.view.bytes.is_empty() and match field.kind {
     :password => true
     :setting | :member | :number => all_places.is_sensitive(place)
-    :container | :key => false
+    :container | :key | :excepted => false
   }
 
   piece

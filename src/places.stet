@@ -1,7 +1,7 @@
 // The paths that lead into the settings, and which of them the list makes sensitive.
 import ./escapes { Span }
 import ./sensitive { Progress, Rules }
-import ./verdicts { Verdict }
+import ./verdicts { Match, Verdict }
 
 // A name is kept as its span in the file, so that the report can show it as it's scrubbed.
 pub type Step = top | name(Span) | index(Int) | implied(Text) | passage
@@ -104,19 +104,22 @@ pub fn Places.make_sensitive(edit self, place: Int) { @places[place].verdict = :
 // Makes a place sensitive because of a name that's written apart from it, below `outer`.
 pub fn Places.select(edit self, place: Int, outer: Int, name: [u8]) {
   @make_sensitive(place)
-  @matched_apart.extend(@rules.enter(@places[outer].progress, name).matches.map(each => each.line))
+  @matched_apart.extend(@matches(outer, name).map(each => each.line))
 }
 
 pub fn Places.is_sensitive(self, place: Int) -> Bool { @places[place].verdict is :sensitive }
 
-// Returns whether the list matches a name below `outer`.
-pub fn Places.is_listed(self, outer: Int, name: [u8]) -> Bool {
-  @rules.enter(@places[outer].progress, name).verdict() is :sensitive
+// Returns what the list matches in a name below `outer`.
+pub fn Places.matches(self, outer: Int, name: [u8]) -> List<Match> {
+  @rules.enter(@places[outer].progress, name).matches
 }
 
-// Returns whether a rule that has a space matches a name below `outer`.
-pub fn Places.is_listed_phrase(self, outer: Int, name: [u8]) -> Bool {
-  @rules.matched_phrase(@rules.enter(@places[outer].progress, name))
+// A name that an exception has a say in may get no place, or one for just one way to read it. But
+// the lines that were overruled have matched too.
+pub fn Places.note_exceptions(edit self, matches: [Match]) {
+  if matches.any(each => each.is_exception) {
+    @matched_apart.extend(matches.map(each => each.line))
+  }
 }
 
 // Returns whether a member below `outer` is the value of a pair whose name is sensitive.

@@ -88,9 +88,10 @@ pub fn Rules.lines(self) -> List<Int> { @rules.map(rule => rule.line) }
 
 pub fn Rules.most_spaces(self) -> Int { @rules.map(rule => rule.spaces).max() else 0 }
 
-// Returns whether a rule that has a space is among those that matched.
-pub fn Rules.matched_phrase(self, progress: Progress) -> Bool {
-  @rules.any(rule => rule.spaces > 0 and progress.matches.any(each => each.line == rule.line))
+pub fn Rules.has_exceptions(self) -> Bool { @rules.any(rule => rule.is_exception) }
+
+pub fn Rules.has_space(self, line: Int) -> Bool {
+  @rules.any(rule => rule.line == line and rule.spaces > 0)
 }
 
 // Returns whether a key is just one of the names that the list makes sensitive, stars aside.
