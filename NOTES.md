@@ -30,6 +30,7 @@
   wins a tie. Each step of a flattened key counts. A line that's overruled has still matched.
 - A pair's name ends as deep as its `value`, and an option in a list as deep as the item after it. So
   `!env[1].value` and `!args[1]` keep those, while `!env[1]` and `!args` don't.
+- If an object has several names, one that's excepted doesn't overrule another that's sensitive.
 - All that's in the `value` of a pair that's named as a password is a secret whatever the list says.
 - An excepted option or bare setting is read as if the list didn't have it. So its value is searched
   like any other text, and its name isn't a step in the paths there.

@@ -2,11 +2,12 @@
 // from the text around it.
 import ./escapes { Escaping, Span }
 import ./fields { Field, Kind }
-import ./listing { Listed, Listing }
+import ./listing { Listed, Listing, plain_name }
 import ./quotes
 import ./runs {
   first_line, first_word, is_phrase_byte, is_word_byte, run_start, spaces, starts_with_name,
 }
+import ./verdicts { Label }
 
 type Dialect =
   | query       // ?user=ann&password=a%20b
@@ -116,16 +117,16 @@ pub fn assignment_at(text: [u8], at: Int, floor: Int, listing: Listing) -> Field
   }
 }
 
-// Returns the part of a name that would make `name=value` a secret.
-pub fn sensitive_name(text: [u8], name: Span, value: [u8], listing: Listing) -> Span? {
+// Returns the part of a name that would make `name=value` a secret or excepted, and why.
+pub fn label_in(text: [u8], name: Span, value: [u8], listing: Listing) -> (Span, Label)? {
   names = try names_before(text, name.end, name.start)
-  if names.listed(text, name.start, listing, () => true) is some(listed)
-      and listed.verdict is :sensitive {
-    return listed.span
-  }
+  listed = names.listed(text, name.start, listing, () => true)
+  is_password = kind_of(text[names.word.start..names.word.end], value, () => :words) is :password
+  if listed is none and not is_password { return none }
 
-  kind = kind_of(text[names.word.start..names.word.end], value, () => :words)
-  if kind is :password { names.word } else { none }
+  span = listed?.span else names.word
+  matches = copy listed?.matches else []
+  (span, Label { name: plain_name(text[span.start..span.end]), matches, is_password })
 }
 
 // Reads the word that begins at `start` as the secret of a name that's sensitive.

@@ -130,6 +130,8 @@ test "an exception for other words in front doesn't give up a secret" {
 test "a kept value isn't part of the next setting's name" {
   text = "TOKEN_URL=https://h/token PORT=3000"
   expect text_with("!token_url", text) == text
+  option = each("run --token-ttl 45 --port=3000", "run --token-ttl a=b")
+  expect text_with("!token-ttl", option) == option
   expect text_with("!ttl", "ttl=30, Token Value=zq") == "ttl=30, Token Value=<1>"
 }
 
@@ -156,4 +158,85 @@ test "every line that matched a name in free text has matched, whichever decided
   expect unmatched(`"sort key: name"`, "key\n!sort key").is_empty()
   expect unmatched(`"a=1\nb: 2\nc:\nd:4\ne: true"`, "x\n!a\n!b\n!c\n!d\n!e") == [1, 5, 6]
   expect unmatched(`{"a": "[70, 81"}`, "x\n!a[1]") == [1]
+}
+
+test "an exception matches in a query, an option, a pair and base64" {
+  settings = [
+    `{`,
+    `  "url": "https://idp/a?token_ttl=30&token=tk-11",`,
+    `  "cmd": "deploy --token-ttl 45 --token tk-22",`,
+    `  "env": [{ "name": "TOKEN_TTL", "value": "60" }, { "name": "TOKEN", "value": "tk-44" }],`,
+    `  "doc": "eyJ0b2tlblR0bCI6IDkwLCAidG9rZW4iOiAidGstNzcifQ=="`,
+    `}`,
+  ]
+  expected = [
+    `{`,
+    `  "url": "https://idp/a?token_ttl=30&token=<1>",`,
+    `  "cmd": "deploy --token-ttl 45 --token <2>",`,
+    `  "env": [{ "name": "TOKEN_TTL", "value": "60" }, { "name": "TOKEN", "value": "<3>" }],`,
+    `  "doc": "eyJ0b2tlblR0bCI6IDkwLCAidG9rZW4iOiAiX19TRUNSRVRfNF9fIn0="`,
+    `}`,
+  ]
+  expect scrubbed(settings.join("\n"), "*token*\n!*ttl\n") == expected.join("\n")
+  expect unmatched(settings.join("\n"), "*token*\n!*ttl\n").is_empty()
+}
+
+test "an option's or a pair's name is deeper than its list, and as deep as its value" {
+  settings = `{"a": ["--token", "zq"], "b": [{"name": "App:Token", "value": "yq"}]}`
+  expect scrubbed(settings, "token\n!a\n!b[0]")
+    == settings.replace("zq", "<1>").replace("yq", "<2>")
+  expect scrubbed(settings, "token\n!$.a[1]\n!$.b[0].value") == settings
+  expect scrubbed(settings, "a[1]\nvalue\n!token") == settings
+  expect scrubbed(settings, "value\n!app") == settings.replace("yq", "<1>")
+  expect unmatched(settings, "a.*.token\nb.*.app.token\n!a[1]\n!value").is_empty()
+}
+
+test "an excepted option or pair is kept inside a sensitive list" {
+  expect scrubbed(`{"a": ["--ttl", 30, "zq", {"value": 60, "name": "TTL"}]}`, "a\n!ttl")
+    == `{"a": ["<1>", 30, "<2>", {"value": 60, "name": "<3>"}]}`
+}
+
+test "the deepest match decides inside a pair's value, unless that's a password" {
+  pair = `{"name": "NAME", "value": {"ttl": 30, "token": "zq", "x": "yq"}}`
+  expect scrubbed(pair.replace("NAME", "TOKEN"), "token\n!ttl")
+    == `{"name": "TOKEN", "value": {"ttl": 30, "token": "<1>", "x": "<2>"}}`
+  expect scrubbed(pair.replace("NAME", "TTL"), "token\n!ttl")
+    == `{"name": "TTL", "value": {"ttl": 30, "token": "<1>", "x": "yq"}}`
+  expect scrubbed(pair.replace("NAME", "PASSWORD"), "token\n!*")
+    == `{"name": "PASSWORD", "value": {"ttl": "<1>", "token": "<2>", "x": "<3>"}}`
+}
+
+test "no exception keeps the password of an option or a pair" {
+  settings = each(
+    `"run --password zq"`,
+    `["--db-password", "zq"]`,
+    `{"key": "ttl", "name": "PWD", "value": "zq"}`,
+    `{"name": "PWD", "key": "ttl", "value": "zq"}`,
+    `{"name": "PWD" /* "name": "ttl", "value": "zq" */}`,
+    `{"name": "PWD" /* "name": "token", "value": "zq" */}`,
+    `{"name": "PWD" /* value: zq */}`,
+  )
+  expect scrubbed(settings, "token\n!*") == settings.replace("zq", "<1>")
+}
+
+test "an excepted value in a password's string isn't a further secret" {
+  expect scrubbed(`[{"name": "PWD", "value": "{\"ttl\": 30, \"a\": 77}"}, 3077]`, "token\n!ttl")
+    == `[{"name": "PWD", "value": "<1>"}, "30<2>"]`
+}
+
+test "an exception has matched an option or a pair just if that has a value" {
+  settings = `["run --a 1 --b", ["--c", 1, "--d"], {"name": "e", "value": 1}, {"name": "f"}]`
+  expect unmatched(settings, "x\n!a\n!b\n!c\n!d\n!e\n!f") == [1, 3, 5, 7]
+  expect unmatched(`{"name": "db_token" /* value: 1 */}`, "*token\n!db_token").is_empty()
+}
+
+test "an excepted name doesn't overrule another name of the same object" {
+  settings = each(
+    "[// \"name\": \"TOKEN\", \"value\": \"zq\"\n// \"name\": \"TOKEN_TTL\"\n]",
+    `{"key": "TOKEN_TTL", "name": "TOKEN", "value": "zq"}`,
+    `{"name": "TOKEN" /* "name": "TOKEN_TTL", "value": "zq" */}`,
+    `{"name": "TOKEN_TTL" /* "name": "TOKEN", "value": "zq" */}`,
+  )
+  expect scrubbed(settings, "*token*\n!*ttl") == settings.replace("zq", "<1>")
+  expect unmatched(settings, "*token*\n!*ttl").is_empty()
 }

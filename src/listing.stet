@@ -2,7 +2,7 @@
 import ./escapes { Span }
 import ./places { Places }
 import ./runs { is_phrase_byte, is_word_byte, run_start, spaces }
-import ./verdicts { Match, Verdict }
+import ./verdicts { Label, Match, Verdict }
 
 // The words before `phrase_floor` belong to an earlier setting, which an exception kept.
 pub data Listing { places: read Places, place: Int, phrase_floor: Int = 0 }
@@ -17,9 +17,13 @@ pub fn Listing.matches(self, written: [u8]) -> List<Match> {
 
 pub fn Listing.has(self, written: [u8]) -> Bool { verdicts.decide(@matches(written)) is :sensitive }
 
+pub fn Listing.label_for(self, written: [u8]) -> Label? {
+  @places.label_for(@place, plain_name(written))
+}
+
 pub fn Listing.member_verdict(self, written: [u8]) -> Verdict {
-  if @places.is_paired(@place, plain_name(written)) { return :sensitive }
-  verdicts.decide(@matches(written))
+  own = @matches(written)
+  if @label_for(written) is some(label) { label.verdict(own) } else { verdicts.decide(own) }
 }
 
 // Returns none if the list matches no reading. They all end together, so their depths compare.

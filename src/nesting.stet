@@ -13,7 +13,7 @@ data Level {
   offset: Int,  // where it is in the file
   shape: Shape,
   commas: Int = 0,
-  flag: (Int, Flag)? = none,  // the latest sensitive option, and the index of the item after it
+  flag: (Int, Flag)? = none,  // the latest listed option, and the index of the item after it
 }
 
 fn Level.index(self) -> Int? {
@@ -67,7 +67,7 @@ pub fn Nesting.is_at_item(self) -> Bool {
   @is_at_value and @member is none and @level().shape is not :other
 }
 
-// Returns the sensitive option that an item here would follow.
+// Returns the listed option that an item here would follow.
 pub fn Nesting.flag(self) -> Flag? {
   (index, flag) = try @level().flag
   if @is_at_item() and index == @level().commas { flag } else { none }

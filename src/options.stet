@@ -4,8 +4,10 @@ import ./escapes { Span }
 import ./fields { Field }
 import ./listing { Listing }
 import ./runs { first_line, first_word, is_word_byte, run_start, spaces }
+import ./verdicts { Label }
 
-// Returns the value of the sensitive option that ends at `at`. Nothing before `floor` is taken.
+// Returns the value of the sensitive or excepted option that ends at `at`. Nothing before `floor`
+// is taken.
 pub fn value_at(text: [u8], at: Int, floor: Int, listing: Listing) -> Field? {
   option = try option_before(text, at, floor)
   start = text.skip(at, spaces)
@@ -13,25 +15,31 @@ pub fn value_at(text: [u8], at: Int, floor: Int, listing: Listing) -> Field? {
   // What follows may be another option, or the mark of a setting or a member.
   if first_word(text[start..]) is [] | ['-' | '=', ..] | [':'] { return none }
 
-  name = try assignments.sensitive_name(text, option, text[start..], listing)
+  (name, label) = try assignments.label_in(text, option, text[start..], listing)
   is_continued = text[start] == '\\' and first_line(text[start + 1..]).trim().is_empty()
-  if is_continued { none } else { assignments.word_at(text, start, name) }
+  if is_continued { return none }
+
+  field = try assignments.word_at(text, start, name)
+  Field {
+    ..field,
+    kind: if label.verdict([]).is_secret() { field.kind } else { :excepted },
+    matches: label.matches,
+  }
 }
 
-// A list's item that's a sensitive option. `place` is where a setting in it would be.
+// A list's item that's a sensitive or excepted option. `place` is where a setting in it would be.
 pub data Flag { text: List<u8>, place: Int }
 
 pub fn flag_in(item: [u8], listing: Listing) -> Flag? {
   if not item.starts_with("-") or option_before(item, item.size, 0)?.start != 0 { return none }
 
   flag = Flag { text: item, place: listing.place }
-  if flag.name_for("", listing) is none { none } else { flag }
+  if flag.label_for("", listing) is none { none } else { flag }
 }
 
-// Returns the name that makes this value a secret.
-pub fn Flag.name_for(self, value: [u8], listing: Listing) -> List<u8>? {
-  name = try assignments.sensitive_name(@text, Span { start: 0, end: @text.size }, value, listing)
-  copy @text[name.start..name.end]
+// Returns the name that makes this value a secret, or excepts it.
+pub fn Flag.label_for(self, value: [u8], listing: Listing) -> Label? {
+  assignments.label_in(@text, Span { start: 0, end: @text.size }, value, listing)?.1
 }
 
 fn option_before(text: [u8], end: Int, floor: Int) -> Span? {

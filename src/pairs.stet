@@ -1,8 +1,8 @@
-// Finds the objects that pair a sensitive name with a value, as {"name": "TOKEN", "value": "X"}
-// does.
+// Finds the objects that pair a sensitive or excepted name with a value, as
+// {"name": "TOKEN", "value": "X"} does.
 import ./assignments
 import ./escapes { Span }
-import ./listing { Listing, plain_name }
+import ./listing { Listing }
 import ./pieces { Outline }
 import ./places { Pairs }
 
@@ -27,10 +27,9 @@ pub fn add_found(edit known: Pairs, outline: Outline) {
     }
 
     listing = Listing { places: outline.places, place: object }
-    name = assignments.sensitive_name(text, Span { start: 0, end: text.size }, value, listing)
-      else continue
-    if outline.places.offset_of(object) is some(offset) {
-      known[offset] = plain_name(text[name.start..name.end])
-    }
+    (_, label) =
+      assignments.label_in(text, Span { start: 0, end: text.size }, value, listing) else continue
+    offset = outline.places.offset_of(object) else continue
+    known[offset] = if known.get(offset) is some(other) { label.besides(other) } else { label }
   }
 }

@@ -125,6 +125,7 @@ fn open_piece(
   edit nesting: Nesting,
   edit all_places: Places,
 ) {
+  if pieces[first].is_secret { all_places.enter_secret(pieces[first].place) }
   start_piece(edit nesting, pieces[first], edit all_places)
   var index = first
   loop {
@@ -220,7 +221,7 @@ data Container {
   is_list: Bool,
   member: Int? = none,  // the place of an object's latest key
   items: Int = 0,
-  flag: Flag? = none,  // a list's latest item, if that's a sensitive option
+  flag: Flag? = none,  // a list's latest item, if that's a sensitive or excepted option
 }
 
 fn document_pieces(
@@ -401,13 +402,13 @@ fn Piece.as_flag(self, all_places: Places) -> Flag? {
   options.flag_in(@view.bytes, Listing { places: all_places, place: @place })
 }
 
-// Makes the item after a sensitive option a secret, unless it's another option.
+// Gives the item after an option that one's name, unless it's another option.
 fn Piece.follow(edit self, flag: Flag, edit all_places: Places) {
   if @view.bytes.starts_with("-") and not @is_number { return }
 
-  name = flag.name_for(@view.bytes, Listing { places: all_places, place: flag.place }) else return
-  all_places.select(@place, flag.place, plain_name(name))
-  @is_secret = not @view.bytes.is_empty()
+  label = flag.label_for(@view.bytes, Listing { places: all_places, place: flag.place }) else return
+  all_places.select(@place, flag.place, label)
+  @is_secret = all_places.is_sensitive(@place) and not @view.bytes.is_empty()
 }
 
 fn add_place(

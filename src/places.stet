@@ -1,7 +1,7 @@
 // The paths that lead into the settings, and which of them the list makes sensitive.
 import ./escapes { Span }
 import ./sensitive { Progress, Rules }
-import ./verdicts { Match, Verdict }
+import ./verdicts { Label, Match, Verdict }
 
 // A name is kept as its span in the file, so that the report can show it as it's scrubbed.
 pub type Step = top | name(Span) | index(Int) | implied(Text) | passage
@@ -9,8 +9,8 @@ pub type Step = top | name(Span) | index(Int) | implied(Text) | passage
 // The members of an object such as {"name": "TOKEN", "value": "X"}.
 pub type Half = name | value
 
-// The sensitive name of each such object, by the object's offset in the file.
-pub type Pairs = Map<Int, List<u8>>
+// The name of each such object, if it's listed or a password's, by the object's offset in the file.
+pub type Pairs = Map<Int, Label>
 
 type Place {
   outer: Int,
@@ -49,9 +49,7 @@ pub fn Places.add(edit self, outer: Int, take step: Step, name: [u8]) -> Int {
 pub fn Places.add_member(edit self, outer: Int, take step: Step, name: [u8]) -> Int {
   place = @add(outer, step, name)
   @places[place].half = half_named(name)
-  if @is_paired(outer, name) and @places[outer].pair is some(pair) {
-    @select(place, outer, @pairs[pair])
-  }
+  if @label_for(outer, name) is some(label) { @select(place, outer, label) }
 
   place
 }
@@ -95,19 +93,32 @@ pub fn Places.add_object(edit self, outer: Int, offset: Int) -> Int {
 // also have that pair's name.
 pub fn Places.add_text(edit self, outer: Int, offset: Int) -> Int {
   place = @add_object(outer, offset)
-  @places[place].pair = @places[place].pair else @places[outer].pair
+  around = @places[outer].pair else return place
+  if @places[place].pair is some(own) {
+    @pairs[own] = @pairs[own].besides(@pairs[around])
+  } else {
+    @places[place].pair = around
+  }
+
   place
 }
 
 pub fn Places.make_sensitive(edit self, place: Int) { @places[place].verdict = :sensitive }
 
-// Makes a place sensitive because of a name that's written apart from it, below `outer`.
-pub fn Places.select(edit self, place: Int, outer: Int, name: [u8]) {
-  @make_sensitive(place)
-  @matched_apart.extend(@matches(outer, name).map(each => each.line))
+// A secret string is replaced whole, so even if it's a password, the list may except what's in it.
+pub fn Places.enter_secret(edit self, place: Int) {
+  if @is_sensitive(place) { @make_sensitive(place) }
 }
 
-pub fn Places.is_sensitive(self, place: Int) -> Bool { @places[place].verdict is :sensitive }
+// Gives a place a second name, which is written apart from it, below `outer`.
+pub fn Places.select(edit self, place: Int, outer: Int, label: Label) {
+  @places[place].verdict =
+    label.verdict(@places[place].progress.matches).below(@places[place].verdict)
+  @matched_apart.extend(@matches(outer, label.name).map(each => each.line))
+  @note_exceptions(label.matches)
+}
+
+pub fn Places.is_sensitive(self, place: Int) -> Bool { @places[place].verdict.is_secret() }
 
 // Returns what the list matches in a name below `outer`.
 pub fn Places.matches(self, outer: Int, name: [u8]) -> List<Match> {
@@ -122,9 +133,10 @@ pub fn Places.note_exceptions(edit self, matches: [Match]) {
   }
 }
 
-// Returns whether a member below `outer` is the value of a pair whose name is sensitive.
-pub fn Places.is_paired(self, outer: Int, name: [u8]) -> Bool {
-  @places[outer].pair is not none and half_named(name) is some(:value)
+// Returns the pair's name, if a member below `outer` is its value.
+pub fn Places.label_for(self, outer: Int, name: [u8]) -> Label? {
+  pair = try @places[outer].pair
+  if half_named(name) is some(:value) { @pairs[pair] } else { none }
 }
 
 pub fn Places.is_half(self, place: Int) -> Bool { @places[place].half is not none }
