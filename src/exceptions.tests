@@ -240,3 +240,9 @@ test "an excepted name doesn't overrule another name of the same object" {
   expect scrubbed(settings, "*token*\n!*ttl") == settings.replace("zq", "<1>")
   expect unmatched(settings, "*token*\n!*ttl").is_empty()
 }
+
+test "an excepted item in damaged JSON has matched, and hides no password" {
+  expect unmatched(`"sent ['--ttl', 30, 40"`, "x\n!ttl") == [1]
+  expect text_with("!*", `[""password="`) == "[<1><1>password=<1>"
+  expect text_with("!*", `["password=]`) == `["password=]`
+}

@@ -1,6 +1,7 @@
 // Scrubs text that's put together at random, from the marks that the readers look for.
 import codec
 import json
+import random
 import tasks
 import ./jsonc
 import ./pieces
@@ -140,6 +141,39 @@ test "a jumble's own secrets are gone at every depth, and its documents stay val
   }
 
   expect strings.size == texts.size
+}
+
+// Returns none if the settings are refused.
+fn scrubbed_with(settings: Str, lines: [Text]) -> Text? {
+  result = scrub.scrub(settings, sensitive.parse(lines.join("\n"))) catch scrub.NoPlaceholders(_) {
+    return none
+  }
+
+  result.settings.utf8_lossy()
+}
+
+const listed: List<Text> = [
+  "token", "*", "a", "*a*", "a token", "token.a", "value", "rest[0]", "*word",
+]
+
+test "exceptions alone change nothing in a jumble" (jumbles: FewJumbles, picks: ShortJumble) {
+  settings = settings_with("Zq", jumbles.map(each => jumbled(each, fragments)), 0)
+  exceptions = picks.map(pick => "!{jumbled([pick], listed)}")
+  expect scrubbed_with(settings, ["other"] + exceptions) == scrubbed_with(settings, ["other"])
+}
+
+test "the order of the list's lines changes nothing in a jumble" (
+  jumbles: FewJumbles,
+  picks: ShortJumble,
+  seed: u64,
+) {
+  settings = settings_with("Zq", jumbles.map(each => jumbled(each, fragments)), 0)
+  choices = listed + listed.map(rule => "!{rule}")
+  var lines = ["token"] + picks.first_items(5).map(pick => jumbled([pick], choices))
+  var rng = random.new(seed)
+  before = scrubbed_with(settings, lines)
+  rng.shuffle(edit lines)
+  expect scrubbed_with(settings, lines) == before
 }
 
 // These run into the base64 beside them, or turn up in its characters by chance.

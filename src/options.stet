@@ -27,14 +27,15 @@ pub fn value_at(text: [u8], at: Int, floor: Int, listing: Listing) -> Field? {
   }
 }
 
-// A list's item that's a sensitive or excepted option. `place` is where a setting in it would be.
-pub data Flag { text: List<u8>, place: Int }
+// A list's item that's a sensitive or excepted option. `place` is where a setting in it would be,
+// and `label` is its name for most values.
+pub data Flag { text: List<u8>, place: Int, label: Label }
 
 pub fn flag_in(item: [u8], listing: Listing) -> Flag? {
   if not item.starts_with("-") or option_before(item, item.size, 0)?.start != 0 { return none }
 
-  flag = Flag { text: item, place: listing.place }
-  if flag.label_for("", listing) is none { none } else { flag }
+  (_, label) = try assignments.label_in(item, Span { start: 0, end: item.size }, "", listing)
+  Flag { text: item, place: listing.place, label }
 }
 
 // Returns the name that makes this value a secret, or excepts it.

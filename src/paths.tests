@@ -1,4 +1,5 @@
 // Draws lists and settings from a few names, and works out what README.md says each rule matches.
+import codec
 import json
 import random
 import ./scrub
@@ -116,8 +117,30 @@ fn paths_in(steps: [Step]) -> List<Text> {
   paths
 }
 
+fn lines_of(rules: [Rule], exceptions: [Rule]) -> List<Line> {
+  rules.map(rule => Line { rule, is_exception: false })
+    + exceptions.map(rule => Line { rule, is_exception: true })
+}
+
+fn list_of(lines: [Line]) -> sensitive.Rules {
+  written = lines.map(line => (if line.is_exception { "!" } else { "" }) + line.rule.text())
+  sensitive.parse(written.join("\n"))
+}
+
+// Returns the report's last lines.
+fn unmatched_in(paths: [Text], lines: [Line]) -> Text {
+  var report = ""
+  for index, line in lines {
+    if paths.all(path => line.rule.depth_in(path) == 0) {
+      report += "nothing matched line {index + 1} of the list\n"
+    }
+  }
+
+  report
+}
+
 test "a list selects just the values that its rules match" (rules: Rules, values: List<Value>) {
-  expect_selected(rules.map(rule => Line { rule, is_exception: false }), values)
+  expect_selected(lines_of(rules, []), values)
 }
 
 test "the deepest match decides, in any order of the lines" (
@@ -126,9 +149,7 @@ test "the deepest match decides, in any order of the lines" (
   values: List<Value>,
   seed: u64,
 ) {
-  var lines = rules.map(rule => Line { rule, is_exception: false })
-    + exceptions.map(rule => Line { rule, is_exception: true })
-  var rng = random.new(seed)
+  var lines = lines_of(rules, exceptions), rng = random.new(seed)
   rng.shuffle(edit lines)
   expect_selected(lines, values)
 }
@@ -150,14 +171,50 @@ fn expect_selected(lines: [Line], values: [Value]) {
   }
 
   report += if count == 1 { "1 replacement\n" } else { "{count} replacements\n" }
-  for index, line in lines {
-    if paths.all(path => line.rule.depth_in(path) == 0) {
-      report += "nothing matched line {index + 1} of the list\n"
-    }
-  }
-
-  list = lines.map(line => (if line.is_exception { "!" } else { "" }) + line.rule.text())
-  result = scrub.scrub("\{{settings}}", sensitive.parse(list.join("\n")))
+  report += unmatched_in(paths, lines)
+  result = scrub.scrub("\{{settings}}", list_of(lines))
   expect result.settings.utf8_lossy() == "\{{expected}}"
   expect result.report.utf8_lossy() == report
+}
+
+// The other ways to write a name and its value.
+table Form    | text: Str {
+  query       | "https://h/?NAME=VALUE&"
+  semicolons  | ";NAME=VALUE;"
+  line        | "NAME=VALUE\nmore"
+  quoted      | "NAME='VALUE'"
+  option      | "run --NAME VALUE -v"
+  member      | "see 'NAME': 'VALUE'"
+  cut_short   | "see 'NAME': 'VALUE"
+  bare_member | "see 'NAME': VALUE"
+}
+
+// A name with a colon can also be read from after that, which a plain path can't say.
+type PlainKey = Key where it is not :colon
+
+test "the deepest match decides for a name in free text too" (
+  rules: Rules,
+  exceptions: Exceptions,
+  key: PlainKey,
+  form: Form,
+  is_encoded: Bool,
+) {
+  lines = lines_of(rules, exceptions)
+
+  // With padding, the run's own characters would be the name of a setting.
+  var written = form.text.replace("NAME", key.text)
+  while is_encoded and written.replace("VALUE", "Zq").size % 3 != 0 { written += "\n" }
+
+  is_secret = is_sensitive(key.steps, lines)
+  settings = form_with(written, "Zq", is_encoded)
+  result = scrub.scrub(settings, list_of(lines))
+  expect result.settings.utf8_lossy()
+    == if is_secret { form_with(written, "__SECRET_1__", is_encoded) } else { settings }
+  count = if is_secret { "1 replacement" } else { "0 replacements" }
+  expect result.report.ends_with("{count}\n{unmatched_in([key.steps], lines)}")
+}
+
+fn form_with(written: Str, value: Str, is_encoded: Bool) -> Text {
+  text = written.replace("VALUE", value)
+  json.quote(if is_encoded { codec.base64(text) } else { text })
 }

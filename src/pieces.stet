@@ -350,18 +350,33 @@ fn fields_at(
   nesting: Nesting,
   all_places: Places,
 ) -> List<Field> {
-  is_awaited = nesting.awaits_listed(all_places)
+  is_awaited = nesting.awaits_secret(all_places)
     or nesting.awaits_half(all_places)
-    or nesting.flag() is not none
+    or (nesting.flag() is some(flag) and flag.label.verdict([]).is_secret())
   if is_awaited and members.item_at(holder.view.bytes, at) is some(item) { return [item] }
 
-  free_text.fields_at(
+  found = free_text.fields_at(
     holder.view.bytes,
     at,
     floor,
     all_places.is_sensitive(nesting.place()),
     Listing { places: all_places, place: nesting.place(), phrase_floor },
   )
+
+  if found.is_empty() and excepted_item(holder, at, nesting, all_places) is some(item) {
+    return [item]
+  }
+
+  found
+}
+
+// An item that's excepted is read as any other is, so a number may get no place.
+fn excepted_item(holder: Piece, at: Int, nesting: Nesting, all_places: Places) -> Field? {
+  if not nesting.is_at_item() or not all_places.rules.has_exceptions() { return none }
+
+  item = try members.item_at(holder.view.bytes, at)
+  matches = nesting.index_matches(all_places) + (copy nesting.flag()?.label.matches else [])
+  Field { ..item, kind: :excepted, matches }
 }
 
 // Returns the field's piece, unless it's only a name. `at` is the byte that marked it.
