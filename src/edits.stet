@@ -36,6 +36,13 @@ pub spec fn is_first_on_its_bytes(part: Hit, hits: [Hit]) -> Bool {
   }
 }
 
+// The hits are in order, and none overlaps another.
+pub spec fn are_apart(hits: [Hit]) -> Bool {
+  every second in 0..hits.size {
+    every first in 0..second { hits[first].end <= hits[second].start }
+  }
+}
+
 // Chooses as few hits as will cover all the rest, and trims the front of any that overlaps the one
 // before it. Of two hits on the same bytes, the earlier in `hits` wins.
 pub fn cover(hits: [Hit]) -> List<Hit> {
@@ -49,7 +56,7 @@ pub fn cover(hits: [Hit]) -> List<Hit> {
     any hit in hits { is_part_of(part, hit) }
   }
 
-  claim every i in 1..result.size { result[i - 1].end <= result[i].start }
+  claim are_apart(result)
 
   // A secret is only split between two replacements if the first began before it did.
   claim every part in result { outlasts(part, hits) }
@@ -61,6 +68,7 @@ pub fn cover(hits: [Hit]) -> List<Hit> {
   var chosen = List<Hit>(), covered_to = 0, next = 0
   while next < sorted.size {
     invariant covered_to == (chosen.last()?.end else 0)
+    invariant are_apart(chosen) and every part in chosen { part.end <= covered_to }
     invariant every offset: Int {
       if is_hit(sorted[..next], offset) { is_hit(chosen, offset) }
     }
@@ -152,4 +160,93 @@ pub fn apply(text: [u8], edits: [Edit]) -> List<u8> {
 
   output.extend(text[copied_to..])
   output
+}
+
+// The output in front of one edit's text.
+pub spec fn in_front(text: [u8], edits: [Edit], index: Int) -> [u8] {
+  change = edits.get(index) else return []
+  edited_prefix(text, edits[..index]) + (text.slice(end_of(edits[..index]), change.start) else [])
+}
+
+pub spec fn line_after(text: [u8]) -> Int { 1 + text.count(byte => byte == '\n') }
+
+// Returns the line of the output where each edit's text begins.
+pub fn lines_of(text: [u8], edits: [Edit]) -> List<Int> {
+  claim result.size == edits.size
+  claim every index, line in result { line == line_after(in_front(text, edits, index)) }
+
+  var lines = List<Int>(), line = 1, counted_to = 0
+  for at, change in edits {
+    invariant lines.size == at and counted_to == end_of(edits[..at])
+    invariant line == line_after(edited_prefix(text, edits[..at]))
+    invariant every index, each in lines { each == line_after(in_front(text, edits, index)) }
+
+    line += text[counted_to..change.start].count(byte => byte == '\n')
+    lines.push(line)
+    line += change.text.count(byte => byte == '\n')
+    counted_to = change.end
+  }
+
+  lines
+}
+
+// Returns the index of the edit that replaces the byte at this offset.
+pub fn index_at(edits: [Edit], offset: Int) -> Int {
+  edits.partition_point(change => change.end <= offset)
+}
+
+pub spec fn are_in_order(edits: [Edit]) -> Bool {
+  every change in edits { change.start <= change.end }
+    and every i in 1..edits.size { edits[i - 1].end <= edits[i].start }
+}
+
+// The edit for just these bytes is the one that `index_at` finds, and the output has its text
+// where `in_front` says.
+pub spec fn is_written(output: [u8], text: [u8], edits: [Edit], hit: Hit, new: [u8]) -> Bool {
+  index = edits.partition_point(change => change.end <= hit.start)
+  edits.get(index) is some(change)
+    and change.start == hit.start
+    and change.end == hit.end
+    and (in_front(text, edits, index) + new).is_prefix_of(output)
+}
+
+pub proof fn writes_each(text: [u8], edits: [Edit], hit: Hit, new: [u8]) {
+  require are_in_order(edits)
+  require any change in edits {
+    change.start == hit.start and change.end == hit.end and change.text == new
+  }
+
+  claim is_written(edited(text, edits), text, edits, hit, new)
+
+  if edits.find_where(
+    change => change.start == hit.start and change.end == hit.end and change.text == new
+  ) is some(index) {
+    prove every other in 0..index { edits[other].end <= edits[index].start } by {
+      ends_before(edits, other, index)
+    }
+
+    prove every other in index + 1..edits.size { edits[index].end <= edits[other].start } by {
+      ends_before(edits, index, other)
+    }
+
+    prove edits.partition_point(change => change.end <= hit.start) == index
+    only_grows(text, edits, index + 1)
+    prove edited_prefix(text, edits[..index + 1]) == in_front(text, edits, index) + new
+  }
+}
+
+proof fn ends_before(edits: [Edit], first: Int, second: Int) {
+  require are_in_order(edits) and 0 <= first < second < edits.size
+  claim edits[first].end <= edits[second].start
+  decreases second
+
+  if first + 1 < second { ends_before(edits, first, second - 1) }
+}
+
+proof fn only_grows(text: [u8], edits: [Edit], count: Int) {
+  require 0 <= count <= edits.size
+  claim edited_prefix(text, edits[..count]).is_prefix_of(edited_prefix(text, edits))
+  decreases edits.size
+
+  if count < edits.size { only_grows(text, edits[..edits.size - 1], count) }
 }

@@ -9,6 +9,7 @@ pub data Account {
   changes: List<Edit>,
   rewrites: List<Rewrite>,
   written: List<Edit>,  // the changes, and those of the rewrites
+  applied: List<Edit>,  // those of them that are in the file itself
   entries: List<Hit>,   // what it reported
 }
 
@@ -99,8 +100,9 @@ pub spec fn Account.gives_each_its_own_placeholder(self) -> Bool {
 // The scrubbed settings are the given ones, with a placeholder in place of each hit, and new
 // characters in place of each run that's encoded again.
 pub spec fn Scrubbed.changes_only_the_hits(self, given: [u8]) -> Bool {
-  Account { changes, rewrites, written, .. } = @account
-  @settings == edits.edited(given, written.filter(change => change.start <= given.size))
+  Account { changes, rewrites, written, applied, .. } = @account
+  @settings == edits.edited(given, applied)
+    and applied == written.filter(change => change.start <= given.size)
     and are_edits_for(changes, @account.hits, @account.names, @account.findings.outline)
     and is_permutation(written, changes + rewrites.map(each => each.change))
     and if @account.findings.runs.is_empty() { written == changes }
@@ -113,8 +115,19 @@ pub spec fn Account.rewrites_only_the_hits(self) -> Bool {
   }
 }
 
-pub spec fn Account.has_an_entry_for_each_hit(self) -> Bool {
-  rewriting.are_entries_for(@entries, @hits, @findings.runs)
+pub spec fn Account.has_an_entry_for_each_hit(self, given: [u8]) -> Bool {
+  rewriting.are_entries_for(@entries, @hits, @findings.runs, given.size)
+}
+
+// The report takes an entry's line from what's in front of its edit. Outside base64, that's just
+// what the result has in front of the hit's placeholder, whatever runs were encoded again there.
+pub spec fn Scrubbed.has_each_hit_on_its_line(self, given: [u8]) -> Bool {
+  every hit in @account.hits {
+    if hit.start <= given.size {
+      @account.names.get(hit.secret) is some(name)
+        and edits.is_written(@settings, given, @account.applied, hit, name.bytes)
+    }
+  }
 }
 
 // Each hit is replaced with its placeholder, in order. Any other edit adds a quote to a number.
@@ -142,7 +155,13 @@ spec fn is_quote_for(change: Edit, hit: Hit, outline: Outline) -> Bool {
 }
 
 pub fn Account.replacements(self, settings: [u8]) -> Replacements {
-  Replacements { settings, hits: @entries, placeholders: @names, changes: @written }
+  Replacements {
+    settings,
+    hits: @entries,
+    placeholders: @names,
+    changes: @written,
+    applied: @applied,
+  }
 }
 
 // The report is the draft, which has an entry for each hit, unless that would spell a secret.

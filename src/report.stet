@@ -8,7 +8,14 @@ import ./placeholders { Names }
 
 // The hits are in the file's order, and each has a placeholder. Those in one run of base64 all have
 // that run's offsets. The changes are in order, and include the ones in the runs' texts.
-pub data Replacements { settings: [u8], hits: [Hit], placeholders: read Names, changes: [Edit] }
+// Those that were made in the file itself are also in `applied`.
+pub data Replacements {
+  settings: [u8],
+  hits: [Hit],
+  placeholders: read Names,
+  changes: [Edit],
+  applied: [Edit],
+}
 
 pub fn write(made: Replacements, outline: Outline, secrets: Finder) -> List<u8> {
   claim not secrets.is_shown_by(result)
@@ -36,16 +43,12 @@ pub fn Replacements.entries(self, outline: Outline) -> List<Text> {
   claim result.size == @hits.size
   claim every index, entry in result { @names_line_and_placeholder(entry, index) }
 
-  var entries = List<Text>(), line = 1, counted_to = 0
+  lines = edits.lines_of(@settings, @applied)
+  var entries = List<Text>()
   for index, hit in @hits {
     invariant entries.size == index
-    invariant counted_to == @end_before(index) and line == 1 + @line_breaks_kept(index)
 
-    if counted_to <= hit.start {
-      line += @settings[counted_to..hit.start].count(byte => byte == '\n')
-    }
-
-    counted_to = hit.end
+    line = lines[edits.index_at(@applied, hit.start)]
     piece = outline.pieces[hit.piece]
     reason = if piece.is_secret { "identified" } else { "copy" }
     path = @path(outline, piece.place)
@@ -58,23 +61,14 @@ pub fn Replacements.entries(self, outline: Outline) -> List<Text> {
   entries
 }
 
+// The line is the one of the scrubbed file where the hit's edit was written.
 pub spec fn Replacements.names_line_and_placeholder(self, entry: [u8], index: Int) -> Bool {
-  line = signed_decimal(1 + @line_breaks_kept(index + 1))
-  @hits.get(index) is some(hit)
-    and @placeholders.get(hit.secret) is some(placeholder)
+  hit = @hits.get(index) else return false
+  in_front = edits.in_front(@settings, @applied, edits.index_at(@applied, hit.start))
+  line = signed_decimal(edits.line_after(in_front))
+  @placeholders.get(hit.secret) is some(placeholder)
     and ("line ".bytes + line + ": ".bytes + placeholder.bytes + " ".bytes).is_prefix_of(entry)
 }
-
-// The line breaks in front of the first `count` hits. One inside a hit is replaced with it.
-spec fn Replacements.line_breaks_kept(self, count: Int) -> Int {
-  decreases max(count, 0)
-
-  hit = @hits.get(count - 1) else return 0
-  between = @settings.slice(@end_before(count - 1), hit.start) else []
-  @line_breaks_kept(count - 1) + between.count(byte => byte == '\n')
-}
-
-spec fn Replacements.end_before(self, index: Int) -> Int { @hits.get(index - 1)?.end else 0 }
 
 fn Replacements.path(self, outline: Outline, place: Int) -> Text {
   steps = outline.places.steps_to(place).map(step => match step {

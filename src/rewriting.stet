@@ -101,7 +101,11 @@ fn position(hit: Hit, runs: [Opened]) -> List<Int> {
 // Returns the hit on the part of the file that holds it, which is a whole run if it's in one.
 fn in_file(hit: Hit, runs: [Opened]) -> Hit {
   claim result.secret == hit.secret and result.piece == hit.piece
-  claim if runs.is_empty() { result == hit }
+  claim if encoded.around(runs, hit.start) is none {
+    result == hit
+  } else {
+    is_on_run(result.start, result.end, runs)
+  }
 
   opened = encoded.around(runs, hit.start) else return hit
   in_file(Hit { ..hit, start: opened.run.span.start, end: opened.run.span.end }, runs)
@@ -280,25 +284,70 @@ fn copies_in(characters: [u8], finder: Finder) -> List<Hit> {
 }
 
 // Returns the hits and the copies in new characters, in reading order and where the file has them.
-pub fn entries(hits: [Hit], rewrites: [Rewrite], runs: [Opened], outline: Outline) -> List<Hit> {
-  proved require rewrites.size == runs.size
-  claim are_entries_for(result, hits, runs)
+pub fn entries(
+  hits: [Hit],
+  rewrites: [Rewrite],
+  runs: [Opened],
+  outline: Outline,
+  file_size: Int,
+) -> List<Hit> {
+  proved require edits.are_apart(hits)
+  proved require every hit in hits { is_in_result(hit.start, runs, file_size) }
+  proved require every each in rewrites { is_on_run(each.change.start, each.change.end, runs) }
+  claim are_entries_for(result, hits, runs, file_size)
 
-  in_reading_order(hits + new_copies(rewrites, runs, outline), runs).map(hit => in_file(hit, runs))
+  if runs.is_empty() { return copy hits }
+
+  inside = hits.filter(hit => hit.start > file_size) + new_copies(rewrites, runs, outline)
+  on_runs = in_reading_order(inside, runs).map(hit => in_file(hit, runs))
+  prove every hit in inside {
+    encoded.around(runs, hit.start) is not none or is_on_run(hit.start, hit.end, runs)
+  }
+
+  spec added = on_runs
+  prove are_on_runs(added, runs)
+  proof permutation_partition(hits, hit => hit.start <= file_size, hit => hit.start > file_size)
+
+  listed = (hits.filter(hit => hit.start <= file_size) + on_runs).sorted_by(hit => hit.start)
+  prove is_permutation(listed, hits.filter(hit => hit.start <= file_size) + added)
+  listed
 }
 
-// Each hit has an entry with its secret and its piece. If no run is encoded again, that's the hit.
-pub spec fn are_entries_for(listed: [Hit], hits: [Hit], runs: [Opened]) -> Bool {
+// Each hit has an entry with its secret and its piece, and the entries are in the file's order.
+// Outside base64 they're just the hits, and any other is on a run that's encoded again.
+pub spec fn are_entries_for(listed: [Hit], hits: [Hit], runs: [Opened], file_size: Int) -> Bool {
   listed.size >= hits.size
     and every hit in hits {
       any entry in listed { entry.secret == hit.secret and entry.piece == hit.piece }
     }
-    and if runs.is_empty() { listed == hits }
+    and every i in 1..listed.size { listed[i - 1].start <= listed[i].start }
+    and (if runs.is_empty() {
+      listed == hits
+    } else {
+      any on_runs: List<Hit> {
+        is_permutation(listed, hits.filter(hit => hit.start <= file_size) + on_runs)
+          and are_on_runs(on_runs, runs)
+      }
+    })
+}
+
+spec fn are_on_runs(hits: [Hit], runs: [Opened]) -> Bool {
+  every hit in hits { is_on_run(hit.start, hit.end, runs) }
+}
+
+pub spec fn is_on_run(start: Int, end: Int, runs: [Opened]) -> Bool {
+  any opened in runs {
+    start == opened.run.span.start and end == opened.run.span.end
+  }
 }
 
 // Returns a hit on the whole run for each copy in its new characters.
 fn new_copies(rewrites: [Rewrite], runs: [Opened], outline: Outline) -> List<Hit> {
-  claim if rewrites.is_empty() { result.is_empty() }
+  claim every hit in result {
+    any each in rewrites {
+      hit.start == each.change.start and hit.end == each.change.end
+    }
+  }
 
   rewrites.flat_map(each => each.copies.map(hit => Hit {
     start: each.change.start,

@@ -33,7 +33,8 @@ pub fn scrub(settings: [u8], take rules: Rules) -> Scrubbed {
   claim if succeeds { result.account.gives_each_its_own_placeholder() }
   claim if succeeds { result.changes_only_the_hits(settings) }
   claim if succeeds { result.account.rewrites_only_the_hits() }
-  claim if succeeds { result.account.has_an_entry_for_each_hit() }
+  claim if succeeds { result.account.has_an_entry_for_each_hit(settings) }
+  claim if succeeds { result.has_each_hit_on_its_line(settings) }
   claim if succeeds {
     account = result.account
     result.has_whole_report(report.draft(account.replacements(settings), account.findings.outline))
@@ -62,7 +63,7 @@ fn write(
   quoting: Quoting,
   padding: Padding,
 ) -> Scrubbed? {
-  proved require findings.has_their_finder()
+  proved require findings.has_their_finder() and edits.are_apart(findings.chosen)
   claim if result is some(scrubbed) {
     identical(scrubbed.account.findings, findings)
       and scrubbed.leaves_no_secret(findings.outline.places.rules)
@@ -70,7 +71,8 @@ fn write(
       and scrubbed.account.gives_each_its_own_placeholder()
       and scrubbed.changes_only_the_hits(settings)
       and scrubbed.account.rewrites_only_the_hits()
-      and scrubbed.account.has_an_entry_for_each_hit()
+      and scrubbed.account.has_an_entry_for_each_hit(settings)
+      and scrubbed.has_each_hit_on_its_line(settings)
       and scrubbed.has_whole_report(
         report.draft(scrubbed.account.replacements(settings), findings.outline)
       )
@@ -84,15 +86,28 @@ fn write(
   changes = edits_for(hits, names, outline, quoting)
   rewrites = rewriting.rewrite(runs, changes, padding, finder, names)
   written = rewriting.all_changes(changes, rewrites)
-  scrubbed = edits.apply(settings, written.filter(change => change.start <= settings.size))
+  applied = written.filter(change => change.start <= settings.size)
+  scrubbed = edits.apply(settings, applied)
   if not leftovers.has_none(scrubbed, finder, outline.places.rules) { return none }
 
-  entries = rewriting.entries(hits, rewrites, runs, outline)
-  made = Replacements { settings, hits: entries, placeholders: names, changes: written }
+  entries = rewriting.entries(hits, rewrites, runs, outline, settings.size)
+  prove every hit in hits {
+    if hit.start <= settings.size {
+      edits.is_written(scrubbed, settings, applied, hit, names[hit.secret].bytes)
+    }
+  } by {
+    if hit.start <= settings.size {
+      edits.writes_each(settings, applied, hit, names[hit.secret].bytes)
+    }
+  }
+
+  made = Replacements { settings, hits: entries, placeholders: names, changes: written, applied }
   Scrubbed {
     settings: scrubbed,
     report: report.write(made, outline, finder),
-    account: proof_only(Account { findings, hits, names, changes, rewrites, written, entries }),
+    account: proof_only(
+      Account { findings, hits, names, changes, rewrites, written, applied, entries }
+    ),
   }
 }
 
@@ -124,7 +139,9 @@ fn examine(settings: [u8], rules: Rules) -> Findings {
 
   claim if succeeds { identical(result.outline.places.rules, rules) }
   claim if succeeds { result.has_just_the_secrets() and result.has_their_finder() }
-  claim if succeeds { result.replaces_every_secret() }
+  claim if succeeds {
+    result.replaces_every_secret() and edits.are_apart(result.chosen)
+  }
 
   var exposed = List<List<Run>>()
   loop {
@@ -228,7 +245,7 @@ fn cover_with_copies(
   outline: Outline,
   finder: Finder,
 ) -> (List<Hit>, List<Opened>) {
-  claim covers(result.0, identified)
+  claim covers(result.0, identified) and edits.are_apart(result.0)
 
   var copies = find_copies(outline, finder)
   loop {
