@@ -68,7 +68,6 @@ pub fn cover(hits: [Hit]) -> List<Hit> {
   var chosen = List<Hit>(), covered_to = 0, next = 0
   while next < sorted.size {
     invariant covered_to == (chosen.last()?.end else 0)
-    invariant are_apart(chosen) and every part in chosen { part.end <= covered_to }
     invariant every offset: Int {
       if is_hit(sorted[..next], offset) { is_hit(chosen, offset) }
     }
@@ -94,6 +93,8 @@ pub fn cover(hits: [Hit]) -> List<Hit> {
         and longest_at < sorted.size
         and longest == sorted[longest_at]
         and longest.start <= start
+
+      // It's the first of the longest.
       invariant every i in first..longest_at { sorted[i].end < longest.end }
 
       if sorted[next].end > longest.end {
@@ -123,10 +124,6 @@ proof fn sorting_keeps_the_first(part: Hit, hits: [Hit], sorted: [Hit]) {
   require keeps_ties(sorted, hits, (a, b) => a.start < b.start)
   require is_first_on_its_bytes(part, sorted)
   claim is_first_on_its_bytes(part, hits)
-
-  if hits.find_where(hit => hit.start == part.start and hit.end == part.end) is some(first) {
-    prove hits[first] == part
-  }
 }
 
 spec fn end_of(edits: [Edit]) -> Int { edits.last()?.end else 0 }
@@ -179,7 +176,6 @@ pub fn lines_of(text: [u8], edits: [Edit]) -> List<Int> {
   for at, change in edits {
     invariant lines.size == at and counted_to == end_of(edits[..at])
     invariant line == line_after(edited_prefix(text, edits[..at]))
-    invariant every index, each in lines { each == line_after(in_front(text, edits, index)) }
 
     line += text[counted_to..change.start].count(byte => byte == '\n')
     lines.push(line)
@@ -225,13 +221,9 @@ pub proof fn writes_each(text: [u8], edits: [Edit], hit: Hit, new: [u8]) {
       ends_before(edits, other, index)
     }
 
-    prove every other in index + 1..edits.size { edits[index].end <= edits[other].start } by {
-      ends_before(edits, index, other)
-    }
-
-    prove edits.partition_point(change => change.end <= hit.start) == index
-    only_grows(text, edits, index + 1)
+    // The output as far as this edit's text isn't changed by the edits after it.
     prove edited_prefix(text, edits[..index + 1]) == in_front(text, edits, index) + new
+    only_grows(text, edits, index + 1)
   }
 }
 

@@ -45,9 +45,7 @@ pub fn Replacements.entries(self, outline: Outline) -> List<Text> {
 
   lines = edits.lines_of(@settings, @applied)
   var entries = List<Text>()
-  for index, hit in @hits {
-    invariant entries.size == index
-
+  for hit in @hits {
     line = lines[edits.index_at(@applied, hit.start)]
     piece = outline.pieces[hit.piece]
     reason = if piece.is_secret { "identified" } else { "copy" }

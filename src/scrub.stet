@@ -179,7 +179,6 @@ fn identify(outline: Outline) -> (List<List<u8>>, List<Hit>) {
 
   var secrets = Map<List<u8>, Int>(), hits = List<Hit>()
   for index, piece in outline.pieces {
-    invariant are_the_secrets(secrets.keys(), outline.pieces[..index], outline)
     invariant every text, number in secrets {
       0 <= number < secrets.size and secrets.keys()[number] == text
     }
@@ -254,7 +253,6 @@ fn cover_with_copies(
     // The identified hits are in front, so they win over a copy on the same bytes.
     found = identified + rewriting.outside(copies, runs)
     hits = edits.cover(found)
-    proof covers_the_first(hits, found, identified.size)
     uncovered = find_copies_between(rewriting.replaced_spans(hits, runs), outline, finder)
     if uncovered.is_empty() { return (hits, runs) }
     copies += uncovered

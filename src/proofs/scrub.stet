@@ -28,11 +28,6 @@ spec fn is_on_other_bytes(part: Hit, hits: [Hit]) -> Bool {
   every hit in hits { hit.start != part.start or hit.end != part.end }
 }
 
-proof fn covers_the_first(chosen: [Hit], found: [Hit], count: Int) {
-  require 0 <= count <= found.size and covers(chosen, found)
-  claim covers(chosen, found[..count])
-}
-
 spec fn are_different(secrets: [List<u8>]) -> Bool {
   every i, first in secrets {
     every j, second in secrets { (first == second) == (i == j) }
