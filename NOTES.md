@@ -33,7 +33,8 @@
 - If an object has several names, one that's excepted doesn't overrule another that's sensitive.
 - All that's in the `value` of a pair that's named as a password is a secret whatever the list says.
 - An excepted option or bare setting is read as if the list didn't have it. So its value is searched
-  like any other text, and its name isn't a step in the paths there.
+  like any other text, and its name isn't a step in the paths there. But a name with a space or `$`
+  still ends the value before it.
 - A sensitive string is replaced whole. If it holds JSON, each value in that is a secret too, unless it's
   excepted. If it's a connection string, only its password and listed settings are.
 - Copies in keys and comments are replaced, and so is a very short secret inside other words. So a

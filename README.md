@@ -67,14 +67,32 @@ Write one rule on each line. Case is ignored, and a line that starts with `#` is
 | `*token*` | any key that contains `token` |
 | `db.key` | `key` directly inside `db`, at any depth |
 | `$.servers[*].key`, `$.servers[0]` | that path from the top of the file |
+| `!TokenLifetimeMinutes`, `!db.user` | what that rule would, as an exception |
 
 A path goes on into a string, whether it holds JSON, a connection string or base64. A flattened key such
 as `"db.key"` or `"Db:Key"` counts as nested keys.
 
+The line whose match ends deepest in a value's path decides whether it's sensitive, and an exception
+wins a tie. The order of the lines doesn't matter.
+
+| List | Keeps | Replaces |
+|-|-|-|
+| `*password*` and `!PasswordPolicy` | `PasswordPolicy.MinLength` | `PasswordPolicy.DefaultPassword` |
+| `credentials` and `!credentials.user` | `credentials.user` | the rest of `credentials` |
+
+- A sensitive string is still replaced whole, though an excepted value inside it isn't a further secret.
+- No exception keeps a copy of a secret, or what's replaced whatever the list says, such as an address's
+  password.
+- To except a name of several words in free text, write its space, as in `!public key`. A star may not be
+  enough (NOTES.md).
+- A line that was overruled has still matched, so the report doesn't name it.
+- A list of only exceptions is refused, as is a `!` that's followed by nothing or by another. To match a
+  key that begins with `!`, write `.!key`.
+
 ## What's replaced
 
-- Every string and number at or below a key that the list matches, even in JSON that's been
-  commented out or cut short.
+- Every string and number that the list makes sensitive, at or below a key that it matches, even in
+  JSON that's been commented out or cut short.
 - A listed `name=value` or `name: value` in a connection string, a URL's query, a command line or a
   comment.
 - Whatever the list says, the password of an address (`scheme://user:PASSWORD@`, and the forms of
@@ -140,8 +158,8 @@ Checked on every run, by a search that's proved to miss nothing and is given eve
 
 - The finished file is commented JSON, and none of its strings, numbers, keys or comments spells a
   secret, under any mix and depth of backslash and percent escapes. In a string or a key, JSON's own
-  escapes are undone first. A key that's one of the list's names is excepted. If the check fails,
-  other placeholders are tried, or nothing is written.
+  escapes are undone first. A key that's one of the list's sensitive names is let off. If the check
+  fails, other placeholders are tried, or nothing is written.
 - Nor does the text of any run of base64 in those strings, keys and comments.
 - The report doesn't show a secret in any of those ways. It's masked until none is left.
 
@@ -151,6 +169,9 @@ space, or its quotes doubled.
 
 Proved:
 
+- Of the lines that match one name, a rule wins just if it ends deeper than every exception, so their
+  order plays no part. Which lines match, how that's passed down a path, and that no exception keeps a
+  password, are only tested.
 - Outside base64, every byte of an identified secret is replaced. A replacement of just those bytes has
   that secret's placeholder, unless it directly follows another replacement. That a secret isn't
   replaced as part of something longer when it shouldn't be is only tested.
@@ -164,8 +185,10 @@ Proved:
   and any copy that they spell. That the text gets all of its replacements is only tested, besides the
   search above.
 - The report has an entry for each replacement, with its placeholder, unless it would show a secret.
-  They're in order if no run is encoded again. Their order otherwise, the entries for copies in new
-  characters, what masking leaves, and the entries' paths are only tested.
+  In every file, the entries are in the file's order, and each one outside base64 gives the line of the
+  result that has its placeholder. Which run an entry inside base64 is put at, and so its line, is only
+  tested. So are the order within a run, the entries for copies in new characters, what masking
+  leaves, and the entries' paths.
 - The settings and the list that were read are the ones that are scrubbed, and only the result is
   passed on to be written. So nothing is saved if the settings are refused.
 - A named OUT or REPORT isn't written until it's been compared with the list and with a named FILE,
@@ -178,16 +201,16 @@ don't quote the settings, and that the command ends without a panic. These tests
 | In src/ | What it expects |
 |-|-|
 | model.tests | Settings are built from a recipe with secrets, and again with placeholders. Scrubbing the first gives the second, through layers of base64 too. |
-| paths.tests | A list selects just what a plain model of its rules does, and the whole report matches. |
+| paths.tests | A list selects just what a plain model of its rules and exceptions does, in any order, and the whole report matches. |
 | forms.tests | A password in each form of address or setting is replaced from its first byte to its last, as is its copy. |
 | logs.tests | So is one in text that has JSON's escapes, whichever marks were escaped. |
 | apart.tests | An option's or a pair's value is a secret just when `name=value` would be, in comments and strings too. |
 | fragments.tests | A path selects the same value when its JSON is commented out, cut short or in single quotes. |
 | overlaps.tests | Exactly the copies are replaced, when secrets overlap each other and their placeholders. |
-| jumble.tests | Jumbled text keeps its other bytes and its documents, and a separate decoder finds no secret, even in base64. |
+| jumble.tests | Jumbled text keeps its other bytes and its documents, and a separate decoder finds no secret, even in base64. The list's order changes nothing, and no exception keeps a password. |
 | main.tests | The error for damaged settings is the same whatever secrets they hold. |
 
-A 9 MB file with 50,000 secrets takes two or three seconds, and one with sensitive name and value pairs
-is read twice. Memory is about 60 times the file's size, 100 times if it's mostly base64 text, and up to
-400 times the secrets'. Nesting has no limit, but text that's contrived to have thousands of layers of
-escapes or of unclosed brackets can take minutes.
+A 9 MB file with 50,000 secrets takes two or three seconds, and one with sensitive or excepted name and
+value pairs is read twice. Memory is about 60 times the file's size, 100 times if it's mostly base64 text,
+and up to 400 times the secrets'. Nesting has no limit, but text that's contrived to have thousands of
+layers of escapes or of unclosed brackets can take minutes.

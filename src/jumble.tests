@@ -156,9 +156,10 @@ const listed: List<Text> = [
   "token", "*", "a", "*a*", "a token", "token.a", "value", "rest[0]", "*word",
 ]
 
+// One that has a space would end the value before its name, as that rule does.
 test "exceptions alone change nothing in a jumble" (jumbles: FewJumbles, picks: ShortJumble) {
   settings = settings_with("Zq", jumbles.map(each => jumbled(each, fragments)), 0)
-  exceptions = picks.map(pick => "!{jumbled([pick], listed)}")
+  exceptions = picks.map(pick => "!{jumbled([pick], listed)}").filter(line => not line.has(' '))
   expect scrubbed_with(settings, ["other"] + exceptions) == scrubbed_with(settings, ["other"])
 }
 

@@ -93,3 +93,23 @@ logins __SECRET_%d__ 0 > expected
 cmp expected out
 test "$(grep -c '^line 1: .* in base64 at ' report)" = 40000
 if grep -q Zq report; then exit 1; fi
+
+# Prints 20,000 clients. Each has a token, whose format is the argument, and five lifetimes to keep.
+clients() {
+  SECRET=$1 awk 'BEGIN {
+    print "["
+    for (i = 1; i <= 20000; i++) {
+      printf "  {\"token\": \"" ENVIRON["SECRET"] "\", \"tokenTtl\": 30, // token_ttl: 45\n", i
+      print "   \"env\": {\"name\": \"TOKEN_TTL\", \"value\": 60}, \"args\": [\"--token-ttl\", 75],"
+      print "   \"cmd\": \"run --token-ttl 90 --port=3000\"},"
+    }
+    print "]"
+  }'
+}
+
+printf '*token*\n!*ttl\n' > list
+clients 'Zq%dw' > in
+clients __SECRET_%d__ > expected
+"$PROGRAM" in -l list -o out -r report
+cmp expected out
+test "$(tail -n 1 report)" = "20,000 replacements"
