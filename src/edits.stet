@@ -188,6 +188,12 @@ pub fn lines_of(text: [u8], edits: [Edit]) -> List<Int> {
 
 // Returns the index of the edit that replaces the byte at this offset.
 pub fn index_at(edits: [Edit], offset: Int) -> Int {
+  claim result == count_before(edits, offset)
+
+  edits.partition_point(change => change.end <= offset)
+}
+
+pub spec fn count_before(edits: [Edit], offset: Int) -> Int {
   edits.partition_point(change => change.end <= offset)
 }
 
@@ -199,7 +205,7 @@ pub spec fn are_in_order(edits: [Edit]) -> Bool {
 // The edit for just these bytes is the one that `index_at` finds, and the output has its text
 // where `in_front` says.
 pub spec fn is_written(output: [u8], text: [u8], edits: [Edit], hit: Hit, new: [u8]) -> Bool {
-  index = edits.partition_point(change => change.end <= hit.start)
+  index = count_before(edits, hit.start)
   edits.get(index) is some(change)
     and change.start == hit.start
     and change.end == hit.end

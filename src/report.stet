@@ -62,7 +62,7 @@ pub fn Replacements.entries(self, outline: Outline) -> List<Text> {
 // The line is the one of the scrubbed file where the hit's edit was written.
 pub spec fn Replacements.names_line_and_placeholder(self, entry: [u8], index: Int) -> Bool {
   hit = @hits.get(index) else return false
-  in_front = edits.in_front(@settings, @applied, edits.index_at(@applied, hit.start))
+  in_front = edits.in_front(@settings, @applied, edits.count_before(@applied, hit.start))
   line = signed_decimal(edits.line_after(in_front))
   @placeholders.get(hit.secret) is some(placeholder)
     and ("line ".bytes + line + ": ".bytes + placeholder.bytes + " ".bytes).is_prefix_of(entry)
