@@ -150,17 +150,20 @@ wrapped binary data is opened where its first line, its last, or all between the
 
 ## What's proved, and what's tested
 
-The main claims are on `scrub` in src/scrub.stet, in the terms of src/promises.stet, and in
-src/main.stet. They hold for every run that writes a result. They start from the secrets that were
-identified. Which values those are, and where they lie in the file, is only tested.
+**Finding the secrets is only tested,** and so is telling where each begins and ends. All that follows is
+about the secrets that were identified. If one is missed, or its end is misjudged, no check notices, and
+it or its copies may stay. REVIEWS.md has examples.
 
-Checked on every run, by a search that's proved to miss nothing and is given every secret:
+The main claims are on `scrub` in src/scrub.stet, in the terms of src/promises.stet, and in
+src/main.stet. They hold whenever a result is written.
+
+Checked every time, by a search that's proved to be given every identified secret and to miss no copy:
 
 - The finished file is commented JSON, and none of its strings, numbers, keys or comments spells a
   secret, under any mix and depth of backslash and percent escapes. In a string or a key, JSON's own
-  escapes are undone first. A key that's one of the list's sensitive names is let off. If the check
-  fails, other placeholders are tried, or nothing is written.
-- Nor does the text of any run of base64 in those strings, keys and comments.
+  escapes are undone first. A key is let off if it's a name that a rule has, even as one step of a
+  path. If a secret is found, other placeholders are tried, or nothing is written.
+- Nor is there a secret in any base64 that's opened there. Base64 of binary data isn't searched.
 - The report doesn't show a secret in any of those ways. It's masked until none is left.
 
 That search relies on the JSON reader, on the code that undoes one layer of escapes, and on the code
@@ -169,12 +172,13 @@ space, or its quotes doubled.
 
 Proved:
 
-- Of the lines that match one name, a rule wins just if it ends deeper than every exception, so their
-  order plays no part. Which lines match, how that's passed down a path, and that no exception keeps a
-  password, are only tested.
-- Outside base64, every byte of an identified secret is replaced. A replacement of just those bytes has
-  that secret's placeholder, unless it directly follows another replacement. That a secret isn't
-  replaced as part of something longer when it shouldn't be is only tested.
+- Given the lines that match one name, and how deep each ends, a rule wins only by ending deeper than
+  every exception, and then always does. The rest is only tested: which lines match and how deep, what
+  that means for the values below the name or in free text, that the list's order never changes the
+  scrubbed settings, and that no exception keeps a password.
+- Outside base64, every byte of an identified secret is replaced. It gets its own placeholder, unless
+  it's replaced as part of something longer or directly follows another replacement. That this only
+  happens when it should is only tested.
 - Two replacements have the same placeholder exactly when they're for the same secret, inside base64 or
   outside. Telling which secret a copy spells is only tested.
 - The result is the given file with a placeholder in place of each replacement, any quotes that are
@@ -184,16 +188,16 @@ Proved:
 - A run's new characters are the base64 of its text with no changes but those, apart from their padding
   and any copy that they spell. That the text gets all of its replacements is only tested, besides the
   search above.
-- The report has an entry for each replacement, with its placeholder, unless it would show a secret.
-  In every file, the entries are in the file's order, and each one outside base64 gives the line of the
-  result that has its placeholder. Which run an entry inside base64 is put at, and so its line, is only
-  tested. So are the order within a run, the entries for copies in new characters, what masking
-  leaves, and the entries' paths.
+- A report that needs no masking has an entry for each replacement, with its placeholder, in the file's
+  order. Outside base64, each entry gives the line of the result that has its placeholder, where a lone
+  CR doesn't end a line. If anything has to be masked, what's left of the whole report is only tested.
+  So are the entries' paths and, inside base64, their lines, their order and the entries for copies in
+  new characters.
 - The settings and the list that were read are the ones that are scrubbed, and only the result is
   passed on to be written. So nothing is saved if the settings are refused.
 - A named OUT or REPORT isn't written until it's been compared with the list and with a named FILE,
-  and found to be neither. The comparison itself, and redirected standard input, are only tested.
-  Where the shell sends standard output isn't checked.
+  and found to be neither. The comparison itself, and the check on `< FILE`, are only tested. A file
+  that's piped in isn't protected, and where the shell sends standard output isn't checked.
 
 Also only tested: that valid settings aren't refused, that nested documents stay valid, that errors
 don't quote the settings, and that the command ends without a panic. These tests draw their inputs:
