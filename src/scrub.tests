@@ -517,3 +517,16 @@ test "an option's value isn't taken for a name because it ends in an equals sign
 test "undoing pasted escapes doesn't make a plain quote look escaped" {
   expect scrubbed(`{} // a\/b C:\\"password":zq`) == `{} // a\/b C:\\"password":<1>`
 }
+
+test "a rule with a star doesn't take the words after a value" {
+  settings = [
+    `{`,
+    `  // Set DB_PASSWORD=pw-17 before you start.`,
+    `  "run": "docker run -e API_TOKEN=tk-77 shop",`,
+    `  "start": "export TOKEN=tk-88 && npm start",`,
+    `  "note": "pw-17, tk-77 and tk-88"`,
+    `}`,
+  ].join("\n")
+  expect scrubbed(settings, "*token*\n*password*")
+    == settings.replace("pw-17", "<1>").replace("tk-77", "<2>").replace("tk-88", "<3>")
+}
