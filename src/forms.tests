@@ -303,3 +303,27 @@ test "a listed name is found whatever joins its words" (
   separator = each(" ", ", ", "&", ";")
   expect_replaced("Zq", name, secret => "password={secret}{separator}{name}={secret}")
 }
+
+// What may stand beside a setting, in a command, a sentence or a connection string.
+const neighbors: List<Text> = [
+  " ", " ", "run", "-e", "vault", "token", "Shared Access", "&&", ";", ",", "\n", "?", ";b=2",
+  "&b=2", "pg://db:port", "p@ss",
+]
+
+fn beside(picks: [u8]) -> Text {
+  picks.map(pick => neighbors[Int(pick) % neighbors.size][..]).join("")
+}
+
+fn scrubbed_by(settings: Str, list: Str) -> Text {
+  scrub.scrub(settings, sensitive.parse(list)).settings.utf8_lossy()
+}
+
+test "a value ends where it would if its name's last word were listed" (
+  before: Picks,
+  after: Picks,
+) {
+  star = each("*token*", "*_token", "*api*", "*token*\n*vault*")
+  text = "{beside(before)} API_TOKEN=Zq{beside(after)}"
+  settings = json.encode([text, "Zq"])
+  expect scrubbed_by(settings, star) == scrubbed_by(settings, "api_token")
+}
