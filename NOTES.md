@@ -18,7 +18,8 @@
 6. Opening the runs of base64 in the result or the report, to any depth, never shows a secret.
 7. A run with no secret stays as I wrote it, and the text of a rewritten one differs only by its
    replacements.
-8. A list with no exceptions gives the answers that it gave before there were any.
+8. A list with no exceptions gives the answers that it gave before there were any, unless the owner
+   has since had one fixed.
 9. The order of the list's lines never changes the scrubbed settings.
 10. No exception keeps what's a secret whatever the list says, or a copy of a secret.
 
@@ -68,7 +69,8 @@
   query, a name's space may be `%20`, but not `+`.
 - An unquoted `name=value` ends at `&` or `#` in a query, at `;` where settings are separated by
   semicolons, and at a space among other words or before a command's options. If it starts a line, it
-  runs to the next `name=`.
+  runs to the next `name=`. If a line matches the name's last word, even by a star, the words in front
+  are other words, unless a rule with a space matches them all.
 - An option's value is the whole of its next word, and one in quotes may begin with `-`. A backslash
   that continues the line isn't a value, and nor is the start of a secret setting with a space in it.
 - An item that's been commented out just after an option is a secret, and so is the live one. An option

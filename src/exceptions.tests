@@ -155,6 +155,7 @@ test "an exception keeps a member of a sensitive block that's commented out" {
 test "every line that matched a name in free text has matched, whichever decided" {
   expect unmatched(`"run token_ttl=30"`, "*token*\n!token_ttl\n*ttl\n!other") == [4]
   expect unmatched(`"run db.token=zq"`, "*token*\n!db").is_empty()
+  expect unmatched(`"Server=db;Access Token=zq"`, "*token*\n*access*").is_empty()
   expect unmatched(`"sort key: name"`, "key\n!sort key").is_empty()
   expect unmatched(`"a=1\nb: 2\nc:\nd:4\ne: true"`, "x\n!a\n!b\n!c\n!d\n!e") == [1, 5, 6]
   expect unmatched(`{"a": "[70, 81"}`, "x\n!a[1]") == [1]

@@ -73,12 +73,17 @@ fn Listing.long_name(self, text: [u8], end: Int, floor: Int, is_exception: Bool)
       run_start(text, first, start - 1, byte => byte != ' ')
     }
 
-    is_listed = @matches(text[start..end])
-      .any(each => each.is_exception == is_exception and @places.rules.has_space(each.line))
-    if is_listed { return Span { start, end } }
+    if @has_spaced_line(text[start..end], is_exception) { return Span { start, end } }
   }
 
   none
+}
+
+// Returns whether a rule, or else an exception, that has a space matches the name.
+pub fn Listing.has_spaced_line(self, written: [u8], is_exception: Bool) -> Bool {
+  @places.rules.most_spaces() > 0
+    and @matches(written)
+      .any(each => each.is_exception == is_exception and @places.rules.has_space(each.line))
 }
 
 // A name may be escaped, or be an option with dashes in front.

@@ -310,7 +310,7 @@ fn field_pieces(
     phrase_floor = if at > kept.end { kept.end } else { kept.start }
     var found = fields_at(holder, at, floor, phrase_floor, nesting, all_places)
     if found is [field] {
-      all_places.note_exceptions(field.matches)
+      all_places.note_matches(field.matches)
       if field.kind is :excepted {
         kept = field.value
         found.clear()

@@ -115,7 +115,7 @@ pub fn Places.select(edit self, place: Int, outer: Int, label: Label) {
   @places[place].verdict =
     label.verdict(@places[place].progress.matches).below(@places[place].verdict)
   @matched_apart.extend(@matches(outer, label.name).map(each => each.line))
-  @note_exceptions(label.matches)
+  @note_matches(label.matches)
 }
 
 pub fn Places.is_sensitive(self, place: Int) -> Bool { @places[place].verdict.is_secret() }
@@ -125,12 +125,10 @@ pub fn Places.matches(self, outer: Int, name: [u8]) -> List<Match> {
   @rules.enter(@places[outer].progress, name).matches
 }
 
-// A name that an exception has a say in may get no place, or one for just one way to read it. But
-// the lines that were overruled have matched too.
-pub fn Places.note_exceptions(edit self, matches: [Match]) {
-  if matches.any(each => each.is_exception) {
-    @matched_apart.extend(matches.map(each => each.line))
-  }
+// A name in free text may get no place, or one for just one way to read it. But the lines that
+// matched it in any way have matched too.
+pub fn Places.note_matches(edit self, matches: [Match]) {
+  for each in matches { @matched_apart.add(each.line) }
 }
 
 // Returns the pair's name, if a member below `outer` is its value.
