@@ -251,3 +251,24 @@ test "an excepted item in damaged JSON has matched, and hides no password" {
 test "an excepted name that has a space ends the value before it, as a listed one does" {
   expect text_with("!token life", "password=z q token life=30") == "password=<1> token life=30"
 }
+
+test "an exception that matches a command's word doesn't keep the token after it" {
+  settings = [
+    `{`,
+    `  // Set DB_PASSWORD=pw-17 before you start.`,
+    `  "run": "docker run -e API_TOKEN=tk-77 shop",`,
+    `  "start": "export TOKEN=tk-88 && npm start",`,
+    `  "both": "export API_TOKEN=tk-99; export A=b; npm start",`,
+    `  "ado": "Host=db;Access Token=blue moon;Port=1",`,
+    `  "TokenExpiry": 30,`,
+    `  "note": "pw-17, tk-77, tk-88, tk-99 and blue moon"`,
+    `}`,
+  ].join("\n")
+  expect scrubbed(settings, "*token*\n*password*\n!*exp*\n")
+    == settings
+      .replace("pw-17", "<1>")
+      .replace("tk-77", "<2>")
+      .replace("tk-88", "<3>")
+      .replace("tk-99", "<4>")
+      .replace("blue moon", "<5>")
+}
