@@ -272,3 +272,26 @@ test "an exception that matches a command's word doesn't keep the token after it
       .replace("tk-99", "<4>")
       .replace("blue moon", "<5>")
 }
+
+table Setting | before: Str | mark: Str | after: Str {
+  alone       | ""          | "="       | ""
+  words       | "run "      | "="       | " now"
+  first       | ""          | "="       | "; export A=b"
+  semicolons  | "Host=db;"  | "="       | ";Port=1"
+  quoted      | "Host=db; " | "='"      | "'"
+  query       | "h?"        | "="       | "&b=2"
+  header      | ""          | ": "      | ""
+  member      | "\{a: 1, "  | ": '"     | "'}"
+}
+
+test "an exception that needs the words in front overrules the last word just if it has a space" {
+  setting = each(Setting.all)
+  longer_rule = each("", "csrf token", "*csrf token*", "csrf*")
+  exception = each("!csrf*", "!*sr*", "!*f*t*", "!csrf token", "!*f t*", "!csrf *")
+  text = "{setting.before}csrf token{setting.mark}zq{setting.after}"
+  expect text_with("{longer_rule}\n{exception}", text)
+    == if exception.has(' ') { text } else { text.replace("zq", "<1>") }
+
+  pair = `{"name": "csrf token", "value": "zq"}`
+  expect scrubbed(pair, "*token*\n{longer_rule}\n{exception}") == pair
+}
