@@ -1,12 +1,7 @@
 # Notes
 
 ## Open questions
-- **May an exception with a star match the words in front of a setting?** A rule does, to be safe, and
-  the ticket says that an exception matches wherever that rule would. But then `!*ttl*` would leave the
-  token in `run --no-ttl --token=X`. So if a line matches the last word, an exception that needs the
-  words in front only overrules it if the exception has a space, or the words are plainly one name:
-  between semicolons, or as a pair's name. The price is that `key` with `!public*` still replaces a lone
-  `public key=X`, which takes `!public key`.
+None.
 
 ## Rules that must always hold
 1. No secret that was identified is left in a value, however deeply it's escaped.

@@ -83,8 +83,9 @@ wins a tie. The order of the lines doesn't matter.
 - A sensitive string is still replaced whole, though an excepted value inside it isn't a further secret.
 - No exception keeps a copy of a secret, or what's replaced whatever the list says, such as an address's
   password.
-- To except a name of several words in free text, write its space, as in `!public key`. A star may not be
-  enough (NOTES.md).
+- If a line matches a setting's last word, an exception that needs the words in front overrules it only
+  if the exception has a space, or the words are a pair's name. So with `key`, it takes `!public key`, and
+  not `!public*`, to keep `public key=X`.
 - A line that was overruled has still matched, so the report doesn't name it.
 - A list of only exceptions is refused, as is a `!` that's followed by nothing or by another. To match a
   key that begins with `!`, write `.!key`.

@@ -28,7 +28,7 @@ fn long_name(text: [u8], word: Span, floor: Int, listing: Listing) -> Listed? {
   longer = listing.long_names(text, word.end, floor)
   if longer.is_empty() { return none }
 
-  listed = try listing.judge(text, [word] + longer)
+  listed = try listing.judge_among_words(text, [word] + longer)
   is_paired = listing.label_for(text[word.start..word.end]) is not none
   if is_paired { Listed { ..listed, span: word } } else { listed }
 }
