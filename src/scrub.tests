@@ -530,3 +530,25 @@ test "a rule with a star doesn't take the words after a value" {
   expect scrubbed(settings, "*token*\n*password*")
     == settings.replace("pw-17", "<1>").replace("tk-77", "<2>").replace("tk-88", "<3>")
 }
+
+test "a YAML block is replaced, and its mark stays" {
+  settings = [
+    `{`,
+    `  "values": "tls:\n  private_key: |\n    -----BEGIN KEY-----\n    MIIE-17\n\n    -----END KEY-----\n  port: 443\nusers:\n- token: >-\n    tk-77\n  id: ann\nbanner: |\n  hello\n",`,
+    `  "empty": "token: |\nport: 80\n",`,
+    `  "pipe": "cat a | wc >- b",`,
+    `  "pem": "-----BEGIN KEY-----\nMIIE-17\n\n-----END KEY-----\n",`,
+    `  "header": "Bearer tk-77"`,
+    `}`,
+  ]
+  expected = [
+    `{`,
+    `  "values": "tls:\n  private_key: |\n    <1>\n  port: 443\nusers:\n- token: >-\n    <2>\n  id: ann\nbanner: |\n  hello\n",`,
+    `  "empty": "token: |\nport: 80\n",`,
+    `  "pipe": "cat a | wc >- b",`,
+    `  "pem": "<3>\n",`,
+    `  "header": "Bearer <2>"`,
+    `}`,
+  ]
+  expect scrubbed(settings.join("\n"), "private_key\ntoken\n") == expected.join("\n")
+}
