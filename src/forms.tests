@@ -306,7 +306,7 @@ test "a listed name is found whatever joins its words" (
 
 // What may stand beside a setting, in a command, a sentence or a connection string.
 const neighbors: List<Text> = [
-  " ", " ", "run", "-e", "vault", "token", "Shared Access", "&&", ";", ",", "\n", "?", ";b=2",
+  " ", " ", "run", "-e ", "vault", "token", "Shared Access", "&&", ";", ",", "\n", "?", ";b=2",
   "&b=2", "pg://db:port", "p@ss",
 ]
 
