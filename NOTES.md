@@ -82,6 +82,9 @@ None.
 - In a comment or other free text, `"name": value` is read as a member, and a listed `name: value` runs
   to the end of its line. Paths follow its brackets, from one comment to the next if nothing's between
   them. In a list, a string or a number that stands alone between commas or line ends is an item.
+- For a YAML block, a name starts at its first word or its quote, even if the list only matches its end,
+  as `token` does in `Access Token`. Columns count from the start of the line, or of the string or the
+  comment if that's later, and a tab is one.
 - A bare value that's a secret, inside a secret, inside a secret, isn't searched for further secrets.
 - An ordinary word may be a run. `cloudsql` is `rZ.vʥ`, so it's encoded again if `Z` is a secret.
 - A run's size counts its padding, but not its escapes or line ends. Padding that's cut short isn't part

@@ -96,6 +96,10 @@ wins a tie. The order of the lines doesn't matter.
   JSON that's been commented out or cut short.
 - A listed `name=value` or `name: value` in a connection string, a URL's query, a command line or a
   comment.
+- The YAML block below a listed `name: |` or `name: >`, whose mark may have any `+`, `-` or digit, and
+  stays. The block is the following lines that are blank or indented past the name's start, in the same
+  string, comment or run of base64. From its first nonblank character to its last, it's replaced like a
+  sensitive string. Its text without the first line's indentation on each line is a secret too.
 - Whatever the list says, the password of an address (`scheme://user:PASSWORD@`, and the forms of
   Oracle's JDBC and Go's MySQL drivers), any `name=value` whose name ends in `password`, and `pwd=`
   unless it's a shell's folder.
@@ -115,6 +119,10 @@ free text has no quotes, or one in a URL has an unescaped `/`, its end has to be
 wrong guess can leave part of it, or its copies, so look over the result before you share it. For one,
 only final brackets are left out of a bare value. In `Db{user=ann, password=X} failed` the secret is
 `X} failed`, and in `Db{password=X}.` it's `X}.`, so a copy of `X` stays.
+
+**Other values on the lines below their name stay.** That goes for YAML's plain values, lists and
+mappings, for a block whose mark has a comment or a tag beside it, and for a block that's commented out
+with `//` on each line. Only JSON's values are followed there.
 
 ## Base64
 

@@ -19,9 +19,20 @@ pub fn around(runs: [Opened], offset: Int) -> read Opened? {
 
 // Returns the runs in the pieces from `first` on.
 pub fn runs_from(outline: Outline, first: Int) -> List<Run> {
-  outline.pieces[max(first, pieces.file + 1)..].flat_map(piece => {
+  latest = outline.pieces[max(first, pieces.file + 1)..]
+  var found = latest.flat_map(piece => {
     if piece.is_outermost() and not piece.is_number { base64.runs_in(piece.view) } else { [] }
   })
+
+  // A block's lines only make one run once their indentation is gone.
+  unindented = latest.flat_map(piece => {
+    if piece.escaping is :indented(_) { base64.runs_in(piece.view) } else { [] }
+  })
+
+  if unindented.is_empty() { return found }
+
+  known = Set.of(found.map(run => run.span))
+  found + unindented.filter(run => not known.has(run.span))
 }
 
 // Adds a piece for each run's text, which is still to be read. Only the pieces from `first` on

@@ -2,15 +2,17 @@
 // found at any depth can be replaced in the file itself, and nothing has to be encoded again.
 import scan
 import sha256
+import ./runs { spaces }
 
 pub type Escaping =
   | verbatim
-  | backslash     // as in JSON. A backslash before any punctuation is dropped too
-  | percent       // as in a URL
-  | form          // as in a URL's query, where a plus is a space
-  | doubled(u8)   // this closing quote is written twice, as in `Password="a""b"`
-  | pasted(Bool)  // just JSON's escapes of punctuation, and whether a quote's is among them
-  | base64        // only for a run's text, which has offsets of its own and isn't decoded here
+  | backslash      // as in JSON. A backslash before any punctuation is dropped too
+  | percent        // as in a URL
+  | form           // as in a URL's query, where a plus is a space
+  | doubled(u8)    // this closing quote is written twice, as in `Password="a""b"`
+  | pasted(Bool)   // just JSON's escapes of punctuation, and whether a quote's is among them
+  | indented(Int)  // up to this many spaces after each line end, as in a YAML block
+  | base64         // only for a run's text, which has offsets of its own and isn't decoded here
 
 pub data Span { start: Int, end: Int }
 
@@ -205,6 +207,10 @@ fn read_escape(text: [u8], escaping: Escaping) -> Escape? {
     (:pasted(_), '\\') => read_pasted_escape(text)
     (:percent | :form, '%') => read_percent_escape(text)
     (:form, '+') => Escape { code: ' ', size: 1 }
+    (:indented(depth), '\r' | '\n') => Escape {
+      code: text[0],
+      size: text.first_items(depth + 1).skip(1, spaces),
+    }
     (:doubled(quote), first) if first == quote and text.get(1) == quote => Escape {
       code: quote,
       size: 2,
@@ -297,7 +303,7 @@ const longest_doubled_quote = 1024
 // Adds a layer of escaping to a quote, which may have some already.
 pub fn escape_quote(quote: Str, escaping: Escaping) -> Text {
   match escaping {
-    :verbatim | :base64 => quote
+    :verbatim | :indented(_) | :base64 => quote
     :backslash => {
       is_short = quote.size < longest_doubled_quote
       quote

@@ -1,5 +1,6 @@
 // Takes the settings apart into the pieces of text that can hold a secret, and says which are one.
 import ./base64 { Run }
+import ./blocks
 import ./brackets { Brackets }
 import ./encoded { Opened }
 import ./escapes { Escaping, Span, View }
@@ -37,12 +38,14 @@ pub data Piece {
   role: Role = :value,
   lead: Lead = :nothing,
   brackets: Frozen<Brackets>? = none,  // those around it, if it's a passage with no quotes
+  indentation: Int = 0,                // of its first line, if it's a YAML block
   is_document: Bool = false,
   is_secret: Bool = false,
   is_number: Bool = false,
 
   // The indexes of the piece that holds this one, and of those inside it, in the file's order.
-  // The text of a run of base64 isn't among its holder's inner pieces, and nor are a login's parts.
+  // The text of a run of base64 isn't among its holder's inner pieces, and nor are a login's parts
+  // or a block without its indentation.
   holder: Int = file,
   inner: Span = Span { start: 0, end: 0 },
 }
@@ -103,6 +106,9 @@ fn read_pieces(settings: [u8], rules: Rules, known: Pairs, exposed: [List<Run>])
 
       index += 1
     }
+
+    blocks.add_unindented(edit found.pieces, first)
+    index = found.pieces.size
 
     var inner = encoded.runs_from(found, first)
     if inner.is_empty() and exposed.get(next_exposed) is some(more) {
@@ -455,9 +461,10 @@ fn add_place(
 fn Piece.field_piece(self, field: Field, place: Int, all_places: Places) -> Piece {
   var piece = @cut_out(field.value, field.escaping, place)
   piece.is_number = field.kind is :number
+  if field.kind is :block(indentation) { piece.indentation = indentation }
   piece.is_secret = not piece.view.bytes.is_empty() and match field.kind {
     :password => true
-    :setting | :member | :number => all_places.is_sensitive(place)
+    :setting | :member | :number | :block(_) => all_places.is_sensitive(place)
     :container | :key | :excepted => false
   }
 

@@ -13,6 +13,8 @@ pub fn is_phrase_byte(byte: u8) -> Bool { is_word_byte(byte) or byte is ' ' | '$
 
 pub fn first_line(text: [u8]) -> [u8] { text[..text.find_in_or_end(line_breaks)] }
 
+pub fn is_line_end(text: [u8]) -> Bool { text is [] | ['\r' | '\n', ..] }
+
 // Returns the size of the line end that the text begins with, if any.
 pub fn line_end_size(text: [u8]) -> Int {
   match text {
