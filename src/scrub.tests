@@ -552,3 +552,23 @@ test "a YAML block is replaced, and its mark stays" {
   ]
   expect scrubbed(settings.join("\n"), "private_key\ntoken\n") == expected.join("\n")
 }
+
+test "JSON after a sensitive name is replaced whole, and its values are followed" {
+  settings = [
+    `{`,
+    `  "env": ["CREDENTIALS={\"db\":{\"pass\":\"pw-17\"},\"api\":\"tk-77\"}", "REGION=eu"],`,
+    `  "toml": "tokens = [\n  \"tk-81\",\n  \"tk-82\"\n]\nport = 1\n",`,
+    `  "odbc": "Driver={X};Pwd={a;b-9};Port=1",`,
+    `  "note": "pw-17 tk-77 tk-82 a[0]"`,
+    `}`,
+  ]
+  expected = [
+    `{`,
+    `  "env": ["CREDENTIALS=<1>", "REGION=eu"],`,
+    `  "toml": "tokens = <2>\nport = 1\n",`,
+    `  "odbc": "Driver={X};Pwd={<3>};Port=1",`,
+    `  "note": "<4> <5> <6> a[0]"`,
+    `}`,
+  ]
+  expect scrubbed(settings.join("\n"), "credentials\ntokens\n") == expected.join("\n")
+}
