@@ -66,6 +66,8 @@ None.
   semicolons, and at a space among other words or before a command's options. If it starts a line, it
   runs to the next `name=`. If a line matches the name's last word, even by a star, the words in front
   are other words, unless a rule with a space matches them all.
+- JSON after an option is read as it is after `name=`. It ends at its last bracket if what follows could
+  follow a closing quote. Otherwise, as in `password=[7]x`, it's just the start of a bare value.
 - An option's value is the whole of its next word, and one in quotes may begin with `-`. A backslash
   that continues the line isn't a value, and nor is the start of a secret setting with a space in it.
 - An item that's been commented out just after an option is a secret, and so is the live one. An option

@@ -103,6 +103,8 @@ wins a tie. The order of the lines doesn't matter.
 - Whatever the list says, the password of an address (`scheme://user:PASSWORD@`, and the forms of
   Oracle's JDBC and Go's MySQL drivers), any `name=value` whose name ends in `password`, and `pwd=`
   unless it's a shell's folder.
+- A JSON object or list after such a `name=`, whole, even over several lines. Each value in it is a secret
+  too. One that's empty stays, and other values in braces are read as ODBC's, as in `Pwd={a;b}`.
 - The user of an `http` or `https` address that has no password, or an empty one, as in
   `https://TOKEN@github.com`.
 - The word or the list's item after `-name` or `--name`, if `name=value` would be replaced there. One
@@ -122,7 +124,8 @@ only final brackets are left out of a bare value. In `Db{user=ann, password=X} f
 
 **Other values on the lines below their name stay.** That goes for YAML's plain values, lists and
 mappings, for a block whose mark has a comment or a tag beside it, and for a block that's commented out
-with `//` on each line. Only JSON's values are followed there.
+with `//` on each line. After `name=`, it goes for a value that starts on a later line, and for the
+later lines of a list that isn't valid JSON, such as TOML's with single quotes.
 
 ## Base64
 

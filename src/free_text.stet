@@ -9,6 +9,7 @@ import ./members
 import ./options
 import ./passages
 import ./runs { spaces }
+import ./structured
 
 // Returns the fields that the byte at `at` marks, in order. Nothing before `floor` is taken.
 // `is_sensitive` says whether every member here is a secret.
@@ -35,16 +36,23 @@ pub fn fields_at(
   if field is some(one) { [one] } else { [] }
 }
 
-// Returns the field without the marks after it, if it's a bare value in brackets.
+// Returns the field without the marks after it, if it's a bare value in brackets. What's left may
+// be no secret.
 pub fn trimmed(text: [u8], field: Field, around: Brackets) -> Field {
   is_bare = field.name is :written(_)
     and field.escaping is :verbatim | :form
     and field.kind is :password | :setting | :member
   if not is_bare { return field }
 
-  value = around.trim(text, field.value)
-  is_literal = field.kind is :member and members.is_literal(text[value.start..value.end])
-  Field { ..field, value, kind: if is_literal { :container } else { field.kind } }
+  value = if is_json(text, field) { field.value } else { around.trim(text, field.value) }
+  written = text[value.start..value.end]
+  is_nothing =
+    (field.kind is :member and members.is_literal(written)) or structured.is_empty(written)
+  Field { ..field, value, kind: if is_nothing { :container } else { field.kind } }
+}
+
+fn is_json(text: [u8], field: Field) -> Bool {
+  structured.is_whole(text[field.value.start..field.value.end])
 }
 
 // An address ends before a secret or quoted setting that has the at sign in its value, as in
@@ -73,7 +81,7 @@ fn option_at(text: [u8], at: Int, floor: Int, listing: Listing) -> Field? {
   end = option.value.end
   is_quoted = option.escaping is not :verbatim
   after = text.skip(if is_quoted { end + 1 } else { end }, spaces)
-  first = if is_quoted { after } else { at }
+  first = if is_quoted or is_json(text, option) { after } else { at }
   for mark in first..min(after + 1, text.size) {
     found = match text[mark] {
       '=' if mark + 1 != end => assignments.assignment_at(text, mark, at, listing)

@@ -3,6 +3,7 @@
 import ./escapes
 import ./members
 import ./pieces { Piece }
+import ./structured
 
 // Returns the holder without its escapes, if it has any. `found` is what was read with them left
 // in.
@@ -36,7 +37,11 @@ fn has_own_escapes(piece: Piece) -> Bool {
   match piece.escaping {
     :backslash => true
     :doubled(quote) => not piece.is_secret or text.lower_ascii().contains("\\u00{quote.hex(2)}")
-    :verbatim => not piece.is_secret and members.valid_size(text) == text.size
+    :verbatim => if piece.is_secret {
+      structured.is_whole(text)
+    } else {
+      members.valid_size(text) == text.size
+    }
     else => false
   }
 }

@@ -37,7 +37,7 @@ fn read_with(text: [u8], at: Int, quote: u8, escaping: Escaping) -> Quoted? {
 }
 
 // Less may follow a brace, which is likelier to be part of a bare password.
-fn is_delimited(after: [u8], quote: u8) -> Bool {
+pub fn is_delimited(after: [u8], quote: u8) -> Bool {
   rest = if quote == '}' { after } else { after.trim_start_chars(sentence_ends) }
   next = rest.first() else return true
   rest.starts_with("/>")

@@ -1,0 +1,35 @@
+// Reads a JSON object or list that's the value of a setting, as in `CREDENTIALS={"pass": "X"}`.
+import ./escapes { Span }
+import ./fields { Field, Kind }
+import ./members
+import ./quotes
+import ./runs { blanks }
+
+// Returns the size of the object or the list that the text begins with.
+pub fn size_of(text: [u8]) -> Int? {
+  if text is ['{' | '[', ..] { members.valid_size(text) } else { none }
+}
+
+pub fn is_whole(text: [u8]) -> Bool { size_of(text) == text.size }
+
+pub fn is_empty(text: [u8]) -> Bool {
+  text is ['{', .., '}'] | ['[', .., ']'] and text.skip(1, blanks) == text.size - 1
+}
+
+// Returns the one at `start`, unless it's empty or is only the start of a longer value.
+pub fn value_at(text: [u8], start: Int, name: Span, kind: Kind, is_query: Bool) -> Field? {
+  end = start + try size_of(text[start..])
+  (written, after) = (text[start..end], text[end..])
+  is_delimited = quotes.is_delimited(after, '"')
+    or after.starts_with(`\`)
+    or (is_query and after.starts_with("#"))
+  if is_empty(written) or not is_delimited { return none }
+
+  is_encoded = is_query and is_whole(escapes.unescape(written, :form))
+  Field {
+    name: :written(name),
+    value: Span { start, end },
+    escaping: if is_encoded { :form } else { :verbatim },
+    kind,
+  }
+}
