@@ -572,3 +572,15 @@ test "JSON after a sensitive name is replaced whole, and its values are followed
   ]
   expect scrubbed(settings.join("\n"), "credentials\ntokens\n") == expected.join("\n")
 }
+
+test "an escaped quote doesn't hide a later secret in quotes" {
+  settings = [
+    `{`,
+    `  "cmd": "app --opt={\\\"a\\\":1} --password \"pw-17\" --x",`,
+    `  "script": "echo \\\"Starting\\\"\nexport PASSWORD=\"pw-23\"\nrun --token \"tk-77\"\n",`,
+    `  "note": "pw-17 pw-23 tk-77"`,
+    `}`,
+  ].join("\n")
+  expect scrubbed(settings, "token")
+    == settings.replace("pw-17", "<1>").replace("pw-23", "<2>").replace("tk-77", "<3>")
+}
