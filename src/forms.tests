@@ -327,3 +327,55 @@ test "a value ends where it would if its name's last word were listed" (
   settings = json.encode([text, "Zq"])
   expect scrubbed_by(settings, star) == scrubbed_by(settings, "api_token")
 }
+
+// Each has escaped quotes that are outside any plain ones. X stands for a secret of its own.
+table Escaped | text: Str {
+  word        | `echo \"Starting\"`
+  object      | `app --opt={\"a\":1}`
+  lone        | `a 5\" disk`
+  twice       | `{\\\"a\\\": [1]}`
+  after_quote | `echo x"y" \"a\"`
+  member      | `{\"token\": \"X\"}`
+  setting     | `run token=\"X\" -v`
+  bare        | `\"a\" token=X -v`
+  bare_member | `{\"a\": 1, \"token\": X}`
+}
+
+// Each has a plain double quote in front of its secret, or inside it.
+table Plain   | before: Str                    | secret: Str | after: Str {
+  option      | `--password "`                 | "Z q"       | `" -v`
+  setting     | `export PASSWORD="`            | "Z q"       | `"`
+  long_name   | `Db:Key = "`                   | "Z q"       | `"`
+  header      | `token: "`                     | "Z q"       | `"`
+  member      | `{"token": "`                  | "Z q"       | `"}`
+  path        | `db: {"key": "`                | "Z q"       | `"}`
+  next_line   | "token:\n  \""                 | "Z q"       | `"`
+  open_list   | "token: [\n  \""               | "Z q"       | `",`
+  item        | `["--token", "`                | "Z q"       | `"]`
+  mixed_items | `['run', '--token', "`         | "Z q"       | `"]`
+  pair        | `{"name": "TOKEN", "value": "` | "Z q"       | `"}`
+  passage     | `sh -c "token=`                | "Z q"       | `"`
+  in_single   | "--password '"                 | `Z "q`      | "'"
+  bare        | "--password "                  | `Z"q`       | " -v"
+  address     | "pg://ann:"                    | `Z"q`       | "@db"
+  mysql       | "ann:"                         | `Z"q`       | "@tcp(db)/app"
+  oracle      | `jdbc:oracle:thin:ann/"`       | "Z q"       | `"@db`
+  json        | "token="                       | `["Z q"]`   | ""
+  block       | "\ntoken: |\n  "               | `Z "q"`     | "\nid: 1"
+}
+
+test "a secret is replaced exactly, whatever escaped quotes come before it" {
+  (earlier, form) = (each(Escaped.all), each(Plain.all))
+  gap = each(" ", "\n", " && x\n")
+  write = "{earlier.text}{gap}{form.before}Y{form.after}"
+  (own, later) =
+    ("__SECRET_1__", if earlier.text.has('X') { "__SECRET_2__" } else { "__SECRET_1__" })
+  expect scrubbed_by(
+    json.encode([write.replace("X", "x.x").replace("Y", form.secret), form.secret]),
+    names,
+  ) == json.encode([write.replace("X", own).replace("Y", later), later])
+}
+
+test "a plain quote that closes an escaped passage isn't part of its last secret" {
+  expect_replaced("Zq", "token", secret => "run -d\"\\\"a\\\" password={secret}\", then stop")
+}
