@@ -338,6 +338,8 @@ table Escaped | text: Str {
   member      | `{\"token\": \"X\"}`
   setting     | `run token=\"X\" -v`
   bare        | `\"a\" token=X -v`
+  connection  | `{\"dsn\":\"Host=db;Password=X\",\"a\":1}`
+  deeper      | `{\"a\":\"[\\\"Host=db;Password=X\\\"]\"}`
   bare_member | `{\"a\": 1, \"token\": X}`
 }
 

@@ -35,6 +35,29 @@ pub fn overescaped_at(text: [u8], at: Int, floor: Int) -> Field? {
   }
 }
 
+// Returns whether the plain quote that ends an escaped passage closes one that's just before it.
+pub fn is_in_quotes(text: [u8], escaped: Span, floor: Int) -> Bool {
+  escaped.start - 1 > floor
+    and text[escaped.start - 1] == '"'
+    and not quotes.is_delimited(text[escaped.start..], '"')
+    and quotes.is_delimited(text[escaped.end + 1..], '"')
+}
+
+// Returns the end of the string that the escaped quote at `at` opens, or of that quote if it's
+// alone.
+pub fn after_escaped_string(text: [u8], at: Int) -> Int {
+  depth = backslashes_before(text, at)
+  for end in at + 1..text.size {
+    if text[end] == '"' and backslashes_before(text, end) == depth { return end + 1 }
+  }
+
+  at + 1
+}
+
+fn backslashes_before(text: [u8], at: Int) -> Int {
+  at - run_start(text, 0, at, byte => byte == '\\')
+}
+
 // %7B%22password%22%3A%22a%22%7D, or an address that's a parameter of another
 pub fn encoded_at(text: [u8], at: Int, floor: Int) -> Field? {
   code = first_code(text[at..])
