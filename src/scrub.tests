@@ -584,3 +584,15 @@ test "an escaped quote doesn't hide a later secret in quotes" {
   expect scrubbed(settings, "token")
     == settings.replace("pw-17", "<1>").replace("pw-23", "<2>").replace("tk-77", "<3>")
 }
+
+test "an address's user may have a domain and a semicolon" {
+  settings = [
+    `{`,
+    `  "share": "smb://CORP;ann:pw-17@files/share",`,
+    `  "sql": "jdbc:sqlserver://db:1433;user=ann@corp.com;password=pw-23",`,
+    `  "plain": "jdbc:sqlserver://db;user=ann@corp.com",`,
+    `  "note": "CORP, ann and pw-17"`,
+    `}`,
+  ].join("\n")
+  expect scrubbed(settings, "token") == settings.replace("pw-17", "<1>").replace("pw-23", "<2>")
+}
