@@ -52,6 +52,15 @@ test "an address's password is replaced exactly" (address: Address, picks: Picks
   })
 }
 
+// These are the marks that a URL's user may have, but for the equals sign.
+test "a URL's password is replaced exactly, whatever its user has" (user: Picks, picks: Picks) {
+  expect_replaced(
+    "Z{drawn(picks, "7z@:#?!$&;,'")}Z",
+    "token",
+    secret => "smb://{drawn(user, "7a;;-._~!$&'()*+,")}:{secret}@files/share",
+  )
+}
+
 table Separator | text: Str {
   semicolon     | ";"
   ampersand     | "&"
