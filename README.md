@@ -122,6 +122,10 @@ wrong guess can leave part of it, or its copies, so look over the result before 
 only final brackets are left out of a bare value. In `Db{user=ann, password=X} failed` the secret is
 `X} failed`, and in `Db{password=X}.` it's `X}.`, so a copy of `X` stays.
 
+**A password that looks like a port and a setting stays,** as in `pg://app:2024;x=y@db`. It can't be told
+from `sqlserver://db:1433;user=ann@corp.com`, which has no secret. For the same reason, an address's user
+may have a semicolon, as in `smb://CORP;ann:X@files`, only if it has no equals sign.
+
 **Other values on the lines below their name stay.** That goes for YAML's plain values, lists and
 mappings, for a block whose mark has a comment or a tag beside it, and for a block that's commented out
 with `//` on each line. After `name=`, it goes for a value that starts on a later line, and for the

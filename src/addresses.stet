@@ -50,7 +50,8 @@ fn url_credentials_size(address: [u8]) -> Int? {
   (user, password) = authority.cut(':')
 
   // These begin with a host: "[::1]/a@b", "db;user=a@b" and "db:1433;user=a@b".
-  if user.starts_with("[") or user.cut('@').0.has(';') { return none }
+  name = user.cut('@').0
+  if name.starts_with("[") or (name.has(';') and name.has('=')) { return none }
   if password is some(found) and starts_with_port(found, ";") and found.cut('@').0.has('=') {
     return none
   }
