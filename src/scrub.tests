@@ -596,3 +596,16 @@ test "an address's user may have a domain and a semicolon" {
   ].join("\n")
   expect scrubbed(settings, "token") == settings.replace("pw-17", "<1>").replace("pw-23", "<2>")
 }
+
+test "a switch isn't a secret" {
+  settings = [
+    `{`,
+    `  "ado": "Host=db;AllowEmptyPassword=true;Encrypt=true",`,
+    `  "net": "Host=db;SavePassword=False;Pooling=False",`,
+    `  "cmd": "run --require-password=false --ask-password true --password true-17",`,
+    `  "log": "Db{user=ann, password=null}",`,
+    `  "doc": "{\"debug\":false,\"on\":true,\"proxy\":null}"`,
+    `}`,
+  ].join("\n")
+  expect scrubbed(settings, "token") == settings.replace("true-17", "<1>")
+}
