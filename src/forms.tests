@@ -390,3 +390,37 @@ test "a secret is replaced exactly, whatever escaped quotes come before it" {
 test "a plain quote that closes an escaped passage isn't part of its last secret" {
   expect_replaced("Zq", "token", secret => "run -d\"\\\"a\\\" password={secret}\", then stop")
 }
+
+table Literal | text: Str {
+  yes         | "true"
+  no          | "false"
+  nothing     | "null"
+}
+
+fn in_any_case(word: Str, capitals: u8) -> Text {
+  List
+    .filled_by(word.size, at => {
+      if (capitals >> at) & 1 == 1 { word[at].upper_ascii() } else { word[at] }
+    })
+    .utf8_lossy()
+}
+
+test "true, false or null is a secret just if it's in quotes or is part of more" (
+  literal: Literal,
+  capitals: u8,
+  name: Name,
+  layout: Layout,
+  form: Form,
+  bracket: Bracket,
+) {
+  (before, after) = each(
+    ("{layout.before}{name.text}=", copy layout.after),
+    ("run --{name.text} ", " -v"),
+    ("a=1 Db{bracket.open}{form.before}", copy bracket.close),
+  )
+  word = in_any_case(literal.text, capitals)
+  settings = json.encode(["{before}{word}{after}", "[{word}]"])
+  expect scrubbed_by(settings, names) == settings
+  expect_replaced("{word}-7", names, secret => "{before}{secret}{after}")
+  expect_replaced(word, names, secret => "{before}'{secret}'{after}")
+}
