@@ -1,7 +1,9 @@
 # Notes
 
 ## Open questions
-None.
+- **Is `"true"` a secret as a list's item after an option, or as a pair's value?** The owner let off
+  only an unquoted `true`, `false` or `null`. These have JSON's quotes, so they're still replaced, with
+  their copies, as in `{"name": "ALLOW_EMPTY_PASSWORD", "value": "true"}`.
 
 ## Rules that must always hold
 1. No secret that was identified is left in a value, however deeply it's escaped.
@@ -19,7 +21,8 @@ None.
 10. No exception keeps what's a secret whatever the list says, or a copy of a secret.
 
 ## Other rules
-- `true`, `false`, `null` and empty strings are never secrets, and the file's own are never replaced.
+- An empty string is never a secret, and nor is an unquoted `true`, `false` or `null`, in any case, that's
+  the whole value of a member, a setting or an option. The file's own are never replaced.
 - A number that is a secret, or has a copy of one in it, becomes a string. `4821` and `"4821"` are the
   same secret.
 - The line whose match ends deepest in a value's path decides whether it's sensitive, and an exception

@@ -116,6 +116,8 @@ wins a tie. The order of the lines doesn't matter.
 - Every copy of those, under any mix and depth of backslash and percent escapes, with `+` for a space,
   or with its quotes doubled any number of times.
 
+An unquoted `true`, `false` or `null`, in any case, isn't a secret after `name=`, `name:` or an option.
+
 Other encodings, such as hex, XML elements and XML entities, aren't opened. Where a password in
 free text has no quotes, or one in a URL has an unescaped `/`, its end has to be guessed (NOTES.md). A
 wrong guess can leave part of it, or its copies, so look over the result before you share it. For one,

@@ -46,8 +46,7 @@ pub fn trimmed(text: [u8], field: Field, around: Brackets) -> Field {
 
   value = if is_json(text, field) { field.value } else { around.trim(text, field.value) }
   written = text[value.start..value.end]
-  is_nothing =
-    (field.kind is :member and members.is_literal(written)) or structured.is_empty(written)
+  is_nothing = members.is_literal(written) or structured.is_empty(written)
   Field { ..field, value, kind: if is_nothing { :container } else { field.kind } }
 }
 
