@@ -609,3 +609,16 @@ test "a switch isn't a secret" {
   ].join("\n")
   expect scrubbed(settings, "token") == settings.replace("true-17", "<1>")
 }
+
+test "a port that's a variable isn't a password" {
+  settings = [
+    `{`,
+    `  "registry": "https://${HOST}:${PORT}/@scope/pkg",`,
+    `  "post": "curl http://localhost:$PORT/api -d @body.json",`,
+    `  "run": "app http://localhost:$API_PORT/api --password p@ss-17",`,
+    `  "db": "postgres://app:$ecret/9@db/shop"`,
+    `}`,
+  ].join("\n")
+  expect scrubbed(settings, "token")
+    == settings.replace("p@ss-17", "<1>").replace("$ecret/9", "<2>")
+}
