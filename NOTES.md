@@ -59,6 +59,8 @@
   `name=value` after its host, and at a secret setting.
 - A valid URL is read as one, even if its password was meant to have a slash. So `pg://ann:123/x@db`
   keeps all of `123/x`, and `pg://ann:a@b/c@db` keeps `b/c`.
+- Where a port would be, `${NAME}` or `$NAME` is read as a number is, if NAME has only capitals, digits and
+  underscores. So `pg://ann:$A1/x@db` keeps `$A1/x` too.
 - A password with a space in an address of Go's MySQL driver isn't found.
 - A name may be written as `-Dname` or `Db:Key`. `PWD` or `pwd` is a shell's folder if its value looks
   like a path or a variable, outside a query or a list with semicolons.

@@ -9,6 +9,7 @@ const path_starts = ascii_set("/\" \t\r\n")
 pub const setting_separators = ascii_set(";&,|? ")
 const quotes = ascii_set("\"'")
 const digits = ascii_set("0123456789")
+const variable_bytes = ascii_set_where(c => c is 'A'..='Z' | '0'..='9' | '_')
 const oracle_drivers = [":thin:", ":oci:", ":oci8:"]
 const mysql_networks = ["tcp", "tcp4", "tcp6", "unix", "cloudsql", ""]
 
@@ -106,8 +107,20 @@ fn before_setting(address: [u8], host: Int) -> [u8] {
 }
 
 fn starts_with_port(text: [u8], followers: Str) -> Bool {
-  size = text.skip(0, digits)
-  size > 0 and (size == text.size or followers.bytes.has(text[size]))
+  size = port_size(text) else return false
+  size == text.size or followers.bytes.has(text[size])
+}
+
+// 8080, $PORT or ${PORT}
+fn port_size(text: [u8]) -> Int? {
+  (opener, inside, closer) = match text {
+    ['$', '{', ..] => (2, variable_bytes, "}")
+    ['$', ..] => (1, variable_bytes, "")
+    else => (0, digits, "")
+  }
+
+  end = text.skip(opener, inside)
+  if end > opener and text[end..].starts_with(closer) { end + closer.size } else { none }
 }
 
 // jdbc:oracle:thin:user/password@host, where the password may be in quotes
