@@ -622,3 +622,13 @@ test "a port that's a variable isn't a password" {
   expect scrubbed(settings, "token")
     == settings.replace("p@ss-17", "<1>").replace("$ecret/9", "<2>")
 }
+
+test "an option in a query loses its value" {
+  mark = each("%20", "%3D")
+  settings =
+    `{"job": "https://h/?c=deploy%20--tokenMARKtk-81%20--fast&v=2", "note": "was tk-81"}`.replace(
+      "MARK",
+      mark,
+    )
+  expect scrubbed(settings, "token") == settings.replace("tk-81", "<1>")
+}
