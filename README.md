@@ -109,6 +109,7 @@ wins a tie. The order of the lines doesn't matter.
   `https://TOKEN@github.com`.
 - The word or the list's item after `-name` or `--name`, if `name=value` would be replaced there. One
   that begins with `-` is another option. An ordinary word after a flag that has no value is lost.
+  The command may be percent-encoded, as in `?c=deploy%20--token%20X` or `?c=deploy+--token+X`.
 - The `value` of an object whose `name` or `key` is a string, if `name=value` would be replaced there,
   as in `{"name": "DB_PASSWORD", "value": "X"}`. The three words may be in any case and order.
 - Any of those in text that still has JSON's escapes of punctuation, such as `\/`, `\u0026` and

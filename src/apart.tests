@@ -187,7 +187,7 @@ test "an option in a query's parameter is read as it is in the command itself" (
   command: Command,
   encoders: Encoders,
 ) {
-  after = each("", " --level=2")
+  after = each("", " -v /level=2")
   is_replaced = is_secret(name, value) and not value.text.starts_with("-")
   _ = expect_scrubbed(value.text, is_replaced, secret => {
     var text = "{command.before}--{name.text} {secret}{command.after}{after}"

@@ -29,7 +29,8 @@ pub fn fields_at(
     ' ' | '\t' => option_at(text, at, floor, listing)
     '"' | '\'' => passages.quoted_at(text, at)
     '\\' => overescaped_at(text, at, floor, listing)
-    '%' => passages.encoded_at(text, at, floor)
+    '%' => passages.command_at(text, at, floor, listing) else passages.encoded_at(text, at, floor)
+    '+' => passages.command_at(text, at, floor, listing)
     else => none
   }
 

@@ -27,6 +27,15 @@ pub fn value_at(text: [u8], at: Int, floor: Int, listing: Listing) -> Field? {
   }
 }
 
+// Returns whether the text has several words, and one is an option whose value is a secret.
+pub fn is_sensitive_command(text: [u8], listing: Listing) -> Bool {
+  first_word(text).size < text.size and text.words().any(word => {
+    option_before(word, word.size, 0) is some(option)
+      and assignments.label_in(word, option, "", listing) is some((_, label))
+      and label.verdict([]).is_secret()
+  })
+}
+
 // A list's item that's a sensitive or excepted option. `place` is where a setting in it would be,
 // and `label` is its name for most values.
 pub data Flag { text: List<u8>, place: Int, label: Label }
