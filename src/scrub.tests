@@ -632,3 +632,14 @@ test "an option in a query loses its value" {
     )
   expect scrubbed(settings, "token") == settings.replace("tk-81", "<1>")
 }
+
+test "the escape after a secret that ends in an encoded backslash stays" {
+  settings = [
+    `{`,
+    `  "job": "https://h/?c=deploy%20--token%20tk-81%20--fast&v=2",`,
+    `  "pasted": "https://h/?x=1\\u0026token=ab%5C\\u0026v=2",`,
+    `  "note": "was tk-81"`,
+    `}`,
+  ].join("\n")
+  expect scrubbed(settings, "token") == settings.replace("tk-81", "<1>").replace("ab%5C", "<2>")
+}
