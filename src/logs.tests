@@ -65,3 +65,36 @@ fn expect_replaced(secret: Str, write: fn(Str) -> Text) {
   expect scrub.scrub(settings, sensitive.parse("token")).settings.utf8_lossy()
     == "[{write("__SECRET_1__")} \"__SECRET_1__\"]"
 }
+
+// The secret is percent-encoded, and a mark that may be escaped comes right after it.
+table Encoded    | before: Str             | after: Str {
+  query          | "https://db?a=1&token=" | "&b=2"
+  last           | `<a href="/?token=`     | `">`
+  copy_in_query  | "https://db?a="         | "&b=2"
+  copy_in_path   | "https://db/"           | "/app"
+  copy_in_quotes | `was "`                 | `" then`
+  copy_in_member | `sent {"a": "`          | `\n"} twice`
+  copy_in_shell  | `echo \"`               | `\" now`
+}
+
+type Ending = List<u8> where 1 <= it.size <= 3
+
+test "the escape after an encoded secret stays, whatever that ends in" (
+  form: Encoded,
+  picks: Ending,
+  encoder: Encoder,
+  is_logged_again: Bool,
+  is_comment: Bool,
+) {
+  marks = `\\\%"/&`
+  secret = "Zq" + picks.map(pick => marks[Int(pick) % marks.size]).utf8_lossy()
+  written = secret.percent_encode()
+  logged = encoder.escape("{form.before}{written}{form.after}")
+  text = if is_logged_again { thorough.escape(logged) } else { logged }
+  held = if is_comment { "//{text}\n" } else { "{json.quote(text)}," }
+  expect scrub.scrub(
+    "[{held} \{\"token\": {json.quote(secret)}}]",
+    sensitive.parse("token"),
+  ).settings.utf8_lossy()
+    == "[{held.replace(written, "__SECRET_1__")} \{\"token\": \"__SECRET_1__\"}]"
+}
