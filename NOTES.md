@@ -40,6 +40,8 @@
   secret that's a common word may be guessed from what's left, as in `"db___SECRET_1__"`. A key of the
   file itself that's just one of the list's names is kept, so `"password": "password"` keeps its key.
   An exception's names don't count for that.
+- A copy that ends inside an escape takes all of it, unless it's complete in front of the escape's
+  backslashes, as `a%5C` is in `a%5C\u0026`.
 - A copy has to match in case. If one secret lies inside another, the longer is replaced. If two
   overlap, both placeholders are written.
 - The quotes that may be doubled in a copy are `'`, `"` and `}`. All of one kind have to be doubled
