@@ -37,11 +37,8 @@ fn has_own_escapes(piece: Piece) -> Bool {
   match piece.escaping {
     :backslash => true
     :doubled(quote) => not piece.is_secret or text.lower_ascii().contains("\\u00{quote.hex(2)}")
-    :verbatim => if piece.is_secret {
-      structured.is_whole(text)
-    } else {
-      members.valid_size(text) == text.size
-    }
+    :verbatim | :form if piece.is_secret => structured.is_whole(text)
+    :verbatim => members.valid_size(text) == text.size
     else => false
   }
 }

@@ -77,7 +77,7 @@ test "JSON whose quotes a shell has escaped is read in the same way" {
 }
 
 test "a query's JSON is decoded, if it's still JSON then" {
-  (written, value) = each(("Z%40z+z", "Z@z z"), ("Z%22z", "Z%22z"))
+  (written, value) = each(("Z%40z+z", "Z@z z"), ("Z%22z", "Z%22z"), (`Z\\/\\z`, `Z\/\z`))
   expect scrubbed(["h?token=[\"{written}\"]&a=1", value])
     == ["h?token=[REDACTED]&a=1", "__SECRET_2__"]
 }
