@@ -422,7 +422,7 @@ test "true, false or null is a secret just if it's in quotes or is part of more"
   settings = json.encode(["{before}{word}{after}", "[{word}]"])
   expect scrubbed_by(settings, names) == settings
   expect_replaced("{word}-7", names, secret => "{before}{secret}{after}")
-  expect_replaced(word, names, secret => "{before}'{secret}'{after}")
+  expect_replaced(word, names, secret => "{before}'{secret}'{after.replace(word, secret)}")
 }
 
 const after_port: List<Text> = [
