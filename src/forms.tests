@@ -446,3 +446,13 @@ test "any other password may begin with a dollar sign" {
   password = each("$Port/9", "$PORTs/9", "$/9", "$\{}/9", "$\{Port}/9", "$\{PORT/9", "$\{PORT}s/9")
   expect_replaced(password, "token", secret => "pg://ann:{secret}@db/app")
 }
+
+test "a secret keeps its backslashes on a line below an escaped quote" (picks: Picks) {
+  form = each(Plain.bare, Plain.address, Plain.mysql, Plain.block)
+  later = each("", `\"b\"`, `"b"`)
+  expect_replaced(
+    "Z{drawn(picks, `\\nrt7$`)}Z",
+    "token",
+    secret => "echo \\\"a\\\"\n{form.before}{secret}{form.after}\necho {later}",
+  )
+}
