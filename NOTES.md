@@ -88,6 +88,9 @@
 - A `+` in a query's secret is a space, unless the reading with the `+` is a secret elsewhere.
 - A secret that's written `password=a\/b` is `a/b`, unless `a\/b` is a secret elsewhere, or it has other
   backslashes that can't be JSON's. Escapes such as `\n` aren't undone outside quotes.
+- Text with a `\"` outside quotes is unescaped as far as the next plain quote. But the setting, the list or
+  the object that has that quote is read as it's written, and so is a value on a later line that has
+  backslashes and no `\"`.
 - In a comment or other free text, `"name": value` is read as a member, and a listed `name: value` runs
   to the end of its line. Paths follow its brackets, from one comment to the next if nothing's between
   them. In a list, a string or a number that stands alone between commas or line ends is an item.

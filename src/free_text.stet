@@ -7,8 +7,9 @@ import ./fields { Field }
 import ./listing { Listing }
 import ./members
 import ./options
+import ./overescaped
 import ./passages
-import ./runs { blanks, is_word_byte, run_start, spaces }
+import ./runs { spaces }
 import ./structured
 
 // Returns the fields that the byte at `at` marks, in order. Nothing before `floor` is taken.
@@ -28,7 +29,7 @@ pub fn fields_at(
     ':' => members.member_at(text, at, floor, is_sensitive, listing)
     ' ' | '\t' => option_at(text, at, floor, listing)
     '"' | '\'' => passages.quoted_at(text, at)
-    '\\' => overescaped_at(text, at, floor, listing)
+    '\\' => overescaped.passage_at(text, at, floor, listing)
     '%' => passages.command_at(text, at, floor, listing) else passages.encoded_at(text, at, floor)
     '+' => passages.command_at(text, at, floor, listing)
     else => none
@@ -97,52 +98,4 @@ fn option_at(text: [u8], at: Int, floor: Int, listing: Listing) -> Field? {
   }
 
   option
-}
-
-// An escaped passage runs to the next plain quote. But it leaves whatever that quote belongs to, as
-// in `echo \"a\" --password "b"`.
-fn overescaped_at(text: [u8], at: Int, floor: Int, listing: Listing) -> Field? {
-  var passage = try passages.overescaped_at(text, at, floor)
-  quote = passage.value.end
-  if quote < text.size and not passages.is_in_quotes(text, passage.value, floor) {
-    passage.value.end = start_of_plain(text, at + 1, quote, listing)
-  }
-
-  passage
-}
-
-// Reads the text as it's written, from its first escaped quote, and returns the start of what the
-// plain quote is in. That may be a field, or a list or an object that has no escaped quote.
-fn start_of_plain(text: [u8], first: Int, quote: Int, listing: Listing) -> Int {
-  var at = first, floor = first, open = List<Int>()
-  var lead: Int? = none  // a name or a comma whose value is still to come
-  while at < quote {
-    if text[at] == '"' {
-      floor = passages.after_escaped_string(text[..quote], at)
-      open.clear()
-      lead = none
-    } else if text[at] != '\\'
-        and fields_at(text, at, floor, false, listing) is [.., field]
-        and field.kind is not :excepted {
-      start = start_of(text, field, at, floor)
-      if field.value.end > quote { return open.first() else start }
-      lead = if field.kind is :key { start } else { none }
-      floor = field.value.end
-    } else if not blanks.has(text[at]) {
-      if text[at] is '[' | '{' { open.push(lead else at) }
-      if text[at] is ']' | '}' { open.pop() }
-      lead = if text[at] == ',' { at } else { none }
-    }
-
-    at = max(at + 1, floor)
-  }
-
-  open.first() else lead else quote
-}
-
-// Returns the start of the word that a field or its name begins in. `at` is the byte that marked
-// it.
-fn start_of(text: [u8], field: Field, at: Int, floor: Int) -> Int {
-  first = if field.name is :written(name) { name.start } else { min(at, field.value.start) }
-  run_start(text, floor, first, byte => is_word_byte(byte) or byte is ':' | '$' | '\'')
 }

@@ -21,46 +21,6 @@ pub fn quoted_at(text: [u8], at: Int) -> Field? {
   if is_member_name { none } else { passage(quoted.value, quoted.escaping) }
 }
 
-// {\"password\": \"a\"}, which has been escaped once more than its surroundings
-pub fn overescaped_at(text: [u8], at: Int, floor: Int) -> Field? {
-  if not text[at..].starts_with(`\"`) { return none }
-
-  var end = run_start(text, floor, at, byte => byte == '\\')
-  start = run_start(text, floor, end, byte => byte != '"' and byte != '\n')
-  while end < text.size and text[end] != '"' {
-    end += if text[end] == '\\' { 2 } else { 1 }
-  }
-
-  if end <= at + 1 {
-    none
-  } else {
-    passage(Span { start, end: min(end, text.size) }, :backslash)
-  }
-}
-
-// Returns whether the plain quote that ends an escaped passage closes one that's just before it.
-pub fn is_in_quotes(text: [u8], escaped: Span, floor: Int) -> Bool {
-  escaped.start - 1 > floor
-    and text[escaped.start - 1] == '"'
-    and not quotes.is_delimited(text[escaped.start..], '"')
-    and quotes.is_delimited(text[escaped.end + 1..], '"')
-}
-
-// Returns the end of the string that the escaped quote at `at` opens, or of that quote if it's
-// alone.
-pub fn after_escaped_string(text: [u8], at: Int) -> Int {
-  depth = backslashes_before(text, at)
-  for end in at + 1..text.size {
-    if text[end] == '"' and backslashes_before(text, end) == depth { return end + 1 }
-  }
-
-  at + 1
-}
-
-fn backslashes_before(text: [u8], at: Int) -> Int {
-  at - run_start(text, 0, at, byte => byte == '\\')
-}
-
 // %7B%22password%22%3A%22a%22%7D, or an address that's a parameter of another
 pub fn encoded_at(text: [u8], at: Int, floor: Int) -> Field? {
   code = first_code(text[at..])
@@ -123,6 +83,6 @@ fn first_code(text: [u8]) -> [u8] {
   code
 }
 
-fn passage(value: Span, escaping: Escaping) -> Field {
+pub fn passage(value: Span, escaping: Escaping) -> Field {
   Field { name: :unnamed, value, escaping, kind: :container }
 }
