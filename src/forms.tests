@@ -348,6 +348,7 @@ table Escaped | text: Str {
   setting     | `run token=\"X\" -v`
   bare        | `\"a\" token=X -v`
   connection  | `{\"dsn\":\"Host=db;Password=X\",\"a\":1}`
+  after_lone  | `5\" {\"dsn\":\"Host=db;Password=X\"}`
   deeper      | `{\"a\":\"[\\\"Host=db;Password=X\\\"]\"}`
   bare_member | `{\"a\": 1, \"token\": X}`
 }

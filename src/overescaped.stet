@@ -77,9 +77,11 @@ fn start_of(text: [u8], field: Field, at: Int, floor: Int) -> Int {
 }
 
 // Returns the end of the string that the escaped quote at `at` opens, or of that quote if it's
-// alone.
+// alone or follows a number, as it does for inches.
 fn after_string(text: [u8], at: Int) -> Int {
   depth = backslashes_before(text, at)
+  if text.get(at - depth - 1) is some('0'..='9') { return at + 1 }
+
   for end in at + 1..text.size {
     if text[end] != '"' { continue }
     if not is_escaped(text, end) { break }
