@@ -50,11 +50,15 @@ pub fn assignment_at(text: [u8], at: Int, floor: Int, listing: Listing) -> Field
   opener = try text.get(start)
   if is_overescaped(text[start..]) { return none }
 
-  if is_secret and opener is '{' | '[' {
-    is_query = dialect_of(text, names, name, start) is :query
-    if structured.value_at(text, start, name, kind, is_query) is some(found) {
-      return Field { ..found, matches }
-    }
+  if is_secret {
+    json = structured.value_at(
+      text,
+      start,
+      name,
+      kind,
+      () => dialect_of(text, names, name, start) is :query,
+    )
+    if json is some(found) { return Field { ..found, matches } }
   }
 
   if opener is '"' | '\'' or (is_secret and opens_braces(text[start..])) {
@@ -136,7 +140,7 @@ pub fn label_in(text: [u8], name: Span, value: [u8], listing: Listing) -> (Span,
 // Reads the word that begins at `start` as the secret of a name that's sensitive.
 pub fn word_at(text: [u8], start: Int, name: Span) -> Field? {
   if is_overescaped(text[start..]) { return none }
-  if structured.value_at(text, start, name, :password, is_query: false) is some(found) {
+  if structured.value_at(text, start, name, :password, is_query: () => false) is some(found) {
     return found
   }
 

@@ -17,15 +17,16 @@ pub fn is_empty(text: [u8]) -> Bool {
 }
 
 // Returns the one at `start`, unless it's empty or is only the start of a longer value.
-pub fn value_at(text: [u8], start: Int, name: Span, kind: Kind, is_query: Bool) -> Field? {
+pub fn value_at(text: [u8], start: Int, name: Span, kind: Kind, is_query: fn() -> Bool) -> Field? {
   end = start + try size_of(text[start..])
   (written, after) = (text[start..end], text[end..])
   is_delimited = quotes.is_delimited(after, '"')
     or after.starts_with(`\`)
-    or (is_query and after.starts_with("#"))
+    or (after.starts_with("#") and is_query())
   if is_empty(written) or not is_delimited { return none }
 
-  is_encoded = is_query and is_whole(escapes.unescape(written, :form))
+  decoded = escapes.unescape(written, :form)
+  is_encoded = decoded != written and is_whole(decoded) and is_query()
   Field {
     name: :written(name),
     value: Span { start, end },

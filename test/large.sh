@@ -113,3 +113,28 @@ clients __SECRET_%d__ > expected
 "$PROGRAM" in -l list -o out -r report
 cmp expected out
 test "$(tail -n 1 report)" = "20,000 replacements"
+
+# Prints one string of 10,000 steps, and then one line of 40,000 settings that hold JSON. The
+# arguments are the formats of a secret, of a block's text and of the JSON.
+script() {
+  SECRET=$1 BLOCK=$2 JSON=$3 awk 'BEGIN {
+    s = ENVIRON["SECRET"]
+    printf "\""
+    for (i = 0; i < 40000; i += 4) {
+      printf "- token: |\\n    " ENVIRON["BLOCK"] "\\n", i + 1
+      printf "echo \\\\\\\"a\\\\\\\" --password \\\"" s "\\\"\\n", i + 2
+      printf "docker run API_TOKEN=" s " shop\\n", i + 3
+      printf "http://h:$PORT/?c=run%%20--token%%20" s "&password=true\\n", i + 4
+    }
+    for (i = 40001; i <= 80000; i++) printf "token=" ENVIRON["JSON"] " ", i
+    print "\""
+  }'
+}
+
+echo '*token*' > list
+script 'Zq%dw' 'Zq%dw\n    more' '{\"a\": [\"Zq%dw\"]}' > in
+script __SECRET_%d__ __SECRET_%d__ __SECRET_%d__ > expected
+"$PROGRAM" in -l list -o out -r report
+cmp expected out
+test "$(tail -n 1 report)" = "80,000 replacements"
+if grep -q Zq report; then exit 1; fi
