@@ -26,7 +26,8 @@
 - A number that is a secret, or has a copy of one in it, becomes a string. `4821` and `"4821"` are the
   same secret.
 - The line whose match ends deepest in a value's path decides whether it's sensitive, and an exception
-  wins a tie. Each step of a flattened key counts. A line that's overruled has still matched.
+  wins a tie. Each step of a flattened key counts. A line that's overruled has still matched, and so
+  has one that matches any way to read a name in free text.
 - A pair's name ends as deep as its `value`, and an option in a list as deep as the item after it. So
   `!env[1].value` and `!args[1]` keep those, while `!env[1]` and `!args` don't.
 - If an object has several names, one that's excepted doesn't overrule another that's sensitive.
@@ -97,7 +98,8 @@
 - For a YAML block, a name starts at its first word or its quote, even if the list only matches its end,
   as `token` does in `Access Token`. Columns count from the start of the line, or of the string or the
   comment if that's later, and a tab is one.
-- A bare value that's a secret, inside a secret, inside a secret, isn't searched for further secrets.
+- A bare value or a block that's a secret, inside a secret, inside a secret, isn't searched for further
+  secrets.
 - An ordinary word may be a run. `cloudsql` is `rZ.vʥ`, so it's encoded again if `Z` is a secret.
 - A run's size counts its padding, but not its escapes or line ends. Padding that's cut short isn't part
   of it, nor is a `//` in front, and the spare bits of its last character are ignored.

@@ -103,8 +103,9 @@ wins a tie. The order of the lines doesn't matter.
 - Whatever the list says, the password of an address (`scheme://user:PASSWORD@`, and the forms of
   Oracle's JDBC and Go's MySQL drivers), any `name=value` whose name ends in `password`, and `pwd=`
   unless it's a shell's folder.
-- A JSON object or list after such a `name=`, whole, even over several lines. Each value in it is a secret
-  too. One that's empty stays, and other values in braces are read as ODBC's, as in `Pwd={a;b}`.
+- A JSON object or list after a `name=` that's listed or a password's. It's replaced whole, even over
+  several lines, and each value in it is a secret too. One that's empty stays, and other values in braces
+  are read as ODBC's, as in `Pwd={a;b}`.
 - The user of an `http` or `https` address that has no password, or an empty one, as in
   `https://TOKEN@github.com`.
 - The word or the list's item after `-name` or `--name`, if `name=value` would be replaced there. One
@@ -225,9 +226,11 @@ don't quote the settings, and that the command ends without a panic. These tests
 |-|-|
 | model.tests | Settings are built from a recipe with secrets, and again with placeholders. Scrubbing the first gives the second, through layers of base64 too. |
 | paths.tests | A list selects just what a plain model of its rules and exceptions does, in any order, and the whole report matches. |
-| forms.tests | A password in each form of address or setting is replaced from its first byte to its last, as is its copy. |
-| logs.tests | So is one in text that has JSON's escapes, whichever marks were escaped. |
-| apart.tests | An option's or a pair's value is a secret just when `name=value` would be, in comments and strings too. |
+| forms.tests | A password in each form of address or setting is replaced from its first byte to its last, as is its copy, even after escaped quotes. A star ends a value as the exact name does, a variable is read as a port is, and a switch stays. |
+| logs.tests | A password in text that has JSON's escapes is replaced exactly, whichever marks were escaped, and the escape after it stays. |
+| blocks.tests | Just a YAML block's text is replaced, in a string, a comment or base64, and so is a copy that isn't indented. |
+| structured.tests | JSON after a sensitive name is replaced whole, and so is a copy of each value in it. |
+| apart.tests | An option's or a pair's value is a secret just when `name=value` would be, in comments and strings too, and an option's in a query. |
 | fragments.tests | A path selects the same value when its JSON is commented out, cut short or in single quotes. |
 | overlaps.tests | Exactly the copies are replaced, when secrets overlap each other and their placeholders. |
 | jumble.tests | Jumbled text keeps its other bytes and its documents, and a separate decoder finds no secret, even in base64. The list's order changes nothing, and no exception keeps a password. |
