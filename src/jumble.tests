@@ -55,6 +55,9 @@ const fragments: List<Text> = [
   "\"name\":\"token\",",
   "\"value\":",
   "https://",
+  "token: |\n ",
+  "token=[7,",
+  "--token%20",
 ]
 
 // Without these, a jumble has no secret of its own.
@@ -69,6 +72,9 @@ const identifying: List<Text> = [
   "\"--token\",",
   "\"name\":\"token\",",
   "https://",
+  "token: |\n ",
+  "token=[7,",
+  "--token%20",
 
   // After an at sign, these make an address for Go.
   "\\/",
