@@ -1,10 +1,5 @@
 # Notes
 
-## Open questions
-- **Is `"true"` a secret as a list's item after an option, or as a pair's value?** The owner let off
-  only an unquoted `true`, `false` or `null`. These have JSON's quotes, so they're still replaced, with
-  their copies, as in `{"name": "ALLOW_EMPTY_PASSWORD", "value": "true"}`.
-
 ## Rules that must always hold
 1. No secret that was identified is left in a value, however deeply it's escaped.
 2. Equal secrets get the same placeholder, inside and outside base64, and different secrets get
@@ -22,7 +17,8 @@
 
 ## Other rules
 - An empty string is never a secret, and nor is an unquoted `true`, `false` or `null`, in any case, that's
-  the whole value of a member, a setting or an option. The file's own are never replaced.
+  the whole value of a member, a setting or an option. The file's own are never replaced. A `"true"` in
+  quotes is a secret, even as a pair's value or after an option in a list.
 - A number that is a secret, or has a copy of one in it, becomes a string. `4821` and `"4821"` are the
   same secret.
 - The line whose match ends deepest in a value's path decides whether it's sensitive, and an exception
