@@ -4,8 +4,8 @@ import json
 import random
 import tasks
 import ./jsonc
-import ./pieces
 import ./plain
+import ./reading
 import ./scrub
 import ./sensitive
 
@@ -128,7 +128,7 @@ test "a jumble's own secrets are gone at every depth, and its documents stay val
   texts = jumbles.map(picks => jumbled(picks, fragments + escaped_copies))
   settings = settings_with("Zq", texts, depth)
   rules = sensitive.parse("token")
-  identified = pieces.outline(settings, rules).pieces.filter(piece => piece.is_secret)
+  identified = reading.outline(settings, rules).pieces.filter(piece => piece.is_secret)
 
   // A space in a query's secret may have been read as a plus.
   secrets = identified
@@ -207,7 +207,7 @@ test "a jumble with base64 in it shows no secret when that's opened" (steps: Ste
 
   settings = settings_with(`Zq", "tk7`, [parts.join("")], depth)
   rules = sensitive.parse("token")
-  secrets = pieces.outline(settings, rules).pieces
+  secrets = reading.outline(settings, rules).pieces
     .filter(
       piece => piece.is_secret and (piece.escaping is not :form or not piece.view.bytes.has(' '))
     )

@@ -7,6 +7,7 @@ import ./escapes { Span, View, spells }
 import ./leftovers
 import ./pieces { Outline, Piece }
 import ./placeholders { Names, Style }
+import ./reading
 import ./report { Replacements }
 import ./rewriting { Padding, Rewrite }
 import ./runs { run_start }
@@ -24,7 +25,7 @@ type Quoting = all_numbers | outermost_numbers
 pub fn scrub(settings: [u8], take rules: Rules) -> Scrubbed {
   claim if succeeds {
     findings = result.account.findings
-    identical(findings.outline, pieces.outline(settings, old rules, findings.exposed))
+    identical(findings.outline, reading.outline(settings, old rules, findings.exposed))
   }
 
   claim if succeeds { result.account.findings.has_just_the_secrets() }
@@ -135,7 +136,7 @@ pub data Findings {
 // That may hold more secrets, so the settings are read again with it opened.
 fn examine(settings: [u8], rules: Rules) -> Findings {
   claim if succeeds {
-    identical(result.outline, pieces.outline(settings, rules, result.exposed))
+    identical(result.outline, reading.outline(settings, rules, result.exposed))
   }
 
   claim if succeeds { identical(result.outline.places.rules, rules) }
@@ -146,7 +147,7 @@ fn examine(settings: [u8], rules: Rules) -> Findings {
 
   var exposed = List<List<Run>>()
   loop {
-    outline = pieces.outline(settings, rules, exposed)
+    outline = reading.outline(settings, rules, exposed)
     (secrets, identified) = identify(outline)
     finder = Finder.new(secrets)
     (chosen, runs) = cover_with_copies(identified, outline, finder)
