@@ -1,81 +1,68 @@
 // Cuts a valid JSON document into its keys, strings, numbers and comments.
 import ./escapes { Span }
 import ./jsonc { Token }
-import ./options { Flag }
+import ./nesting { Nesting }
 import ./pieces { Lead, Piece }
 import ./places { Places }
 
-// An object or a list that's being read.
-data Container {
-  place: Int,
-  is_list: Bool,
-  member: Int? = none,  // the place of an object's latest key
-  items: Int = 0,
-  flag: Flag? = none,  // a list's latest item, if that's a sensitive or excepted option
-}
-
+// Returns them in order. `outer` is the place of the document itself.
 pub fn pieces_in(
   document: Piece,
   outer: Int,
   tokens: [Token],
   edit all_places: Places,
 ) -> List<Piece> {
-  var pieces = List<Piece>(), open = List<Container>()
+  var found = List<Piece>(), nesting = Nesting.new(outer)
   for index, token in tokens {
     span = Span { start: token.start, end: token.end }
-    around = open.last()?.place else outer
     match token.kind {
-      :close => open.pop()
+      :open_object => nesting.open_object(document.view.offset_in_file(span.start), edit all_places)
+      :open_list => nesting.open_list(document.view.offset_in_file(span.start), edit all_places)
+      :close => nesting.close()
       :comment => {
-        lead: Lead = if tokens.get(index - 1)?.kind is some(:comment) {
-          :comment
-        } else if open.last() is some(list) and list.is_list {
-          :items(list.items, list.flag.map(flag => Frozen.of(flag)))
-        } else {
-          :nothing
-        }
-
-        pieces.push(Piece { ..document.cut_out(span, :verbatim, around), role: :comment, lead })
+        lead = lead_at(nesting, follows_comment: tokens.get(index - 1)?.kind is some(:comment))
+        comment = document.cut_out(span, :verbatim, nesting.place())
+        found.push(Piece { ..comment, role: :comment, lead })
       }
-      :key => {
-        var key = document.cut_out(span, :backslash, around)
-        key.place = all_places.add_member(around, :name(key.span()), key.view.bytes)
-        key.role = :key
-        open[open.size - 1].member = key.place
-        pieces.push(key)
-      }
-      :open_object | :open_list => {
-        value = next_value_place(edit open, edit all_places) else around
-        is_list = token.kind is :open_list
-        offset = document.view.offset_in_file(token.start)
-        place = if is_list { value } else { all_places.add_object(value, offset) }
-        open.push(Container { place, is_list })
-      }
-      :string | :number => {
-        flag = copy open.last()?.flag
-        place = next_value_place(edit open, edit all_places) else around
-        var value = document.cut_out(span, :backslash, place)
-        value.is_secret = all_places.is_sensitive(place) and span.start < span.end
-        value.is_number = token.kind is :number
-        if flag is some(option) { value.follow(option, edit all_places) }
-        if open.last()?.is_list == true { open[open.size - 1].flag = value.as_flag(all_places) }
-        pieces.push(value)
-      }
-      :literal => _ = next_value_place(edit open, edit all_places)
+      :key => found.push(pass_key(document, span, edit nesting, edit all_places))
+      :string | :number =>
+        found.push(pass_value(document, span, token.kind, edit nesting, edit all_places))
+      :literal => _ = nesting.pass_value(edit all_places)
     }
+
+    // Commas aren't tokens, but only a comma or a closing bracket can follow a value.
+    if token.kind is :close | :string | :number | :literal { nesting.pass_comma() }
   }
 
-  pieces
+  found
 }
 
-// Returns none for the value that's the whole document.
-fn next_value_place(edit open: List<Container>, edit all_places: Places) -> Int? {
-  if open.is_empty() { return none }
-  edit container = open[open.size - 1]
-  if container.member is some(member) { return member }
+fn lead_at(nesting: Nesting, follows_comment: Bool) -> Lead {
+  if follows_comment { return :comment }
 
-  index = container.items
-  container.items += 1
-  container.flag = none
-  all_places.add(container.place, :index(index), "{index}")
+  count = nesting.index() else return :nothing
+  :items(count, nesting.flag().map(flag => Frozen.of(flag)))
+}
+
+fn pass_key(document: Piece, span: Span, edit nesting: Nesting, edit all_places: Places) -> Piece {
+  var key = document.cut_out(span, :backslash, nesting.place())
+  key.place = all_places.add_member(nesting.place(), :name(key.span()), key.view.bytes)
+  key.role = :key
+  nesting.pass_name(key.place)
+  key
+}
+
+fn pass_value(
+  document: Piece,
+  span: Span,
+  kind: jsonc.Kind,
+  edit nesting: Nesting,
+  edit all_places: Places,
+) -> Piece {
+  (is_item, flag) = (nesting.is_at_item(), nesting.flag())
+  var value = document.cut_out(span, :backslash, nesting.pass_value(edit all_places))
+  value.is_secret = all_places.is_sensitive(value.place) and span.start < span.end
+  value.is_number = kind is :number
+  if is_item { value.pass_as_item(flag, edit nesting, edit all_places) }
+  value
 }

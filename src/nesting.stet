@@ -1,5 +1,5 @@
-// Follows the brackets and commas of JSON that isn't a valid document, such as a block that's been
-// commented out or cut short, so that its values still have paths.
+// Follows the brackets and commas of JSON, so that its values have paths. The JSON needn't be
+// valid, since a block may have been commented out or cut short.
 import ./options { Flag }
 import ./places { Places }
 import ./runs { blanks }
@@ -15,10 +15,6 @@ data Level {
   shape: Shape,
   commas: Int = 0,
   flag: (Int, Flag)? = none,  // the latest listed option, and the index of the item after it
-}
-
-fn Level.index(self) -> Int? {
-  if @shape is :list { @commas } else { none }
 }
 
 pub type Nesting {
@@ -49,6 +45,11 @@ fn Nesting.level(self) -> read Level { @levels[@levels.size - 1] }
 // The place that a name here would be directly inside.
 pub fn Nesting.place(self) -> Int { @level().place }
 
+// Returns the index that an item here would have, if this is in a list.
+pub fn Nesting.index(self) -> Int? {
+  if @level().shape is :list { @level().commas } else { none }
+}
+
 // Returns whether a value that began here, with no name in front, may be a secret.
 pub fn Nesting.awaits_secret(self, all_places: Places) -> Bool {
   if not @is_at_value { return false }
@@ -61,7 +62,7 @@ pub fn Nesting.awaits_secret(self, all_places: Places) -> Bool {
 
 // Returns what the list matches in the index of an item here.
 pub fn Nesting.index_matches(self, all_places: Places) -> List<Match> {
-  index = @level().index() else return []
+  index = @index() else return []
   all_places.matches(@place(), "{index}")
 }
 
@@ -92,7 +93,7 @@ pub fn Nesting.pass_flag(edit self, take flag: Flag) {
 pub fn Nesting.pass_value(edit self, edit all_places: Places) -> Int {
   place = if @member is some(member) {
     member
-  } else if @level().index() is some(index) {
+  } else if @index() is some(index) {
     all_places.add(@place(), :index(index), "{index}")
   } else {
     @place()
@@ -114,26 +115,42 @@ pub fn Nesting.pass_text(edit self) {
 
 pub fn Nesting.pass_line_break(edit self) { @is_at_value = true }
 
-// Passes a byte that's in no field.
+// `offset` is where the bracket is in the file.
+pub fn Nesting.open_object(edit self, offset: Int, edit all_places: Places) {
+  outer = @pass_value(edit all_places)
+  @open(Level { place: all_places.add_object(outer, offset), offset, shape: :other })
+}
+
+pub fn Nesting.open_list(edit self, offset: Int, edit all_places: Places) {
+  shape: Shape = if @is_at_value { :list } else { :label }
+  place = @pass_value(edit all_places)
+  @open(Level { place, offset, shape })
+}
+
+fn Nesting.open(edit self, take level: Level) {
+  @levels.push(level)
+  @is_at_value = true
+}
+
+pub fn Nesting.close(edit self) {
+  if @levels.size > 1 { @levels.pop() }
+  @pass_text()
+}
+
+pub fn Nesting.pass_comma(edit self) {
+  @levels[@levels.size - 1].commas += 1
+  @member = none
+  @is_at_value = true
+}
+
+// Passes a byte of free text that's in no field.
 pub fn Nesting.pass_byte(edit self, byte: u8, offset: Int, edit all_places: Places) {
   match byte {
     '\n' => @pass_line_break()
-    '{' | '[' => {
-      shape: Shape = if byte == '{' { :other } else if @is_at_value { :list } else { :label }
-      outer = @pass_value(edit all_places)
-      place = if byte == '{' { all_places.add_object(outer, offset) } else { outer }
-      @levels.push(Level { place, offset, shape })
-      @is_at_value = true
-    }
-    '}' | ']' => {
-      if @levels.size > 1 { @levels.pop() }
-      @pass_text()
-    }
-    ',' => {
-      @levels[@levels.size - 1].commas += 1
-      @member = none
-      @is_at_value = true
-    }
+    '{' => @open_object(offset, edit all_places)
+    '[' => @open_list(offset, edit all_places)
+    '}' | ']' => @close()
+    ',' => @pass_comma()
     '/' | '*' => {}  // These may mark a comment.
     else => if not blanks.has(byte) { @pass_text() }
   }

@@ -4,6 +4,7 @@ import ./brackets { Brackets }
 import ./encoded { Opened }
 import ./escapes { Escaping, Span, View }
 import ./listing { Listing }
+import ./nesting { Nesting }
 import ./options { Flag }
 import ./places { Places }
 import ./runs { without_line_end }
@@ -76,12 +77,16 @@ pub fn Piece.add_inside(self, outer: Int, edit all_places: Places) -> Int {
   if may_have_members { all_places.add_text(outer, @span().start - 1) } else { outer }
 }
 
-pub fn Piece.as_flag(self, all_places: Places) -> Flag? {
-  options.flag_in(@view.bytes, Listing { places: all_places, place: @place })
+// An item may follow an option, which is `flag`, and may be the option that the next item follows.
+pub fn Piece.pass_as_item(edit self, flag: Flag?, edit nesting: Nesting, edit all_places: Places) {
+  if flag is some(option) { @follow(option, edit all_places) }
+
+  listing = Listing { places: all_places, place: @place }
+  if options.flag_in(@view.bytes, listing) is some(option) { nesting.pass_flag(option) }
 }
 
 // Gives the item after an option that one's name, unless it's another option.
-pub fn Piece.follow(edit self, flag: Flag, edit all_places: Places) {
+fn Piece.follow(edit self, flag: Flag, edit all_places: Places) {
   if @view.bytes.starts_with("-") and not @is_number { return }
 
   label = flag.label_for(@view.bytes, Listing { places: all_places, place: flag.place }) else return

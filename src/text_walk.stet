@@ -125,8 +125,7 @@ fn pass_field(
     all_places.make_sensitive(place)
   }
 
-  if is_item and flag is some(option) { piece.follow(option, edit all_places) }
-  if is_item and piece.as_flag(all_places) is some(option) { nesting.pass_flag(option) }
+  if is_item { piece.pass_as_item(flag, edit nesting, edit all_places) }
   piece
 }
 
