@@ -5,7 +5,6 @@ import ./escapes { Span, View }
 import ./logins
 import ./pieces { Outline, Piece }
 import ./runs { without_line_end }
-import ./text_walk
 
 // `start` is the offset of the run's text, and `piece` is the piece that has it.
 pub data Opened { run: Run, start: Int, piece: Int }
@@ -75,6 +74,6 @@ pub fn open(edit outline: Outline, take found: List<Run>, first: Int) {
 
     outline.runs.push(Opened { run, start, piece: outline.pieces.size })
     outline.pieces.push(piece)
-    if login is some(parts) { text_walk.add_login(edit outline, parts) }
+    if login is some(parts) { outline.add_login(parts) }
   }
 }

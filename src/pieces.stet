@@ -3,7 +3,8 @@
 import ./brackets { Brackets }
 import ./encoded { Opened }
 import ./escapes { Escaping, Span, View }
-import ./listing { Listing }
+import ./fields { Field }
+import ./listing { Listing, plain_name }
 import ./nesting { Nesting }
 import ./options { Flag }
 import ./places { Places }
@@ -94,6 +95,36 @@ fn Piece.follow(edit self, flag: Flag, edit all_places: Places) {
   @is_secret = all_places.is_sensitive(@place) and not @view.bytes.is_empty()
 }
 
+// Adds the place of a field of this piece. `outer` is the place that its name is in, or else the
+// place of the value that it is.
+pub fn Piece.add_place(self, field: Field, outer: Int, edit all_places: Places) -> Int {
+  (step, name): (places.Step, List<u8>) = match field.name {
+    :written(span) => (:name(@view.in_file(span)), plain_name(@view.bytes[span.start..span.end]))
+    :implied(word) => (:implied(word), copy word.bytes)
+    :awaited => return outer
+    :unnamed => return all_places.add_passage(outer)
+  }
+
+  if field.kind is :password | :setting {
+    all_places.add_setting(outer, step, name)
+  } else {
+    all_places.add_member(outer, step, name)
+  }
+}
+
+pub fn Piece.field_piece(self, field: Field, place: Int, all_places: Places) -> Piece {
+  var piece = @cut_out(field.value, field.escaping, place)
+  piece.is_number = field.kind is :number
+  if field.kind is :block(indentation) { piece.indentation = indentation }
+  piece.is_secret = not piece.view.bytes.is_empty() and match field.kind {
+    :password => true
+    :setting | :member | :number | :block(_) => all_places.is_sensitive(place)
+    :container | :key | :excepted => false
+  }
+
+  piece
+}
+
 pub fn Piece.cut_out(self, span: Span, escaping: Escaping, place: Int) -> Piece {
   Piece { view: @view.decode(span, escaping), escaping, place, role: @role }
 }
@@ -119,6 +150,17 @@ pub fn Outline.quote_in(self, piece: Int) -> Text {
   }
 
   quote
+}
+
+// Adds the parts of the last piece. It's still read as any other text is, so they may overlap
+// what's found there.
+pub fn Outline.add_login(edit self, parts: [Field]) {
+  holder = @pieces.size - 1
+  for part in parts {
+    login = @pieces[holder]
+    place = login.add_place(part, login.place, edit @places)
+    @pieces.push(Piece { ..login.field_piece(part, place, @places), holder })
+  }
 }
 
 pub fn Outline.file_size(self) -> Int { @pieces[file].view.bytes.size }

@@ -73,45 +73,47 @@ fn open_piece(
   edit nesting: Nesting,
   edit all_places: Places,
 ) {
-  if pieces[first].is_secret { all_places.enter_secret(pieces[first].place) }
+  is_secret = pieces[first].is_secret
+  if is_secret { all_places.enter_secret(pieces[first].place) }
   start_piece(edit nesting, pieces[first], edit all_places)
   var index = first
   loop {
-    tokens = if index == file {
-      some(jsonc.read_document(pieces[file].view.bytes))
-    } else {
-      nested_tokens(pieces[index], nesting)
-    }
-
-    if tokens is some(found) {
+    if document_tokens(pieces, index, nesting) is some(tokens) {
       place = nesting.pass_value(edit all_places)
       pieces[index].is_document = true
-      return add_inner(
-        edit pieces,
-        index,
-        document_walk.pieces_in(pieces[index], place, found, edit all_places),
-      )
+      inner = document_walk.pieces_in(pieces[index], place, tokens, edit all_places)
+      return add_inner(edit pieces, index, inner)
     }
 
     if is_deep_in_secrets(pieces, first) { return }
 
-    holder = pieces[index]
-    is_secret = pieces[first].is_secret
-    if not escapes.has_escaped_mark(holder.view.bytes) {
-      return add_inner(
-        edit pieces,
-        index,
-        text_walk.pieces_in(holder, is_secret, edit nesting, edit all_places),
-      )
-    }
-
-    before = copy nesting
-    inner = text_walk.pieces_in(holder, is_secret, edit nesting, edit all_places)
-    unescaped = pasted.undo(holder, inner) else return add_inner(edit pieces, index, inner)
-    nesting = before
-    add_inner(edit pieces, index, [unescaped])
+    inner = read_text(pieces[index], is_secret, edit nesting, edit all_places)
+    is_pasted = inner is [only] and only.is_pasted()
+    add_inner(edit pieces, index, inner)
+    if not is_pasted { return }
     index = pieces.size - 1
   }
+}
+
+// Returns the pieces in free text or, if it has pasted escapes, one piece that has those undone.
+fn read_text(
+  holder: Piece,
+  is_secret: Bool,
+  edit nesting: Nesting,
+  edit all_places: Places,
+) -> List<Piece> {
+  if not escapes.has_escaped_mark(holder.view.bytes) {
+    return text_walk.pieces_in(holder, is_secret, edit nesting, edit all_places)
+  }
+
+  // An escape in a quoted value has to be left for that value, and only reading the text shows
+  // where those are. If other escapes remain, this reading was just a trial. The text will be read
+  // again without them, so `nesting` goes back, or it would pass each bracket and comma twice.
+  before = copy nesting
+  as_written = text_walk.pieces_in(holder, is_secret, edit nesting, edit all_places)
+  unescaped = pasted.undo(holder, as_written) else return as_written
+  nesting = before
+  [unescaped]
 }
 
 fn add_inner(edit pieces: List<Piece>, holder: Int, take inner: List<Piece>) {
@@ -140,10 +142,13 @@ fn is_deep_in_secrets(pieces: [Piece], index: Int) -> Bool {
     and pieces[written_holder(pieces, holder)].is_secret
 }
 
-// Returns none if the piece isn't a JSON document. A lone number doesn't count as one, and nor
-// does a lone string that's the item after an option.
-fn nested_tokens(piece: Piece, nesting: Nesting) -> List<Token>? {
-  tokens = jsonc.read_document(piece.view.bytes) catch jsonc.SyntaxError(_) { return none }
+// Returns none if the piece isn't a JSON document, though the file itself has to be one. A lone
+// number doesn't count as one, and nor does a lone string that's the item after an option.
+fn document_tokens(pieces: [Piece], index: Int, nesting: Nesting) -> List<Token>? {
+  text = pieces[index].view.bytes
+  if index == file { return jsonc.read_document(text) }
+
+  tokens = jsonc.read_document(text) catch jsonc.SyntaxError(_) { return none }
   is_document =
     tokens.any(token => token.kind is :close or (token.kind is :string and nesting.flag() is none))
   if is_document { tokens } else { none }

@@ -3,13 +3,14 @@ import ./brackets { Brackets }
 import ./escapes { Span }
 import ./fields { Field }
 import ./free_text
-import ./listing { Listing, plain_name }
+import ./listing { Listing }
 import ./members
 import ./nesting { Nesting }
-import ./pieces { Outline, Piece }
+import ./pieces { Piece }
 import ./places { Places }
 import ./structured
 
+// Returns them in order. `nesting` is where the text begins, and is left where it ends.
 pub fn pieces_in(
   holder: Piece,
   is_secret: Bool,
@@ -28,7 +29,7 @@ pub fn pieces_in(
   if holder.brackets is some(outer) { around = outer.value }
   while at < holder.view.bytes.size {
     phrase_floor = if at > kept.end { kept.end } else { kept.start }
-    var found = fields_at(holder, at, floor, phrase_floor, nesting, all_places)
+    var found = items_or_fields(holder, at, floor, phrase_floor, nesting, all_places)
     if found is [field] {
       all_places.note_matches(field.matches)
       if field.kind is :excepted {
@@ -47,7 +48,7 @@ pub fn pieces_in(
       nesting.back_up_to(holder.view.offset_in_file(field.value.start))
       floor = field.value.end
       var piece = pass_field(holder, field, at, edit nesting, edit all_places) else continue
-      if is_unquoted_passage(field, at) {
+      if field.name is :unnamed and not is_quoted_passage(field, at) {
         piece.brackets = Frozen.of(around.for_passage(piece.view.bytes.size))
       } else {
         around.skip_to(floor)
@@ -62,7 +63,9 @@ pub fn pieces_in(
   pieces
 }
 
-fn fields_at(
+// Returns what the byte at `at` marks. free_text.stet knows nothing of the list or the name that a
+// value may belong to, so a value that those would make a secret is looked for first.
+fn items_or_fields(
   holder: Piece,
   at: Int,
   floor: Int,
@@ -107,16 +110,18 @@ fn pass_field(
   edit nesting: Nesting,
   edit all_places: Places,
 ) -> Piece? {
-  is_item = nesting.is_at_item() and stands_alone(holder, field, at)
+  is_item = nesting.is_at_item() and stands_alone(holder.view.bytes, field, at)
   flag = nesting.flag()
-  place = add_place(holder, field, at, edit nesting, edit all_places)
+  is_value = field.name is :awaited or is_quoted_passage(field, at)
+  outer = if is_value { nesting.pass_value(edit all_places) } else { nesting.place() }
+  place = holder.add_place(field, outer, edit all_places)
   if field.kind is :key {
     nesting.pass_name(place)
     return none
   }
 
   nesting.pass_text()
-  var piece = field_piece(holder, field, place, all_places)
+  var piece = holder.field_piece(field, place, all_places)
 
   // The values in a password's JSON are secrets too, even if the list doesn't have its name.
   if field.kind is :password
@@ -129,64 +134,12 @@ fn pass_field(
   piece
 }
 
-fn is_unquoted_passage(field: Field, at: Int) -> Bool {
-  field.name is :unnamed and field.value.start <= at
+// A quote marks a passage from outside it, and an escape marks one from inside.
+fn is_quoted_passage(field: Field, at: Int) -> Bool {
+  field.name is :unnamed and field.value.start > at
 }
 
-fn stands_alone(holder: Piece, field: Field, at: Int) -> Bool {
+fn stands_alone(text: [u8], field: Field, at: Int) -> Bool {
   field.name is :awaited
-    or (field.name is :unnamed
-      and field.value.start > at
-      and members.ends_item(holder.view.bytes, field.value.end + 1))
-}
-
-fn add_place(
-  holder: Piece,
-  field: Field,
-  at: Int,
-  edit nesting: Nesting,
-  edit all_places: Places,
-) -> Int {
-  (step, name): (places.Step, List<u8>) = match field.name {
-    :written(span) =>
-      (:name(holder.view.in_file(span)), plain_name(holder.view.bytes[span.start..span.end]))
-    :implied(word) => (:implied(word), copy word.bytes)
-    :awaited => return nesting.pass_value(edit all_places)
-    :unnamed => {
-      is_quoted = field.value.start > at
-      outer = if is_quoted { nesting.pass_value(edit all_places) } else { nesting.place() }
-      return all_places.add_passage(outer)
-    }
-  }
-
-  if field.kind is :password | :setting {
-    all_places.add_setting(nesting.place(), step, name)
-  } else {
-    all_places.add_member(nesting.place(), step, name)
-  }
-}
-
-fn field_piece(holder: Piece, field: Field, place: Int, all_places: Places) -> Piece {
-  var piece = holder.cut_out(field.value, field.escaping, place)
-  piece.is_number = field.kind is :number
-  if field.kind is :block(indentation) { piece.indentation = indentation }
-  piece.is_secret = not piece.view.bytes.is_empty() and match field.kind {
-    :password => true
-    :setting | :member | :number | :block(_) => all_places.is_sensitive(place)
-    :container | :key | :excepted => false
-  }
-
-  piece
-}
-
-// Adds the parts of the last piece. It's still read as any other text is, so they may overlap
-// what's found there.
-pub fn add_login(edit outline: Outline, parts: [Field]) {
-  holder = outline.pieces.size - 1
-  for part in parts {
-    var nesting = Nesting.new(outline.pieces[holder].place)
-    place = add_place(outline.pieces[holder], part, 0, edit nesting, edit outline.places)
-    piece = field_piece(outline.pieces[holder], part, place, outline.places)
-    outline.pieces.push(Piece { ..piece, holder })
-  }
+    or (is_quoted_passage(field, at) and members.ends_item(text, field.value.end + 1))
 }
