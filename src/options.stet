@@ -3,6 +3,7 @@ import ./assignments
 import ./escapes { Span }
 import ./fields { Field }
 import ./listing { Listing }
+import ./naming
 import ./runs { first_line, first_word, is_word_byte, run_start, spaces }
 import ./verdicts { Label }
 
@@ -15,7 +16,7 @@ pub fn value_at(text: [u8], at: Int, floor: Int, listing: Listing) -> Field? {
   // What follows may be another option, or the mark of a setting or a member.
   if first_word(text[start..]) is [] | ['-' | '=', ..] | [':'] { return none }
 
-  (name, label) = try assignments.label_in(text, option, text[start..], listing)
+  (name, label) = try naming.label_in(text, option, text[start..], listing)
   is_continued = text[start] == '\\' and first_line(text[start + 1..]).trim().is_empty()
   if is_continued { return none }
 
@@ -31,7 +32,7 @@ pub fn value_at(text: [u8], at: Int, floor: Int, listing: Listing) -> Field? {
 pub fn is_sensitive_command(text: [u8], listing: Listing) -> Bool {
   first_word(text).size < text.size and text.words().any(word => {
     option_before(word, word.size, 0) is some(option)
-      and assignments.label_in(word, option, "", listing) is some((_, label))
+      and naming.label_in(word, option, "", listing) is some((_, label))
       and label.verdict([]).is_secret()
   })
 }
@@ -43,13 +44,13 @@ pub data Flag { text: List<u8>, place: Int, label: Label }
 pub fn flag_in(item: [u8], listing: Listing) -> Flag? {
   if not item.starts_with("-") or option_before(item, item.size, 0)?.start != 0 { return none }
 
-  (_, label) = try assignments.label_in(item, Span { start: 0, end: item.size }, "", listing)
+  (_, label) = try naming.label_in(item, Span { start: 0, end: item.size }, "", listing)
   Flag { text: item, place: listing.place, label }
 }
 
 // Returns the name that makes this value a secret, or excepts it.
 pub fn Flag.label_for(self, value: [u8], listing: Listing) -> Label? {
-  assignments.label_in(@text, Span { start: 0, end: @text.size }, value, listing)?.1
+  naming.label_in(@text, Span { start: 0, end: @text.size }, value, listing)?.1
 }
 
 fn option_before(text: [u8], end: Int, floor: Int) -> Span? {

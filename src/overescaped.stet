@@ -8,6 +8,16 @@ import ./passages
 import ./quotes
 import ./runs { blanks, is_word_byte, run_start }
 
+const json_openers = ascii_set("[\{ ")
+
+// A value in escaped quotes, or JSON that has them, is read once the passage around it has been
+// unescaped.
+pub fn is_overescaped(written: [u8]) -> Bool {
+  value = written.trim_start_chars(json_openers)
+  after = value.trim_start_chars(`\`)
+  (value.size - after.size) % 2 == 1 and after.starts_with("\"") and after.contains(`\"`)
+}
+
 // Returns the passage whose first quote the backslash at `at` escapes.
 pub fn passage_at(text: [u8], at: Int, floor: Int, listing: Listing) -> Field? {
   if not text[at..].starts_with(`\"`) { return none }

@@ -1,8 +1,8 @@
 // Finds the objects that pair a sensitive or excepted name with a value, as
 // {"name": "TOKEN", "value": "X"} does.
-import ./assignments
 import ./escapes { Span }
 import ./listing { Listing }
+import ./naming
 import ./pieces { Outline }
 import ./places { Pairs }
 
@@ -28,7 +28,7 @@ pub fn add_found(edit known: Pairs, outline: Outline) {
 
     listing = Listing { places: outline.places, place: object }
     (_, label) =
-      assignments.label_in(text, Span { start: 0, end: text.size }, value, listing) else continue
+      naming.label_in(text, Span { start: 0, end: text.size }, value, listing) else continue
     offset = outline.places.offset_of(object) else continue
     known[offset] = if known.get(offset) is some(other) { label.besides(other) } else { label }
   }

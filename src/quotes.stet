@@ -3,6 +3,7 @@ import ./escapes { Escaping, Span }
 
 pub data Quoted { value: Span, escaping: Escaping }
 
+pub const quote_marks = ascii_set("\"'")
 const followers = ascii_set(" \t\r\n;,:&)]}>\"'")
 const shell_marks = ascii_set("|<`")
 const sentence_ends = ascii_set(".!?")
