@@ -11,6 +11,7 @@ pub type Dialect =
   | semicolons  // Server=db;Password=a b;
   | line        // PASSWORD=a b, or db:6379,password=a b,ssl=true
   | words       // host=db password=ab, or --password=ab
+  | option      // --password ab
 
 const query_ends = ascii_set("&#\" \t\r\n")
 const separators = ascii_set("&,; ")
@@ -64,6 +65,7 @@ pub fn value_size(text: [u8], dialect: Dialect) -> Int {
     :semicolons => first_line(text.cut(';').0).trim_end().size
     :line => before_next_setting(first_line(text)).trim_end().size
     :words => before_next_setting(first_word(text)).size
+    :option => first_word(text).size
   }
 }
 

@@ -25,3 +25,10 @@ pub data Field {
   kind: Kind,
   matches: List<Match> = [],  // of all the ways to read its name
 }
+
+// Where a value is, inside any quotes, and how it's escaped there.
+pub data Value { span: Span, escaping: Escaping }
+
+pub fn Value.named(self, name: Span, kind: Kind) -> Field {
+  Field { name: :written(name), value: @span, escaping: @escaping, kind }
+}

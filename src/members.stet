@@ -72,12 +72,7 @@ fn read_member(
 
   if opener is '"' | '\'' {
     if quotes.read_quoted(text, start, () => true) is some(quoted) {
-      return Field {
-        name: :written(name),
-        value: quoted.value,
-        escaping: quoted.escaping,
-        kind: :member,
-      }
+      return quoted.named(name, :member)
     }
 
     // The string was cut short.
@@ -122,8 +117,8 @@ fn unless_excepted(take field: Field, written: [u8], listing: Listing) -> Field 
 pub fn item_at(text: [u8], at: Int) -> Field? {
   if text[at] is '"' | '\'' {
     if quotes.read_quoted(text, at, () => true) is some(quoted) {
-      if not ends_item(text, quoted.value.end + 1) { return none }
-      return Field { name: :awaited, value: quoted.value, escaping: quoted.escaping, kind: :member }
+      if not ends_item(text, quoted.span.end + 1) { return none }
+      return Field { name: :awaited, value: quoted.span, escaping: quoted.escaping, kind: :member }
     }
 
     // The string was cut short.

@@ -17,8 +17,8 @@ pub fn quoted_at(text: [u8], at: Int) -> Field? {
   if at > 0 and not before_quotes.has(text[at - 1]) { return none }
 
   quoted = try quotes.read_quoted(text, at, () => text[at] == '"')
-  is_member_name = text.get(text.skip(quoted.value.end + 1, blanks)) is some(':')
-  if is_member_name { none } else { passage(quoted.value, quoted.escaping) }
+  is_member_name = text.get(text.skip(quoted.span.end + 1, blanks)) is some(':')
+  if is_member_name { none } else { passage(quoted.span, quoted.escaping) }
 }
 
 // %7B%22password%22%3A%22a%22%7D, or an address that's a parameter of another

@@ -1,7 +1,6 @@
 // Reads a quoted value in free text, where nothing says how a quote inside it would be escaped.
 import ./escapes { Escaping, Span }
-
-pub data Quoted { value: Span, escaping: Escaping }
+import ./fields { Value }
 
 pub const quote_marks = ascii_set("\"'")
 const followers = ascii_set(" \t\r\n;,:&)]}>\"'")
@@ -10,16 +9,16 @@ const sentence_ends = ascii_set(".!?")
 
 // `at` is the opening quote or brace. Of the two ways to escape a quote, this takes the one that
 // leaves the value ending at a delimiter, and asks `prefers_backslash` if both do.
-pub fn read_quoted(text: [u8], at: Int, prefers_backslash: fn() -> Bool) -> Quoted? {
+pub fn read_quoted(text: [u8], at: Int, prefers_backslash: fn() -> Bool) -> Value? {
   if text[at] == '{' { return read_with(text, at, '}', :doubled('}')) }
 
   doubled = read_with(text, at, text[at], :doubled(text[at]))
   backslashed = read_with(text, at, text[at], :backslash) else return doubled
-  has_backslash = text[backslashed.value.start..backslashed.value.end].has('\\')
+  has_backslash = text[backslashed.span.start..backslashed.span.end].has('\\')
   if doubled is none or (has_backslash and prefers_backslash()) { backslashed } else { doubled }
 }
 
-fn read_with(text: [u8], at: Int, quote: u8, escaping: Escaping) -> Quoted? {
+fn read_with(text: [u8], at: Int, quote: u8, escaping: Escaping) -> Value? {
   var end = at + 1
   loop {
     byte = try text.get(end)
@@ -34,7 +33,7 @@ fn read_with(text: [u8], at: Int, quote: u8, escaping: Escaping) -> Quoted? {
   }
 
   if not is_delimited(text[end + 1..], quote) { return none }
-  Quoted { value: Span { start: at + 1, end }, escaping }
+  Value { span: Span { start: at + 1, end }, escaping }
 }
 
 // Less may follow a brace, which is likelier to be part of a bare password.

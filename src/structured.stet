@@ -1,6 +1,6 @@
 // Reads a JSON object or list that's the value of a setting, as in `CREDENTIALS={"pass": "X"}`.
 import ./escapes { Span }
-import ./fields { Field, Kind }
+import ./fields { Value }
 import ./members
 import ./quotes
 import ./runs { blanks }
@@ -17,7 +17,7 @@ pub fn is_empty(text: [u8]) -> Bool {
 }
 
 // Returns the one at `start`, unless it's empty or is only the start of a longer value.
-pub fn value_at(text: [u8], start: Int, name: Span, kind: Kind, is_query: fn() -> Bool) -> Field? {
+pub fn value_at(text: [u8], start: Int, is_query: fn() -> Bool) -> Value? {
   end = start + try size_of(text[start..])
   (written, after) = (text[start..end], text[end..])
   is_delimited = quotes.is_delimited(after, '"')
@@ -27,10 +27,5 @@ pub fn value_at(text: [u8], start: Int, name: Span, kind: Kind, is_query: fn() -
 
   decoded = escapes.unescape(written, :form)
   is_encoded = decoded != written and is_whole(decoded) and is_query()
-  Field {
-    name: :written(name),
-    value: Span { start, end },
-    escaping: if is_encoded { :form } else { :verbatim },
-    kind,
-  }
+  Value { span: Span { start, end }, escaping: if is_encoded { :form } else { :verbatim } }
 }
