@@ -1,6 +1,7 @@
 // Text that's pasted from a log may still have JSON's escapes, as in `pg:\/\/ann:pw@db`. It's read
 // as one piece that has those undone.
 import ./escapes
+import ./last_backslash { is_escaping_of }
 import ./members
 import ./pieces { Piece }
 import ./structured
@@ -67,10 +68,4 @@ pub fn restore_secrets(edit all: List<Piece>) {
       all[index].view = written
     }
   }
-}
-
-fn is_escaping_of(written: [u8], secret: [u8]) -> Bool {
-  // The comma stands for what follows a copy, which a last backslash mustn't take.
-  not secret.has('\\')
-    or escapes.unescape(concat([written, ","]), :backslash) == concat([secret, ","])
 }

@@ -1,16 +1,16 @@
 // Identifies the secrets, finds their copies, and replaces both. It uses no ports.
 import ./base64 { Run, encodes }
-import ./copies { Finder, Occurrence }
+import ./copies { Finder }
 import ./edits { Edit, Hit }
 import ./encoded { Opened }
-import ./escapes { Span, View, spells }
+import ./escapes { Span, spells }
 import ./leftovers
 import ./pieces { Outline, Piece }
 import ./placeholders { Names, Style }
 import ./reading
 import ./report { Replacements }
 import ./rewriting { Padding, Rewrite }
-import ./runs { run_start }
+import ./search
 import ./sensitive { Rules }
 
 part promises, proofs/scrub
@@ -153,9 +153,9 @@ fn examine(settings: [u8], rules: Rules) -> Findings {
     (chosen, runs) = cover_with_copies(identified, outline, finder)
 
     // An exposed run may have lines that were opened without it.
-    var more = find_runs_between(rewriting.replaced_spans(chosen, []), outline)
+    var more = search.find_runs_between(rewriting.replaced_spans(chosen, []), outline)
     if more.is_empty() and not runs.is_empty() {
-      more = find_runs_between(rewriting.replaced_spans(chosen, runs), outline)
+      more = search.find_runs_between(rewriting.replaced_spans(chosen, runs), outline)
     }
 
     if more.is_empty() {
@@ -213,51 +213,6 @@ fn keeping_plus(outline: Outline, piece: Piece) -> List<u8> {
   holder.decode(holder.from_file(piece.span()), :percent).bytes
 }
 
-// The same bytes can spell two secrets, and then the first hit wins. So the likeliest readings come
-// first: a piece's own text, then that text decoded further, and then the text around it.
-fn find_copies(outline: Outline, finder: Finder) -> List<Hit> {
-  var hits = List<Hit>()
-  for index in reverse 1..outline.pieces.size {
-    piece = outline.pieces[index]
-    if is_listed_key(piece, outline.places.rules) { continue }
-
-    var found = finder.find_plain(piece.view, piece.view.whole())
-
-    if needs_decoding(piece, outline.pieces[piece.holder]) {
-      found += without_overruns(finder.find_escaped(piece.view), outline, index)
-    }
-
-    // The file isn't searched as a whole, because its punctuation has to stay.
-    if piece.holder == pieces.file {
-      found += finder.find_plain(outline.pieces[pieces.file].view, piece.span())
-    }
-
-    for occurrence in found { hits.push(fit(outline, index, occurrence)) }
-  }
-
-  hits
-}
-
-// Once `a%5C\u0026` is decoded, its two backslashes look like one that's escaped. But no encoder
-// writes one so, and a copy that's complete without the backslashes after it doesn't take them.
-fn without_overruns(found: [Occurrence], outline: Outline, holder: Int) -> List<Occurrence> {
-  all = Set.of(found)
-  found.filter(each => {
-    var index = outline.innermost(holder, each.span)
-    loop {
-      span = without_last_backslashes(outline.pieces[index].view, each.span)
-      if span.end < each.span.end and all.has(Occurrence { ..each, span }) { return false }
-      if index == holder { return true }
-      index = outline.pieces[index].holder
-    }
-  })
-}
-
-fn without_last_backslashes(view: View, span: Span) -> Span {
-  Span { start, end } = view.from_file(span)
-  Span { ..span, end: view.offset_in_file(run_start(view.bytes, start, end, byte => byte == '\\')) }
-}
-
 // Cutting a secret out can change how the text beside it decodes. Without its "a%", what's left of
 // "a%41%42" is a copy of "41B". Each round covers more bytes, so this ends.
 // Also returns the runs that are encoded again.
@@ -268,108 +223,18 @@ fn cover_with_copies(
 ) -> (List<Hit>, List<Opened>) {
   claim covers(result.0, identified) and edits.are_apart(result.0)
 
-  var copies = find_copies(outline, finder)
+  var copies = search.find_copies(outline, finder)
   loop {
     runs = rewriting.choose(identified, copies, outline)
 
     // The identified hits are in front, so they win over a copy on the same bytes.
     found = identified + rewriting.outside(copies, runs)
     hits = edits.cover(found)
-    uncovered = find_copies_between(rewriting.replaced_spans(hits, runs), outline, finder)
+    uncovered = search.find_copies_between(rewriting.replaced_spans(hits, runs), outline, finder)
     if uncovered.is_empty() { return (hits, runs) }
     copies += uncovered
   }
 }
-
-// A nested document is decoded even if nothing in it is replaced, since an escaped copy may run
-// across its punctuation.
-fn find_copies_between(replaced: [Span], outline: Outline, finder: Finder) -> List<Hit> {
-  var found = List<Hit>()
-  each_gap(
-    replaced,
-    outline,
-    piece => piece.is_document,
-    (index, rest) => {
-      for occurrence in finder.find_escaped(rest) { found.push(fit(outline, index, occurrence)) }
-    },
-  )
-
-  found
-}
-
-// Returns those that haven't been opened yet.
-fn find_runs_between(replaced: [Span], outline: Outline) -> List<Run> {
-  known = Set.of(outline.runs.map(opened => opened.run.span))
-  var found = List<Run>()
-  each_gap(
-    replaced,
-    outline,
-    _ => false,
-    (_, rest) => {
-      found += base64.runs_in(rest).filter(run => not known.has(run.span))
-    },
-  )
-
-  found
-}
-
-// Visits each stretch of text that's left beside a replacement, with the index of its outermost
-// piece. A piece with no replacement is only visited if it's wanted whole.
-fn each_gap(
-  replaced: [Span],
-  outline: Outline,
-  wants_whole: fn(Piece) -> Bool,
-  visit: fn(Int, View),
-) {
-  var next = 0
-  for index in 1..outline.pieces.size {
-    piece = outline.pieces[index]
-    if not piece.is_outermost() { continue }
-
-    first = next
-    while next < replaced.size and replaced[next].start < piece.span().end { next += 1 }
-    if first == next and not wants_whole(piece) { continue }
-    if is_listed_key(piece, outline.places.rules) { continue }
-
-    for gap in escapes.gaps(piece.span(), replaced[first..next]) {
-      visit(index, piece.view.decode(piece.view.from_file(gap), :verbatim))
-    }
-  }
-}
-
-// Replacing the key of `"password": "password"` would hide the setting and give away its value.
-fn is_listed_key(piece: Piece, rules: Rules) -> Bool {
-  piece.role is :key and piece.holder == pieces.file and rules.has_name(piece.view.bytes)
-}
-
-// A document's own pieces are decoded first, and the rest of it by `find_copies_between`. Any other
-// text is searched through all its decodings, which covers the pieces inside it too, unless they
-// had their quotes doubled or were in base64.
-fn needs_decoding(piece: Piece, holder: Piece) -> Bool {
-  not piece.is_document and (holder.is_document or piece.escaping is :doubled(_) | :base64)
-}
-
-// Makes a hit that takes whole escapes, since half of one would leave its string invalid.
-fn fit(outline: Outline, holder: Int, occurrence: Occurrence) -> Hit {
-  index = outline.innermost(holder, occurrence.span)
-  piece = outline.pieces[index]
-  span = piece.view.widen(occurrence.span)
-  hit = Hit { start: span.start, end: span.end, secret: occurrence.secret, piece: index }
-  if piece.escaping is not (:backslash | :pasted(_)) { return hit }
-
-  // A secret's last backslash may look as if it escapes the mark after it. That mark is kept, if
-  // it means the same without one. So is a backslash that only a decoded %5C seems to escape.
-  around = outline.pieces[piece.holder].view
-  is_decoded = outline.pieces[piece.holder].escaping is :percent | :form
-  spelled = around.from_file(occurrence.span)
-  keeps_mark = around.bytes.get(spelled.end) is some(next)
-    and (plain_marks.has(next) or (next == '\\' and is_decoded))
-  if keeps_mark { Hit { ..hit, end: around.in_file(spelled).end } } else { hit }
-}
-
-const plain_marks = ascii_set_where(
-  c => c is ' '..='~' and not (c.is_letter() or c.is_digit() or c is '"' | '\'' | '\\')
-)
 
 // A number that gets a placeholder becomes a string. In a nested document, a neighboring hit may
 // have taken one end of the number.
