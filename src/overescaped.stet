@@ -40,43 +40,79 @@ fn closing_quote(text: [u8], start: Int, first_quote: Int, floor: Int) -> Int? {
   if quotes.is_delimited(text[end + 1..], '"') { end } else { none }
 }
 
-// A passage runs to the next plain quote, but leaves the field, the list or the object that the
-// quote is in, as in `echo \"a\" --password "b"`. It also leaves a field on a later line whose
-// backslashes are its own. So what's between its strings is read as it's written, to find those.
+// Nothing opened this passage, so it runs over each escaped string and the gap after it, until a
+// gap has something that wasn't escaped.
 fn end_of(text: [u8], first_quote: Int, listing: Listing) -> Int {
-  var floor = after_string(text, first_quote), at = floor
+  var quote = first_quote
+  loop {
+    match read_gap(text, after_string(text, quote), listing) {
+      :escaped_quote(next) => quote = next
+      :end(end) => return end
+    }
+  }
+}
 
-  // Since the last escaped quote: the brackets that are open, a name or a comma whose value is
-  // still to come, and whether a line has ended.
-  var open = List<Int>(), lead: Int? = none, is_below = false
+type GapEnd = escaped_quote(Int) | end(Int)
+
+// What has been passed since the last escaped string. The offsets are in the text.
+data Gap {
+  open: List<Int> = [],  // where each open list or object begins, with its lead
+  lead: Int? = none,     // a name or a comma whose value is still to come
+  has_line_end: Bool = false,
+}
+
+// Reads a gap as it's written. The passage ends at a plain quote, or at a field that's plain, as in
+// `echo \"a\" --password "b"`.
+fn read_gap(text: [u8], start: Int, listing: Listing) -> GapEnd {
+  var gap = Gap {}, floor = start, at = start
   while at < text.size {
     if text[at] == '"' {
-      if not is_escaped(text, at) { return open.first() else lead else at }
-      floor = after_string(text, at)
-      (open, lead, is_below) = ([], none, false)
-    } else if text[at] != '\\'
-        and free_text.fields_at(text, at, floor, false, listing) is [.., field]
-        and field.kind is not :excepted {
-      start = start_of(text, field, at, floor)
-      value = text[field.value.start..field.value.end]
-      is_plain = plain_quote(text[..field.value.end], at) is not none
-        or (is_below and value.has('\\') and not value.contains(`\"`))
-      if is_plain { return open.first() else start }
+      if is_escaped(text, at) { return :escaped_quote(at) }
+      return :end(gap.before_brackets(gap.lead else at))
+    }
 
-      lead = if field.kind is :key { start } else { none }
+    if field_at(text, at, floor, listing) is some(field) {
+      first = start_of(text, field, at, floor)
+      if gap.is_plain(text, field, at) { return :end(gap.before_brackets(first)) }
+
+      gap.lead = if field.kind is :key { first } else { none }
       floor = field.value.end
-    } else if blanks.has(text[at]) {
-      if text[at] == '\n' { is_below = true }
     } else {
-      if text[at] is '[' | '{' { open.push(lead else at) }
-      if text[at] is ']' | '}' { open.pop() }
-      lead = if text[at] == ',' { at } else { none }
+      gap.pass_byte(text[at], at)
     }
 
     at = max(at + 1, floor)
   }
 
-  text.size
+  :end(text.size)
+}
+
+// A backslash could only mark this same passage, and an excepted value is read as other text is.
+fn field_at(text: [u8], at: Int, floor: Int, listing: Listing) -> Field? {
+  if text[at] == '\\' { return none }
+
+  var found = free_text.fields_at(text, at, floor, false, listing)
+  field = try found.pop()
+  if field.kind is :excepted { none } else { field }
+}
+
+// A field is plain if it has a plain quote, or is on a later line and has backslashes of its own.
+fn Gap.is_plain(self, text: [u8], field: Field, at: Int) -> Bool {
+  value = text[field.value.start..field.value.end]
+  plain_quote(text[..field.value.end], at) is not none
+    or (@has_line_end and value.has('\\') and not value.contains(`\"`))
+}
+
+// A passage also leaves the list or the object that something plain is in.
+fn Gap.before_brackets(self, plain: Int) -> Int { @open.first() else plain }
+
+fn Gap.pass_byte(edit self, byte: u8, at: Int) {
+  if byte == '\n' { @has_line_end = true }
+  if blanks.has(byte) { return }
+
+  if byte is '[' | '{' { @open.push(@lead else at) }
+  if byte is ']' | '}' { @open.pop() }
+  @lead = if byte == ',' { at } else { none }
 }
 
 // Returns the start of the word that a field or its name begins in. `at` is the byte that marked
