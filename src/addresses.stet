@@ -2,7 +2,7 @@
 // URLs, so this accepts more than lib's url does.
 import ./escapes { Escaping, Span }
 import ./fields { Field }
-import ./runs { blanks, first_line, first_word, is_word_byte, run_start, starts_with_name }
+import ./words { blanks, first_line, first_word, is_word_byte, skip_back, starts_with_name }
 
 const host_ends = ascii_set("/?#\" \t\r\n")
 const path_starts = ascii_set("/\" \t\r\n")
@@ -36,7 +36,7 @@ fn url_credentials(text: [u8], start: Int) -> List<Field> {
 
 // The scheme may have another in front, as in "git+https".
 fn is_web_scheme(before: [u8]) -> Bool {
-  scheme = before[run_start(before, 0, before.size, byte => byte.is_letter())..]
+  scheme = before[skip_back(before, 0, before.size, byte => byte.is_letter())..]
   scheme.equals_no_case_ascii("http") or scheme.equals_no_case_ascii("https")
 }
 
@@ -71,7 +71,7 @@ fn url_credentials_size(address: [u8]) -> Int? {
 
 fn before_next_address(text: [u8]) -> [u8] {
   marker = text.find_bytes("://") else return text
-  scheme = run_start(text, 0, marker, byte => is_word_byte(byte) or byte is '+' | ':')
+  scheme = skip_back(text, 0, marker, byte => is_word_byte(byte) or byte is '+' | ':')
   before = text.get(scheme - 1) else return text
   if setting_separators.has(before) or quotes.has(before) or before == '=' {
     text[..scheme]

@@ -6,7 +6,7 @@ import ./listing { Listing }
 import ./naming { Candidates, kind_of, names_before }
 import ./overescaped { is_overescaped }
 import ./quotes { quote_marks }
-import ./runs { spaces, starts_with_name }
+import ./words { spaces, starts_with_name }
 import ./values
 
 const word_ends = ascii_set("&,; \t\r\n")

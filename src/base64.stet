@@ -2,7 +2,7 @@
 import codec { Base64Options }
 import ./escapes { Span, View, spells }
 import ./logins
-import ./runs { line_end_size }
+import ./words { line_end_size }
 
 // The offsets are in the file.
 pub data Run {

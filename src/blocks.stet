@@ -2,7 +2,7 @@
 import ./escapes { Escaping, Span }
 import ./fields { Field }
 import ./pieces { Piece }
-import ./runs { blanks, first_line, is_line_end, is_phrase_byte, line_end_size, run_start, spaces }
+import ./words { blanks, first_line, is_line_end, is_phrase_byte, line_end_size, skip_back, spaces }
 
 const indicators = ascii_set("+-0123456789")
 
@@ -34,12 +34,12 @@ pub fn below(text: [u8], name: Span, mark: Int) -> Field {
 // The list may match just the end of a name, as in `Access Token` or `example.com/token`. The
 // dashes of a list's items aren't part of it.
 fn column_of(text: [u8], listed: Int) -> Int {
-  line = run_start(text, 0, listed, byte => byte is not ('\r' | '\n'))
-  word = run_start(text, line, listed, byte => {
+  line = skip_back(text, 0, listed, byte => byte is not ('\r' | '\n'))
+  word = skip_back(text, line, listed, byte => {
     byte is ':' | '/' | '"' | '\'' or (is_phrase_byte(byte) and byte != ' ')
   })
 
-  var start = text.skip(run_start(text, line, word, is_phrase_byte), spaces)
+  var start = text.skip(skip_back(text, line, word, is_phrase_byte), spaces)
   while text[start..].starts_with("- ") { start = text.skip(start + 1, spaces) }
   start - line
 }

@@ -1,7 +1,7 @@
 // Keeps track of the brackets that are open in one string or comment, so that a bare value doesn't
 // take the marks that end it, as in `Db{password=X}`.
 import ./escapes { Span }
-import ./runs { run_start, spaces }
+import ./words { skip_back, spaces }
 
 pub type Brackets {
   open: List<u8> = [],  // the bracket that would close each, with the innermost last
@@ -48,7 +48,7 @@ pub fn Brackets.trim(self, text: [u8], value: Span) -> Span {
   is_before_comma = text.get(value.end) is some(',')
   shorter = if is_before_comma { value } else { without_comma(text, value) }
   end = @closers_start(text, shorter) else return shorter
-  inside = Span { ..value, end: run_start(text, value.start, end, byte => spaces.has(byte)) }
+  inside = Span { ..value, end: skip_back(text, value.start, end, byte => spaces.has(byte)) }
   if is_before_comma or shorter != value { inside } else { without_comma(text, inside) }
 }
 
@@ -58,7 +58,7 @@ fn without_comma(text: [u8], value: Span) -> Span {
 }
 
 fn Brackets.closers_start(self, text: [u8], value: Span) -> Int? {
-  tail = run_start(text, value.start, value.end, byte => is_closer(byte) or spaces.has(byte))
+  tail = skip_back(text, value.start, value.end, byte => is_closer(byte) or spaces.has(byte))
   closers =
     List.filled_by(value.end - tail, index => tail + index).filter(at => is_closer(text[at]))
   for count in reverse 1..=min(closers.size, @open.size) {

@@ -78,9 +78,9 @@ test "a secret is found under any mix of doublings and layers" (parts: Parts, st
   expect spellings_in("<'{spelling}'>", secret).has(spelling)
 }
 
-type Run = Int where 1 <= it <= 12
+type Count = Int where 1 <= it <= 12
 
-test "other runs of quotes aren't a copy" (first: Run, second: Run) {
+test "other counts of quotes aren't a copy" (first: Count, second: Count) {
   text = "a{"'".repeat(first)}b{"'".repeat(second)}c"
   is_doubled = [1, 2, 4].has(first) and second == 2 * first
   expect spellings_in(text, "a'b''c") == if is_doubled { [text] } else { [] }

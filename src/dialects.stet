@@ -3,7 +3,7 @@ import ./escapes { Span }
 import ./listing { Listing }
 import ./naming { Candidates }
 import ./quotes { quote_marks }
-import ./runs { first_line, first_word, is_phrase_byte, run_start, spaces, starts_with_name }
+import ./words { first_line, first_word, is_phrase_byte, skip_back, spaces, starts_with_name }
 import ./structured
 
 pub type Dialect =
@@ -24,7 +24,7 @@ pub fn dialect_of(text: [u8], names: Candidates, name: Span, value_start: Int) -
   if text[names.qualified.start] == '-' { return :words }
 
   first = min(names.phrase.start, name.start)
-  before = text.get(run_start(text, 0, first, byte => spaces.has(byte)) - 1)
+  before = text.get(skip_back(text, 0, first, byte => spaces.has(byte)) - 1)
   line = first_line(text[after_quotes(text, value_start)..])
   if before is some('=') and names.phrase != names.word { return :words }
   if before is some(';') or continues_with_semicolon(line) { return :semicolons }

@@ -1,5 +1,6 @@
-// Finds copies of secrets whose quotes have been doubled any number of times. Each run of quotes is
-// squeezed to one, in the secrets and in the text, and then a match's runs are compared.
+// Finds copies of secrets whose quotes have been doubled any number of times. Each group of equal
+// quotes is squeezed to one, in the secrets and in the text, and then a match's groups are
+// compared.
 import ./escapes { Span }
 import ./matcher { Matcher }
 
@@ -16,7 +17,7 @@ fn has_doubled_quote(text: [u8]) -> Bool {
   false
 }
 
-// `starts` are those of the secret's own runs.
+// `starts` are those of the secret's own groups.
 data Candidate { starts: List<Int>, secret: Int }
 
 // `candidates` has those that squeeze to each of the matcher's needles.
@@ -53,7 +54,7 @@ pub fn Doubles.find_all(self, text: [u8]) -> List<(Span, Int)> {
   copies
 }
 
-// If a match's runs are wrong, a shorter one that ends with it may still be a copy.
+// If a match's groups are wrong, a shorter one that ends with it may still be a copy.
 fn Doubles.longest_copy(
   self,
   text: [u8],
@@ -73,7 +74,7 @@ fn Doubles.longest_copy(
   @longest_copy(text, squeezed, start + 1 + shorter.start, end, shorter.needle)
 }
 
-// `starts` has the offset of each byte's run, and then that of the end.
+// `starts` has the offset of each byte's group, and then that of the end.
 data Squeezed { bytes: List<u8>, starts: List<Int> }
 
 fn squeeze(text: [u8]) -> Squeezed {
@@ -88,7 +89,7 @@ fn squeeze(text: [u8]) -> Squeezed {
   Squeezed { bytes, starts }
 }
 
-// All the inner runs of one kind of quote have to be doubled equally often. A run at either end
+// All the inner groups of one kind of quote have to be doubled equally often. A group at either end
 // isn't doubled, or the match could swallow the quote that ends a string.
 fn copy_in(text: [u8], starts: [Int], own: [Int]) -> Span? {
   last = own.size - 2

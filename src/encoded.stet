@@ -4,7 +4,7 @@ import ./base64 { Run }
 import ./escapes { Span, View }
 import ./logins
 import ./pieces { Outline, Piece }
-import ./runs { without_line_end }
+import ./words { without_line_end }
 
 // `start` is the offset of the run's text, and `piece` is the piece that has it.
 pub data Opened { run: Run, start: Int, piece: Int }

@@ -2,7 +2,7 @@
 // found at any depth can be replaced in the file itself, and nothing has to be encoded again.
 import scan
 import sha256
-import ./runs { spaces }
+import ./words { spaces }
 
 pub type Escaping =
   | verbatim

@@ -9,7 +9,7 @@ import ./members
 import ./options
 import ./overescaped
 import ./passages
-import ./runs { spaces }
+import ./words { spaces }
 import ./structured
 
 // Returns the fields that the byte at `at` marks, in order. Nothing before `floor` is taken.

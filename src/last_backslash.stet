@@ -6,7 +6,7 @@
 import ./copies { Occurrence }
 import ./escapes { Span, View }
 import ./pieces { Outline }
-import ./runs { run_start }
+import ./words { skip_back }
 
 // The marks that mean the same with a backslash in front as without one.
 const plain_marks = ascii_set_where(
@@ -37,7 +37,7 @@ pub fn without_overruns(found: [Occurrence], outline: Outline, holder: Int) -> L
 
 fn without_last_backslashes(view: View, span: Span) -> Span {
   Span { start, end } = view.from_file(span)
-  Span { ..span, end: view.offset_in_file(run_start(view.bytes, start, end, byte => byte == '\\')) }
+  Span { ..span, end: view.offset_in_file(skip_back(view.bytes, start, end, byte => byte == '\\')) }
 }
 
 // Returns where a copy in this piece ends, if the mark after it is to be kept even if the copy

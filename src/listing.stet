@@ -1,7 +1,7 @@
 // Asks the list about the names that are written at one place in free text.
 import ./escapes { Span }
 import ./places { Places }
-import ./runs { is_phrase_byte, is_word_byte, run_start, spaces }
+import ./words { is_phrase_byte, is_word_byte, skip_back, spaces }
 import ./verdicts { Label, Match, Verdict }
 
 // The words before `phrase_floor` belong to an earlier setting, which an exception kept.
@@ -69,7 +69,7 @@ pub fn Listing.long_names(self, text: [u8], end: Int, floor: Int) -> List<Span> 
 
 // Several words only count for a line that has a space, or `*token*` would match a whole sentence.
 fn Listing.long_name(self, text: [u8], end: Int, floor: Int, is_exception: Bool) -> Span? {
-  var start = run_start(text, floor, end, byte => is_word_byte(byte) or byte == '$')
+  var start = skip_back(text, floor, end, byte => is_word_byte(byte) or byte == '$')
   if text[start..end].has('$')
       and @matches(text[start..end]).any(each => each.is_exception == is_exception) {
     return Span { start, end }
@@ -78,7 +78,7 @@ fn Listing.long_name(self, text: [u8], end: Int, floor: Int, is_exception: Bool)
   most_spaces = @places.rules.most_spaces()
   if most_spaces == 0 or start == end { return none }
 
-  first = text.skip(run_start(text, floor, end, is_phrase_byte), spaces)
+  first = text.skip(skip_back(text, floor, end, is_phrase_byte), spaces)
   for count in 0..=most_spaces {
     if start == first { break }
 
@@ -86,7 +86,7 @@ fn Listing.long_name(self, text: [u8], end: Int, floor: Int, is_exception: Bool)
     start = if count == most_spaces {
       first
     } else {
-      run_start(text, first, start - 1, byte => byte != ' ')
+      skip_back(text, first, start - 1, byte => byte != ' ')
     }
 
     if @has_spaced_line(text[start..end], is_exception) { return Span { start, end } }

@@ -2,7 +2,7 @@
 import ./escapes { Span }
 import ./fields { Field }
 import ./pieces { Outline }
-import ./runs { blanks, is_word_byte, run_start, spaces, without_line_end }
+import ./words as runs { blanks, is_word_byte, skip_back, spaces, without_line_end }
 
 const bare_value_ends = ascii_set(" \t\r\n,;&#)]}>|\"'`")
 const step_separators = ascii_set(".:[")
@@ -14,7 +14,7 @@ pub fn is_announced(text: [u8], run: Span) -> Bool {
 
 fn follows_basic(before: [u8]) -> Bool {
   words = before.strip_suffix(" ") else before.strip_suffix("+") else return false
-  start = run_start(words, 0, words.size, byte => byte.is_letter() or byte.is_digit())
+  start = skip_back(words, 0, words.size, byte => byte.is_letter() or byte.is_digit())
   words[start..].equals_no_case_ascii("basic")
 }
 
@@ -41,13 +41,13 @@ fn last_quote(text: [u8]) -> [u8] {
 fn last_name(text: [u8]) -> [u8] {
   quote = last_quote(text)
   end = text.size - quote.size
-  text[run_start(text, 0, end, byte => is_word_byte(byte) or (byte == ' ' and quote.size > 0))..end]
+  text[skip_back(text, 0, end, byte => is_word_byte(byte) or (byte == ' ' and quote.size > 0))..end]
 }
 
 // A flattened key counts as nested keys, as it does for the list.
 fn is_auth(name: [u8]) -> Bool {
   path = name.trim_end_chars("]")
-  step = path[run_start(path, 0, path.size, byte => not step_separators.has(byte))..]
+  step = path[skip_back(path, 0, path.size, byte => not step_separators.has(byte))..]
   word = (step.strip_prefix("-D") else step).trim_start_chars("-")
   word.equals_no_case_ascii("auth") or word.equals_no_case_ascii("_auth")
 }

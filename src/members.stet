@@ -6,7 +6,7 @@ import ./fields { Field, Kind, Value }
 import ./jsonc
 import ./listing { Listed, Listing }
 import ./quotes
-import ./runs { first_line, is_line_end, is_word_byte, run_start, spaces }
+import ./words { first_line, is_line_end, is_word_byte, skip_back, spaces }
 import ./verdicts { Verdict }
 
 const scalar_ends = ascii_set(",]} \t\r\n")
@@ -16,9 +16,9 @@ data Member { text: [u8], name: Span, has_quoted_name: Bool, colon: Int, start: 
 
 // Returns the member whose colon is at `at`. Nothing before `floor` is taken.
 pub fn member_at(text: [u8], at: Int, floor: Int, is_sensitive: Bool, listing: Listing) -> Field? {
-  name_end = run_start(text, floor, at, byte => spaces.has(byte))
+  name_end = skip_back(text, floor, at, byte => spaces.has(byte))
   quoted_name = quoted_name_before(text, name_end, floor)
-  word = Span { start: run_start(text, floor, name_end, is_word_byte), end: name_end }
+  word = Span { start: skip_back(text, floor, name_end, is_word_byte), end: name_end }
   long = if quoted_name is none { long_name(text, word, floor, listing) } else { none }
   name = quoted_name else long?.span else word
   if name.start == name.end { return none }
@@ -168,6 +168,6 @@ fn quoted_name_before(text: [u8], end: Int, floor: Int) -> Span? {
   quote = try text[floor..end].last()
   if quote is not ('"' | '\'') { return none }
 
-  start = run_start(text, floor, end - 1, byte => byte != quote and byte >= ' ')
+  start = skip_back(text, floor, end - 1, byte => byte != quote and byte >= ' ')
   if start > floor and text[start - 1] == quote { Span { start, end: end - 1 } } else { none }
 }

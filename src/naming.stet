@@ -4,7 +4,7 @@ import ./escapes { Span }
 import ./fields { Kind }
 import ./listing { Listed, Listing, plain_name }
 import ./quotes { quote_marks }
-import ./runs { is_word_byte, run_start, spaces }
+import ./words { is_word_byte, skip_back, spaces }
 import ./verdicts { Label }
 
 const folder_starts = ascii_set("/~.$`")
@@ -30,12 +30,12 @@ pub fn label_in(text: [u8], name: Span, value: [u8], listing: Listing) -> (Span,
 }
 
 pub fn names_before(text: [u8], at: Int, floor: Int) -> Candidates? {
-  end = run_start(text, floor, at, byte => spaces.has(byte))
-  word = Span { start: run_start(text, floor, end, is_word_byte), end }
+  end = skip_back(text, floor, at, byte => spaces.has(byte))
+  word = Span { start: skip_back(text, floor, end, is_word_byte), end }
   if word.start == end { return none }
 
-  phrase = run_start(text, floor, end, byte => is_word_byte(byte) or byte == ' ')
-  qualified = run_start(text, floor, end, byte => is_word_byte(byte) or byte == ':')
+  phrase = skip_back(text, floor, end, byte => is_word_byte(byte) or byte == ' ')
+  qualified = skip_back(text, floor, end, byte => is_word_byte(byte) or byte == ':')
   Candidates {
     word,
     phrase: Span { start: text.skip(phrase, spaces), end },

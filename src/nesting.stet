@@ -2,7 +2,7 @@
 // valid, since a block may have been commented out or cut short.
 import ./options { Flag }
 import ./places { Places }
-import ./runs { blanks }
+import ./words { blanks }
 import ./verdicts { Match }
 
 // A square bracket among words is as likely to be a subscript or a label as a list.

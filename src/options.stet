@@ -3,7 +3,7 @@ import ./escapes { Span }
 import ./fields { Field, Kind }
 import ./listing { Listing }
 import ./naming
-import ./runs { first_line, first_word, is_word_byte, run_start, spaces }
+import ./words { first_line, first_word, is_word_byte, skip_back, spaces }
 import ./values
 import ./verdicts { Label }
 
@@ -51,7 +51,7 @@ pub fn Flag.label_for(self, value: [u8], listing: Listing) -> Label? {
 }
 
 fn option_before(text: [u8], end: Int, floor: Int) -> Span? {
-  first = run_start(text, floor, end, byte => is_word_byte(byte) or byte is ':' | '$')
+  first = skip_back(text, floor, end, byte => is_word_byte(byte) or byte is ':' | '$')
   for start in first..end {
     if text[start] == '-' and (start == first or text[start - 1] is ':' | '[') {
       return if text[start..end].all(byte => byte == '-') { none } else { Span { start, end } }

@@ -6,7 +6,7 @@ import ./free_text
 import ./listing { Listing }
 import ./passages
 import ./quotes
-import ./runs { blanks, is_word_byte, run_start }
+import ./words { blanks, is_word_byte, skip_back }
 
 const json_openers = ascii_set("[\{ ")
 
@@ -22,10 +22,10 @@ pub fn is_overescaped(written: [u8]) -> Bool {
 pub fn passage_at(text: [u8], at: Int, floor: Int, listing: Listing) -> Field? {
   if not text[at..].starts_with(`\"`) { return none }
 
-  backslashes = run_start(text, floor, at, byte => byte == '\\')
+  backslashes = skip_back(text, floor, at, byte => byte == '\\')
   if (at + 1 - backslashes) % 2 == 0 { return none }
 
-  start = run_start(text, floor, backslashes, byte => byte != '"' and byte != '\n')
+  start = skip_back(text, floor, backslashes, byte => byte != '"' and byte != '\n')
   end = closing_quote(text, start, at + 1, floor) else end_of(text, at + 1, listing)
   passages.passage(Span { start, end }, :backslash)
 }
@@ -119,7 +119,7 @@ fn Gap.pass_byte(edit self, byte: u8, at: Int) {
 // it.
 fn start_of(text: [u8], field: Field, at: Int, floor: Int) -> Int {
   first = if field.name is :written(name) { name.start } else { min(at, field.value.start) }
-  run_start(text, floor, first, byte => is_word_byte(byte) or byte is ':' | '$' | '\'')
+  skip_back(text, floor, first, byte => is_word_byte(byte) or byte is ':' | '$' | '\'')
 }
 
 // Returns the end of the string that the escaped quote at `at` opens, or of that quote if it's
@@ -148,5 +148,5 @@ fn plain_quote(text: [u8], from: Int) -> Int? {
 fn is_escaped(text: [u8], at: Int) -> Bool { backslashes_before(text, at) % 2 == 1 }
 
 fn backslashes_before(text: [u8], at: Int) -> Int {
-  at - run_start(text, 0, at, byte => byte == '\\')
+  at - skip_back(text, 0, at, byte => byte == '\\')
 }

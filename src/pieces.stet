@@ -8,7 +8,7 @@ import ./listing { Listing, plain_name }
 import ./nesting { Nesting }
 import ./options { Flag }
 import ./places { Places }
-import ./runs { without_line_end }
+import ./words { without_line_end }
 
 // What a piece is part of, and how the report relates that to its path.
 pub table Role | preposition: Str  | in_base64: Str {
@@ -17,7 +17,7 @@ pub table Role | preposition: Str  | in_base64: Str {
   comment      | "in a comment at" | "in a comment in base64 at"
 }
 
-// What a comment goes on from. A block that's commented out may be a run of comments.
+// What a comment goes on from. A block that's commented out may be a series of comments.
 pub type Lead =
   | nothing
   | comment

@@ -66,7 +66,7 @@ fn read_pieces(settings: [u8], rules: Rules, known: Pairs, exposed: [List<Run>])
 }
 
 // Adds the pieces inside this one. A pasted one is opened at once, since it's the same text and may
-// be one of a run of comments.
+// be one of a series of comments.
 fn open_piece(
   edit pieces: List<Piece>,
   first: Int,
@@ -121,7 +121,7 @@ fn add_inner(edit pieces: List<Piece>, holder: Int, take inner: List<Piece>) {
   for piece in take inner { pieces.push(Piece { ..piece, holder }) }
 }
 
-// A run of comments are neighbors among the pieces, so `nesting` is where the last one left off.
+// Comments in a series are neighboring pieces, so `nesting` is where the last one left off.
 fn start_piece(edit nesting: Nesting, piece: Piece, edit all_places: Places) {
   match piece.lead {
     :nothing => nesting = Nesting.new(piece.add_inside(piece.place, edit all_places))

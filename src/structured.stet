@@ -3,7 +3,7 @@ import ./escapes { Span }
 import ./fields { Value }
 import ./members
 import ./quotes
-import ./runs { blanks }
+import ./words { blanks }
 
 // Returns the size of the object or the list that the text begins with.
 pub fn size_of(text: [u8]) -> Int? {

@@ -1,4 +1,4 @@
-// Words, lines and other runs of bytes in free text.
+// Finds where words and lines begin and end in free text.
 
 pub const spaces = ascii_set(" \t")
 pub const blanks = ascii_set(" \t\r\n")
@@ -30,8 +30,8 @@ pub fn without_line_end(text: [u8]) -> [u8] {
 
 pub fn first_word(text: [u8]) -> [u8] { text[..text.find_in_or_end(blanks)] }
 
-// Returns the start of the run of accepted bytes that ends at `end`.
-pub fn run_start(text: [u8], floor: Int, end: Int, accepts: fn(u8) -> Bool) -> Int {
+// Goes back from `end` over the bytes that are accepted, but not past `floor`.
+pub fn skip_back(text: [u8], floor: Int, end: Int, accepts: fn(u8) -> Bool) -> Int {
   floor + (text[floor..end].find_last_where(byte => not accepts(byte)) else -1) + 1
 }
 
