@@ -28,7 +28,7 @@ fn url_credentials(text: [u8], start: Int) -> List<Field> {
   size = url_credentials_size(before_next_address(text[start..])) else return []
   var credentials = split_credentials(text, Span { start, end: start + size }, :percent)
   if is_web_scheme(text[..start - "://".size]) and is_token(text[start..start + size]) {
-    credentials[0].kind = :password
+    credentials[0].kind = :secret
   }
 
   credentials
@@ -190,5 +190,5 @@ fn user_at(value: Span, escaping: Escaping) -> Field {
 }
 
 fn password_at(value: Span, escaping: Escaping) -> Field {
-  Field { name: :implied("password"), value, escaping, kind: :password }
+  Field { name: :implied("password"), value, escaping, kind: :secret }
 }

@@ -3,7 +3,7 @@ import ./dialects { Dialect, before_long_name, dialect_of }
 import ./escapes { Span }
 import ./fields { Field, Kind, Value }
 import ./listing { Listing }
-import ./naming { Candidates, kind_of, names_before }
+import ./naming { Candidates, names_before }
 import ./overescaped { is_overescaped }
 import ./quotes { quote_marks }
 import ./words { spaces, starts_with_name }
@@ -23,8 +23,8 @@ pub fn assignment_at(text: [u8], at: Int, floor: Int, listing: Listing) -> Field
   names = try names_before(text, at, floor)
   listed = listing.judge_among_words(text, names.readings(text, floor, listing))
   setting = Setting { text, names, name: names.name(text, listed, listing), sign: at, start }
-  kind = setting.kind()
-  field = if kind is :password or listed?.verdict is some(:sensitive) {
+  kind: Kind = if setting.is_password() { :secret } else { :setting }
+  field = if kind is :secret or listed?.verdict is some(:sensitive) {
     (try setting.secret(listing)).named(setting.name, kind)
   } else if setting.quoted() is some(value) {
     value.named(setting.name, kind)
@@ -39,8 +39,8 @@ pub fn assignment_at(text: [u8], at: Int, floor: Int, listing: Listing) -> Field
 
 fn Setting.dialect(self) -> Dialect { dialect_of(@text, @names, @name, @start) }
 
-fn Setting.kind(self) -> Kind {
-  kind_of(@text[@names.word.start..@names.word.end], @text[@start..], () => @dialect())
+fn Setting.is_password(self) -> Bool {
+  @names.is_password(@text, @text[@start..], () => @dialect())
 }
 
 // A secret is read as an option's is, but a bare one mustn't take the setting after it.

@@ -9,7 +9,7 @@ fn secret_in(text: Str) -> Text? {
     if byte != '=' { continue }
     field =
       assignment_at(text, at, 0, Listing { places: all_places, place: places.top }) else continue
-    return View.of_file(text).decode(field.value, field.escaping).bytes.utf8_lossy()
+    return View.of_text(text).decode(field.value, field.escaping).bytes.utf8_lossy()
   }
 
   none

@@ -46,7 +46,7 @@ pub fn texts_in(text: [u8]) -> List<List<u8>> {
 fn outermost_texts(text: [u8]) -> List<List<u8>> {
   // A view takes nine times the memory, and is only needed to undo escapes.
   found = if text.has('\\') or text.has('%') {
-    runs_in(View.of_file(text))
+    runs_in(View.of_text(text))
   } else {
     without_overlaps(runs_as_written(text), run => run)
   }

@@ -1,6 +1,6 @@
 // Returns each run as it's written, and its text.
 fn opened(text: Str) -> List<Text> {
-  runs_in(View.of_file(text)).map(run => {
+  runs_in(View.of_text(text)).map(run => {
     "{text[run.span.start..run.span.end]} is {run.text.utf8_lossy()}"
   })
 }

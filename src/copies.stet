@@ -157,10 +157,10 @@ pub fn Finder.find_escaped(self, view: View) -> List<Occurrence> {
 }
 
 // Returns the whole of each run that shows a secret when it's opened, with the first that's found.
-pub fn Finder.find_encoded(self, view: View) -> List<Occurrence> {
+pub fn Finder.find_in_base64(self, view: View) -> List<Occurrence> {
   base64.runs_in(view).filter_map(run => {
-    inner = View.of_file(run.text)
-    found = @find_plain(inner, inner.whole()) + @find_escaped(inner) + @find_encoded(inner)
+    inner = View.of_text(run.text)
+    found = @find_plain(inner, inner.whole()) + @find_escaped(inner) + @find_in_base64(inner)
     found.first().map(first => Occurrence { span: run.span, secret: first.secret })
   })
 }

@@ -3,7 +3,7 @@ import json
 // Returns each different part of the text that spells the secret.
 fn spellings_in(text: Str, secret: Str) -> List<Text> {
   finder = Finder.new([copy secret.bytes])
-  view = View.of_file(text)
+  view = View.of_text(text)
   found = finder.find_plain(view, view.whole()) + finder.find_escaped(view)
   Set.of(found.map(each => text.bytes[each.span.start..each.span.end].utf8_lossy())).keys()
 }
@@ -48,7 +48,7 @@ test "a different text isn't a copy" { expect spellings_in("P%2Fw p%2 w", "p/w")
 
 // A long jumble of escapes once took half a minute, as each decoding gave every copy again.
 test "a copy is returned once, however many decodings show it" {
-  view = View.of_file("zq %" + "25".repeat(20) + `41 \` + "u005c".repeat(20) + "n")
+  view = View.of_text("zq %" + "25".repeat(20) + `41 \` + "u005c".repeat(20) + "n")
   expect Finder.new([copy "zq".bytes]).find_escaped(view).size == 1
 }
 
@@ -87,7 +87,7 @@ test "other counts of quotes aren't a copy" (first: Count, second: Count) {
 }
 
 test "a doubled copy is found behind a longer secret that nearly matches" {
-  view = View.of_file("x'''a''''b''''")
+  view = View.of_text("x'''a''''b''''")
   found = Finder.new([copy "x'a'b'".bytes, copy "a'b'".bytes]).find_plain(view, view.whole())
   expect found == [Occurrence { span: Span { start: 4, end: 11 }, secret: 1 }]
 }

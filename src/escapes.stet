@@ -30,7 +30,8 @@ pub fn gaps(whole: Span, parts: [Span]) -> List<Span> {
   spans
 }
 
-// Part of the file, with some layers of escaping undone.
+// Part of a text, with some layers of escaping undone. Offsets "in the file" are those of the text
+// that the first view was made of, which may also be the report or the text of a run.
 pub type View {
   pub readonly bytes: List<u8>,
 
@@ -39,7 +40,7 @@ pub type View {
   origins: List<Int>,
 }
 
-pub fn View.of_file(text: [u8]) -> View { View.at(0, text) }
+pub fn View.of_text(text: [u8]) -> View { View.at(0, text) }
 
 pub fn View.at(start: Int, text: [u8]) -> View {
   View { bytes: copy text, origins: List.filled_by(text.size + 1, at => start + at) }

@@ -3,7 +3,7 @@ import json
 fn View.peeled(self, escaping: Escaping) -> View { @decode(@whole(), escaping) }
 
 fn decoded(text: Str, escaping: Escaping) -> Text {
-  bytes = View.of_file(text).peeled(escaping).bytes
+  bytes = View.of_text(text).peeled(escaping).bytes
   expect unescape(text, escaping) == bytes
   bytes.utf8_lossy()
 }
@@ -21,8 +21,8 @@ test "what isn't an escape stands for itself" {
 }
 
 test "different halves of surrogate pairs stay different" {
-  expect View.of_file(`\ud800`).peeled(:backslash).bytes
-    != View.of_file(`\ud801`).peeled(:backslash).bytes
+  expect View.of_text(`\ud800`).peeled(:backslash).bytes
+    != View.of_text(`\ud801`).peeled(:backslash).bytes
 }
 
 test "decoding undoes the standard library's encoders" (text: Text) {
@@ -32,7 +32,7 @@ test "decoding undoes the standard library's encoders" (text: Text) {
 }
 
 test "a byte is traced to the file through several layers" {
-  view = View.of_file(`a%5C\u0022b`).peeled(:backslash).peeled(:percent).peeled(:backslash)
+  view = View.of_text(`a%5C\u0022b`).peeled(:backslash).peeled(:percent).peeled(:backslash)
   expect view.bytes == `a"b`.bytes
   expect view.in_file(Span { start: 1, end: 2 }) == Span { start: 1, end: 10 }
   expect view.widen(Span { start: 2, end: 3 }) == Span { start: 1, end: 10 }

@@ -214,7 +214,7 @@ test "a jumble with base64 in it shows no secret when that's opened" (steps: Ste
     .map(piece => copy piece.view.bytes)
   result = scrub.scrub(settings, rules)
   for text in plain.strings_at(result.settings, "rest") + [result.report.utf8_lossy()] {
-    expect plain.spelled(text, secrets).is_empty() and plain.encoded(text, secrets).is_empty()
+    expect plain.spelled(text, secrets).is_empty() and plain.in_base64(text, secrets).is_empty()
   }
 }
 

@@ -89,8 +89,8 @@ pub fn parts(text: [u8]) -> List<Field>? {
       name: :implied("user"),
       value: Span { start: 0, end: colon },
       escaping: :verbatim,
-      kind: if password.start == password.end { :password } else { :setting },
+      kind: if password.start == password.end { :secret } else { :setting },
     },
-    Field { name: :implied("password"), value: password, escaping: :verbatim, kind: :password },
+    Field { name: :implied("password"), value: password, escaping: :verbatim, kind: :secret },
   ]
 }

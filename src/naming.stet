@@ -1,7 +1,6 @@
 // Reads the name of a setting, an option or a pair, and says whether it's a password's.
 import ./dialects { Dialect }
 import ./escapes { Span }
-import ./fields { Kind }
 import ./listing { Listed, Listing, plain_name }
 import ./quotes { quote_marks }
 import ./words { is_word_byte, skip_back, spaces }
@@ -21,7 +20,7 @@ pub data Candidates {
 pub fn label_in(text: [u8], name: Span, value: [u8], listing: Listing) -> (Span, Label)? {
   names = try names_before(text, name.end, name.start)
   listed = listing.judge(text, names.readings(text, name.start, listing))
-  is_password = kind_of(text[names.word.start..names.word.end], value, () => :words) is :password
+  is_password = names.is_password(text, value, () => :words)
   if listed is none and not is_password { return none }
 
   span = listed?.span else names.word
@@ -72,14 +71,13 @@ pub fn Candidates.name(self, text: [u8], listed: Listed?, listing: Listing) -> S
 }
 
 // PWD or pwd may be a shell's working folder.
-pub fn kind_of(word: [u8], value: [u8], dialect: fn() -> Dialect) -> Kind {
+pub fn Candidates.is_password(self, text: [u8], value: [u8], dialect: fn() -> Dialect) -> Bool {
+  word = text[@word.start..@word.end]
   name = without_java_prefix(word).trim_start_chars("-")
   is_folder = (name == "PWD" or name == "pwd")
     and starts_with_folder(value)
     and dialect() is not (:semicolons | :query)
-  is_password =
-    word.ends_with_no_case_ascii("password") or (name.equals_no_case_ascii("pwd") and not is_folder)
-  if is_password { :password } else { :setting }
+  word.ends_with_no_case_ascii("password") or (name.equals_no_case_ascii("pwd") and not is_folder)
 }
 
 fn starts_with_folder(value: [u8]) -> Bool {

@@ -21,7 +21,7 @@ pub fn value_at(text: [u8], at: Int, floor: Int, listing: Listing) -> Field? {
   if is_continued { return none }
 
   value = (try values.secret_at(text, start, () => :option)).value()
-  kind: Kind = if label.verdict([]).is_secret() { :password } else { :excepted }
+  kind: Kind = if label.verdict([]).is_secret() { :secret } else { :excepted }
   Field { ..value.named(name, kind), matches: label.matches }
 }
 

@@ -87,7 +87,7 @@ fn read_gap(text: [u8], start: Int, listing: Listing) -> GapEnd {
   :end(text.size)
 }
 
-// A backslash could only mark this same passage, and an excepted value is read as other text is.
+// Asking about a backslash would begin this search again. An excepted value is just more text.
 fn field_at(text: [u8], at: Int, floor: Int, listing: Listing) -> Field? {
   if text[at] == '\\' { return none }
 

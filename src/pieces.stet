@@ -1,7 +1,7 @@
 // A piece is a part of the settings that can hold a secret, with its escapes undone. An outline has
 // all of them, and says which holds which. reading.stet makes it.
 import ./brackets { Brackets }
-import ./encoded { Opened }
+import ./opened_runs { Opened }
 import ./escapes { Escaping, Span, View }
 import ./fields { Field }
 import ./listing { Listing, plain_name }
@@ -105,7 +105,7 @@ pub fn Piece.add_place(self, field: Field, outer: Int, edit all_places: Places) 
     :unnamed => return all_places.add_passage(outer)
   }
 
-  if field.kind is :password | :setting {
+  if field.kind is :secret | :setting {
     all_places.add_setting(outer, step, name)
   } else {
     all_places.add_member(outer, step, name)
@@ -117,9 +117,9 @@ pub fn Piece.field_piece(self, field: Field, place: Int, all_places: Places) -> 
   piece.is_number = field.kind is :number
   if field.kind is :block(indentation) { piece.indentation = indentation }
   piece.is_secret = not piece.view.bytes.is_empty() and match field.kind {
-    :password => true
+    :secret => true
     :setting | :member | :number | :block(_) => all_places.is_sensitive(place)
-    :container | :key | :excepted => false
+    :container | :no_secret | :key | :excepted => false
   }
 
   piece
@@ -168,6 +168,6 @@ pub fn Outline.file_size(self) -> Int { @pieces[file].view.bytes.size }
 // Returns the bytes at these offsets, in the file or in a run's text.
 pub fn Outline.written(self, span: Span) -> [u8] {
   opened =
-    encoded.around(@runs, span.start) else return @pieces[file].view.bytes[span.start..span.end]
+    opened_runs.around(@runs, span.start) else return @pieces[file].view.bytes[span.start..span.end]
   opened.run.text[span.start - opened.start..span.end - opened.start]
 }

@@ -23,9 +23,9 @@ pub fn spelled(text: [u8], secrets: [List<u8>]) -> List<Text> {
 
 // Returns those of the secrets that show when base64 is opened, to any depth. It opens more than
 // the program has to, since it ignores overlaps, but it doesn't join lines.
-pub fn encoded(text: [u8], secrets: [List<u8>]) -> List<Text> {
+pub fn in_base64(text: [u8], secrets: [List<u8>]) -> List<Text> {
   texts = decodings(text).flat_map(decoded => opened(decoded, "+/") + opened(decoded, "-_"))
-  Set.of(texts).keys().flat_map(inner => spelled(inner, secrets) + encoded(inner, secrets))
+  Set.of(texts).keys().flat_map(inner => spelled(inner, secrets) + in_base64(inner, secrets))
 }
 
 fn opened(text: [u8], marks: Str) -> List<List<u8>> {
@@ -96,5 +96,5 @@ test "every order of decoding is tried" {
 
 test "base64 is opened at every depth" {
   secrets = ["z/q", "is", "no"].map(secret => copy secret.bytes)
-  expect encoded("no%20{codec.base64(codec.base64("is z%2Fq"))}", secrets) == ["z/q", "is"]
+  expect in_base64("no%20{codec.base64(codec.base64("is z%2Fq"))}", secrets) == ["z/q", "is"]
 }

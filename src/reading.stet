@@ -2,7 +2,7 @@
 import ./base64 { Run }
 import ./blocks
 import ./document_walk
-import ./encoded
+import ./opened_runs
 import ./escapes { Span, View }
 import ./jsonc { Token }
 import ./nesting { Nesting }
@@ -33,7 +33,7 @@ fn read_pieces(settings: [u8], rules: Rules, known: Pairs, exposed: [List<Run>])
   claim if succeeds { identical(result.places.rules, rules) }
 
   var found = Outline {
-    pieces: [Piece { view: View.of_file(settings), escaping: :verbatim, place: places.top }],
+    pieces: [Piece { view: View.of_text(settings), escaping: :verbatim, place: places.top }],
     places: Places.new(rules, known),
   }
 
@@ -52,13 +52,13 @@ fn read_pieces(settings: [u8], rules: Rules, known: Pairs, exposed: [List<Run>])
     blocks.add_unindented(edit found.pieces, first)
     index = found.pieces.size
 
-    var inner = encoded.runs_from(found, first)
+    var inner = opened_runs.runs_from(found, first)
     if inner.is_empty() and exposed.get(next_exposed) is some(more) {
       inner = more
       next_exposed += 1
     }
 
-    encoded.open(edit found, inner, first)
+    opened_runs.open(edit found, inner, first)
   }
 
   pasted.restore_secrets(edit found.pieces)

@@ -116,9 +116,10 @@ fn without_secrets(take text: List<u8>, secrets: Finder) -> List<u8> {
 }
 
 fn masked(text: [u8], mask: Str, secrets: Finder) -> List<u8> {
-  view = View.of_file(text)
-  found =
-    secrets.find_plain(view, view.whole()) + secrets.find_escaped(view) + secrets.find_encoded(view)
+  view = View.of_text(text)
+  found = secrets.find_plain(view, view.whole())
+    + secrets.find_escaped(view)
+    + secrets.find_in_base64(view)
   if found.is_empty() { panic("the report's two searches disagree") }
 
   hits = edits.cover(found.map(occurrence => occurrence.as_hit()))

@@ -3,7 +3,7 @@ import codec
 import ./base64
 import ./copies { Finder }
 import ./edits { Edit, Hit }
-import ./encoded { Opened }
+import ./opened_runs { Opened }
 import ./escapes { Span, View }
 import ./pieces { Outline }
 import ./placeholders { Names }
@@ -56,7 +56,7 @@ fn overlapping(spans: [Span], other: Span) -> [Span] {
 
 // The text of a run that isn't encoded again is left out of the result, with any hits in it.
 pub fn is_in_result(offset: Int, runs: [Opened], file_size: Int) -> Bool {
-  offset <= file_size or encoded.around(runs, offset) is not none
+  offset <= file_size or opened_runs.around(runs, offset) is not none
 }
 
 // Returns all that's replaced, in order.
@@ -90,7 +90,7 @@ pub fn in_reading_order(hits: [Hit], runs: [Opened]) -> List<Hit> {
 // The start of each run that the hit is in, from the outermost, and then the hit's own end.
 fn position(hit: Hit, runs: [Opened]) -> List<Int> {
   var offsets: List<Int> = [hit.end], at = hit.start
-  while encoded.around(runs, at) is some(opened) {
+  while opened_runs.around(runs, at) is some(opened) {
     at = opened.run.span.start
     offsets.push(at)
   }
@@ -101,13 +101,13 @@ fn position(hit: Hit, runs: [Opened]) -> List<Int> {
 // Returns the hit on the part of the file that holds it, which is a whole run if it's in one.
 fn in_file(hit: Hit, runs: [Opened]) -> Hit {
   claim result.secret == hit.secret and result.piece == hit.piece
-  claim if encoded.around(runs, hit.start) is none {
+  claim if opened_runs.around(runs, hit.start) is none {
     result == hit
   } else {
     is_on_run(result.start, result.end, runs)
   }
 
-  opened = encoded.around(runs, hit.start) else return hit
+  opened = opened_runs.around(runs, hit.start) else return hit
   in_file(Hit { ..hit, start: opened.run.span.start, end: opened.run.span.end }, runs)
 }
 
@@ -197,7 +197,7 @@ pub fn rewrite(
 
     held = (nested.swap_remove(opened.start) else []).map(at => copy rewrites[at].change)
     inner = in_order(within(changes, opened.text_span()) + held)
-    if encoded.around(runs, opened.run.span.start) is some(outer) {
+    if opened_runs.around(runs, opened.run.span.start) is some(outer) {
       nested.get_or_insert(outer.start, []).push(rewrites.size)
     }
 
@@ -270,14 +270,14 @@ fn encode(opened: Opened, inner: [Edit], padding: Padding) -> List<u8> {
 
 // Cutting a copy out leaves scraps of the run, which may decode to something else.
 fn copies_in(characters: [u8], finder: Finder) -> List<Hit> {
-  view = View.of_file(characters)
+  view = View.of_text(characters)
   var found = finder.find_plain(view, view.whole())
   if found.is_empty() { return [] }
 
   loop {
     hits = edits.cover(found.map(each => each.as_hit()))
     scraps = escapes.gaps(view.whole(), spans_of(hits))
-      .flat_map(gap => finder.find_encoded(view.decode(gap, :verbatim)))
+      .flat_map(gap => finder.find_in_base64(view.decode(gap, :verbatim)))
     if scraps.is_empty() { return hits }
     found += scraps
   }
@@ -301,7 +301,7 @@ pub fn entries(
   inside = hits.filter(hit => hit.start > file_size) + new_copies(rewrites, runs, outline)
   on_runs = in_reading_order(inside, runs).map(hit => in_file(hit, runs))
   prove every hit in inside {
-    encoded.around(runs, hit.start) is not none or is_on_run(hit.start, hit.end, runs)
+    opened_runs.around(runs, hit.start) is not none or is_on_run(hit.start, hit.end, runs)
   }
 
   spec added = on_runs

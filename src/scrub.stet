@@ -2,7 +2,7 @@
 import ./base64 { Run, encodes }
 import ./copies { Finder }
 import ./edits { Edit, Hit }
-import ./encoded { Opened }
+import ./opened_runs { Opened }
 import ./escapes { Span, spells }
 import ./leftovers
 import ./pieces { Outline, Piece }

@@ -124,9 +124,7 @@ fn pass_field(
   var piece = holder.field_piece(field, place, all_places)
 
   // The values in a password's JSON are secrets too, even if the list doesn't have its name.
-  if field.kind is :password
-      and field.name is :written(_)
-      and structured.is_whole(piece.view.bytes) {
+  if field.kind is :secret and field.name is :written(_) and structured.is_whole(piece.view.bytes) {
     all_places.make_sensitive(place)
   }
 
