@@ -1,7 +1,7 @@
 // Finds the user and the password in a connection address. Real addresses often break the rules for
 // URLs, so this accepts more than lib's url does.
 import ./escapes { Escaping, Span }
-import ./fields { Field }
+import ./fields { Field, password_at, user_at }
 import ./words { blanks, first_line, first_word, is_word_byte, skip_back, starts_with_name }
 
 const host_ends = ascii_set("/?#\" \t\r\n")
@@ -183,12 +183,4 @@ fn split_credentials(text: [u8], span: Span, escaping: Escaping) -> List<Field> 
   if user_end == span.end { return [user] }
 
   [user, password_at(Span { ..span, start: user_end + 1 }, escaping)]
-}
-
-fn user_at(value: Span, escaping: Escaping) -> Field {
-  Field { name: :implied("user"), value, escaping, kind: :setting }
-}
-
-fn password_at(value: Span, escaping: Escaping) -> Field {
-  Field { name: :implied("password"), value, escaping, kind: :secret }
 }

@@ -33,3 +33,12 @@ pub data Value { span: Span, escaping: Escaping }
 pub fn Value.named(self, name: Span, kind: Kind) -> Field {
   Field { name: :written(name), value: @span, escaping: @escaping, kind }
 }
+
+// The parts of an address or a login, which are known by where they stand.
+pub fn user_at(value: Span, escaping: Escaping) -> Field {
+  Field { name: :implied("user"), value, escaping, kind: :setting }
+}
+
+pub fn password_at(value: Span, escaping: Escaping) -> Field {
+  Field { name: :implied("password"), value, escaping, kind: :secret }
+}

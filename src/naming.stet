@@ -45,6 +45,9 @@ pub fn names_before(text: [u8], at: Int, floor: Int) -> Candidates? {
 
 fn without_java_prefix(name: [u8]) -> [u8] { name.strip_prefix("-D") else name }
 
+// Leaves out what makes a name an option or a Java property.
+pub fn without_dashes(name: [u8]) -> [u8] { without_java_prefix(name).trim_start_chars("-") }
+
 // Returns the ways to read the name. The first that's listed decides where the value ends.
 pub fn Candidates.readings(self, text: [u8], floor: Int, listing: Listing) -> List<Span> {
   var spans: List<Span> = [@word]
@@ -73,7 +76,7 @@ pub fn Candidates.name(self, text: [u8], listed: Listed?, listing: Listing) -> S
 // PWD or pwd may be a shell's working folder.
 pub fn Candidates.is_password(self, text: [u8], value: [u8], dialect: fn() -> Dialect) -> Bool {
   word = text[@word.start..@word.end]
-  name = without_java_prefix(word).trim_start_chars("-")
+  name = without_dashes(word)
   is_folder = (name == "PWD" or name == "pwd")
     and starts_with_folder(value)
     and dialect() is not (:semicolons | :query)

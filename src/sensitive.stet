@@ -4,6 +4,7 @@
 import glob
 import unicode
 import ./verdicts { Match, Verdict }
+import ./words { skip_back }
 
 pub table Problem | message: Str {
   no_name         | "expected a key name or a path"
@@ -30,7 +31,8 @@ pub type Progress {
 }
 
 // Keys are split just as rules are, so that "db.password" and "Db:Password" act like nested keys.
-const step_separators = ascii_set(".:[]")
+const step_starts = ascii_set(".:[")
+const step_separators = ascii_set_where(c => step_starts.has(c) or c == ']')
 const list_punctuation = ascii_set("\"',")
 
 pub fn parse(text: Str) -> Rules {
@@ -82,6 +84,13 @@ fn split_steps(name: Str) -> List<Text> {
   lowered = unicode.lower(name)
   steps = lowered.split_in(step_separators).filter(step => not step.is_empty()).map(s => copy s)
   if steps.is_empty() { [""] } else { steps }
+}
+
+// Returns the last step of a flattened key, as it's written. Unlike `split_steps`, it doesn't pass
+// over an empty step, so the value of "auth[]" isn't taken to be all of `auth`.
+pub fn last_step(name: [u8]) -> [u8] {
+  path = name.trim_end_chars("]")
+  path[skip_back(path, 0, path.size, byte => not step_starts.has(byte))..]
 }
 
 pub fn Rules.lines(self) -> List<Int> { @rules.map(rule => rule.line) }

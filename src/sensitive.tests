@@ -36,6 +36,11 @@ test "a flattened key acts like nested keys" {
   expect selects("auth", ["auth[code]"])
 }
 
+test "a flattened key's last step keeps its case, and may be empty" {
+  expect last_step(each("Auth", "a.b.Auth", "//host/:Auth", "a[Auth]")) == "Auth".bytes
+  expect last_step(each("", "auth.", "auth[]")).is_empty()
+}
+
 test "comments and blank lines are skipped" {
   expect parse("\u{FEFF}# names\r\n\r\n  token \r\napi key").lines() == [3, 4]
   expect parse("# nothing\n") fails EmptyList {}
