@@ -1,8 +1,7 @@
 // Writes a name apart from its value. The value has to be a secret exactly when `name=value` would
 // be, wherever it's written, and then its copy has to get the same placeholder.
 import json
-import ./scrub
-import ./sensitive
+import ./helpers { expect_entry, scrubbed }
 
 const list = "token\ndb.key\n*secret*"
 
@@ -31,17 +30,7 @@ fn Value.is_number(self) -> Bool { self is :number | :negative }
 
 fn is_secret(name: Name, value: Value) -> Bool {
   settings = json.quote("run {name.text}={value.text}")
-  scrub.scrub(settings, sensitive.parse(list)).settings.utf8_lossy() != settings
-}
-
-// `write` is given the value or its placeholder. Returns the report's first line.
-fn expect_scrubbed(value: Str, is_replaced: Bool, write: fn(Str) -> Text) -> Text {
-  settings = "[{write(value)}\n{json.quote(value)}]"
-  result = scrub.scrub(settings, sensitive.parse(list))
-  expect result.settings.utf8_lossy()
-    == if is_replaced { "[{write("__SECRET_1__")}\n\"__SECRET_1__\"]" } else { settings }
-  expect not result.report.contains(value)
-  copy result.report.utf8_lossy().lines()[0]
+  scrubbed(settings, list) != settings
 }
 
 table Command | before: Str     | after: Str {
@@ -61,7 +50,7 @@ test "an option's next word is a secret just if it would be after an equals sign
   option = each("-", "--") + name.text + each(" ", " \t ")
   quote = each("", "\"")
   is_option = quote == "" and value.text.starts_with("-")
-  _ = expect_scrubbed(value.text, is_secret(name, value) and not is_option, secret => {
+  _ = expect_entry(value.text, list, is_secret(name, value) and not is_option, secret => {
     text = "{command.before}{option}{quote}{secret}{quote}{command.after}"
     if is_comment { "/*{text}*/" } else { "{json.quote(text)}," }
   })
@@ -108,7 +97,7 @@ test "an option's next item is a secret just if it would be after an equals sign
   option = each("-", "--") + name.text
   last_comma = each("", ",")
   is_replaced = is_secret(name, value) and value is not :dashed
-  entry = expect_scrubbed(value.text, is_replaced, secret => {
+  report = expect_entry(value.text, list, is_replaced, secret => {
     items = before.map(item => copy item.text)
       + [json.quote(option), as_json(secret, value)]
       + after.map(item => copy item.text)
@@ -117,7 +106,7 @@ test "an option's next item is a secret just if it would be after an equals sign
   })
 
   if is_replaced {
-    expect entry.ends_with("at $[0][{before.size + 1}] (identified)")
+    expect report.lines()[0].ends_with("at $[0][{before.size + 1}] (identified)")
   }
 }
 
@@ -162,13 +151,13 @@ test "a pair's value is a secret just if it would be after an equals sign" (
 
   // Only a string can be a shell's folder.
   is_replaced = is_secret(pair.name, if pair.inside is :nothing { value } else { :word })
-  entry = expect_scrubbed(value.text, is_replaced, secret => {
+  report = expect_entry(value.text, list, is_replaced, secret => {
     text = "\{\"a\": {neighbor},\n\"b\": {pair.text(as_json(secret, value))},\n\"c\": {neighbor}\n}"
     held(text.lines().map(line => copy line), holding)
   })
 
   if is_replaced {
-    expect entry.ends_with(".b.{pair.words.value}{pair.inside.path} (identified)")
+    expect report.lines()[0].ends_with(".b.{pair.words.value}{pair.inside.path} (identified)")
   }
 }
 
@@ -189,7 +178,7 @@ test "an option in a query's parameter is read as it is in the command itself" (
 ) {
   after = each("", " -v /level=2")
   is_replaced = is_secret(name, value) and not value.text.starts_with("-")
-  _ = expect_scrubbed(value.text, is_replaced, secret => {
+  _ = expect_entry(value.text, list, is_replaced, secret => {
     var text = "{command.before}--{name.text} {secret}{command.after}{after}"
     for encoder in encoders { text = encoder.encode(text) }
     "\"https://h/?c={text}&v=2\","

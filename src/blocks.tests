@@ -2,8 +2,7 @@
 // block's text and that copy have to be replaced.
 import codec { base64 }
 import json
-import ./scrub
-import ./sensitive
+import ./helpers { scrubbed_hiding }
 
 // `column` is where the name starts.
 table Name  | text: Str              | column: Int {
@@ -68,18 +67,17 @@ fn held(text: Str, holding: Holding) -> Text {
   }
 }
 
-fn scrubbed(settings: Str, list: Str = "token\napi key") -> Text {
-  result = scrub.scrub(settings, sensitive.parse(list))
-  expect not result.report.contains("Z.")
-  result.settings.utf8_lossy()
-}
+const names = "token\napi key"
 
 test "a block and its copy are replaced exactly" (block: Block, holding: Holding) {
   mark = each("|", ">", "|-", ">+", "|2-", ">-1")
   (indented, plain) = (block.text(block.indentation()), block.text(""))
   copy_name = if plain == indented { "__SECRET_1__" } else { "__SECRET_2__" }
-  expect scrubbed("[{held(block.around(mark, indented), holding)} {json.quote("{mark} {plain}")}]")
-    == "[{held(block.around(mark, "__SECRET_1__"), holding)} \"{mark} {copy_name}\"]"
+  expect scrubbed_hiding(
+    ["Z."],
+    "[{held(block.around(mark, indented), holding)} {json.quote("{mark} {plain}")}]",
+    names,
+  ) == "[{held(block.around(mark, "__SECRET_1__"), holding)} \"{mark} {copy_name}\"]"
 }
 
 test "a block's text is read as a sensitive string is" {
@@ -94,7 +92,7 @@ test "a block's text is read as a sensitive string is" {
     ("true", "true"),
   )
   copy_name = if inner == text { "__SECRET_1__" } else { "__SECRET_2__" }
-  expect scrubbed(json.encode(["token: |\n  {text}\n", "was {inner}"]))
+  expect scrubbed_hiding(["Z."], json.encode(["token: |\n  {text}\n", "was {inner}"]), names)
     == json.encode(["token: |\n  __SECRET_1__\n", "was {copy_name}"])
 }
 
@@ -102,15 +100,16 @@ test "a block that's empty, unlisted or excepted stays" {
   settings = json.quote(
     each("token: |", "token: >\n\n \nid: 1", " token: |\n a", "note: |\n  a", "token_ttl: |\n  30")
   )
-  expect scrubbed(settings, "*token*\n!*ttl") == settings
+  expect scrubbed_hiding(["Z."], settings, "*token*\n!*ttl") == settings
 }
 
 test "a block ends with its comment" {
   settings = "[// token: |\n  //   a\n  1]"
-  expect scrubbed(settings) == settings
+  expect scrubbed_hiding(["Z."], settings, names) == settings
 }
 
 test "a value that only begins with a mark is a value" {
   value = each("|Z.z", "> Z.z", "||")
-  expect scrubbed(json.quote("token: {value}\n  a")) == json.quote("token: __SECRET_1__\n  a")
+  expect scrubbed_hiding(["Z."], json.quote("token: {value}\n  a"), names)
+    == json.quote("token: __SECRET_1__\n  a")
 }

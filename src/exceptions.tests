@@ -1,19 +1,11 @@
 import codec { base64 }
 import json
-import ./scrub
-import ./sensitive
+import ./helpers { report_of, scrubbed, shortened }
 
-// Returns the scrubbed settings, with each placeholder shortened to a form such as <1>. They have
-// to be the same if the list's lines are reversed.
-fn scrubbed(settings: Str, list: Str) -> Text {
-  output = scrub.scrub(settings, sensitive.parse(list)).settings
-  expect scrub.scrub(settings, sensitive.parse(list.lines().reversed().join("\n"))).settings
-    == output
-  output.utf8_lossy().replace("__SECRET_", "<").replace("__", ">")
-}
-
-fn report_of(settings: Str, list: Str) -> List<Text> {
-  scrub.scrub(settings, sensitive.parse(list)).report.utf8_lossy().lines().map(line => copy line)
+// Returns the shortened settings, which have to be the same if the list's lines are reversed.
+fn in_either_order(settings: Str, list: Str) -> Text {
+  expect scrubbed(settings, list.lines().reversed().join("\n")) == scrubbed(settings, list)
+  shortened(settings, list)
 }
 
 // Returns the lines of the list that the report says matched nothing.
@@ -32,7 +24,7 @@ test "an excepted value is kept, and its copies aren't hunted" {
     `}`,
   ].join("\n")
   list = "*token*\n!TokenLifetimeMinutes\n"
-  expect scrubbed(settings, list) == settings.replace("tk-77", "<1>")
+  expect in_either_order(settings, list) == settings.replace("tk-77", "<1>")
   expect report_of(settings, list).last() == "2 replacements"
 }
 
@@ -44,7 +36,7 @@ test "a deeper rule overrules an exception" {
     `  "Smtp": { "Password": "pw-17", "Port": 587 }`,
     `}`,
   ].join("\n")
-  expect scrubbed(settings, "!passwordpolicy\n*password*\n")
+  expect in_either_order(settings, "!passwordpolicy\n*password*\n")
     == settings.replace("dp-41", "<1>").replace("pw-17", "<2>")
 }
 
@@ -56,7 +48,7 @@ test "an exception overrules a rule that's no deeper" {
     `}`,
   ].join("\n")
   list = "credentials\n! credentials.user\n$.servers[*].key\n!$.servers[1]\n!$.servers[2].key\n"
-  expect scrubbed(settings, list)
+  expect in_either_order(settings, list)
     == settings.replace("pw-17", "<1>").replace("ka-51", "<2>").replace("kb-62", "<3>")
   expect unmatched(settings, list).is_empty()
 }
@@ -64,8 +56,10 @@ test "an exception overrules a rule that's no deeper" {
 test "a sensitive string is replaced whole, but an excepted value in it isn't a further secret" {
   document = `{"ttl": 30, "key": "tk-77"}`
   token = each(json.quote(document), json.quote(base64(document)))
-  expect scrubbed("\{\"token\": {token}, \"port\": 3000, \"note\": \"was tk-77\"}", "token\n!ttl\n")
-    == `{"token": "<1>", "port": 3000, "note": "was <2>"}`
+  expect in_either_order(
+    "\{\"token\": {token}, \"port\": 3000, \"note\": \"was tk-77\"}",
+    "token\n!ttl\n",
+  ) == `{"token": "<1>", "port": 3000, "note": "was <2>"}`
 }
 
 test "a password in an address or a setting is a secret whatever the list says" {
@@ -77,23 +71,23 @@ test "a password in an address or a setting is a secret whatever the list says" 
     `}`,
   ].join("\n")
   list = "*password*\n!password\n!region\n"
-  expect scrubbed(settings, list) == settings.replace("pw-17", "<1>").replace("pw-29", "<2>")
+  expect in_either_order(settings, list) == settings.replace("pw-17", "<1>").replace("pw-29", "<2>")
   expect unmatched(settings, list) == [3]
 }
 
 test "so are a login, and a user who has no password" {
-  expect scrubbed(`{"a": "https://zq@h", "auth": "YXBwOnB3LTE3"}`, "token\n!*")
+  expect in_either_order(`{"a": "https://zq@h", "auth": "YXBwOnB3LTE3"}`, "token\n!*")
     == "\{\"a\": \"https://<1>@h\", \"auth\": \"{base64("app:__SECRET_2__")}\"}"
 }
 
 test "an exception keeps no copy of a secret, in its value or its key" {
-  expect scrubbed(`{"token": "zq", "ttl": "a zq", "zq": 1}`, "token\n!ttl\n!zq")
+  expect in_either_order(`{"token": "zq", "ttl": "a zq", "zq": 1}`, "token\n!ttl\n!zq")
     == `{"token": "<1>", "ttl": "a <1>", "<1>": 1}`
 }
 
 // Scrubs one string, with `*token*` and these lines.
 fn text_with(lines: Str, text: Str) -> Text {
-  json.decode<Text>(scrubbed(json.quote(text), "*token*\n{lines}"))
+  json.decode<Text>(in_either_order(json.quote(text), "*token*\n{lines}"))
 }
 
 test "an exception matches a setting however its name is read" {
@@ -149,7 +143,7 @@ test "a kept value doesn't hide a secret that's in it, or that runs on past it" 
 
 test "an exception keeps a member of a sensitive block that's commented out" {
   settings = `[/* "db": {"user": "ann", "ids": [70, 81], sort key: "name", "pass": "zq" */]`
-  expect scrubbed(settings, "db\n!user\n!ids[0]\n!sort key")
+  expect in_either_order(settings, "db\n!user\n!ids[0]\n!sort key")
     == settings.replace("81", `"<1>"`).replace("zq", "<2>")
 }
 
@@ -179,32 +173,32 @@ test "an exception matches in a query, an option, a pair and base64" {
     `  "doc": "eyJ0b2tlblR0bCI6IDkwLCAidG9rZW4iOiAiX19TRUNSRVRfNF9fIn0="`,
     `}`,
   ]
-  expect scrubbed(settings.join("\n"), "*token*\n!*ttl\n") == expected.join("\n")
+  expect in_either_order(settings.join("\n"), "*token*\n!*ttl\n") == expected.join("\n")
   expect unmatched(settings.join("\n"), "*token*\n!*ttl\n").is_empty()
 }
 
 test "an option's or a pair's name is deeper than its list, and as deep as its value" {
   settings = `{"a": ["--token", "zq"], "b": [{"name": "App:Token", "value": "yq"}]}`
-  expect scrubbed(settings, "token\n!a\n!b[0]")
+  expect in_either_order(settings, "token\n!a\n!b[0]")
     == settings.replace("zq", "<1>").replace("yq", "<2>")
-  expect scrubbed(settings, "token\n!$.a[1]\n!$.b[0].value") == settings
-  expect scrubbed(settings, "a[1]\nvalue\n!token") == settings
-  expect scrubbed(settings, "value\n!app") == settings.replace("yq", "<1>")
+  expect in_either_order(settings, "token\n!$.a[1]\n!$.b[0].value") == settings
+  expect in_either_order(settings, "a[1]\nvalue\n!token") == settings
+  expect in_either_order(settings, "value\n!app") == settings.replace("yq", "<1>")
   expect unmatched(settings, "a.*.token\nb.*.app.token\n!a[1]\n!value").is_empty()
 }
 
 test "an excepted option or pair is kept inside a sensitive list" {
-  expect scrubbed(`{"a": ["--ttl", 30, "zq", {"value": 60, "name": "TTL"}]}`, "a\n!ttl")
+  expect in_either_order(`{"a": ["--ttl", 30, "zq", {"value": 60, "name": "TTL"}]}`, "a\n!ttl")
     == `{"a": ["<1>", 30, "<2>", {"value": 60, "name": "<3>"}]}`
 }
 
 test "the deepest match decides inside a pair's value, unless that's a password" {
   pair = `{"name": "NAME", "value": {"ttl": 30, "token": "zq", "x": "yq"}}`
-  expect scrubbed(pair.replace("NAME", "TOKEN"), "token\n!ttl")
+  expect in_either_order(pair.replace("NAME", "TOKEN"), "token\n!ttl")
     == `{"name": "TOKEN", "value": {"ttl": 30, "token": "<1>", "x": "<2>"}}`
-  expect scrubbed(pair.replace("NAME", "TTL"), "token\n!ttl")
+  expect in_either_order(pair.replace("NAME", "TTL"), "token\n!ttl")
     == `{"name": "TTL", "value": {"ttl": 30, "token": "<1>", "x": "yq"}}`
-  expect scrubbed(pair.replace("NAME", "PASSWORD"), "token\n!*")
+  expect in_either_order(pair.replace("NAME", "PASSWORD"), "token\n!*")
     == `{"name": "PASSWORD", "value": {"ttl": "<1>", "token": "<2>", "x": "<3>"}}`
 }
 
@@ -218,12 +212,14 @@ test "no exception keeps the password of an option or a pair" {
     `{"name": "PWD" /* "name": "token", "value": "zq" */}`,
     `{"name": "PWD" /* value: zq */}`,
   )
-  expect scrubbed(settings, "token\n!*") == settings.replace("zq", "<1>")
+  expect in_either_order(settings, "token\n!*") == settings.replace("zq", "<1>")
 }
 
 test "an excepted value in a password's string isn't a further secret" {
-  expect scrubbed(`[{"name": "PWD", "value": "{\"ttl\": 30, \"a\": 77}"}, 3077]`, "token\n!ttl")
-    == `[{"name": "PWD", "value": "<1>"}, "30<2>"]`
+  expect in_either_order(
+    `[{"name": "PWD", "value": "{\"ttl\": 30, \"a\": 77}"}, 3077]`,
+    "token\n!ttl",
+  ) == `[{"name": "PWD", "value": "<1>"}, "30<2>"]`
 }
 
 test "an exception has matched an option or a pair just if that has a value" {
@@ -239,7 +235,7 @@ test "an excepted name doesn't overrule another name of the same object" {
     `{"name": "TOKEN" /* "name": "TOKEN_TTL", "value": "zq" */}`,
     `{"name": "TOKEN_TTL" /* "name": "TOKEN", "value": "zq" */}`,
   )
-  expect scrubbed(settings, "*token*\n!*ttl") == settings.replace("zq", "<1>")
+  expect in_either_order(settings, "*token*\n!*ttl") == settings.replace("zq", "<1>")
   expect unmatched(settings, "*token*\n!*ttl").is_empty()
 }
 
@@ -265,7 +261,7 @@ test "an exception that matches a command's word doesn't keep the token after it
     `  "note": "pw-17, tk-77, tk-88, tk-99 and blue moon"`,
     `}`,
   ].join("\n")
-  expect scrubbed(settings, "*token*\n*password*\n!*exp*\n")
+  expect in_either_order(settings, "*token*\n*password*\n!*exp*\n")
     == settings
       .replace("pw-17", "<1>")
       .replace("tk-77", "<2>")
@@ -294,5 +290,5 @@ test "an exception that needs the words in front overrules the last word just if
     == if exception.has(' ') { text } else { text.replace("zq", "<1>") }
 
   pair = `{"name": "csrf token", "value": "zq"}`
-  expect scrubbed(pair, "*token*\n{longer_rule}\n{exception}") == pair
+  expect in_either_order(pair, "*token*\n{longer_rule}\n{exception}") == pair
 }

@@ -2,14 +2,7 @@
 // get one placeholder, which shows that the secret was read from its first byte to its last.
 import codec
 import json
-import ./scrub
-import ./sensitive
-
-fn expect_replaced(secret: Str, list: Str, write: fn(Str) -> Text) {
-  settings = json.encode([write(secret), copy secret])
-  expect scrub.scrub(settings, sensitive.parse(list)).settings.utf8_lossy()
-    == json.encode([write("__SECRET_1__"), "__SECRET_1__"])
-}
+import ./helpers { expect_replaced, scrubbed }
 
 type Picks = List<u8> where it.size <= 8
 
@@ -214,7 +207,7 @@ test "a user is a secret just if it's all that a web address has to sign in with
     copy settings
   }
 
-  expect scrub.scrub(settings, sensitive.parse("token")).settings.utf8_lossy() == expected
+  expect scrubbed(settings, "token") == expected
 }
 
 table Bracket | open: Str | close: Str {
@@ -323,10 +316,6 @@ fn beside(picks: [u8]) -> Text {
   picks.map(pick => neighbors[Int(pick) % neighbors.size][..]).join("")
 }
 
-fn scrubbed_by(settings: Str, list: Str) -> Text {
-  scrub.scrub(settings, sensitive.parse(list)).settings.utf8_lossy()
-}
-
 test "a value ends where it would if its name's last word were listed" (
   before: Picks,
   after: Picks,
@@ -334,7 +323,7 @@ test "a value ends where it would if its name's last word were listed" (
   star = each("*token*", "*_token", "*api*", "*token*\n*vault*")
   text = "{beside(before)} API_TOKEN=Zq{beside(after)}"
   settings = json.encode([text, "Zq"])
-  expect scrubbed_by(settings, star) == scrubbed_by(settings, "api_token")
+  expect scrubbed(settings, star) == scrubbed(settings, "api_token")
 }
 
 // Each has escaped quotes that are outside any plain ones. X stands for a secret of its own.
@@ -382,7 +371,7 @@ test "a secret is replaced exactly, whatever escaped quotes come before it" {
   write = "{earlier.text}{gap}{form.before}Y{form.after}"
   (own, later) =
     ("__SECRET_1__", if earlier.text.has('X') { "__SECRET_2__" } else { "__SECRET_1__" })
-  expect scrubbed_by(
+  expect scrubbed(
     json.encode([write.replace("X", "x.x").replace("Y", form.secret), form.secret]),
     names,
   ) == json.encode([write.replace("X", own).replace("Y", later), later])
@@ -421,7 +410,7 @@ test "true, false or null is a secret just if it's in quotes or is part of more"
   )
   word = in_any_case(literal.text, capitals)
   settings = json.encode(["{before}{word}{after}", "[{word}]"])
-  expect scrubbed_by(settings, names) == settings
+  expect scrubbed(settings, names) == settings
   expect_replaced("{word}-7", names, secret => "{before}{secret}{after}")
   expect_replaced(word, names, secret => "{before}'{secret}'{after.replace(word, secret)}")
 }
@@ -439,8 +428,8 @@ test "a port that's a variable is read as a number is" (
   variable = if has_braces { "$\{{name}}" } else { "${name}" }
   rest = picks.map(pick => after_port[Int(pick) % after_port.size][..]).join("")
   settings = json.quote("curl http://db:8080{rest}")
-  expect scrubbed_by(settings.replace("8080", variable), "token")
-    == scrubbed_by(settings, "token").replace("8080", variable)
+  expect scrubbed(settings.replace("8080", variable), "token")
+    == scrubbed(settings, "token").replace("8080", variable)
 }
 
 test "any other password may begin with a dollar sign" {

@@ -1,8 +1,7 @@
 // Puts a secret at a drawn path, and then comments out or damages the JSON around it. The list has
 // to select just what it would in a valid document.
 import json
-import ./scrub
-import ./sensitive
+import ./helpers { scrubbed }
 
 table Step | open: Str | label: Str  | close: Str | in_path: Str {
   member   | "\{"      | "\"key\": " | "}"        | ".key"
@@ -61,5 +60,5 @@ test "a path selects the same value in a comment or in damaged JSON" (recipe: Re
     settings.replace("Zq", "__SECRET_1__")
   }
 
-  expect scrub.scrub(settings, sensitive.parse(list)).settings.utf8_lossy() == expected
+  expect scrubbed(settings, list) == expected
 }

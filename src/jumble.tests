@@ -3,6 +3,7 @@ import codec
 import json
 import random
 import tasks
+import ./helpers { result_of, scrubbed }
 import ./jsonc
 import ./plain
 import ./reading
@@ -104,7 +105,7 @@ fn settings_with(token: Str, texts: [Text], depth: Depth) -> Text {
 test "any jumble leaves valid settings, with no copy of the secret" (jumbles: List<List<u8>>) {
   texts = jumbles.map(picks => jumbled(picks, fragments))
   settings = "\{\"token\": \"Zq\", \"rest\": {json.encode(texts)}}"
-  result = scrub.scrub(settings, sensitive.parse("token"))
+  result = result_of(settings, "token")
   expect result.settings.utf8() is some(text) and not text.contains("Zq")
   expect jsonc.read_document(result.settings).map(token => token.kind)
     == jsonc.read_document(settings).map(token => token.kind)
@@ -117,7 +118,7 @@ test "a jumble keeps every byte that isn't part of a copy" (jumbles: List<List<u
   })
 
   settings = settings_with("Zq", jumbles.map(picks => jumbled(picks, choices)), depth)
-  expect scrub.scrub(settings, sensitive.parse("token")).settings.utf8_lossy()
+  expect scrubbed(settings, "token")
     == settings_with("__SECRET_1__", jumbles.map(picks => jumbled(picks, replaced)), depth)
 }
 
@@ -149,13 +150,8 @@ test "a jumble's own secrets are gone at every depth, and its documents stay val
   expect strings.size == texts.size
 }
 
-// Returns none if the settings are refused.
-fn scrubbed_with(settings: Str, lines: [Text]) -> Text? {
-  result = scrub.scrub(settings, sensitive.parse(lines.join("\n"))) catch scrub.NoPlaceholders(_) {
-    return none
-  }
-
-  result.settings.utf8_lossy()
+fn unless_refused(settings: Str, lines: [Text]) -> Text? {
+  scrubbed(settings, lines.join("\n")) catch scrub.NoPlaceholders(_) { return none }
 }
 
 const listed: List<Text> = [
@@ -166,7 +162,7 @@ const listed: List<Text> = [
 test "exceptions alone change nothing in a jumble" (jumbles: FewJumbles, picks: ShortJumble) {
   settings = settings_with("Zq", jumbles.map(each => jumbled(each, fragments)), 0)
   exceptions = picks.map(pick => "!{jumbled([pick], listed)}").filter(line => not line.has(' '))
-  expect scrubbed_with(settings, ["other"] + exceptions) == scrubbed_with(settings, ["other"])
+  expect unless_refused(settings, ["other"] + exceptions) == unless_refused(settings, ["other"])
 }
 
 test "the order of the list's lines changes nothing in a jumble" (
@@ -178,9 +174,9 @@ test "the order of the list's lines changes nothing in a jumble" (
   choices = listed + listed.map(rule => "!{rule}")
   var lines = ["token"] + picks.first_items(5).map(pick => jumbled([pick], choices))
   var rng = random.new(seed)
-  before = scrubbed_with(settings, lines)
+  before = unless_refused(settings, lines)
   rng.shuffle(edit lines)
-  expect scrubbed_with(settings, lines) == before
+  expect unless_refused(settings, lines) == before
 }
 
 // These run into the base64 beside them, or turn up in its characters by chance.
@@ -225,8 +221,6 @@ test "damaged settings are refused or scrubbed, in little time" (position: u16, 
   if new_byte is some(byte) { settings[index] = byte } else { settings.truncate(index) }
   _ = tasks.isolated(
     limits: tasks.Limits { cpu: :total(1s), memory: 1 << 28 },
-    () => scrub.scrub(settings, sensitive.parse("token")).settings.size catch jsonc.SyntaxError(_) {
-      0
-    },
+    () => result_of(settings, "token").settings.size catch jsonc.SyntaxError(_) { 0 },
   )
 }

@@ -1,8 +1,7 @@
 // Writes a secret in text that then gets JSON's escapes, as a log would give it. Just what would be
 // found without them has to be replaced, and every other escape has to stay.
 import json
-import ./scrub
-import ./sensitive
+import ./helpers { expect_entry, scrubbed }
 
 // Each form has the characters that its secret can hold.
 table Form  | before: Str                      | after: Str            | alphabet: Str {
@@ -53,17 +52,11 @@ test "a secret and its copy are replaced exactly, whichever marks are escaped" (
   is_comment: Bool,
 ) {
   middle = picks.map(pick => form.alphabet[Int(pick) % form.alphabet.size]).utf8_lossy()
-  expect_replaced("Z{middle}Z", secret => {
+  _ = expect_entry("Z{middle}Z", "token", is_secret: true, secret => {
     logged = encoder.escape("{form.before}{secret}{form.after}")
     text = if is_logged_again { thorough.escape(logged) } else { logged }
     if is_comment { "//{text}\n" } else { "{json.quote(text)}," }
   })
-}
-
-fn expect_replaced(secret: Str, write: fn(Str) -> Text) {
-  settings = "[{write(secret)} {json.quote(secret)}]"
-  expect scrub.scrub(settings, sensitive.parse("token")).settings.utf8_lossy()
-    == "[{write("__SECRET_1__")} \"__SECRET_1__\"]"
 }
 
 // The secret is percent-encoded, and a mark that may be escaped comes right after it.
@@ -97,9 +90,6 @@ test "the escape after an encoded secret stays, whatever that ends in" (
   logged = encoder.escape("{form.before}{written}{form.after}")
   text = if is_logged_again { thorough.escape(logged) } else { logged }
   held = if is_comment { "//{text}\n" } else { "{json.quote(text)}," }
-  expect scrub.scrub(
-    "[{held} \{\"token\": {json.quote(secret)}}]",
-    sensitive.parse("token"),
-  ).settings.utf8_lossy()
+  expect scrubbed("[{held} \{\"token\": {json.quote(secret)}}]", "token")
     == "[{held.replace(written, "__SECRET_1__")} \{\"token\": \"__SECRET_1__\"}]"
 }

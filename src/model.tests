@@ -2,8 +2,7 @@
 // standard library's encoders. Scrubbing the first has to give exactly the second.
 import codec { Base64Options }
 import json
-import ./scrub
-import ./sensitive
+import ./helpers { result_of }
 
 table Awkward | text: Str {
   quote       | "\""
@@ -126,8 +125,7 @@ test "matches settings that were built with placeholders" (
     none => secret_text(which, shape)
   })
 
-  result =
-    scrub.scrub(build(entries, which => secret_text(which, shape)), sensitive.parse(list.text))
+  result = result_of(build(entries, which => secret_text(which, shape)), list.text)
   expect result.settings.utf8_lossy() == expected
 
   report = result.report.utf8_lossy()
@@ -206,7 +204,7 @@ test "matches settings that were built with placeholders inside base64" (
     if rank is not none { starts.push("line {index + 1}: {placeholder} ") }
   }
 
-  result = scrub.scrub("[{given.join(",\n")}]", sensitive.parse("token"))
+  result = result_of("[{given.join(",\n")}]", "token")
   expect result.settings.utf8_lossy() == "[{expected.join(",\n")}]"
 
   report = result.report.utf8_lossy()

@@ -1,15 +1,6 @@
 import codec { base64 }
 import json
-import ./scrub
-import ./sensitive
-
-fn scrubbed(settings: Str, list: Str = "token") -> Text {
-  scrub.scrub(settings, sensitive.parse(list)).settings.utf8_lossy()
-}
-
-fn report_of(settings: Str, list: Str = "token") -> List<Text> {
-  scrub.scrub(settings, sensitive.parse(list)).report.utf8_lossy().lines().map(line => copy line)
-}
+import ./helpers { report_of, scrubbed }
 
 // Returns settings that have these secrets, and then this text.
 fn after(secrets: [Str], text: Str) -> Text {
@@ -40,7 +31,7 @@ test "a copy is replaced in a run, however it lines up" {
     `  "token": "__SECRET_1__"`,
     `}`,
   ]
-  expect scrubbed(settings.join("\n")) == expected.join("\n")
+  expect scrubbed(settings.join("\n"), "token") == expected.join("\n")
 }
 
 test "a run keeps its alphabet and its lack of padding, but not its escapes" {
@@ -60,7 +51,7 @@ test "a run keeps its alphabet and its lack of padding, but not its escapes" {
     `  "query": "https://h/?state=aXQgd2FzIF9fU0VDUkVUXzFfXy4=&v=2"`,
     `}`,
   ]
-  expect scrubbed(settings.join("\n")) == expected.join("\n")
+  expect scrubbed(settings.join("\n"), "token") == expected.join("\n")
 }
 
 test "a run of several lines is written on one" {
@@ -76,7 +67,7 @@ test "a run of several lines is written on one" {
     `  "old": "__SECRET_1__"`,
     `}`,
   ]
-  expect scrubbed(settings.join("\n")) == expected.join("\n")
+  expect scrubbed(settings.join("\n"), "token") == expected.join("\n")
 }
 
 test "a run with no secret stays as it's written" {
@@ -91,18 +82,19 @@ test "a run with no secret stays as it's written" {
     `  "icon": "data:image/png;base64,iVBORw0KGgoAAAANSUhEUg=="`,
     `}`,
   ].join("\n")
-  expect scrubbed(settings) == settings.replace("tk-99", one)
+  expect scrubbed(settings, "token") == settings.replace("tk-99", one)
 }
 
 test "a placeholder that a run already has is skipped" {
-  expect scrubbed(after(["z-q"], base64(one))) == after([two], base64(one))
+  expect scrubbed(after(["z-q"], base64(one)), "token") == after([two], base64(one))
 }
 
 test "a copy in a run's old characters only counts if the run isn't encoded again" {
-  expect scrubbed(after(["z-q", "ei1x"], base64("is z-q.")))
+  expect scrubbed(after(["z-q", "ei1x"], base64("is z-q.")), "token")
     == after([one, two], base64("is {one}."))
-  expect scrubbed(after(["z-q", "ei15"], base64("z-y, so"))) == after([one, two], "{two}LCBzbw==")
-  expect scrubbed(after(["z-q", "ei1x."], "{base64("is z-q")}. Yes"))
+  expect scrubbed(after(["z-q", "ei15"], base64("z-y, so")), "token")
+    == after([one, two], "{two}LCBzbw==")
+  expect scrubbed(after(["z-q", "ei1x."], "{base64("is z-q")}. Yes"), "token")
     == after([one, two], "{base64("is {one}")}{two} Yes")
 }
 
@@ -114,7 +106,7 @@ test "the report gives the line where the run starts, and says that it's base64 
     "*/ \"a\": \"{base64("[\"{inner}\"]")}\",",
     "\"{base64("was z-q")}\": 4821}",
   ]
-  expect report_of(settings.join("\n")) == [
+  expect report_of(settings.join("\n"), "token") == [
     "line 1: {one} at $.token (identified)",
     "line 2: {one} in a comment in base64 at $ (copy)",
     "line 2: {one} in a comment in base64 at $ (copy)",
@@ -136,27 +128,27 @@ test "a secret that's one run is replaced plainly, and its text is another secre
     (`"a": "a\\/b password=`, `"`),
   )
   settings = "\{{before}{base64(text).percent_encode()}{end}, \"b\": \"z-q1\"}"
-  expect scrubbed(settings) == "\{{before}{one}{end.trim_prefix(`\n`)}, \"b\": \"{two}\"}"
+  expect scrubbed(settings, "token") == "\{{before}{one}{end.trim_prefix(`\n`)}, \"b\": \"{two}\"}"
 }
 
 test "only one final line end is left out of a run's secret" {
-  expect scrubbed(after([base64("z-q1\n\n")], "z-q1\n z-q1")) == after([one], "{two} z-q1")
+  expect scrubbed(after([base64("z-q1\n\n")], "z-q1\n z-q1"), "token") == after([one], "{two} z-q1")
 }
 
 test "a copy of a secret that's a run is replaced plainly, even with its padding" {
-  expect scrubbed(after(["cHctMTctMQ"], "cHctMTctMQ==")) == after([one], "{one}==")
+  expect scrubbed(after(["cHctMTctMQ"], "cHctMTctMQ=="), "token") == after([one], "{one}==")
 }
 
 test "each value of a sensitive run's document is a secret, to any depth" {
   document = base64("\{\"b\": [77, \"{base64("z-q1")}\"]}")
-  expect scrubbed("[\"password={document}\", \"77 z-q1\"]")
+  expect scrubbed("[\"password={document}\", \"77 z-q1\"]", "token")
     == `["password=__SECRET_1__", "__SECRET_2__ __SECRET_3__"]`
 }
 
 test "a run that's part of a secret is searched, but its text isn't a secret" {
   claims = base64(`{"sub": "ann", "token": "z-q"}`)
-  expect scrubbed(after(["Bearer {claims}.x"], "ann z-q")) == after([one], "ann {two}")
-  expect report_of(after(["Bearer {claims}.x"], "")).last() == "1 replacement"
+  expect scrubbed(after(["Bearer {claims}.x"], "ann z-q"), "token") == after([one], "ann {two}")
+  expect report_of(after(["Bearer {claims}.x"], ""), "token").last() == "1 replacement"
 }
 
 test "a login's password is a secret whatever the list says, or else its user is" {
@@ -180,8 +172,8 @@ test "a login's password is a secret whatever the list says, or else its user is
     `  "notes": ["__SECRET_2__", "__SECRET_3__", "__SECRET_4__", "app", "ci", "bot"]`,
     `}`,
   ]
-  expect scrubbed(settings.join("\n")) == expected.join("\n")
-  expect report_of(settings.join("\n"))[1..4] == [
+  expect scrubbed(settings.join("\n"), "token") == expected.join("\n")
+  expect report_of(settings.join("\n"), "token")[1..4] == [
     "line 3: __SECRET_1__ in base64 at $.header.password (identified)",
     "line 4: __SECRET_2__ in base64 at $.auths.reg.example.auth.password (identified)",
     "line 5: __SECRET_3__ in base64 at $.billing.user (identified)",
@@ -245,7 +237,8 @@ test "a login is known in each form that a name and its value can have" {
     `["--auth", "#"]`,
     `{"value": "#", "name": "_auth"}`,
   )
-  expect scrubbed(form.replace("#", base64("app:pw-17"))) == form.replace("#", base64("app:{one}"))
+  expect scrubbed(form.replace("#", base64("app:pw-17")), "token")
+    == form.replace("#", base64("app:{one}"))
 }
 
 test "any other run with a colon isn't a login" {
@@ -265,22 +258,22 @@ test "any other run with a colon isn't a login" {
     `["auth", "#"]`,
   )
   settings = form.replace("#", base64("app:pw-17"))
-  expect scrubbed(settings) == settings
+  expect scrubbed(settings, "token") == settings
 }
 
 test "a login's user may be listed or hold a copy, and its text is read like any other" {
   expect scrubbed("\"Basic {base64("ann:z-q")}\"", "user") == "\"Basic {base64("{one}:{two}")}\""
-  expect report_of(after(["z-q"], "Basic {base64("a z-q:y-q")}"))[1]
+  expect report_of(after(["z-q"], "Basic {base64("a z-q:y-q")}"), "token")[1]
     == "line 1: {one} in base64 at $.a.user (copy)"
-  expect scrubbed(json.encode(["Basic {base64(`{"token": "z-q"}`)}", "z-q"]))
+  expect scrubbed(json.encode(["Basic {base64(`{"token": "z-q"}`)}", "z-q"]), "token")
     == json.encode(["Basic {base64("\{\"token\":{one}")}", two])
 }
 
 test "a secret that a run's new characters spell is replaced like any copy" {
   settings = `{"a": "Basic YXBwOnB3LTE3", "b": "y-q", "token": ["y-q", "U0VD"]}`
-  expect scrubbed(settings)
+  expect scrubbed(settings, "token")
     == `{"a": "Basic YXBwOl9f__SECRET_3__UkVUXzFfXw==", "b": "__SECRET_2__", "token": ["__SECRET_2__", "__SECRET_3__"]}`
-  expect report_of(settings)[..3] == [
+  expect report_of(settings, "token")[..3] == [
     "line 1: {one} in base64 at $.a.password (identified)",
     "line 1: __SECRET_3__ at $.a (copy)",
     "line 1: {two} at $.b (copy)",
@@ -288,47 +281,49 @@ test "a secret that a run's new characters spell is replaced like any copy" {
 }
 
 test "new characters may spell a secret that appears nowhere else, even inside another run" {
-  expect scrubbed(after([base64("U0VD")], base64("Basic YXBwOnB3LTE3")))
+  expect scrubbed(after([base64("U0VD")], base64("Basic YXBwOnB3LTE3")), "token")
     == after([one], base64("Basic YXBwOl9f__SECRET_3__UkVUXzJfXw=="))
 }
 
 test "a run that's only one once its neighbor is replaced is opened too" {
-  expect scrubbed(after(["z-q", "tk7"], "tk7{base64("is z-q")}"))
+  expect scrubbed(after(["z-q", "tk7"], "tk7{base64("is z-q")}"), "token")
     == after([one, two], "{two}{base64("is {one}")}")
 
   // The second run's secret is what exposes the third.
-  expect scrubbed(after(["tk7"], "tk7{base64("token=pw7")} pw7{base64("is tk7")}"))
+  expect scrubbed(after(["tk7"], "tk7{base64("token=pw7")} pw7{base64("is tk7")}"), "token")
     == after([one], "{one}{base64("token={two}")} {two}{base64("is {one}")}")
 }
 
 test "an exposed run goes on into a line that was a run by itself" {
   front = "a".repeat(46)
   run = codec.base64_wrapped("{front}z-q, and z-q", 64, "\n")
-  expect scrubbed(after(["z-q", "tk7"], "tk7{run}"))
+  expect scrubbed(after(["z-q", "tk7"], "tk7{run}"), "token")
     == after([one, two], "{two}{base64("{front}{one}, and {one}")}\n")
 }
 
 test "a run isn't encoded again if an identified secret is its first line" {
   run = codec.base64_wrapped("{"abc".repeat(16)}is z-q", 64, "\n")
-  expect scrubbed(after(["z-q"], "token={run}"))
+  expect scrubbed(after(["z-q"], "token={run}"), "token")
     == after([one], "token={two}\n{base64("is {one}")}\n")
 }
 
 test "a secret that's only found in what a copy leaves of a run is replaced once" {
   // Without the copy, which is the base64 of "myx", the name is listed.
-  expect scrubbed(after(["bXl4"], base64(`myxtoken=z-q`) + " z-q"))
+  expect scrubbed(after(["bXl4"], base64(`myxtoken=z-q`) + " z-q"), "token")
     == after([one], "{one}{base64("token={two}")} {two}")
 }
 
 test "a run keeps its old padding if new padding would spell a secret with what follows" {
-  expect scrubbed(after(["z-q1", "=}"], "\{{base64("it's z-q1")}}"))
+  expect scrubbed(after(["z-q1", "=}"], "\{{base64("it's z-q1")}}"), "token")
     == after([one, two], "\{{base64("it's {one}").trim_end_chars("=")}}")
 }
 
 test "a run keeps its old padding if it would otherwise join what follows to show a secret" {
   // What follows is too short to be a run by itself, and is the base64 of "is Zq".
-  expect scrubbed(after(["Zq"], "{base64("Z%71, Zq, Zq !")}aXMgWnE"))
+  expect scrubbed(after(["Zq"], "{base64("Z%71, Zq, Zq !")}aXMgWnE"), "token")
     == after([one], "{base64("{one}, {one}, {one} !")}=aXMgWnE")
-  expect scrubbed(after(["Zq"], "V1Zab1Rsb3haSFZTYWtKcFRXNVNjMWx0YjNoWFZURlZZVEpqUFEiIg==aXMgWnE"))
-    .contains("=aXMgWnE")
+  expect scrubbed(
+    after(["Zq"], "V1Zab1Rsb3haSFZTYWtKcFRXNVNjMWx0YjNoWFZURlZZVEpqUFEiIg==aXMgWnE"),
+    "token",
+  ).contains("=aXMgWnE")
 }

@@ -1,9 +1,8 @@
 // Draws secrets from so few characters that their copies overlap each other, and run on from the
 // placeholders beside them.
 import json
+import ./helpers { result_of }
 import ./plain
-import ./scrub
-import ./sensitive
 
 // No escape of one of these has another in it, so each copy has just one reading.
 table Letter | text: Str | code: Str {
@@ -47,7 +46,7 @@ test "exactly the copies are replaced, however they overlap" (secrets: Secrets, 
   texts = secrets.map(secret => secret.map(letter => letter.text).join(""))
   text = spelled.map(((letter, spelling)) => spell(letter, spelling)).join("")
   settings = "\{\"token\": {json.encode(texts)}, \"rest\": {json.encode([text])}}"
-  result = scrub.scrub(settings, sensitive.parse("token"))
+  result = result_of(settings, "token")
   names = plain.strings_at(result.settings, "token")
   for i, first in texts {
     for j, second in texts { expect (names[i] == names[j]) == (first == second) }

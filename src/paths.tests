@@ -2,8 +2,7 @@
 import codec
 import json
 import random
-import ./scrub
-import ./sensitive
+import ./helpers { result_of }
 
 // `steps` are the nested keys that a key counts as.
 table Key | text: Str | steps: Str {
@@ -122,9 +121,8 @@ fn lines_of(rules: [Rule], exceptions: [Rule]) -> List<Line> {
     + exceptions.map(rule => Line { rule, is_exception: true })
 }
 
-fn list_of(lines: [Line]) -> sensitive.Rules {
-  written = lines.map(line => (if line.is_exception { "!" } else { "" }) + line.rule.text())
-  sensitive.parse(written.join("\n"))
+fn list_of(lines: [Line]) -> Text {
+  lines.map(line => (if line.is_exception { "!" } else { "" }) + line.rule.text()).join("\n")
 }
 
 // Returns the report's last lines.
@@ -172,7 +170,7 @@ fn expect_selected(lines: [Line], values: [Value]) {
 
   report += if count == 1 { "1 replacement\n" } else { "{count} replacements\n" }
   report += unmatched_in(paths, lines)
-  result = scrub.scrub("\{{settings}}", list_of(lines))
+  result = result_of("\{{settings}}", list_of(lines))
   expect result.settings.utf8_lossy() == "\{{expected}}"
   expect result.report.utf8_lossy() == report
 }
@@ -207,7 +205,7 @@ test "the deepest match decides for a name in free text too" (
 
   is_secret = is_sensitive(key.steps, lines)
   settings = form_with(written, "Zq", is_encoded)
-  result = scrub.scrub(settings, list_of(lines))
+  result = result_of(settings, list_of(lines))
   expect result.settings.utf8_lossy()
     == if is_secret { form_with(written, "__SECRET_1__", is_encoded) } else { settings }
   count = if is_secret { "1 replacement" } else { "0 replacements" }

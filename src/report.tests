@@ -1,9 +1,4 @@
-import ./scrub
-import ./sensitive
-
-fn report_of(settings: Str, list: Str = "password") -> List<Text> {
-  scrub.scrub(settings, sensitive.parse(list)).report.utf8_lossy().lines().map(line => copy line)
-}
+import ./helpers { report_of }
 
 test "each replacement has a line, a path and a reason" {
   settings = [

@@ -1,79 +1,73 @@
 import json
-import ./sensitive
-
-// Returns the scrubbed settings, with each placeholder shortened to a form such as <1>.
-fn scrubbed(settings: Str, list: Str = "password") -> Text {
-  output = scrub(settings, sensitive.parse(list)).settings.utf8_lossy()
-  output.replace("__SECRET_", "<").replace("__<", "><").replace("__", ">")
-}
+import ./helpers { shortened }
 
 test "only the secret changes" {
-  expect scrubbed("\u{FEFF}\{ // db\r\n\t\"password\" : \"zq\", /* é */ \"n\": 1.50E2, }\r\n")
+  expect shortened("\u{FEFF}\{ // db\r\n\t\"password\" : \"zq\", /* é */ \"n\": 1.50E2, }\r\n")
     == "\u{FEFF}\{ // db\r\n\t\"password\" : \"<1>\", /* é */ \"n\": 1.50E2, }\r\n"
 }
 
 test "equal secrets share a placeholder, however they're spelled" {
-  expect scrubbed(`[{"password": "z/q"}, {"password": "Z/q", "pass\u0077ord": "\u007a\/q"}]`)
+  expect shortened(`[{"password": "z/q"}, {"password": "Z/q", "pass\u0077ord": "\u007a\/q"}]`)
     == `[{"password": "<1>"}, {"password": "<2>", "pass\u0077ord": "<1>"}]`
 }
 
 test "secrets stay different even if one is an escaping of another" {
-  expect scrubbed(`{"password": ["z\nq", "z\\nq", "z%0Aq"], "x": ["z%0Aq", "z\\nq", "z\nq"]}`)
+  expect shortened(`{"password": ["z\nq", "z\\nq", "z%0Aq"], "x": ["z%0Aq", "z\\nq", "z\nq"]}`)
     == `{"password": ["<1>", "<2>", "<3>"], "x": ["<3>", "<2>", "<1>"]}`
 }
 
 test "every string and number below a sensitive key is a secret, unless it's empty" {
-  expect scrubbed(`{"password": {"a": ["zq", 77, "", true, null]}, "b": "c"}`)
+  expect shortened(`{"password": {"a": ["zq", 77, "", true, null]}, "b": "c"}`)
     == `{"password": {"a": ["<1>", "<2>", "", true, null]}, "b": "c"}`
 }
 
 test "a path selects one place" {
-  expect scrubbed(`{"a": [null, {"k": "zq"}, {"k": "y"}], "k": "x"}`, "$.a[1].k")
+  expect shortened(`{"a": [null, {"k": "zq"}, {"k": "y"}], "k": "x"}`, "$.a[1].k")
     == `{"a": [null, {"k": "<1>"}, {"k": "y"}], "k": "x"}`
 }
 
 test "copies are replaced in values, keys and comments, before the secret and after it" {
-  expect scrubbed(`{"a": "Bearer zq!", "password": "zq", "zq": /* was zq */ "%7Aq"}`)
+  expect shortened(`{"a": "Bearer zq!", "password": "zq", "zq": /* was zq */ "%7Aq"}`)
     == `{"a": "Bearer <1>!", "password": "<1>", "<1>": /* was <1> */ "<1>"}`
 }
 
 test "a number with a copy in it becomes a string" {
-  expect scrubbed(`{"password": "77", "a": [77, -7705.77, 7]}`)
+  expect shortened(`{"password": "77", "a": [77, -7705.77, 7]}`)
     == `{"password": "<1>", "a": ["<1>", "-<1>05.<1>", 7]}`
 }
 
 test "overlapping copies leave nothing of either secret" {
-  expect scrubbed(`{"password": ["zqx", "qxy", "qx"], "a": "zqxy"}`)
+  expect shortened(`{"password": ["zqx", "qxy", "qx"], "a": "zqxy"}`)
     == `{"password": ["<1>", "<2>", "<3>"], "a": "<1><2>"}`
 }
 
 test "a placeholder and its neighbor never spell a secret" {
-  expect scrubbed(`{"password": ["zq", "_x"], "a": "zqx"}`)
+  expect shortened(`{"password": ["zq", "_x"], "a": "zqx"}`)
     == `{"password": ["--hidden-b--", "--hidden-c--"], "a": "--hidden-b--x"}`
-  expect scrubbed(`{"password": ["zq", "_x"], "a": "zq%78"}`)
+  expect shortened(`{"password": ["zq", "_x"], "a": "zq%78"}`)
     == `{"password": ["--hidden-b--", "--hidden-c--"], "a": "--hidden-b--%78"}`
-  expect scrubbed(`{"password": ["zq", "x_", "--x"], "a": "xzqx"}`)
+  expect shortened(`{"password": ["zq", "x_", "--x"], "a": "xzqx"}`)
     == `{"password": ["~~B~~", "~~C~~", "~~D~~"], "a": "x~~B~~x"}`
-  expect scrubbed(`{"password": ["zq", "x_", "--x", "~x"], "a": "xzqx"}`) fails NoPlaceholders {}
+  expect shortened(`{"password": ["zq", "x_", "--x", "~x"], "a": "xzqx"}`) fails NoPlaceholders {}
 }
 
 test "two placeholders together never spell a secret" {
-  expect scrubbed(`{"password": ["zq", "___"], "a": "zqzq"}`)
+  expect shortened(`{"password": ["zq", "___"], "a": "zqzq"}`)
     == `{"password": ["--hidden-b--", "--hidden-c--"], "a": "--hidden-b----hidden-b--"}`
 }
 
 test "a nested number isn't put in quotes if they would spell a secret" {
-  expect scrubbed(`{"password": [77, "\"1"], "a": "[177]"}`)
+  expect shortened(`{"password": [77, "\"1"], "a": "[177]"}`)
     == `{"password": ["<1>", "<2>"], "a": "[1<1>]"}`
 }
 
 test "a copy that was pasted in without escaping is replaced, with whole escapes" {
-  expect scrubbed(`{"password": ["z\\nq", "tzq"], "a": "z\nq x\tzq"}`)
+  expect shortened(`{"password": ["z\\nq", "tzq"], "a": "z\nq x\tzq"}`)
     == `{"password": ["<1>", "<2>"], "a": "<1> x<2>"}`
 }
 
 test "the mark after a copy that ends in a backslash is kept" {
-  expect scrubbed(`{"password": "z\\\"q\\" /* (z\"q\) */}`) == `{"password": "<1>" /* (<1>) */}`
+  expect shortened(`{"password": "z\\\"q\\" /* (z\"q\) */}`) == `{"password": "<1>" /* (<1>) */}`
 }
 
 fn nest(document: Str, depth: Int) -> Text {
@@ -82,144 +76,146 @@ fn nest(document: Str, depth: Int) -> Text {
 
 test "a document in a string is scrubbed at any depth, and stays valid" {
   depth = each(0..10)
-  expect scrubbed(nest(`{"password": ["z\"q\\", 77], /* 77 */ "a": "xz\"q\\", "n": 177}`, depth))
+  expect shortened(nest(`{"password": ["z\"q\\", 77], /* 77 */ "a": "xz\"q\\", "n": 177}`, depth))
     == nest(`{"password": ["<1>", "<2>"], /* <2> */ "a": "x<1>", "n": "1<2>"}`, depth)
 }
 
 test "a path goes on into a string" {
-  expect scrubbed(nest(`{"k": "zq", "j": "y"}`, 2), "$.in.in.k")
+  expect shortened(nest(`{"k": "zq", "j": "y"}`, 2), "$.in.in.k")
     == nest(`{"k": "<1>", "j": "y"}`, 2)
 }
 
 test "a sensitive document is one secret, and so is each value in it" {
-  expect scrubbed(`{"password": "{\"k\": \"zq\"}", "a": "{\"k\": \"zq\"}", "b": "zq"}`)
+  expect shortened(`{"password": "{\"k\": \"zq\"}", "a": "{\"k\": \"zq\"}", "b": "zq"}`)
     == `{"password": "<1>", "a": "<1>", "b": "<2>"}`
 }
 
 test "a copy is replaced even if it runs across a nested document's punctuation" {
-  expect scrubbed(`{"password": ["5,7", "8", "9]"], "a": "[5,789]"}`)
+  expect shortened(`{"password": ["5,7", "8", "9]"], "a": "[5,789]"}`)
     == `{"password": ["<1>", "<2>", "<3>"], "a": "[<1>\"<2>\"<3>"}`
 }
 
 test "an escaped copy is replaced even if it runs across a nested document's punctuation" {
-  expect scrubbed(`{"password": "{\"z/q\":true}", "a": "{\"z\\/q\":true}"}`)
+  expect shortened(`{"password": "{\"z/q\":true}", "a": "{\"z\\/q\":true}"}`)
     == `{"password": "<1>", "a": "<1>"}`
 }
 
 test "a copy that only shows once its neighbor is cut out is replaced" {
-  expect scrubbed(`{"password": ["z%", "41B"], "a": "z%41%42"}`)
+  expect shortened(`{"password": ["z%", "41B"], "a": "z%41%42"}`)
     == `{"password": ["<1>", "<2>"], "a": "<1><2>"}`
-  expect scrubbed(`{"password": ["1q", "x%4"], "a": "%78%41q"}`)
+  expect shortened(`{"password": ["1q", "x%4"], "a": "%78%41q"}`)
     == `{"password": ["<1>", "<2>"], "a": "<2><1>"}`
 }
 
 test "an address's password is a secret whatever the list says, and equals its decoded form" {
-  expect scrubbed(`{"a": "pg://ann:z%40q@db", "b": "z@q", "c": "pg://bo:@db", "key": "z@q"}`, "key")
-    == `{"a": "pg://ann:<1>@db", "b": "<1>", "c": "pg://bo:@db", "key": "<1>"}`
+  expect shortened(
+    `{"a": "pg://ann:z%40q@db", "b": "z@q", "c": "pg://bo:@db", "key": "z@q"}`,
+    "key",
+  ) == `{"a": "pg://ann:<1>@db", "b": "<1>", "c": "pg://bo:@db", "key": "<1>"}`
 }
 
 test "an address is found in a nested document, a key and a comment" {
-  expect scrubbed(nest(`{"a://u:zq@h": "see b://u:yq@h"} // c://u:xq@h`, 2))
+  expect shortened(nest(`{"a://u:zq@h": "see b://u:yq@h"} // c://u:xq@h`, 2))
     == nest(`{"a://u:<1>@h": "see b://u:<2>@h"} // c://u:<3>@h`, 2)
 }
 
 test "an address's user is a secret only if it's listed" {
-  expect scrubbed(`{"a": "b://zq@h", "c": "b://yq@h"}`, "a.user")
+  expect shortened(`{"a": "b://zq@h", "c": "b://yq@h"}`, "a.user")
     == `{"a": "b://<1>@h", "c": "b://yq@h"}`
 }
 
 test "the password in a sensitive address is followed too" {
-  expect scrubbed(`{"url": "pg://ann:zq@db", "a": "ann zq db"}`, "url")
+  expect shortened(`{"url": "pg://ann:zq@db", "a": "ann zq db"}`, "url")
     == `{"url": "<1>", "a": "ann <2> db"}`
 }
 
 test "a connection string's password and listed settings are secrets" {
-  expect scrubbed(
+  expect shortened(
     `["Uid=ann;Pwd=\"z\"\"q\";Key=yq", "h?a%5Bkey%5D=x%26q&b=c", "z\"q yq x&q"]`,
     "key",
   ) == `["Uid=ann;Pwd=\"<1>\";Key=<2>", "h?a%5Bkey%5D=<3>&b=c", "<1> <2> <3>"]`
 }
 
 test "a path goes on into a connection string" {
-  expect scrubbed(`{"a": "h?sig=zq", "b": "h?sig=yq"}`, "$.a.sig")
+  expect shortened(`{"a": "h?sig=zq", "b": "h?sig=yq"}`, "$.a.sig")
     == `{"a": "h?sig=<1>", "b": "h?sig=yq"}`
 }
 
 test "a quoted setting is opened in turn" {
-  expect scrubbed(`["a=b;Inner='c=d;Password=''z''''q'';Old=''z''''q''';e=f", "z'q"]`)
+  expect shortened(`["a=b;Inner='c=d;Password=''z''''q'';Old=''z''''q''';e=f", "z'q"]`)
     == `["a=b;Inner='c=d;Password=''<1>'';Old=''<1>''';e=f", "<1>"]`
 }
 
 test "a plus in a query is read as whichever secret is known" {
   secret = each("z q", "z+q")
-  expect scrubbed("\{\"a\": \"h?password=z+q\", \"password\": \"{secret}\"}")
+  expect shortened("\{\"a\": \"h?password=z+q\", \"password\": \"{secret}\"}")
     == `{"a": "h?password=<1>", "password": "<1>"}`
 }
 
 test "only the password of a sensitive connection string is followed" {
-  expect scrubbed(`{"dsn": "Server=db;Name='ann';Password=zq", "a": "db ann zq"}`, "dsn")
+  expect shortened(`{"dsn": "Server=db;Name='ann';Password=zq", "a": "db ann zq"}`, "dsn")
     == `{"dsn": "<1>", "a": "db ann <2>"}`
 }
 
 test "a setting that's been commented out is still a secret" {
-  expect scrubbed(`{/* "password": "z\"q", */ "a": "z\"q"} // password: y q`)
+  expect shortened(`{/* "password": "z\"q", */ "a": "z\"q"} // password: y q`)
     == `{/* "password": "<1>", */ "a": "<1>"} // password: <2>`
-  expect scrubbed(`{"password": {/* "old": 77, "on": true */}}`)
+  expect shortened(`{"password": {/* "old": 77, "on": true */}}`)
     == `{"password": {/* "old": "<1>", "on": true */}}`
 }
 
 test "members are found in text that isn't valid JSON" {
-  expect scrubbed(json.quote(`sent {"db": {"k": ["zq"]}, 'k' : 'x', db.k: "yq"} twice`), "db.k")
+  expect shortened(json.quote(`sent {"db": {"k": ["zq"]}, 'k' : 'x', db.k: "yq"} twice`), "db.k")
     == json.quote(`sent {"db": {"k": ["<1>"]}, 'k' : 'x', db.k: "<2>"} twice`)
-  expect scrubbed(json.quote(`{"a": {"dsn":"u:yq@tcp(h)","password": "z q`))
+  expect shortened(json.quote(`{"a": {"dsn":"u:yq@tcp(h)","password": "z q`))
     == json.quote(`{"a": {"dsn":"u:<1>@tcp(h)","password": "<2>`)
 }
 
 test "a MySQL password may look like a member" {
-  expect scrubbed(`"ann:z:'q',@tcp(db)/app"`) == `"ann:<1>@tcp(db)/app"`
+  expect shortened(`"ann:z:'q',@tcp(db)/app"`) == `"ann:<1>@tcp(db)/app"`
 }
 
 test "a quoted passage in a command line is opened" {
-  expect scrubbed(
+  expect shortened(
     json.quote(`psql "host=h password=zq" -c zq; curl -d "{\"password\": \"y\\\"q\"}"`)
   ) == json.quote(`psql "host=h password=<1>" -c <1>; curl -d "{\"password\": \"<2>\"}"`)
 }
 
 test "JSON that's been escaped too often is opened" {
-  expect scrubbed(json.quote(`{\\\"password\\\": \\\"zq\\\"} zq`))
+  expect shortened(json.quote(`{\\\"password\\\": \\\"zq\\\"} zq`))
     == json.quote(`{\\\"password\\\": \\\"<1>\\\"} <1>`)
-  expect scrubbed(json.quote(`run password=\"z q\" now`)) == json.quote(`run password=\"<1>\" now`)
+  expect shortened(json.quote(`run password=\"z q\" now`)) == json.quote(`run password=\"<1>\" now`)
 }
 
 test "a document or an address that's percent-encoded is opened, and stays valid" {
-  expect scrubbed(`["h?a=%7B%22password%22%3A+77%7D&b=pg%253A%252F%252Fu%253Azq%2540h", "zq"]`)
+  expect shortened(`["h?a=%7B%22password%22%3A+77%7D&b=pg%253A%252F%252Fu%253Azq%2540h", "zq"]`)
     == `["h?a=%7B%22password%22%3A+%22<1>%22%7D&b=pg%253A%252F%252Fu%253A<2>%2540h", "<2>"]`
 }
 
 test "a percent-encoded list of numbers is opened, and stays valid" {
-  expect scrubbed(`{"password": 77, "a": "h?b=%5B1%2C77%5D&c=%5B77"}`)
+  expect shortened(`{"password": 77, "a": "h?b=%5B1%2C77%5D&c=%5B77"}`)
     == `{"password": "<1>", "a": "h?b=%5B1%2C%22<1>%22%5D&c=%5B<1>"}`
 }
 
 test "a key that the list spells out is kept, even if a secret is part of it" {
-  expect scrubbed(`{"Password": "word", "a": "Password"}`, each("password", "*password*"))
+  expect shortened(`{"Password": "word", "a": "Password"}`, each("password", "*password*"))
     == `{"Password": "<1>", "a": "Pass<1>"}`
 }
 
 test "a long series of sensitive names is one secret" {
-  expect scrubbed(json.quote("PASSWORD=" + "password=".repeat(20_000))) == `"PASSWORD=<1>"`
+  expect shortened(json.quote("PASSWORD=" + "password=".repeat(20_000))) == `"PASSWORD=<1>"`
 }
 
 test "part of a password that looks like a passage or a member isn't another secret" {
   password = each(`Z"\";\""Z`, `Z 'a':';' Z`)
-  expect scrubbed("\{\"password\": {json.quote(password)}, \"a\": \"b;c\"}")
+  expect shortened("\{\"password\": {json.quote(password)}, \"a\": \"b;c\"}")
     == `{"password": "<1>", "a": "b;c"}`
 }
 
 test "an at sign in a later setting doesn't belong to the address before it" {
-  expect scrubbed(`["Url=amqp://ann:zq@mq;Password=y@q", "zq"]`)
+  expect shortened(`["Url=amqp://ann:zq@mq;Password=y@q", "zq"]`)
     == `["Url=amqp://ann:<1>@mq;Password=<2>", "<1>"]`
-  expect scrubbed(`"jdbc:mysql://db:${PORT}/app?password=z@q"`)
+  expect shortened(`"jdbc:mysql://db:${PORT}/app?password=z@q"`)
     == `"jdbc:mysql://db:${PORT}/app?password=<1>"`
 }
 
@@ -231,41 +227,41 @@ test "a setting is found however its name and its equals sign are written" {
     ("dotnet run --Db:Key=", ""),
     (`sent {"cl\u00e9": "`, `"}`),
   )
-  expect scrubbed(json.quote("{before}z=q{after}"), "token\ndb.key\nclé")
+  expect shortened(json.quote("{before}z=q{after}"), "token\ndb.key\nclé")
     == json.quote("{before}<1>{after}")
 }
 
 test "a value in quotes ends at its quote, whatever punctuation follows" {
-  expect scrubbed(`{} // Run it with password="z q".`) == `{} // Run it with password="<1>".`
-  expect scrubbed(`["echo password='z q'|tee", "z q"]`) == `["echo password='<1>'|tee", "<1>"]`
+  expect shortened(`{} // Run it with password="z q".`) == `{} // Run it with password="<1>".`
+  expect shortened(`["echo password='z q'|tee", "z q"]`) == `["echo password='<1>'|tee", "<1>"]`
 }
 
 test "an encoded document's secret may have an apostrophe, which JavaScript doesn't encode" {
-  expect scrubbed(`["h?a=%7B%22password%22%3A%22z'q%22%7D", "z'q"]`)
+  expect shortened(`["h?a=%7B%22password%22%3A%22z'q%22%7D", "z'q"]`)
     == `["h?a=%7B%22password%22%3A%22<1>%22%7D", "<1>"]`
 }
 
 test "a block that's been commented out line by line keeps its paths" {
-  expect scrubbed("\{\n// \"db\": \{\n//   \"key\": \"zq\"\n// },\n// \"key\": \"y\"\n}", "db.key")
+  expect shortened("\{\n// \"db\": \{\n//   \"key\": \"zq\"\n// },\n// \"key\": \"y\"\n}", "db.key")
     == "\{\n// \"db\": \{\n//   \"key\": \"<1>\"\n// },\n// \"key\": \"y\"\n}"
 }
 
 test "an item that's been commented out is still an item" {
-  expect scrubbed(`{"password": [/* "zq", 77, */ "yq" /* the "main" one, from 2024 */]}`)
+  expect shortened(`{"password": [/* "zq", 77, */ "yq" /* the "main" one, from 2024 */]}`)
     == `{"password": [/* "<1>", "<2>", */ "<3>" /* the "main" one, from 2024 */]}`
-  expect scrubbed(`{"a": [/* {"key": "zq"}, */ {"key": "yq"}]}`, "$.a[*].key")
+  expect shortened(`{"a": [/* {"key": "zq"}, */ {"key": "yq"}]}`, "$.a[*].key")
     == `{"a": [/* {"key": "<1>"}, */ {"key": "<2>"}]}`
 }
 
 test "a listed key's values are secrets even if they aren't valid JSON" {
-  expect scrubbed(json.quote(`{"password": {"a": "zq", "b": ["yq`))
+  expect shortened(json.quote(`{"password": {"a": "zq", "b": ["yq`))
     == json.quote(`{"password": {"a": "<1>", "b": ["<2>`)
-  expect scrubbed(`"{'password': ['zq'], 'a': ['y']}"`) == `"{'password': ['<1>'], 'a': ['y']}"`
-  expect scrubbed(`{} // password: {z9!q`) == `{} // password: <1>`
+  expect shortened(`"{'password': ['zq'], 'a': ['y']}"`) == `"{'password': ['<1>'], 'a': ['y']}"`
+  expect shortened(`{} // password: {z9!q`) == `{} // password: <1>`
 }
 
 test "an address with no password doesn't take that of the next one" {
-  expect scrubbed(`["http://web:${PORT} pg://ann:zq@db", "zq"]`)
+  expect shortened(`["http://web:${PORT} pg://ann:zq@db", "zq"]`)
     == `["http://web:${PORT} pg://ann:<1>@db", "<1>"]`
 }
 
@@ -286,32 +282,32 @@ test "the word or the item after a sensitive option is a secret" {
     `  "note": "<2>, <4> and <3>"`,
     `}`,
   ]
-  expect scrubbed(settings.join("\n"), "token") == expected.join("\n")
+  expect shortened(settings.join("\n"), "token") == expected.join("\n")
 }
 
 test "an option's word is quoted as it would be after an equals sign" {
   (before, after) = each(("'", "' -v"), ("\{", "} -v"), (`\"`, `\" -v`))
-  expect scrubbed(json.encode(["run --password {before}z q{after}", "z q"]))
+  expect shortened(json.encode(["run --password {before}z q{after}", "z q"]))
     == json.encode(["run --password {before}<1>{after}", "<1>"])
-  expect scrubbed(`"run --password 'z q"`) == `"run --password <1>"`
+  expect shortened(`"run --password 'z q"`) == `"run --password <1>"`
 }
 
 test "a dash inside a word, or a line that's continued, doesn't give an option a value" {
   settings = json.quote(each("my-password is", "-- password is", "run --password \\\n -v"))
-  expect scrubbed(settings) == settings
+  expect shortened(settings) == settings
 }
 
 test "a flag with no value doesn't hide the setting after it" {
   (before, after) =
     each(("token=\"", "\""), ("token = '", "'"), ("token: ", ""), (`"token": "`, "\""))
-  expect scrubbed(json.quote("--no-password {before}z q{after}"), "token")
+  expect shortened(json.quote("--no-password {before}z q{after}"), "token")
     == json.quote("--no-password {before}<1>{after}")
 }
 
 test "an item that's been commented out after an option is a secret too" {
-  expect scrubbed(`["--password", /* "zq", */ "yq", /* "kept", */ "kept"]`)
+  expect shortened(`["--password", /* "zq", */ "yq", /* "kept", */ "kept"]`)
     == `["--password", /* "<1>", */ "<2>", /* "kept", */ "kept"]`
-  expect scrubbed(`"run(['--password', 'zq'])"`) == `"run(['--password', '<1>'])"`
+  expect shortened(`"run(['--password', 'zq'])"`) == `"run(['--password', '<1>'])"`
 }
 
 test "the value that's paired with a sensitive name is a secret" {
@@ -341,23 +337,23 @@ test "the value that's paired with a sensitive name is a secret" {
     `  "note": "was <1>, now <2> or <4>"`,
     `}`,
   ]
-  expect scrubbed(settings.join("\n"), "token") == expected.join("\n")
+  expect shortened(settings.join("\n"), "token") == expected.join("\n")
 }
 
 test "a pair's name is replaced only if the list selects it" {
-  expect scrubbed(`[{"key": "token", "value": "zq"}, {"key": "yq", "value": "x"}]`, "key\ntoken")
+  expect shortened(`[{"key": "token", "value": "zq"}, {"key": "yq", "value": "x"}]`, "key\ntoken")
     == `[{"key": "<1>", "value": "<2>"}, {"key": "<3>", "value": "x"}]`
 }
 
 test "a value that's been commented out of a pair is a secret, but such a name isn't the pair's" {
-  expect scrubbed(`{/* "value": "zq", */ "name": "PASSWORD", "value": "yq"}`)
+  expect shortened(`{/* "value": "zq", */ "name": "PASSWORD", "value": "yq"}`)
     == `{/* "value": "<1>", */ "name": "PASSWORD", "value": "<2>"}`
-  expect scrubbed(`{"name": "A", "value": "x" /* "name": "PASSWORD", "value": "zq" */}`)
+  expect shortened(`{"name": "A", "value": "x" /* "name": "PASSWORD", "value": "zq" */}`)
     == `{"name": "A", "value": "x" /* "name": "PASSWORD", "value": "<1>" */}`
 }
 
 test "pairs among words are kept apart, and one may be cut short" {
-  expect scrubbed(`"a {'name': 'A', 'value': 'x'} b {name: 'PASSWORD', value: 'z q"`)
+  expect shortened(`"a {'name': 'A', 'value': 'x'} b {name: 'PASSWORD', value: 'z q"`)
     == `"a {'name': 'A', 'value': 'x'} b {name: 'PASSWORD', value: '<1>"`
 }
 
@@ -380,12 +376,12 @@ test "a web address's user is a secret if it has no password" {
     `  "header": "Bearer <1>"`,
     `}`,
   ]
-  expect scrubbed(settings.join("\n"), "token") == expected.join("\n")
+  expect shortened(settings.join("\n"), "token") == expected.join("\n")
 }
 
 test "a web address's host isn't a user because a later setting has an at sign" {
   settings = `"next=https://web&mail=ann@example.com"`
-  expect scrubbed(settings) == settings
+  expect shortened(settings) == settings
 }
 
 test "a bare value leaves out the comma and the brackets that end it" {
@@ -407,18 +403,18 @@ test "a bare value leaves out the comma and the brackets that end it" {
     `  "note": "<1> <2> <3> <4> k7"`,
     `}`,
   ]
-  expect scrubbed(settings.join("\n"), "token") == expected.join("\n")
+  expect shortened(settings.join("\n"), "token") == expected.join("\n")
 }
 
 test "brackets are followed into an escaped passage, but not into another string or comment" {
-  expect scrubbed(`["(see password%3Dzq)", "zq"]`) == `["(see password%3D<1>)", "<1>"]`
-  expect scrubbed(`["Db(a='password=zq)')" /* Db( */ /* password=yq) */]`)
+  expect shortened(`["(see password%3Dzq)", "zq"]`) == `["(see password%3D<1>)", "<1>"]`
+  expect shortened(`["Db(a='password=zq)')" /* Db( */ /* password=yq) */]`)
     == `["Db(a='password=<1>')" /* Db( */ /* password=<2> */]`
 }
 
 test "brackets may have no secret in them" {
   settings = json.quote(each("Db\{password=}", "Db\{password=, user=ann}", "Db(password: null)"))
-  expect scrubbed(settings) == settings
+  expect shortened(settings) == settings
 }
 
 test "a secret is found in text that still has JSON's escapes" {
@@ -440,31 +436,31 @@ test "a secret is found in text that still has JSON's escapes" {
     `  "note": "<1> <2> <3> <4>"`,
     `}`,
   ]
-  expect scrubbed(settings.join("\n"), "token") == expected.join("\n")
+  expect shortened(settings.join("\n"), "token") == expected.join("\n")
 }
 
 test "a number among escaped quotes gets quotes like them" {
-  expect scrubbed(`{} // {\u0022password\u0022: 77}`)
+  expect shortened(`{} // {\u0022password\u0022: 77}`)
     == `{} // {\u0022password\u0022: \u0022<1>\u0022}`
-  expect scrubbed(`{} // a\/b "password": 77`) == `{} // a\/b "password": "<1>"`
+  expect shortened(`{} // a\/b "password": 77`) == `{} // a\/b "password": "<1>"`
 }
 
 test "a series of comments keeps its paths through JSON's escapes" {
   lines = [`{} // \u0022db\u0022: {`, `// \u0022key\u0022: \u0022zq\u0022`, `// }, "key": "y"`]
-  expect scrubbed(lines.join("\n"), "db.key") == lines.join("\n").replace("zq", "<1>")
+  expect shortened(lines.join("\n"), "db.key") == lines.join("\n").replace("zq", "<1>")
 }
 
 test "an escape that belongs to a quoted secret doesn't end it" {
   (before, after) =
     each((`"password": "`, `"`), (`Server=db;Password="`, `";`), (`"password": "`, ""))
-  expect scrubbed("\{} // a\\/b {before}z\\u0022 q{after}") == "\{} // a\\/b {before}<1>{after}"
+  expect shortened("\{} // a\\/b {before}z\\u0022 q{after}") == "\{} // a\\/b {before}<1>{after}"
 }
 
 test "a password that only looks escaped keeps one placeholder, and its other backslashes" {
-  expect scrubbed(`{"password": "z\\/q", "a": "Server=db;Password=z\\/q", "b": "z/q"}`)
+  expect shortened(`{"password": "z\\/q", "a": "Server=db;Password=z\\/q", "b": "z/q"}`)
     == `{"password": "<1>", "a": "Server=db;Password=<1>", "b": "z/q"}`
   password = each(`z\tq`, `z\/\tq`, `z\\\tq`, `z\/q\`)
-  expect scrubbed(json.encode(["a\\/b password={password}", "{password},".percent_encode()]))
+  expect shortened(json.encode(["a\\/b password={password}", "{password},".percent_encode()]))
     == json.encode([`a\/b password=<1>`, "<1>%2C"])
 }
 
@@ -476,7 +472,7 @@ test "a copy is replaced however many times its quotes were doubled" {
     `}`,
   ]
   expected = [`{`, `  "token": "<1>",`, `  "note": "was <1> or <1> or <1> but not its-9x"`, `}`]
-  expect scrubbed(settings.join("\n"), "token") == expected.join("\n")
+  expect shortened(settings.join("\n"), "token") == expected.join("\n")
 }
 
 test "a listed name may have a space or a dollar sign" {
@@ -496,26 +492,26 @@ test "a listed name may have a space or a dollar sign" {
     `  "note": "<1> <2>"`,
     `}`,
   ]
-  expect scrubbed(settings.join("\n"), "api key\n$key") == expected.join("\n")
+  expect shortened(settings.join("\n"), "api key\n$key") == expected.join("\n")
 }
 
 test "a rule with no space doesn't take a sentence for a name" {
   settings = `{} // The token expires at: noon`
-  expect scrubbed(settings, "*token*\napi key") == settings
-  expect scrubbed(`{} // An old api key of mine: zq`, "*api key*")
+  expect shortened(settings, "*token*\napi key") == settings
+  expect shortened(`{} // An old api key of mine: zq`, "*api key*")
     == `{} // An old api key of mine: <1>`
 }
 
 test "a name is still found after a dollar sign that isn't listed" {
-  expect scrubbed(`"run $token=zq"`, "token") == `"run $token=<1>"`
+  expect shortened(`"run $token=zq"`, "token") == `"run $token=<1>"`
 }
 
 test "an option's value isn't taken for a name because it ends in an equals sign" {
-  expect scrubbed(`"run --key Zkeyq= -v"`, "*key*") == `"run --key <1> -v"`
+  expect shortened(`"run --key Zkeyq= -v"`, "*key*") == `"run --key <1> -v"`
 }
 
 test "undoing pasted escapes doesn't make a plain quote look escaped" {
-  expect scrubbed(`{} // a\/b C:\\"password":zq`) == `{} // a\/b C:\\"password":<1>`
+  expect shortened(`{} // a\/b C:\\"password":zq`) == `{} // a\/b C:\\"password":<1>`
 }
 
 test "a rule with a star doesn't take the words after a value" {
@@ -527,7 +523,7 @@ test "a rule with a star doesn't take the words after a value" {
     `  "note": "pw-17, tk-77 and tk-88"`,
     `}`,
   ].join("\n")
-  expect scrubbed(settings, "*token*\n*password*")
+  expect shortened(settings, "*token*\n*password*")
     == settings.replace("pw-17", "<1>").replace("tk-77", "<2>").replace("tk-88", "<3>")
 }
 
@@ -550,7 +546,7 @@ test "a YAML block is replaced, and its mark stays" {
     `  "header": "Bearer <2>"`,
     `}`,
   ]
-  expect scrubbed(settings.join("\n"), "private_key\ntoken\n") == expected.join("\n")
+  expect shortened(settings.join("\n"), "private_key\ntoken\n") == expected.join("\n")
 }
 
 test "JSON after a sensitive name is replaced whole, and its values are followed" {
@@ -570,7 +566,7 @@ test "JSON after a sensitive name is replaced whole, and its values are followed
     `  "note": "<4> <5> <6> a[0]"`,
     `}`,
   ]
-  expect scrubbed(settings.join("\n"), "credentials\ntokens\n") == expected.join("\n")
+  expect shortened(settings.join("\n"), "credentials\ntokens\n") == expected.join("\n")
 }
 
 test "an escaped quote doesn't hide a later secret in quotes" {
@@ -581,7 +577,7 @@ test "an escaped quote doesn't hide a later secret in quotes" {
     `  "note": "pw-17 pw-23 tk-77"`,
     `}`,
   ].join("\n")
-  expect scrubbed(settings, "token")
+  expect shortened(settings, "token")
     == settings.replace("pw-17", "<1>").replace("pw-23", "<2>").replace("tk-77", "<3>")
 }
 
@@ -594,7 +590,7 @@ test "an address's user may have a domain and a semicolon" {
     `  "note": "CORP, ann and pw-17"`,
     `}`,
   ].join("\n")
-  expect scrubbed(settings, "token") == settings.replace("pw-17", "<1>").replace("pw-23", "<2>")
+  expect shortened(settings, "token") == settings.replace("pw-17", "<1>").replace("pw-23", "<2>")
 }
 
 test "a switch isn't a secret" {
@@ -607,7 +603,7 @@ test "a switch isn't a secret" {
     `  "doc": "{\"debug\":false,\"on\":true,\"proxy\":null}"`,
     `}`,
   ].join("\n")
-  expect scrubbed(settings, "token") == settings.replace("true-17", "<1>")
+  expect shortened(settings, "token") == settings.replace("true-17", "<1>")
 }
 
 test "a port that's a variable isn't a password" {
@@ -619,7 +615,7 @@ test "a port that's a variable isn't a password" {
     `  "db": "postgres://app:$ecret/9@db/shop"`,
     `}`,
   ].join("\n")
-  expect scrubbed(settings, "token")
+  expect shortened(settings, "token")
     == settings.replace("p@ss-17", "<1>").replace("$ecret/9", "<2>")
 }
 
@@ -630,7 +626,7 @@ test "an option in a query loses its value" {
       "MARK",
       mark,
     )
-  expect scrubbed(settings, "token") == settings.replace("tk-81", "<1>")
+  expect shortened(settings, "token") == settings.replace("tk-81", "<1>")
 }
 
 test "the escape after a secret that ends in an encoded backslash stays" {
@@ -641,5 +637,5 @@ test "the escape after a secret that ends in an encoded backslash stays" {
     `  "note": "was tk-81"`,
     `}`,
   ].join("\n")
-  expect scrubbed(settings, "token") == settings.replace("tk-81", "<1>").replace("ab%5C", "<2>")
+  expect shortened(settings, "token") == settings.replace("tk-81", "<1>").replace("ab%5C", "<2>")
 }

@@ -1,8 +1,7 @@
 // Writes a drawn object or list as the value of a sensitive setting. It has to be replaced whole,
 // and a copy of each value in it has to be too.
 import json
-import ./scrub
-import ./sensitive
+import ./helpers { scrubbed_hiding }
 
 type Step = object | list
 type Steps = List<Step> where 1 <= it.size <= 3
@@ -49,10 +48,9 @@ table Form   | before: Str       | mark: Str | after: Str {
   quoted     | "run "            | "='"      | "' -v"
 }
 
-fn scrubbed(texts: [Text], list: Str = "token") -> List<Text> {
-  result = scrub.scrub(json.encode(copy texts), sensitive.parse(list))
-  expect not result.report.contains("Z") and not result.report.contains("4821")
-  json.decode<List<Text>>(result.settings)
+// Scrubs a list of these strings, and returns what each becomes.
+fn scrub_strings(texts: [Text], list: Str = "token") -> List<Text> {
+  json.decode<List<Text>>(scrubbed_hiding(["Z", "4821"], json.encode(copy texts), list))
 }
 
 test "JSON is replaced whole, and so is a copy of each value in it" (
@@ -67,32 +65,33 @@ test "JSON is replaced whole, and so is a copy of each value in it" (
 
   lead = "{form.before}{name}{form.mark}"
   copies = List.filled_by(document.steps.size, index => "__SECRET_{index + 2}__")
-  expect scrubbed(["{lead}{text}{form.after}"] + document.values())
+  expect scrub_strings(["{lead}{text}{form.after}"] + document.values())
     == ["{lead}[REDACTED]{form.after}"] + copies
 }
 
 test "JSON whose quotes a shell has escaped is read in the same way" {
-  expect scrubbed([`run token={\"a\":{\"b\":\"Z z\"},\"c\":[4821]} now`, "Z z", "4821"])
+  expect scrub_strings([`run token={\"a\":{\"b\":\"Z z\"},\"c\":[4821]} now`, "Z z", "4821"])
     == ["run token=[REDACTED] now", "__SECRET_2__", "__SECRET_3__"]
 }
 
 test "a query's JSON is decoded, if it's still JSON then" {
   (written, value) = each(("Z%40z+z", "Z@z z"), ("Z%22z", "Z%22z"), (`Z\\/\\z`, `Z\/\z`))
-  expect scrubbed(["h?token=[\"{written}\"]&a=1", value])
+  expect scrub_strings(["h?token=[\"{written}\"]&a=1", value])
     == ["h?token=[REDACTED]&a=1", "__SECRET_2__"]
 }
 
 test "an excepted value in the JSON isn't a further secret" {
-  expect scrubbed([`token={"ttl": 30, "a": "Zq"}`, "30 Zq"], "token\n!ttl")
+  expect scrub_strings([`token={"ttl": 30, "a": "Zq"}`, "30 Zq"], "token\n!ttl")
     == ["token=[REDACTED]", "30 __SECRET_2__"]
 }
 
 test "an empty object or list has no secret" {
   text = each("token=", "run --password ") + each("\{}", "[]", "\{ }", "[\n]")
-  expect scrubbed([text]) == [text]
+  expect scrub_strings([text]) == [text]
 }
 
 test "a password that only begins like JSON is read as any other" {
   password = each("[7]Zq", "[7]#Zq", "[7]-Zq", "\{}Zq", `["Z z"]q`, "[Z,7]")
-  expect scrubbed(["run password={password} now", "7"]) == ["run password=[REDACTED] now", "7"]
+  expect scrub_strings(["run password={password} now", "7"])
+    == ["run password=[REDACTED] now", "7"]
 }
