@@ -43,3 +43,17 @@ pub fn expect_entry(value: Str, list: Str, is_secret: Bool, entry: fn(Str) -> Te
 pub fn expect_replaced(secret: Str, list: Str, write: fn(Str) -> Text) {
   _ = expect_entry(secret, list, is_secret: true, value => "{json.quote(write(value))},")
 }
+
+pub type Picks = List<u8> where it.size <= 8
+
+// Returns a drawn part of a secret. It's never an address itself, since that one's password would
+// rightly be a second secret.
+pub fn drawn(picks: [u8], alphabet: Str) -> Text {
+  text = picks.map(pick => alphabet[Int(pick) % alphabet.size]).utf8_lossy()
+  text.replace("@/", "@z/").replace("://", ":z//")
+}
+
+// Puts a document in a string of another, as many times as `depth` says.
+pub fn nest(document: Str, depth: Int) -> Text {
+  if depth == 0 { document } else { nest("\{\"in\": {json.quote(document)}}", depth - 1) }
+}

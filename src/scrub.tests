@@ -1,5 +1,5 @@
 import json
-import ./helpers { shortened }
+import ./helpers { nest, shortened }
 
 test "only the secret changes" {
   expect shortened("\u{FEFF}\{ // db\r\n\t\"password\" : \"zq\", /* é */ \"n\": 1.50E2, }\r\n")
@@ -70,10 +70,6 @@ test "the mark after a copy that ends in a backslash is kept" {
   expect shortened(`{"password": "z\\\"q\\" /* (z\"q\) */}`) == `{"password": "<1>" /* (<1>) */}`
 }
 
-fn nest(document: Str, depth: Int) -> Text {
-  if depth == 0 { document } else { nest("\{\"in\": {json.quote(document)}}", depth - 1) }
-}
-
 test "a document in a string is scrubbed at any depth, and stays valid" {
   depth = each(0..10)
   expect shortened(nest(`{"password": ["z\"q\\", 77], /* 77 */ "a": "xz\"q\\", "n": 177}`, depth))
@@ -105,28 +101,6 @@ test "a copy that only shows once its neighbor is cut out is replaced" {
     == `{"password": ["<1>", "<2>"], "a": "<1><2>"}`
   expect shortened(`{"password": ["1q", "x%4"], "a": "%78%41q"}`)
     == `{"password": ["<1>", "<2>"], "a": "<2><1>"}`
-}
-
-test "an address's password is a secret whatever the list says, and equals its decoded form" {
-  expect shortened(
-    `{"a": "pg://ann:z%40q@db", "b": "z@q", "c": "pg://bo:@db", "key": "z@q"}`,
-    "key",
-  ) == `{"a": "pg://ann:<1>@db", "b": "<1>", "c": "pg://bo:@db", "key": "<1>"}`
-}
-
-test "an address is found in a nested document, a key and a comment" {
-  expect shortened(nest(`{"a://u:zq@h": "see b://u:yq@h"} // c://u:xq@h`, 2))
-    == nest(`{"a://u:<1>@h": "see b://u:<2>@h"} // c://u:<3>@h`, 2)
-}
-
-test "an address's user is a secret only if it's listed" {
-  expect shortened(`{"a": "b://zq@h", "c": "b://yq@h"}`, "a.user")
-    == `{"a": "b://<1>@h", "c": "b://yq@h"}`
-}
-
-test "the password in a sensitive address is followed too" {
-  expect shortened(`{"url": "pg://ann:zq@db", "a": "ann zq db"}`, "url")
-    == `{"url": "<1>", "a": "ann <2> db"}`
 }
 
 test "a connection string's password and listed settings are secrets" {
@@ -171,10 +145,6 @@ test "members are found in text that isn't valid JSON" {
     == json.quote(`{"a": {"dsn":"u:<1>@tcp(h)","password": "<2>`)
 }
 
-test "a MySQL password may look like a member" {
-  expect shortened(`"ann:z:'q',@tcp(db)/app"`) == `"ann:<1>@tcp(db)/app"`
-}
-
 test "a quoted passage in a command line is opened" {
   expect shortened(
     json.quote(`psql "host=h password=zq" -c zq; curl -d "{\"password\": \"y\\\"q\"}"`)
@@ -210,13 +180,6 @@ test "part of a password that looks like a passage or a member isn't another sec
   password = each(`Z"\";\""Z`, `Z 'a':';' Z`)
   expect shortened("\{\"password\": {json.quote(password)}, \"a\": \"b;c\"}")
     == `{"password": "<1>", "a": "b;c"}`
-}
-
-test "an at sign in a later setting doesn't belong to the address before it" {
-  expect shortened(`["Url=amqp://ann:zq@mq;Password=y@q", "zq"]`)
-    == `["Url=amqp://ann:<1>@mq;Password=<2>", "<1>"]`
-  expect shortened(`"jdbc:mysql://db:${PORT}/app?password=z@q"`)
-    == `"jdbc:mysql://db:${PORT}/app?password=<1>"`
 }
 
 test "a setting is found however its name and its equals sign are written" {
@@ -258,11 +221,6 @@ test "a listed key's values are secrets even if they aren't valid JSON" {
     == json.quote(`{"password": {"a": "<1>", "b": ["<2>`)
   expect shortened(`"{'password': ['zq'], 'a': ['y']}"`) == `"{'password': ['<1>'], 'a': ['y']}"`
   expect shortened(`{} // password: {z9!q`) == `{} // password: <1>`
-}
-
-test "an address with no password doesn't take that of the next one" {
-  expect shortened(`["http://web:${PORT} pg://ann:zq@db", "zq"]`)
-    == `["http://web:${PORT} pg://ann:<1>@db", "<1>"]`
 }
 
 test "the word or the item after a sensitive option is a secret" {
@@ -355,33 +313,6 @@ test "a value that's been commented out of a pair is a secret, but such a name i
 test "pairs among words are kept apart, and one may be cut short" {
   expect shortened(`"a {'name': 'A', 'value': 'x'} b {name: 'PASSWORD', value: 'z q"`)
     == `"a {'name': 'A', 'value': 'x'} b {name: 'PASSWORD', value: '<1>"`
-}
-
-test "a web address's user is a secret if it has no password" {
-  settings = [
-    `{`,
-    `  "repo": "https://ghp_a1b2@github.com/x.git",`,
-    `  "api": "http://sk_live_9:@api.example.com/v1",`,
-    `  "kept": ["ssh://git@host/x", "postgres://app@db/shop", "https://host/@scope", "https://host?mail=ann@example.com"],`,
-    `  "both": "https://ann:pw-19@host/@scope",`,
-    `  "header": "Bearer ghp_a1b2"`,
-    `}`,
-  ]
-  expected = [
-    `{`,
-    `  "repo": "https://<1>@github.com/x.git",`,
-    `  "api": "http://<2>:@api.example.com/v1",`,
-    `  "kept": ["ssh://git@host/x", "postgres://app@db/shop", "https://host/@scope", "https://host?mail=ann@example.com"],`,
-    `  "both": "https://ann:<3>@host/@scope",`,
-    `  "header": "Bearer <1>"`,
-    `}`,
-  ]
-  expect shortened(settings.join("\n"), "token") == expected.join("\n")
-}
-
-test "a web address's host isn't a user because a later setting has an at sign" {
-  settings = `"next=https://web&mail=ann@example.com"`
-  expect shortened(settings) == settings
 }
 
 test "a bare value leaves out the comma and the brackets that end it" {
@@ -581,18 +512,6 @@ test "an escaped quote doesn't hide a later secret in quotes" {
     == settings.replace("pw-17", "<1>").replace("pw-23", "<2>").replace("tk-77", "<3>")
 }
 
-test "an address's user may have a domain and a semicolon" {
-  settings = [
-    `{`,
-    `  "share": "smb://CORP;ann:pw-17@files/share",`,
-    `  "sql": "jdbc:sqlserver://db:1433;user=ann@corp.com;password=pw-23",`,
-    `  "plain": "jdbc:sqlserver://db;user=ann@corp.com",`,
-    `  "note": "CORP, ann and pw-17"`,
-    `}`,
-  ].join("\n")
-  expect shortened(settings, "token") == settings.replace("pw-17", "<1>").replace("pw-23", "<2>")
-}
-
 test "a switch isn't a secret" {
   settings = [
     `{`,
@@ -604,19 +523,6 @@ test "a switch isn't a secret" {
     `}`,
   ].join("\n")
   expect shortened(settings, "token") == settings.replace("true-17", "<1>")
-}
-
-test "a port that's a variable isn't a password" {
-  settings = [
-    `{`,
-    `  "registry": "https://${HOST}:${PORT}/@scope/pkg",`,
-    `  "post": "curl http://localhost:$PORT/api -d @body.json",`,
-    `  "run": "app http://localhost:$API_PORT/api --password p@ss-17",`,
-    `  "db": "postgres://app:$ecret/9@db/shop"`,
-    `}`,
-  ].join("\n")
-  expect shortened(settings, "token")
-    == settings.replace("p@ss-17", "<1>").replace("$ecret/9", "<2>")
 }
 
 test "an option in a query loses its value" {
