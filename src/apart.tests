@@ -1,7 +1,7 @@
 // Writes a name apart from its value. The value has to be a secret exactly when `name=value` would
 // be, wherever it's written, and then its copy has to get the same placeholder.
 import json
-import ./helpers { expect_entry, scrubbed }
+import ./helpers { expect_entry, scrubbed, shortened }
 
 const list = "token\ndb.key\n*secret*"
 
@@ -54,6 +54,49 @@ test "an option's next word is a secret just if it would be after an equals sign
     text = "{command.before}{option}{quote}{secret}{quote}{command.after}"
     if is_comment { "/*{text}*/" } else { "{json.quote(text)}," }
   })
+}
+
+test "the word or the item after a sensitive option is a secret" {
+  settings = [
+    `{`,
+    `  // Run it with --token tk-70 first.`,
+    `  "cmd": "deploy --token tk-81 --db-password 'blue moon' --region eu",`,
+    `  "args": ["--token", "tk-92", "--password", "--verbose", "-token", 70413, "--port", 8080, "--token"],`,
+    `  "note": "tk-81, tk-92 and blue moon"`,
+    `}`,
+  ]
+  expected = [
+    `{`,
+    `  // Run it with --token <1> first.`,
+    `  "cmd": "deploy --token <2> --db-password '<3>' --region eu",`,
+    `  "args": ["--token", "<4>", "--password", "--verbose", "-token", "<5>", "--port", 8080, "--token"],`,
+    `  "note": "<2>, <4> and <3>"`,
+    `}`,
+  ]
+  expect shortened(settings.join("\n"), "token") == expected.join("\n")
+}
+
+test "an option's word is quoted as it would be after an equals sign" {
+  (before, after) = each(("'", "' -v"), ("\{", "} -v"), (`\"`, `\" -v`))
+  expect shortened(json.encode(["run --password {before}z q{after}", "z q"]))
+    == json.encode(["run --password {before}<1>{after}", "<1>"])
+  expect shortened(`"run --password 'z q"`) == `"run --password <1>"`
+}
+
+test "a dash inside a word, or a line that's continued, doesn't give an option a value" {
+  settings = json.quote(each("my-password is", "-- password is", "run --password \\\n -v"))
+  expect shortened(settings) == settings
+}
+
+test "a flag with no value doesn't hide the setting after it" {
+  (before, after) =
+    each(("token=\"", "\""), ("token = '", "'"), ("token: ", ""), (`"token": "`, "\""))
+  expect shortened(json.quote("--no-password {before}z q{after}"), "token")
+    == json.quote("--no-password {before}<1>{after}")
+}
+
+test "an option's value isn't taken for a name because it ends in an equals sign" {
+  expect shortened(`"run --key Zkeyq= -v"`, "*key*") == `"run --key <1> -v"`
 }
 
 // The ways that a file can hold JSON, which is given as lines.
@@ -110,6 +153,12 @@ test "an option's next item is a secret just if it would be after an equals sign
   }
 }
 
+test "an item that's been commented out after an option is a secret too" {
+  expect shortened(`["--password", /* "zq", */ "yq", /* "kept", */ "kept"]`)
+    == `["--password", /* "<1>", */ "<2>", /* "kept", */ "kept"]`
+  expect shortened(`"run(['--password', 'zq'])"`) == `"run(['--password', '<1>'])"`
+}
+
 table Words | name: Str | value: Str {
   lower     | "name"    | "value"
   capital   | "Key"     | "Value"
@@ -161,6 +210,53 @@ test "a pair's value is a secret just if it would be after an equals sign" (
   }
 }
 
+test "the value that's paired with a sensitive name is a secret" {
+  settings = [
+    `{`,
+    `  "env": [`,
+    `    // {"name": "DB_PASSWORD", "value": "pw-16"},`,
+    `    {"name": "DB_PASSWORD", "value": "pw-17"},`,
+    `    {"name": "REGION", "value": "eu"},`,
+    `    {"Value": 48213, "Key": "Token"},`,
+    `    {"name": "TOKEN", "valueFrom": "vault"}`,
+    `  ],`,
+    `  "task": "[{\"name\": \"token\", \"value\": \"tk-18\"}]",`,
+    `  "note": "was pw-16, now pw-17 or tk-18"`,
+    `}`,
+  ]
+  expected = [
+    `{`,
+    `  "env": [`,
+    `    // {"name": "DB_PASSWORD", "value": "<1>"},`,
+    `    {"name": "DB_PASSWORD", "value": "<2>"},`,
+    `    {"name": "REGION", "value": "eu"},`,
+    `    {"Value": "<3>", "Key": "Token"},`,
+    `    {"name": "TOKEN", "valueFrom": "vault"}`,
+    `  ],`,
+    `  "task": "[{\"name\": \"token\", \"value\": \"<4>\"}]",`,
+    `  "note": "was <1>, now <2> or <4>"`,
+    `}`,
+  ]
+  expect shortened(settings.join("\n"), "token") == expected.join("\n")
+}
+
+test "a pair's name is replaced only if the list selects it" {
+  expect shortened(`[{"key": "token", "value": "zq"}, {"key": "yq", "value": "x"}]`, "key\ntoken")
+    == `[{"key": "<1>", "value": "<2>"}, {"key": "<3>", "value": "x"}]`
+}
+
+test "a value that's been commented out of a pair is a secret, but such a name isn't the pair's" {
+  expect shortened(`{/* "value": "zq", */ "name": "PASSWORD", "value": "yq"}`)
+    == `{/* "value": "<1>", */ "name": "PASSWORD", "value": "<2>"}`
+  expect shortened(`{"name": "A", "value": "x" /* "name": "PASSWORD", "value": "zq" */}`)
+    == `{"name": "A", "value": "x" /* "name": "PASSWORD", "value": "<1>" */}`
+}
+
+test "pairs among words are kept apart, and one may be cut short" {
+  expect shortened(`"a {'name': 'A', 'value': 'x'} b {name: 'PASSWORD', value: 'z q"`)
+    == `"a {'name': 'A', 'value': 'x'} b {name: 'PASSWORD', value: '<1>"`
+}
+
 // Encoders differ in what they write for a space, and in whether they encode an equals sign.
 data Encoder { space_is_plus: Bool, keeps_equals: Bool }
 type Encoders = List<Encoder> where 1 <= it.size <= 3
@@ -183,4 +279,14 @@ test "an option in a query's parameter is read as it is in the command itself" (
     for encoder in encoders { text = encoder.encode(text) }
     "\"https://h/?c={text}&v=2\","
   })
+}
+
+test "an option in a query loses its value" {
+  mark = each("%20", "%3D")
+  settings =
+    `{"job": "https://h/?c=deploy%20--tokenMARKtk-81%20--fast&v=2", "note": "was tk-81"}`.replace(
+      "MARK",
+      mark,
+    )
+  expect shortened(settings, "token") == settings.replace("tk-81", "<1>")
 }

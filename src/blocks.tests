@@ -2,7 +2,7 @@
 // block's text and that copy have to be replaced.
 import codec { base64 }
 import json
-import ./helpers { scrubbed_hiding }
+import ./helpers { scrubbed_hiding, shortened }
 
 // `column` is where the name starts.
 table Name  | text: Str              | column: Int {
@@ -78,6 +78,28 @@ test "a block and its copy are replaced exactly" (block: Block, holding: Holding
     "[{held(block.around(mark, indented), holding)} {json.quote("{mark} {plain}")}]",
     names,
   ) == "[{held(block.around(mark, "__SECRET_1__"), holding)} \"{mark} {copy_name}\"]"
+}
+
+test "a YAML block is replaced, and its mark stays" {
+  settings = [
+    `{`,
+    `  "values": "tls:\n  private_key: |\n    -----BEGIN KEY-----\n    MIIE-17\n\n    -----END KEY-----\n  port: 443\nusers:\n- token: >-\n    tk-77\n  id: ann\nbanner: |\n  hello\n",`,
+    `  "empty": "token: |\nport: 80\n",`,
+    `  "pipe": "cat a | wc >- b",`,
+    `  "pem": "-----BEGIN KEY-----\nMIIE-17\n\n-----END KEY-----\n",`,
+    `  "header": "Bearer tk-77"`,
+    `}`,
+  ]
+  expected = [
+    `{`,
+    `  "values": "tls:\n  private_key: |\n    <1>\n  port: 443\nusers:\n- token: >-\n    <2>\n  id: ann\nbanner: |\n  hello\n",`,
+    `  "empty": "token: |\nport: 80\n",`,
+    `  "pipe": "cat a | wc >- b",`,
+    `  "pem": "<3>\n",`,
+    `  "header": "Bearer <2>"`,
+    `}`,
+  ]
+  expect shortened(settings.join("\n"), "private_key\ntoken\n") == expected.join("\n")
 }
 
 test "a block's text is read as a sensitive string is" {

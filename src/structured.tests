@@ -1,7 +1,7 @@
 // Writes a drawn object or list as the value of a sensitive setting. It has to be replaced whole,
 // and a copy of each value in it has to be too.
 import json
-import ./helpers { scrubbed_hiding }
+import ./helpers { scrubbed_hiding, shortened }
 
 type Step = object | list
 type Steps = List<Step> where 1 <= it.size <= 3
@@ -67,6 +67,26 @@ test "JSON is replaced whole, and so is a copy of each value in it" (
   copies = List.filled_by(document.steps.size, index => "__SECRET_{index + 2}__")
   expect scrub_strings(["{lead}{text}{form.after}"] + document.values())
     == ["{lead}__SECRET_1__{form.after}"] + copies
+}
+
+test "JSON after a sensitive name is replaced whole, and its values are followed" {
+  settings = [
+    `{`,
+    `  "env": ["CREDENTIALS={\"db\":{\"pass\":\"pw-17\"},\"api\":\"tk-77\"}", "REGION=eu"],`,
+    `  "toml": "tokens = [\n  \"tk-81\",\n  \"tk-82\"\n]\nport = 1\n",`,
+    `  "odbc": "Driver={X};Pwd={a;b-9};Port=1",`,
+    `  "note": "pw-17 tk-77 tk-82 a[0]"`,
+    `}`,
+  ]
+  expected = [
+    `{`,
+    `  "env": ["CREDENTIALS=<1>", "REGION=eu"],`,
+    `  "toml": "tokens = <2>\nport = 1\n",`,
+    `  "odbc": "Driver={X};Pwd={<3>};Port=1",`,
+    `  "note": "<4> <5> <6> a[0]"`,
+    `}`,
+  ]
+  expect shortened(settings.join("\n"), "credentials\ntokens\n") == expected.join("\n")
 }
 
 test "JSON whose quotes a shell has escaped is read in the same way" {
