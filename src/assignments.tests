@@ -1,4 +1,6 @@
+import json
 import ./escapes { View }
+import ./helpers { shortened }
 import ./places { Places }
 import ./sensitive
 
@@ -86,4 +88,36 @@ test "other text has no secret" {
   expect secret_in(
     each("PWD=/home", "user=ann", "password=", "password= host=db", "password == a", "=")
   ) is none
+}
+
+test "a connection string's password and listed settings are secrets" {
+  expect shortened(
+    `["Uid=ann;Pwd=\"z\"\"q\";Key=yq", "h?a%5Bkey%5D=x%26q&b=c", "z\"q yq x&q"]`,
+    "key",
+  ) == `["Uid=ann;Pwd=\"<1>\";Key=<2>", "h?a%5Bkey%5D=<3>&b=c", "<1> <2> <3>"]`
+}
+
+test "a path goes on into a connection string" {
+  expect shortened(`{"a": "h?sig=zq", "b": "h?sig=yq"}`, "$.a.sig")
+    == `{"a": "h?sig=<1>", "b": "h?sig=yq"}`
+}
+
+test "a quoted setting is opened in turn" {
+  expect shortened(`["a=b;Inner='c=d;Password=''z''''q'';Old=''z''''q''';e=f", "z'q"]`)
+    == `["a=b;Inner='c=d;Password=''<1>'';Old=''<1>''';e=f", "<1>"]`
+}
+
+test "a plus in a query is read as whichever secret is known" {
+  secret = each("z q", "z+q")
+  expect shortened("\{\"a\": \"h?password=z+q\", \"password\": \"{secret}\"}")
+    == `{"a": "h?password=<1>", "password": "<1>"}`
+}
+
+test "only the password of a sensitive connection string is followed" {
+  expect shortened(`{"dsn": "Server=db;Name='ann';Password=zq", "a": "db ann zq"}`, "dsn")
+    == `{"dsn": "<1>", "a": "db ann <2>"}`
+}
+
+test "a long series of sensitive names is one secret" {
+  expect shortened(json.quote("PASSWORD=" + "password=".repeat(20_000))) == `"PASSWORD=<1>"`
 }

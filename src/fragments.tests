@@ -1,7 +1,7 @@
 // Puts a secret at a drawn path, and then comments out or damages the JSON around it. The list has
 // to select just what it would in a valid document.
 import json
-import ./helpers { scrubbed }
+import ./helpers { scrubbed, shortened }
 
 table Step | open: Str | label: Str  | close: Str | in_path: Str {
   member   | "\{"      | "\"key\": " | "}"        | ".key"
@@ -61,4 +61,37 @@ test "a path selects the same value in a comment or in damaged JSON" (recipe: Re
   }
 
   expect scrubbed(settings, list) == expected
+}
+
+test "a setting that's been commented out is still a secret" {
+  expect shortened(`{/* "password": "z\"q", */ "a": "z\"q"} // password: y q`)
+    == `{/* "password": "<1>", */ "a": "<1>"} // password: <2>`
+  expect shortened(`{"password": {/* "old": 77, "on": true */}}`)
+    == `{"password": {/* "old": "<1>", "on": true */}}`
+}
+
+test "members are found in text that isn't valid JSON" {
+  expect shortened(json.quote(`sent {"db": {"k": ["zq"]}, 'k' : 'x', db.k: "yq"} twice`), "db.k")
+    == json.quote(`sent {"db": {"k": ["<1>"]}, 'k' : 'x', db.k: "<2>"} twice`)
+  expect shortened(json.quote(`{"a": {"dsn":"u:yq@tcp(h)","password": "z q`))
+    == json.quote(`{"a": {"dsn":"u:<1>@tcp(h)","password": "<2>`)
+}
+
+test "a block that's been commented out line by line keeps its paths" {
+  expect shortened("\{\n// \"db\": \{\n//   \"key\": \"zq\"\n// },\n// \"key\": \"y\"\n}", "db.key")
+    == "\{\n// \"db\": \{\n//   \"key\": \"<1>\"\n// },\n// \"key\": \"y\"\n}"
+}
+
+test "an item that's been commented out is still an item" {
+  expect shortened(`{"password": [/* "zq", 77, */ "yq" /* the "main" one, from 2024 */]}`)
+    == `{"password": [/* "<1>", "<2>", */ "<3>" /* the "main" one, from 2024 */]}`
+  expect shortened(`{"a": [/* {"key": "zq"}, */ {"key": "yq"}]}`, "$.a[*].key")
+    == `{"a": [/* {"key": "<1>"}, */ {"key": "<2>"}]}`
+}
+
+test "a listed key's values are secrets even if they aren't valid JSON" {
+  expect shortened(json.quote(`{"password": {"a": "zq", "b": ["yq`))
+    == json.quote(`{"password": {"a": "<1>", "b": ["<2>`)
+  expect shortened(`"{'password': ['zq'], 'a': ['y']}"`) == `"{'password': ['<1>'], 'a': ['y']}"`
+  expect shortened(`{} // password: {z9!q`) == `{} // password: <1>`
 }
