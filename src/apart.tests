@@ -257,6 +257,28 @@ test "pairs among words are kept apart, and one may be cut short" {
     == `"a {'name': 'A', 'value': 'x'} b {name: 'PASSWORD', value: '<1>"`
 }
 
+test "a switch in quotes is a secret, as a pair's value or after an option in a list" {
+  settings = [
+    `{`,
+    `  "env": [{"name": "ALLOW_EMPTY_PASSWORD", "value": "true"}],`,
+    `  "args": ["--token", "null"],`,
+    `  "ado": "Host=db;Encrypt=true",`,
+    `  "on": true,`,
+    `  "proxy": null`,
+    `}`,
+  ]
+  expected = [
+    `{`,
+    `  "env": [{"name": "ALLOW_EMPTY_PASSWORD", "value": "<1>"}],`,
+    `  "args": ["--token", "<2>"],`,
+    `  "ado": "Host=db;Encrypt=<1>",`,
+    `  "on": true,`,
+    `  "proxy": null`,
+    `}`,
+  ]
+  expect shortened(settings.join("\n"), "token") == expected.join("\n")
+}
+
 // Encoders differ in what they write for a space, and in whether they encode an equals sign.
 data Encoder { space_is_plus: Bool, keeps_equals: Bool }
 type Encoders = List<Encoder> where 1 <= it.size <= 3

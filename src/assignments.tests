@@ -121,3 +121,27 @@ test "only the password of a sensitive connection string is followed" {
 test "a long series of sensitive names is one secret" {
   expect shortened(json.quote("PASSWORD=" + "password=".repeat(20_000))) == `"PASSWORD=<1>"`
 }
+
+test "drivers' addresses and Java's properties have secrets, but a shell's folder doesn't" {
+  settings = [
+    `{`,
+    `  "oracle": "jdbc:oracle:thin:scott/tg-11@db:1521:orcl",`,
+    `  "go": "app:pw-22@tcp(db:3306)/shop",`,
+    `  "java": "java -Dtoken=tk-33 -jar shop.jar",`,
+    `  "shell": "PWD=/home/ann",`,
+    `  "odbc": "Driver={X};PWD=/x9;Port=1",`,
+    `  "note": "scott, tg-11, pw-22, tk-33 and /home/ann"`,
+    `}`,
+  ]
+  expected = [
+    `{`,
+    `  "oracle": "jdbc:oracle:thin:scott/<1>@db:1521:orcl",`,
+    `  "go": "app:<2>@tcp(db:3306)/shop",`,
+    `  "java": "java -Dtoken=<3> -jar shop.jar",`,
+    `  "shell": "PWD=/home/ann",`,
+    `  "odbc": "Driver={X};PWD=<4>;Port=1",`,
+    `  "note": "scott, <1>, <2>, <3> and /home/ann"`,
+    `}`,
+  ]
+  expect shortened(settings.join("\n"), "token") == expected.join("\n")
+}

@@ -95,3 +95,25 @@ test "a listed key's values are secrets even if they aren't valid JSON" {
   expect shortened(`"{'password': ['zq'], 'a': ['y']}"`) == `"{'password': ['<1>'], 'a': ['y']}"`
   expect shortened(`{} // password: {z9!q`) == `{} // password: <1>`
 }
+
+test "a path selects an item that's commented out, and a string that's cut short" {
+  settings = [
+    `{`,
+    `  // "db": {`,
+    `  //   "keys": ["ka-51", "kb-62"]`,
+    `  // },`,
+    `  "log": "{\"id\": 7, \"pin\": \"pn-73",`,
+    `  "note": "ka-51 kb-62 pn-73"`,
+    `}`,
+  ]
+  expected = [
+    `{`,
+    `  // "db": {`,
+    `  //   "keys": ["ka-51", "<1>"]`,
+    `  // },`,
+    `  "log": "{\"id\": 7, \"pin\": \"<2>",`,
+    `  "note": "ka-51 <1> <2>"`,
+    `}`,
+  ]
+  expect shortened(settings.join("\n"), "$.db.keys[1]\n$.log.pin") == expected.join("\n")
+}

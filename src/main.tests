@@ -27,6 +27,8 @@ test "invalid settings produce no output, and aren't quoted" with scenarios {
   with_tool(() => {
     write_file("in", "\{\n  \"password\": hunter2}")
     expect run_command("in -l list -o out") == refusal(1, "line 2, column 15: expected a value")
+    expect run_command("- -l list", input: "\{\n  \"token\": \"tk-77\"\n  \"port\": 80\n}\n")
+      == refusal(1, "line 3, column 3: expected a comma or a closing bracket")
     write_file("in", [u8(0xFF), 0xFE])
     expect run_command("in -l list -o out") == refusal(1, "the settings aren't UTF-8")
     expect read_file("out") is none

@@ -56,6 +56,30 @@ test "overlapping copies leave nothing of either secret" {
     == `{"password": ["<1>", "<2>", "<3>"], "a": "<1><2>"}`
 }
 
+test "a placeholder that's in use is skipped, and copies are found in numbers and keys" {
+  settings = [
+    `{`,
+    `  // The old one was __SECRET_1__ in the last report.`,
+    `  "pin": 4821,`,
+    `  "account": 9948210,`,
+    `  "token": ["ab-cd", "cd-ef"],`,
+    `  "both": "ab-cd-ef",`,
+    `  "user_ab-cd": "ann"`,
+    `}`,
+  ]
+  expected = [
+    `{`,
+    `  // The old one was <1> in the last report.`,
+    `  "pin": "<2>",`,
+    `  "account": "99<2>0",`,
+    `  "token": ["<3>", "<4>"],`,
+    `  "both": "<3><4>",`,
+    `  "user_<3>": "ann"`,
+    `}`,
+  ]
+  expect shortened(settings.join("\n"), "token\n$.pin") == expected.join("\n")
+}
+
 test "a placeholder and its neighbor never spell a secret" {
   expect shortened(`{"password": ["zq", "_x"], "a": "zqx"}`)
     == `{"password": ["--hidden-b--", "--hidden-c--"], "a": "--hidden-b--x"}`
@@ -71,6 +95,24 @@ test "two placeholders together never spell a secret" {
     == `{"password": ["--hidden-b--", "--hidden-c--"], "a": "--hidden-b----hidden-b--"}`
 }
 
+test "another style is used if a secret is part of the usual one" {
+  settings = [
+    `{`,
+    `  "token": "SECRET",`,
+    `  "password": "password",`,
+    `  "note": "TOP SECRET, not secret"`,
+    `}`,
+  ]
+  expected = [
+    `{`,
+    `  "token": "--hidden-b--",`,
+    `  "password": "--hidden-c--",`,
+    `  "note": "TOP --hidden-b--, not secret"`,
+    `}`,
+  ]
+  expect shortened(settings.join("\n"), "token\npassword") == expected.join("\n")
+}
+
 test "a nested number isn't put in quotes if they would spell a secret" {
   expect shortened(`{"password": [77, "\"1"], "a": "[177]"}`)
     == `{"password": ["<1>", "<2>"], "a": "[1<1>]"}`
@@ -83,6 +125,28 @@ test "a copy that was pasted in without escaping is replaced, with whole escapes
 
 test "the mark after a copy that ends in a backslash is kept" {
   expect shortened(`{"password": "z\\\"q\\" /* (z\"q\) */}`) == `{"password": "<1>" /* (<1>) */}`
+}
+
+test "a copy is replaced under each kind of escape, even if it ends in a backslash" {
+  settings = [
+    `{`,
+    `  "token": ["p@ss w/9", "k9\\"],`,
+    `  "form": "https://h/?q=p%40ss+w%2F9&v=2",`,
+    `  "twice": "see p%2540ss%2520w%252F9 too",`,
+    `  "doc": "{\"old\": \"p\\u0040ss w\\/9\", \"dir\": \"k9\\\\\"}",`,
+    `  "note": "was k9\\; not now",`,
+    `}`,
+  ]
+  expected = [
+    `{`,
+    `  "token": ["<1>", "<2>"],`,
+    `  "form": "https://h/?q=<1>&v=2",`,
+    `  "twice": "see <1> too",`,
+    `  "doc": "{\"old\": \"<1>\", \"dir\": \"<2>\"}",`,
+    `  "note": "was <2>; not now",`,
+    `}`,
+  ]
+  expect shortened(settings.join("\r\n"), "token") == expected.join("\r\n")
 }
 
 test "a document in a string is scrubbed at any depth, and stays valid" {
