@@ -57,6 +57,96 @@ line 5: __SECRET_3__ at $.header (copy)
 
 The report also names any line of the list that matched nothing.
 
+## Before you share a result
+
+The program finds secrets by their names and by the shapes of addresses. Outside JSON it often has to
+guess where a value ends, and it gives no warning when it's wrong. So read the result and the report,
+and search them for the secrets that you know. In these examples `X` is a secret, and its name is on
+the list.
+
+### A whole secret stays
+
+- **Its name isn't on the list.** A key such as `"password"` needs a rule too. The report names each line
+  of the list that matched nothing, which may show a mistake.
+- **It's on a line below its name.** This happens after `--password \`, after a `password=` that ends its
+  line, and in YAML's plain values, lists and mappings. It also happens in a list of several lines that
+  isn't JSON, such as TOML's with single quotes, and in a YAML block that has a comment or a tag beside
+  its `|`, or `//` on each line. The report may still show a replacement there, for the `[` or the `|`.
+- **Its name is written in a form that isn't read.** Examples are `X-Api-Key:X` with no space,
+  `"password" = "X"`, `'password' => 'X'`, `?api+key=X`, `<password>X</password>` and
+  `<add key="DbPassword" value="X"/>`. YAML's `name: DB_PASSWORD` and `value: X` are missed too, if they
+  have no quotes.
+- **It's a key.** Only the values below a listed name are secrets, so `"tokens": {"X": "ann"}` shows `X`
+  in the result and in the report.
+- **It follows a byte-order mark in base64 or in a string.** The mark is read as part of the first name,
+  so `77u/VE9LRU49dGstNzcK`, which is a mark and `TOKEN=tk-77`, stays.
+- **It's in an encoding that isn't opened.** Hex and XML's entities aren't. Nor is base64 that holds
+  anything but UTF-8 text, such as an archive, a key store, UTF-16, Latin-1 or a SASL login.
+- **It looks like something else.** The passwords in `pg://app:2024;x=y@db`, `pg://ann:123/x@db` and
+  `pg://ann:$A1/x@db` are read as ports, and the one in `["--password", "-abc123"]` as another option.
+- **Its address or login is unusual.** Examples are a user with both a semicolon and an equals sign, a
+  space in `ann:blue moon@tcp(db)/x`, `JDBC:ORACLE:THIN:` in capitals, `Basic` with two spaces after it,
+  and `npm_config__auth=`.
+- **It's commented out without its name,** as in `"token": /* "X" */ "new"`. In a block that's commented
+  out, a remark with a stray `]` also cuts the later values off from the block's name.
+
+### Part of a secret stays
+
+- A space ends it too early in `["--password=blue moon"]` and `--password blue\ moon`, which keep `moon`.
+- A shell's joined quotes end it too early, so `--password 'ab'"'"'cd'` keeps `cd`.
+- It may seem to hold another setting or a path. `PASSWORD=ab&cd=ef` keeps `&cd=ef`, and
+  `pg://ann:a@b/c@db` keeps `b/c`.
+- It may be split between lines of base64 that aren't joined, because they're indented, are separate `//`
+  comments, or aren't 64 or 76 characters long.
+
+### Its copies stay
+
+- **Too much is taken as the secret.** In `PGPASSWORD=X psql shop` the secret is taken to be
+  `X psql shop`, and in `--password X; echo` it's `X;`. That text is replaced, but an `X` elsewhere isn't.
+  The same happens in each of these:
+
+  ```text
+  PASSWORD=X # the prod one            Db{user=ann, password=X} failed
+  Set `token=X` first                  Db{password=X}.
+  <http://h/?token=X>                  {user: ann, password: X, port: 1}
+  ?a=1&amp;token=X&amp;b=2             jdbc:mysql://(host=h,password=X)/db
+  password = '''X'''                   // "token": "X"/* old */
+  ```
+- **It's only part of a sensitive string.** If the string is `Bearer X`, or `X` and a line end, an `X`
+  elsewhere stays. So do copies of the values in a sensitive string's JSON, if that's cut short, in single
+  quotes or percent-encoded.
+- **It's only seen with escapes that weren't undone.** `p@ss` stays beside `curl -d "password=p%40ss"`,
+  and `pw!17` beside `--password pw\!17`. If such a secret is also found decoded, it has two placeholders.
+- **The copy is written differently.** It may be in another case, in an encoding that isn't opened, or in
+  a shell's quotes, as `'ab'\''cd'` is. A key that's one of the list's names also stays, even if it's a
+  password too.
+
+### Harmless text is lost
+
+- Whatever is wrongly taken as part of a secret goes with it, as `psql shop` does above.
+- An option with no value takes the next word. `--password= --verbose` loses `--verbose`, and
+  `--no-password shop` loses `shop`.
+- A switch only stays if it's all that's taken as the value. `USE_PASSWORD=true npm start` loses
+  `true npm start`, and `--ask-password true; echo` loses `true;`.
+- Other text may look like a secret. `if (password === x)` loses `==`, and with `*token*` on the list,
+  `token-server --port=80` loses `80`. A port with a backtick or `]` after it, as in
+  `[http://localhost:8080] or ann@example.com`, is lost with all that follows, up to the `@`.
+- Each of those is then replaced wherever else it appears, as any secret is, even inside other words and
+  numbers. This can leave JSON in a string invalid.
+
+### Other limits
+
+- **A short or common secret may be guessed from where it's replaced or masked.** The password `postgres`
+  turns an address into `__SECRET_1__://db`, and `m` makes the report say `4 replace***ents`.
+- **A file that's piped in can be overwritten,** as by `cat s | out/scrub - --list l --out s`.
+- **A lone CR doesn't count as a line end** in the report or in errors.
+- **Some input is slow.** A 9 MB file with 50,000 secrets takes two or three seconds, but 40,000 bare
+  settings such as `token=X` on one line take ten seconds or so. A file with sensitive or excepted name
+  and value pairs is read twice. Nesting has no limit, but text that's contrived to have thousands of
+  layers of escapes or of unclosed brackets can take minutes.
+- **Large input takes a lot of memory.** Expect about 60 times the file's size, 100 times if it's mostly
+  base64 text, and up to 400 times the size of the secrets.
+
 ## The list
 
 Write one rule on each line. Case is ignored, and a line that starts with `#` is a comment.
@@ -120,29 +210,12 @@ wins a tie. The order of the lines doesn't matter.
 
 An unquoted `true`, `false` or `null`, in any case, isn't a secret after `name=`, `name:` or an option.
 
-Other encodings, such as hex, XML elements and XML entities, aren't opened. Where a password in
-free text has no quotes, or one in a URL has an unescaped `/`, its end has to be guessed (NOTES.md). A
-wrong guess can leave part of it, or its copies, so look over the result before you share it. For one,
-only final brackets are left out of a bare value. In `Db{user=ann, password=X} failed` the secret is
-`X} failed`, and in `Db{password=X}.` it's `X}.`, so a copy of `X` stays.
-
-**A password that looks like a port and a setting stays,** as in `pg://app:2024;x=y@db`. It can't be told
-from `sqlserver://db:1433;user=ann@corp.com`, which has no secret. For the same reason, an address's user
-may have a semicolon, as in `smb://CORP;ann:X@files`, only if it has no equals sign.
-
-**Other values on the lines below their name stay.** That goes for YAML's plain values, lists and
-mappings, for a block whose mark has a comment or a tag beside it, and for a block that's commented out
-with `//` on each line. After `name=`, it goes for a value that starts on a later line, and for the
-later lines of a list that isn't valid JSON, such as TOML's with single quotes.
-
 ## Base64
 
 A run is a longest stretch of letters, digits and either `+/` or `-_`, with its full padding or none,
 and at least eight characters in all. It may be in any string, key or comment, under any escapes, and
 may go on over a line end after 64 or 76 characters. It's opened if it decodes to UTF-8 with no control
 characters but tabs and line ends. Of two that overlap, the longer is opened, or else the first.
-
-**Binary data isn't opened,** so a secret stays if it's in an archive, a key store or UTF-16 text.
 
 **Where a run of several lines ends is a guess.** If all its lines together aren't text, the first and
 the last are tried apart from the rest, so that `<64 characters>\nHost: db` doesn't hide a secret. So
@@ -172,7 +245,7 @@ wrapped binary data is opened where its first line, its last, or all between the
 
 **Finding the secrets is only tested,** and so is telling where each begins and ends. All that follows is
 about the secrets that were identified. If one is missed, or its end is misjudged, no check notices, and
-it or its copies may stay. REVIEWS.md has examples.
+it or its copies may stay.
 
 The main claims are on `scrub` in src/scrub.stet, in the terms of src/promises.stet, and in
 src/main.stet. They hold whenever a result is written.
@@ -235,8 +308,3 @@ don't quote the settings, and that the command ends without a panic. These tests
 | overlaps.tests | Exactly the copies are replaced, when secrets overlap each other and their placeholders. |
 | jumble.tests | Jumbled text keeps its other bytes and its documents, and a separate decoder finds no secret, even in base64. The list's order changes nothing, and no exception keeps a password. |
 | main.tests | The error for damaged settings is the same whatever secrets they hold. |
-
-A 9 MB file with 50,000 secrets takes two or three seconds, and one with sensitive or excepted name and
-value pairs is read twice. Memory is about 60 times the file's size, 100 times if it's mostly base64 text,
-and up to 400 times the secrets'. Nesting has no limit, but text that's contrived to have thousands of
-layers of escapes or of unclosed brackets can take minutes.
