@@ -1,19 +1,22 @@
 # scrub
 
-Replaces the secrets in a commented JSON file with placeholders, so that you can attach it to a bug
-report. It follows them into connection strings, into JSON that's stored inside strings and into
-base64, changes nothing else, and reports where it made each replacement.
+`scrub` is a command that takes the passwords out of a settings file, so that you can attach the file to
+a bug report. You give it commented JSON and a list of the names that are sensitive. It writes the same
+file with a placeholder in place of each secret, and a report of where it made each replacement. It also
+looks inside connection strings, JSON that's stored in strings, and base64, and it replaces the copies of
+the secrets that it finds.
 
-Build it with `stet release -o out/scrub`.
+It can miss a secret, so read [Before you share a result](#before-you-share-a-result).
 
-    scrub FILE --list LIST [--out OUT] [--report REPORT]
+## Running it
 
-FILE may be `-` for standard input. The scrubbed settings go to standard output and the report to
-standard error, unless you name files for them.
+Build the program from the top of this project:
 
-## An example
+```sh
+stet release -o out/scrub
+```
 
-settings.jsonc:
+Save these settings as settings.jsonc:
 
 ```jsonc
 {
@@ -24,7 +27,7 @@ settings.jsonc:
 }
 ```
 
-sensitive.txt:
+Save this list as sensitive.txt:
 
 ```text
 # A name matches at any depth, and a path with $ starts at the top.
@@ -32,7 +35,13 @@ sensitive.txt:
 $.db.pin
 ```
 
-`scrub settings.jsonc --list sensitive.txt` prints:
+Then run:
+
+```sh
+out/scrub settings.jsonc --list sensitive.txt
+```
+
+It prints the scrubbed settings on standard output:
 
 ```jsonc
 {
@@ -43,7 +52,7 @@ $.db.pin
 }
 ```
 
-and reports:
+It prints the report on standard error:
 
 ```text
 line 2: [REDACTED] in a comment at $ (copy)
@@ -55,7 +64,15 @@ line 5: __SECRET_3__ at $.header (copy)
 6 replacements
 ```
 
-The report also names any line of the list that matched nothing.
+To save them in files instead, add `--out OUT` and `--report REPORT`. To read the settings from standard
+input, write `-` in place of their file's name.
+
+| Exit code | Meaning |
+|-|-|
+| 0 | The settings were scrubbed, even if they had no secrets. |
+| 1 | The settings are invalid, or no placeholder would be safe. Nothing is written. |
+| 2 | The command line or the list is wrong, an input can't be read, or an output is an input. |
+| 3 | An output couldn't be written. |
 
 ## Before you share a result
 
@@ -182,124 +199,158 @@ wins a tie. The order of the lines doesn't matter.
 
 ## What's replaced
 
-- Every string and number that the list makes sensitive, at or below a key that it matches, even in
-  JSON that's been commented out or cut short.
-- A listed `name=value` or `name: value` in a connection string, a URL's query, a command line or a
-  comment.
-- The YAML block below a listed `name: |` or `name: >`, whose mark may have any `+`, `-` or digit, and
-  stays. The block is the following lines that are blank or indented past the name's start, in the same
-  string, comment or run of base64. From its first nonblank character to its last, it's replaced like a
-  sensitive string. Its text without the first line's indentation on each line is a secret too.
-- Whatever the list says, the password of an address (`scheme://user:PASSWORD@`, and the forms of
-  Oracle's JDBC and Go's MySQL drivers), any `name=value` whose name ends in `password`, and `pwd=`
-  unless it's a shell's folder.
-- A JSON object or list after a `name=` that's listed or a password's. It's replaced whole, even over
-  several lines, and each value in it is a secret too. One that's empty stays, and other values in braces
-  are read as ODBC's, as in `Pwd={a;b}`.
-- The user of an `http` or `https` address that has no password, or an empty one, as in
-  `https://TOKEN@github.com`.
-- The word or the list's item after `-name` or `--name`, if `name=value` would be replaced there. One
-  that begins with `-` is another option. An ordinary word after a flag that has no value is lost.
-  The command may be percent-encoded, as in `?c=deploy%20--token%20X` or `?c=deploy+--token+X`.
-- The `value` of an object whose `name` or `key` is a string, if `name=value` would be replaced there,
-  as in `{"name": "DB_PASSWORD", "value": "X"}`. The three words may be in any case and order.
-- Any of those in text that still has JSON's escapes of punctuation, such as `\/`, `\u0026` and
-  `\u0022`. The escapes around the secret stay.
-- Every copy of those, under any mix and depth of backslash and percent escapes, with `+` for a space,
-  or with its quotes doubled any number of times.
+### What the list makes sensitive
+
+Every string and number at or below a key that the list matches is a secret, even in JSON that has been
+commented out or cut short. A listed name also marks a secret in the forms below, which may be in a
+connection string, a URL's query, a command line or a comment.
+
+| Form | Example | What's replaced |
+|-|-|-|
+| A setting | `token=X` or `token: X` | The value is. |
+| An option | `--token X`, `-token X` or `["--token", "X"]` | The next word or item is, unless it's another option. |
+| A pair | `{"name": "TOKEN", "value": "X"}` | The `value` is. The name has to be a string, and may be under `key` instead. Those three words may be in any case and order. |
+| JSON after a name | `token={"a": ["X"]}` | The whole object or list is, even over several lines, and each value in it is a secret too. An empty one stays. |
+| ODBC's braces | `token={a;b}` | What's inside the braces is, if they don't hold JSON. |
+| A YAML block | `token: \|` or `token: >` | The text on the lines below is, and the mark stays. |
+
+A YAML block's mark may have a `+`, a `-` or a digit after it. The block is made of the following lines
+that are blank or are indented past the start of its name, within one string, comment or run of base64.
+It's replaced as a sensitive string is, from its first nonblank character to its last. The text that's
+left when the first line's indentation is taken off every line is a secret too.
 
 An unquoted `true`, `false` or `null`, in any case, isn't a secret after `name=`, `name:` or an option.
 
+### What's a secret whatever the list says
+
+- The password of an address is one, in `scheme://user:X@host` and in the forms that Oracle's JDBC driver
+  and Go's MySQL driver use.
+- So is the user of an `http` or `https` address whose password is missing or empty, as in
+  `https://X@github.com`.
+- So is the value of a `name=value`, an option or a pair whose name ends in `password`. The name `pwd`
+  counts too, unless its value is a shell's folder.
+- So is the password of a login in base64, which is described below.
+
+### Escapes and copies
+
+All of these are also found in text that still has JSON's escapes of punctuation, such as `\/`, `\u0026`
+and `\u0022`. The escapes around the secret stay. A command may be percent-encoded too, as in
+`?c=deploy%20--token%20X` or `?c=deploy+--token+X`.
+
+Once a secret is identified, its copies are replaced as well. A copy may be under any mix and depth of
+backslash and percent escapes. It may have `+` for a space, or have its quotes doubled any number of times.
+
 ## Base64
 
-A run is a longest stretch of letters, digits and either `+/` or `-_`, with its full padding or none,
-and at least eight characters in all. It may be in any string, key or comment, under any escapes, and
-may go on over a line end after 64 or 76 characters. It's opened if it decodes to UTF-8 with no control
-characters but tabs and line ends. Of two that overlap, the longer is opened, or else the first.
+A stretch of base64 is called a run. The program opens each run that holds text, and reads that text like
+any other string, to any depth. If something in it is replaced, the run is encoded again. For example,
+`Basic YXBwOnB3LTE3` becomes `Basic YXBwOl9fU0VDUkVUXzFfXw==`, which holds `app:[REDACTED]`. The report
+gives the line where the run starts:
 
-**Where a run of several lines ends is a guess.** If all its lines together aren't text, the first and
-the last are tried apart from the rest, so that `<64 characters>\nHost: db` doesn't hide a secret. So
-wrapped binary data is opened where its first line, its last, or all between them are text.
+```text
+line 3: [REDACTED] in base64 at $.auth.password (identified)
+```
 
-- A run's text is read like any string, to any depth. If something in it is replaced, it's encoded
-  again, on one line and with no escapes: `Basic YXBwOnB3LTE3` becomes `Basic YXBwOl9fU0VDUkVUXzFfXw==`,
-  which is `app:[REDACTED]`. It keeps `-_` if it had either, and is padded unless it lacked padding.
-- A run is a login if its text has a colon, and it follows `Basic` and a space or is the whole value of
-  `auth` or `_auth`. All that follows the first colon is a secret, or the user is if that's empty.
-- A secret that is or has a run gets a plain placeholder, and the run is searched too. If it's just one
-  run and isn't a login, its text is another secret. That and a login leave out one final line end.
-- If a run's new characters happen to spell a secret, that's replaced too, and the run may not decode.
-- The report gives the line where the run starts, as in
-  `line 3: [REDACTED] in base64 at $.auth.password (identified)`.
+**What counts as a run.** A run is a longest stretch of letters, digits and either `+/` or `-_`. It has all
+of its padding or none, and at least eight characters in all. It may be in any string, key or comment,
+under any escapes. It's opened if it decodes to UTF-8 that has no control characters but tabs and line
+ends. If two runs overlap, the longer is opened, or the first if they're equally long.
 
-## Exit codes
+**Runs of several lines.** A run may go on over a line end after 64 or 76 characters. If all of its lines
+together aren't text, the first and the last are tried apart from the rest, so that a word on the next
+line doesn't hide a secret. This means that wrapped binary data is partly opened, if its first line, its
+last line or all those between them happen to be text.
 
-| Exit code | Meaning |
-|-|-|
-| 0 | The settings were scrubbed, even if they had no secrets. |
-| 1 | The settings are invalid, or no placeholder would be safe. Nothing is written. |
-| 2 | The command line or the list is wrong, an input can't be read, or an output is an input. |
-| 3 | An output couldn't be written. |
+**Logins.** A run is a login if its text has a colon, and it either follows `Basic` and a space or is the
+whole value of `auth` or `_auth`. All that follows the first colon is a secret, apart from one final line
+end. If that's empty, the user is the secret.
+
+**Secrets that are in base64 themselves.** A secret that is or has a run gets a plain placeholder, and the
+run is searched too. If the secret is just one run and isn't a login, its decoded text is another secret,
+again without one final line end.
+
+**How a run is written again.** It's put on one line, with no escapes. It uses `-_` if it had either of
+those, and it's padded unless it lacked its padding before. If its new characters happen to spell a
+secret, that's replaced too, and the run may then no longer decode.
 
 ## What's proved, and what's tested
 
-**Finding the secrets is only tested,** and so is telling where each begins and ends. All that follows is
-about the secrets that were identified. If one is missed, or its end is misjudged, no check notices, and
-it or its copies may stay.
+**Finding the secrets is only tested,** and so is telling where each one begins and ends. Everything below
+is about the secrets that were identified. If one is missed, or its end is misjudged, no check notices.
 
-The main claims are on `scrub` in src/scrub.stet, in the terms of src/promises.stet, and in
-src/main.stet. They hold whenever a result is written.
+The main claims are on `scrub` in src/scrub.stet, in terms that src/promises.stet defines, and in
+src/main.stet. They hold whenever a result is written. To check them and run the tests, use
+`stet prove --thorough` and then `stet test --thorough --scripts`.
 
-Checked every time, by a search that's proved to be given every identified secret and to miss no copy:
+### Checked on every run
 
-- The finished file is commented JSON, and none of its strings, numbers, keys or comments spells a
-  secret, under any mix and depth of backslash and percent escapes. In a string or a key, JSON's own
-  escapes are undone first. A key is let off if it's a name that a rule has, even as one step of a
-  path. If a secret is found, other placeholders are tried, or nothing is written.
-- Nor is there a secret in any base64 that's opened there. Base64 of binary data isn't searched.
-- The report doesn't show a secret in any of those ways. It's masked until none is left.
+Before it writes anything, the program searches its own output for the secrets. It's proved that this
+search is given every identified secret, and that it misses no copy under any mix and depth of backslash
+and percent escapes.
 
-That search relies on the JSON reader, on the code that undoes one layer of escapes, and on the code
-that finds and opens runs to any depth. Those are only tested. So is finding a copy that has `+` for a
-space, or its quotes doubled.
+- **The result is commented JSON, and none of its strings, numbers, keys or comments spells a secret.** In a
+  string or a key, JSON's own escapes are undone first. A key is let off if a rule has it as a name, even
+  as one step of a path. If the search finds a secret, other placeholders are tried, and if none is safe,
+  nothing is written.
+- **No base64 that's opened in the result holds a secret.** Base64 of binary data isn't searched.
+- **The report doesn't show a secret in any of those ways.** It's masked until none is left.
 
-Proved:
+The search relies on the JSON reader, on the code that undoes one layer of escapes, and on the code that
+finds and opens runs. Those are only tested. So is finding a copy that has `+` for a space, or that has
+its quotes doubled.
 
-- Given the lines that match one name, and how deep each ends, a rule wins only by ending deeper than
-  every exception, and then always does. The rest is only tested: which lines match and how deep, what
-  that means for the values below the name or in free text, that the list's order never changes the
-  scrubbed settings, and that no exception keeps a password.
-- Outside base64, every byte of an identified secret is replaced. It gets its own placeholder, unless
-  it's replaced as part of something longer or directly follows another replacement. That this only
-  happens when it should is only tested.
-- Two replacements have the same placeholder exactly when they're for the same secret, inside base64 or
-  outside. Telling which secret a copy spells is only tested.
-- The result is the given file with a placeholder in place of each replacement, any quotes that are
-  added for a number, and new characters for each run that's encoded again. Every other byte is kept,
-  in order. That only secrets and their copies are chosen for replacement, that only runs with one
-  inside are encoded again, and where the quotes go, is only tested.
-- A run's new characters are the base64 of its text with no changes but those, apart from their padding
-  and any copy that they spell. That the text gets all of its replacements is only tested, besides the
-  search above.
-- A report that needs no masking has an entry for each replacement, with its placeholder, in the file's
-  order. Outside base64, each entry gives the line of the result that has its placeholder, where a lone
-  CR doesn't end a line. If anything has to be masked, what's left of the whole report is only tested.
-  So are the entries' paths and, inside base64, their lines, their order and the entries for copies in
-  new characters.
-- The settings and the list that were read are the ones that are scrubbed, and only the result is
-  passed on to be written. So nothing is saved if the settings are refused.
-- A named OUT or REPORT isn't written until it's been compared with the list and with a named FILE,
-  and found to be neither. The comparison itself, and the check on `< FILE`, are only tested. A file
+### Proved
+
+Where a proof leaves nearby work out, that's named below it.
+
+- **Outside base64, every byte of an identified secret is replaced.** The secret gets its own placeholder,
+  unless it's replaced as part of something longer or directly follows another replacement.
+
+  It's only tested that those two cases arise just when they should.
+- **Two replacements have the same placeholder exactly when they're for the same secret,** inside base64
+  or outside it.
+
+  Telling which secret a copy spells is only tested.
+- **Apart from its replacements, the file is kept byte for byte.** The only changes are the placeholders,
+  quotes that are added for a number, and new characters for each run that's encoded again.
+
+  It's only tested that nothing but secrets and their copies is chosen for replacement, that only runs
+  with one inside are encoded again, and that the quotes go in the right place.
+- **A run's new characters are the base64 of its text with only those changes,** apart from their padding
+  and any copy that they happen to spell.
+
+  It's only tested that the text gets all of its replacements, though the search above looks there too.
+- **A report that needs no masking has an entry for each replacement,** with its placeholder, in the file's
+  order. Outside base64, each entry gives the line of the result that has its placeholder.
+
+  The entries' paths are only tested, and so is all of a report that had to be masked. Inside base64, so
+  are the entries' lines, their order, and the entries for copies in new characters.
+- **A rule wins exactly when it ends deeper than every exception,** given the lines that match one name
+  and how deep each of them ends.
+
+  Which lines match, how deep they end, and what that means below the name or in free text are only
+  tested. It's also only tested that the list's order never changes the scrubbed settings, and that no
+  exception keeps a password.
+- **Only the scrubbed result is passed on to be written,** and it's made from the settings and the list that
+  were read. So nothing is saved if the settings are refused.
+- **A named output isn't written until it has been compared with the inputs,** and found to be neither the
+  list nor a named settings file.
+
+  The comparison itself is only tested, and so is the check on a file that's given by `< FILE`. A file
   that's piped in isn't protected, and where the shell sends standard output isn't checked.
 
-Also only tested: that valid settings aren't refused, that nested documents stay valid, that errors
-don't quote the settings, and that the command ends without a panic. These tests draw their inputs:
+### Only tested
+
+It's also only tested that valid settings aren't refused, that nested documents stay valid, that errors
+don't quote the settings, and that the command ends without a panic. The scripts in test/ run the built
+program, on very large inputs too. Besides their examples, these files have tests that draw their inputs:
 
 | In src/ | What it expects |
 |-|-|
 | model.tests | Settings are built from a recipe with secrets, and again with placeholders. Scrubbing the first gives the second, through layers of base64 too. |
 | paths.tests | A list selects just what a plain model of its rules and exceptions does, in any order, and the whole report matches. |
-| forms.tests | A password in each form of address or setting is replaced from its first byte to its last, as is its copy, even after escaped quotes. A star ends a value as the exact name does, a variable is read as a port is, and a switch stays. |
+| addresses.tests | A password in each form of address is replaced from its first byte to its last, and so is its copy. A port that's a variable is read as a number is. |
+| forms.tests | A secret in each form of setting is replaced in the same way, even after escaped quotes. A rule with a star ends a value as the exact name does, and a switch stays. |
 | logs.tests | A password in text that has JSON's escapes is replaced exactly, whichever marks were escaped, and the escape after it stays. |
 | blocks.tests | Just a YAML block's text is replaced, in a string, a comment or base64, and so is a copy that isn't indented. |
 | structured.tests | JSON after a sensitive name is replaced whole, and so is a copy of each value in it. |
