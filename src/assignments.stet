@@ -46,11 +46,13 @@ fn Setting.is_password(self) -> Bool {
 // A secret is read as an option's is, but a bare one mustn't take the setting after it.
 fn Setting.secret(self, listing: Listing) -> Value? {
   reading = try values.secret_at(@text, @start, () => @dialect())
-  :bare(value, guess) = reading else return reading.value()
-  if @is_empty(() => guess.dialect) { return none }
-  if guess.dialect is not (:line | :words) { return value }
+  :bare(bare) = reading else return reading.value(@text)
+  if @is_empty(() => bare.dialect) { return none }
 
-  end = before_long_name(@text, guess.rest, value.span.end, listing)
+  value = bare.value(@text)
+  if bare.dialect is not (:line | :words) { return value }
+
+  end = before_long_name(@text, bare.rest, value.span.end, listing)
   Value { ..value, span: Span { start: @start, end } }
 }
 

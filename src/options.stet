@@ -20,7 +20,7 @@ pub fn value_at(text: [u8], at: Int, floor: Int, listing: Listing) -> Field? {
   is_continued = text[start] == '\\' and first_line(text[start + 1..]).trim().is_empty()
   if is_continued { return none }
 
-  value = (try values.secret_at(text, start, () => :option)).value()
+  value = (try values.secret_at(text, start, () => :option)).value(text)
   kind: Kind = if label.verdict([]).is_secret() { :secret } else { :excepted }
   Field { ..value.named(name, kind), matches: label.matches }
 }

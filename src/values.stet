@@ -8,14 +8,22 @@ import ./structured
 
 pub type Reading =
   | enclosed(Value)  // by JSON's brackets, or by quotes or braces
-  | bare(Value, Guess)
+  | bare(Bare)
 
-// A bare value was ended as this dialect would end it, by looking from `rest` on.
-pub data Guess { dialect: Dialect, rest: Int }
+// Nothing marks the end of a bare value. It ends as its dialect says, but not before `rest`.
+pub data Bare { start: Int, rest: Int, dialect: Dialect }
 
-pub fn Reading.value(self) -> Value {
+pub fn Bare.value(self, text: [u8]) -> Value {
+  Value {
+    span: Span { start: @start, end: @rest + value_size(text[@rest..], @dialect) },
+    escaping: if @dialect is :query { :form } else { :verbatim },
+  }
+}
+
+pub fn Reading.value(self, text: [u8]) -> Value {
   match self {
-    :enclosed(value) | :bare(value, _) => value
+    :enclosed(value) => value
+    :bare(bare) => bare.value(text)
   }
 }
 
@@ -35,17 +43,8 @@ pub fn secret_at(text: [u8], start: Int, dialect: fn() -> Dialect) -> Reading? {
     return :enclosed(quoted)
   }
 
-  bare(text, start, if is_cut_short(written) { :line } else { dialect() })
-}
-
-fn bare(text: [u8], start: Int, dialect: Dialect) -> Reading {
   rest = after_quotes(text, start)
-  value = Value {
-    span: Span { start, end: rest + value_size(text[rest..], dialect) },
-    escaping: if dialect is :query { :form } else { :verbatim },
-  }
-
-  :bare(value, Guess { dialect, rest })
+  :bare(Bare { start, rest, dialect: if is_cut_short(written) { :line } else { dialect() } })
 }
 
 // ODBC's quotes are braces, as in `Pwd={a;b}`. Its `{}}a}` only looks like an empty object.
