@@ -6,8 +6,8 @@ import ./listing { Listing }
 import ./naming { Candidates, names_before }
 import ./overescaped { is_overescaped }
 import ./quotes { quote_marks }
-import ./words { spaces, starts_with_name }
 import ./values
+import ./words { spaces, starts_with_name }
 
 const word_ends = ascii_set("&,; \t\r\n")
 

@@ -3,8 +3,8 @@ import ./escapes { Span }
 import ./listing { Listing }
 import ./naming { Candidates }
 import ./quotes { quote_marks }
-import ./words { first_line, first_word, is_phrase_byte, skip_back, spaces, starts_with_name }
 import ./structured
+import ./words { first_line, first_word, is_phrase_byte, skip_back, spaces, starts_with_name }
 
 pub type Dialect =
   | query       // ?user=ann&password=a%20b

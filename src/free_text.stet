@@ -9,8 +9,8 @@ import ./members
 import ./options
 import ./overescaped
 import ./passages
-import ./words { spaces }
 import ./structured
+import ./words { spaces }
 
 // Returns the fields that the byte at `at` marks, in order. Nothing before `floor` is taken.
 // `is_sensitive` says whether every member here is a secret.

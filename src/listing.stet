@@ -1,8 +1,8 @@
 // Asks the list about the names that are written at one place in free text.
 import ./escapes { Span }
 import ./places { Places }
-import ./words { is_phrase_byte, is_word_byte, skip_back, spaces }
 import ./verdicts { Label, Match, Verdict }
+import ./words { is_phrase_byte, is_word_byte, skip_back, spaces }
 
 // The words before `phrase_floor` belong to an earlier setting, which an exception kept.
 pub data Listing { places: read Places, place: Int, phrase_floor: Int = 0 }

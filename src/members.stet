@@ -6,8 +6,8 @@ import ./fields { Field, Kind, Value }
 import ./jsonc
 import ./listing { Listed, Listing }
 import ./quotes
-import ./words { first_line, is_line_end, is_word_byte, skip_back, spaces }
 import ./verdicts { Verdict }
+import ./words { first_line, is_line_end, is_word_byte, skip_back, spaces }
 
 const scalar_ends = ascii_set(",]} \t\r\n")
 

@@ -3,8 +3,8 @@ import ./dialects { Dialect }
 import ./escapes { Span }
 import ./listing { Listed, Listing, plain_name }
 import ./quotes { quote_marks }
-import ./words { is_word_byte, skip_back, spaces }
 import ./verdicts { Label }
+import ./words { is_word_byte, skip_back, spaces }
 
 const folder_starts = ascii_set("/~.$`")
 

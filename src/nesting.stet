@@ -2,8 +2,8 @@
 // valid, since a block may have been commented out or cut short.
 import ./options { Flag }
 import ./places { Places }
-import ./words { blanks }
 import ./verdicts { Match }
+import ./words { blanks }
 
 // A square bracket among words is as likely to be a subscript or a label as a list.
 type Shape = list | label | other

@@ -3,9 +3,9 @@ import ./escapes { Span }
 import ./fields { Field, Kind }
 import ./listing { Listing }
 import ./naming
-import ./words { first_line, first_word, is_word_byte, skip_back, spaces }
 import ./values
 import ./verdicts { Label }
+import ./words { first_line, first_word, is_word_byte, skip_back, spaces }
 
 // Returns the value of the sensitive or excepted option that ends at `at`. Nothing before `floor`
 // is taken.

@@ -1,11 +1,11 @@
 // A piece is a part of the settings that can hold a secret, with its escapes undone. An outline has
 // all of them, and says which holds which. reading.stet makes it.
 import ./brackets { Brackets }
-import ./opened_runs { Opened }
 import ./escapes { Escaping, Span, View }
 import ./fields { Field }
 import ./listing { Listing, plain_name }
 import ./nesting { Nesting }
+import ./opened_runs { Opened }
 import ./options { Flag }
 import ./places { Places }
 import ./words { without_line_end }

@@ -2,10 +2,10 @@
 import ./base64 { Run }
 import ./blocks
 import ./document_walk
-import ./opened_runs
 import ./escapes { Span, View }
 import ./jsonc { Token }
 import ./nesting { Nesting }
+import ./opened_runs
 import ./pairs
 import ./pasted
 import ./pieces { Outline, Piece, file, written_holder }

@@ -3,8 +3,8 @@ import codec
 import ./base64
 import ./copies { Finder }
 import ./edits { Edit, Hit }
-import ./opened_runs { Opened }
 import ./escapes { Span, View }
+import ./opened_runs { Opened }
 import ./pieces { Outline }
 import ./placeholders { Names }
 

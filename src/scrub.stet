@@ -2,9 +2,9 @@
 import ./base64 { Run, encodes }
 import ./copies { Finder }
 import ./edits { Edit, Hit }
-import ./opened_runs { Opened }
 import ./escapes { Span, spells }
 import ./leftovers
+import ./opened_runs { Opened }
 import ./pieces { Outline, Piece }
 import ./placeholders { Names, Style }
 import ./reading
